@@ -1,0 +1,52 @@
+// The numbers on doors, such as 12 and 12B. Houses and apartments are numbered in the same way.
+
+pub type Letter = Char where it is 'A'..='Z'
+
+pub data Number { digits: u32, letter: Letter? = none }
+
+// A number has one code with no letter, and one for each letter.
+pub const letter_codes = 27
+
+pub const number_codes = (1 << 32) * letter_codes
+
+pub type LetterCode = Int where 0 <= it < letter_codes
+pub type NumberCode = Int where 0 <= it < number_codes
+
+// Reads a number such as "12", "12B" or "12 b", with or without spaces around it.
+pub fn Number.parse(text: Str) -> Number? {
+  typed = text.bytes.trim()
+  last = try typed.last()
+  if not last.is_letter() { return Number { digits: try parse_digits(typed) } }
+
+  digits = try parse_digits(typed[..typed.size - 1].trim_end())
+  Number { digits, letter: letter_of(Int(last.lower_ascii() - 'a') + 1) }
+}
+
+fn parse_digits(typed: [u8]) -> u32? { u32.of(try typed.parse_digits(10)) }
+
+pub Number is Shown {
+  fn text(self) -> Text {
+    if @letter is some(letter) { "{@digits}{letter}" } else { "{@digits}" }
+  }
+}
+
+pub fn code_of_letter(letter: Letter?) -> LetterCode {
+  claim letter_of(result) == letter
+
+  if letter is some(known) { Int(known) - Int('A') + 1 } else { 0 }
+}
+
+pub fn letter_of(code: LetterCode) -> Letter? {
+  if code == 0 { none } else { Char(u8(Int('A') + code - 1)) }
+}
+
+// Codes sort as people expect: 9, 10, 10A, 10B, 11.
+pub fn code_of(number: Number) -> NumberCode {
+  claim number_of(result) == number
+
+  Int(number.digits) * letter_codes + code_of_letter(number.letter)
+}
+
+pub fn number_of(code: NumberCode) -> Number {
+  Number { digits: u32(code / letter_codes), letter: letter_of(code % letter_codes) }
+}

@@ -1,0 +1,20 @@
+test "numbers are read as people type them" {
+  expect Number.parse("12") == Number { digits: 12 }
+  expect Number.parse(each("12B", "12b", " 12 b ", "012B")) == Number { digits: 12, letter: 'B' }
+  expect Number.parse("0") == Number { digits: 0 }
+  expect Number.parse("4294967295z") == Number { digits: 4_294_967_295, letter: 'Z' }
+}
+
+test "anything else isn't a number" {
+  typed = each("", " ", "B", "B12", "12AB", "-12", "+12", "1 2", "12-14", "12é", "4294967296")
+  expect Number.parse(typed) is none
+}
+
+test "a number reads back from its text" (number: Number) {
+  expect Number.parse("{number}") == number
+}
+
+test "codes sort as people expect" {
+  codes = ["9", "9Z", "10", "10A", "10B", "11"].filter_map(Number.parse).map(code_of)
+  expect codes == [243, 269, 270, 271, 272, 297]
+}
