@@ -1,0 +1,86 @@
+// Columns of numbers that take only as many bits as their largest needs, and are read and searched
+// in place. Bits are stored lowest first.
+
+// Any field of this width can be read with one 64-bit load, whichever bit it starts at.
+pub const max_width = 56
+
+// Eight zeros follow the last whole byte of fields, so that the load never runs off the end.
+const padding = 8
+
+pub type Width = Int where 0 <= it <= max_width
+
+pub fn width_of(largest: Size) -> Width { u64(largest).bit_width() }
+
+// How many bytes a Writer has once it has written this many bits.
+pub fn padded_size(bit_count: Int) -> Int { bit_count / 8 + padding }
+
+pub type Writer { pub readonly bytes: List<u8>, pub readonly bit_count: Size }
+
+pub fn Writer.new() -> Writer { Writer { bytes: List.filled(padding, u8(0)), bit_count: 0 } }
+
+pub fn Writer.put(edit self, value: Size, width: Width) {
+  require value < 1 << width
+
+  at = @bit_count / 8
+  @bytes.store_le64(at, @bytes.load_le64(at) | (u64(value) << (@bit_count % 8)))
+  @bit_count += width
+  @bytes.grow_to(padded_size(@bit_count), 0)
+}
+
+pub inline fn field(bytes: [u8], first_bit: Int, width: Width) -> Size {
+  Int((bytes.load_le64(first_bit >> 3) >> (first_bit & 7)) & ((u64(1) << width) - 1))
+}
+
+// A view of fields that have the same width and lie end to end.
+pub data Column { bytes: [u8], first_bit: Size, width: Width, size: Size }
+
+pub inline fn Column.at(self, index: Int) -> Size {
+  require 0 <= index < @size
+
+  field(@bytes, @first_bit + index * @width, @width)
+}
+
+pub inline fn Column.end_bit(self) -> Size { @first_bit + @size * @width }
+
+// In a sorted column, how many fields are at most `limit`.
+pub inline fn Column.count_up_to(self, limit: Int) -> Size {
+  partition_point(0, @size, index => @at(index) <= limit)
+}
+
+// Returns the first index in start..end that isn't early, or `end` if they all are. The early ones
+// have to come first. Each step is a conditional move, since a branch would be hard to predict.
+pub inline fn partition_point(start: Size, end: Size, is_early: fn(Int) -> Bool) -> Size {
+  var first = start, left = end - start
+  while left > 0 {
+    half = left >> 1
+    first += (left - half) & -Int(is_early(first + half))
+    left = half
+  }
+
+  first
+}
+
+// A column that owns its bytes.
+pub type Packed { bytes: List<u8>, width: Width, pub readonly size: Size }
+  where bytes.size == padded_size(size * width)
+
+pub fn Packed.of(values: [Int]) -> Packed {
+  width = width_of(values.max() else 0)
+  var writer = Writer.new()
+  for value in values { writer.put(value, width) }
+  Packed { bytes: writer.bytes, width, size: values.size }
+}
+
+pub inline fn Packed.column(self) -> Column {
+  Column { bytes: @bytes, first_bit: 0, width: @width, size: @size }
+}
+
+pub inline fn Packed.at(self, index: Int) -> Size { @column().at(index) }
+
+// In a column of running totals, the range that belongs to one item.
+pub inline fn Packed.range(self, index: Int) -> (Size, Size) { (@at(index), @at(index + 1)) }
+
+// In a column of running totals, the item in start..end whose range has `value`.
+pub inline fn Packed.find_range(self, start: Size, end: Size, value: Int) -> Size {
+  partition_point(start + 1, end, index => @at(index) <= value) - 1
+}
