@@ -71,6 +71,13 @@ pub fn Packed.of(values: [Int]) -> Packed {
   Packed { bytes: writer.bytes, width, size: values.size }
 }
 
+// Returns running totals: for each item and then for the end, the sum of the sizes before it.
+pub fn Packed.totals_of(sizes: [Int]) -> Packed {
+  var totals: List<Int> = [0]
+  for index, size in sizes { totals.push(totals[index] + size) }
+  Packed.of(totals)
+}
+
 pub inline fn Packed.column(self) -> Column {
   Column { bytes: @bytes, first_bit: 0, width: @width, size: @size }
 }

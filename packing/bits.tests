@@ -32,7 +32,7 @@ test "a search agrees with counting" (values: List<u8>, limit: u8) {
 }
 
 test "running totals say which item has a value" {
-  totals = Packed.of([0, 2, 3, 6])
+  totals = Packed.totals_of([2, 1, 3])
   expect totals.range(2) == (3, 6)
   expect List.filled_by(6, value => totals.find_range(0, 3, value)) == [0, 0, 1, 2, 2, 2]
 }

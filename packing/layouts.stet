@@ -44,13 +44,12 @@ pub type Layouts {
 
 // Each layout's doors have to be in order, with at least one and no repeats.
 pub fn Layouts.of(layouts: [List<Door>]) -> Layouts {
-  var runs = List<Run>(), run_totals: List<Int> = [0], door_totals: List<Int> = [0]
+  var runs = List<Run>(), run_totals: List<Int> = [0]
   for doors in layouts {
     var done = 0
     while done < doors.size {
       run = longest_run(doors[done..])
       done += run.size
-      door_totals.push(door_totals[runs.size] + run.size)
       runs.push(run)
     }
 
@@ -61,7 +60,7 @@ pub fn Layouts.of(layouts: [List<Door>]) -> Layouts {
     run_totals: Packed.of(run_totals),
     firsts: Packed.of(runs.map(run => run.first)),
     steps: Packed.of(runs.map(run => run.step)),
-    door_totals: Packed.of(door_totals),
+    door_totals: Packed.totals_of(runs.map(run => run.size)),
   }
 }
 

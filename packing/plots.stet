@@ -1,0 +1,96 @@
+// A plot is all that stands at one house number: 12 alone, or 12, 12A and 12B, each with a layout
+// of doors. Each kind of plot is stored once for the nation, and streets refer to it by its id.
+
+import ./bits { Packed }
+import ./layouts { Door, Layouts }
+import ./numbers { LetterCode }
+
+// The id of the plot that has no addresses.
+pub const vacant = 0
+
+// One address on a plot. They're ordered by letter, and then by door.
+pub data Unit { letter: LetterCode, door: Door }
+
+type Building { letter: LetterCode, layout: Size }
+
+// Collects the kinds of plot while a register is being built.
+pub type Catalog {
+  layout_ids: Map<List<Door>, Size>,
+  plot_ids: Map<List<Building>, Size>,
+  uses: List<Int>,
+}
+
+pub fn Catalog.new() -> Catalog {
+  Catalog { layout_ids: Map(), plot_ids: Map.of_pairs([(List<Building>(), vacant)]), uses: [0] }
+}
+
+// Returns a draft id for the plot with these units, which have to be in order with no repeats.
+pub fn Catalog.add(edit self, units: [Unit]) -> Size {
+  var buildings = List<Building>()
+  for building in units.chunks_by(unit => unit.letter) {
+    layout = @layout_ids.get_or_insert(building.map(unit => unit.door), @layout_ids.size)
+    buildings.push(Building { letter: building[0].letter, layout })
+  }
+
+  draft_id = @plot_ids.get_or_insert(buildings, @plot_ids.size)
+  @uses.grow_to(@plot_ids.size, 0)
+  @uses[draft_id] += 1
+  draft_id
+}
+
+// Returns the plots, and the final id for each draft id. The commonest plots get the lowest ids,
+// since a street's ids are all as wide as its highest.
+pub fn Catalog.finish(self) -> (Plots, List<Size>) {
+  drafts = @plot_ids.keys()
+  var order: List<Size> = List.filled_by(drafts.size, draft_id => draft_id)
+  order[vacant + 1..].sort_by_int(draft_id => -@uses[draft_id])
+
+  var final_ids: List<Size> = List.filled(order.size, 0)
+  for id, draft_id in order { final_ids[draft_id] = id }
+  (Plots.of(order.map(draft_id => drafts[draft_id]), Layouts.of(@layout_ids.keys())), final_ids)
+}
+
+pub type Plots {
+  layouts: Layouts,
+  building_totals: Packed,  // For each plot and then for the end, how many buildings come before.
+  letters: Packed,
+  layout_ids: Packed,
+  unit_totals: Packed,  // For each building and then for the end, how many units come before.
+}
+
+fn Plots.of(plots: [List<Building>], take layouts: Layouts) -> Plots {
+  buildings = plots.flatten()
+  Plots {
+    building_totals: Packed.totals_of(plots.map(plot => plot.size)),
+    letters: Packed.of(buildings.map(building => building.letter)),
+    layout_ids: Packed.of(buildings.map(building => building.layout)),
+    unit_totals: Packed.totals_of(buildings.map(building => layouts.door_count(building.layout))),
+    layouts,
+  }
+}
+
+pub fn Plots.unit_count(self, plot: Size) -> Size {
+  (start, end) = @building_totals.range(plot)
+  @unit_totals.at(end) - @unit_totals.at(start)
+}
+
+// Returns how many of the plot's units come before this one, or none if it has no such unit.
+pub fn Plots.index_of(self, plot: Size, unit: Unit) -> Size? {
+  building = try @find_building(plot, unit.letter)
+  index = try @layouts.index_of(@layout_ids.at(building), unit.door)
+  @unit_totals.at(building) - @unit_totals.at(@building_totals.at(plot)) + index
+}
+
+pub fn Plots.unit_at(self, plot: Size, index: Size) -> Unit {
+  (start, end) = @building_totals.range(plot)
+  total = @unit_totals.at(start) + index
+  building = @unit_totals.find_range(start, end, total)
+  door = @layouts.door_at(@layout_ids.at(building), total - @unit_totals.at(building))
+  Unit { letter: @letters.at(building), door }
+}
+
+fn Plots.find_building(self, plot: Size, letter: LetterCode) -> Size? {
+  (start, end) = @building_totals.range(plot)
+  building = bits.partition_point(start, end, index => @letters.at(index) < letter)
+  if building < end and @letters.at(building) == letter { building } else { none }
+}

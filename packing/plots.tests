@@ -1,0 +1,36 @@
+const house = Unit { letter: 0, door: 0 }
+const annex = Unit { letter: 1, door: 0 }
+
+test "a repeated plot is stored once, and the commonest gets the lowest id" {
+  var catalog = Catalog.new()
+  rare = catalog.add([house, annex])
+  common = catalog.add([house])
+  expect catalog.add([house]) == common
+
+  (plots, ids) = catalog.finish()
+  expect [ids[vacant], ids[common], ids[rare]] == [0, 1, 2]
+  expect List.filled_by(3, plot => plots.unit_count(plot)) == [0, 1, 2]
+  expect plots.index_of(vacant, house) is none
+}
+
+test "buildings with different letters share a layout" {
+  var catalog = Catalog.new()
+  _ = catalog.add([Unit { letter: 1, door: 28 }, Unit { letter: 2, door: 28 }])
+  _ = catalog.add([Unit { letter: 0, door: 28 }])
+  expect catalog.layout_ids.size == 1
+}
+
+// There are 16 units, and a bit of each mask says whether a plot has one.
+test "plots agree with plain lists of units" (masks: List<u16>) {
+  units = List.filled_by(16, bit => Unit { letter: bit / 4, door: bit % 4 })
+  lists = masks.map(mask => units.filter(unit => (mask >> (unit.letter * 4 + unit.door)) & 1 == 1))
+  var catalog = Catalog.new()
+  drafts = lists.map(list => catalog.add(list))
+  (plots, ids) = catalog.finish()
+
+  for at, list in lists {
+    plot = ids[drafts[at]]
+    expect List.filled_by(plots.unit_count(plot), index => plots.unit_at(plot, index)) == list
+    for unit in units { expect plots.index_of(plot, unit) == list.find(unit) }
+  }
+}
