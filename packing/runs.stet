@@ -1,0 +1,188 @@
+// One street, packed as runs, gaps and exceptions, and searched without expanding any of them.
+//
+//   6 bits      the width of a position
+//   6 bits      the width of a plot id
+//   5 fields    as wide as a position: the sizes of the even and odd sides, and how many runs,
+//               exceptions and gaps there are
+//   runs        a column of first positions, one of plot ids, and one of running totals
+//   exceptions  the same three columns
+//   gaps        a column of positions
+//
+// A running total is the number of the street's addresses that come before its position, and is as
+// wide as the street's own total. No width depends on which records are chosen, so the planner's
+// costs are exact.
+
+import ./bits { Column, Width, Writer }
+import ./planner { Costs, Stretch }
+import ./plots { Plots, vacant }
+import ./sides { Sides }
+
+const width_bits = 6
+const header_fields = 5
+
+// A house number that has at least one address.
+pub data Occupied { number: u32, plot: Size }
+
+// A position, the plot that's there, and how many of the street's addresses come before it.
+pub data Spot { position: Size, plot: Size, before: Size }
+
+type Widths { position: Width, plot: Width, total: Width }
+
+// Appends a street, whose numbers have to be sorted by `sides.order_of`, and returns how many
+// addresses it has.
+pub fn write(street: [Occupied], plots: Plots, edit writer: Writer) -> Size {
+  sides = Sides.covering(street.map(occupied => occupied.number))
+  total = street.sum(occupied => plots.unit_count(occupied.plot))
+  widths = Widths {
+    position: bits.width_of(sides.size()),
+    plot: bits.width_of(street.map(occupied => occupied.plot).max() else vacant),
+    total: bits.width_of(total),
+  }
+
+  plan = cheapest_plan(stretches_of(street, sides), widths, plots)
+  writer.put(widths.position, width_bits)
+  writer.put(widths.plot, width_bits)
+  for count in [sides.even, sides.odd, plan.runs.size, plan.exceptions.size, plan.gaps.size] {
+    writer.put(count, widths.position)
+  }
+
+  write_spots(plan.runs, widths, edit writer)
+  write_spots(plan.exceptions, widths, edit writer)
+  for gap in plan.gaps { writer.put(gap, widths.position) }
+  total
+}
+
+fn write_spots(spots: [Spot], widths: Widths, edit writer: Writer) {
+  for spot in spots { writer.put(spot.position, widths.position) }
+  for spot in spots { writer.put(spot.plot, widths.plot) }
+  for spot in spots { writer.put(spot.before, widths.total) }
+}
+
+fn stretches_of(street: [Occupied], sides: Sides) -> List<Stretch> {
+  var stretches = List<Stretch>(), next = 0
+  for occupied in street {
+    position = sides.position_of(occupied.number) else panic("the sides cover every number")
+    if position > next {
+      stretches.push(Stretch { plot: vacant, length: position - next })
+    }
+
+    next = position + 1
+    if edit stretches.last() is some(last) and last.plot == occupied.plot {
+      last.length += 1
+    } else {
+      stretches.push(Stretch { plot: occupied.plot, length: 1 })
+    }
+  }
+
+  stretches
+}
+
+type Plan { runs: List<Spot> = [], exceptions: List<Spot> = [], gaps: List<Size> = [] }
+
+fn cheapest_plan(stretches: [Stretch], widths: Widths, plots: Plots) -> Plan {
+  spot_bits = widths.position + widths.plot + widths.total
+  costs = Costs { run: spot_bits, gap: widths.position, exception: spot_bits }
+  cover = planner.cheapest_cover(stretches, costs)
+
+  var plan = Plan {}, run_plot = vacant, position = 0, before = 0
+  for index, stretch in stretches {
+    if cover[index] != run_plot {
+      run_plot = cover[index]
+      plan.runs.push(Spot { position, plot: run_plot, before })
+    }
+
+    units = plots.unit_count(stretch.plot)
+    if stretch.plot != run_plot {
+      for step in 0..stretch.length {
+        spot = Spot { position: position + step, plot: stretch.plot, before: before + step * units }
+        if spot.plot == vacant { plan.gaps.push(spot.position) } else { plan.exceptions.push(spot) }
+      }
+    }
+
+    position += stretch.length
+    before += stretch.length * units
+  }
+
+  plan
+}
+
+// A view of a street's runs, or of its exceptions.
+type Spots { positions: Column, plots: Column, totals: Column }
+
+inline fn Spots.read(bytes: [u8], first_bit: Size, size: Size, widths: Widths) -> Spots {
+  positions = Column { bytes, first_bit, width: widths.position, size }
+  plots = Column { bytes, first_bit: positions.end_bit(), width: widths.plot, size }
+  totals = Column { bytes, first_bit: plots.end_bit(), width: widths.total, size }
+  Spots { positions, plots, totals }
+}
+
+inline fn Spots.at(self, index: Size) -> Spot {
+  Spot { position: @positions.at(index), plot: @plots.at(index), before: @totals.at(index) }
+}
+
+// A view of a packed street.
+pub type Runs { pub readonly sides: Sides, runs: Spots, exceptions: Spots, gaps: Column }
+
+// `total` is what `write` returned.
+pub inline fn Runs.read(bytes: [u8], first_bit: Size, total: Size) -> Runs {
+  widths = Widths {
+    position: bits.field(bytes, first_bit, width_bits),
+    plot: bits.field(bytes, first_bit + width_bits, width_bits),
+    total: bits.width_of(total),
+  }
+
+  width = widths.position
+  header = Column { bytes, first_bit: first_bit + 2 * width_bits, width, size: header_fields }
+  runs = Spots.read(bytes, header.end_bit(), header.at(2), widths)
+  exceptions = Spots.read(bytes, runs.totals.end_bit(), header.at(3), widths)
+  gaps = Column { bytes, first_bit: exceptions.totals.end_bit(), width, size: header.at(4) }
+  Runs { sides: Sides { even: header.at(0), odd: header.at(1) }, runs, exceptions, gaps }
+}
+
+// Returns the spot at a position, which may be the one just past the end.
+pub inline fn Runs.spot_at(self, position: Size, plots: Plots) -> Spot {
+  exceptions = @exceptions.positions.count_up_to(position)
+  if exceptions > 0 and @exceptions.positions.at(exceptions - 1) == position {
+    return @exceptions.at(exceptions - 1)
+  }
+
+  start = @plain_start(@runs.positions.count_up_to(position), exceptions, plots)
+  gaps = @gaps_before(position)
+  is_gap = gaps < @gaps.size and @gaps.at(gaps) == position
+  filled = position - start.position - (gaps - @gaps_before(start.position))
+  Spot {
+    position,
+    plot: if is_gap or position == @sides.size() { vacant } else { start.plot },
+    before: start.before + filled * plots.unit_count(start.plot),
+  }
+}
+
+// Returns the spot of the address that has `index` of the street's addresses before it.
+pub inline fn Runs.spot_of(self, index: Size, plots: Plots) -> Spot {
+  exceptions = @exceptions.totals.count_up_to(index)
+  start = @plain_start(@runs.totals.count_up_to(index), exceptions, plots)
+  if index < start.before { return @exceptions.at(exceptions - 1) }
+
+  units = plots.unit_count(start.plot)
+  filled = (index - start.before) / units
+
+  // Numbering the positions as if there were no gaps shows which gaps lie before the address.
+  earlier_gaps = @gaps_before(start.position)
+  target = start.position - earlier_gaps + filled
+  gaps = bits.partition_point(earlier_gaps, @gaps.size, gap => @gaps.at(gap) - gap <= target)
+  Spot { position: target + gaps, plot: start.plot, before: start.before + filled * units }
+}
+
+// Returns where the plain part of a run starts, once this many runs have begun and this many
+// exceptions have passed. From there to the next of either, every position but the gaps has the
+// result's plot.
+inline fn Runs.plain_start(self, runs: Size, exceptions: Size, plots: Plots) -> Spot {
+  run = if runs > 0 { @runs.at(runs - 1) } else { Spot { position: 0, plot: vacant, before: 0 } }
+  if exceptions == 0 or @exceptions.positions.at(exceptions - 1) < run.position { return run }
+
+  exception = @exceptions.at(exceptions - 1)
+  before = exception.before + plots.unit_count(exception.plot)
+  Spot { position: exception.position + 1, plot: run.plot, before }
+}
+
+inline fn Runs.gaps_before(self, position: Size) -> Size { @gaps.count_up_to(position - 1) }
