@@ -1,0 +1,90 @@
+// Finds a street's id from its town and name, and those from its id. Streets are numbered in order
+// of town and then name.
+
+import xxh
+import ./bits { Packed }
+
+pub data StreetName { town: Str, street: Str }
+
+// Sorted names, each stored once, since most street names are found in many towns.
+type Names { text: Text, byte_totals: Packed }
+
+// Returns the distinct names, and the id of each name that was given.
+fn Names.of(names: [Str]) -> (Names, Packed) {
+  var sorted = Set.of(names).keys()
+  sorted.sort()
+  var text = "", ids = Map<Str, Int>()
+  for id, name in sorted {
+    text.add(name)
+    ids[name] = id
+  }
+
+  (
+    Names { text, byte_totals: Packed.totals_of(sorted.map(name => name.size)) },
+    Packed.of(names.map(name => ids.get(name) else panic("every name has an id"))),
+  )
+}
+
+inline fn Names.at(self, id: Size) -> Str {
+  (start, end) = @byte_totals.range(id)
+  @text[start..end]
+}
+
+pub type Directory { towns: Names, streets: Names, town_ids: Packed, street_ids: Packed }
+
+// The names have to be in order, with no repeats.
+pub fn Directory.of(names: [StreetName]) -> Directory {
+  (towns, town_ids) = Names.of(names.map(name => name.town))
+  (streets, street_ids) = Names.of(names.map(name => name.street))
+  Directory { towns, streets, town_ids, street_ids }
+}
+
+pub fn Directory.size(self) -> Size { @town_ids.size }
+
+pub inline fn Directory.name_of(self, id: Size) -> StreetName {
+  StreetName { town: @towns.at(@town_ids.at(id)), street: @streets.at(@street_ids.at(id)) }
+}
+
+// A few bits of each name's hash are kept, so that a search seldom reads another street's name.
+const tag_bits = 5
+const tag_mask = (1 << tag_bits) - 1
+
+// A hash table with linear probing. A slot is 0 if it's empty, and otherwise has a street's id plus
+// 1, above its tag. At least one slot is always empty, which ends a search.
+pub type Index { slots: Packed }
+
+pub fn Index.of(directory: Directory) -> Index {
+  var slots = List.filled(directory.size() * 3 / 2 + 1, 0)
+  for id in 0..directory.size() {
+    (home, tag) = home_and_tag(directory.name_of(id), slots.size)
+    var at = home
+    while slots[at] != 0 { at = next_slot(at, slots.size) }
+    slots[at] = ((id + 1) << tag_bits) | tag
+  }
+
+  Index { slots: Packed.of(slots) }
+}
+
+pub fn Index.find(self, directory: Directory, name: StreetName) -> Size? {
+  // Another street is never taken for this one, whatever the hashes are.
+  claim if result is some(id) { directory.name_of(id) == name }
+
+  (home, tag) = home_and_tag(name, @slots.size)
+  var at = home
+  loop {
+    slot = @slots.at(at)
+    if slot == 0 { return none }
+    id = (slot >> tag_bits) - 1
+    if slot & tag_mask == tag and directory.name_of(id) == name { return id }
+    at = next_slot(at, @slots.size)
+  }
+}
+
+inline fn home_and_tag(name: StreetName, slot_count: Size) -> (Size, Int) {
+  hash = xxh.xxh64(name.street, seed: xxh.xxh64(name.town))
+  (Int(hash.mul_high(u64(slot_count))), Int(hash & tag_mask))
+}
+
+inline fn next_slot(at: Size, slot_count: Size) -> Size {
+  if at + 1 == slot_count { 0 } else { at + 1 }
+}

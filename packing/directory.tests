@@ -1,0 +1,35 @@
+test "a street is found only in its own town, by its exact name" {
+  names = [
+    StreetName { town: "Ash", street: "High Street" },
+    StreetName { town: "Ash", street: "Mühlweg" },
+    StreetName { town: "Bray", street: "High Street" },
+  ]
+
+  directory = Directory.of(names)
+  index = Index.of(directory)
+  expect directory.streets.text == "High StreetMühlweg"
+  for id, name in names {
+    expect index.find(directory, name) == id and directory.name_of(id) == name
+  }
+
+  for (town, street) in [("Bray", "Mühlweg"), ("Ash", "high street"), ("AshHigh", " Street")] {
+    expect index.find(directory, StreetName { town, street }) is none
+  }
+}
+
+test "an empty directory finds nothing" {
+  directory = Directory.of([])
+  expect Index.of(directory).find(directory, StreetName { town: "", street: "" }) is none
+}
+
+// With this many, some searches wrap around the table and some meet another street with their tag.
+test "streets whose hashes collide are told apart" {
+  count = each(1, 2, 3, 5, 8, 13, 1000)
+  streets = List.filled_by(2 * count, n => "Street {n.zero_pad(4)}")
+  names = streets.map(street => StreetName { town: "Ash", street })
+  directory = Directory.of(names[..count])
+  index = Index.of(directory)
+  for id, name in names {
+    expect index.find(directory, name) == names[..count].get(id).map(_ => id)
+  }
+}
