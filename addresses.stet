@@ -1,9 +1,109 @@
 // A nation's addresses, packed into a few bits apiece.
+//
+// Add each address to a Builder, which makes a Register. That checks an address, and turns it into
+// a serial number and back, without unpacking anything.
 
 pub module
 
+import ./packing/directory { Index, StreetName }
+import ./packing/layouts
 import ./packing/numbers
+import ./packing/plots { Unit }
+import ./packing/tables { Entry, LooseStreet, Tables }
 
 // The number on a house's or an apartment's door, such as 12 or 12B.
 pub type Number = numbers.Number
 pub type Letter = numbers.Letter
+
+// Names are compared exactly. A building and each of its apartments are separate addresses, so
+// registering one doesn't register another.
+pub data Address { town: Str, street: Str, house: Number, apartment: Number? = none }
+
+pub Address is Shown {
+  fn text(self) -> Text {
+    building = "{@house} {@street}, {@town}"
+    if @apartment is some(apartment) { "Apartment {apartment}, {building}" } else { building }
+  }
+}
+
+// Holds addresses, at about 24 bytes each, until they're packed.
+pub type Builder { towns: Map<Text, Map<Text, List<Entry>>> }
+
+pub fn Builder.new() -> Builder { Builder { towns: Map() } }
+
+// Addresses can come in any order, and one that's added again is only stored once.
+pub fn Builder.add(edit self, address: Address) {
+  edit town = @towns.get_or_insert(address.town, Map())
+  entry = Entry { number: address.house.digits, unit: unit_of(address.house, address.apartment) }
+  town.get_or_insert(address.street, []).push(entry)
+}
+
+pub fn Builder.finish(take self) -> Register {
+  var towns = take @towns
+  for _, edit town in towns {
+    for _, edit entries in town { tables.sort(edit entries) }
+  }
+
+  var streets = List<LooseStreet>()
+  for town, town_streets in towns {
+    for street, entries in town_streets {
+      streets.push(LooseStreet { name: StreetName { town, street }, entries })
+    }
+  }
+
+  streets.sort_by(street => (street.name.town, street.name.street))
+  Register.of(Tables.of(streets))
+}
+
+// A set of addresses that doesn't change.
+//
+// Serial numbers run from 0 in order of town and then street, by the bytes of their names. Within a
+// street, the even side comes before the odd, each in order of house and then apartment.
+pub type Register { tables: Tables, index: Index }
+
+fn Register.of(take tables: Tables) -> Register {
+  index = Index.of(tables.directory)
+  Register { tables, index }
+}
+
+// How many addresses there are.
+pub fn Register.size(self) -> Size { @tables.address_count() }
+
+pub fn Register.has(self, address: Address) -> Bool { @serial_of(address) is not none }
+
+// Returns none if the address isn't in the register.
+pub fn Register.serial_of(self, address: Address) -> Size? {
+  street = try @find_street(address.town, address.street)
+  runs = @tables.runs(street)
+  spot = runs.spot_at(try runs.sides.position_of(address.house.digits), @tables.plots)
+  index = try @tables.plots.index_of(spot.plot, unit_of(address.house, address.apartment))
+  @tables.serial_totals.at(street) + spot.before + index
+}
+
+// Returns none unless `serial` is in 0..size().
+pub fn Register.address_at(self, serial: Int) -> Address? {
+  if not (0 <= serial < @size()) { return none }
+
+  street = @tables.serial_totals.find_range(0, @tables.directory.size(), serial)
+  index = serial - @tables.serial_totals.at(street)
+  runs = @tables.runs(street)
+  spot = runs.spot_of(index, @tables.plots)
+  unit = @tables.plots.unit_at(spot.plot, index - spot.before)
+  name = @tables.directory.name_of(street)
+  digits = runs.sides.number_at(spot.position)
+  house = Number { digits, letter: numbers.letter_of(unit.letter) }
+  Address {
+    town: name.town,
+    street: name.street,
+    house,
+    apartment: layouts.apartment_of(unit.door),
+  }
+}
+
+fn Register.find_street(self, town: Str, street: Str) -> Size? {
+  @index.find(@tables.directory, StreetName { town, street })
+}
+
+fn unit_of(house: Number, apartment: Number?) -> Unit {
+  Unit { letter: numbers.code_of_letter(house.letter), door: layouts.door_of(apartment) }
+}
