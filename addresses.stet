@@ -9,6 +9,7 @@ import ./packing/directory { Index, StreetName }
 import ./packing/layouts
 import ./packing/numbers
 import ./packing/plots { Unit }
+import ./packing/runs { Spot }
 import ./packing/tables { Entry, LooseStreet, Tables }
 
 // The number on a house's or an apartment's door, such as 12 or 12B.
@@ -74,8 +75,7 @@ pub fn Register.has(self, address: Address) -> Bool { @serial_of(address) is not
 // Returns none if the address isn't in the register.
 pub fn Register.serial_of(self, address: Address) -> Size? {
   street = try @find_street(address.town, address.street)
-  runs = @tables.runs(street)
-  spot = runs.spot_at(try runs.sides.position_of(address.house.digits), @tables.plots)
+  spot = try @spot_at(street, address.house.digits)
   index = try @tables.plots.index_of(spot.plot, unit_of(address.house, address.apartment))
   @tables.serial_totals.at(street) + spot.before + index
 }
@@ -98,6 +98,19 @@ pub fn Register.address_at(self, serial: Int) -> Address? {
     house,
     apartment: layouts.apartment_of(unit.door),
   }
+}
+
+// Lists a building's apartments in order. The list is empty for a house that has none, and the
+// result is none if there's no such building.
+pub fn Register.apartments(self, town: Str, street: Str, house: Number) -> List<Number>? {
+  spot = try @spot_at(try @find_street(town, street), house.digits)
+  doors = try @tables.plots.doors(spot.plot, numbers.code_of_letter(house.letter))
+  doors.filter_map(layouts.apartment_of)
+}
+
+inline fn Register.spot_at(self, street: Size, number: u32) -> Spot? {
+  runs = @tables.runs(street)
+  runs.spot_at(try runs.sides.position_of(number), @tables.plots)
 }
 
 fn Register.find_street(self, town: Str, street: Str) -> Size? {

@@ -91,6 +91,17 @@ pub fn Layouts.door_at(self, layout: Size, index: Size) -> Door {
   @run(run).door_at(total - @door_totals.at(run))
 }
 
+pub fn Layouts.doors(self, layout: Size) -> List<Door> {
+  (start, end) = @run_totals.range(layout)
+  var doors = List<Door>()
+  for id in start..end {
+    run = @run(id)
+    for index in 0..run.size { doors.push(run.door_at(index)) }
+  }
+
+  doors
+}
+
 inline fn Layouts.run(self, run: Size) -> Run {
   (before, after) = @door_totals.range(run)
   Run { first: @firsts.at(run), step: @steps.at(run), size: after - before }

@@ -24,6 +24,7 @@ test "layouts agree with plain lists of doors" (drawn: List<List<SmallDoor>>) {
   layouts = Layouts.of(lists)
   for layout, list in lists {
     expect List.filled_by(layouts.door_count(layout), i => layouts.door_at(layout, i)) == list
+    expect layouts.doors(layout) == list
     for door in range_of_doors() { expect layouts.index_of(layout, door) == list.find(door) }
   }
 }

@@ -89,6 +89,12 @@ pub fn Plots.unit_at(self, plot: Size, index: Size) -> Unit {
   Unit { letter: @letters.at(building), door }
 }
 
+// Returns the doors of the plot's building that has this letter, or none if it has no such
+// building.
+pub fn Plots.doors(self, plot: Size, letter: LetterCode) -> List<Door>? {
+  @layouts.doors(@layout_ids.at(try @find_building(plot, letter)))
+}
+
 fn Plots.find_building(self, plot: Size, letter: LetterCode) -> Size? {
   (start, end) = @building_totals.range(plot)
   building = bits.partition_point(start, end, index => @letters.at(index) < letter)
