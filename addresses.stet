@@ -108,6 +108,27 @@ pub fn Register.apartments(self, town: Str, street: Str, house: Number) -> List<
   doors.filter_map(layouts.apartment_of)
 }
 
+// Offers up to `count` real houses on the same side of the street as `digits`, the closest first.
+// In a tie the lower comes first, and 12 comes before 12A. Returns none if there's no such street.
+pub fn Register.closest(
+  self,
+  town: Str,
+  street: Str,
+  digits: u32,
+  count: Size = 3,
+) -> List<Number>? {
+  runs = @tables.runs(try @find_street(town, street))
+  var houses = List<Number>()
+  for occupied in runs.closest(digits, count, @tables.plots) {
+    for letter in @tables.plots.letters_of(occupied.plot) {
+      houses.push(Number { digits: occupied.number, letter: numbers.letter_of(letter) })
+    }
+  }
+
+  houses.truncate(count)
+  houses
+}
+
 inline fn Register.spot_at(self, street: Size, number: u32) -> Spot? {
   runs = @tables.runs(street)
   runs.spot_at(try runs.sides.position_of(number), @tables.plots)

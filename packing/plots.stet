@@ -95,6 +95,12 @@ pub fn Plots.doors(self, plot: Size, letter: LetterCode) -> List<Door>? {
   @layouts.doors(@layout_ids.at(try @find_building(plot, letter)))
 }
 
+// Returns the letters of the plot's buildings, in order.
+pub fn Plots.letters_of(self, plot: Size) -> List<LetterCode> {
+  (start, end) = @building_totals.range(plot)
+  List.filled_by(end - start, index => @letters.at(start + index))
+}
+
 fn Plots.find_building(self, plot: Size, letter: LetterCode) -> Size? {
   (start, end) = @building_totals.range(plot)
   building = bits.partition_point(start, end, index => @letters.at(index) < letter)

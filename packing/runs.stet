@@ -173,6 +173,39 @@ pub inline fn Runs.spot_of(self, index: Size, plots: Plots) -> Spot {
   Spot { position: target + gaps, plot: start.plot, before: start.before + filled * units }
 }
 
+// Returns up to `count` occupied numbers on the same side as `number`, the closest first, and the
+// lower first in a tie. It steps by serial numbers, so it crosses any vacant stretch in one search.
+pub fn Runs.closest(self, number: u32, count: Size, plots: Plots) -> List<Occupied> {
+  (start, end) = @sides.range(number)
+  side = (@spot_at(start, plots).before, @spot_at(end, plots).before)
+  target = start + Int(number / 2)  // This may be past the end of the side.
+  split = @spot_at(min(target, end), plots).before
+
+  var found = List<Occupied>()
+  var below = @spot_within(side, split - 1, plots), above = @spot_within(side, split, plots)
+  while found.size < count {
+    spot = closer(below, above, target) else break
+    found.push(Occupied { number: @sides.number_at(spot.position), plot: spot.plot })
+    if spot.position < target {
+      below = @spot_within(side, spot.before - 1, plots)
+    } else {
+      above = @spot_within(side, spot.before + plots.unit_count(spot.plot), plots)
+    }
+  }
+
+  found
+}
+
+fn Runs.spot_within(self, range: (Size, Size), index: Int, plots: Plots) -> Spot? {
+  if range.0 <= index < range.1 { @spot_of(index, plots) } else { none }
+}
+
+fn closer(below: Spot?, above: Spot?, target: Size) -> Spot? {
+  low = below else return above
+  high = above else return below
+  if target - low.position <= high.position - target { low } else { high }
+}
+
 // Returns where the plain part of a run starts, once this many runs have begun and this many
 // exceptions have passed. From there to the next of either, every position but the gaps has the
 // result's plot.
