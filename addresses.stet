@@ -52,7 +52,7 @@ pub fn Builder.finish(take self) -> Register {
     }
   }
 
-  streets.sort_by(street => (street.name.town, street.name.street))
+  streets.sort_by(street => street.name)
   Register.of(Tables.of(streets))
 }
 

@@ -47,6 +47,17 @@ pub inline fn Column.count_up_to(self, limit: Int) -> Size {
   partition_point(0, @size, index => @at(index) <= limit)
 }
 
+// Whether the fields are in order, with no repeats, and are all less than `limit`.
+pub fn Column.rises_below(self, limit: Int) -> Bool {
+  var previous = -1
+  for index in 0..@size {
+    if @at(index) <= previous { return false }
+    previous = @at(index)
+  }
+
+  previous < limit
+}
+
 // Returns the first index in start..end that isn't early, or `end` if they all are. The early ones
 // have to come first. Each step is a conditional move, since a branch would be hard to predict.
 pub inline fn partition_point(start: Size, end: Size, is_early: fn(Int) -> Bool) -> Size {
@@ -90,4 +101,15 @@ pub inline fn Packed.range(self, index: Int) -> (Size, Size) { (@at(index), @at(
 // In a column of running totals, the item in start..end whose range has `value`.
 pub inline fn Packed.find_range(self, start: Size, end: Size, value: Int) -> Size {
   partition_point(start + 1, end, index => @at(index) <= value) - 1
+}
+
+// If these are running totals for `count` items, returns the grand total. No item may be empty,
+// apart from the first if that's allowed, which also keeps a forged `count` from taking long.
+pub fn Packed.checked_total(self, count: Int, first_may_be_empty: Bool = false) -> Size? {
+  if count < 0 or @size != count + 1 or @at(0) != 0 { return none }
+  for index in Int(first_may_be_empty)..count {
+    if @at(index) >= @at(index + 1) { return none }
+  }
+
+  @at(count)
 }

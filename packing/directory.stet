@@ -6,6 +6,8 @@ import ./bits { Packed }
 
 pub data StreetName { town: Str, street: Str }
 
+pub StreetName is Ordered
+
 // Sorted names, each stored once, since most street names are found in many towns.
 type Names { text: Text, byte_totals: Packed }
 
@@ -30,6 +32,17 @@ inline fn Names.at(self, id: Size) -> Str {
   @text[start..end]
 }
 
+fn Names.size(self) -> Int { @byte_totals.size - 1 }
+
+fn Names.is_sound(self) -> Bool {
+  if @byte_totals.checked_total(@size(), first_may_be_empty: true) != @text.size { return false }
+  for id in 0..@size() {
+    if not @text.is_boundary(@byte_totals.at(id)) { return false }
+  }
+
+  true
+}
+
 pub type Directory { towns: Names, streets: Names, town_ids: Packed, street_ids: Packed }
 
 // The names have to be in order, with no repeats.
@@ -43,6 +56,19 @@ pub fn Directory.size(self) -> Size { @town_ids.size }
 
 pub inline fn Directory.name_of(self, id: Size) -> StreetName {
   StreetName { town: @towns.at(@town_ids.at(id)), street: @streets.at(@street_ids.at(id)) }
+}
+
+// Whether the other methods can rely on this directory, which may have come from a file.
+pub fn Directory.is_sound(self) -> Bool {
+  if not @towns.is_sound() or not @streets.is_sound() { return false }
+  if @street_ids.size != @size() { return false }
+
+  for id in 0..@size() {
+    if @town_ids.at(id) >= @towns.size() or @street_ids.at(id) >= @streets.size() { return false }
+    if id > 0 and not (@name_of(id - 1) < @name_of(id)) { return false }
+  }
+
+  true
 }
 
 // A few bits of each name's hash are kept, so that a search seldom reads another street's name.

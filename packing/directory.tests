@@ -33,3 +33,11 @@ test "streets whose hashes collide are told apart" {
     expect index.find(directory, name) == names[..count].get(id).map(_ => id)
   }
 }
+
+test "a repeated street, a missing name or half a character isn't sound" {
+  good = Directory.of(["a", "é"].map(street => StreetName { town: "", street }))
+  expect good.is_sound()
+  expect not Directory { ..good, street_ids: Packed.of([0, each(0, 2)]) }.is_sound()
+  halved = Names { text: "aé", byte_totals: Packed.totals_of([2, 1]) }
+  expect not Directory { ..good, streets: halved }.is_sound()
+}

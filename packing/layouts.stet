@@ -106,3 +106,26 @@ inline fn Layouts.run(self, run: Size) -> Run {
   (before, after) = @door_totals.range(run)
   Run { first: @firsts.at(run), step: @steps.at(run), size: after - before }
 }
+
+pub fn Layouts.size(self) -> Int { @run_totals.size - 1 }
+
+// Whether the other methods can rely on these layouts, which may have come from a file.
+pub fn Layouts.is_sound(self) -> Bool {
+  run_count = @run_totals.checked_total(@size()) else return false
+  if @firsts.size != run_count or @steps.size != run_count { return false }
+  if @door_totals.checked_total(run_count) is none { return false }
+
+  for layout in 0..@size() {
+    (start, end) = @run_totals.range(layout)
+    var last_door: i128 = -1
+    for id in start..end {
+      run = @run(id)
+      if run.step == 0 or run.first <= last_door { return false }
+      last_door = i128(run.size - 1) * run.step + run.first
+    }
+
+    if last_door > numbers.number_codes { return false }
+  }
+
+  true
+}

@@ -22,6 +22,7 @@ test "layouts agree with plain lists of doors" (drawn: List<List<SmallDoor>>) {
     .map(list => range_of_doors().filter(door => list.any(chosen => chosen == door)))
 
   layouts = Layouts.of(lists)
+  expect layouts.is_sound()
   for layout, list in lists {
     expect List.filled_by(layouts.door_count(layout), i => layouts.door_at(layout, i)) == list
     expect layouts.doors(layout) == list
@@ -30,3 +31,10 @@ test "layouts agree with plain lists of doors" (drawn: List<List<SmallDoor>>) {
 }
 
 fn range_of_doors() -> List<Door> { List.filled_by(25, door => door) }
+
+test "runs that overlap, stand still or pass the last door aren't sound" {
+  good = Layouts.of([[1, 2, 3, 7, 9]])
+  expect good.is_sound()
+  expect not Layouts { ..good, firsts: Packed.of([1, 3]) }.is_sound()
+  expect not Layouts { ..good, steps: Packed.of([1, each(0, numbers.number_codes)]) }.is_sound()
+}

@@ -106,3 +106,28 @@ fn Plots.find_building(self, plot: Size, letter: LetterCode) -> Size? {
   building = bits.partition_point(start, end, index => @letters.at(index) < letter)
   if building < end and @letters.at(building) == letter { building } else { none }
 }
+
+pub fn Plots.size(self) -> Int { @building_totals.size - 1 }
+
+// Whether the other methods can rely on these plots, which may have come from a file.
+pub fn Plots.is_sound(self) -> Bool {
+  count = @building_totals.checked_total(@size(), first_may_be_empty: true) else return false
+  if @size() == 0 or @building_totals.range(vacant) != (0, 0) { return false }
+  if @letters.size != count or @layout_ids.size != count { return false }
+  if @unit_totals.checked_total(count) is none or not @layouts.is_sound() { return false }
+
+  for plot in 0..@size() {
+    (start, end) = @building_totals.range(plot)
+    for building in start..end {
+      letter = @letters.at(building)
+      if letter >= numbers.letter_codes { return false }
+      if building > start and letter <= @letters.at(building - 1) { return false }
+
+      layout = @layout_ids.at(building)
+      (before, after) = @unit_totals.range(building)
+      if layout >= @layouts.size() or after - before != @layouts.door_count(layout) { return false }
+    }
+  }
+
+  true
+}

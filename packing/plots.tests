@@ -27,10 +27,21 @@ test "plots agree with plain lists of units" (masks: List<u16>) {
   var catalog = Catalog.new()
   drafts = lists.map(list => catalog.add(list))
   (plots, ids) = catalog.finish()
+  expect plots.is_sound()
 
   for at, list in lists {
     plot = ids[drafts[at]]
     expect List.filled_by(plots.unit_count(plot), index => plots.unit_at(plot, index)) == list
     for unit in units { expect plots.index_of(plot, unit) == list.find(unit) }
   }
+}
+
+test "a plot with a bad letter, layout or total isn't sound" {
+  var catalog = Catalog.new()
+  _ = catalog.add([house, annex])
+  good = catalog.finish().0
+  expect good.is_sound()
+  expect not Plots { ..good, letters: Packed.of([0, each(0, 27)]) }.is_sound()
+  expect not Plots { ..good, layout_ids: Packed.of([0, 1]) }.is_sound()
+  expect not Plots { ..good, unit_totals: Packed.totals_of([1, 2]) }.is_sound()
 }

@@ -24,7 +24,7 @@ const header_fields = 5
 pub data Occupied { number: u32, plot: Size }
 
 // A position, the plot that's there, and how many of the street's addresses come before it.
-pub data Spot { position: Size, plot: Size, before: Size }
+pub data Spot { position: Size, plot: Size, before: Int }
 
 type Widths { position: Width, plot: Width, total: Width }
 
@@ -219,3 +219,57 @@ inline fn Runs.plain_start(self, runs: Size, exceptions: Size, plots: Plots) -> 
 }
 
 inline fn Runs.gaps_before(self, position: Size) -> Size { @gaps.count_up_to(position - 1) }
+
+// Whether these bits, which may have come from a file, are a street of `total` addresses that the
+// methods of Runs can rely on. The bits have to lie inside `bytes`.
+pub fn is_sound(bytes: [u8], first_bit: Size, end_bit: Size, total: Size, plots: Plots) -> Bool {
+  if not has_sound_header(bytes, first_bit, end_bit) { return false }
+  runs = Runs.read(bytes, first_bit, total)
+  runs.gaps.end_bit() == end_bit and runs.is_in_range(plots) and runs.adds_up_to(total, plots)
+}
+
+fn has_sound_header(bytes: [u8], first_bit: Size, end_bit: Size) -> Bool {
+  fields_bit = first_bit + 2 * width_bits
+  if fields_bit > end_bit { return false }
+  width = bits.field(bytes, first_bit, width_bits)
+  if width > bits.width_of(2 * sides.max_side_size) { return false }
+  if bits.field(bytes, first_bit + width_bits, width_bits) > bits.max_width { return false }
+
+  header = Column { bytes, first_bit: fields_bit, width, size: header_fields }
+  header.end_bit() <= end_bit and max(header.at(0), header.at(1)) <= sides.max_side_size
+}
+
+fn Runs.is_in_range(self, plots: Plots) -> Bool {
+  for spots in [@runs, @exceptions] {
+    if not spots.positions.rises_below(@sides.size()) { return false }
+    for index in 0..spots.plots.size {
+      if spots.plots.at(index) >= plots.size() { return false }
+    }
+  }
+
+  @gaps.rises_below(@sides.size())
+}
+
+// Whether each running total, and the street's own, follows from the records before it.
+fn Runs.adds_up_to(self, total: Size, plots: Plots) -> Bool {
+  for run in 0..@runs.positions.size {
+    spot = @runs.at(run)
+    exceptions = @exceptions.positions.count_up_to(spot.position - 1)
+    if not @leads_to(@plain_start(run, exceptions, plots), spot, plots) { return false }
+  }
+
+  for exception in 0..@exceptions.positions.size {
+    spot = @exceptions.at(exception)
+    runs = @runs.positions.count_up_to(spot.position)
+    if not @leads_to(@plain_start(runs, exception, plots), spot, plots) { return false }
+  }
+
+  last = @plain_start(@runs.positions.size, @exceptions.positions.size, plots)
+  @leads_to(last, Spot { position: @sides.size(), plot: vacant, before: total }, plots)
+}
+
+fn Runs.leads_to(self, start: Spot, end: Spot, plots: Plots) -> Bool {
+  gaps = @gaps_before(end.position) - @gaps_before(start.position)
+  filled = end.position - start.position - gaps
+  filled.checked_mul(plots.unit_count(start.plot)) == end.before - start.before
+}

@@ -49,7 +49,8 @@ fn expect_reads_back(even: Str, odd: Str, plots: Plots) {
   writer.put(0b101, 3)
   total = write(street, plots, edit writer)
   runs = Runs.read(writer.bytes, 3, total)
-  expect runs.gaps.end_bit() == writer.bit_count
+  expect is_sound(writer.bytes, 3, writer.bit_count, total, plots)
+  expect not is_sound(writer.bytes, 3, writer.bit_count, total + 1, plots)
 
   var before = 0
   row = even.trim_end_chars("0") + odd.trim_end_chars("0") + "0"

@@ -59,3 +59,20 @@ pub inline fn Tables.runs(self, street: Size) -> Runs {
   (start, end) = @serial_totals.range(street)
   Runs.read(@streets, @bit_totals.at(street), end - start)
 }
+
+// Whether the tables, which may have come from a file, give every address one serial number and
+// every serial number one address.
+pub fn Tables.is_sound(self) -> Bool {
+  if not @directory.is_sound() or not @plots.is_sound() { return false }
+  if @serial_totals.checked_total(@directory.size()) is none { return false }
+  bit_count = @bit_totals.checked_total(@directory.size()) else return false
+  if @streets.size != bits.padded_size(bit_count) { return false }
+
+  for street in 0..@directory.size() {
+    (first_bit, end_bit) = @bit_totals.range(street)
+    (start, end) = @serial_totals.range(street)
+    if not runs.is_sound(@streets, first_bit, end_bit, end - start, @plots) { return false }
+  }
+
+  true
+}
