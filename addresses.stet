@@ -6,6 +6,7 @@
 pub module
 
 import ./packing/directory { Index, StreetName }
+import ./packing/file
 import ./packing/layouts
 import ./packing/numbers
 import ./packing/plots { Unit }
@@ -15,6 +16,9 @@ import ./packing/tables { Entry, LooseStreet, Tables }
 // The number on a house's or an apartment's door, such as 12 or 12B.
 pub type Number = numbers.Number
 pub type Letter = numbers.Letter
+
+// Why bytes couldn't be loaded: `:not_a_register`, `:bad_checksum` or `:inconsistent`.
+pub type LoadError = file.LoadError
 
 // Names are compared exactly. A building and each of its apartments are separate addresses, so
 // registering one doesn't register another.
@@ -66,6 +70,14 @@ fn Register.of(take tables: Tables) -> Register {
   index = Index.of(tables.directory)
   Register { tables, index }
 }
+
+// Loads what `to_bytes` wrote, and checks all of it first.
+pub fn Register.from_bytes(saved: [u8]) -> Register fails LoadError {
+  Register.of(file.read(saved))
+}
+
+// The same set of addresses always gives the same bytes.
+pub fn Register.to_bytes(self) -> List<u8> { file.write(@tables) }
 
 // How many addresses there are.
 pub fn Register.size(self) -> Size { @tables.address_count() }

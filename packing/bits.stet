@@ -1,6 +1,8 @@
 // Columns of numbers that take only as many bits as their largest needs, and are read and searched
 // in place. Bits are stored lowest first.
 
+import bytes { Bytes }
+
 // Any field of this width can be read with one 64-bit load, whichever bit it starts at.
 pub const max_width = 56
 
@@ -74,6 +76,8 @@ pub inline fn partition_point(start: Size, end: Size, is_early: fn(Int) -> Bool)
 // A column that owns its bytes.
 pub type Packed { bytes: List<u8>, width: Width, pub readonly size: Size }
   where bytes.size == padded_size(size * width)
+
+pub Packed is Bytes
 
 pub fn Packed.of(values: [Int]) -> Packed {
   width = width_of(values.max() else 0)

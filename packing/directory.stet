@@ -1,6 +1,7 @@
 // Finds a street's id from its town and name, and those from its id. Streets are numbered in order
 // of town and then name.
 
+import bytes { Bytes }
 import xxh
 import ./bits { Packed }
 
@@ -10,6 +11,8 @@ pub StreetName is Ordered
 
 // Sorted names, each stored once, since most street names are found in many towns.
 type Names { text: Text, byte_totals: Packed }
+
+pub Names is Bytes
 
 // Returns the distinct names, and the id of each name that was given.
 fn Names.of(names: [Str]) -> (Names, Packed) {
@@ -44,6 +47,8 @@ fn Names.is_sound(self) -> Bool {
 }
 
 pub type Directory { towns: Names, streets: Names, town_ids: Packed, street_ids: Packed }
+
+pub Directory is Bytes
 
 // The names have to be in order, with no repeats.
 pub fn Directory.of(names: [StreetName]) -> Directory {

@@ -1,6 +1,7 @@
 // A layout is the set of doors in one building. Each is stored once, however many buildings share
 // it, as runs of evenly spaced doors: 101 to 104 is one run, and so is 2A to 2F.
 
+import bytes { Bytes }
 import ./bits { Packed }
 import ./numbers { Number }
 
@@ -41,6 +42,8 @@ pub type Layouts {
   steps: Packed,
   door_totals: Packed,  // For each run and then for the end, how many doors come before it.
 }
+
+pub Layouts is Bytes
 
 // Each layout's doors have to be in order, with at least one and no repeats.
 pub fn Layouts.of(layouts: [List<Door>]) -> Layouts {

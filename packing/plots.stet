@@ -1,6 +1,7 @@
 // A plot is all that stands at one house number: 12 alone, or 12, 12A and 12B, each with a layout
 // of doors. Each kind of plot is stored once for the nation, and streets refer to it by its id.
 
+import bytes { Bytes }
 import ./bits { Packed }
 import ./layouts { Door, Layouts }
 import ./numbers { LetterCode }
@@ -57,6 +58,8 @@ pub type Plots {
   layout_ids: Packed,
   unit_totals: Packed,  // For each building and then for the end, how many units come before.
 }
+
+pub Plots is Bytes
 
 fn Plots.of(plots: [List<Building>], take layouts: Layouts) -> Plots {
   buildings = plots.flatten()

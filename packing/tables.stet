@@ -1,5 +1,6 @@
 // All of a register's packed data, and how it's made from loose addresses.
 
+import bytes { Bytes }
 import ./bits { Packed, Writer }
 import ./directory { Directory, StreetName }
 import ./plots { Catalog, Plots, Unit }
@@ -24,6 +25,8 @@ pub data Tables {
   bit_totals: Packed,     // The same for the bits of `streets`.
   streets: List<u8>,
 }
+
+pub Tables is Bytes { is_saved = true }
 
 // The streets have to be in order of their names, and each one's entries sorted.
 pub fn Tables.of(streets: [LooseStreet]) -> Tables {

@@ -1,0 +1,90 @@
+import addresses { Address, Register }
+import crc
+import random
+import ./plain { Terrace, on_street, register_of }
+
+// It has runs, gaps, exceptions, letters, layouts and several streets.
+fn sample() -> List<Address> {
+  long = "1 3 5 7 11 13 13A 15 17 19 21 25 27 2/1 2/2 4/1 4/2 6/1 6/2 8/1 8/2 40B/1A 40B/1B 40B/7"
+  long.words().map(text => on_street("Ash", "High Street", text))
+    + [on_street("Ash", "Mühlweg", "7"), on_street("Bray", "High Street", "90")]
+}
+
+test "a saved register loads with the same addresses" (terraces: List<Terrace>) {
+  list = plain.in_serial_order(plain.addresses_of(terraces))
+  loaded = Register.from_bytes(register_of(list).to_bytes())
+  expect loaded.size() == list.size
+  for serial, address in list {
+    expect loaded.serial_of(address) == serial and loaded.address_at(serial) == address
+  }
+}
+
+test "order and repeats make no difference to the bytes" (terraces: List<Terrace>, seed: Int) {
+  list = plain.addresses_of(terraces)
+  var shuffled = list + list, rng = random.new(seed)
+  rng.shuffle(edit shuffled)
+  expect register_of(shuffled).to_bytes() == register_of(list).to_bytes()
+}
+
+test "a file that's cut short, added to or has any bit flipped is refused" {
+  saved = register_of(sample()).to_bytes()
+  expect Register.from_bytes(saved) succeeds
+  expect Register.from_bytes(saved + [0]) fails :bad_checksum
+  for at in 0..saved.size {
+    expected: addresses.LoadError = if at < 4 { :not_a_register } else { :bad_checksum }
+    expect refusal(saved[..at]) == expected
+    for bit in 0..8 {
+      var damaged = copy saved
+      damaged[at] ^= u8(1) << bit
+      expect refusal(damaged) == expected
+    }
+  }
+}
+
+fn refusal(saved: [u8]) -> addresses.LoadError? {
+  _ = Register.from_bytes(saved) catch e { return e }
+  none
+}
+
+// Flips bits and mends the checksum. That may describe another register, which has to keep the
+// rules too. Returns whether it loaded.
+fn try_forgery(saved: [u8], flips: [Int]) -> Bool {
+  var forged = copy saved[..saved.size - 4]
+  for flip in flips {
+    forged[4 + flip / 8 % (forged.size - 4)] ^= u8(1) << (flip % 8)
+  }
+
+  forged.put_le32(crc.crc32(0, forged))
+  register = Register.from_bytes(forged) catch e {
+    expect e is :inconsistent
+    return false
+  }
+
+  for serial in 0..register.size() {
+    address = register.address_at(serial) else panic("a serial number has no address")
+    expect register.serial_of(address) == serial
+    offered = register.closest(address.town, address.street, address.house.digits, 27) else []
+    expect offered.has(address.house)
+    listed = register.apartments(address.town, address.street, address.house) else []
+    if address.apartment is some(apartment) { expect listed.has(apartment) }
+  }
+
+  for address in sample() {
+    if register.serial_of(address) is some(serial) { expect register.address_at(serial) == address }
+  }
+
+  true
+}
+
+test "a forgery of any one bit is refused, or is a consistent register" {
+  saved = register_of(sample()).to_bytes()
+  bit_count = 8 * (saved.size - 8)
+  loaded = List.filled_by(bit_count, bit => try_forgery(saved, [bit])).count(did_load => did_load)
+  expect 0 < loaded < bit_count
+}
+
+type Flips = List<u16> where it.size <= 4
+
+test "a forgery of several bits is refused, or is a consistent register" (flips: Flips) {
+  _ = try_forgery(register_of(sample()).to_bytes(), flips.map(flip => Int(flip)))
+}
