@@ -1,0 +1,80 @@
+// Packs a made-up nation, and prints its size and how long each call takes.
+//
+//   bench [ADDRESSES]
+
+import addresses { Address, Builder, Number, Register }
+import random
+import ../made_up
+
+const default_size = 30_000_000
+const query_count = 1_000_000
+
+fn main() -> u8 {
+  size = match Env.args() {
+    [] => default_size
+    [text] if text.to_int() is some(count) and 0 < count <= Size.largest() => count
+    else => {
+      Log.line("usage: bench [ADDRESSES]")
+      return 2
+    }
+  }
+
+  var builder = Builder.new(), streets = 0
+  var start = Clock.monotonic()
+  made_up.each_street(size, 1, street => {
+    streets += 1
+    for home in street.homes { builder.add(street.address(home)) }
+  })
+
+  Console.print(
+    "made up and added {size.with_commas()} addresses in {streets.with_commas()} streets: {Clock.monotonic() - start}"
+  )
+  start = Clock.monotonic()
+  saved = builder.finish().to_bytes()
+  Console.print("packed: {Clock.monotonic() - start}")
+  bits = 8.0 * F64(saved.size) / F64(size)
+  Console.print("saved: {saved.size.with_commas()} bytes, or {bits.to_fixed(2)} bits an address")
+  start = Clock.monotonic()
+  register = Register.from_bytes(saved)
+  Console.print("loaded and checked: {Clock.monotonic() - start}")
+  time_queries(register)
+  0
+}
+
+// A form's names are its own, and aren't borrowed from the register.
+type Typed { town: Text, street: Text, house: Number, apartment: Number? }
+
+fn Typed.address(self) -> Address {
+  Address { town: @town, street: @street, house: @house, apartment: @apartment }
+}
+
+fn time_queries(register: Register) {
+  var rng = random.new(2)
+  serials = List.filled_by(query_count, _ => rng.below(register.size()))
+  typed = serials.map(serial => {
+    found = register.address_at(serial) else panic("a serial number has no address")
+    Typed { town: found.town, street: found.street, house: found.house, apartment: found.apartment }
+  })
+
+  time(
+    "address_at",
+    i => register.address_at(serials[i]).map(a => a.street.size + a.house.digits) else 0,
+  )
+  time("serial_of", i => register.serial_of(typed[i].address()) else 0)
+  time("apartments", i => {
+    register.apartments(typed[i].town, typed[i].street, typed[i].house)?.size else 0
+  })
+
+  time("closest", i => {
+    register.closest(typed[i].town, typed[i].street, typed[i].house.digits)?.size else 0
+  })
+}
+
+// The sum of the answers is printed so that no work can be left out.
+fn time(name: Str, query: fn(Int) -> Int) {
+  start = Clock.monotonic()
+  var sum = 0
+  for i in 0..query_count { sum += query(i) }
+  nanoseconds = (Clock.monotonic() - start).micros() * 1000 / query_count
+  Console.print("{name}: {nanoseconds} ns a call (sum {sum})")
+}
