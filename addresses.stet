@@ -5,6 +5,7 @@
 
 pub module
 
+import ./packing/bits { Shortcuts }
 import ./packing/directory { Index, StreetName }
 import ./packing/file
 import ./packing/layouts
@@ -64,11 +65,12 @@ pub fn Builder.finish(take self) -> Register {
 //
 // Serial numbers run from 0 in order of town and then street, by the bytes of their names. Within a
 // street, the even side comes before the odd, each in order of house and then apartment.
-pub type Register { tables: Tables, index: Index }
+pub type Register { tables: Tables, index: Index, shortcuts: Shortcuts }
 
 fn Register.of(take tables: Tables) -> Register {
   index = Index.of(tables.directory)
-  Register { tables, index }
+  shortcuts = Shortcuts.of(tables.serial_totals)
+  Register { tables, index, shortcuts }
 }
 
 // Loads what `to_bytes` wrote, and checks all of it first.
@@ -96,7 +98,7 @@ pub fn Register.serial_of(self, address: Address) -> Size? {
 pub fn Register.address_at(self, serial: Int) -> Address? {
   if not (0 <= serial < @size()) { return none }
 
-  street = @tables.serial_totals.find_range(0, @tables.directory.size(), serial)
+  street = @shortcuts.find_range(@tables.serial_totals, serial)
   index = serial - @tables.serial_totals.at(street)
   runs = @tables.runs(street)
   spot = runs.spot_of(index, @tables.plots)

@@ -107,6 +107,29 @@ pub inline fn Packed.find_range(self, start: Size, end: Size, value: Int) -> Siz
   partition_point(start + 1, end, index => @at(index) <= value) - 1
 }
 
+// Narrows a search of a long column of running totals to a few items, which saves most of its cache
+// misses. It notes which item has every (1 << shift)th value, about once for every four items.
+pub type Shortcuts { shift: Int, items: Packed }
+
+pub fn Shortcuts.of(totals: Packed) -> Shortcuts {
+  count = totals.size - 1
+  grand_total = totals.at(count)
+  shift = width_of(grand_total / max(count, 1)) + 1
+  var items = List<Int>(), item = 0
+  for sample in 0..=(grand_total >> shift) + 1 {
+    while item + 1 < count and totals.at(item + 1) <= sample << shift { item += 1 }
+    items.push(item)
+  }
+
+  Shortcuts { shift, items: Packed.of(items) }
+}
+
+// Does what `find_range` does over all the items. `value` has to be less than the grand total.
+pub inline fn Shortcuts.find_range(self, totals: Packed, value: Size) -> Size {
+  (first, last) = @items.range(value >> @shift)
+  totals.find_range(first, last + 1, value)
+}
+
 // If these are running totals for `count` items, returns the grand total. No item may be empty,
 // apart from the first if that's allowed, which also keeps a forged `count` from taking long.
 pub fn Packed.checked_total(self, count: Int, first_may_be_empty: Bool = false) -> Size? {

@@ -36,3 +36,12 @@ test "running totals say which item has a value" {
   expect totals.range(2) == (3, 6)
   expect List.filled_by(6, value => totals.find_range(0, 3, value)) == [0, 0, 1, 2, 2, 2]
 }
+
+test "shortcuts lead to the item that has a value" (drawn: List<u8>) {
+  // Some items are much larger than the rest, so that several shortcuts lead to one.
+  sizes = drawn.map(size => if size > 250 { Int(size) } else { Int(size) % 4 + 1 })
+  totals = Packed.totals_of(sizes)
+  shortcuts = Shortcuts.of(totals)
+  owners = List.filled_by(sizes.size, item => List.filled(sizes[item], item)).flatten()
+  for value, item in owners { expect shortcuts.find_range(totals, value) == item }
+}
