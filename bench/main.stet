@@ -8,6 +8,7 @@ import ../made_up
 
 const default_size = 30_000_000
 const query_count = 1_000_000
+const rounds = 5
 
 fn main() -> u8 {
   size = match Env.args() {
@@ -70,11 +71,14 @@ fn time_queries(register: Register) {
   })
 }
 
-// The sum of the answers is printed so that no work can be left out.
+// Prints the best of several rounds, and the sum of the answers so that no work can be left out.
 fn time(name: Str, query: fn(Int) -> Int) {
-  start = Clock.monotonic()
-  var sum = 0
-  for i in 0..query_count { sum += query(i) }
-  nanoseconds = (Clock.monotonic() - start).micros() * 1000 / query_count
-  Console.print("{name}: {nanoseconds} ns a call (sum {sum})")
+  var sum = 0, best = Duration.from_seconds(3600)
+  for _ in 0..rounds {
+    start = Clock.monotonic()
+    for i in 0..query_count { sum += query(i) }
+    best = min(best, Clock.monotonic() - start)
+  }
+
+  Console.print("{name}: {best.micros() * 1000 / query_count} ns a call (sum {sum})")
 }
