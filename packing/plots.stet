@@ -9,6 +9,11 @@ import ./numbers { LetterCode }
 // The id of the plot that has no addresses.
 pub const vacant = 0
 
+// The id of the plot that has one house, with no letter and no apartments. Most plots are like
+// this, so the methods below answer for it without reading their tables.
+const lone_house = 1
+const front_door = Unit { letter: 0, door: 0 }
+
 // One address on a plot. They're ordered by letter, and then by door.
 pub data Unit { letter: LetterCode, door: Door }
 
@@ -22,11 +27,18 @@ pub type Catalog {
 }
 
 pub fn Catalog.new() -> Catalog {
-  Catalog { layout_ids: Map(), plot_ids: Map.of_pairs([(List<Building>(), vacant)]), uses: [0] }
+  var catalog = Catalog { layout_ids: Map(), plot_ids: Map(), uses: [] }
+  _ = catalog.find_or_insert([])
+  _ = catalog.find_or_insert([front_door])
+  catalog
 }
 
 // Returns a draft id for the plot with these units, which have to be in order with no repeats.
 pub fn Catalog.add(edit self, units: [Unit]) -> Size {
+  if units == [front_door] { lone_house } else { @find_or_insert(units) }
+}
+
+fn Catalog.find_or_insert(edit self, units: [Unit]) -> Size {
   var buildings = List<Building>()
   for building in units.chunks_by(unit => unit.letter) {
     layout = @layout_ids.get_or_insert(building.map(unit => unit.door), @layout_ids.size)
@@ -39,12 +51,12 @@ pub fn Catalog.add(edit self, units: [Unit]) -> Size {
   draft_id
 }
 
-// Returns the plots, and the final id for each draft id. The commonest plots get the lowest ids,
-// since a street's ids are all as wide as its highest.
+// Returns the plots, and the final id for each draft id. Of the other plots, the commonest get the
+// lowest ids, since a street's ids are all as wide as its highest.
 pub fn Catalog.finish(self) -> (Plots, List<Size>) {
   drafts = @plot_ids.keys()
   var order: List<Size> = List.filled_by(drafts.size, draft_id => draft_id)
-  order[vacant + 1..].sort_by_int(draft_id => -@uses[draft_id])
+  order[lone_house + 1..].sort_by_int(draft_id => -@uses[draft_id])
 
   var final_ids: List<Size> = List.filled(order.size, 0)
   for id, draft_id in order { final_ids[draft_id] = id }
@@ -72,19 +84,27 @@ fn Plots.of(plots: [List<Building>], take layouts: Layouts) -> Plots {
   }
 }
 
-pub fn Plots.unit_count(self, plot: Size) -> Size {
+pub inline fn Plots.unit_count(self, plot: Size) -> Size {
+  if plot <= lone_house { return Int(plot == lone_house) }
+
   (start, end) = @building_totals.range(plot)
   @unit_totals.at(end) - @unit_totals.at(start)
 }
 
 // Returns how many of the plot's units come before this one, or none if it has no such unit.
 pub fn Plots.index_of(self, plot: Size, unit: Unit) -> Size? {
+  if plot == lone_house {
+    return if unit == front_door { 0 } else { none }
+  }
+
   building = try @find_building(plot, unit.letter)
   index = try @layouts.index_of(@layout_ids.at(building), unit.door)
   @unit_totals.at(building) - @unit_totals.at(@building_totals.at(plot)) + index
 }
 
 pub fn Plots.unit_at(self, plot: Size, index: Size) -> Unit {
+  if plot == lone_house { return front_door }
+
   (start, end) = @building_totals.range(plot)
   total = @unit_totals.at(start) + index
   building = @unit_totals.find_range(start, end, total)
@@ -115,7 +135,7 @@ pub fn Plots.size(self) -> Int { @building_totals.size - 1 }
 // Whether the other methods can rely on these plots, which may have come from a file.
 pub fn Plots.is_sound(self) -> Bool {
   count = @building_totals.checked_total(@size(), first_may_be_empty: true) else return false
-  if @size() == 0 or @building_totals.range(vacant) != (0, 0) { return false }
+  if @size() <= lone_house or @building_totals.range(vacant) != (0, 0) { return false }
   if @letters.size != count or @layout_ids.size != count { return false }
   if @unit_totals.checked_total(count) is none or not @layouts.is_sound() { return false }
 
@@ -132,5 +152,7 @@ pub fn Plots.is_sound(self) -> Bool {
     }
   }
 
-  true
+  @building_totals.range(lone_house) == (0, 1)
+    and @unit_totals.range(0) == (0, 1)
+    and @doors(lone_house, front_door.letter) == [front_door.door]
 }
