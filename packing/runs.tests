@@ -82,3 +82,31 @@ test "a long street reads back" (even: List<(Kind, Length)>, odd: List<(Kind, Le
 fn digits_of(side: [(Kind, Length)]) -> Text {
   side.map(((plot, length)) => "{plot}".repeat(length)).join("")
 }
+
+// The fewest bits that the format described in runs.stet allows, found one position at a time.
+fn fewest_bits(row: Str) -> Int {
+  plots = row.bytes.map(digit => Int(digit - '0'))
+  position_bits = row.size.to_radix(2).size
+  spot_bits = position_bits + (plots.max() else 0).to_radix(2).size + plots.sum().to_radix(2).size
+
+  var least: List<Int> = [0, spot_bits, spot_bits, spot_bits]
+  for plot in plots {
+    switched = (least.min() else 0) + spot_bits
+    misfit = if plot == 0 { position_bits } else { spot_bits }
+    least =
+      List.filled_by(4, run => min(least[run], switched) + if run == plot { 0 } else { misfit })
+  }
+
+  12 + 5 * position_bits + (least.min() else 0)
+}
+
+test "a street takes the fewest bits that the format allows" (
+  even: List<(Kind, Length)>,
+  odd: List<(Kind, Length)>,
+) {
+  even_side = digits_of(even) + "1"
+  odd_side = digits_of(odd) + "1"
+  var writer = Writer.new()
+  _ = write(street_of(even_side, odd_side), sample_plots(), edit writer)
+  expect writer.bit_count == fewest_bits(even_side + odd_side)
+}
