@@ -88,6 +88,8 @@ pub fn Register.has(self, address: Address) -> Bool { @serial_of(address) is not
 
 // Returns none if the address isn't in the register.
 pub fn Register.serial_of(self, address: Address) -> Size? {
+  tested claim if result is some(serial) { @address_at(serial) == address }
+
   street = try @find_street(address.town, address.street)
   spot = try @spot_at(street, address.house.digits)
   index = try @tables.plots.index_of(spot.plot, unit_of(address.house, address.apartment))

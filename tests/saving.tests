@@ -19,6 +19,16 @@ test "a saved register loads with the same addresses" (terraces: List<Terrace>) 
   }
 }
 
+const published: [u8] = embed "sample.register"
+
+// Forms keep their copies, so a change to the packing mustn't change what an old file means.
+test "a register that was saved by the first version still loads" {
+  register = Register.from_bytes(published)
+  list = plain.in_serial_order(sample())
+  expect register.size() == list.size
+  for serial, address in list { expect register.address_at(serial) == address }
+}
+
 test "order and repeats make no difference to the bytes" (terraces: List<Terrace>, seed: Int) {
   list = plain.addresses_of(terraces)
   var shuffled = list + list, rng = random.new(seed)
