@@ -19,3 +19,18 @@ SPEC.md doesn't say what an address looks like, so these are guesses for the own
    passed over.
 6. No other mix of runs, gaps and exceptions would store a street in fewer bits.
 7. A damaged copy of the register is refused, and never gives a wrong answer.
+
+## Other rules
+- An even number is on one side of its street and an odd number on the other. 0 is a valid number,
+  and the highest is 4,294,967,295.
+- A building and its apartments are separate addresses. If only apartment 1 at number 12 was
+  registered, 12 alone is refused, though it's offered as a close number and lists its apartments.
+  Likewise, 12A doesn't imply 12.
+- Addresses can be added in any order, a repeat counts once, and the same set always saves as the
+  same bytes.
+- Serial numbers go by town and then street, in the order of their names' bytes. Within a street
+  the even side comes first, and each side goes by number, letter and then apartment.
+- A number that's real is its own closest. In a tie the lower number is offered first, and 12 comes
+  before 12A. A side with no houses offers nothing, and never the other side's.
+- A typed number may have a lower-case letter, leading zeros, and spaces around it or before its
+  letter.
