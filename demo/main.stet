@@ -35,8 +35,10 @@ fn answer(register: Register, address: Address) -> Text {
     return "{address.house} {address.street} has apartments {listed(apartments)}."
   }
 
-  offered = register.closest(address.town, address.street, address.house.digits) else []
-  if offered.is_empty() { return "There's no {address}." }
+  offered = register.closest(address.town, address.street, address.house.digits)
+    else return "There's no {address.street} in {address.town}."
+
+  if offered.is_empty() { return "There's no {address}, nor any house on that side." }
   "There's no {address}. The closest are {listed(offered)}."
 }
 

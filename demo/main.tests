@@ -11,3 +11,8 @@ test reply {
   "9", "1"   => "9 Mill Lane has no apartments."
   "13", ""   => "There's no 13 Mill Lane, Ashby. The closest are 11, 15, 9."
 }
+
+test "a street that isn't there is named as the mistake" {
+  address = Address { town, street: "Mill Road", house: Number { digits: 1 } }
+  expect answer(Register.from_bytes(publish()), address) == "There's no Mill Road in Ashby."
+}

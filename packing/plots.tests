@@ -42,6 +42,7 @@ test "a plot with a bad letter, layout or total isn't sound" {
   _ = catalog.add([house, annex])
   good = catalog.finish().0
   expect good.is_sound()
+  expect not Plots { ..good, building_totals: Packed.totals_of([1, 1, 1]) }.is_sound()
   expect not Plots { ..good, letters: Packed.of([0, 0, each(0, 27)]) }.is_sound()
   expect not Plots { ..good, letters: Packed.of([1, 0, 1]) }.is_sound()
   expect not Plots { ..good, layout_ids: Packed.of([0, 0, 1]) }.is_sound()

@@ -110,3 +110,12 @@ test "a street takes the fewest bits that the format allows" (
   _ = write(street_of(even_side, odd_side), sample_plots(), edit writer)
   expect writer.bit_count == fewest_bits(even_side + odd_side)
 }
+
+test "a header that's cut short or has an impossible width isn't sound" {
+  (position_width, plot_width, end_bit) = each((1, 1, 11), (1, 1, 16), (34, 1, 200), (1, 57, 200))
+  var writer = Writer.new()
+  writer.put(position_width, width_bits)
+  writer.put(plot_width, width_bits)
+  while writer.bit_count < end_bit { writer.put(0, 1) }
+  expect not is_sound(writer.bytes, 0, end_bit, 1, sample_plots())
+}
