@@ -221,7 +221,7 @@ inline fn Runs.plain_start(self, runs: Size, exceptions: Size, plots: Plots) -> 
 inline fn Runs.gaps_before(self, position: Size) -> Size { @gaps.count_up_to(position - 1) }
 
 // Whether these bits, which may have come from a file, are a street of `total` addresses that the
-// methods of Runs can rely on. The bits have to lie inside `bytes`.
+// methods of Runs can rely on.
 pub fn is_sound(bytes: [u8], first_bit: Size, end_bit: Size, total: Size, plots: Plots) -> Bool {
   if not has_sound_header(bytes, first_bit, end_bit) { return false }
   runs = Runs.read(bytes, first_bit, total)
@@ -230,7 +230,7 @@ pub fn is_sound(bytes: [u8], first_bit: Size, end_bit: Size, total: Size, plots:
 
 fn has_sound_header(bytes: [u8], first_bit: Size, end_bit: Size) -> Bool {
   fields_bit = first_bit + 2 * width_bits
-  if fields_bit > end_bit { return false }
+  if fields_bit > end_bit or bits.padded_size(end_bit) > bytes.size { return false }
   width = bits.field(bytes, first_bit, width_bits)
   if width > bits.width_of(2 * sides.max_side_size) { return false }
   if bits.field(bytes, first_bit + width_bits, width_bits) > bits.max_width { return false }

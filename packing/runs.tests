@@ -119,3 +119,7 @@ test "a header that's cut short or has an impossible width isn't sound" {
   while writer.bit_count < end_bit { writer.put(0, 1) }
   expect not is_sound(writer.bytes, 0, end_bit, 1, sample_plots())
 }
+
+test "a street that lies beyond its bytes isn't sound" {
+  expect not is_sound([], 0, 200, 1, sample_plots())
+}
