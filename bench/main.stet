@@ -27,9 +27,8 @@ fn main() -> u8 {
     for home in street.homes { builder.add(street.address(home)) }
   })
 
-  Console.print(
-    "made up and added {size.with_commas()} addresses in {streets.with_commas()} streets: {Clock.monotonic() - start}"
-  )
+  Console.print("{size.with_commas()} addresses in {streets.with_commas()} streets")
+  Console.print("made up and added: {Clock.monotonic() - start}")
   start = Clock.monotonic()
   saved = builder.finish().to_bytes()
   Console.print("packed: {Clock.monotonic() - start}")
