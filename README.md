@@ -65,11 +65,11 @@ For 30 million made-up addresses in 460,000 streets, on one core of a Xeon serve
 |-|-|
 | Saved size, with all the names | 14.7 MB, or 3.9 bits an address |
 | Loaded size, with two indexes that loading builds | about 17 MB |
-| Adding and packing | 3 s, and up to 1.5 GB of memory |
-| Loading and checking | 0.15 s |
-| `serial_of` or `address_at`, at random | 0.45 µs |
-| `apartments` | 0.6 µs |
-| `closest` | 0.9 µs |
+| Adding and packing | 3 to 4 s, and up to 1.5 GB of memory |
+| Loading and checking | under 0.2 s |
+| `serial_of` or `address_at`, at random | 0.4 to 0.55 µs |
+| `apartments` | 0.6 to 0.75 µs |
+| `closest` | 0.8 to 1 µs |
 
 ## What's proved
 These small steps of a lookup are proved, for calls that return:
