@@ -17,43 +17,59 @@ pub fn Street.address(self, home: Home) -> Address {
 // Visits streets until they have exactly `address_count` addresses between them.
 pub fn each_street<E>(address_count: Size, seed: Int, visit: fn(Street) fails E) fails E {
   var rng = random.new(seed), left = address_count, towns = 0
+  var street = Street { town: "", name: "", homes: [] }
+  var is_taken = List.filled(street_endings.size << stem_bits, false)
   while left > 0 {
-    town = "{word(towns)}{town_endings[rng.below(town_endings.size)]}"
+    street.town.clear()
+    add_word(towns, edit street.town)
+    street.town.add(town_endings[rng.below(town_endings.size)])
     towns += 1
 
     // There are many villages and a few cities.
     street_count = 4 + skewed(edit rng, 11)
-    var names = Set<Text>()
+    var names = List<Int>()
     while left > 0 and names.size < street_count {
-      name = "{word(skewed(edit rng, 15))} {street_endings[rng.below(street_endings.size)]}"
-      if names.has(name) { continue }
-      names.add(name)
+      stem = skewed(edit rng, stem_bits)
+      ending = rng.below(street_endings.size)
+      name = stem * street_endings.size + ending
+      if is_taken[name] { continue }
+      is_taken[name] = true
+      names.push(name)
 
-      var homes = homes_of(styles[rng.below(styles.size)], edit rng)
-      homes.truncate(left)
-      left -= homes.size
-      visit(Street { town, name, homes })
+      street.name.clear()
+      add_word(stem, edit street.name)
+      street.name.add(" {street_endings[ending]}")
+      street.homes.clear()
+      add_homes(styles[rng.below(styles.size)], edit rng, edit street.homes)
+      street.homes.truncate(left)
+      left -= street.homes.size
+      visit(street)
     }
+
+    for name in names { is_taken[name] = false }
   }
 }
+
+// A street's name is one of 2^stem_bits words, and then an ending.
+const stem_bits = 15
 
 const syllables: List<Text> = [
   "al", "bar", "cor", "den", "el", "fen", "gar", "hol", "in", "kes", "lin", "mar", "nor", "ost",
   "pen", "ros",
 ]
 
+const first_syllables: List<Text> = syllables.map(text => text[..1].upper_ascii() + text[1..])
 const town_endings: List<Text> = ["by", "ford", "ham", "ton", "wick"]
 const street_endings: List<Text> = ["Avenue", "Close", "Lane", "Road", "Street", "Way"]
 
 // Each number has a word of its own, of two syllables or more.
-fn word(number: Size) -> Text {
-  var text = "", left = number + syllables.size
+fn add_word(number: Size, edit text: Text) {
+  text.add(first_syllables[number % syllables.size])
+  var left = number / syllables.size + 1
   while left > 0 {
     text.add(syllables[left % syllables.size])
     left /= syllables.size
   }
-
-  text[..1].upper_ascii() + text[1..]
 }
 
 // A number of up to `max_bits` bits, where each width is about as likely as any other.
@@ -81,8 +97,7 @@ const styles: List<Style> = [
   :estate,
 ]
 
-fn homes_of(style: Style, edit rng: Rng) -> List<Home> {
-  var homes = List<Home>()
+fn add_homes(style: Style, edit rng: Rng, edit homes: List<Home>) {
   usual_block = Block.draw(12, edit rng)
   for first in [1, 2] {
     var digits = first
@@ -106,8 +121,6 @@ fn homes_of(style: Style, edit rng: Rng) -> List<Home> {
       }
     }
   }
-
-  homes
 }
 
 const letters: List<addresses.Letter> = ['A', 'B', 'C', 'D', 'E', 'F']
