@@ -8,11 +8,12 @@ pub module
 import ./packing/bits { Shortcuts }
 import ./packing/directory { Index, StreetName }
 import ./packing/file
+import ./packing/intake { Intake }
 import ./packing/layouts
 import ./packing/numbers
 import ./packing/plots { Unit }
 import ./packing/runs { Spot }
-import ./packing/tables { Entry, LooseStreet, Tables }
+import ./packing/tables { Tables }
 
 // The number on a house's or an apartment's door, such as 12 or 12B.
 pub type Number = numbers.Number
@@ -32,34 +33,19 @@ pub Address is Shown {
   }
 }
 
-// Holds addresses, at about 24 bytes each, until they're packed.
-pub type Builder { towns: Map<Text, Map<Text, List<Entry>>> }
+// Holds addresses until they're packed.
+pub type Builder { intake: Intake }
 
-pub fn Builder.new() -> Builder { Builder { towns: Map() } }
+pub fn Builder.new() -> Builder { Builder { intake: Intake.new() } }
 
-// Addresses can come in any order, and one that's added again is only stored once.
+// Addresses can come in any order, and one that's added again is only stored once. It takes far
+// less time and memory if each street's addresses come together.
 pub fn Builder.add(edit self, address: Address) {
-  edit town = @towns.get_or_insert(address.town, Map())
-  entry = Entry { number: address.house.digits, unit: unit_of(address.house, address.apartment) }
-  town.get_or_insert(address.street, []).push(entry)
+  unit = unit_of(address.house, address.apartment)
+  @intake.add(address.town, address.street, address.house.digits, unit)
 }
 
-pub fn Builder.finish(take self) -> Register {
-  var towns = take @towns
-  for _, edit town in towns {
-    for _, edit entries in town { tables.sort(edit entries) }
-  }
-
-  var streets = List<LooseStreet>()
-  for town, town_streets in towns {
-    for street, entries in town_streets {
-      streets.push(LooseStreet { name: StreetName { town, street }, entries })
-    }
-  }
-
-  streets.sort_by(street => street.name)
-  Register.of(Tables.of(streets))
-}
+pub fn Builder.finish(take self) -> Register { Register.of(Tables.of((take @intake).finish())) }
 
 // A set of addresses that doesn't change.
 //

@@ -10,24 +10,20 @@ pub data StreetName { town: Str, street: Str }
 pub StreetName is Ordered
 
 // Sorted names, each stored once, since most street names are found in many towns.
-type Names { text: Text, byte_totals: Packed }
+pub type Names { text: Text, byte_totals: Packed }
 
 pub Names is Bytes
 
-// Returns the distinct names, and the id of each name that was given.
-fn Names.of(names: [Str]) -> (Names, Packed) {
-  var sorted = Set.of(names).keys()
-  sorted.sort()
-  var text = "", ids = Map<Str, Int>()
-  for id, name in sorted {
-    text.add(name)
-    ids[name] = id
+// Returns the names, which have to be distinct, and the id that each was given.
+pub fn Names.of(names: [Text]) -> (Names, List<Size>) {
+  order = names.sorted_indexes((a, b) => a < b)
+  var text = "", ids: List<Size> = List.filled(names.size, 0)
+  for id, at in order {
+    text.add(names[at])
+    ids[at] = id
   }
 
-  (
-    Names { text, byte_totals: Packed.totals_of(sorted.map(name => name.size)) },
-    Packed.of(names.map(name => ids.get(name) else panic("every name has an id"))),
-  )
+  (Names { text, byte_totals: Packed.totals_of(order.map(at => names[at].size)) }, ids)
 }
 
 inline fn Names.at(self, id: Size) -> Str {
@@ -50,11 +46,14 @@ pub type Directory { towns: Names, streets: Names, town_ids: Packed, street_ids:
 
 pub Directory is Bytes
 
-// The names have to be in order, with no repeats.
-pub fn Directory.of(names: [StreetName]) -> Directory {
-  (towns, town_ids) = Names.of(names.map(name => name.town))
-  (streets, street_ids) = Names.of(names.map(name => name.street))
-  Directory { towns, streets, town_ids, street_ids }
+// Takes the ids of each street's town and name. The streets have to be in order, with no repeats.
+pub fn Directory.of(
+  take towns: Names,
+  take streets: Names,
+  town_ids: [Int],
+  street_ids: [Int],
+) -> Directory {
+  Directory { towns, streets, town_ids: Packed.of(town_ids), street_ids: Packed.of(street_ids) }
 }
 
 pub fn Directory.size(self) -> Size { @town_ids.size }

@@ -5,9 +5,7 @@
 // an exception otherwise.
 
 import ./plots { vacant }
-
-// Neighboring plots of one kind.
-pub data Stretch { plot: Size, length: Size }
+import ./rows { Stretch }
 
 // What each kind of record costs, in bits.
 pub data Costs { run: Size, gap: Size, exception: Size }

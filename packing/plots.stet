@@ -11,11 +11,26 @@ pub const vacant = 0
 
 // The id of the plot that has one house, with no letter and no apartments. Most plots are like
 // this, so the methods below answer for it without reading their tables.
-const lone_house = 1
-const front_door = Unit { letter: 0, door: 0 }
+pub const lone_house = 1
+pub const front_door = Unit { letter: 0, door: 0 }
 
 // One address on a plot. They're ordered by letter, and then by door.
 pub data Unit { letter: LetterCode, door: Door }
+
+const door_bits = 37
+
+// A unit as one number, which sorts the same way.
+pub type UnitCode = Int where 0 <= it < numbers.letter_codes << door_bits
+
+pub inline fn Unit.code(self) -> UnitCode {
+  claim Unit.of(result) == self
+
+  @letter * (1 << door_bits) + @door
+}
+
+pub fn Unit.of(code: UnitCode) -> Unit {
+  Unit { letter: code / (1 << door_bits), door: code % (1 << door_bits) }
+}
 
 type Building { letter: LetterCode, layout: Size }
 
@@ -28,17 +43,14 @@ pub type Catalog {
 
 pub fn Catalog.new() -> Catalog {
   var catalog = Catalog { layout_ids: Map(), plot_ids: Map(), uses: [] }
-  _ = catalog.find_or_insert([])
-  _ = catalog.find_or_insert([front_door])
+  _ = catalog.add([])
+  _ = catalog.add([front_door])
   catalog
 }
 
-// Returns a draft id for the plot with these units, which have to be in order with no repeats.
-pub fn Catalog.add(edit self, units: [Unit]) -> Size {
-  if units == [front_door] { lone_house } else { @find_or_insert(units) }
-}
-
-fn Catalog.find_or_insert(edit self, units: [Unit]) -> Size {
+// Counts uses of the plot with these units, which have to be in order with no repeats, and returns
+// a draft id for it.
+pub fn Catalog.add(edit self, units: [Unit], use_count: Size = 1) -> Size {
   var buildings = List<Building>()
   for building in units.chunks_by(unit => unit.letter) {
     layout = @layout_ids.get_or_insert(building.map(unit => unit.door), @layout_ids.size)
@@ -47,7 +59,7 @@ fn Catalog.find_or_insert(edit self, units: [Unit]) -> Size {
 
   draft_id = @plot_ids.get_or_insert(buildings, @plot_ids.size)
   @uses.grow_to(@plot_ids.size, 0)
-  @uses[draft_id] += 1
+  @uses[draft_id] += use_count
   draft_id
 }
 

@@ -13,8 +13,9 @@
 // costs are exact.
 
 import ./bits { Column, Width, Writer }
-import ./planner { Costs, Stretch }
+import ./planner { Costs }
 import ./plots { Plots, vacant }
+import ./rows { Row, Stretch }
 import ./sides { Sides }
 
 const width_bits = 6
@@ -28,18 +29,17 @@ pub data Spot { position: Size, plot: Size, before: Int }
 
 type Widths { position: Width, plot: Width, total: Width }
 
-// Appends a street, whose numbers have to be sorted by `sides.order_of`, and returns how many
-// addresses it has.
-pub fn write(street: [Occupied], plots: Plots, edit writer: Writer) -> Size {
-  sides = Sides.covering(street.map(occupied => occupied.number))
-  total = street.sum(occupied => plots.unit_count(occupied.plot))
+// Appends a street, and returns how many addresses it has.
+pub fn write(row: Row, plots: Plots, edit writer: Writer) -> Size {
+  sides = row.sides
+  total = row.stretches.sum(stretch => stretch.length * plots.unit_count(stretch.plot))
   widths = Widths {
     position: bits.width_of(sides.size()),
-    plot: bits.width_of(street.map(occupied => occupied.plot).max() else vacant),
+    plot: bits.width_of(row.stretches.map(stretch => stretch.plot).max() else vacant),
     total: bits.width_of(total),
   }
 
-  plan = cheapest_plan(stretches_of(street, sides), widths, plots)
+  plan = cheapest_plan(row.stretches, widths, plots)
   writer.put(widths.position, width_bits)
   writer.put(widths.plot, width_bits)
   for count in [sides.even, sides.odd, plan.runs.size, plan.exceptions.size, plan.gaps.size] {
@@ -56,25 +56,6 @@ fn write_spots(spots: [Spot], widths: Widths, edit writer: Writer) {
   for spot in spots { writer.put(spot.position, widths.position) }
   for spot in spots { writer.put(spot.plot, widths.plot) }
   for spot in spots { writer.put(spot.before, widths.total) }
-}
-
-fn stretches_of(street: [Occupied], sides: Sides) -> List<Stretch> {
-  var stretches = List<Stretch>(), next = 0
-  for occupied in street {
-    position = sides.position_of(occupied.number) else panic("the sides cover every number")
-    if position > next {
-      stretches.push(Stretch { plot: vacant, length: position - next })
-    }
-
-    next = position + 1
-    if edit stretches.last() is some(last) and last.plot == occupied.plot {
-      last.length += 1
-    } else {
-      stretches.push(Stretch { plot: occupied.plot, length: 1 })
-    }
-  }
-
-  stretches
 }
 
 type Plan { runs: List<Spot> = [], exceptions: List<Spot> = [], gaps: List<Size> = [] }

@@ -11,13 +11,11 @@ fn sample_plots() -> Plots {
 }
 
 // Each digit is the plot at one position of a side.
-fn street_of(even: Str, odd: Str) -> List<Occupied> {
-  var street = List<Occupied>()
+fn street_of(even: Str, odd: Str) -> Row {
+  var street = Row {}
   for parity, side in [even, odd] {
     for at, digit in side.bytes {
-      if digit != '0' {
-        street.push(Occupied { number: u32(2 * at + parity), plot: digit - '0' })
-      }
+      if digit != '0' { street.push(u32(2 * at + parity), digit - '0') }
     }
   }
 

@@ -8,19 +8,6 @@ pub type SideSize = Int where 0 <= it <= max_side_size
 // How many positions each side has, up to and including its last real number.
 pub data Sides { even: SideSize, odd: SideSize }
 
-// Sorts house numbers in the order of their positions.
-pub fn order_of(number: u32) -> u32 { number.rotate_right(1) }
-
-pub fn Sides.covering(numbers: [u32]) -> Sides {
-  var sides = Sides { even: 0, odd: 0 }
-  for number in numbers {
-    edit size = if number % 2 == 0 { sides.even } else { sides.odd }
-    size = max(size, Int(number / 2) + 1)
-  }
-
-  sides
-}
-
 pub fn Sides.size(self) -> Size { @even + @odd }
 
 // The positions on the same side as a number.

@@ -2,21 +2,11 @@
 
 import bytes { Bytes }
 import ./bits { Packed, Writer }
-import ./directory { Directory, StreetName }
-import ./plots { Catalog, Plots, Unit }
-import ./runs { Occupied, Runs }
-import ./sides
-
-// An address within a street.
-pub data Entry { number: u32, unit: Unit }
-
-// Puts a street's entries in the order of their serial numbers, and drops any repeats.
-pub fn sort(edit entries: List<Entry>) {
-  entries.sort_by(entry => (sides.order_of(entry.number), entry.unit.letter, entry.unit.door))
-  entries.dedup()
-}
-
-pub data LooseStreet { name: StreetName, entries: [Entry] }
+import ./directory { Directory }
+import ./intake { Survey }
+import ./plots { Plots }
+import ./rows { Row }
+import ./runs { Runs }
 
 pub data Tables {
   directory: Directory,
@@ -28,32 +18,21 @@ pub data Tables {
 
 pub Tables is Bytes { is_saved = true }
 
-// The streets have to be in order of their names, and each one's entries sorted.
-pub fn Tables.of(streets: [LooseStreet]) -> Tables {
-  var catalog = Catalog.new()
-  var drafts = streets.map(street => catalog_plots(street.entries, edit catalog))
-  (plots, final_ids) = catalog.finish()
-
-  var writer = Writer.new(), sizes = List<Int>(), bit_totals: List<Int> = [0]
-  for edit street in drafts {
-    for edit occupied in street { occupied.plot = final_ids[occupied.plot] }
-    sizes.push(runs.write(street, plots, edit writer))
+pub fn Tables.of(take survey: Survey) -> Tables {
+  var writer = Writer.new(), row = Row {}, sizes = List<Int>(), bit_totals: List<Int> = [0]
+  for street in 0..survey.directory.size() {
+    survey.read(street, edit row)
+    sizes.push(runs.write(row, survey.plots, edit writer))
     bit_totals.push(writer.bit_count)
   }
 
   Tables {
-    directory: Directory.of(streets.map(street => street.name)),
-    plots,
+    directory: take survey.directory,
+    plots: take survey.plots,
     serial_totals: Packed.totals_of(sizes),
     bit_totals: Packed.of(bit_totals),
     streets: writer.bytes,
   }
-}
-
-fn catalog_plots(entries: [Entry], edit catalog: Catalog) -> List<Occupied> {
-  entries.chunks_by(entry => entry.number).map(plot => {
-    Occupied { number: plot[0].number, plot: catalog.add(plot.map(entry => entry.unit)) }
-  })
 }
 
 pub fn Tables.address_count(self) -> Size { @serial_totals.at(@directory.size()) }

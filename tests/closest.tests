@@ -1,4 +1,3 @@
-import addresses { Number }
 import ./plain { Terrace, high_street, number, register_of }
 
 fn offered(registered: Str, digits: u32, count: Size) -> Text {
