@@ -13,6 +13,7 @@ import ./packing/layouts
 import ./packing/numbers
 import ./packing/plots { Unit }
 import ./packing/runs { Spot }
+import ./packing/shapes { Shapes }
 import ./packing/tables { Tables }
 
 // The number on a house's or an apartment's door, such as 12 or 12B.
@@ -51,12 +52,13 @@ pub fn Builder.finish(take self) -> Register { Register.of(Tables.of((take @inta
 //
 // Serial numbers run from 0 in order of town and then street, by the bytes of their names. Within a
 // street, the even side comes before the odd, each in order of house and then apartment.
-pub type Register { tables: Tables, index: Index, shortcuts: Shortcuts }
+pub type Register { tables: Tables, shapes: Shapes, index: Index, shortcuts: Shortcuts }
 
 fn Register.of(take tables: Tables) -> Register {
   index = Index.of(tables.directory)
   shortcuts = Shortcuts.of(tables.serial_totals)
-  Register { tables, index, shortcuts }
+  shapes = Shapes.of(tables.plots)
+  Register { tables, shapes, index, shortcuts }
 }
 
 // Loads what `to_bytes` wrote, and checks all of it first.
@@ -78,7 +80,7 @@ pub fn Register.serial_of(self, address: Address) -> Size? {
 
   street = try @find_street(address.town, address.street)
   spot = try @spot_at(street, address.house.digits)
-  index = try @tables.plots.index_of(spot.plot, unit_of(address.house, address.apartment))
+  index = try @shapes.index_of(spot.plot, unit_of(address.house, address.apartment))
   @tables.serial_totals.at(street) + spot.before + index
 }
 
@@ -89,8 +91,8 @@ pub fn Register.address_at(self, serial: Int) -> Address? {
   street = @shortcuts.find_range(@tables.serial_totals, serial)
   index = serial - @tables.serial_totals.at(street)
   runs = @tables.runs(street)
-  spot = runs.spot_of(index, @tables.plots)
-  unit = @tables.plots.unit_at(spot.plot, index - spot.before)
+  spot = runs.spot_of(index, @shapes)
+  unit = @shapes.unit_at(spot.plot, index - spot.before)
   name = @tables.directory.name_of(street)
   digits = runs.sides.number_at(spot.position)
   house = Number { digits, letter: numbers.letter_of(unit.letter) }
@@ -106,8 +108,7 @@ pub fn Register.address_at(self, serial: Int) -> Address? {
 // result is none if there's no such building.
 pub fn Register.apartments(self, town: Str, street: Str, house: Number) -> List<Number>? {
   spot = try @spot_at(try @find_street(town, street), house.digits)
-  doors = try @tables.plots.doors(spot.plot, numbers.code_of_letter(house.letter))
-  doors.filter_map(layouts.apartment_of)
+  @shapes.apartments(spot.plot, numbers.code_of_letter(house.letter))
 }
 
 // Offers up to `count` real houses on the same side of the street as `digits`, the closest first.
@@ -121,9 +122,12 @@ pub fn Register.closest(
 ) -> List<Number>? {
   runs = @tables.runs(try @find_street(town, street))
   var houses = List<Number>()
-  for occupied in runs.closest(digits, count, @tables.plots) {
-    for letter in @tables.plots.letters_of(occupied.plot) {
-      houses.push(Number { digits: occupied.number, letter: numbers.letter_of(letter) })
+  for occupied in runs.closest(digits, count, @shapes) {
+    var letters = @shapes.letters(occupied.plot)
+    while letters != 0 {
+      letter = numbers.letter_of(letters.trailing_zeros())
+      houses.push(Number { digits: occupied.number, letter })
+      letters &= letters - 1
     }
   }
 
@@ -133,7 +137,7 @@ pub fn Register.closest(
 
 inline fn Register.spot_at(self, street: Size, number: u32) -> Spot? {
   runs = @tables.runs(street)
-  runs.spot_at(try runs.sides.position_of(number), @tables.plots)
+  runs.spot_at(try runs.sides.position_of(number), @shapes)
 }
 
 fn Register.find_street(self, town: Str, street: Str) -> Size? {

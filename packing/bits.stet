@@ -20,13 +20,23 @@ pub type Writer { pub readonly bytes: List<u8>, pub readonly bit_count: Size }
 
 pub fn Writer.new() -> Writer { Writer { bytes: List.filled(padding, u8(0)), bit_count: 0 } }
 
-pub fn Writer.put(edit self, value: Size, width: Width) {
-  require value < 1 << width
+pub fn Writer.put(edit self, value: Size, width: Width) { @put_each([value], width, v => v) }
 
-  at = @bit_count / 8
-  @bytes.store_le64(at, @bytes.load_le64(at) | (u64(value) << (@bit_count % 8)))
-  @bit_count += width
-  @bytes.grow_to(padded_size(@bit_count), 0)
+// Appends a field for each item that has one.
+pub inline fn Writer.put_each<T>(edit self, items: [T], width: Width, field_of: fn(T) -> Size?) {
+  @bytes.grow_to(padded_size(@bit_count + items.size * width), 0)
+  var at = @bit_count / 8, used = @bit_count % 8, pending = u64(@bytes[at])
+  for item in items {
+    value = field_of(item)
+    if (value else 0) >> width != 0 { panic("a value is too wide for its field") }
+    pending |= u64(value else 0) << used
+    @bytes.store_le64(at, pending)
+    end = used + if value is none { 0 } else { width }
+    (at, used, pending) = (at + end / 8, end % 8, pending >> (end / 8 * 8))
+  }
+
+  @bit_count = 8 * at + used
+  @bytes.truncate(padded_size(@bit_count))
 }
 
 pub inline fn field(bytes: [u8], first_bit: Int, width: Width) -> Size {
@@ -47,17 +57,6 @@ pub inline fn Column.end_bit(self) -> Size { @first_bit + @size * @width }
 // In a sorted column, how many fields are at most `limit`.
 pub inline fn Column.count_up_to(self, limit: Int) -> Size {
   partition_point(0, @size, index => @at(index) <= limit)
-}
-
-// Whether the fields are in order, with no repeats, and are all less than `limit`.
-pub fn Column.rises_below(self, limit: Int) -> Bool {
-  var previous = -1
-  for index in 0..@size {
-    if @at(index) <= previous { return false }
-    previous = @at(index)
-  }
-
-  previous < limit
 }
 
 // Returns the first index in start..end that isn't early, or `end` if they all are. The early ones
@@ -82,7 +81,7 @@ pub Packed is Bytes
 pub fn Packed.of(values: [Int]) -> Packed {
   width = width_of(values.max() else 0)
   var writer = Writer.new()
-  for value in values { writer.put(value, width) }
+  writer.put_each(values, width, value => value)
   Packed { bytes: writer.bytes, width, size: values.size }
 }
 

@@ -4,46 +4,101 @@
 // vacant run that costs nothing. A plot that differs from its run costs a gap if it's vacant, and
 // an exception otherwise.
 
+import ./bits
+import ./marks { Kind, Mark, Plan }
 import ./plots { vacant }
-import ./rows { Stretch }
+import ./rows { Row, Stretch }
+import ./shapes { Shapes }
 
 // What each kind of record costs, in bits.
 pub data Costs { run: Size, gap: Size, exception: Size }
 
-// The last run of a plan, which starts at a stretch and follows the plan that ends with `previous`.
-type Link { start: Size, plot: Size, previous: Size }
+// A plan so far. `saving` is how many bits it saves over paying for a gap or an exception at every
+// plot, and `last_run` is the stretch that its last run starts at.
+type Draft { saving: Int, last_run: Int }
 
-// A plan so far, and how many bits it saves over paying for a gap or an exception at every plot.
-type Plan { saving: Int, last_link: Size }
+const first_draft = Draft { saving: 0, last_run: -1 }
+const no_draft = Draft { saving: Int.min_value(), last_run: -1 }
 
-// Returns, for each stretch, the plot of the run that it's in.
-//
-// This keeps the best plan that ends in each kind of run. A stretch only adds to the saving of the
-// plan whose run matches it, so each takes constant time however many kinds there are.
-pub fn cheapest_cover(stretches: [Stretch], costs: Costs) -> List<Size> {
-  var links: List<Link> = [Link { start: 0, plot: vacant, previous: 0 }]
-  var best = Plan { saving: 0, last_link: 0 }
-  var best_ending_in = Map<Size, Plan>()
-  best_ending_in[vacant] = best
+// Scratch space, which is kept from one street to the next.
+pub type Planner {
+  best_ending_in: List<Draft>,  // By plot. They're all `no_draft` between streets.
+  previous_runs: List<Int>,  // For a run that starts at each stretch, where the one before starts.
+  cover: List<Size>,
+}
 
-  for start, stretch in stretches {
-    restarted = Plan { saving: best.saving - costs.run, last_link: links.size }
-    edit plan = best_ending_in.get_or_insert(stretch.plot, restarted)
-    if restarted.saving > plan.saving { plan = restarted }
-    if plan.last_link == links.size {
-      links.push(Link { start, plot: stretch.plot, previous: best.last_link })
+pub fn Planner.new(plot_count: Size) -> Planner {
+  Planner { best_ending_in: List.filled(plot_count, no_draft), previous_runs: [], cover: [] }
+}
+
+// Makes `plan` the one that `runs.write` saves in the fewest bits.
+pub fn Planner.plan(edit self, row: Row, shapes: Shapes, edit plan: Plan) {
+  var total: Size = 0, highest_plot: Size = 0
+  for stretch in row.stretches {
+    total += stretch.length * shapes.unit_count(stretch.plot)
+    highest_plot = max(highest_plot, stretch.plot)
+  }
+
+  gap_bits = bits.width_of(row.sides.size())
+  spot_bits = gap_bits + bits.width_of(highest_plot) + bits.width_of(total)
+  @find_cover(row.stretches, Costs { run: spot_bits, gap: gap_bits, exception: spot_bits })
+
+  (plan.sides, plan.total) = (row.sides, total)
+  plan.marks.clear()
+  var run_plot = vacant, position: Size = 0, before: Size = 0
+  for index, stretch in row.stretches {
+    plot = stretch.plot
+    units = shapes.unit_count(plot)
+    if @cover[index] != plot {
+      kind: Kind = if plot == vacant { :gap } else { :exception }
+      for step in 0..stretch.length {
+        plan.marks.push(Mark {
+          kind,
+          position: position + step,
+          plot,
+          before: before + step * units,
+        })
+      }
+    } else if plot != run_plot {
+      run_plot = plot
+      plan.marks.push(Mark { kind: :run, position, plot, before })
     }
 
-    plan.saving += stretch.length * if stretch.plot == vacant { costs.gap } else { costs.exception }
-    if plan.saving > best.saving { best = plan }
+    position += stretch.length
+    before += stretch.length * units
+  }
+}
+
+// Sets `cover` to the plot of the run that each stretch is in. A run always starts at a stretch of
+// its own plot.
+//
+// This keeps the best draft that ends in each kind of run. A stretch only adds to the saving of the
+// draft whose run matches it, so each takes constant time however many kinds there are.
+fn Planner.find_cover(edit self, stretches: [Stretch], costs: Costs) {
+  var best = first_draft
+  @best_ending_in[vacant] = first_draft
+  @previous_runs.clear()
+  for start, stretch in stretches {
+    @previous_runs.push(best.last_run)
+    restarted = Draft { saving: best.saving - costs.run, last_run: start }
+    edit draft = @best_ending_in[stretch.plot]
+    draft = better(draft, restarted)
+    draft.saving += stretch.length
+      * if stretch.plot == vacant { costs.gap } else { costs.exception }
+    best = better(best, draft)
   }
 
-  var cover: List<Size> = List.filled(stretches.size, vacant)
-  var link = links[best.last_link]
-  for index in reverse 0..stretches.size {
-    if index < link.start { link = links[link.previous] }
-    cover[index] = link.plot
+  @cover.grow_to(stretches.size, vacant)
+  var run = best.last_run
+  for index, stretch in reverse stretches {
+    if index < run { run = @previous_runs[run] }
+    @cover[index] = if run < 0 { vacant } else { stretches[run].plot }
+    @best_ending_in[stretch.plot] = no_draft
   }
+}
 
-  cover
+// The first wins a tie.
+inline fn better(first: Draft, second: Draft) -> Draft {
+  last_run = if second.saving > first.saving { second.last_run } else { first.last_run }
+  Draft { saving: max(first.saving, second.saving), last_run }
 }

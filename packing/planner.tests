@@ -4,6 +4,15 @@ fn row(stretches: [(Int, Int)]) -> List<Stretch> {
   stretches.map(((plot, length)) => Stretch { plot, length })
 }
 
+fn cheapest_cover(stretches: [Stretch], costs: Costs) -> List<Size> {
+  var planner = Planner.new(3)
+
+  // An earlier street mustn't leave anything behind.
+  planner.find_cover(row([(2, 50), (0, 50), (1, 50)]), usual)
+  planner.find_cover(stretches, costs)
+  copy planner.cover[..stretches.size]
+}
+
 test "a short gap stays in its run, and a long one ends it" {
   expect cheapest_cover(row([(1, 9), (0, 5), (1, 9)]), usual) == [1, 1, 1]
   expect cheapest_cover(row([(1, 9), (0, 6), (1, 9)]), usual) == [1, 0, 1]
@@ -19,7 +28,7 @@ test "scattered houses need no run" {
   expect cheapest_cover([], usual) == []
 }
 
-type Kind = Int where 0 <= it < 3
+type Plot = Int where 0 <= it < 3
 type Length = Int where 1 <= it <= 3
 type Price = Int where 0 <= it <= 12
 
@@ -59,7 +68,7 @@ test "no plan at all is cheaper, for any row of five plots" {
 }
 
 test "a long row costs what a plot-by-plot search finds" (
-  drawn: List<(Kind, Length)>,
+  drawn: List<(Plot, Length)>,
   run: Price,
   gap: Price,
   exception: Price,

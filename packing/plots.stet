@@ -9,8 +9,7 @@ import ./numbers { LetterCode }
 // The id of the plot that has no addresses.
 pub const vacant = 0
 
-// The id of the plot that has one house, with no letter and no apartments. Most plots are like
-// this, so the methods below answer for it without reading their tables.
+// The id of the plot that has one house, with no letter and no apartments.
 pub const lone_house = 1
 pub const front_door = Unit { letter: 0, door: 0 }
 
@@ -32,7 +31,7 @@ pub fn Unit.of(code: UnitCode) -> Unit {
   Unit { letter: code / (1 << door_bits), door: code % (1 << door_bits) }
 }
 
-type Building { letter: LetterCode, layout: Size }
+pub data Building { letter: LetterCode, layout: Size }
 
 // Collects the kinds of plot while a register is being built.
 pub type Catalog {
@@ -76,7 +75,7 @@ pub fn Catalog.finish(self) -> (Plots, List<Size>) {
 }
 
 pub type Plots {
-  layouts: Layouts,
+  pub readonly layouts: Layouts,
   building_totals: Packed,  // For each plot and then for the end, how many buildings come before.
   letters: Packed,
   layout_ids: Packed,
@@ -97,26 +96,18 @@ fn Plots.of(plots: [List<Building>], take layouts: Layouts) -> Plots {
 }
 
 pub inline fn Plots.unit_count(self, plot: Size) -> Size {
-  if plot <= lone_house { return Int(plot == lone_house) }
-
   (start, end) = @building_totals.range(plot)
   @unit_totals.at(end) - @unit_totals.at(start)
 }
 
 // Returns how many of the plot's units come before this one, or none if it has no such unit.
 pub fn Plots.index_of(self, plot: Size, unit: Unit) -> Size? {
-  if plot == lone_house {
-    return if unit == front_door { 0 } else { none }
-  }
-
   building = try @find_building(plot, unit.letter)
   index = try @layouts.index_of(@layout_ids.at(building), unit.door)
   @unit_totals.at(building) - @unit_totals.at(@building_totals.at(plot)) + index
 }
 
 pub fn Plots.unit_at(self, plot: Size, index: Size) -> Unit {
-  if plot == lone_house { return front_door }
-
   (start, end) = @building_totals.range(plot)
   total = @unit_totals.at(start) + index
   building = @unit_totals.find_range(start, end, total)
@@ -130,10 +121,12 @@ pub fn Plots.doors(self, plot: Size, letter: LetterCode) -> List<Door>? {
   @layouts.doors(@layout_ids.at(try @find_building(plot, letter)))
 }
 
-// Returns the letters of the plot's buildings, in order.
-pub fn Plots.letters_of(self, plot: Size) -> List<LetterCode> {
+// Visits the plot's buildings in order of their letters.
+pub fn Plots.each_building(self, plot: Size, visit: fn(Building)) {
   (start, end) = @building_totals.range(plot)
-  List.filled_by(end - start, index => @letters.at(start + index))
+  for at in start..end {
+    visit(Building { letter: @letters.at(at), layout: @layout_ids.at(at) })
+  }
 }
 
 fn Plots.find_building(self, plot: Size, letter: LetterCode) -> Size? {

@@ -13,9 +13,9 @@
 // costs are exact.
 
 import ./bits { Column, Width, Writer }
-import ./planner { Costs }
-import ./plots { Plots, vacant }
-import ./rows { Row, Stretch }
+import ./marks { Kind, Mark, Plan }
+import ./plots { vacant }
+import ./shapes { Shapes }
 import ./sides { Sides }
 
 const width_bits = 6
@@ -29,62 +29,37 @@ pub data Spot { position: Size, plot: Size, before: Int }
 
 type Widths { position: Width, plot: Width, total: Width }
 
-// Appends a street, and returns how many addresses it has.
-pub fn write(row: Row, plots: Plots, edit writer: Writer) -> Size {
-  sides = row.sides
-  total = row.stretches.sum(stretch => stretch.length * plots.unit_count(stretch.plot))
+pub fn write(plan: Plan, edit writer: Writer) {
+  var runs = 0, gaps = 0, highest_plot: Size = 0
+  for mark in plan.marks {
+    runs += Int(mark.kind is :run)
+    gaps += Int(mark.kind is :gap)
+    highest_plot = max(highest_plot, mark.plot)
+  }
+
   widths = Widths {
-    position: bits.width_of(sides.size()),
-    plot: bits.width_of(row.stretches.map(stretch => stretch.plot).max() else vacant),
-    total: bits.width_of(total),
+    position: bits.width_of(plan.sides.size()),
+    plot: bits.width_of(highest_plot),
+    total: bits.width_of(plan.total),
   }
 
-  plan = cheapest_plan(row.stretches, widths, plots)
-  writer.put(widths.position, width_bits)
-  writer.put(widths.plot, width_bits)
-  for count in [sides.even, sides.odd, plan.runs.size, plan.exceptions.size, plan.gaps.size] {
-    writer.put(count, widths.position)
-  }
-
-  write_spots(plan.runs, widths, edit writer)
-  write_spots(plan.exceptions, widths, edit writer)
-  for gap in plan.gaps { writer.put(gap, widths.position) }
-  total
+  exceptions = plan.marks.size - runs - gaps
+  header = [plan.sides.even, plan.sides.odd, runs, exceptions, gaps]
+  writer.put_each([widths.position, widths.plot], width_bits, width => width)
+  writer.put_each(header, widths.position, count => count)
+  if runs > 0 { write_spots(plan.marks, :run, widths, edit writer) }
+  if exceptions > 0 { write_spots(plan.marks, :exception, widths, edit writer) }
+  writer.put_each(plan.marks, widths.position, mark => only(mark.kind is :gap, mark.position))
 }
 
-fn write_spots(spots: [Spot], widths: Widths, edit writer: Writer) {
-  for spot in spots { writer.put(spot.position, widths.position) }
-  for spot in spots { writer.put(spot.plot, widths.plot) }
-  for spot in spots { writer.put(spot.before, widths.total) }
+inline fn write_spots(marks: [Mark], kind: Kind, widths: Widths, edit writer: Writer) {
+  writer.put_each(marks, widths.position, mark => only(mark.kind == kind, mark.position))
+  writer.put_each(marks, widths.plot, mark => only(mark.kind == kind, mark.plot))
+  writer.put_each(marks, widths.total, mark => only(mark.kind == kind, mark.before))
 }
 
-type Plan { runs: List<Spot> = [], exceptions: List<Spot> = [], gaps: List<Size> = [] }
-
-fn cheapest_plan(stretches: [Stretch], widths: Widths, plots: Plots) -> Plan {
-  spot_bits = widths.position + widths.plot + widths.total
-  costs = Costs { run: spot_bits, gap: widths.position, exception: spot_bits }
-  cover = planner.cheapest_cover(stretches, costs)
-
-  var plan = Plan {}, run_plot = vacant, position = 0, before = 0
-  for index, stretch in stretches {
-    if cover[index] != run_plot {
-      run_plot = cover[index]
-      plan.runs.push(Spot { position, plot: run_plot, before })
-    }
-
-    units = plots.unit_count(stretch.plot)
-    if stretch.plot != run_plot {
-      for step in 0..stretch.length {
-        spot = Spot { position: position + step, plot: stretch.plot, before: before + step * units }
-        if spot.plot == vacant { plan.gaps.push(spot.position) } else { plan.exceptions.push(spot) }
-      }
-    }
-
-    position += stretch.length
-    before += stretch.length * units
-  }
-
-  plan
+inline fn only(is_wanted: Bool, value: Size) -> Size? {
+  if is_wanted { value } else { none }
 }
 
 // A view of a street's runs, or of its exceptions.
@@ -104,7 +79,7 @@ inline fn Spots.at(self, index: Size) -> Spot {
 // A view of a packed street.
 pub type Runs { pub readonly sides: Sides, runs: Spots, exceptions: Spots, gaps: Column }
 
-// `total` is what `write` returned.
+// `total` is how many addresses the street has.
 pub inline fn Runs.read(bytes: [u8], first_bit: Size, total: Size) -> Runs {
   widths = Widths {
     position: bits.field(bytes, first_bit, width_bits),
@@ -121,30 +96,30 @@ pub inline fn Runs.read(bytes: [u8], first_bit: Size, total: Size) -> Runs {
 }
 
 // Returns the spot at a position, which may be the one just past the end.
-pub inline fn Runs.spot_at(self, position: Size, plots: Plots) -> Spot {
+pub inline fn Runs.spot_at(self, position: Size, shapes: Shapes) -> Spot {
   exceptions = @exceptions.positions.count_up_to(position)
   if exceptions > 0 and @exceptions.positions.at(exceptions - 1) == position {
     return @exceptions.at(exceptions - 1)
   }
 
-  start = @plain_start(@runs.positions.count_up_to(position), exceptions, plots)
+  start = @plain_start(@runs.positions.count_up_to(position), exceptions, shapes)
   gaps = @gaps_before(position)
   is_gap = gaps < @gaps.size and @gaps.at(gaps) == position
   filled = position - start.position - (gaps - @gaps_before(start.position))
   Spot {
     position,
     plot: if is_gap or position == @sides.size() { vacant } else { start.plot },
-    before: start.before + filled * plots.unit_count(start.plot),
+    before: start.before + filled * shapes.unit_count(start.plot),
   }
 }
 
 // Returns the spot of the address that has `index` of the street's addresses before it.
-pub inline fn Runs.spot_of(self, index: Size, plots: Plots) -> Spot {
+pub inline fn Runs.spot_of(self, index: Size, shapes: Shapes) -> Spot {
   exceptions = @exceptions.totals.count_up_to(index)
-  start = @plain_start(@runs.totals.count_up_to(index), exceptions, plots)
+  start = @plain_start(@runs.totals.count_up_to(index), exceptions, shapes)
   if index < start.before { return @exceptions.at(exceptions - 1) }
 
-  units = plots.unit_count(start.plot)
+  units = shapes.unit_count(start.plot)
   filled = (index - start.before) / units
 
   // Numbering the positions as if there were no gaps shows which gaps lie before the address.
@@ -156,29 +131,29 @@ pub inline fn Runs.spot_of(self, index: Size, plots: Plots) -> Spot {
 
 // Returns up to `count` occupied numbers on the same side as `number`, the closest first, and the
 // lower first in a tie. It steps by serial numbers, so it crosses any vacant stretch in one search.
-pub fn Runs.closest(self, number: u32, count: Size, plots: Plots) -> List<Occupied> {
+pub fn Runs.closest(self, number: u32, count: Size, shapes: Shapes) -> List<Occupied> {
   (start, end) = @sides.range(number)
-  side = (@spot_at(start, plots).before, @spot_at(end, plots).before)
+  side = (@spot_at(start, shapes).before, @spot_at(end, shapes).before)
   target = start + Int(number / 2)  // This may be past the end of the side.
-  split = @spot_at(min(target, end), plots).before
+  split = @spot_at(min(target, end), shapes).before
 
   var found = List<Occupied>()
-  var below = @spot_within(side, split - 1, plots), above = @spot_within(side, split, plots)
+  var below = @spot_within(side, split - 1, shapes), above = @spot_within(side, split, shapes)
   while found.size < count {
     spot = closer(below, above, target) else break
     found.push(Occupied { number: @sides.number_at(spot.position), plot: spot.plot })
     if spot.position < target {
-      below = @spot_within(side, spot.before - 1, plots)
+      below = @spot_within(side, spot.before - 1, shapes)
     } else {
-      above = @spot_within(side, spot.before + plots.unit_count(spot.plot), plots)
+      above = @spot_within(side, spot.before + shapes.unit_count(spot.plot), shapes)
     }
   }
 
   found
 }
 
-fn Runs.spot_within(self, range: (Size, Size), index: Int, plots: Plots) -> Spot? {
-  if range.0 <= index < range.1 { @spot_of(index, plots) } else { none }
+fn Runs.spot_within(self, range: (Size, Size), index: Int, shapes: Shapes) -> Spot? {
+  if range.0 <= index < range.1 { @spot_of(index, shapes) } else { none }
 }
 
 fn closer(below: Spot?, above: Spot?, target: Size) -> Spot? {
@@ -190,23 +165,32 @@ fn closer(below: Spot?, above: Spot?, target: Size) -> Spot? {
 // Returns where the plain part of a run starts, once this many runs have begun and this many
 // exceptions have passed. From there to the next of either, every position but the gaps has the
 // result's plot.
-inline fn Runs.plain_start(self, runs: Size, exceptions: Size, plots: Plots) -> Spot {
+inline fn Runs.plain_start(self, runs: Size, exceptions: Size, shapes: Shapes) -> Spot {
   run = if runs > 0 { @runs.at(runs - 1) } else { Spot { position: 0, plot: vacant, before: 0 } }
   if exceptions == 0 or @exceptions.positions.at(exceptions - 1) < run.position { return run }
 
   exception = @exceptions.at(exceptions - 1)
-  before = exception.before + plots.unit_count(exception.plot)
+  before = exception.before + shapes.unit_count(exception.plot)
   Spot { position: exception.position + 1, plot: run.plot, before }
 }
 
 inline fn Runs.gaps_before(self, position: Size) -> Size { @gaps.count_up_to(position - 1) }
 
-// Whether these bits, which may have come from a file, are a street of `total` addresses that the
-// methods of Runs can rely on.
-pub fn is_sound(bytes: [u8], first_bit: Size, end_bit: Size, total: Size, plots: Plots) -> Bool {
+// Makes `plan` the street in these bits, which may have come from a file. Returns whether they're a
+// street of `total` addresses that the methods of Runs can rely on.
+pub fn read_plan(
+  bytes: [u8],
+  first_bit: Size,
+  end_bit: Size,
+  total: Size,
+  shapes: Shapes,
+  edit plan: Plan,
+) -> Bool {
   if not has_sound_header(bytes, first_bit, end_bit) { return false }
   runs = Runs.read(bytes, first_bit, total)
-  runs.gaps.end_bit() == end_bit and runs.is_in_range(plots) and runs.adds_up_to(total, plots)
+  if runs.gaps.end_bit() != end_bit { return false }
+  (plan.sides, plan.total) = (runs.sides, total)
+  runs.merge(total, shapes, edit plan.marks)
 }
 
 fn has_sound_header(bytes: [u8], first_bit: Size, end_bit: Size) -> Bool {
@@ -220,37 +204,62 @@ fn has_sound_header(bytes: [u8], first_bit: Size, end_bit: Size) -> Bool {
   header.end_bit() <= end_bit and max(header.at(0), header.at(1)) <= sides.max_side_size
 }
 
-fn Runs.is_in_range(self, plots: Plots) -> Bool {
-  for spots in [@runs, @exceptions] {
-    if not spots.positions.rises_below(@sides.size()) { return false }
-    for index in 0..spots.plots.size {
-      if spots.plots.at(index) >= plots.size() { return false }
+// Merges the three kinds of mark into one list. Returns whether each is in order and in range, and
+// each running total, and the street's own, follows from the marks before it.
+inline fn Runs.merge(self, total: Size, shapes: Shapes, edit marks: List<Mark>) -> Bool {
+  marks.clear()
+  var runs: Size = 0, gaps: Size = 0, exceptions: Size = 0
+  var next_run = upcoming(@runs.positions, 0), next_gap = upcoming(@gaps, 0)
+  var next_exception = upcoming(@exceptions.positions, 0)
+  var tally = Tally {}
+  for _ in 0..@runs.positions.size + @gaps.size + @exceptions.positions.size {
+    position = min(next_run, min(next_gap, next_exception))
+    if position >= @sides.size() { return false }
+    before = tally.before(position, total) else return false
+
+    var kind = Kind.gap, spot = Spot { position, plot: vacant, before }, next = 0
+    if next_run == position {
+      (kind, spot) = (:run, @runs.at(runs))
+      runs += 1
+      next_run = upcoming(@runs.positions, runs)
+      next = next_run
+    } else if next_gap == position {
+      gaps += 1
+      next_gap = upcoming(@gaps, gaps)
+      next = next_gap
+    } else {
+      (kind, spot) = (:exception, @exceptions.at(exceptions))
+      exceptions += 1
+      next_exception = upcoming(@exceptions.positions, exceptions)
+      next = next_exception
     }
+
+    if next <= position or spot.before != before or spot.plot >= shapes.size() { return false }
+    units = shapes.unit_count(spot.plot)
+    tally = Tally {
+      position,
+      before,
+      units,
+      run_units: if kind is :run { units } else { tally.run_units },
+    }
+
+    marks.push(Mark { kind, position, plot: spot.plot, before })
   }
 
-  @gaps.rises_below(@sides.size())
+  tally.before(@sides.size(), total) == total
 }
 
-// Whether each running total, and the street's own, follows from the records before it.
-fn Runs.adds_up_to(self, total: Size, plots: Plots) -> Bool {
-  for run in 0..@runs.positions.size {
-    spot = @runs.at(run)
-    exceptions = @exceptions.positions.count_up_to(spot.position - 1)
-    if not @leads_to(@plain_start(run, exceptions, plots), spot, plots) { return false }
-  }
-
-  for exception in 0..@exceptions.positions.size {
-    spot = @exceptions.at(exception)
-    runs = @runs.positions.count_up_to(spot.position)
-    if not @leads_to(@plain_start(runs, exception, plots), spot, plots) { return false }
-  }
-
-  last = @plain_start(@runs.positions.size, @exceptions.positions.size, plots)
-  @leads_to(last, Spot { position: @sides.size(), plot: vacant, before: total }, plots)
+// Once a column is used up, this is beyond any position.
+inline fn upcoming(positions: Column, done: Size) -> Int {
+  if done < positions.size { positions.at(done) } else { Int.max_value() }
 }
 
-fn Runs.leads_to(self, start: Spot, end: Spot, plots: Plots) -> Bool {
-  gaps = @gaps_before(end.position) - @gaps_before(start.position)
-  filled = end.position - start.position - gaps
-  filled.checked_mul(plots.unit_count(start.plot)) == end.before - start.before
+// The latest mark, and how many addresses its plot and its run's plot have.
+type Tally { position: Size = 0, before: Size = 0, units: Size = 0, run_units: Size = 0 }
+
+// How many addresses come before a position that no later mark does, or none if it's over `total`.
+inline fn Tally.before(self, position: Size, total: Size) -> Size? {
+  if position == @position { return @before }
+  in_run = try (position - @position - 1).checked_mul(@run_units)
+  if in_run > total - @before - @units { none } else { @before + @units + in_run }
 }

@@ -1,13 +1,15 @@
+import ./planner { Planner }
 import ./plots { Catalog, Unit }
+import ./rows { Row }
 
 // Plot 0 is vacant, and plots 1 to 3 have that many addresses.
-fn sample_plots() -> Plots {
+fn sample_shapes() -> Shapes {
   var catalog = Catalog.new()
   for size in 1..=3 {
     _ = catalog.add(List.filled_by(size, door => Unit { letter: 0, door }))
   }
 
-  catalog.finish().0
+  Shapes.of(catalog.finish().0)
 }
 
 // Each digit is the plot at one position of a side.
@@ -22,9 +24,27 @@ fn street_of(even: Str, odd: Str) -> Row {
   street
 }
 
+fn plan_of(row: Row, shapes: Shapes) -> Plan {
+  var planner = Planner.new(shapes.size()), plan = Plan {}
+  planner.plan(row, shapes, edit plan)
+  plan
+}
+
+// Returns how many addresses the street has.
+fn write_row(row: Row, shapes: Shapes, edit writer: Writer) -> Size {
+  plan = plan_of(row, shapes)
+  write(plan, edit writer)
+  plan.total
+}
+
+fn is_sound(bytes: [u8], first_bit: Size, end_bit: Size, total: Size, shapes: Shapes) -> Bool {
+  var plan = Plan {}
+  read_plan(bytes, first_bit, end_bit, total, shapes, edit plan)
+}
+
 test "the format, worked by hand" {
   var writer = Writer.new()
-  expect write(street_of("0111011211", "11"), sample_plots(), edit writer) == 11
+  expect write_row(street_of("0111011211", "11"), sample_shapes(), edit writer) == 11
 
   // Positions and totals take 4 bits, and plots 2.
   var expected = Writer.new()
@@ -41,21 +61,23 @@ test "the format, worked by hand" {
   expect writer == expected
 }
 
-fn expect_reads_back(even: Str, odd: Str, plots: Plots) {
+fn expect_reads_back(even: Str, odd: Str, shapes: Shapes) {
   street = street_of(even, odd)
   var writer = Writer.new()
   writer.put(0b101, 3)
-  total = write(street, plots, edit writer)
+  total = write_row(street, shapes, edit writer)
   runs = Runs.read(writer.bytes, 3, total)
-  expect is_sound(writer.bytes, 3, writer.bit_count, total, plots)
-  expect not is_sound(writer.bytes, 3, writer.bit_count, total + 1, plots)
+  var plan = Plan {}
+  expect read_plan(writer.bytes, 3, writer.bit_count, total, shapes, edit plan)
+  expect plan == plan_of(street, shapes)
+  expect not is_sound(writer.bytes, 3, writer.bit_count, total + 1, shapes)
 
   var before = 0
   row = even.trim_end_chars("0") + odd.trim_end_chars("0") + "0"
   for position, digit in row.bytes {
     spot = Spot { position, plot: digit - '0', before }
-    expect runs.spot_at(position, plots) == spot
-    for unit in 0..spot.plot { expect runs.spot_of(before + unit, plots) == spot }
+    expect runs.spot_at(position, shapes) == spot
+    for unit in 0..spot.plot { expect runs.spot_of(before + unit, shapes) == spot }
     before += spot.plot
   }
 
@@ -63,21 +85,21 @@ fn expect_reads_back(even: Str, odd: Str, plots: Plots) {
 }
 
 test "every street of six positions reads back" {
-  plots = sample_plots()
+  shapes = sample_shapes()
   for number in 1..4.pow(6) {
     row = number.to_radix(4, 6)
-    expect_reads_back(row[..4], row[4..], plots)
+    expect_reads_back(row[..4], row[4..], shapes)
   }
 }
 
-type Kind = Int where 0 <= it <= 3
+type Plot = Int where 0 <= it <= 3
 type Length = Int where 1 <= it <= 12
 
-test "a long street reads back" (even: List<(Kind, Length)>, odd: List<(Kind, Length)>) {
-  expect_reads_back(digits_of(even), digits_of(odd), sample_plots())
+test "a long street reads back" (even: List<(Plot, Length)>, odd: List<(Plot, Length)>) {
+  expect_reads_back(digits_of(even), digits_of(odd), sample_shapes())
 }
 
-fn digits_of(side: [(Kind, Length)]) -> Text {
+fn digits_of(side: [(Plot, Length)]) -> Text {
   side.map(((plot, length)) => "{plot}".repeat(length)).join("")
 }
 
@@ -99,13 +121,13 @@ fn fewest_bits(row: Str) -> Int {
 }
 
 test "a street takes the fewest bits that the format allows" (
-  even: List<(Kind, Length)>,
-  odd: List<(Kind, Length)>,
+  even: List<(Plot, Length)>,
+  odd: List<(Plot, Length)>,
 ) {
   even_side = digits_of(even) + "1"
   odd_side = digits_of(odd) + "1"
   var writer = Writer.new()
-  _ = write(street_of(even_side, odd_side), sample_plots(), edit writer)
+  _ = write_row(street_of(even_side, odd_side), sample_shapes(), edit writer)
   expect writer.bit_count == fewest_bits(even_side + odd_side)
 }
 
@@ -115,9 +137,61 @@ test "a header that's cut short or has an impossible width isn't sound" {
   writer.put(position_width, width_bits)
   writer.put(plot_width, width_bits)
   while writer.bit_count < end_bit { writer.put(0, 1) }
-  expect not is_sound(writer.bytes, 0, end_bit, 1, sample_plots())
+  expect not is_sound(writer.bytes, 0, end_bit, 1, sample_shapes())
 }
 
 test "a street that lies beyond its bytes isn't sound" {
-  expect not is_sound([], 0, 200, 1, sample_plots())
+  expect not is_sound([], 0, 200, 1, sample_shapes())
+}
+
+// The first version's check, which searches for each mark's neighbors instead of merging them.
+fn Runs.is_plainly_sound(self, total: Size, shapes: Shapes) -> Bool {
+  for column in [@runs.positions, @exceptions.positions, @gaps] {
+    positions = List.filled_by(column.size, index => column.at(index)) + [@sides.size()]
+    if not positions.is_sorted() or Set.of(positions).size < positions.size { return false }
+  }
+
+  for column in [@runs.plots, @exceptions.plots] {
+    for index in 0..column.size {
+      if column.at(index) >= shapes.size() { return false }
+    }
+  }
+
+  for run in 0..@runs.positions.size {
+    spot = @runs.at(run)
+    exceptions = @exceptions.positions.count_up_to(spot.position - 1)
+    if not @leads_to(@plain_start(run, exceptions, shapes), spot, shapes) { return false }
+  }
+
+  for exception in 0..@exceptions.positions.size {
+    spot = @exceptions.at(exception)
+    runs = @runs.positions.count_up_to(spot.position)
+    if not @leads_to(@plain_start(runs, exception, shapes), spot, shapes) { return false }
+  }
+
+  last = @plain_start(@runs.positions.size, @exceptions.positions.size, shapes)
+  @leads_to(last, Spot { position: @sides.size(), plot: vacant, before: total }, shapes)
+}
+
+fn Runs.leads_to(self, start: Spot, end: Spot, shapes: Shapes) -> Bool {
+  gaps = @gaps_before(end.position) - @gaps_before(start.position)
+  filled = end.position - start.position - gaps
+  filled.checked_mul(shapes.unit_count(start.plot)) == end.before - start.before
+}
+
+test "a street with any two bits flipped is sound just when the first version said so" {
+  shapes = sample_shapes()
+  var writer = Writer.new()
+  even = each("0111011211", "1022220", "3001")
+  total = write_row(street_of(even, "101"), shapes, edit writer)
+  for first in 0..writer.bit_count {
+    for second in 0..=first {
+      var bytes = copy writer.bytes
+      for bit in Set.of([first, second]) { bytes[bit / 8] ^= u8(1) << (bit % 8) }
+      if not has_sound_header(bytes, 0, writer.bit_count) { continue }
+      runs = Runs.read(bytes, 0, total)
+      expected = runs.gaps.end_bit() == writer.bit_count and runs.is_plainly_sound(total, shapes)
+      expect is_sound(bytes, 0, writer.bit_count, total, shapes) == expected
+    }
+  }
 }

@@ -4,9 +4,12 @@ import bytes { Bytes }
 import ./bits { Packed, Writer }
 import ./directory { Directory }
 import ./intake { Survey }
+import ./marks { Plan }
+import ./planner { Planner }
 import ./plots { Plots }
 import ./rows { Row }
 import ./runs { Runs }
+import ./shapes { Shapes }
 
 pub data Tables {
   directory: Directory,
@@ -19,10 +22,14 @@ pub data Tables {
 pub Tables is Bytes { is_saved = true }
 
 pub fn Tables.of(take survey: Survey) -> Tables {
+  shapes = Shapes.of(survey.plots)
   var writer = Writer.new(), row = Row {}, sizes = List<Int>(), bit_totals: List<Int> = [0]
+  var planner = Planner.new(shapes.size()), plan = Plan {}
   for street in 0..survey.directory.size() {
     survey.read(street, edit row)
-    sizes.push(runs.write(row, survey.plots, edit writer))
+    planner.plan(row, shapes, edit plan)
+    runs.write(plan, edit writer)
+    sizes.push(plan.total)
     bit_totals.push(writer.bit_count)
   }
 
@@ -50,10 +57,14 @@ pub fn Tables.is_sound(self) -> Bool {
   bit_count = @bit_totals.checked_total(@directory.size()) else return false
   if @streets.size != bits.padded_size(bit_count) { return false }
 
+  shapes = Shapes.of(@plots)
+  var plan = Plan {}
   for street in 0..@directory.size() {
     (first_bit, end_bit) = @bit_totals.range(street)
     (start, end) = @serial_totals.range(street)
-    if not runs.is_sound(@streets, first_bit, end_bit, end - start, @plots) { return false }
+    if not runs.read_plan(@streets, first_bit, end_bit, end - start, shapes, edit plan) {
+      return false
+    }
   }
 
   true
