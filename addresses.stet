@@ -10,9 +10,9 @@ import ./packing/directory { Index, StreetName }
 import ./packing/file
 import ./packing/intake { Intake }
 import ./packing/layouts
+import ./packing/marks { Spot }
 import ./packing/numbers
 import ./packing/plots { Unit }
-import ./packing/runs { Spot }
 import ./packing/shapes { Shapes }
 import ./packing/tables { Tables }
 

@@ -13,19 +13,13 @@
 // costs are exact.
 
 import ./bits { Column, Width, Writer }
-import ./marks { Kind, Mark, Plan }
+import ./marks { Kind, Mark, Occupied, Plan, Spot }
 import ./plots { vacant }
 import ./shapes { Shapes }
 import ./sides { Sides }
 
 const width_bits = 6
 const header_fields = 5
-
-// A house number that has at least one address.
-pub data Occupied { number: u32, plot: Size }
-
-// A position, the plot that's there, and how many of the street's addresses come before it.
-pub data Spot { position: Size, plot: Size, before: Int }
 
 type Widths { position: Width, plot: Width, total: Width }
 

@@ -1,34 +1,5 @@
-import ./planner { Planner }
-import ./plots { Catalog, Unit }
 import ./rows { Row }
-
-// Plot 0 is vacant, and plots 1 to 3 have that many addresses.
-fn sample_shapes() -> Shapes {
-  var catalog = Catalog.new()
-  for size in 1..=3 {
-    _ = catalog.add(List.filled_by(size, door => Unit { letter: 0, door }))
-  }
-
-  Shapes.of(catalog.finish().0)
-}
-
-// Each digit is the plot at one position of a side.
-fn street_of(even: Str, odd: Str) -> Row {
-  var street = Row {}
-  for parity, side in [even, odd] {
-    for at, digit in side.bytes {
-      if digit != '0' { street.push(u32(2 * at + parity), digit - '0') }
-    }
-  }
-
-  street
-}
-
-fn plan_of(row: Row, shapes: Shapes) -> Plan {
-  var planner = Planner.new(shapes.size()), plan = Plan {}
-  planner.plan(row, shapes, edit plan)
-  plan
-}
+import ./samples { Length, Plot, digits_of, plan_of, sample_shapes, street_of }
 
 // Returns how many addresses the street has.
 fn write_row(row: Row, shapes: Shapes, edit writer: Writer) -> Size {
@@ -92,15 +63,8 @@ test "every street of six positions reads back" {
   }
 }
 
-type Plot = Int where 0 <= it <= 3
-type Length = Int where 1 <= it <= 12
-
 test "a long street reads back" (even: List<(Plot, Length)>, odd: List<(Plot, Length)>) {
   expect_reads_back(digits_of(even), digits_of(odd), sample_shapes())
-}
-
-fn digits_of(side: [(Plot, Length)]) -> Text {
-  side.map(((plot, length)) => "{plot}".repeat(length)).join("")
 }
 
 // The fewest bits that the format described in runs.stet allows, found one position at a time.

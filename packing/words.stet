@@ -1,0 +1,201 @@
+// A street whose marks each fit in one 32-bit word, as nearly all do. It has the same runs, gaps
+// and exceptions as its saved form, but a search compares 16 of them at once, with no branch.
+//
+// From its highest bit down, a word has a mark's position, its running total, its plot id, and a 1
+// if it starts a run. The first two are as wide as in the saved form, and the id gets what's left.
+
+import masks
+import ./bits
+import ./marks { Kind, Mark, Occupied, Plan, Spot }
+import ./plots { vacant }
+import ./shapes { Shapes }
+import ./sides { Sides }
+
+// One 64-bit mask has a bit for each mark.
+const max_count = 63
+const word_size = 4
+const block_size = 16
+
+// A search reads whole blocks, so this many bytes have to be readable from the first word on.
+pub const reach = (max_count + 1) * word_size
+
+pub type Count = Int where 0 <= it <= max_count
+type Shift = Int where 0 <= it < 32
+
+pub fn fits(plan: Plan) -> Bool {
+  var plots = 0
+  for mark in plan.marks { plots |= mark.plot }
+  width = bits.width_of(plan.sides.size()) + bits.width_of(plan.total) + bits.width_of(plots)
+  plan.marks.size <= max_count and width < 32
+}
+
+pub inline fn byte_size(count: Count) -> Size { count * word_size }
+
+// Appends the marks of a plan that fits.
+pub fn write(plan: Plan, edit bytes: List<u8>) {
+  position_shift = 32 - bits.width_of(plan.sides.size())
+  total_shift = position_shift - bits.width_of(plan.total)
+  bytes.put_le32s(plan.marks, mark => {
+    place = (mark.position << position_shift) | (mark.before << total_shift)
+    u32(place | (mark.plot << 1) | Int(mark.kind is :run))
+  })
+}
+
+// A view of what `write` wrote.
+pub type Words {
+  bytes: [u8],
+  count: Count,
+  pub readonly sides: Sides,
+  position_shift: Shift,
+  total_shift: Shift,
+} where bytes.size == reach
+
+pub inline fn Words.read(bytes: [u8], count: Count, sides: Sides, total_width: Int) -> Words {
+  position_shift = 32 - bits.width_of(sides.size())
+  total_shift = position_shift - total_width
+  Words { bytes: bytes[..reach], count, sides, position_shift, total_shift }
+}
+
+inline fn Words.word(self, index: Count) -> u32 { @bytes.load_le32(index * word_size) }
+
+inline fn Words.position_in(self, word: u32) -> u32 { word >> @position_shift }
+
+inline fn Words.before_in(self, word: u32) -> u32 {
+  (word & ((u32(1) << @position_shift) - 1)) >> @total_shift
+}
+
+inline fn Words.plot_in(self, word: u32) -> u32 { (word & ((u32(1) << @total_shift) - 1)) >> 1 }
+
+// Makes `plan` the one that was written.
+pub fn Words.read_plan(self, total: Size, edit plan: Plan) {
+  (plan.sides, plan.total) = (@sides, total)
+  plan.marks.clear()
+  for index in 0..@count {
+    word = @word(index)
+    plot = @plot_in(word)
+    kind: Kind = if word & 1 == 1 { :run } else if plot == vacant { :gap } else { :exception }
+    plan.marks.push(Mark { kind, position: @position_in(word), plot, before: @before_in(word) })
+  }
+}
+
+// `passed` is how many marks are early, and `runs` has a bit for each mark that starts a run.
+type Search { passed: Count, runs: u64 }
+
+// The early marks have to come first.
+inline fn Words.search(self, is_early: fn(u32) -> Bool) -> Search {
+  var early = u64(masks.bitmask_x16(lane => is_early(@word(lane))))
+  var runs = u64(masks.bitmask_x16(lane => @word(lane) & 1 == 1))
+  if @count > block_size {
+    early = masks.bitmask_x64(lane => is_early(@word(lane)))
+    runs = masks.bitmask_x64(lane => @word(lane) & 1 == 1)
+  }
+
+  Search { passed: (~early | (u64(1) << @count)).trailing_zeros(), runs }
+}
+
+// The plot of the latest run among the marks that were passed.
+inline fn Words.run_plot(self, search: Search) -> u32 {
+  runs = search.runs & ((u64(1) << search.passed) - 1)
+  plot = @plot_in(@word((runs | 1).bit_width() - 1))
+  if runs == 0 { vacant } else { plot }
+}
+
+// Returns the spot at a position on the street.
+pub inline fn Words.spot_at(self, position: Size, shapes: Shapes) -> Spot {
+  target = u32(position)
+  search = @search(word => @position_in(word) <= target)
+  if search.passed == 0 { return Spot { position, plot: vacant, before: 0 } }
+
+  mark = @word(search.passed - 1)
+  steps = position - @position_in(mark)
+  (own_plot, run_plot) = (@plot_in(mark), @run_plot(search))
+  plot = if steps == 0 { own_plot } else { run_plot }
+
+  // At the mark itself, the last two terms cancel.
+  before = @before_in(mark) + shapes.unit_count(own_plot) + (steps - 1) * shapes.unit_count(plot)
+  Spot { position, plot, before }
+}
+
+// Returns the spot of the address that has `index` of the street's addresses before it.
+pub inline fn Words.spot_of(self, index: Size, shapes: Shapes) -> Spot {
+  target = u32(index)
+  search = @search(word => @before_in(word) <= target)
+  mark = @word(search.passed - 1)
+  (own_plot, run_plot) = (@plot_in(mark), @run_plot(search))
+  after_mark = @before_in(mark) + shapes.unit_count(own_plot)
+  plot = if index < after_mark { own_plot } else { run_plot }
+
+  // Taking the mark for a plot of the same kind, this is where that would start.
+  units = shapes.unit_count(plot)
+  start = after_mark - units
+  steps = Int(u32(index - start) / u32(units))
+  Spot { position: @position_in(mark) + steps, plot, before: start + steps * units }
+}
+
+// Visits the occupied numbers on the same side as `number`, the closest first and the lower first
+// in a tie, for as long as `visit` returns true.
+pub inline fn Words.visit_closest(self, number: u32, visit: fn(Occupied) -> Bool) {
+  (start, end) = @sides.range(number)
+  target = start + Int(number / 2)  // This may be past the end of the side.
+  split = u32(min(target, end))
+  search = @search(word => @position_in(word) < split)
+
+  var below = Walk { position: Int(split) - 1, search }, above = Walk { position: split, search }
+  @walk_down(edit below, start)
+  @walk_up(edit above, end)
+  while below.position >= start or above.position < end {
+    is_below = above.position >= end
+      or (below.position >= start and target - below.position <= above.position - target)
+
+    walk = if is_below { below } else { above }
+    if not visit(Occupied { number: @sides.number_at(walk.position), plot: walk.plot }) { return }
+    if is_below {
+      below.position -= 1
+      @walk_down(edit below, start)
+    } else {
+      above.position += 1
+      @walk_up(edit above, end)
+    }
+  }
+}
+
+// A position, its plot, and the marks at or before it.
+type Walk { position: Int, plot: u32 = vacant, search: Search }
+
+// Moves to the last occupied position that's no later, or else to one before `start`.
+inline fn Words.walk_down(self, edit walk: Walk, start: Size) {
+  while walk.position >= start {
+    if walk.search.passed == 0 {
+      walk.position = -1
+      return
+    }
+
+    mark = @word(walk.search.passed - 1)
+    mark_position = Int(@position_in(mark))
+    if mark_position > walk.position {
+      walk.search.passed -= 1
+      continue
+    }
+
+    walk.plot = if mark_position == walk.position { @plot_in(mark) } else { @run_plot(walk.search) }
+    if walk.plot != vacant { return }
+    walk.position = min(mark_position, walk.position - 1)
+  }
+}
+
+// Moves to the first occupied position that's no earlier, or else to one at or beyond `end`.
+inline fn Words.walk_up(self, edit walk: Walk, end: Size) {
+  while walk.position < end {
+    passed = walk.search.passed
+    next_mark = if passed < @count { Int(@position_in(@word(passed))) } else { end }
+    if next_mark <= walk.position {
+      walk.search.passed += 1
+      continue
+    }
+
+    is_at_mark = passed > 0 and @position_in(@word(passed - 1)) == walk.position
+    walk.plot = if is_at_mark { @plot_in(@word(passed - 1)) } else { @run_plot(walk.search) }
+    if walk.plot != vacant { return }
+    walk.position = if is_at_mark { walk.position + 1 } else { next_mark }
+  }
+}
