@@ -5,16 +5,13 @@
 
 pub module
 
-import ./packing/bits { Shortcuts }
-import ./packing/directory { Index, StreetName }
 import ./packing/file
 import ./packing/intake { Intake }
 import ./packing/layouts
-import ./packing/marks { Spot }
+import ./packing/names { StreetName }
 import ./packing/numbers
 import ./packing/plots { Unit }
-import ./packing/shapes { Shapes }
-import ./packing/tables { Tables }
+import ./packing/streets { Streets }
 
 // The number on a house's or an apartment's door, such as 12 or 12B.
 pub type Number = numbers.Number
@@ -46,31 +43,24 @@ pub fn Builder.add(edit self, address: Address) {
   @intake.add(address.town, address.street, address.house.digits, unit)
 }
 
-pub fn Builder.finish(take self) -> Register { Register.of(Tables.of((take @intake).finish())) }
+pub fn Builder.finish(take self) -> Register { Register { streets: (take @intake).finish() } }
 
 // A set of addresses that doesn't change.
 //
 // Serial numbers run from 0 in order of town and then street, by the bytes of their names. Within a
 // street, the even side comes before the odd, each in order of house and then apartment.
-pub type Register { tables: Tables, shapes: Shapes, index: Index, shortcuts: Shortcuts }
-
-fn Register.of(take tables: Tables) -> Register {
-  index = Index.of(tables.directory)
-  shortcuts = Shortcuts.of(tables.serial_totals)
-  shapes = Shapes.of(tables.plots)
-  Register { tables, shapes, index, shortcuts }
-}
+pub type Register { streets: Streets }
 
 // Loads what `to_bytes` wrote, and checks all of it first.
 pub fn Register.from_bytes(saved: [u8]) -> Register fails LoadError {
-  Register.of(file.read(saved))
+  Register { streets: file.read(saved) }
 }
 
 // The same set of addresses always gives the same bytes.
-pub fn Register.to_bytes(self) -> List<u8> { file.write(@tables) }
+pub fn Register.to_bytes(self) -> List<u8> { file.write(@streets) }
 
 // How many addresses there are.
-pub fn Register.size(self) -> Size { @tables.address_count() }
+pub fn Register.size(self) -> Size { @streets.address_count }
 
 pub fn Register.has(self, address: Address) -> Bool { @serial_of(address) is not none }
 
@@ -78,23 +68,22 @@ pub fn Register.has(self, address: Address) -> Bool { @serial_of(address) is not
 pub fn Register.serial_of(self, address: Address) -> Size? {
   tested claim if result is some(serial) { @address_at(serial) == address }
 
-  street = try @find_street(address.town, address.street)
-  spot = try @spot_at(street, address.house.digits)
-  index = try @shapes.index_of(spot.plot, unit_of(address.house, address.apartment))
-  @tables.serial_totals.at(street) + spot.before + index
+  shapes = @streets.shapes
+  record = try @streets.find(StreetName { town: address.town, street: address.street })
+  spot = try record.spot_at(address.house.digits, shapes)
+  index = try shapes.index_of(spot.plot, unit_of(address.house, address.apartment))
+  record.first_serial() + spot.before + index
 }
 
 // Returns none unless `serial` is in 0..size().
 pub fn Register.address_at(self, serial: Int) -> Address? {
   if not (0 <= serial < @size()) { return none }
 
-  street = @shortcuts.find_range(@tables.serial_totals, serial)
-  index = serial - @tables.serial_totals.at(street)
-  runs = @tables.runs(street)
-  spot = runs.spot_of(index, @shapes)
-  unit = @shapes.unit_at(spot.plot, index - spot.before)
-  name = @tables.directory.name_of(street)
-  digits = runs.sides.number_at(spot.position)
+  record = @streets.find_serial(serial)
+  name = record.name(@streets.directory)
+  index = serial - record.first_serial()
+  (digits, spot) = record.spot_of(index, @streets.shapes)
+  unit = @streets.shapes.unit_at(spot.plot, index - spot.before)
   house = Number { digits, letter: numbers.letter_of(unit.letter) }
   Address {
     town: name.town,
@@ -107,8 +96,9 @@ pub fn Register.address_at(self, serial: Int) -> Address? {
 // Lists a building's apartments in order. The list is empty for a house that has none, and the
 // result is none if there's no such building.
 pub fn Register.apartments(self, town: Str, street: Str, house: Number) -> List<Number>? {
-  spot = try @spot_at(try @find_street(town, street), house.digits)
-  @shapes.apartments(spot.plot, numbers.code_of_letter(house.letter))
+  record = try @streets.find(StreetName { town, street })
+  spot = try record.spot_at(house.digits, @streets.shapes)
+  @streets.shapes.apartments(spot.plot, numbers.code_of_letter(house.letter))
 }
 
 // Offers up to `count` real houses on the same side of the street as `digits`, the closest first.
@@ -120,28 +110,20 @@ pub fn Register.closest(
   digits: u32,
   count: Size = 3,
 ) -> List<Number>? {
-  runs = @tables.runs(try @find_street(town, street))
+  record = try @streets.find(StreetName { town, street })
   var houses = List<Number>()
-  for occupied in runs.closest(digits, count, @shapes) {
-    var letters = @shapes.letters(occupied.plot)
-    while letters != 0 {
+  record.visit_closest(digits, @streets.shapes, occupied => {
+    var letters = @streets.shapes.letters(occupied.plot)
+    while letters != 0 and houses.size < count {
       letter = numbers.letter_of(letters.trailing_zeros())
       houses.push(Number { digits: occupied.number, letter })
       letters &= letters - 1
     }
-  }
 
-  houses.truncate(count)
+    houses.size < count
+  })
+
   houses
-}
-
-inline fn Register.spot_at(self, street: Size, number: u32) -> Spot? {
-  runs = @tables.runs(street)
-  runs.spot_at(try runs.sides.position_of(number), @shapes)
-}
-
-fn Register.find_street(self, town: Str, street: Str) -> Size? {
-  @index.find(@tables.directory, StreetName { town, street })
 }
 
 fn unit_of(house: Number, apartment: Number?) -> Unit {

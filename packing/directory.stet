@@ -1,13 +1,11 @@
-// Finds a street's id from its town and name, and those from its id. Streets are numbered in order
-// of town and then name.
+// Each street's town and name. Streets are numbered in order of town and then name.
 
 import bytes { Bytes }
-import xxh
 import ./bits { Packed }
+import ./names { StreetName }
 
-pub data StreetName { town: Str, street: Str }
-
-pub StreetName is Ordered
+// Where a name is in the text of all the towns, or of all the streets.
+pub data Span { start: Size, size: Size }
 
 // Sorted names, each stored once, since most street names are found in many towns.
 pub type Names { text: Text, byte_totals: Packed }
@@ -15,20 +13,26 @@ pub type Names { text: Text, byte_totals: Packed }
 pub Names is Bytes
 
 // Returns the names, which have to be distinct, and the id that each was given.
-pub fn Names.of(names: [Text]) -> (Names, List<Size>) {
-  order = names.sorted_indexes((a, b) => a < b)
-  var text = "", ids: List<Size> = List.filled(names.size, 0)
+pub fn Names.of(given: [Text]) -> (Names, List<Size>) {
+  order = given.sorted_indexes((a, b) => a < b)
+  var text = "", ids: List<Size> = List.filled(given.size, 0)
   for id, at in order {
-    text.add(names[at])
+    text.add(given[at])
     ids[at] = id
   }
 
-  (Names { text, byte_totals: Packed.totals_of(order.map(at => names[at].size)) }, ids)
+  (Names { text, byte_totals: Packed.totals_of(order.map(at => given[at].size)) }, ids)
 }
 
-inline fn Names.at(self, id: Size) -> Str {
+inline fn Names.span(self, id: Size) -> Span {
   (start, end) = @byte_totals.range(id)
-  @text[start..end]
+  Span { start, size: end - start }
+}
+
+inline fn Names.at(self, span: Span) -> Str { @text[span.start..span.start + span.size] }
+
+inline fn Names.has_at(self, span: Span, name: Str) -> Bool {
+  names.is_same(name.bytes, @text.bytes[span.start..span.start + span.size])
 }
 
 fn Names.size(self) -> Int { @byte_totals.size - 1 }
@@ -58,9 +62,20 @@ pub fn Directory.of(
 
 pub fn Directory.size(self) -> Size { @town_ids.size }
 
-pub inline fn Directory.name_of(self, id: Size) -> StreetName {
-  StreetName { town: @towns.at(@town_ids.at(id)), street: @streets.at(@street_ids.at(id)) }
+// Returns the span of a street's town, and that of its name.
+pub inline fn Directory.spans_of(self, id: Size) -> (Span, Span) {
+  (@towns.span(@town_ids.at(id)), @streets.span(@street_ids.at(id)))
 }
+
+pub inline fn Directory.name_at(self, spans: (Span, Span)) -> StreetName {
+  StreetName { town: @towns.at(spans.0), street: @streets.at(spans.1) }
+}
+
+pub inline fn Directory.has_name_at(self, spans: (Span, Span), name: StreetName) -> Bool {
+  @towns.has_at(spans.0, name.town) and @streets.has_at(spans.1, name.street)
+}
+
+inline fn Directory.name_of(self, id: Size) -> StreetName { @name_at(@spans_of(id)) }
 
 // Whether the other methods can rely on this directory, which may have come from a file.
 pub fn Directory.is_sound(self) -> Bool {
@@ -73,48 +88,4 @@ pub fn Directory.is_sound(self) -> Bool {
   }
 
   true
-}
-
-// A few bits of each name's hash are kept, so that a search seldom reads another street's name.
-const tag_bits = 5
-const tag_mask = (1 << tag_bits) - 1
-
-// A hash table with linear probing. A slot is 0 if it's empty, and otherwise has a street's id plus
-// 1, above its tag. At least one slot is always empty, which ends a search.
-pub type Index { slots: Packed }
-
-pub fn Index.of(directory: Directory) -> Index {
-  var slots = List.filled(directory.size() * 3 / 2 + 1, 0)
-  for id in 0..directory.size() {
-    (home, tag) = home_and_tag(directory.name_of(id), slots.size)
-    var at = home
-    while slots[at] != 0 { at = next_slot(at, slots.size) }
-    slots[at] = ((id + 1) << tag_bits) | tag
-  }
-
-  Index { slots: Packed.of(slots) }
-}
-
-pub fn Index.find(self, directory: Directory, name: StreetName) -> Size? {
-  // Another street is never taken for this one, whatever the hashes are.
-  claim if result is some(id) { directory.name_of(id) == name }
-
-  (home, tag) = home_and_tag(name, @slots.size)
-  var at = home
-  loop {
-    slot = @slots.at(at)
-    if slot == 0 { return none }
-    id = (slot >> tag_bits) - 1
-    if slot & tag_mask == tag and directory.name_of(id) == name { return id }
-    at = next_slot(at, @slots.size)
-  }
-}
-
-inline fn home_and_tag(name: StreetName, slot_count: Size) -> (Size, Int) {
-  hash = xxh.xxh64(name.street, seed: xxh.xxh64(name.town))
-  (Int(hash.mul_high(u64(slot_count))), Int(hash & tag_mask))
-}
-
-inline fn next_slot(at: Size, slot_count: Size) -> Size {
-  if at + 1 == slot_count { 0 } else { at + 1 }
 }

@@ -3,6 +3,7 @@
 
 import bytes
 import crc
+import ./streets { Streets }
 import ./tables { Tables }
 
 const magic = "ADRS"
@@ -20,20 +21,19 @@ pub LoadError is Shown {
   }
 }
 
-pub fn write(tables: Tables) -> List<u8> {
+pub fn write(streets: Streets) -> List<u8> {
   var saved = copy magic.bytes
-  bytes.encode_to(tables, edit saved)
+  bytes.encode_to(Tables.of(streets), edit saved)
   saved.put_le32(crc.crc32(0, saved))
   saved
 }
 
-pub fn read(saved: [u8]) -> Tables fails LoadError {
+pub fn read(saved: [u8]) -> Streets fails LoadError {
   if not saved.starts_with(magic) { fail :not_a_register }
   end = saved.size - checksum_size
   if end < magic.size or saved.load_le32(end) != crc.crc32(0, saved[..end]) { fail :bad_checksum }
 
   // Anyone can recompute a checksum, so the tables are checked too.
   tables = bytes.try_decode<Tables>(saved[magic.size..end]) else fail :inconsistent
-  if not tables.is_sound() { fail :inconsistent }
-  tables
+  tables.into_streets() else fail :inconsistent
 }

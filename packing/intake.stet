@@ -5,8 +5,13 @@
 // a street gets several visits, those are merged at the end.
 
 import ./directory { Directory, Names }
+import ./marks { Plan }
+import ./planner { Planner }
 import ./plots { Catalog, Plots, Unit, UnitCode }
+import ./records
 import ./rows { Row }
+import ./shapes { Shapes }
+import ./streets { Streets }
 
 // An address within a street.
 type Entry { number: u32, unit: UnitCode }
@@ -121,16 +126,7 @@ fn push_plots(
   }
 }
 
-// Every street once, in order of town and then name.
-pub type Survey {
-  pub directory: Directory,
-  pub plots: Plots,
-  plot_ids: List<Size>,  // The id in `plots` of each kind in the log.
-  starts: List<Size>,
-  log: List<u8>,
-}
-
-pub fn Intake.finish(take self) -> Survey {
+pub fn Intake.finish(take self) -> Streets {
   var intake = take self
   intake.close()
 
@@ -153,7 +149,18 @@ pub fn Intake.finish(take self) -> Survey {
 
   (plots, plot_ids) = intake.catalog(starts)
   directory = Directory.of(towns, streets, town_ids, street_ids)
-  Survey { directory, plots, plot_ids, starts, log: take intake.log }
+  shapes = Shapes.of(plots)
+  var planner = Planner.new(shapes.size()), row = Row {}, plan = Plan {}
+  var all = List<u8>(), address_count: Size = 0
+  for street, start in starts {
+    row.restore(intake.log, start)
+    for edit stretch in row.stretches { stretch.plot = plot_ids[stretch.plot] }
+    planner.plan(row, shapes, edit plan)
+    records.write(plan, address_count, street, directory, edit all)
+    address_count += plan.total
+  }
+
+  Streets.of(directory, shapes, all, address_count)
 }
 
 // Returns the start of a row that has all the addresses of these visits to one street.
@@ -189,10 +196,4 @@ fn Intake.catalog(edit self, starts: [Size]) -> (Plots, List<Size>) {
 
   (plots, final_ids) = catalog.finish()
   (plots, ids.map(draft_id => final_ids[draft_id]))
-}
-
-// Makes `row` the street that has this id in the directory.
-pub fn Survey.read(self, street: Size, edit row: Row) {
-  row.restore(@log, @starts[street])
-  for edit stretch in row.stretches { stretch.plot = @plot_ids[stretch.plot] }
 }

@@ -123,27 +123,24 @@ pub inline fn Runs.spot_of(self, index: Size, shapes: Shapes) -> Spot {
   Spot { position: target + gaps, plot: start.plot, before: start.before + filled * units }
 }
 
-// Returns up to `count` occupied numbers on the same side as `number`, the closest first, and the
-// lower first in a tie. It steps by serial numbers, so it crosses any vacant stretch in one search.
-pub fn Runs.closest(self, number: u32, count: Size, shapes: Shapes) -> List<Occupied> {
+// Visits the occupied numbers on the same side as `number`, the closest first and the lower first
+// in a tie, for as long as `visit` returns true. It steps by serial numbers, so it crosses any
+// vacant stretch in one search.
+pub fn Runs.visit_closest(self, number: u32, shapes: Shapes, visit: fn(Occupied) -> Bool) {
   (start, end) = @sides.range(number)
   side = (@spot_at(start, shapes).before, @spot_at(end, shapes).before)
   target = start + Int(number / 2)  // This may be past the end of the side.
   split = @spot_at(min(target, end), shapes).before
 
-  var found = List<Occupied>()
   var below = @spot_within(side, split - 1, shapes), above = @spot_within(side, split, shapes)
-  while found.size < count {
-    spot = closer(below, above, target) else break
-    found.push(Occupied { number: @sides.number_at(spot.position), plot: spot.plot })
+  while closer(below, above, target) is some(spot) {
+    if not visit(Occupied { number: @sides.number_at(spot.position), plot: spot.plot }) { return }
     if spot.position < target {
       below = @spot_within(side, spot.before - 1, shapes)
     } else {
       above = @spot_within(side, spot.before + shapes.unit_count(spot.plot), shapes)
     }
   }
-
-  found
 }
 
 fn Runs.spot_within(self, range: (Size, Size), index: Int, shapes: Shapes) -> Spot? {

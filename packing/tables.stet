@@ -1,15 +1,14 @@
-// All of a register's packed data, and how it's made from loose addresses.
+// A register as it's saved, with every number packed into as few bits as it needs.
 
 import bytes { Bytes }
 import ./bits { Packed, Writer }
 import ./directory { Directory }
-import ./intake { Survey }
 import ./marks { Plan }
-import ./planner { Planner }
 import ./plots { Plots }
-import ./rows { Row }
-import ./runs { Runs }
+import ./records
+import ./runs
 import ./shapes { Shapes }
+import ./streets { Streets }
 
 pub data Tables {
   directory: Directory,
@@ -21,51 +20,42 @@ pub data Tables {
 
 pub Tables is Bytes { is_saved = true }
 
-pub fn Tables.of(take survey: Survey) -> Tables {
-  shapes = Shapes.of(survey.plots)
-  var writer = Writer.new(), row = Row {}, sizes = List<Int>(), bit_totals: List<Int> = [0]
-  var planner = Planner.new(shapes.size()), plan = Plan {}
-  for street in 0..survey.directory.size() {
-    survey.read(street, edit row)
-    planner.plan(row, shapes, edit plan)
+pub fn Tables.of(streets: Streets) -> Tables {
+  var writer = Writer.new(), sizes = List<Int>(), bit_totals: List<Int> = [0]
+  streets.each_plan(plan => {
     runs.write(plan, edit writer)
     sizes.push(plan.total)
     bit_totals.push(writer.bit_count)
-  }
+  })
 
   Tables {
-    directory: take survey.directory,
-    plots: take survey.plots,
+    directory: streets.directory,
+    plots: streets.shapes.plots,
     serial_totals: Packed.totals_of(sizes),
     bit_totals: Packed.of(bit_totals),
     streets: writer.bytes,
   }
 }
 
-pub fn Tables.address_count(self) -> Size { @serial_totals.at(@directory.size()) }
+// Returns none unless the tables, which may have come from a file, give every address one serial
+// number and every serial number one address.
+pub fn Tables.into_streets(take self) -> Streets? {
+  if not @directory.is_sound() or not @plots.is_sound() { return none }
+  address_count = try @serial_totals.checked_total(@directory.size())
+  bit_count = try @bit_totals.checked_total(@directory.size())
+  if @streets.size != bits.padded_size(bit_count) { return none }
 
-pub inline fn Tables.runs(self, street: Size) -> Runs {
-  (start, end) = @serial_totals.range(street)
-  Runs.read(@streets, @bit_totals.at(street), end - start)
-}
-
-// Whether the tables, which may have come from a file, give every address one serial number and
-// every serial number one address.
-pub fn Tables.is_sound(self) -> Bool {
-  if not @directory.is_sound() or not @plots.is_sound() { return false }
-  if @serial_totals.checked_total(@directory.size()) is none { return false }
-  bit_count = @bit_totals.checked_total(@directory.size()) else return false
-  if @streets.size != bits.padded_size(bit_count) { return false }
-
-  shapes = Shapes.of(@plots)
-  var plan = Plan {}
+  shapes = Shapes.of(take @plots)
+  var plan = Plan {}, all = List<u8>()
   for street in 0..@directory.size() {
     (first_bit, end_bit) = @bit_totals.range(street)
     (start, end) = @serial_totals.range(street)
     if not runs.read_plan(@streets, first_bit, end_bit, end - start, shapes, edit plan) {
-      return false
+      return none
     }
+
+    records.write(plan, start, street, @directory, edit all)
   }
 
-  true
+  Streets.of(take @directory, shapes, all, address_count)
 }

@@ -23,10 +23,16 @@ pub type Count = Int where 0 <= it <= max_count
 type Shift = Int where 0 <= it < 32
 
 pub fn fits(plan: Plan) -> Bool {
-  var plots = 0
-  for mark in plan.marks { plots |= mark.plot }
+  // A file may have a vacant exception, which a word couldn't tell from a gap.
+  var plots = 0, has_vacant_exception = false
+  for mark in plan.marks {
+    plots |= mark.plot
+    has_vacant_exception =
+      has_vacant_exception | ((mark.kind is :exception) & (mark.plot == vacant))
+  }
+
   width = bits.width_of(plan.sides.size()) + bits.width_of(plan.total) + bits.width_of(plots)
-  plan.marks.size <= max_count and width < 32
+  plan.marks.size <= max_count and width < 32 and not has_vacant_exception
 }
 
 pub inline fn byte_size(count: Count) -> Size { count * word_size }

@@ -26,14 +26,16 @@ fn expect_same_as_saved(plan: Plan, shapes: Shapes) {
 
   last = 2 * max(plan.sides.even, plan.sides.odd) + 2
   for number in 0..=last by 1 + last / 40 * 2 {
-    var found = List<Occupied>()
-    words.visit_closest(u32(number), occupied => {
-      found.push(occupied)
-      found.size < 5
-    })
-
-    expect found == saved.closest(u32(number), 5, shapes)
+    var found = List<Occupied>(), expected = List<Occupied>()
+    words.visit_closest(u32(number), occupied => keep_five(occupied, edit found))
+    saved.visit_closest(u32(number), shapes, occupied => keep_five(occupied, edit expected))
+    expect found == expected
   }
+}
+
+fn keep_five(occupied: Occupied, edit kept: List<Occupied>) -> Bool {
+  kept.push(occupied)
+  kept.size < 5
 }
 
 test "every street of six positions has the same answers as its saved form" {

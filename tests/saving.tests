@@ -70,8 +70,10 @@ fn try_forgery(saved: [u8], flips: [Int]) -> Bool {
     return false
   }
 
+  saved_again = Register.from_bytes(register.to_bytes())
   for serial in 0..register.size() {
     address = register.address_at(serial) else panic("a serial number has no address")
+    expect saved_again.address_at(serial) == address
     expect register.serial_of(address) == serial
     offered = register.closest(address.town, address.street, address.house.digits, 27) else []
     expect offered.has(address.house)

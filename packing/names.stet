@@ -1,0 +1,57 @@
+// Hashes and compares names. Most have 8 to 24 bytes, which three 64-bit loads cover with no loop.
+
+import hint
+import xxh
+
+pub data StreetName { town: Str, street: Str }
+
+pub StreetName is Ordered
+
+const short_size = 24
+
+// No text has these as its bytes, so no name can cancel one and zero a product.
+const salts: [u64; 6] = [
+  0xff51_afd7_ed55_8ccd,
+  0xc4ce_b9fe_1a85_ec53,
+  0x9e37_79b9_7ff4_a7c1,
+  0xbf58_476d_1cf8_e5b9,
+  0x94d0_49bb_13f9_11eb,
+  0xd6e8_feb8_6659_fd93,
+]
+
+pub inline fn StreetName.hash(self) -> u64 {
+  town = digest(@town.bytes)
+  street = digest(@street.bytes)
+  ends = fold(town[0] ^ salts[0], street[2] ^ salts[1])
+  others = fold(town[2] ^ salts[2], street[0] ^ salts[3])
+  middles = fold(town[1] ^ salts[4], street[1] ^ salts[5])
+  fold(ends +% u64(@town.size), others +% u64(@street.size)) ^ middles
+}
+
+inline fn fold(a: u64, b: u64) -> u64 { (a *% b) ^ a.mul_high(b) }
+
+inline fn digest(name: [u8]) -> [u64; 3] {
+  if 8 <= name.size <= short_size { words_of(name) } else { [hash_of_other(name), 0, 0] }
+}
+
+fn hash_of_other(name: [u8]) -> u64 {
+  hint.no_inline()
+  if name.size < 8 { name.load_le64_padded() } else { xxh.xxh64(name) }
+}
+
+// The first, middle and last eight bytes, which may overlap.
+inline fn words_of(name: [u8]) -> [u64; 3] {
+  require 8 <= name.size <= short_size
+
+  last = name.size - 8
+  [name.load_le64(0), name.load_le64(last / 2), name.load_le64(last)]
+}
+
+pub inline fn is_same(a: [u8], b: [u8]) -> Bool {
+  tested claim result == (a == b)
+
+  if a.size != b.size { return false }
+  if not (8 <= a.size <= short_size) { return a == b }
+  (ours, theirs) = (words_of(a), words_of(b))
+  (ours[0] ^ theirs[0]) | (ours[1] ^ theirs[1]) | (ours[2] ^ theirs[2]) == 0
+}

@@ -1,0 +1,43 @@
+import addresses { Address }
+import ./plain { on_street, register_of }
+
+test "a street is found only in its own town, by its exact name" {
+  names = [("Ash", "High Street"), ("Ash", "Mühlweg"), ("Bray", "High Street")]
+  list = names.map(name => on_street(name.0, name.1, "1"))
+  register = register_of(list)
+  for serial, address in list {
+    expect register.serial_of(address) == serial and register.address_at(serial) == address
+  }
+
+  for (town, street) in [("Bray", "Mühlweg"), ("Ash", "high street"), ("AshHigh", " Street")] {
+    expect not register.has(on_street(town, street, "1"))
+  }
+}
+
+test "an empty register has no street, even with an empty name" {
+  expect register_of([]).closest("", "", 1) is none
+}
+
+// With this many, some searches meet another street with their tag.
+test "streets whose hashes collide are told apart" {
+  count = each(1, 2, 3, 5, 8, 13, 1000)
+  streets = List.filled_by(2 * count, n => "Street {n.zero_pad(4)}")
+  list = streets.map(street => on_street("Ash", street, "1"))
+  register = register_of(list[..count])
+  for serial, address in list {
+    expect register.serial_of(address) == list[..count].get(serial).map(_ => serial)
+  }
+}
+
+test "every serial number leads to its street, among large and small ones" (drawn: List<u8>) {
+  streets = List.filled_by(drawn.size, n => "Street {n.zero_pad(4)}")
+  var list = List<Address>()
+  for at, size in drawn {
+    for house in 0..if size > 250 { Int(size) } else { Int(size) % 4 + 1 } {
+      list.push(on_street("Ash", streets[at], "{2 * house}"))
+    }
+  }
+
+  register = register_of(list)
+  for serial, address in list { expect register.address_at(serial) == address }
+}
