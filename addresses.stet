@@ -60,7 +60,7 @@ pub fn Register.from_bytes(saved: [u8]) -> Register fails LoadError {
 pub fn Register.to_bytes(self) -> List<u8> { file.write(@streets) }
 
 // How many addresses there are.
-pub fn Register.size(self) -> Size { @streets.address_count }
+pub fn Register.size(self) -> Size { @streets.address_count() }
 
 pub fn Register.has(self, address: Address) -> Bool { @serial_of(address) is not none }
 
@@ -126,6 +126,6 @@ pub fn Register.closest(
   houses
 }
 
-fn unit_of(house: Number, apartment: Number?) -> Unit {
+inline fn unit_of(house: Number, apartment: Number?) -> Unit {
   Unit { letter: numbers.code_of_letter(house.letter), door: layouts.door_of(apartment) }
 }

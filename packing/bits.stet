@@ -85,26 +85,6 @@ pub fn Packed.of(values: [Int]) -> Packed {
   Packed { bytes: writer.bytes, width, size: values.size }
 }
 
-// An empty column, for values of up to `largest`.
-pub fn Packed.new(largest: Size) -> Packed {
-  Packed { bytes: List.filled(padding, u8(0)), width: width_of(largest), size: 0 }
-}
-
-// Adds zeros at the end.
-pub fn Packed.grow_to(edit self, size: Size) {
-  @bytes.grow_to(padded_size(size * @width), 0)
-  @size = size
-}
-
-// The field has to be 0.
-pub inline fn Packed.set(edit self, index: Size, value: Size) {
-  require index < @size, value >> @width == 0
-
-  first_bit = index * @width
-  at = first_bit / 8
-  @bytes.store_le64(at, @bytes.load_le64(at) | (u64(value) << (first_bit % 8)))
-}
-
 pub inline fn Packed.prefetch(self, index: Size) { @bytes.prefetch(index * @width / 8) }
 
 // Returns running totals: for each item and then for the end, the sum of the sizes before it.
@@ -127,6 +107,26 @@ pub inline fn Packed.range(self, index: Int) -> (Size, Size) { (@at(index), @at(
 pub inline fn Packed.find_range(self, start: Size, end: Size, value: Int) -> Size {
   partition_point(start + 1, end, index => @at(index) <= value) - 1
 }
+
+// Narrows a search of a long column of running totals to a few items, which saves most of its cache
+// misses. It notes which item has every (1 << shift)th value, about once for every four items.
+pub type Shortcuts { shift: Int, items: Packed }
+
+pub fn Shortcuts.of(totals: Packed) -> Shortcuts {
+  count = totals.size - 1
+  grand_total = totals.at(count)
+  shift = width_of(grand_total / max(count, 1)) + 1
+  var items = List<Int>(), item = 0
+  for sample in 0..=(grand_total >> shift) + 1 {
+    while item + 1 < count and totals.at(item + 1) <= sample << shift { item += 1 }
+    items.push(item)
+  }
+
+  Shortcuts { shift, items: Packed.of(items) }
+}
+
+// The first and last items that may have `value`, which has to be less than the grand total.
+pub inline fn Shortcuts.range(self, value: Size) -> (Size, Size) { @items.range(value >> @shift) }
 
 // If these are running totals for `count` items, returns the grand total. No item may be empty,
 // apart from the first if that's allowed, which also keeps a forged `count` from taking long.

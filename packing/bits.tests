@@ -37,9 +37,14 @@ test "running totals say which item has a value" {
   expect List.filled_by(6, value => totals.find_range(0, 3, value)) == [0, 0, 1, 2, 2, 2]
 }
 
-test "a column's fields can be set in any order" (values: List<u32>) {
-  var packed = Packed.new(values.max() else 0)
-  packed.grow_to(values.size)
-  for index, value in reverse values { packed.set(index, value) }
-  expect packed == Packed.of(values.map(value => Int(value)))
+test "shortcuts lead to the item that has a value" (drawn: List<u8>) {
+  // Some items are much larger than the rest, so that several shortcuts lead to one.
+  sizes = drawn.map(size => if size > 250 { Int(size) } else { Int(size) % 4 + 1 })
+  totals = Packed.totals_of(sizes)
+  shortcuts = Shortcuts.of(totals)
+  owners = List.filled_by(sizes.size, item => List.filled(sizes[item], item)).flatten()
+  for value, item in owners {
+    (first, last) = shortcuts.range(value)
+    expect totals.find_range(first, last + 1, value) == item
+  }
 }

@@ -4,11 +4,12 @@
 // When an address in another street comes, they're squeezed into a row, which is called a visit. If
 // a street gets several visits, those are merged at the end.
 
+import ./bits { Packed }
 import ./directory { Directory, Names }
 import ./marks { Plan }
 import ./planner { Planner }
 import ./plots { Catalog, Plots, Unit, UnitCode }
-import ./records
+import ./records { Batch }
 import ./rows { Row }
 import ./shapes { Shapes }
 import ./streets { Streets }
@@ -151,16 +152,16 @@ pub fn Intake.finish(take self) -> Streets {
   directory = Directory.of(towns, streets, town_ids, street_ids)
   shapes = Shapes.of(plots)
   var planner = Planner.new(shapes.size()), row = Row {}, plan = Plan {}
-  var all = List<u8>(), address_count: Size = 0
+  var batch = Batch.new(), totals: List<Int> = [0]
   for street, start in starts {
     row.restore(intake.log, start)
     for edit stretch in row.stretches { stretch.plot = plot_ids[stretch.plot] }
     planner.plan(row, shapes, edit plan)
-    records.write(plan, address_count, street, directory, edit all)
-    address_count += plan.total
+    batch.push(plan, totals[street], street, directory)
+    totals.push(totals[street] + plan.total)
   }
 
-  Streets.of(directory, shapes, all, address_count)
+  Streets.of(directory, shapes, Packed.of(totals), [batch])
 }
 
 // Returns the start of a row that has all the addresses of these visits to one street.

@@ -51,7 +51,12 @@ pub inline fn is_same(a: [u8], b: [u8]) -> Bool {
   tested claim result == (a == b)
 
   if a.size != b.size { return false }
-  if not (8 <= a.size <= short_size) { return a == b }
+  if not (8 <= a.size <= short_size) { return is_same_slowly(a, b) }
   (ours, theirs) = (words_of(a), words_of(b))
   (ours[0] ^ theirs[0]) | (ours[1] ^ theirs[1]) | (ours[2] ^ theirs[2]) == 0
+}
+
+fn is_same_slowly(a: [u8], b: [u8]) -> Bool {
+  hint.no_inline()
+  a == b
 }

@@ -1,8 +1,8 @@
 // A street's record, which has its names, its first serial number and its marks. It's never saved.
 //
 // A narrow record is two 64-bit numbers with the fields below, and then the marks as words.stet
-// writes them. A street that doesn't fit those gets a wide record, which has no limits. That's five
-// 64-bit numbers, of which the first is 0, and then the marks as runs.stet saves them.
+// writes them. A street that doesn't fit those gets a wide record, which has no limits. That has a
+// 64-bit number for each WideField, and then the marks as runs.stet saves them.
 
 import hint
 import ./bits { Writer }
@@ -14,82 +14,91 @@ import ./shapes { Shapes }
 import ./sides { Sides }
 import ./words { Words }
 
-// Every record's size is a multiple of this.
-pub const alignment = 4
+type FieldWidth = Int where 0 < it < 32
 
-const narrow_header_size = 16
-
-// `at` is the byte where the field's 64-bit number starts.
-table Field    | at: Int | shift: Int | width: Int {
+// `at` is the byte where the field's 64-bit number starts. The tag is the low bits of the name's
+// hash, so that a search seldom reads another street's name.
+table Field    | at: Int | shift: Int | width: FieldWidth {
   mark_count   | 0       | 0          | 6
-  total_width  | 0       | 6          | 5
-  even         | 0       | 11         | 13
-  odd          | 0       | 24         | 13
-  town_size    | 0       | 37         | 7
-  town_start   | 0       | 44         | 20
-  first_serial | 8       | 0          | 32
-  street_size  | 8       | 32         | 8
-  street_start | 8       | 40         | 24
+  tag          | 0       | 6          | 7
+  total_width  | 0       | 13         | 4
+  even         | 0       | 17         | 12
+  odd          | 0       | 29         | 12
+  street_start | 0       | 41         | 23
+  street_size  | 8       | 0          | 7
+  town_size    | 8       | 7          | 6
+  town_start   | 8       | 13         | 20
+  first_serial | 8       | 33         | 31
 }
 
-type WideField = zero | first_serial | total | id | bit_count
+// `tag` is laid out like a narrow record's first number, with its other fields 0.
+type WideField = tag | first_serial | total | id | bit_count
 
-const wide_header_size = 40
+const narrow_header_size = 16
+const wide_header_size = 8 * WideField.all.size
+
+// This many bytes have to follow the last record, since reading one may run past its end.
+pub const padding = narrow_header_size + words.reach
+
+inline fn tag_of(hash: u64) -> Size { Int(hash % (1 << Field.tag.width)) }
+
+// The hash of a record's name, and its size in bytes.
+pub data Entry { hash: u64, size: Size }
+
+// Records that lie end to end, and an entry for each.
+pub type Batch { pub readonly bytes: List<u8>, pub readonly entries: List<Entry> }
+
+pub fn Batch.new() -> Batch { Batch { bytes: [], entries: [] } }
 
 // Appends the record of the street that has this id in the directory.
-pub fn write(plan: Plan, first_serial: Size, id: Size, directory: Directory, edit bytes: List<u8>) {
+pub fn Batch.push(edit self, plan: Plan, first_serial: Size, id: Size, directory: Directory) {
+  start = @bytes.size
   (town, street) = directory.spans_of(id)
-  values = [
-    plan.marks.size,
-    bits.width_of(plan.total),
-    plan.sides.even,
-    plan.sides.odd,
-    town.size,
-    town.start,
-    first_serial,
-    street.size,
-    street.start,
-  ]
+  hash = directory.name_at((town, street)).hash()
 
   var header = [u64(0); 2], excess = 0
   for field in Field.all {
-    value = values[Int(field)]
+    value = match field {
+      :mark_count => plan.marks.size
+      :tag => tag_of(hash)
+      :total_width => bits.width_of(plan.total)
+      :even => plan.sides.even
+      :odd => plan.sides.odd
+      :street_start => street.start
+      :street_size => street.size
+      :town_size => town.size
+      :town_start => town.start
+      :first_serial => first_serial
+    }
+
     excess |= value >> field.width
     header[field.at / 8] |= u64(value) <<% field.shift
   }
 
   if excess == 0 and words.fits(plan) {
-    for number in header { bytes.put_le64(number) }
-    words.write(plan, edit bytes)
+    for number in header { @bytes.put_le64(number) }
+    words.write(plan, edit @bytes)
   } else {
     var writer = Writer.new()
     runs.write(plan, edit writer)
-    for number in [0, first_serial, plan.total, id, writer.bit_count] {
-      bytes.put_le64(u64(number))
-    }
-
-    bytes.extend(writer.bytes[..wide_marks_size(writer.bit_count)])
+    fields = [tag_of(hash) << Field.tag.shift, first_serial, plan.total, id, writer.bit_count]
+    for number in fields { @bytes.put_le64(u64(number)) }
+    @bytes.extend(writer.bytes[..writer.bit_count.ceil_div(8)])
   }
+
+  @entries.push(Entry { hash, size: @bytes.size - start })
 }
 
-// This takes in up to four of a Writer's bytes of padding. The next record serves for the rest.
-inline fn wide_marks_size(bit_count: Size) -> Size { bit_count.ceil_div(8).round_up(alignment) }
+// A view of a record, and of the bytes that follow it.
+pub type Record { bytes: [u8] } where bytes.size >= padding
 
-// Appends a last, empty record, which gives the end of the serial numbers and pads the others.
-pub fn write_end(address_count: Size, edit bytes: List<u8>) {
-  for number in [0, address_count] { bytes.put_le64(u64(number)) }
-  bytes.grow_by(words.reach, 0)
+pub inline fn Record.at(all: [u8], start: Size) -> Record { Record { bytes: all[start..] } }
+
+inline fn Record.field(self, field: Field) -> u32 {
+  u32.wrap(@bytes.load_le64(field.at) >> field.shift) & ((u32(1) << field.width) - 1)
 }
 
-// A view of a record, which starts at byte `start` of them all. `bytes` goes on to their end.
-pub type Record { bytes: [u8], pub readonly start: Size }
-  where bytes.size >= narrow_header_size + words.reach
-
-pub inline fn Record.at(all: [u8], start: Size) -> Record { Record { bytes: all[start..], start } }
-
-inline fn Record.field(self, field: Field) -> Size {
-  Int((@bytes.load_le64(field.at) >> field.shift) & ((u64(1) << field.width) - 1))
-}
+pub inline fn Record.has_tag_of(self, hash: u64) -> Bool { @field(:tag) == tag_of(hash) }
 
 inline fn Record.wide_field(self, field: WideField) -> Size {
   Int(@bytes.load_le64(8 * Int(field)))
@@ -105,16 +114,12 @@ inline fn Record.words(self) -> Words {
 
 inline fn Record.runs(self) -> Runs { Runs.read(@bytes, 8 * wide_header_size, @wide_field(:total)) }
 
-pub inline fn Record.next(self, all: [u8]) -> Record {
-  from all
-
-  size = if @is_wide() {
-    wide_header_size + wide_marks_size(@wide_field(:bit_count))
+pub inline fn Record.size(self) -> Size {
+  if @is_wide() {
+    wide_header_size + @wide_field(:bit_count).ceil_div(8)
   } else {
     narrow_header_size + words.byte_size(@field(:mark_count))
   }
-
-  Record.at(all, @start + size)
 }
 
 pub inline fn Record.first_serial(self) -> Size {
@@ -122,7 +127,7 @@ pub inline fn Record.first_serial(self) -> Size {
 }
 
 inline fn Record.spans(self, directory: Directory) -> (Span, Span) {
-  if @is_wide() { return directory.spans_of(@wide_field(:id)) }
+  if @is_wide() { return @wide_spans(directory) }
   (
     Span { start: @field(:town_start), size: @field(:town_size) },
     Span { start: @field(:street_start), size: @field(:street_size) },
@@ -175,7 +180,12 @@ pub inline fn Record.visit_closest(self, number: u32, shapes: Shapes, visit: fn(
   }
 }
 
-// These two aren't inlined, to keep the code for narrow records short.
+// These aren't inlined, to keep the code for narrow records short.
+fn Record.wide_spans(self, directory: Directory) -> (Span, Span) {
+  hint.no_inline()
+  directory.spans_of(@wide_field(:id))
+}
+
 fn Record.wide_spot_at(self, number: u32, shapes: Shapes) -> Spot? {
   hint.no_inline()
   marks = @runs()

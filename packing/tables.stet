@@ -5,7 +5,7 @@ import ./bits { Packed, Writer }
 import ./directory { Directory }
 import ./marks { Plan }
 import ./plots { Plots }
-import ./records
+import ./records { Batch }
 import ./runs
 import ./shapes { Shapes }
 import ./streets { Streets }
@@ -21,17 +21,16 @@ pub data Tables {
 pub Tables is Bytes { is_saved = true }
 
 pub fn Tables.of(streets: Streets) -> Tables {
-  var writer = Writer.new(), sizes = List<Int>(), bit_totals: List<Int> = [0]
+  var writer = Writer.new(), bit_totals: List<Int> = [0]
   streets.each_plan(plan => {
     runs.write(plan, edit writer)
-    sizes.push(plan.total)
     bit_totals.push(writer.bit_count)
   })
 
   Tables {
     directory: streets.directory,
     plots: streets.shapes.plots,
-    serial_totals: Packed.totals_of(sizes),
+    serial_totals: streets.serial_totals,
     bit_totals: Packed.of(bit_totals),
     streets: writer.bytes,
   }
@@ -41,12 +40,12 @@ pub fn Tables.of(streets: Streets) -> Tables {
 // number and every serial number one address.
 pub fn Tables.into_streets(take self) -> Streets? {
   if not @directory.is_sound() or not @plots.is_sound() { return none }
-  address_count = try @serial_totals.checked_total(@directory.size())
+  _ = try @serial_totals.checked_total(@directory.size())
   bit_count = try @bit_totals.checked_total(@directory.size())
   if @streets.size != bits.padded_size(bit_count) { return none }
 
   shapes = Shapes.of(take @plots)
-  var plan = Plan {}, all = List<u8>()
+  var plan = Plan {}, batch = Batch.new()
   for street in 0..@directory.size() {
     (first_bit, end_bit) = @bit_totals.range(street)
     (start, end) = @serial_totals.range(street)
@@ -54,8 +53,8 @@ pub fn Tables.into_streets(take self) -> Streets? {
       return none
     }
 
-    records.write(plan, start, street, @directory, edit all)
+    batch.push(plan, start, street, @directory)
   }
 
-  Streets.of(take @directory, shapes, all, address_count)
+  Streets.of(take @directory, shapes, take @serial_totals, [batch])
 }
