@@ -20,14 +20,18 @@ pub type Writer { pub readonly bytes: List<u8>, pub readonly bit_count: Size }
 
 pub fn Writer.new() -> Writer { Writer { bytes: List.filled(padding, u8(0)), bit_count: 0 } }
 
-pub fn Writer.put(edit self, value: Size, width: Width) { @put_each([value], width, v => v) }
+pub fn Writer.put(edit self, value: Size, width: Width) { @put_all(1, width, _ => value) }
 
 // Appends a field for each item that has one.
 pub inline fn Writer.put_each<T>(edit self, items: [T], width: Width, field_of: fn(T) -> Size?) {
-  @bytes.grow_to(padded_size(@bit_count + items.size * width), 0)
+  @put_all(items.size, width, index => field_of(items[index]))
+}
+
+inline fn Writer.put_all(edit self, count: Size, width: Width, field_at: fn(Size) -> Size?) {
+  @bytes.grow_to(padded_size(@bit_count + count * width), 0)
   var at = @bit_count / 8, used = @bit_count % 8, pending = u64(@bytes[at])
-  for item in items {
-    value = field_of(item)
+  for index in 0..count {
+    value = field_at(index)
     if (value else 0) >> width != 0 { panic("a value is too wide for its field") }
     pending |= u64(value else 0) << used
     @bytes.store_le64(at, pending)
@@ -37,6 +41,14 @@ pub inline fn Writer.put_each<T>(edit self, items: [T], width: Width, field_of: 
 
   @bit_count = 8 * at + used
   @bytes.truncate(padded_size(@bit_count))
+}
+
+// Appends all that another Writer has written.
+pub fn Writer.append(edit self, other: Writer) {
+  whole = other.bit_count / max_width
+  @put_all(whole, max_width, at => field(other.bytes, at * max_width, max_width))
+  rest = other.bit_count % max_width
+  @put(field(other.bytes, whole * max_width, rest), rest)
 }
 
 pub inline fn field(bytes: [u8], first_bit: Int, width: Width) -> Size {

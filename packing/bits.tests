@@ -21,6 +21,17 @@ test "a field of any width, at any bit, reads back and leaves its neighbors alon
   }
 }
 
+test "appending a writer is the same as writing its fields" (first: List<u8>, second: List<u8>) {
+  var joined = Writer.new(), other = Writer.new(), expected = Writer.new()
+  for value in first { joined.put(value, 9) }
+  for value in second { other.put(value, 13) }
+  joined.append(other)
+
+  for value in first { expected.put(value, 9) }
+  for value in second { expected.put(value, 13) }
+  expect joined == expected
+}
+
 test "a packed column has the values that it was given" (values: List<u32>) {
   packed = Packed.of(values.map(value => Int(value)))
   expect List.filled_by(packed.size, index => u32(packed.at(index))) == values

@@ -3,6 +3,7 @@
 import bytes { Bytes }
 import ./bits { Packed }
 import ./names { StreetName }
+import ./ranges
 
 // Where a name is in the text of all the towns, or of all the streets.
 pub data Span { start: Size, size: Size }
@@ -82,9 +83,15 @@ pub fn Directory.is_sound(self) -> Bool {
   if not @towns.is_sound() or not @streets.is_sound() { return false }
   if @street_ids.size != @size() { return false }
 
-  for id in 0..@size() {
+  ranges.map_ranges(@size(), (start, end) => @is_sound_within(start, end)).all(is_sound => is_sound)
+}
+
+// This starts with the street before the range, so that ranges are in order too.
+fn Directory.is_sound_within(self, start: Size, end: Size) -> Bool {
+  first = max(start - 1, 0)
+  for id in first..end {
     if @town_ids.at(id) >= @towns.size() or @street_ids.at(id) >= @streets.size() { return false }
-    if id > 0 and not (@name_of(id - 1) < @name_of(id)) { return false }
+    if id > first and not (@name_of(id - 1) < @name_of(id)) { return false }
   }
 
   true

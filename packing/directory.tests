@@ -8,6 +8,11 @@ test "each name is stored once, in order" {
   expect directory.name_of(2) == StreetName { town: "Bray", street: "High Street" }
 }
 
+test "a street that's repeated across the start of a range isn't sound" {
+  directory = Directory.of(Names.of([""]).0, Names.of(["a", "b"]).0, [0, 0, 0], [0, 0, 1])
+  expect not directory.is_sound_within(1, 3) and directory.is_sound_within(2, 3)
+}
+
 test "a repeated street, a missing name or half a character isn't sound" {
   good = Directory.of(Names.of([""]).0, Names.of(["a", "é"]).0, [0, 0], [0, 1])
   expect good.is_sound()

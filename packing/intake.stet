@@ -4,14 +4,10 @@
 // When an address in another street comes, they're squeezed into a row, which is called a visit. If
 // a street gets several visits, those are merged at the end.
 
-import ./bits { Packed }
 import ./directory { Directory, Names }
-import ./marks { Plan }
-import ./planner { Planner }
-import ./plots { Catalog, Plots, Unit, UnitCode }
-import ./records { Batch }
+import ./packer
+import ./plots { Unit, UnitCode }
 import ./rows { Row }
-import ./shapes { Shapes }
 import ./streets { Streets }
 
 // An address within a street.
@@ -130,38 +126,30 @@ fn push_plots(
 pub fn Intake.finish(take self) -> Streets {
   var intake = take self
   intake.close()
+  (directory, starts) = intake.sort()
+  packer.pack(directory, take intake.kinds, take intake.log, starts)
+}
 
-  (towns, town_ranks) = Names.of(intake.towns.keys())
-  (streets, street_ranks) = Names.of(intake.street_names.keys())
+// Returns every street once, in order of town and then name, and where each one's row starts.
+fn Intake.sort(edit self) -> (Directory, List<Size>) {
+  (towns, town_ranks) = Names.of(@towns.keys())
+  (streets, street_ranks) = Names.of(@street_names.keys())
   var town_order: List<Size> = List.filled(town_ranks.size, 0)
   for town, rank in town_ranks { town_order[rank] = town }
 
   var town_ids = List<Int>(), street_ids = List<Int>(), starts = List<Size>()
   for rank, town in town_order {
-    var visits = intake.towns.value_at(town).take()
+    var visits = @towns.value_at(town).take()
     for edit visit in visits { visit.name = street_ranks[visit.name] }
     visits.sort_by_int(visit => visit.name)
     for street in visits.chunks_by(visit => visit.name) {
       town_ids.push(rank)
       street_ids.push(street[0].name)
-      starts.push(intake.merge(street))
+      starts.push(@merge(street))
     }
   }
 
-  (plots, plot_ids) = intake.catalog(starts)
-  directory = Directory.of(towns, streets, town_ids, street_ids)
-  shapes = Shapes.of(plots)
-  var planner = Planner.new(shapes.size()), row = Row {}, plan = Plan {}
-  var batch = Batch.new(), totals: List<Int> = [0]
-  for street, start in starts {
-    row.restore(intake.log, start)
-    for edit stretch in row.stretches { stretch.plot = plot_ids[stretch.plot] }
-    planner.plan(row, shapes, edit plan)
-    batch.push(plan, totals[street], street, directory)
-    totals.push(totals[street] + plan.total)
-  }
-
-  Streets.of(directory, shapes, Packed.of(totals), [batch])
+  (Directory.of(towns, streets, town_ids, street_ids), starts)
 }
 
 // Returns the start of a row that has all the addresses of these visits to one street.
@@ -176,25 +164,4 @@ fn Intake.merge(edit self, visits: [Visit]) -> Size {
   }
 
   @squeeze()
-}
-
-// Catalogs the kinds in the order that these rows use them, so that their ids don't depend on the
-// order that addresses came in. A kind that was only part of a plot is left out.
-fn Intake.catalog(edit self, starts: [Size]) -> (Plots, List<Size>) {
-  var uses = List.filled(@kinds.size, 0), used = List<Size>()
-  for start in starts {
-    @row.restore(@log, start)
-    for stretch in @row.stretches {
-      if uses[stretch.plot] == 0 { used.push(stretch.plot) }
-      uses[stretch.plot] += stretch.length
-    }
-  }
-
-  var catalog = Catalog.new(), ids: List<Size> = List.filled(@kinds.size, 0)
-  for kind in used {
-    ids[kind] = catalog.add(@kinds.key_at(kind).map(Unit.of), uses[kind])
-  }
-
-  (plots, final_ids) = catalog.finish()
-  (plots, ids.map(draft_id => final_ids[draft_id]))
 }

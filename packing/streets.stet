@@ -126,11 +126,11 @@ pub inline fn Streets.find_serial(self, serial: Size) -> Record {
   Record.at(@records, start)
 }
 
-// Visits each street's plan in order.
-pub fn Streets.each_plan(self, visit: fn(Plan)) {
+// Visits the plan of each street in a range of the directory, in order.
+pub fn Streets.each_plan(self, first_street: Size, end_street: Size, visit: fn(Plan)) {
   var plan = Plan {}
-  for street in 0..@starts.size {
-    if street + lookahead < @starts.size { prefetch(@records, @starts.at(street + lookahead), 2) }
+  for street in first_street..end_street {
+    if street + lookahead < end_street { prefetch(@records, @starts.at(street + lookahead), 2) }
     (first, end) = @serial_totals.range(street)
     Record.at(@records, @starts.at(street)).read_plan(end - first, @shapes, edit plan)
     visit(plan)

@@ -5,6 +5,7 @@ import ./bits { Packed, Writer }
 import ./directory { Directory }
 import ./marks { Plan }
 import ./plots { Plots }
+import ./ranges
 import ./records { Batch }
 import ./runs
 import ./shapes { Shapes }
@@ -21,11 +22,21 @@ pub data Tables {
 pub Tables is Bytes { is_saved = true }
 
 pub fn Tables.of(streets: Streets) -> Tables {
-  var writer = Writer.new(), bit_totals: List<Int> = [0]
-  streets.each_plan(plan => {
-    runs.write(plan, edit writer)
-    bit_totals.push(writer.bit_count)
+  parts = ranges.map_ranges(streets.directory.size(), (start, end) => {
+    var part = Writer.new(), ends = List<Int>()
+    streets.each_plan(start, end, plan => {
+      runs.write(plan, edit part)
+      ends.push(part.bit_count)
+    })
+
+    (part, ends)
   })
+
+  var writer = Writer.new(), bit_totals: List<Int> = [0]
+  for (part, ends) in take parts {
+    for end in ends { bit_totals.push(writer.bit_count + end) }
+    writer.append(part)
+  }
 
   Tables {
     directory: streets.directory,
@@ -44,17 +55,28 @@ pub fn Tables.into_streets(take self) -> Streets? {
   bit_count = try @bit_totals.checked_total(@directory.size())
   if @streets.size != bits.padded_size(bit_count) { return none }
 
-  shapes = Shapes.of(take @plots)
-  var plan = Plan {}, batch = Batch.new()
-  for street in 0..@directory.size() {
-    (first_bit, end_bit) = @bit_totals.range(street)
-    (start, end) = @serial_totals.range(street)
-    if not runs.read_plan(@streets, first_bit, end_bit, end - start, shapes, edit plan) {
-      return none
-    }
-
-    batch.push(plan, start, street, @directory)
+  shapes = Shapes.of(@plots)
+  var batches = List<Batch>()
+  for batch in take ranges.map_ranges(
+    @directory.size(),
+    (start, end) => @read_batch(start, end, shapes),
+  ) {
+    batches.push(try batch)
   }
 
-  Streets.of(take @directory, shapes, take @serial_totals, [batch])
+  Streets.of(take @directory, shapes, take @serial_totals, batches)
+}
+
+// Returns none unless every street in the range is sound.
+fn Tables.read_batch(self, start: Size, end: Size, shapes: Shapes) -> Batch? {
+  var plan = Plan {}, batch = Batch.new()
+  for street in start..end {
+    (first_bit, end_bit) = @bit_totals.range(street)
+    (first_serial, end_serial) = @serial_totals.range(street)
+    total = end_serial - first_serial
+    if not runs.read_plan(@streets, first_bit, end_bit, total, shapes, edit plan) { return none }
+    batch.push(plan, first_serial, street, @directory)
+  }
+
+  batch
 }

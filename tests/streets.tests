@@ -1,4 +1,4 @@
-import addresses { Address }
+import addresses { Address, Register }
 import ./plain { on_street, register_of }
 
 test "a street is found only in its own town, by its exact name" {
@@ -40,4 +40,14 @@ test "every serial number leads to its street, among large and small ones" (draw
 
   register = register_of(list)
   for serial, address in list { expect register.address_at(serial) == address }
+}
+
+test "a register with enough streets for several cores is saved and loaded whole" {
+  streets = List.filled_by(9000, n => "Street {n.zero_pad(4)}")
+  list = List.filled_by(streets.size, n => on_street("Ash", streets[n], "{n % 50}/{n % 7}"))
+  register = Register.from_bytes(register_of(list).to_bytes())
+  expect register.size() == list.size
+  for serial, address in list {
+    expect register.serial_of(address) == serial and register.address_at(serial) == address
+  }
 }
