@@ -40,7 +40,7 @@ pub fn Builder.new() -> Builder { Builder { intake: Intake.new() } }
 // less time and memory if each street's addresses come together.
 pub fn Builder.add(edit self, address: Address) {
   unit = unit_of(address.house, address.apartment)
-  @intake.add(address.town, address.street, address.house.digits, unit)
+  @intake.add(address.town, address.street, address.house.digits, unit.code())
 }
 
 pub fn Builder.finish(take self) -> Register { Register { streets: (take @intake).finish() } }

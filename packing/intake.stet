@@ -1,17 +1,16 @@
 // Holds addresses until they're packed.
 //
-// Registers usually come a street at a time. So only the open street's addresses are kept loose.
-// When an address in another street comes, they're squeezed into a row, which is called a visit. If
-// a street gets several visits, those are merged at the end.
+// Registers usually come a street at a time, with each side in order. So the open street's row is
+// built as its addresses come, and only those that are out of order are kept loose. When an address
+// in another street comes, the row goes to the log, and is called a visit. If a street gets several
+// visits, those are merged at the end.
 
 import ./directory { Directory, Names }
 import ./packer
-import ./plots { Unit, UnitCode }
+import ./plots { UnitCode }
 import ./rows { Row }
+import ./sketch { Sketch }
 import ./streets { Streets }
-
-// An address within a street.
-type Entry { number: u32, unit: UnitCode }
 
 // `name` is an id in `street_names`, and `start` is where the visit's row is in `log`.
 type Visit { name: Size, start: Size }
@@ -19,35 +18,26 @@ type Visit { name: Size, start: Size }
 pub type Intake {
   open_town: Text,
   open_street: Text,
-  loose: [List<Entry>; 2],  // The open street's even side, and its odd side.
+  sketch: Sketch,
   towns: Map<Text, List<Visit>>,
   street_names: Set<Text>,
-  kinds: Set<List<UnitCode>>,  // A row's plots are positions in this.
   log: List<u8>,
-  row: Row,               // Scratch space.
-  units: List<UnitCode>,  // Scratch space.
 }
 
 pub fn Intake.new() -> Intake {
-  var kinds = Set<List<UnitCode>>()
-  kinds.put([])
-  kinds.put([plots.front_door.code()])
   Intake {
     open_town: "",
     open_street: "",
-    loose: [[], []],
+    sketch: Sketch.new(),
     towns: Map(),
     street_names: Set(),
-    kinds,
     log: [],
-    row: Row {},
-    units: [],
   }
 }
 
-pub inline fn Intake.add(edit self, town: Str, street: Str, number: u32, unit: Unit) {
+pub inline fn Intake.add(edit self, town: Str, street: Str, number: u32, unit: UnitCode) {
   if street != @open_street or town != @open_town { @open(town, street) }
-  @loose[number % 2].push(Entry { number, unit: unit.code() })
+  @sketch.add(number, unit)
 }
 
 fn Intake.open(edit self, town: Str, street: Str) {
@@ -59,75 +49,18 @@ fn Intake.open(edit self, town: Str, street: Str) {
 }
 
 fn Intake.close(edit self) {
-  if @loose[0].is_empty() and @loose[1].is_empty() { return }
+  if @sketch.is_empty() { return }
 
-  visit = Visit { name: id_in(edit @street_names, @open_street), start: @squeeze() }
-  @towns.get_or_insert(@open_town, []).push(visit)
-}
-
-inline fn id_in<K: Key + Copy + Owned>(edit set: Set<K>, key: read K) -> Size {
-  set.position(key) else {
-    set.add(key)
-    set.size - 1
-  }
-}
-
-// Moves the loose addresses to the log as one row, and returns where that starts.
-fn Intake.squeeze(edit self) -> Size {
-  @row.clear()
-  for edit entries in @loose {
-    if not is_rising(entries) {
-      entries.sort_with(is_before)
-      entries.dedup()
-    }
-
-    push_plots(entries, edit @row, edit @kinds, edit @units)
-    entries.clear()
-  }
-
-  start = @log.size
-  @row.save(edit @log)
-  start
-}
-
-inline fn is_before(a: Entry, b: Entry) -> Bool {
-  (a.number < b.number) | ((a.number == b.number) & (a.unit < b.unit))
-}
-
-fn is_rising(entries: [Entry]) -> Bool {
-  var rises = true
-  for at in 1..entries.size { rises = rises & is_before(entries[at - 1], entries[at]) }
-  rises
-}
-
-fn push_plots(
-  entries: [Entry],
-  edit row: Row,
-  edit kinds: Set<List<UnitCode>>,
-  edit units: List<UnitCode>,
-) {
-  var start = 0
-  while start < entries.size {
-    first = entries[start]
-    var end = start + 1
-    while end < entries.size and entries[end].number == first.number { end += 1 }
-    if end == start + 1 and first.unit == plots.front_door.code() {
-      row.push(first.number, plots.lone_house)
-    } else {
-      units.clear()
-      for entry in entries[start..end] { units.push(entry.unit) }
-      row.push(first.number, id_in(edit kinds, units))
-    }
-
-    start = end
-  }
+  name = sketch.id_in(edit @street_names, @open_street)
+  @towns.get_or_insert(@open_town, []).push(Visit { name, start: @log.size })
+  @sketch.move_to(edit @log)
 }
 
 pub fn Intake.finish(take self) -> Streets {
   var intake = take self
   intake.close()
   (directory, starts) = intake.sort()
-  packer.pack(directory, take intake.kinds, take intake.log, starts)
+  packer.pack(directory, (take intake.sketch).into_kinds(), take intake.log, starts)
 }
 
 // Returns every street once, in order of town and then name, and where each one's row starts.
@@ -156,12 +89,13 @@ fn Intake.sort(edit self) -> (Directory, List<Size>) {
 fn Intake.merge(edit self, visits: [Visit]) -> Size {
   if visits is [only] { return only.start }
 
+  var row = Row {}
   for visit in visits {
-    @row.restore(@log, visit.start)
-    @row.each_plot((number, kind) => {
-      for unit in @kinds.key_at(kind) { @loose[number % 2].push(Entry { number, unit }) }
-    })
+    row.restore(@log, visit.start)
+    @sketch.add_row(row)
   }
 
-  @squeeze()
+  start = @log.size
+  @sketch.move_to(edit @log)
+  start
 }

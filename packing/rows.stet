@@ -20,14 +20,22 @@ pub inline fn Row.push(edit self, number: u32, plot: Size) {
   edit side_size = if number % 2 == 0 { @sides.even } else { @sides.odd }
   skipped = Int(number / 2) - side_size
   side_size += skipped + 1
-  if skipped > 0 {
-    @stretches.push(Stretch { plot: vacant, length: skipped })
-  } else if edit @stretches.last() is some(last) and last.plot == plot {
-    last.length += 1
-    return
-  }
+  if skipped > 0 { @stretches.push(Stretch { plot: vacant, length: skipped }) }
+  @extend(Stretch { plot, length: 1 })
+}
 
-  @stretches.push(Stretch { plot, length: 1 })
+inline fn Row.extend(edit self, stretch: Stretch) {
+  if edit @stretches.last() is some(last) and last.plot == stretch.plot {
+    last.length += stretch.length
+  } else {
+    @stretches.push(stretch)
+  }
+}
+
+// Puts a row that has only an odd side after this one, which has only an even side.
+pub fn Row.append(edit self, odd: Row) {
+  @sides.odd = odd.sides.odd
+  for stretch in odd.stretches { @extend(stretch) }
 }
 
 // Visits each house number that has a plot, in order.
