@@ -22,6 +22,8 @@ pub fn pack(
   counts = ranges.map_ranges(starts.size, (start, end) => Census.of(kinds, log, starts[start..end]))
   serial_totals = Packed.totals_of(counts.flat_map(census => census.street_sizes))
   (plots, plot_ids) = catalog(kinds, counts)
+  _ = take kinds
+  _ = take counts
   shapes = Shapes.of(plots)
 
   batches = ranges.map_ranges(starts.size, (start, end) => {
@@ -36,6 +38,8 @@ pub fn pack(
     batch
   })
 
+  _ = take log
+  _ = take starts
   Streets.of(directory, shapes, serial_totals, batches)
 }
 

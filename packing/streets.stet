@@ -61,6 +61,7 @@ fn choose_starts(batches: [Batch], buckets: Packed, serial_totals: Packed) -> Pa
   address_count = serial_totals.at(serial_totals.size - 1)
 
   var starts = List<Int>()
+  starts.reserve_exact(serial_totals.size)
   for batch in batches {
     for entry in batch.entries {
       (first, end) = serial_totals.range(starts.size)

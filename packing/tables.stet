@@ -64,6 +64,8 @@ pub fn Tables.into_streets(take self) -> Streets? {
     batches.push(try batch)
   }
 
+  _ = take @streets
+  _ = take @bit_totals
   Streets.of(take @directory, shapes, take @serial_totals, batches)
 }
 
