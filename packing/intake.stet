@@ -85,12 +85,17 @@ fn Intake.sort(edit self) -> (Directory, List<Size>) {
   (Directory.of(towns, streets, town_ids, street_ids), starts)
 }
 
+// The visits to a street may be anywhere in the log, so this many are fetched ahead.
+const lookahead = 16
+
 // Returns the start of a row that has all the addresses of these visits to one street.
 fn Intake.merge(edit self, visits: [Visit]) -> Size {
   if visits is [only] { return only.start }
 
   var row = Row {}
-  for visit in visits {
+  for visit in visits.first_items(lookahead) { @log.prefetch(visit.start) }
+  for at, visit in visits {
+    if visits.get(at + lookahead) is some(later) { @log.prefetch(later.start) }
     row.restore(@log, visit.start)
     @sketch.add_row(row)
   }

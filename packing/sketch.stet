@@ -105,7 +105,7 @@ fn Sketch.sort(edit self) {
     half.clear()
   }
 
-  entries.sort_by(entry => (entry.number, entry.unit))
+  entries.sort_with((a, b) => (a.number < b.number) | ((a.number == b.number) & (a.unit < b.unit)))
   entries.dedup()
   for entry in entries { @add(entry.number, entry.unit) }
 }
