@@ -59,6 +59,9 @@ pub inline fn Grid.door_at(self, index: Int) -> Size {
 
 // Returns how many of the grid's doors come before this one, or none if it has no such door.
 pub inline fn Grid.index_of(self, door: Door) -> Size? {
+  // A door between two cells, in the gap or beyond either end is never found.
+  claim if result is some(index) { index < @size and @door_at(index) == door }
+
   distance = try u32.of(door - @first)
   within_floor = distance % @floor_step
   column = within_floor / @door_step

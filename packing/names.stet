@@ -48,7 +48,7 @@ inline fn words_of(name: [u8]) -> [u64; 3] {
 }
 
 pub inline fn is_same(a: [u8], b: [u8]) -> Bool {
-  tested claim result == (a == b)
+  claim result == (a == b)
 
   if a.size != b.size { return false }
   if not (8 <= a.size <= short_size) { return is_same_slowly(a, b) }

@@ -102,7 +102,9 @@ pub inline fn Streets.find(self, name: StreetName) -> Record? {
   from self
 
   // Another street is never taken for this one, whatever the hashes are.
-  tested claim if result is some(record) { record.name(@directory) == name }
+  claim if result is some(record) {
+    if record.name(@directory) returns stored { stored == name }
+  }
 
   hash = name.hash()
   (start, end) = @buckets.range(bucket_of(hash, @buckets.size - 1))
