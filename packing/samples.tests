@@ -18,6 +18,8 @@ pub fn sample_shapes() -> Shapes {
 
 // Each digit is the plot at one position of a side.
 pub fn street_of(even: Str, odd: Str) -> Row {
+  require (even + odd).bytes.all(digit => digit is '0'..='3')
+
   var street = Row {}
   for parity, side in [even, odd] {
     for at, digit in side.bytes {
