@@ -1,13 +1,16 @@
 # Notes
 
 ## Open questions
-SPEC.md doesn't say what an address looks like, so these are guesses for the owner to confirm.
+SPEC.md leaves these open, so they are guesses for the owner to confirm.
 - Is a house or an apartment always a number with at most one letter from A to Z, such as 12 or 12B?
   For now it is, so "12½", "12-14" and "Flat A" can't be stored.
 - Should "high st" find "High Street"? For now a town and a street have to be spelled exactly as
   they were registered, since two spellings might be two streets.
 - Does a serial number have to survive a new edition of the register? For now it doesn't. Serial
   numbers have no gaps, so adding or removing an address moves all those after it.
+- Does "a few bits apiece" cover a loaded register, or just its file? For now it covers both, and
+  means under 8 bits for the made-up nation. The file takes 3.9, and a loaded register takes 7.3 so
+  that it can answer twice as fast.
 
 ## Rules that must always hold
 1. An address is accepted only if it was in the register, even in the middle of a run, and every
@@ -17,7 +20,7 @@ SPEC.md doesn't say what an address looks like, so these are guesses for the own
 4. A building's list of apartments has all of its own, and no others.
 5. The numbers that I'm offered are real, are on my side of the street, and none that's closer was
    passed over.
-6. No other mix of runs, gaps and exceptions would store a street in fewer bits.
+6. No other mix of runs, gaps and exceptions would save a street in fewer bits.
 7. A damaged copy of the register is refused, and never gives a wrong answer.
 
 ## Other rules

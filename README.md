@@ -1,5 +1,5 @@
 # addresses
-Packs a nation's addresses into about four bits apiece, so that a form can check one without calling a central service. It confirms an address, gives it a serial number, lists a building's apartments and offers the closest real numbers, all without unpacking anything.
+Packs a nation's addresses into about four bits apiece in a file, and seven in memory, so that a form can check one without calling a central service. It confirms an address, gives it a serial number, lists a building's apartments and offers the closest real numbers, all without unpacking anything.
 
 Add it to your project with `stet add PATH_TO_THIS_FOLDER gov/addresses`, and then:
 
@@ -52,35 +52,44 @@ demo/main.stet is a small form, and the module `made_up` invents a nation of any
 - A **layout** is a building's apartments, as runs such as 101 to 104. A **plot** is all that stands at one number, such as 12, 12A and 12B, each with its layout. Each kind of layout and plot is stored once for the whole nation.
 - A street is its even side and then its odd side. It's stored as **runs** of one kind of plot, **gaps** where a run has nothing, and **exceptions** where it has another kind, such as lettered houses or a block of apartments.
 - A planner finds the mix of those that takes the fewest bits for each street.
-- Each street, run and exception has a running total of the addresses before it. So a serial number takes a few binary searches and a multiplication, however long the run is.
+- Each street, run and exception has a running total of the addresses before it. So a serial number takes a short search and a multiplication, however long the run is.
 
-The top of packing/runs.stet describes a street's bits.
+The top of packing/runs.stet describes a street's saved bits. A loaded register has the same runs, gaps and exceptions, laid out for speed:
+- Each of those takes one 32-bit word, so that a search compares 16 at once (packing/words.stet). A street that's too large for that, such as one with house numbers over 8,189 or with more than 63 runs, gaps and exceptions, keeps its saved bits and is slower to search.
+- All that's needed of a street is in one record, which lies with others whose names hash alike, so a lookup waits for memory about once (packing/streets.stet).
+- A block whose floors are alike is a **grid**, which finds a door by arithmetic (packing/grids.stet).
 
 ## Size and speed
-    stet build bench/main.stet -o tmp/bench && tmp/bench
+    stet build bench/main.stet -o tmp/bench && tmp/bench 30000000 20000000 each
 
-For 30 million made-up addresses in 460,000 streets, on one core of a Xeon server:
+For 30 million made-up addresses in 460,000 streets, on a shared Xeon server with four cores:
 
 | What | Measured |
 |-|-|
 | Saved size, with all the names | 14.7 MB, or 3.9 bits an address |
-| Loaded size, with two indexes that loading builds | about 17 MB |
-| Adding and packing | 3 to 4 s, and up to 1.5 GB of memory |
-| Loading and checking | under 0.2 s |
-| `serial_of` or `address_at`, at random | 0.4 to 0.55 µs |
-| `apartments` | 0.6 to 0.75 µs |
-| `closest` | 0.8 to 1 µs |
+| Loaded size | 27 MB, or 7.3 bits an address |
+| Making up and adding, street by street | 0.6 to 1.2 s, of which making up is over a third |
+| Packing | 0.12 to 0.2 s |
+| Saving, or loading and checking | 0.05 to 0.1 s |
+| Most memory in use during all that | about 90 MB |
+| `has` or `serial_of`, at random | 0.14 to 0.3 µs |
+| `address_at`, `apartments` or `closest` | 0.18 to 0.45 µs |
+
+The ranges come from other load on the machine, since a lookup mostly waits for memory. Packing, saving and loading use every core once there are over 8,000 streets, and take about twice as long on one. Adding is several times slower, and needs far more memory, unless each street's addresses come together. bench/unusual.stet times that and other unusual registers.
 
 ## What's proved
 These small steps of a lookup are proved, for calls that return:
-- No two house or apartment numbers share a code, and each code turns back into its number.
-- No two house numbers share a position on a street.
+- No two house or apartment numbers share a code, and each code turns back into its number. The same goes for a house's letter together with its apartment.
+- No two house numbers share a position on a street, when they're looked up. That packing puts them at those positions is only tested.
 - A search of one run of apartments finds every door on its steps, and none between them or beyond its ends. Making the runs, and choosing which to search, are only tested.
-- A search for a street never returns one that's stored under another name, even if their hashes collide. That it finds every street is only tested.
+- A search of a grid finds only doors that the grid has, and says where in it they are. That it finds them all, and that a building gets the right grid, are only tested.
+- A search for a street never returns a record that has another name, even if their hashes collide. That it finds every street, and that each record has its own street's name, are only tested.
 
 ## What's only tested
 The rules in NOTES.md are tested as a whole, and aren't proved. Nor is the absence of panics, so indexes and sums are checked at run time.
 - **Only registered addresses are accepted, serial numbers have no gaps, and addresses come back from them.** Generated registers are compared with a plain list. test/nation.stet checks each of 30 million addresses, and a near miss beside each.
 - **Apartments and closest numbers** are compared with the same plain list.
+- **The fast forms give the plain ones' answers.** A street's words are compared with its saved bits, and a grid with the tables of layouts.
+- **Files don't change.** Generated registers are saved as the bytes that the first version wrote, and one of its files is loaded.
 - **The mix is the cheapest.** It's compared with every possible plan for short rows, and with a slow search for the bits of long streets.
 - **Damage is refused.** The checksum and the consistency of every table are checked on each load. The tests flip every bit of a sample file, with and without mending its checksum.

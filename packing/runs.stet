@@ -9,7 +9,7 @@
 //   gaps        a column of positions
 //
 // A running total is the number of the street's addresses that come before its position, and is as
-// wide as the street's own total. No width depends on which records are chosen, so the planner's
+// wide as the street's own total. No width depends on which marks are chosen, so the planner's
 // costs are exact.
 
 import ./bits { Column, Width, Writer }
