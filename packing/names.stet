@@ -1,6 +1,5 @@
 // Hashes and compares names. Most have 8 to 24 bytes, which three 64-bit loads cover with no loop.
 
-import hint
 import xxh
 
 pub data StreetName { town: Str, street: Str }
@@ -35,7 +34,6 @@ inline fn digest(name: [u8]) -> [u64; 3] {
 }
 
 fn hash_of_other(name: [u8]) -> u64 {
-  hint.no_inline()
   if name.size < 8 { name.load_le64_padded() } else { xxh.xxh64(name) }
 }
 
@@ -51,12 +49,7 @@ pub inline fn is_same(a: [u8], b: [u8]) -> Bool {
   claim result == (a == b)
 
   if a.size != b.size { return false }
-  if not (8 <= a.size <= short_size) { return is_same_slowly(a, b) }
+  if not (8 <= a.size <= short_size) { return a == b }
   (ours, theirs) = (words_of(a), words_of(b))
   (ours[0] ^ theirs[0]) | (ours[1] ^ theirs[1]) | (ours[2] ^ theirs[2]) == 0
-}
-
-fn is_same_slowly(a: [u8], b: [u8]) -> Bool {
-  hint.no_inline()
-  a == b
 }

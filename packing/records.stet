@@ -4,7 +4,6 @@
 // writes them. A street that doesn't fit those gets a wide record, which has no limits. That has a
 // 64-bit number for each WideField, and then the marks as runs.stet saves them.
 
-import hint
 import ./bits { Writer }
 import ./directory { Directory, Span }
 import ./marks { Occupied, Plan, Spot }
@@ -127,7 +126,7 @@ pub inline fn Record.first_serial(self) -> Size {
 }
 
 inline fn Record.spans(self, directory: Directory) -> (Span, Span) {
-  if @is_wide() { return @wide_spans(directory) }
+  if @is_wide() { return directory.spans_of(@wide_field(:id)) }
   (
     Span { start: @field(:town_start), size: @field(:town_size) },
     Span { start: @field(:street_start), size: @field(:street_size) },
@@ -180,20 +179,13 @@ pub inline fn Record.visit_closest(self, number: u32, shapes: Shapes, visit: fn(
   }
 }
 
-// These aren't inlined, to keep the code for narrow records short.
-fn Record.wide_spans(self, directory: Directory) -> (Span, Span) {
-  hint.no_inline()
-  directory.spans_of(@wide_field(:id))
-}
-
+// These are functions of their own, to keep the code for narrow records short.
 fn Record.wide_spot_at(self, number: u32, shapes: Shapes) -> Spot? {
-  hint.no_inline()
   marks = @runs()
   marks.spot_at(try marks.sides.position_of(number), shapes)
 }
 
 fn Record.wide_spot_of(self, index: Size, shapes: Shapes) -> (u32, Spot) {
-  hint.no_inline()
   marks = @runs()
   spot = marks.spot_of(index, shapes)
   (marks.sides.number_at(spot.position), spot)
