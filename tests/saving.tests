@@ -10,6 +10,18 @@ fn sample() -> List<Address> {
     + [on_street("Ash", "Mühlweg", "7"), on_street("Bray", "High Street", "90")]
 }
 
+// Each of these streets but the last needs a wide record, for a reason of its own: its numbers are
+// high, it has over 63 marks, or its town's name is long.
+fn wide_sample() -> List<Address> {
+  high = "9001 9003 9005 9009 9011 9011A 9013 9015 9002/1 9002/2 9004/1 9004/2 4294967294B/7"
+  gappy = List.filled_by(260, at => at).filter(at => at % 4 != 3)
+  high.words().map(text => on_street("Ash", "High Street", text))
+    + gappy.map(at => on_street("Ash", "Long Lane", "{2 * at}"))
+    + [on_street(long_town, "Mews", "3"), on_street("Bray", "Mews", "2")]
+}
+
+const long_town = "Llan".repeat(16)
+
 test "a saved register loads with the same addresses" (terraces: List<Terrace>) {
   list = plain.in_serial_order(plain.addresses_of(terraces))
   loaded = Register.from_bytes(register_of(list).to_bytes())
@@ -37,7 +49,7 @@ test "order and repeats make no difference to the bytes" (terraces: List<Terrace
 }
 
 test "a file that's cut short, added to or has any bit flipped is refused" {
-  saved = register_of(sample()).to_bytes()
+  saved = register_of(each(sample(), wide_sample())).to_bytes()
   expect Register.from_bytes(saved) succeeds
   expect Register.from_bytes(saved + [0]) fails :bad_checksum
   for at in 0..saved.size {
@@ -56,9 +68,9 @@ fn refusal(saved: [u8]) -> addresses.LoadError? {
   none
 }
 
-// Flips bits and mends the checksum. That may describe another register, which has to keep the
-// rules too. Returns whether it loaded.
-fn try_forgery(saved: [u8], flips: [Int]) -> Bool {
+// Flips bits in the saved copy of a list, and mends the checksum. That may describe another
+// register, which has to keep the rules too. Returns whether it loaded.
+fn try_forgery(saved: [u8], list: [Address], flips: [Int]) -> Bool {
   var forged = copy saved[..saved.size - 4]
   for flip in flips {
     forged[4 + flip / 8 % (forged.size - 4)] ^= u8(1) << (flip % 8)
@@ -81,7 +93,7 @@ fn try_forgery(saved: [u8], flips: [Int]) -> Bool {
     if address.apartment is some(apartment) { expect listed.has(apartment) }
   }
 
-  for address in sample() {
+  for address in list {
     if register.serial_of(address) is some(serial) { expect register.address_at(serial) == address }
   }
 
@@ -89,14 +101,18 @@ fn try_forgery(saved: [u8], flips: [Int]) -> Bool {
 }
 
 test "a forgery of any one bit is refused, or is a consistent register" {
-  saved = register_of(sample()).to_bytes()
+  list = each(sample(), wide_sample())
+  saved = register_of(list).to_bytes()
   bit_count = 8 * (saved.size - 8)
-  loaded = List.filled_by(bit_count, bit => try_forgery(saved, [bit])).count(did_load => did_load)
+  loaded =
+    List.filled_by(bit_count, bit => try_forgery(saved, list, [bit])).count(did_load => did_load)
   expect 0 < loaded < bit_count
 }
 
 type Flips = List<u16> where it.size <= 4
 
 test "a forgery of several bits is refused, or is a consistent register" (flips: Flips) {
-  _ = try_forgery(register_of(sample()).to_bytes(), flips.map(flip => Int(flip)))
+  for list in [sample(), wide_sample()] {
+    _ = try_forgery(register_of(list).to_bytes(), list, flips.map(flip => Int(flip)))
+  }
 }
