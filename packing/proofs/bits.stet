@@ -1,0 +1,124 @@
+part of bits
+
+proof fn field_reads(column: Column, index: Int) {
+  require column.is_readable(), 0 <= index < column.size
+  claim column.at(index) returns _
+
+  mul_monotonic(index, column.size, column.width)
+}
+
+pub proof fn column_reads(column: Column) {
+  claim if column.is_readable() {
+    every i in 0..column.size {
+      column.at(i) returns _ and column.at(i) == column.values()[i]
+    }
+  } by {
+    prove every i in 0..column.size { column.at(i) returns _ } by { field_reads(column, i) }
+  }
+}
+
+pub proof fn packed_reads(packed: Packed) {
+  claim every i in 0..packed.size {
+    packed.at(i) returns _ and packed.at(i) == packed.values()[i]
+  } by {
+    field_reads(packed.column(), i)
+  }
+}
+
+proof fn all_are_present(values: [Int]) {
+  claim present(values.map(value => some(value))) == values
+}
+
+proof fn prefix_has_bits(bytes: [u8], part: [u8], count: Int) {
+  require 0 <= count, count / 8 < bytes.size, count / 8 < part.size
+  require every i in 0..count / 8 + 1 { bytes[i] == part[i] }
+  claim has_bits(bytes, 0, part, count)
+}
+
+pub proof fn bits_are_kept(last: [u8], middle: [u8], middle_count: Int, first: [u8], count: Int) {
+  require has_bits(last, 0, middle, middle_count), has_bits(middle, 0, first, count)
+  require count <= middle_count
+  claim has_bits(last, 0, first, count)
+}
+
+// A copy of some bits has the same fields.
+pub proof fn fields_are_kept(
+  bytes: [u8],
+  offset: Int,
+  part: [u8],
+  bit_count: Int,
+  first_bit: Int,
+  width: Int,
+  count: Int,
+) {
+  require has_bits(bytes, offset, part, bit_count)
+  require 0 <= first_bit, 0 <= width, first_bit + count * width <= bit_count
+  claim fields_at(bytes, offset + first_bit, width, count)
+    == fields_at(part, first_bit, width, count)
+
+  prove every i in 0..count {
+    number_at(bytes, offset + first_bit + i * width, width)
+      == number_at(part, first_bit + i * width, width)
+  } by {
+    mul_monotonic(i + 1, count, width)
+    number_is_kept(bytes, offset, part, bit_count, first_bit + i * width, width)
+  }
+}
+
+pub proof fn number_is_kept(
+  bytes: [u8],
+  offset: Int,
+  part: [u8],
+  bit_count: Int,
+  first_bit: Int,
+  width: Int,
+) {
+  require has_bits(bytes, offset, part, bit_count), 0 <= first_bit, first_bit + width <= bit_count
+  claim number_at(bytes, offset + first_bit, width) == number_at(part, first_bit, width)
+
+  low_bits.same_bits_give_same_number(bytes, offset + first_bit, part, first_bit, width)
+}
+
+proof fn one_more_field(bytes: [u8], first_bit: Int, width: Int, count: Int) {
+  require count >= 0
+  claim fields_at(bytes, first_bit, width, count + 1)
+    == fields_at(bytes, first_bit, width, count)
+      + [number_at(bytes, first_bit + count * width, width)]
+}
+
+// Storing a value above the `used` bits of the byte at `at` adds a field, and keeps the others.
+proof fn store_adds_field(
+  earlier: [u8],
+  bytes: [u8],
+  at: Size,
+  used: Int,
+  value: u64,
+  width: Width,
+) {
+  spec word = u64(earlier[at]) | value <<% used
+  spec end = used + width
+
+  require 0 <= used < 8, at + 8 <= bytes.size, bytes.size == earlier.size
+  require u64(earlier[at]) >> used == 0, value >> width == 0
+  require bytes[..at] == earlier[..at], bytes.load_le64(at) == word
+
+  claim has_bits(bytes, 0, earlier, 8 * at + used)
+  claim number_at(bytes, 8 * at + used, width) == value
+  claim word >> (end / 8 * 8) == bytes[at + end / 8]
+  claim (word >> (end / 8 * 8)) >> (end % 8) == 0
+
+  low_bits.load_matches(bytes, at)
+  byte_of_load(bytes, at, end / 8)
+  low_bits.field_is_number(word, bytes, 8 * at, used, width)
+  prove (word >> used) & low_bits.low_mask(width) == value by bits
+  prove every i in 0..used { bit_at(bytes, 8 * at + i) == bit_at(earlier, 8 * at + i) } by {
+    prove has_bit(word, i) == has_bit(u64(earlier[at]), i) by bits
+  }
+
+  prove every i in 0..8 * at { bit_at(bytes, i) == bit_at(earlier, i) }
+}
+
+proof fn byte_of_load(bytes: [u8], at: Size, index: Int) {
+  require at + 8 <= bytes.size, 0 <= index < 8
+  claim bytes[at + index] == (bytes.load_le64(at) >> (index * 8)) & 255 by { cases index }
+}
