@@ -1,9 +1,12 @@
 // A layout is the set of doors in one building. Each is stored once, however many buildings share
 // it, as runs of evenly spaced doors: 101 to 104 is one run, and so is 2A to 2F.
 
+part proofs/layouts
+
 import bytes { Bytes }
 import ./bits { Packed }
 import ./numbers { Number }
+import ./order
 
 // 0 is the building's own address, with no apartment. The apartments follow in order.
 pub type Door = Int where 0 <= it <= numbers.number_codes
@@ -45,6 +48,59 @@ pub type Layouts {
 
 pub Layouts is Bytes
 
+// What the methods below rely on: the totals add up, and each layout's runs follow one another.
+pub spec fn Layouts.is_valid(self) -> Bool {
+  run_totals = @run_totals.values()
+  order.are_totals(run_totals, @size())
+    and order.is_rising(run_totals)
+    and run_totals[@size()] == @firsts.size
+    and @steps.size == @firsts.size
+    and order.are_totals(@door_totals.values(), @firsts.size)
+    and order.is_rising(@door_totals.values())
+    and every layout in 0..@size() { @are_in_order(run_totals[layout], run_totals[layout + 1]) }
+}
+
+spec fn Layouts.are_in_order(self, start: Int, end: Int) -> Bool {
+  opaque
+
+  0 <= start
+    and end <= min(@firsts.size, @steps.size)
+    and end < @door_totals.size
+    and every run in start..end {
+      @steps.values()[run] > 0
+        and @last_door(run) <= numbers.number_codes
+        and (run == start or @last_door(run - 1) < @firsts.values()[run])
+    }
+}
+
+spec fn Layouts.last_door(self, run: Int) -> Int {
+  require 0 <= run < min(@firsts.size, @steps.size), run + 1 < @door_totals.size
+
+  size = @door_totals.values()[run + 1] - @door_totals.values()[run]
+  @firsts.values()[run] + (size - 1) * @steps.values()[run]
+}
+
+// The door that has `total` others before it, counting those of every layout.
+spec fn Layouts.door(self, total: Int) -> Int {
+  opaque
+
+  run = order.owner(@door_totals.values(), total)
+  if not (0 <= run < min(@firsts.size, @steps.size)) { return 0 }
+  @firsts.values()[run] + (total - @door_totals.values()[run]) * @steps.values()[run]
+}
+
+// How many doors come before a layout's.
+spec fn Layouts.doors_before(self, layout: Int) -> Int {
+  @door_totals.values().get(@run_totals.values().get(layout) else 0) else 0
+}
+
+// A layout's doors, with its runs expanded.
+pub spec fn Layouts.expanded(self, layout: Int) -> [Int] {
+  opaque
+
+  range_list(@doors_before(layout), @doors_before(layout + 1)).map(total => @door(total))
+}
+
 // Each layout's doors have to be in order, with at least one and no repeats.
 pub fn Layouts.of(layouts: [List<Door>]) -> Layouts {
   var runs = List<Run>(), run_totals: List<Int> = [0]
@@ -76,30 +132,59 @@ fn longest_run(doors: [Door]) -> Run {
 }
 
 pub fn Layouts.door_count(self, layout: Size) -> Size {
+  claim layout < @size() and result == @expanded(layout).size
+
   (start, end) = @run_totals.range(layout)
   @door_totals.at(end) - @door_totals.at(start)
 }
 
 // Returns how many of the layout's doors come before this one, or none if it has no such door.
 pub fn Layouts.index_of(self, layout: Size, door: Door) -> Size? {
+  proved require @is_valid() and layout < @size()
+  claim order.is_index_of(result, @expanded(layout), door)
+
   (start, end) = @run_totals.range(layout)
+  proof firsts_are_sorted(self, layout)
   run = @firsts.find_range(start, end, door)
+  proof only_one_run_has(self, layout, run, door)
+  prove every i in @offset(layout, run)..@offset(layout, run + 1) {
+    if @expanded(layout)[i] == door { @run(run).index_of(door) == i - @offset(layout, run) }
+  }
+
   @door_totals.at(run) - @door_totals.at(start) + try @run(run).index_of(door)
 }
 
 pub fn Layouts.door_at(self, layout: Size, index: Size) -> Door {
+  proved require @is_valid() and layout < @size() and index < @expanded(layout).size
+  claim result == @expanded(layout)[index]
+
   (start, end) = @run_totals.range(layout)
   total = @door_totals.at(start) + index
+  proof size_of_layout(self, layout)
   run = @door_totals.find_range(start, end, total)
+  proof door_is(self, layout, run, index)
   @run(run).door_at(total - @door_totals.at(run))
 }
 
 pub fn Layouts.doors(self, layout: Size) -> List<Door> {
+  proved require @is_valid() and layout < @size()
+  claim result == @expanded(layout)
+
   (start, end) = @run_totals.range(layout)
+  proof size_of_layout(self, layout)
   var doors = List<Door>()
   for id in start..end {
+    invariant doors.size == @door_totals.values()[id] - @doors_before(layout)
+    invariant doors == @expanded(layout)[..doors.size]
+
     run = @run(id)
-    for index in 0..run.size { doors.push(run.door_at(index)) }
+    for index in 0..run.size {
+      invariant doors.size == @door_totals.values()[id] + index - @doors_before(layout)
+      invariant doors == @expanded(layout)[..doors.size]
+
+      proof door_is(self, layout, id, doors.size)
+      doors.push(run.door_at(index))
+    }
   }
 
   doors
@@ -114,14 +199,27 @@ pub fn Layouts.size(self) -> Int { @run_totals.size - 1 }
 
 // Whether the other methods can rely on these layouts, which may have come from a file.
 pub fn Layouts.is_sound(self) -> Bool {
+  claim if result { @is_valid() }
+
   run_count = @run_totals.checked_total(@size()) else return false
   if @firsts.size != run_count or @steps.size != run_count { return false }
   if @door_totals.checked_total(run_count) is none { return false }
 
   for layout in 0..@size() {
+    invariant every done in 0..layout {
+      @are_in_order(@run_totals.values()[done], @run_totals.values()[done + 1])
+    }
+
     (start, end) = @run_totals.range(layout)
     var last_door: i128 = -1
     for id in start..end {
+      invariant id == start or last_door == @last_door(id - 1)
+      invariant every done in start..id {
+        @steps.values()[done] > 0
+          and @last_door(done) <= last_door
+          and (done == start or @last_door(done - 1) < @firsts.values()[done])
+      }
+
       run = @run(id)
       if run.step == 0 or run.first <= last_door { return false }
       last_door = i128(run.size - 1) * run.step + run.first

@@ -51,3 +51,26 @@ pub proof fn totals_are_sorted(totals: [Int], sizes: [Int]) {
     every i in 0..j { totals[i] + sizes[i] <= totals[j] }
   }
 }
+
+pub proof fn owner_is(totals: [Int], value: Int, item: Int) {
+  require is_sorted(totals), 0 <= item < totals.size - 1, totals[item] <= value < totals[item + 1]
+  claim owner(totals, value) == item
+}
+
+// Whether `found` is where the value is in the list, or is none and the list doesn't have it.
+pub spec fn is_index_of(found: Int?, values: [Int], value: Int) -> Bool {
+  if found is some(index) {
+    0 <= index < values.size and values[index] == value
+  } else {
+    every index in 0..values.size { values[index] != value }
+  }
+}
+
+pub proof fn rises_step_by_step(values: [Int]) {
+  require every i in 1..values.size { values[i - 1] < values[i] }
+  claim is_rising(values)
+
+  prove every j in 0..values.size {
+    every i in 0..j { values[i] < values[j] }
+  }
+}

@@ -24,6 +24,7 @@ pub fn pack(
   (plots, plot_ids) = catalog(kinds, counts)
   _ = take kinds
   _ = take counts
+  if not plots.is_sound() { panic("a catalog makes sound plots") }
   shapes = Shapes.of(plots)
 
   batches = ranges.map_ranges(starts.size, (start, end) => {

@@ -1,10 +1,13 @@
 // A plot is all that stands at one house number: 12 alone, or 12, 12A and 12B, each with a layout
 // of doors. Each kind of plot is stored once for the nation, and streets refer to it by its id.
 
+part proofs/plots
+
 import bytes { Bytes }
 import ./bits { Packed }
 import ./layouts { Door, Layouts }
 import ./numbers { LetterCode }
+import ./order
 
 // The id of the plot that has no addresses.
 pub const vacant = 0
@@ -26,6 +29,8 @@ pub inline fn Unit.code(self) -> UnitCode {
 
   @letter * (1 << door_bits) + @door
 }
+
+pub spec fn code_of(letter: Int, door: Int) -> Int { letter * (1 << door_bits) + door }
 
 pub fn Unit.of(code: UnitCode) -> Unit {
   Unit { letter: code / (1 << door_bits), door: code % (1 << door_bits) }
@@ -84,6 +89,57 @@ pub type Plots {
 
 pub Plots is Bytes
 
+// What the methods below rely on: the totals add up, and each plot's letters are in order.
+pub spec fn Plots.is_valid(self) -> Bool {
+  totals = @building_totals.values()
+  @layouts.is_valid()
+    and @size() > lone_house
+    and order.are_totals(totals, @size())
+    and totals[vacant + 1] == 0
+    and totals[@size()] == @letters.size
+    and @layout_ids.size == @letters.size
+    and order.are_totals(@unit_totals.values(), @letters.size)
+    and order.is_rising(@unit_totals.values())
+    and every plot in 0..@size() { @are_in_order(totals[plot], totals[plot + 1]) }
+}
+
+spec fn Plots.are_in_order(self, start: Int, end: Int) -> Bool {
+  opaque
+
+  (letters, ids, totals) = (@letters.values(), @layout_ids.values(), @unit_totals.values())
+  0 <= start
+    and end <= min(letters.size, ids.size)
+    and end < totals.size
+    and every at in start..end {
+      letters[at] < numbers.letter_codes
+        and (at == start or letters[at - 1] < letters[at])
+        and ids[at] < @layouts.size()
+        and totals[at + 1] - totals[at] == @layouts.expanded(ids[at]).size
+    }
+}
+
+// The code of the unit that has `total` others before it, counting those of every plot.
+spec fn Plots.unit(self, total: Int) -> Int {
+  opaque
+
+  at = order.owner(@unit_totals.values(), total)
+  if not (0 <= at < min(@letters.size, @layout_ids.size)) { return 0 }
+  doors = @layouts.expanded(@layout_ids.values()[at])
+  code_of(@letters.values()[at], doors.get(total - @unit_totals.values()[at]) else 0)
+}
+
+// How many units come before a plot's.
+spec fn Plots.units_before(self, plot: Int) -> Int {
+  @unit_totals.values().get(@building_totals.values().get(plot) else 0) else 0
+}
+
+// The codes of a plot's units, with its buildings and their runs expanded.
+pub spec fn Plots.expanded(self, plot: Int) -> [Int] {
+  opaque
+
+  range_list(@units_before(plot), @units_before(plot + 1)).map(total => @unit(total))
+}
+
 fn Plots.of(plots: [List<Building>], take layouts: Layouts) -> Plots {
   buildings = plots.flatten()
   Plots {
@@ -96,21 +152,33 @@ fn Plots.of(plots: [List<Building>], take layouts: Layouts) -> Plots {
 }
 
 pub inline fn Plots.unit_count(self, plot: Size) -> Size {
+  claim result == @expanded(plot).size
+
   (start, end) = @building_totals.range(plot)
   @unit_totals.at(end) - @unit_totals.at(start)
 }
 
 // Returns how many of the plot's units come before this one, or none if it has no such unit.
 pub fn Plots.index_of(self, plot: Size, unit: Unit) -> Size? {
+  proved require @is_valid() and plot < @size()
+  claim order.is_index_of(result, @expanded(plot), unit.code())
+
+  proof only_one_building_has(self, plot, unit)
   building = try @find_building(plot, unit.letter)
+  proof building_has(self, plot, building)
   index = try @layouts.index_of(@layout_ids.at(building), unit.door)
   @unit_totals.at(building) - @unit_totals.at(@building_totals.at(plot)) + index
 }
 
 pub fn Plots.unit_at(self, plot: Size, index: Size) -> Unit {
+  proved require @is_valid() and plot < @size() and index < @expanded(plot).size
+  claim result.code() == @expanded(plot)[index]
+
   (start, end) = @building_totals.range(plot)
   total = @unit_totals.at(start) + index
+  proof size_of_plot(self, plot)
   building = @unit_totals.find_range(start, end, total)
+  proof building_has(self, plot, building)
   door = @layouts.door_at(@layout_ids.at(building), total - @unit_totals.at(building))
   Unit { letter: @letters.at(building), door }
 }
@@ -118,19 +186,39 @@ pub fn Plots.unit_at(self, plot: Size, index: Size) -> Unit {
 // Returns the doors of the plot's building that has this letter, or none if it has no such
 // building.
 pub fn Plots.doors(self, plot: Size, letter: LetterCode) -> List<Door>? {
-  @layouts.doors(@layout_ids.at(try @find_building(plot, letter)))
+  proved require @is_valid() and plot < @size()
+
+  building = try @find_building(plot, letter)
+  proof building_has(self, plot, building)
+  @layouts.doors(@layout_ids.at(building))
 }
 
-// Visits the plot's buildings in order of their letters.
-pub fn Plots.each_building(self, plot: Size, visit: fn(Building)) {
-  (start, end) = @building_totals.range(plot)
-  for at in start..end {
-    visit(Building { letter: @letters.at(at), layout: @layout_ids.at(at) })
-  }
+// The ids of the plot's buildings, which are in order of their letters.
+pub inline fn Plots.buildings(self, plot: Size) -> (Size, Size) {
+  claim result == (@first_building(plot), @first_building(plot + 1))
+
+  @building_totals.range(plot)
+}
+
+pub inline fn Plots.building(self, id: Size) -> Building {
+  claim result.letter == @letter(id) and result.layout == @layout(id)
+
+  Building { letter: @letters.at(id), layout: @layout_ids.at(id) }
 }
 
 fn Plots.find_building(self, plot: Size, letter: LetterCode) -> Size? {
+  proved require @is_valid() and plot < @size()
+  claim if result is some(found) { @has_building(plot, found) and @letter(found) == letter }
+  claim every id in @first_building(plot)..@first_building(plot + 1) {
+    if @letter(id) == letter { result == id }
+  }
+
   (start, end) = @building_totals.range(plot)
+  proof {
+    letters_rise(self, plot)
+    bits.packed_reads(@letters)
+  }
+
   building = bits.partition_point(start, end, index => @letters.at(index) < letter)
   if building < end and @letters.at(building) == letter { building } else { none }
 }
@@ -139,14 +227,22 @@ pub fn Plots.size(self) -> Int { @building_totals.size - 1 }
 
 // Whether the other methods can rely on these plots, which may have come from a file.
 pub fn Plots.is_sound(self) -> Bool {
+  claim if result { @is_valid() }
+
   count = @building_totals.checked_total(@size(), first_may_be_empty: true) else return false
   if @size() <= lone_house or @building_totals.range(vacant) != (0, 0) { return false }
   if @letters.size != count or @layout_ids.size != count { return false }
   if @unit_totals.checked_total(count) is none or not @layouts.is_sound() { return false }
 
   for plot in 0..@size() {
+    invariant every done in 0..plot {
+      @are_in_order(@building_totals.values()[done], @building_totals.values()[done + 1])
+    }
+
     (start, end) = @building_totals.range(plot)
     for building in start..end {
+      invariant @are_in_order(start, building)
+
       letter = @letters.at(building)
       if letter >= numbers.letter_codes { return false }
       if building > start and letter <= @letters.at(building - 1) { return false }

@@ -16,8 +16,12 @@ type Shape {
 }
 
 pub type Shapes { pub readonly plots: Plots, shapes: List<Shape> }
+  claim @plots.is_valid() and @shapes.size == @plots.size()
 
 pub fn Shapes.of(take plots: Plots) -> Shapes {
+  proved require plots.is_valid()
+  claim result.plots == plots
+
   layout_grids = List.filled_by(plots.layouts.size(), layout => {
     if plots.layouts.door_count(layout) > grids.max_size { return none }
     Grid.of(plots.layouts.doors(layout))
@@ -29,7 +33,9 @@ pub fn Shapes.of(take plots: Plots) -> Shapes {
 
 fn shape_of(plot: Size, plots: Plots, layout_grids: [Grid?]) -> Shape {
   var letters: u32 = 0, is_regular = true, grid = grids.empty
-  plots.each_building(plot, building => {
+  (start, end) = plots.buildings(plot)
+  for id in start..end {
+    building = plots.building(id)
     letters |= u32(1) << building.letter
     if layout_grids[building.layout] is not some(found) {
       is_regular = false
@@ -38,7 +44,7 @@ fn shape_of(plot: Size, plots: Plots, layout_grids: [Grid?]) -> Shape {
     } else if found.size > 1 or found.door_at(0) != 0 {
       is_regular = false
     }
-  })
+  }
 
   Shape { unit_count: plots.unit_count(plot), letters, is_regular, grid }
 }
@@ -62,6 +68,8 @@ pub inline fn Shapes.index_of(self, plot: Size, unit: Unit) -> Size? {
 }
 
 pub inline fn Shapes.unit_at(self, plot: Size, index: Size) -> Unit {
+  proved require index < @plots.expanded(plot).size
+
   shape = @shapes[plot]
   if not shape.is_regular { return @plots.unit_at(plot, index) }
   if index < shape.grid.size { return Unit { letter: 0, door: shape.grid.door_at(index) } }
