@@ -3,7 +3,11 @@
 // A mark gives the plot at its own position. From there to the next mark, every position has the
 // plot of the latest run, or is vacant if no run has started.
 
+part proofs/marks
+
+import ./plots { vacant }
 import ./sides { Sides }
+import ./tallies { count_before, units_on }
 
 // Marks that share a position come in this order, and the last one gives its plot.
 pub type Kind = run | gap | exception
@@ -19,3 +23,54 @@ pub data Occupied { number: u32, plot: Size }
 
 // A position, the plot that's there, and how many of the street's addresses come before it.
 pub data Spot { position: Size, plot: Size, before: Int }
+
+// Whether a plain street has this plot here, after this many addresses.
+pub spec fn Spot.is_in(self, row: [Int], counts: [Int]) -> Bool {
+  @position < row.size
+    and @plot == row[@position]
+    and @before == count_before(row, counts, @position)
+}
+
+// The plot that some marks give a position.
+pub spec fn plot_at(marks: [Mark], position: Int) -> Int {
+  last = marks.last() else return vacant
+  if last.covers(position) { last.plot } else { plot_at(marks[..marks.size - 1], position) }
+}
+
+pub spec fn Mark.covers(self, position: Int) -> Bool {
+  @position == position or (@kind is :run and @position < position)
+}
+
+// The plain street that some marks stand for.
+pub spec fn expand(marks: [Mark], size: Int) -> [Int] {
+  opaque
+
+  claim result.size == max(size, 0)
+  claim every position in 0..size { result[position] == plot_at(marks, position) }
+
+  range_list(0, size).map(position => plot_at(marks, position))
+}
+
+pub spec fn Mark.is_before(self, other: Mark) -> Bool {
+  @position < other.position or (@position == other.position and Int(@kind) < Int(other.kind))
+}
+
+// Whether the marks are in order, and each has the running total that the plain street has there.
+pub spec fn are_tallied(marks: [Mark], row: [Int], counts: [Int]) -> Bool {
+  (every j in 0..marks.size {
+    every i in 0..j { marks[i].is_before(marks[j]) }
+  })
+    and every mark in marks {
+      mark.position < row.size
+        and mark.plot < counts.size
+        and (mark.kind is not :gap or mark.plot == vacant)
+        and mark.before == count_before(row, counts, mark.position)
+    }
+}
+
+pub spec fn Plan.row(self) -> [Int] { expand(@marks, @sides.size()) }
+
+// What the searches rely on.
+pub spec fn Plan.is_sound(self, counts: [Int]) -> Bool {
+  are_tallied(@marks, @row(), counts) and @total == tallies.count_all(@row(), counts)
+}

@@ -4,12 +4,15 @@
 // From its highest bit down, a word has a mark's position, its running total, its plot id, and a 1
 // if it starts a run. The first two are as wide as in the saved form, and the id gets what's left.
 
+part proofs/words
+
 import masks
 import ./bits
-import ./marks { Kind, Mark, Occupied, Plan, Spot }
+import ./marks { Kind, Mark, Occupied, Plan, Spot, are_tallied, expand, latest_run }
 import ./plots { vacant }
 import ./shapes { Shapes }
 import ./sides { Sides }
+import ./tallies
 
 // One 64-bit mask has a bit for each mark.
 const max_count = 63
@@ -72,6 +75,30 @@ inline fn Words.before_in(self, word: u32) -> u32 {
 
 inline fn Words.plot_in(self, word: u32) -> u32 { (word & ((u32(1) << @total_shift) - 1)) >> 1 }
 
+spec fn Words.mark_in(self, word: u32) -> Mark {
+  plot = @plot_in(word)
+  kind: Kind = if word & 1 == 1 { :run } else if plot == vacant { :gap } else { :exception }
+  Mark { kind, position: @position_in(word), plot, before: @before_in(word) }
+}
+
+pub spec fn Words.marks(self) -> [Mark] {
+  opaque
+
+  claim result.size == @count
+  claim every index in 0..@count { result[index] == @mark_in(@word(index)) }
+
+  range_list(0, @count).map(index => @mark_in(@word(index)))
+}
+
+// The plain street that the words stand for.
+pub spec fn Words.row(self) -> [Int] { expand(@marks(), @sides.size()) }
+
+pub spec fn Words.is_sound(self, counts: [Int]) -> Bool {
+  opaque
+
+  are_tallied(@marks(), @row(), counts)
+}
+
 // Makes `plan` the one that was written.
 pub fn Words.read_plan(self, total: Size, edit plan: Plan) {
   (plan.sides, plan.total) = (@sides, total)
@@ -87,8 +114,18 @@ pub fn Words.read_plan(self, total: Size, edit plan: Plan) {
 // `passed` is how many marks are early, and `runs` has a bit for each mark that starts a run.
 type Search { passed: Count, runs: u64 }
 
+spec fn Words.are_runs(self, mask: u64) -> Bool {
+  opaque
+
+  every index in 0..@count { has_bit(mask, index) == (@marks()[index].kind is :run) }
+}
+
 // The early marks have to come first.
 inline fn Words.search(self, is_early: fn(u32) -> Bool) -> Search {
+  claim result.passed <= @count and @are_runs(result.runs)
+  claim result.passed == 0 or is_early(@word(result.passed - 1))
+  claim result.passed == @count or not is_early(@word(result.passed))
+
   var early = u64(masks.bitmask_x16(lane => is_early(@word(lane))))
   var runs = u64(masks.bitmask_x16(lane => @word(lane) & 1 == 1))
   if @count > block_size {
@@ -96,11 +133,20 @@ inline fn Words.search(self, is_early: fn(u32) -> Bool) -> Search {
     runs = masks.bitmask_x64(lane => @word(lane) & 1 == 1)
   }
 
+  prove every lane in 0..@count { has_bit(early, lane) == is_early(@word(lane)) }
+  prove every lane in 0..@count { has_bit(runs, lane) == (@word(lane) & 1 == 1) }
+  proof first_zero(early, @count)
   Search { passed: (~early | (u64(1) << @count)).trailing_zeros(), runs }
 }
 
 // The plot of the latest run among the marks that were passed.
 inline fn Words.run_plot(self, search: Search) -> u32 {
+  claim if search.passed <= @count and @are_runs(search.runs) {
+    result == latest_run(@marks()[..search.passed])
+  } by {
+    last_run(self, search)
+  }
+
   runs = search.runs & ((u64(1) << search.passed) - 1)
   plot = @plot_in(@word((runs | 1).bit_width() - 1))
   if runs == 0 { vacant } else { plot }
@@ -108,8 +154,14 @@ inline fn Words.run_plot(self, search: Search) -> u32 {
 
 // Returns the spot at a position on the street.
 pub inline fn Words.spot_at(self, position: Size, shapes: Shapes) -> Spot {
+  proved require @is_sound(shapes.counts()) and position < @sides.size()
+
+  // It has the plain street's plot and running total, even in the middle of a run.
+  claim result.position == position and result.is_in(@row(), shapes.counts())
+
   target = u32(position)
   search = @search(word => @position_in(word) <= target)
+  proof marks.follows_from_mark(@marks(), @sides.size(), shapes.counts(), search.passed, position)
   if search.passed == 0 { return Spot { position, plot: vacant, before: 0 } }
 
   mark = @word(search.passed - 1)
@@ -124,8 +176,18 @@ pub inline fn Words.spot_at(self, position: Size, shapes: Shapes) -> Spot {
 
 // Returns the spot of the address that has `index` of the street's addresses before it.
 pub inline fn Words.spot_of(self, index: Size, shapes: Shapes) -> Spot {
+  proved require @is_sound(shapes.counts()) and index < tallies.count_all(@row(), shapes.counts())
+  claim result.position == tallies.position_with(@row(), shapes.counts(), index)
+  claim result.is_in(@row(), shapes.counts())
+
   target = u32(index)
   search = @search(word => @before_in(word) <= target)
+  spec position = tallies.position_with(@row(), shapes.counts(), index)
+  proof {
+    totals_pass_same_marks(self, shapes.counts(), search.passed, index)
+    marks.follows_from_mark(@marks(), @sides.size(), shapes.counts(), search.passed, position)
+  }
+
   mark = @word(search.passed - 1)
   (own_plot, run_plot) = (@plot_in(mark), @run_plot(search))
   after_mark = @before_in(mark) + shapes.unit_count(own_plot)
@@ -134,6 +196,12 @@ pub inline fn Words.spot_of(self, index: Size, shapes: Shapes) -> Spot {
   // Taking the mark for a plot of the same kind, this is where that would start.
   units = shapes.unit_count(plot)
   start = after_mark - units
+  proof {
+    offset = index - tallies.count_before(@row(), shapes.counts(), position)
+    prove plot == @row()[position]
+    division_is_unique(index - start, units, position - @position_in(mark), offset)
+  }
+
   steps = Int(u32(index - start) / u32(units))
   Spot { position: @position_in(mark) + steps, plot, before: start + steps * units }
 }

@@ -1,0 +1,137 @@
+part of marks
+
+// The plot of the last run.
+pub spec fn latest_run(marks: [Mark]) -> Int {
+  last = marks.last() else return vacant
+  if last.kind is :run { last.plot } else { latest_run(marks[..marks.size - 1]) }
+}
+
+// `at` is -1 if there's no run.
+pub proof fn latest_run_is(marks: [Mark], at: Int) {
+  require -1 <= at < marks.size, at < 0 or marks[at].kind is :run
+  require every later in at + 1..marks.size { marks[later].kind is not :run }
+  claim latest_run(marks) == if at < 0 { vacant } else { marks[at].plot }
+
+  if at < marks.size - 1 { latest_run_is(marks[..marks.size - 1], at) }
+}
+
+pub proof fn plots_are_known(marks: [Mark], position: Int, plot_count: Int) {
+  require plot_count > 0, every mark in marks { mark.plot < plot_count }
+  claim 0 <= plot_at(marks, position) < plot_count and 0 <= latest_run(marks) < plot_count
+
+  if marks.size > 0 {
+    plots_are_known(marks[..marks.size - 1], position, plot_count)
+  }
+}
+
+proof fn later_marks_dont_count(marks: [Mark], passed: Int, position: Int) {
+  require 0 <= passed <= marks.size,
+    every at in passed..marks.size { position < marks[at].position }
+  claim plot_at(marks, position) == plot_at(marks[..passed], position)
+
+  if passed < marks.size {
+    later_marks_dont_count(marks[..marks.size - 1], passed, position)
+  }
+}
+
+pub proof fn run_goes_on(marks: [Mark], position: Int) {
+  require every mark in marks { mark.position < position }
+  claim plot_at(marks, position) == latest_run(marks)
+
+  if marks.size > 0 { run_goes_on(marks[..marks.size - 1], position) }
+}
+
+// Whether just the first `passed` marks are at or before a position.
+pub spec fn are_passed(marks: [Mark], passed: Int, position: Int) -> Bool {
+  0 <= passed <= marks.size
+    and (passed == 0 or marks[passed - 1].position <= position)
+    and (passed == marks.size or position < marks[passed].position)
+}
+
+// A position's plot and running total follow from the last mark that's no later, and its run.
+pub proof fn follows_from_mark(
+  marks: [Mark],
+  size: Int,
+  counts: [Int],
+  passed: Int,
+  position: Int,
+) {
+  spec before = count_before(expand(marks, size), counts, position)
+  spec mark = marks[passed - 1]
+  spec run = latest_run(marks[..passed])
+
+  require are_tallied(marks, expand(marks, size), counts)
+  require 0 <= position <= size, are_passed(marks, passed, position)
+
+  claim if passed == 0 { plot_at(marks, position) == vacant and before == 0 }
+  claim if passed > 0 and mark.position == position {
+    plot_at(marks, position) == mark.plot and before == mark.before
+  }
+
+  claim if passed > 0 and mark.position < position {
+    plot_at(marks, position) == run
+      and before
+        == mark.before
+          + units_on(mark.plot, counts)
+          + (position - mark.position - 1) * units_on(run, counts)
+  }
+
+  row = expand(marks, size)
+  start = if passed == 0 { 0 } else { marks[passed - 1].position + 1 }
+  prove every at in start..position + 1 { plot_at(marks, at) == latest_run(marks[..passed]) } by {
+    later_marks_dont_count(marks, passed, at)
+    run_goes_on(marks[..passed], at)
+  }
+
+  if start <= position {
+    tallies.count_stretch(row, counts, start, position, latest_run(marks[..passed]))
+  }
+
+  if passed > 0 {
+    later_marks_dont_count(marks, passed, start - 1)
+    prove row[start - 1] == marks[passed - 1].plot
+  }
+}
+
+pub proof fn one_more_mark(marks: [Mark], mark: Mark, size: Int, counts: [Int]) {
+  require are_tallied(marks, expand(marks, size), counts)
+  require marks.is_empty() or marks[marks.size - 1].is_before(mark)
+  require are_tallied([mark], expand(marks, size), counts)
+  claim are_tallied(marks + [mark], expand(marks + [mark], size), counts)
+
+  (row, longer) = (expand(marks, size), expand(marks + [mark], size))
+  prove every at in 0..mark.position { longer[at] == row[at] }
+  prove every at in 0..mark.position + 1 {
+    count_before(longer, counts, at) == count_before(row, counts, at)
+  } by {
+    tallies.later_plots_dont_count(longer, row, counts, at)
+  }
+}
+
+// Whether the marks give the first `end` plots of a plain street, and none is beyond those.
+pub spec fn give_start_of(marks: [Mark], row: [Int], counts: [Int], end: Int) -> Bool {
+  opaque
+
+  0 <= end <= row.size
+    and are_tallied(marks, row, counts)
+    and (every mark in marks { mark.position < end })
+    and every at in 0..end { plot_at(marks, at) == row[at] }
+}
+
+pub proof fn mark_gives_more(marks: [Mark], mark: Mark, row: [Int], counts: [Int]) {
+  require give_start_of(marks, row, counts, mark.position), are_tallied([mark], row, counts)
+  require row[mark.position] == mark.plot
+  claim give_start_of(marks + [mark], row, counts, mark.position + 1)
+
+  unfold give_start_of(marks, row, counts, mark.position)
+  prove every at in 0..mark.position + 1 { plot_at(marks + [mark], at) == row[at] }
+}
+
+pub proof fn run_gives_more(marks: [Mark], row: [Int], counts: [Int], start: Int, end: Int) {
+  require give_start_of(marks, row, counts, start), 0 <= start <= end <= row.size
+  require every at in start..end { row[at] == latest_run(marks) }
+  claim give_start_of(marks, row, counts, end)
+
+  unfold give_start_of(marks, row, counts, start)
+  prove every at in start..end { plot_at(marks, at) == row[at] } by { run_goes_on(marks, at) }
+}
