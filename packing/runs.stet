@@ -12,11 +12,15 @@
 // wide as the street's own total. No width depends on which marks are chosen, so the planner's
 // costs are exact.
 
+part proofs/runs
+
 import ./bits { Column, Width, Writer }
 import ./marks { Kind, Mark, Occupied, Plan, Spot }
+import ./order { count_up_to }
 import ./plots { vacant }
 import ./shapes { Shapes }
 import ./sides { Sides }
+import ./tallies { count_all, count_before, position_with, units_on }
 
 const width_bits = 6
 const header_fields = 5
@@ -67,11 +71,64 @@ inline fn Spots.read(bytes: [u8], first_bit: Size, size: Size, widths: Widths) -
 }
 
 inline fn Spots.at(self, index: Size) -> Spot {
+  claim result.position == @positions.values()[index]
+  claim result.plot == @plots.values()[index] and result.before == @totals.values()[index]
+
   Spot { position: @positions.at(index), plot: @plots.at(index), before: @totals.at(index) }
 }
 
 // A view of a packed street.
 pub type Runs { pub readonly sides: Sides, runs: Spots, exceptions: Spots, gaps: Column }
+
+// An exception overrides a gap, and a gap overrides the latest run.
+spec fn Runs.plot_at(self, position: Int) -> Int {
+  opaque
+
+  exception = count_up_to(@exceptions.positions.values(), position) - 1
+  if @exceptions.positions.values().get(exception) == position {
+    @exceptions.plots.values().get(exception) else vacant
+  } else if @gaps.values().get(@gap_count(position)) == position {
+    vacant
+  } else {
+    @runs.plots.values().get(count_up_to(@runs.positions.values(), position) - 1) else vacant
+  }
+}
+
+// How many gaps come before a position.
+spec fn Runs.gap_count(self, position: Int) -> Int { count_up_to(@gaps.values(), position - 1) }
+
+// The plain street that the columns stand for.
+pub spec fn Runs.row(self) -> [Int] {
+  opaque
+
+  claim result.size == @sides.size()
+
+  range_list(0, @sides.size()).map(position => @plot_at(position))
+}
+
+// Whether the columns are in order, and have the plain street's running totals.
+pub spec fn Runs.is_sound(self, counts: [Int]) -> Bool {
+  opaque
+
+  @runs.are_tallied(@row(), counts)
+    and @exceptions.are_tallied(@row(), counts)
+    and @gaps.is_readable()
+    and order.is_rising(@gaps.values())
+}
+
+spec fn Spots.are_tallied(self, row: [Int], counts: [Int]) -> Bool {
+  @positions.is_readable()
+    and @plots.is_readable()
+    and @totals.is_readable()
+    and @plots.size == @positions.size
+    and @totals.size == @positions.size
+    and order.is_rising(@positions.values())
+    and every at in 0..@positions.size {
+      @positions.values()[at] < row.size
+        and @plots.values()[at] < counts.size
+        and @totals.values()[at] == count_before(row, counts, @positions.values()[at])
+    }
+}
 
 // `total` is how many addresses the street has.
 pub inline fn Runs.read(bytes: [u8], first_bit: Size, total: Size) -> Runs {
@@ -91,6 +148,17 @@ pub inline fn Runs.read(bytes: [u8], first_bit: Size, total: Size) -> Runs {
 
 // Returns the spot at a position, which may be the one just past the end.
 pub inline fn Runs.spot_at(self, position: Size, shapes: Shapes) -> Spot {
+  proved require @is_sound(shapes.counts()) and position <= @sides.size()
+
+  // It has the plain street's plot and running total, even in the middle of a run.
+  claim result.position == position and result.plot == (@row().get(position) else vacant)
+  claim result.before == count_before(@row(), shapes.counts(), position)
+
+  proof {
+    columns_are_sorted(self, shapes.counts())
+    spot_follows(self, shapes.counts(), position)
+  }
+
   exceptions = @exceptions.positions.count_up_to(position)
   if exceptions > 0 and @exceptions.positions.at(exceptions - 1) == position {
     return @exceptions.at(exceptions - 1)
@@ -109,17 +177,38 @@ pub inline fn Runs.spot_at(self, position: Size, shapes: Shapes) -> Spot {
 
 // Returns the spot of the address that has `index` of the street's addresses before it.
 pub inline fn Runs.spot_of(self, index: Size, shapes: Shapes) -> Spot {
+  proved require @is_sound(shapes.counts()) and index < count_all(@row(), shapes.counts())
+  claim result.position == position_with(@row(), shapes.counts(), index)
+  claim result.is_in(@row(), shapes.counts())
+
+  spec position = position_with(@row(), shapes.counts(), index)
+  proof {
+    columns_are_sorted(self, shapes.counts())
+    totals_pass_same_spots(self, shapes.counts(), index)
+    spot_follows(self, shapes.counts(), position)
+  }
+
   exceptions = @exceptions.totals.count_up_to(index)
   start = @plain_start(@runs.totals.count_up_to(index), exceptions, shapes)
   if index < start.before { return @exceptions.at(exceptions - 1) }
 
   units = shapes.unit_count(start.plot)
+  proof {
+    prove start.position <= position and start.plot == @row()[position]
+    offset = index - count_before(@row(), shapes.counts(), position)
+    division_is_unique(index - start.before, units, @filled(start.position, position), offset)
+    early_gaps_come_first(self, position)
+    bits.column_reads(@gaps)
+  }
+
   filled = (index - start.before) / units
 
   // Numbering the positions as if there were no gaps shows which gaps lie before the address.
   earlier_gaps = @gaps_before(start.position)
   target = start.position - earlier_gaps + filled
+  prove target == position - @gap_count(position) and earlier_gaps <= @gap_count(position)
   gaps = bits.partition_point(earlier_gaps, @gaps.size, gap => @gaps.at(gap) - gap <= target)
+  prove gaps == @gap_count(position)
   Spot { position: target + gaps, plot: start.plot, before: start.before + filled * units }
 }
 
@@ -127,8 +216,11 @@ pub inline fn Runs.spot_of(self, index: Size, shapes: Shapes) -> Spot {
 // in a tie, for as long as `visit` returns true. It steps by serial numbers, so it crosses any
 // vacant stretch in one search.
 pub fn Runs.visit_closest(self, number: u32, shapes: Shapes, visit: fn(Occupied) -> Bool) {
+  proved require @is_sound(shapes.counts())
+
   (start, end) = @sides.range(number)
   side = (@spot_at(start, shapes).before, @spot_at(end, shapes).before)
+  proof tallies.count_grows(@row(), shapes.counts(), end, @sides.size())
   target = start + Int(number / 2)  // This may be past the end of the side.
   split = @spot_at(min(target, end), shapes).before
 
@@ -144,6 +236,8 @@ pub fn Runs.visit_closest(self, number: u32, shapes: Shapes, visit: fn(Occupied)
 }
 
 fn Runs.spot_within(self, range: (Size, Size), index: Int, shapes: Shapes) -> Spot? {
+  proved require @is_sound(shapes.counts()) and range.1 <= count_all(@row(), shapes.counts())
+
   if range.0 <= index < range.1 { @spot_of(index, shapes) } else { none }
 }
 
@@ -157,6 +251,12 @@ fn closer(below: Spot?, above: Spot?, target: Size) -> Spot? {
 // exceptions have passed. From there to the next of either, every position but the gaps has the
 // result's plot.
 inline fn Runs.plain_start(self, runs: Size, exceptions: Size, shapes: Shapes) -> Spot {
+  spec start = @start_after(runs, exceptions, shapes.counts())
+
+  claim result.position == start.position
+    and result.plot == start.plot
+    and result.before == start.before
+
   run = if runs > 0 { @runs.at(runs - 1) } else { Spot { position: 0, plot: vacant, before: 0 } }
   if exceptions == 0 or @exceptions.positions.at(exceptions - 1) < run.position { return run }
 
@@ -165,7 +265,13 @@ inline fn Runs.plain_start(self, runs: Size, exceptions: Size, shapes: Shapes) -
   Spot { position: exception.position + 1, plot: run.plot, before }
 }
 
-inline fn Runs.gaps_before(self, position: Size) -> Size { @gaps.count_up_to(position - 1) }
+inline fn Runs.gaps_before(self, position: Size) -> Size {
+  claim if @gaps.is_readable() and order.is_sorted(@gaps.values()) {
+    result == @gap_count(position)
+  }
+
+  @gaps.count_up_to(position - 1)
+}
 
 // Makes `plan` the street in these bits, which may have come from a file. Returns whether they're a
 // street of `total` addresses that the methods of Runs can rely on.
