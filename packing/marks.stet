@@ -74,3 +74,11 @@ pub spec fn Plan.row(self) -> [Int] { expand(@marks, @sides.size()) }
 pub spec fn Plan.is_sound(self, counts: [Int]) -> Bool {
   are_tallied(@marks, @row(), counts) and @total == tallies.count_all(@row(), counts)
 }
+
+pub spec fn of_kind(marks: [Mark], kind: Kind) -> [Mark] {
+  claim result.size <= marks.size
+
+  last = marks.last() else return []
+  earlier = of_kind(marks[..marks.size - 1], kind)
+  if last.kind == kind { earlier + [last] } else { earlier }
+}

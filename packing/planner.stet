@@ -5,10 +5,11 @@
 // an exception otherwise.
 
 import ./bits
-import ./marks { Kind, Mark, Plan }
+import ./marks { Kind, Mark, Plan, give_start_of, latest_run }
 import ./plots { vacant }
-import ./rows { Row, Stretch }
+import ./rows { Row, Stretch, stretch_is_unrolled, unrolled }
 import ./shapes { Shapes }
+import ./tallies { count_before, count_stretch }
 
 // What each kind of record costs, in bits.
 pub data Costs { run: Size, gap: Size, exception: Size }
@@ -33,8 +34,23 @@ pub fn Planner.new(plot_count: Size) -> Planner {
 
 // Makes `plan` the one that `runs.write` saves in the fewest bits.
 pub fn Planner.plan(edit self, row: Row, shapes: Shapes, edit plan: Plan) {
+  proved require row.is_valid()
+
+  // Whichever runs are chosen, the marks give just the row's plots, with the right running totals.
+  claim plan.sides == row.sides and plan.row() == row.plots()
+  claim plan.is_sound(shapes.counts())
+
+  spec (all, counts) = (row.plots(), shapes.counts())
   var total: Size = 0, highest_plot: Size = 0
-  for stretch in row.stretches {
+  for _index, stretch in row.stretches {
+    invariant total == count_before(all, counts, unrolled(row.stretches[.._index]).size)
+
+    proof {
+      start = unrolled(row.stretches[.._index]).size
+      stretch_is_unrolled(row.stretches, _index)
+      count_stretch(all, counts, start, start + stretch.length, stretch.plot)
+    }
+
     total += stretch.length * shapes.unit_count(stretch.plot)
     highest_plot = max(highest_plot, stretch.plot)
   }
@@ -47,26 +63,47 @@ pub fn Planner.plan(edit self, row: Row, shapes: Shapes, edit plan: Plan) {
   plan.marks.clear()
   var run_plot = vacant, position: Size = 0, before: Size = 0
   for index, stretch in row.stretches {
+    invariant position == unrolled(row.stretches[..index]).size
+      and before == count_before(all, counts, position)
+    invariant give_start_of(plan.marks, all, counts, position)
+      and run_plot == latest_run(plan.marks)
+
     plot = stretch.plot
     units = shapes.unit_count(plot)
+    proof {
+      stretch_is_unrolled(row.stretches, index)
+      count_stretch(all, counts, position, position + stretch.length, plot)
+    }
+
     if @cover[index] != plot {
       kind: Kind = if plot == vacant { :gap } else { :exception }
       for step in 0..stretch.length {
-        plan.marks.push(Mark {
-          kind,
-          position: position + step,
-          plot,
-          before: before + step * units,
-        })
+        invariant give_start_of(plan.marks, all, counts, position + step)
+          and run_plot == latest_run(plan.marks)
+
+        mark = Mark { kind, position: position + step, plot, before: before + step * units }
+        proof {
+          count_stretch(all, counts, position, position + step, plot)
+          marks.mark_gives_more(plan.marks, mark, all, counts)
+        }
+
+        plan.marks.push(mark)
       }
     } else if plot != run_plot {
       run_plot = plot
-      plan.marks.push(Mark { kind: :run, position, plot, before })
+      mark = Mark { kind: :run, position, plot, before }
+      proof marks.mark_gives_more(plan.marks, mark, all, counts)
+      plan.marks.push(mark)
+      proof marks.run_gives_more(plan.marks, all, counts, position + 1, position + stretch.length)
+    } else {
+      proof marks.run_gives_more(plan.marks, all, counts, position, position + stretch.length)
     }
 
     position += stretch.length
     before += stretch.length * units
   }
+
+  prove plan.row() == all by { unfold give_start_of(plan.marks, all, counts, position) }
 }
 
 // Sets `cover` to the plot of the run that each stretch is in. A run always starts at a stretch of

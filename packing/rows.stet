@@ -1,5 +1,7 @@
 // A street as a row of plots, and a compact form to keep it in until it's planned.
 
+part proofs/rows
+
 import leb128
 import ./plots { vacant }
 import ./sides { Sides }
@@ -9,6 +11,26 @@ pub data Stretch { plot: Size, length: Size }
 
 // The stretches cover every position of both sides, and no two neighbors are of one kind.
 pub data Row { sides: Sides = Sides { even: 0, odd: 0 }, stretches: List<Stretch> = [] }
+
+pub spec fn repeated(plot: Int, count: Int) -> [Int] {
+  opaque
+
+  claim result.size == max(count, 0) and every item in result { item == plot }
+
+  range_list(0, count).map(_ => plot)
+}
+
+// The plot at each position of some stretches.
+pub spec fn unrolled(stretches: [Stretch]) -> [Int] {
+  last = stretches.last() else return []
+  unrolled(stretches[..stretches.size - 1]) + repeated(last.plot, last.length)
+}
+
+pub spec fn Row.plots(self) -> [Int] { unrolled(@stretches) }
+
+pub spec fn Row.is_valid(self) -> Bool {
+  @plots().size == @sides.size() and every stretch in @stretches { stretch.length > 0 }
+}
 
 pub fn Row.clear(edit self) {
   @sides = Sides { even: 0, odd: 0 }

@@ -12,10 +12,10 @@
 // wide as the street's own total. No width depends on which marks are chosen, so the planner's
 // costs are exact.
 
-part proofs/runs
+part proofs/runs, proofs/saved_runs
 
 import ./bits { Column, Width, Writer }
-import ./marks { Kind, Mark, Occupied, Plan, Spot }
+import ./marks { Kind, Mark, Occupied, Plan, Spot, are_tallied, expand, latest_run, of_kind }
 import ./order { count_up_to }
 import ./plots { vacant }
 import ./shapes { Shapes }
@@ -128,6 +128,32 @@ spec fn Spots.are_tallied(self, row: [Int], counts: [Int]) -> Bool {
         and @plots.values()[at] < counts.size
         and @totals.values()[at] == count_before(row, counts, @positions.values()[at])
     }
+}
+
+// Whether the columns have just this plan's marks.
+pub spec fn Runs.holds(self, plan: Plan) -> Bool {
+  @sides == plan.sides
+    and @has_first(plan.marks, @runs.positions.size, @gaps.size, @exceptions.positions.size)
+}
+
+// Whether the marks are the first so many runs, gaps and exceptions.
+spec fn Runs.has_first(self, marks: [Mark], runs: Int, gaps: Int, exceptions: Int) -> Bool {
+  opaque
+
+  @runs.has_first(of_kind(marks, :run), runs)
+    and @exceptions.has_first(of_kind(marks, :exception), exceptions)
+    and of_kind(marks, :gap).size == gaps
+    and every at, gap in of_kind(marks, :gap) { @gaps.values().get(at) == gap.position }
+}
+
+spec fn Spots.has_first(self, marks: [Mark], count: Int) -> Bool {
+  marks.size == count and every at, mark in marks { @has_at(at, mark) }
+}
+
+spec fn Spots.has_at(self, at: Int, mark: Mark) -> Bool {
+  @positions.values().get(at) == mark.position
+    and @plots.values().get(at) == mark.plot
+    and @totals.values().get(at) == mark.before
 }
 
 // `total` is how many addresses the street has.
@@ -283,6 +309,10 @@ pub fn read_plan(
   shapes: Shapes,
   edit plan: Plan,
 ) -> Bool {
+  // Whatever the bits are, a street is only accepted if each of its running totals is right.
+  claim if result { plan.is_sound(shapes.counts()) and plan.total == total }
+  claim if result { Runs.read(bytes, first_bit, total).holds(plan) }
+
   if not has_sound_header(bytes, first_bit, end_bit) { return false }
   runs = Runs.read(bytes, first_bit, total)
   if runs.gaps.end_bit() != end_bit { return false }
@@ -304,12 +334,32 @@ fn has_sound_header(bytes: [u8], first_bit: Size, end_bit: Size) -> Bool {
 // Merges the three kinds of mark into one list. Returns whether each is in order and in range, and
 // each running total, and the street's own, follows from the marks before it.
 inline fn Runs.merge(self, total: Size, shapes: Shapes, edit marks: List<Mark>) -> Bool {
+  claim if result {
+    are_tallied(marks, expand(marks, @sides.size()), shapes.counts())
+  }
+
+  claim if result {
+    total == count_all(expand(marks, @sides.size()), shapes.counts())
+  }
+
+  claim if result {
+    @has_first(marks, @runs.positions.size, @gaps.size, @exceptions.positions.size)
+  }
+
   marks.clear()
   var runs: Size = 0, gaps: Size = 0, exceptions: Size = 0
   var next_run = upcoming(@runs.positions, 0), next_gap = upcoming(@gaps, 0)
   var next_exception = upcoming(@exceptions.positions, 0)
   var tally = Tally {}
-  for _ in 0..@runs.positions.size + @gaps.size + @exceptions.positions.size {
+  proof tally_starts(@sides.size(), shapes.counts())
+  for _done in 0..@runs.positions.size + @gaps.size + @exceptions.positions.size {
+    invariant runs + gaps + exceptions == _done and @has_first(marks, runs, gaps, exceptions)
+    invariant is_next(next_run, @runs.positions, runs) and is_next(next_gap, @gaps, gaps)
+    invariant is_next(next_exception, @exceptions.positions, exceptions)
+    invariant may_follow(marks, :run, next_run) and may_follow(marks, :gap, next_gap)
+    invariant may_follow(marks, :exception, next_exception)
+    invariant tally.sums_up(marks, @sides.size(), shapes.counts())
+
     position = min(next_run, min(next_gap, next_exception))
     if position >= @sides.size() { return false }
     before = tally.before(position, total) else return false
@@ -333,6 +383,20 @@ inline fn Runs.merge(self, total: Size, shapes: Shapes, edit marks: List<Mark>) 
 
     if next <= position or spot.before != before or spot.plot >= shapes.size() { return false }
     units = shapes.unit_count(spot.plot)
+    proof {
+      mark = Mark { kind, position, plot: spot.plot, before }
+      tally_is_exact(tally, marks, @sides.size(), shapes.counts(), position)
+      tally_moves_on(tally, marks, mark, @sides.size(), shapes.counts())
+      one_more_is_merged(
+        self,
+        marks,
+        mark,
+        runs - Int(kind is :run),
+        gaps - Int(kind is :gap),
+        exceptions - Int(kind is :exception),
+      )
+    }
+
     tally = Tally {
       position,
       before,
@@ -343,11 +407,14 @@ inline fn Runs.merge(self, total: Size, shapes: Shapes, edit marks: List<Mark>) 
     marks.push(Mark { kind, position, plot: spot.plot, before })
   }
 
+  proof tally_is_exact(tally, marks, @sides.size(), shapes.counts(), @sides.size())
   tally.before(@sides.size(), total) == total
 }
 
 // Once a column is used up, this is beyond any position.
 inline fn upcoming(positions: Column, done: Size) -> Int {
+  claim if done <= positions.size { is_next(result, positions, done) }
+
   if done < positions.size { positions.at(done) } else { Int.max_value() }
 }
 
@@ -356,6 +423,8 @@ type Tally { position: Size = 0, before: Size = 0, units: Size = 0, run_units: S
 
 // How many addresses come before a position that no later mark does, or none if it's over `total`.
 inline fn Tally.before(self, position: Size, total: Size) -> Size? {
+  claim if result is some(count) { count == @count_before(position) }
+
   if position == @position { return @before }
   in_run = try (position - @position - 1).checked_mul(@run_units)
   if in_run > total - @before - @units { none } else { @before + @units + in_run }
