@@ -1,7 +1,7 @@
 // Columns of numbers that take only as many bits as their largest needs, and are read and searched
 // in place. Bits are stored lowest first.
 
-part proofs/bits
+part proofs/bits, proofs/sections
 
 import bytes { Bytes }
 import cursor/low_bits { bit_at, number_at }
@@ -30,6 +30,34 @@ pub spec fn has_bits(bytes: [u8], first_bit: Int, part: [u8], count: Int) -> Boo
   opaque
 
   every i in 0..count { bit_at(bytes, first_bit + i) == bit_at(part, i) }
+}
+
+// Fields that have the same width and lie end to end.
+pub spec data Section { width: Int, fields: List<Int> }
+
+pub spec fn bit_size(sections: [Section]) -> Int {
+  claim result >= 0
+
+  last = sections.last() else return 0
+  bit_size(sections[..sections.size - 1]) + last.fields.size * max(last.width, 0)
+}
+
+// Whether the sections lie end to end, from `first_bit` on.
+pub spec fn has_sections(bytes: [u8], first_bit: Int, sections: [Section]) -> Bool {
+  last = sections.last() else return true
+  earlier = sections[..sections.size - 1]
+  has_sections(bytes, first_bit, earlier)
+    and last.width >= 0
+    and fields_at(bytes, first_bit + bit_size(earlier), last.width, last.fields.size) == last.fields
+}
+
+// Whether it has all that `earlier` had, and then just these sections.
+pub spec fn Writer.has_written(self, earlier: Writer, sections: [Section]) -> Bool {
+  opaque
+
+  @bit_count == earlier.bit_count + bit_size(sections)
+    and has_bits(@bytes, 0, earlier.bytes, earlier.bit_count)
+    and has_sections(@bytes, earlier.bit_count, sections)
 }
 
 // Whether it has all that `earlier` had, and then just these fields.

@@ -25,7 +25,7 @@ pub proof fn packed_reads(packed: Packed) {
   }
 }
 
-proof fn all_are_present(values: [Int]) {
+pub proof fn all_are_present(values: [Int]) {
   claim present(values.map(value => some(value))) == values
 }
 

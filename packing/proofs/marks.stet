@@ -135,3 +135,48 @@ pub proof fn run_gives_more(marks: [Mark], row: [Int], counts: [Int], start: Int
   unfold give_start_of(marks, row, counts, start)
   prove every at in start..end { plot_at(marks, at) == row[at] } by { run_goes_on(marks, at) }
 }
+
+// The last mark that covers a position, or -1.
+pub spec fn last_covering(marks: [Mark], position: Int) -> Int {
+  claim -1 <= result < marks.size and (result < 0 or marks[result].covers(position))
+  claim every later in result + 1..marks.size { not marks[later].covers(position) }
+  claim plot_at(marks, position) == if result < 0 { vacant } else { marks[result].plot }
+
+  last = marks.last() else return -1
+  if last.covers(position) {
+    marks.size - 1
+  } else {
+    last_covering(marks[..marks.size - 1], position)
+  }
+}
+
+// Where one of the marks of a kind is among them all.
+pub spec fn place_of(marks: [Mark], kind: Kind, rank: Int) -> Int {
+  require 0 <= rank < of_kind(marks, kind).size
+  claim 0 <= result < marks.size and marks[result] == of_kind(marks, kind)[rank]
+  claim marks[result].kind == kind
+
+  earlier = marks[..marks.size - 1]
+  if rank < of_kind(earlier, kind).size { place_of(earlier, kind, rank) } else { earlier.size }
+}
+
+// Where a mark is among those of its kind.
+pub spec fn rank_of(marks: [Mark], place: Int) -> Int {
+  require 0 <= place < marks.size
+  claim of_kind(marks, marks[place].kind).get(result) == marks[place]
+
+  earlier = marks[..marks.size - 1]
+  if place < earlier.size {
+    rank_of(earlier, place)
+  } else {
+    of_kind(earlier, marks[place].kind).size
+  }
+}
+
+pub proof fn places_rise(marks: [Mark], kind: Kind, first: Int, second: Int) {
+  require 0 <= first < second < of_kind(marks, kind).size
+  claim place_of(marks, kind, first) < place_of(marks, kind, second)
+
+  earlier = marks[..marks.size - 1]
+  if second < of_kind(earlier, kind).size { places_rise(earlier, kind, first, second) }
+}
