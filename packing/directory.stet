@@ -1,8 +1,11 @@
 // Each street's town and name. Streets are numbered in order of town and then name.
 
+part proofs/directory
+
 import bytes { Bytes }
 import ./bits { Packed }
 import ./names { StreetName }
+import ./order
 import ./ranges
 
 // Where a name is in the text of all the towns, or of all the streets.
@@ -38,7 +41,14 @@ inline fn Names.has_at(self, span: Span, name: Str) -> Bool {
 
 fn Names.size(self) -> Int { @byte_totals.size - 1 }
 
+spec fn Names.is_valid(self) -> Bool {
+  order.are_totals(@byte_totals.values(), @size())
+    and every total in @byte_totals.values() { total <= @text.size and @text.is_boundary(total) }
+}
+
 fn Names.is_sound(self) -> Bool {
+  claim if result { @is_valid() }
+
   if @byte_totals.checked_total(@size(), first_may_be_empty: true) != @text.size { return false }
   for id in 0..@size() {
     if not @text.is_boundary(@byte_totals.at(id)) { return false }
@@ -76,21 +86,52 @@ pub inline fn Directory.has_name_at(self, spans: (Span, Span), name: StreetName)
   @towns.has_at(spans.0, name.town) and @streets.has_at(spans.1, name.street)
 }
 
-inline fn Directory.name_of(self, id: Size) -> StreetName { @name_at(@spans_of(id)) }
+pub inline fn Directory.name_of(self, id: Size) -> StreetName { @name_at(@spans_of(id)) }
+
+// Each street has a name that can be read, and they're in order.
+pub spec fn Directory.is_valid(self) -> Bool {
+  opaque
+
+  every id in 0..@size() { @is_valid_at(id) }
+}
+
+spec fn Directory.is_valid_at(self, id: Size) -> Bool {
+  opaque
+
+  @name_of(id) returns _ and (id == 0 or @name_of(id - 1) < @name_of(id))
+}
 
 // Whether the other methods can rely on this directory, which may have come from a file.
 pub fn Directory.is_sound(self) -> Bool {
+  claim if result { @is_valid() }
+
   if not @towns.is_sound() or not @streets.is_sound() { return false }
   if @street_ids.size != @size() { return false }
 
-  ranges.map_ranges(@size(), (start, end) => @is_sound_within(start, end)).all(is_sound => is_sound)
+  verdicts = ranges.map_ranges(@size(), (start, end) => @is_sound_within(start, end))
+  prove every id in 0..@size() {
+    if verdicts[ranges.range_with(@size(), id)] { @is_valid_at(id) }
+  }
+
+  verdicts.all(is_sound => is_sound)
 }
 
 // This starts with the street before the range, so that ranges are in order too.
 fn Directory.is_sound_within(self, start: Size, end: Size) -> Bool {
+  spec are_names_valid = @towns.is_valid() and @streets.is_valid()
+
+  claim if result and are_names_valid {
+    every id in start..end { @is_valid_at(id) }
+  }
+
   first = max(start - 1, 0)
   for id in first..end {
+    invariant if @towns.is_valid() and @streets.is_valid() {
+      every done in start..id { @is_valid_at(done) }
+    }
+
     if @town_ids.at(id) >= @towns.size() or @street_ids.at(id) >= @streets.size() { return false }
+    proof if @towns.is_valid() and @streets.is_valid() { name_can_be_read(self, id) }
     if id > first and not (@name_of(id - 1) < @name_of(id)) { return false }
   }
 

@@ -82,3 +82,12 @@ pub spec fn of_kind(marks: [Mark], kind: Kind) -> [Mark] {
   earlier = of_kind(marks[..marks.size - 1], kind)
   if last.kind == kind { earlier + [last] } else { earlier }
 }
+
+// What writing relies on. A sound plan that has an address is always in range.
+pub spec fn Plan.is_in_range(self) -> Bool {
+  @marks.size > 0 and every mark in @marks {
+    mark.position < @sides.size()
+      and mark.before <= @total
+      and (mark.kind is not :gap or mark.plot == vacant)
+  }
+}

@@ -25,10 +25,30 @@ pub const reach = (max_count + 1) * word_size
 pub type Count = Int where 0 <= it <= max_count
 type Shift = Int where 0 <= it < 32
 
+pub spec fn is_small(plan: Plan) -> Bool {
+  plan.marks.size <= max_count
+    and plan.total < 1 << 32
+    and total_shift_of(plan) > 0
+    and every mark in plan.marks {
+      mark.plot < 1 << (total_shift_of(plan) - 1)
+        and (mark.kind is not :exception or mark.plot != vacant)
+    }
+}
+
+spec fn position_shift_of(plan: Plan) -> Int { 32 - u64(plan.sides.size()).bit_width() }
+spec fn total_shift_of(plan: Plan) -> Int { position_shift_of(plan) - u64(plan.total).bit_width() }
+
 pub fn fits(plan: Plan) -> Bool {
+  claim if result { is_small(plan) }
+
   // A file may have a vacant exception, which a word couldn't tell from a gap.
   var plots = 0, has_vacant_exception = false
-  for mark in plan.marks {
+  for _at, mark in plan.marks {
+    invariant plots >= 0 and every done in 0.._at { plan.marks[done].plot <= plots }
+    invariant has_vacant_exception or every done in 0.._at {
+      plan.marks[done].kind is not :exception or plan.marks[done].plot != vacant
+    }
+
     plots |= mark.plot
     has_vacant_exception =
       has_vacant_exception | ((mark.kind is :exception) & (mark.plot == vacant))
@@ -40,14 +60,42 @@ pub fn fits(plan: Plan) -> Bool {
 
 pub inline fn byte_size(count: Count) -> Size { count * word_size }
 
+// Whether the bytes start with a word for each of the plan's marks.
+pub spec fn has_words(bytes: [u8], plan: Plan) -> Bool {
+  opaque
+
+  (position_shift, total_shift) = (position_shift_of(plan), total_shift_of(plan))
+  0 < total_shift <= position_shift < 32
+    and word_size * plan.marks.size <= bytes.size
+    and every at, mark in plan.marks {
+      mark_in(bytes.load_le32(word_size * at), position_shift, total_shift) == mark
+    }
+}
+
+spec fn mark_in(word: u32, position_shift: Shift, total_shift: Shift) -> Mark {
+  before = (word & ((u32(1) << position_shift) - 1)) >> total_shift
+  plot = (word & ((u32(1) << total_shift) - 1)) >> 1
+  kind: Kind = if word & 1 == 1 { :run } else if plot == vacant { :gap } else { :exception }
+  Mark { kind, position: word >> position_shift, plot, before }
+}
+
 // Appends the marks of a plan that fits.
 pub fn write(plan: Plan, edit bytes: List<u8>) {
+  claim bytes.size == old bytes.size + word_size * plan.marks.size
+    and bytes[..old bytes.size] == old bytes
+  claim if is_small(plan) and plan.is_in_range() { has_words(bytes[old bytes.size..], plan) }
+
   position_shift = 32 - bits.width_of(plan.sides.size())
   total_shift = position_shift - bits.width_of(plan.total)
-  bytes.put_le32s(plan.marks, mark => {
-    place = (mark.position << position_shift) | (mark.before << total_shift)
-    u32(place | (mark.plot << 1) | Int(mark.kind is :run))
-  })
+  bytes.put_le32s(plan.marks, mark => word_of(mark, position_shift, total_shift))
+  proof if is_small(plan) and plan.is_in_range() {
+    words_are_written(bytes[old bytes.size..], plan)
+  }
+}
+
+inline fn word_of(mark: Mark, position_shift: Int, total_shift: Int) -> u32 {
+  place = (mark.position << position_shift) | (mark.before << total_shift)
+  u32(place | (mark.plot << 1) | Int(mark.kind is :run))
 }
 
 // A view of what `write` wrote.
@@ -75,11 +123,7 @@ inline fn Words.before_in(self, word: u32) -> u32 {
 
 inline fn Words.plot_in(self, word: u32) -> u32 { (word & ((u32(1) << @total_shift) - 1)) >> 1 }
 
-spec fn Words.mark_in(self, word: u32) -> Mark {
-  plot = @plot_in(word)
-  kind: Kind = if word & 1 == 1 { :run } else if plot == vacant { :gap } else { :exception }
-  Mark { kind, position: @position_in(word), plot, before: @before_in(word) }
-}
+spec fn Words.mark_in(self, word: u32) -> Mark { mark_in(word, @position_shift, @total_shift) }
 
 pub spec fn Words.marks(self) -> [Mark] {
   opaque

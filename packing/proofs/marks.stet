@@ -180,3 +180,16 @@ pub proof fn places_rise(marks: [Mark], kind: Kind, first: Int, second: Int) {
   earlier = marks[..marks.size - 1]
   if second < of_kind(earlier, kind).size { places_rise(earlier, kind, first, second) }
 }
+
+pub proof fn sound_plan_is_in_range(plan: Plan, counts: [Int]) {
+  require plan.is_sound(counts), plan.total > 0
+  claim plan.is_in_range()
+
+  if plan.marks.is_empty() {
+    follows_from_mark(plan.marks, plan.sides.size(), counts, 0, plan.sides.size())
+  }
+
+  prove every mark in plan.marks { mark.before <= plan.total } by {
+    tallies.count_grows(plan.row(), counts, mark.position, plan.sides.size())
+  }
+}

@@ -55,3 +55,73 @@ proof fn totals_pass_same_marks(words: Words, counts: [Int], passed: Int, index:
     tallies.totals_follow_positions(words.row(), counts, index, words.marks()[passed].position)
   }
 }
+
+proof fn word_reads_back(mark: Mark, position_shift: Shift, total_shift: Shift) {
+  require 0 < total_shift <= position_shift, mark.position < 1 << (32 - position_shift)
+  require mark.before < 1 << (position_shift - total_shift), mark.plot < 1 << (total_shift - 1)
+  require mark.kind is :run or (mark.kind is :gap) == (mark.plot == vacant)
+  claim word_of(mark, position_shift, total_shift) returns _
+  claim mark_in(word_of(mark, position_shift, total_shift), position_shift, total_shift) == mark
+
+  fields_read_back(
+    mark.position,
+    mark.before,
+    mark.plot,
+    Int(mark.kind is :run),
+    position_shift,
+    total_shift,
+  )
+}
+
+proof fn fields_read_back(
+  position: Size,
+  before: Size,
+  plot: Size,
+  flag: Size,
+  position_shift: Shift,
+  total_shift: Shift,
+) {
+  spec word = (position << position_shift) | (before << total_shift) | (plot << 1) | flag
+
+  require 0 < total_shift <= position_shift, position < 1 << (32 - position_shift)
+  require before < 1 << (position_shift - total_shift), plot < 1 << (total_shift - 1), flag <= 1
+
+  claim 0 <= word < 1 << 32 by bits
+  claim u32(word) >> position_shift == position and u32(word) & 1 == flag by bits
+  claim (u32(word) & ((u32(1) << position_shift) - 1)) >> total_shift == before by bits
+  claim (u32(word) & ((u32(1) << total_shift) - 1)) >> 1 == plot by bits
+}
+
+proof fn words_are_written(bytes: [u8], plan: Plan) {
+  require is_small(plan), plan.is_in_range(), word_size * plan.marks.size == bytes.size
+  require every at, mark in plan.marks {
+    has_le32(bytes, 4 * at, word_of(mark, position_shift_of(plan), total_shift_of(plan)))
+  }
+
+  claim has_words(bytes, plan)
+
+  (position_shift, total_shift) = (position_shift_of(plan), total_shift_of(plan))
+  prove plan.marks[0].position < plan.sides.size() < 1 << (32 - position_shift)
+  prove plan.total < 1 << (position_shift - total_shift)
+  prove every at, mark in plan.marks {
+    mark_in(bytes.load_le32(word_size * at), position_shift, total_shift) == mark
+  } by {
+    word_reads_back(mark, position_shift, total_shift)
+    prove bytes.load_le32(word_size * at) == word_of(mark, position_shift, total_shift)
+  }
+}
+
+// Whatever follows the words, they read back as the plan's marks.
+pub proof fn reads_back(own: [u8], bytes: [u8], plan: Plan) {
+  spec total_width = u64(plan.total).bit_width()
+
+  require has_words(own, plan), plan.marks.size <= max_count
+  require max(own.size, reach) <= bytes.size <= 1 << 48, bytes[..own.size] == own
+
+  claim Words.read(bytes, plan.marks.size, plan.sides, total_width) returns _
+  claim Words.read(bytes, plan.marks.size, plan.sides, total_width).marks() == plan.marks
+
+  unfold has_words(own, plan)
+  words = Words.read(bytes, plan.marks.size, plan.sides, u64(plan.total).bit_width())
+  prove every at in 0..plan.marks.size { words.word(at) == own.load_le32(word_size * at) }
+}
