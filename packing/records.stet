@@ -4,6 +4,8 @@
 // writes them. A street that doesn't fit those gets a wide record, which has no limits. That has a
 // 64-bit number for each WideField, and then the marks as runs.stet saves them.
 
+part proofs/records
+
 import ./bits { Writer }
 import ./directory { Directory, Span }
 import ./marks { Occupied, Plan, Spot }
@@ -11,6 +13,7 @@ import ./names { StreetName }
 import ./runs { Runs }
 import ./shapes { Shapes }
 import ./sides { Sides }
+import ./tallies { count_all, position_with }
 import ./words { Words }
 
 type FieldWidth = Int where 0 < it < 32
@@ -44,48 +47,198 @@ inline fn tag_of(hash: u64) -> Size { Int(hash % (1 << Field.tag.width)) }
 // The hash of a record's name, and its size in bytes.
 pub data Entry { hash: u64, size: Size }
 
-// Records that lie end to end, and an entry for each.
-pub type Batch { pub readonly bytes: List<u8>, pub readonly entries: List<Entry> }
+// What the proofs remember of a record: its own bytes, and what it was made from.
+pub spec data Stored { plan: Plan, first_serial: Size, id: Size, hash: u64, bytes: List<u8> }
 
-pub fn Batch.new() -> Batch { Batch { bytes: [], entries: [] } }
+// Whether the bytes are laid out as the top of this file says.
+pub spec fn Stored.is_encoded(self, directory: Directory) -> Bool {
+  opaque
+
+  directory.name_of(@id) returns _
+    and @hash == directory.name_of(@id).hash()
+    and (@is_narrow(directory) or @is_wide())
+}
+
+spec fn Stored.is_narrow(self, directory: Directory) -> Bool {
+  opaque
+
+  @bytes.size == narrow_header_size + 4 * @plan.marks.size
+    and words.has_words(@bytes[narrow_header_size..], @plan)
+    and every field: Field {
+      field.within(@bytes.load_le64(field.at))
+        == field.value(@plan, @first_serial, directory.spans_of(@id), @hash)
+    }
+}
+
+spec fn Stored.is_wide(self) -> Bool {
+  opaque
+
+  bit_count = bits.bit_size(runs.sections_of(@plan))
+  fields = [tag_of(@hash) << Field.tag.shift, @first_serial, @plan.total, @id, bit_count]
+  runs.has_widths(@plan)
+    and @bytes.size == wide_header_size + (bit_count + 7) / 8
+    and bits.has_sections(@bytes, 8 * wide_header_size, runs.sections_of(@plan))
+    and every at, number in fields { @bytes.load_le64(8 * at) == number }
+}
+
+// Records that lie end to end, and an entry for each.
+pub type Batch {
+  pub readonly bytes: List<u8>,
+  pub readonly entries: List<Entry>,
+  pub readonly stored: ProofOnly<List<Stored>>,
+}
+  claim @bytes == @stored.flat_map(record => record.bytes) and @entries.size == @stored.size
+  claim every at, entry in @entries {
+    entry.hash == @stored[at].hash and entry.size == @stored[at].bytes.size
+  }
+
+pub fn Batch.new() -> Batch { Batch { bytes: [], entries: [], stored: proof_only([]) } }
 
 // Appends the record of the street that has this id in the directory.
 pub fn Batch.push(edit self, plan: Plan, first_serial: Size, id: Size, directory: Directory) {
+  claim @stored.size == old @stored.size + 1 and @stored[..old @stored.size] == old @stored
+  claim @stored.last() is some(added)
+    and added.plan == plan
+    and added.first_serial == first_serial
+    and added.id == id
+    and (not plan.is_in_range() or added.is_encoded(directory))
+
   start = @bytes.size
-  (town, street) = directory.spans_of(id)
-  hash = directory.name_at((town, street)).hash()
+  spans = directory.spans_of(id)
+  hash = directory.name_at(spans).hash()
+  if narrow_header(plan, first_serial, spans, hash) is some(header) and words.fits(plan) {
+    write_narrow(header, plan, edit @bytes)
+    prove if plan.is_in_range() {
+      Stored { plan, first_serial, id, hash, bytes: @bytes[start..] }.is_narrow(directory)
+    }
+  } else {
+    write_wide(plan, first_serial, id, hash, edit @bytes)
+  }
+
+  @entries.push(Entry { hash, size: @bytes.size - start })
+  @stored = proof_only(@stored + [Stored { plan, first_serial, id, hash, bytes: @bytes[start..] }])
+}
+
+inline fn Field.value(
+  self,
+  plan: Plan,
+  first_serial: Size,
+  spans: (Span, Span),
+  hash: u64,
+) -> Size {
+  (town, street) = spans
+  match self {
+    :mark_count => plan.marks.size
+    :tag => tag_of(hash)
+    :total_width => bits.width_of(plan.total)
+    :even => plan.sides.even
+    :odd => plan.sides.odd
+    :street_start => street.start
+    :street_size => street.size
+    :town_size => town.size
+    :town_start => town.start
+    :first_serial => first_serial
+  }
+}
+
+inline fn Field.within(self, number: u64) -> u32 {
+  u32.wrap(number >> @shift) & ((u32(1) << @width) - 1)
+}
+
+// Returns none if a value is too wide for its field.
+inline fn narrow_header(
+  plan: Plan,
+  first_serial: Size,
+  spans: (Span, Span),
+  hash: u64,
+) -> [u64; 2]? {
+  claim if result is some(numbers) {
+    every field: Field {
+      field.within(numbers[field.at / 8]) == field.value(plan, first_serial, spans, hash)
+    }
+  }
 
   var header = [u64(0); 2], excess = 0
-  for field in Field.all {
-    value = match field {
-      :mark_count => plan.marks.size
-      :tag => tag_of(hash)
-      :total_width => bits.width_of(plan.total)
-      :even => plan.sides.even
-      :odd => plan.sides.odd
-      :street_start => street.start
-      :street_size => street.size
-      :town_size => town.size
-      :town_start => town.start
-      :first_serial => first_serial
+  for _done, field in Field.all {
+    invariant excess != 0 or every other: Field {
+      other.within(header[other.at / 8])
+        == if Int(other) < _done { other.value(plan, first_serial, spans, hash) } else { 0 }
     }
 
+    value = field.value(plan, first_serial, spans, hash)
+    proof one_more_field(header[field.at / 8], field, value)
     excess |= value >> field.width
     header[field.at / 8] |= u64(value) <<% field.shift
   }
 
-  if excess == 0 and words.fits(plan) {
-    for number in header { @bytes.put_le64(number) }
-    words.write(plan, edit @bytes)
-  } else {
-    var writer = Writer.new()
-    runs.write(plan, edit writer)
-    fields = [tag_of(hash) << Field.tag.shift, first_serial, plan.total, id, writer.bit_count]
-    for number in fields { @bytes.put_le64(u64(number)) }
-    @bytes.extend(writer.bytes[..writer.bit_count.ceil_div(8)])
+  if excess == 0 { header } else { none }
+}
+
+inline fn write_narrow(header: [u64; 2], plan: Plan, edit bytes: List<u8>) {
+  spec start = old bytes.size
+
+  claim bytes.size == start + narrow_header_size + 4 * plan.marks.size
+    and bytes[..start] == old bytes
+  claim bytes[start..].load_le64(0) == header[0] and bytes[start..].load_le64(8) == header[1]
+  claim if words.is_small(plan) and plan.is_in_range() {
+    words.has_words(bytes[start..][narrow_header_size..], plan)
   }
 
-  @entries.push(Entry { hash, size: @bytes.size - start })
+  write_numbers(header, edit bytes)
+  spec with_header = bytes
+  words.write(plan, edit bytes)
+  proof {
+    number_is_kept(bytes, with_header, old bytes.size, 0)
+    number_is_kept(bytes, with_header, old bytes.size, 8)
+    prove bytes[old bytes.size..][narrow_header_size..] == bytes[with_header.size..]
+  }
+}
+
+fn write_wide(plan: Plan, first_serial: Size, id: Size, hash: u64, edit bytes: List<u8>) {
+  claim bytes.size >= old bytes.size and bytes[..old bytes.size] == old bytes
+  claim Stored { plan, first_serial, id, hash, bytes: bytes[old bytes.size..] }.is_wide()
+
+  var writer = Writer.new()
+  spec blank = writer
+  runs.write(plan, edit writer)
+  fields = [
+    u64(tag_of(hash) << Field.tag.shift),
+    u64(first_serial),
+    u64(plan.total),
+    u64(id),
+    u64(writer.bit_count),
+  ]
+  write_numbers(fields, edit bytes)
+  spec with_header = bytes
+  bytes.extend(writer.bytes[..writer.bit_count.ceil_div(8)])
+  proof {
+    own = bytes[old bytes.size..]
+    unfold writer.has_written(blank, runs.sections_of(plan))
+    bits.copy_has_bits(own, wide_header_size, writer.bytes, writer.bit_count)
+    bits.sections_are_kept(
+      own,
+      8 * wide_header_size,
+      writer.bytes,
+      writer.bit_count,
+      0,
+      runs.sections_of(plan),
+    )
+    prove every at, number in fields { own.load_le64(8 * at) == number } by {
+      number_is_kept(bytes, with_header, old bytes.size, 8 * at)
+    }
+  }
+}
+
+inline fn write_numbers(numbers: [u64], edit bytes: List<u8>) {
+  claim bytes.size == old bytes.size + 8 * numbers.size and bytes[..old bytes.size] == old bytes
+  claim every at, number in numbers { bytes.load_le64(old bytes.size + 8 * at) == number }
+
+  for _done, number in numbers {
+    invariant bytes.size == old bytes.size + 8 * _done and bytes[..old bytes.size] == old bytes
+    invariant every at in 0.._done { bytes.load_le64(old bytes.size + 8 * at) == numbers[at] }
+
+    bytes.put_le64(number)
+  }
 }
 
 // A view of a record, and of the bytes that follow it.
@@ -93,9 +246,7 @@ pub type Record { bytes: [u8] } where bytes.size >= padding
 
 pub inline fn Record.at(all: [u8], start: Size) -> Record { Record { bytes: all[start..] } }
 
-inline fn Record.field(self, field: Field) -> u32 {
-  u32.wrap(@bytes.load_le64(field.at) >> field.shift) & ((u32(1) << field.width) - 1)
-}
+inline fn Record.field(self, field: Field) -> u32 { field.within(@bytes.load_le64(field.at)) }
 
 pub inline fn Record.has_tag_of(self, hash: u64) -> Bool { @field(:tag) == tag_of(hash) }
 
@@ -112,6 +263,43 @@ inline fn Record.words(self) -> Words {
 }
 
 inline fn Record.runs(self) -> Runs { Runs.read(@bytes, 8 * wide_header_size, @wide_field(:total)) }
+
+pub spec fn Record.sides(self) -> Sides {
+  opaque
+
+  if @is_wide() { @runs().sides } else { @words().sides }
+}
+
+// The plain street that the record stands for.
+pub spec fn Record.row(self) -> [Int] {
+  opaque
+
+  if @is_wide() { @runs().row() } else { @words().row() }
+}
+
+pub spec fn Record.is_sound(self, counts: [Int]) -> Bool {
+  opaque
+
+  if @is_wide() {
+    @runs() returns _ and @runs().is_sound(counts)
+  } else {
+    @words() returns _ and @words().is_sound(counts)
+  }
+}
+
+// Whether this is the plain street's spot for a number, or is none and the street has no such spot.
+pub spec fn Record.has_at(self, number: u32, found: Spot?, counts: [Int]) -> Bool {
+  position = @sides().position_of(number) else return found is none
+  found is some(spot) and spot.position == position and spot.is_in(@row(), counts)
+}
+
+// Whether this is the number and spot of the address that has `index` others before it.
+pub spec fn Record.has_after(self, index: Int, found: (u32, Spot), counts: [Int]) -> Bool {
+  (number, spot) = found
+  0 <= index < count_all(@row(), counts)
+    and spot.position == position_with(@row(), counts, index)
+    and @has_at(number, spot, counts)
+}
 
 pub inline fn Record.size(self) -> Size {
   if @is_wide() {
@@ -140,6 +328,8 @@ pub inline fn Record.name(self, directory: Directory) -> StreetName {
 }
 
 pub inline fn Record.is_named(self, name: StreetName, directory: Directory) -> Bool {
+  claim if @name(directory) returns own { result == (own == name) }
+
   directory.has_name_at(@spans(directory), name)
 }
 
@@ -156,6 +346,9 @@ pub fn Record.read_plan(self, total: Size, shapes: Shapes, edit plan: Plan) {
 
 // Returns none for a number that's past the end of its side.
 pub inline fn Record.spot_at(self, number: u32, shapes: Shapes) -> Spot? {
+  proved require @is_sound(shapes.counts())
+  claim @has_at(number, result, shapes.counts())
+
   if @is_wide() { return @wide_spot_at(number, shapes) }
   marks = @words()
   marks.spot_at(try marks.sides.position_of(number), shapes)
@@ -163,6 +356,9 @@ pub inline fn Record.spot_at(self, number: u32, shapes: Shapes) -> Spot? {
 
 // Returns the number and spot of the address that has `index` of the street's addresses before it.
 pub inline fn Record.spot_of(self, index: Size, shapes: Shapes) -> (u32, Spot) {
+  proved require @is_sound(shapes.counts()) and index < count_all(@row(), shapes.counts())
+  claim @has_after(index, result, shapes.counts())
+
   if @is_wide() { return @wide_spot_of(index, shapes) }
   marks = @words()
   spot = marks.spot_of(index, shapes)
@@ -172,6 +368,8 @@ pub inline fn Record.spot_of(self, index: Size, shapes: Shapes) -> (u32, Spot) {
 // Visits the occupied numbers on the same side as `number`, the closest first and the lower first
 // in a tie, for as long as `visit` returns true.
 pub inline fn Record.visit_closest(self, number: u32, shapes: Shapes, visit: fn(Occupied) -> Bool) {
+  proved require @is_sound(shapes.counts())
+
   if @is_wide() {
     @runs().visit_closest(number, shapes, visit)
   } else {
@@ -181,11 +379,19 @@ pub inline fn Record.visit_closest(self, number: u32, shapes: Shapes, visit: fn(
 
 // These are functions of their own, to keep the code for narrow records short.
 fn Record.wide_spot_at(self, number: u32, shapes: Shapes) -> Spot? {
+  proved require @is_wide()
+  proved require @is_sound(shapes.counts())
+  claim @has_at(number, result, shapes.counts())
+
   marks = @runs()
   marks.spot_at(try marks.sides.position_of(number), shapes)
 }
 
 fn Record.wide_spot_of(self, index: Size, shapes: Shapes) -> (u32, Spot) {
+  proved require @is_wide()
+  proved require @is_sound(shapes.counts()) and index < count_all(@row(), shapes.counts())
+  claim @has_after(index, result, shapes.counts())
+
   marks = @runs()
   spot = marks.spot_of(index, shapes)
   (marks.sides.number_at(spot.position), spot)

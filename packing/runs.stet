@@ -65,10 +65,11 @@ spec fn spot_sections(marks: [Mark], widths: Widths) -> [Section] {
 }
 
 spec fn widths_of(plan: Plan) -> Widths {
+  largest = (1 << bits.max_width) - 1
   Widths {
     position: bits.width_of(plan.sides.size()),
-    plot: bits.width_of(highest_plot_of(plan.marks)),
-    total: bits.width_of(plan.total),
+    plot: bits.width_of(min(highest_plot_of(plan.marks), largest)),
+    total: bits.width_of(min(plan.total, largest)),
   }
 }
 

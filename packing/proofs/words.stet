@@ -86,10 +86,35 @@ proof fn fields_read_back(
   require 0 < total_shift <= position_shift, position < 1 << (32 - position_shift)
   require before < 1 << (position_shift - total_shift), plot < 1 << (total_shift - 1), flag <= 1
 
-  claim 0 <= word < 1 << 32 by bits
-  claim u32(word) >> position_shift == position and u32(word) & 1 == flag by bits
-  claim (u32(word) & ((u32(1) << position_shift) - 1)) >> total_shift == before by bits
-  claim (u32(word) & ((u32(1) << total_shift) - 1)) >> 1 == plot by bits
+  claim 0 <= word < 1 << 32
+  claim u32(word) >> position_shift == position and u32(word) & 1 == flag
+  claim (u32(word) & ((u32(1) << position_shift) - 1)) >> total_shift == before
+  claim (u32(word) & ((u32(1) << total_shift) - 1)) >> 1 == plot
+
+  joined_splits(plot, flag, 1, total_shift)
+  low = (plot << 1) | flag
+  joined_splits(before, low, total_shift, position_shift)
+  middle = (before << total_shift) | low
+  joined_splits(position, middle, position_shift, 32)
+  whole = (position << position_shift) | middle
+  prove whole == (position << position_shift) | (before << total_shift) | (plot << 1) | flag
+  masks_nest(u32(whole), position_shift, total_shift)
+}
+
+proof fn joined_splits(high: Size, low: Size, shift: Shift, width: Int) {
+  spec joined = (high << shift) | low
+
+  require shift <= width <= 32, high < 1 << (width - shift), low < 1 << shift
+
+  claim 0 <= joined < 1 << width and joined < 1 << 32 by bits
+  claim u32(joined) >> shift == high by bits
+  claim u32(joined) & ((u32(1) << shift) - 1) == low by bits
+}
+
+proof fn masks_nest(word: u32, wide: Shift, narrow: Shift) {
+  require narrow <= wide
+  claim word & ((u32(1) << wide) - 1) & ((u32(1) << narrow) - 1)
+    == word & ((u32(1) << narrow) - 1) by bits
 }
 
 proof fn words_are_written(bytes: [u8], plan: Plan) {
