@@ -287,13 +287,41 @@ pub inline fn Packed.find_range(self, start: Size, end: Size, value: Int) -> Siz
 // misses. It notes which item has every (1 << shift)th value, about once for every four items.
 pub type Shortcuts { shift: Int, items: Packed }
 
+// Whether each note is the item that has its value, or the last item if none does.
+pub spec fn Shortcuts.are_for(self, totals: [Int]) -> Bool {
+  opaque
+
+  0 <= @shift < 63
+    and totals.size > 0
+    and @items.size == (totals[totals.size - 1] >> @shift) + 2
+    and every sample, item in @items.values() { is_nearest(totals, item, sample << @shift) }
+}
+
+spec fn is_nearest(totals: [Int], item: Int, value: Int) -> Bool {
+  0 <= item < max(totals.size - 1, 1)
+    and (item == 0 or totals[item] <= value)
+    and (item + 2 >= totals.size or value < totals[item + 1])
+}
+
 pub fn Shortcuts.of(totals: Packed) -> Shortcuts {
+  claim result.are_for(totals.values())
+
   count = totals.size - 1
   grand_total = totals.at(count)
   shift = width_of(grand_total / max(count, 1)) + 1
   var items = List<Int>(), item = 0
-  for sample in 0..=(grand_total >> shift) + 1 {
-    while item + 1 < count and totals.at(item + 1) <= sample << shift { item += 1 }
+  for sample in 0..(grand_total >> shift) + 2 {
+    invariant items.size == sample and 0 <= item < max(count, 1)
+    invariant item == 0 or totals.values()[item] <= sample << shift
+    invariant every done, noted in items { is_nearest(totals.values(), noted, done << shift) }
+
+    while item + 1 < count and totals.at(item + 1) <= sample << shift {
+      invariant 0 <= item < max(count, 1)
+        and (item == 0 or totals.values()[item] <= sample << shift)
+
+      item += 1
+    }
+
     items.push(item)
   }
 

@@ -74,3 +74,12 @@ pub proof fn rises_step_by_step(values: [Int]) {
     every i in 0..j { values[i] < values[j] }
   }
 }
+
+pub proof fn sorted_step_by_step(values: [Int]) {
+  require every i in 0..values.size - 1 { values[i] <= values[i + 1] }
+  claim is_sorted(values)
+
+  prove every j in 0..values.size {
+    every i in 0..j { values[i] <= values[j] }
+  }
+}

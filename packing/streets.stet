@@ -6,18 +6,14 @@
 // a bucket's cache lines are all fetched together.
 
 import ./bits { Packed, Shortcuts }
+import ./buckets { bucket_of, cache_line_size, lookahead, prefetch }
 import ./directory { Directory }
 import ./marks { Plan }
 import ./names { StreetName }
 import ./records { Batch, Record }
 import ./shapes { Shapes }
 
-const cache_line_size = 64
-const usual_bucket_size = 6 * cache_line_size
 const prefetched_lines = 9
-
-// How many streets ahead a pass over all of them starts to fetch a record.
-const lookahead = 12
 
 pub type Streets {
   pub readonly directory: Directory,
@@ -38,62 +34,11 @@ pub fn Streets.of(
   take serial_totals: Packed,
   take batches: List<Batch>,
 ) -> Streets {
-  byte_count = batches.sum(batch => batch.bytes.size)
-  var sizes = List.filled(min(byte_count / usual_bucket_size, directory.size()) + 1, 0)
-  for batch in batches {
-    for entry in batch.entries { sizes[bucket_of(entry.hash, sizes.size)] += entry.size }
-  }
-
-  buckets = Packed.totals_of(sizes)
-  starts = choose_starts(batches, buckets, serial_totals)
-  records = gather(batches, starts, byte_count)
+  bounds = buckets.measure(batches, directory.size())
+  starts = buckets.choose_starts(batches, bounds, serial_totals)
+  records = buckets.gather(batches, starts, bounds)
   shortcuts = Shortcuts.of(serial_totals)
-  Streets { directory, shapes, serial_totals, shortcuts, records, starts, buckets }
-}
-
-inline fn bucket_of(hash: u64, bucket_count: Size) -> Size { Int(hash.mul_high(u64(bucket_count))) }
-
-// A street with many addresses is asked about more often. So a bucket is filled from the front with
-// the records that have more addresses to the byte than usual, and from the back with the others.
-fn choose_starts(batches: [Batch], buckets: Packed, serial_totals: Packed) -> Packed {
-  var free = List.filled_by(buckets.size - 1, bucket => buckets.range(bucket))
-  byte_count = buckets.at(buckets.size - 1)
-  address_count = serial_totals.at(serial_totals.size - 1)
-
-  var starts = List<Int>()
-  starts.reserve_exact(serial_totals.size)
-  for batch in batches {
-    for entry in batch.entries {
-      (first, end) = serial_totals.range(starts.size)
-      is_dense = i128(end - first) * byte_count > i128(address_count) * entry.size
-      edit room = free[bucket_of(entry.hash, free.size)]
-      starts.push(if is_dense { room.0 } else { room.1 - entry.size })
-      room.0 += entry.size * Int(is_dense)
-      room.1 -= entry.size * Int(not is_dense)
-    }
-  }
-
-  Packed.of(starts)
-}
-
-fn gather(batches: [Batch], starts: Packed, byte_count: Size) -> List<u8> {
-  var all = List.filled(byte_count + records.padding, u8(0)), street = 0
-  for batch in batches {
-    var at = 0
-    for entry in batch.entries {
-      if street + lookahead < starts.size { prefetch(all, starts.at(street + lookahead), 2) }
-      start = starts.at(street)
-      all[start..start + entry.size].copy_from(batch.bytes[at..at + entry.size])
-      at += entry.size
-      street += 1
-    }
-  }
-
-  all
-}
-
-inline fn prefetch(bytes: [u8], start: Size, line_count: Size) {
-  for line in 0..line_count { bytes.prefetch(start + line * cache_line_size) }
+  Streets { directory, shapes, serial_totals, shortcuts, records, starts, buckets: bounds }
 }
 
 pub inline fn Streets.address_count(self) -> Size { @serial_totals.at(@directory.size()) }

@@ -122,3 +122,22 @@ proof fn byte_of_load(bytes: [u8], at: Size, index: Int) {
   require at + 8 <= bytes.size, 0 <= index < 8
   claim bytes[at + index] == (bytes.load_le64(at) >> (index * 8)) & 255 by { cases index }
 }
+
+pub proof fn shortcuts_surround(shortcuts: Shortcuts, totals: [Int], value: Size) {
+  require shortcuts.are_for(totals),
+    order.are_totals(totals, totals.size - 1),
+    value < totals[totals.size - 1]
+  claim shortcuts.range(value) returns _
+  claim shortcuts.range(value).0
+    <= order.owner(totals, value)
+    <= shortcuts.range(value).1
+    < totals.size - 1
+
+  unfold shortcuts.are_for(totals)
+  sample = value >> shortcuts.shift
+  prove sample << shortcuts.shift <= value < (sample + 1) << shortcuts.shift
+  prove sample + 1 < shortcuts.items.size
+  packed_reads(shortcuts.items)
+  prove is_nearest(totals, shortcuts.items.values()[sample], sample << shortcuts.shift)
+  prove is_nearest(totals, shortcuts.items.values()[sample + 1], (sample + 1) << shortcuts.shift)
+}
