@@ -28,6 +28,15 @@ pub fn Names.of(given: [Text]) -> (Names, List<Size>) {
   (Names { text, byte_totals: Packed.totals_of(order.map(at => given[at].size)) }, ids)
 }
 
+// The bytes of the name that has an id.
+pub spec fn Names.spelling(self, id: Int) -> [u8] {
+  opaque
+
+  start = @byte_totals.values().get(id) else return []
+  end = @byte_totals.values().get(id + 1) else return []
+  if start <= end <= @text.size { @text.bytes[start..end] } else { [] }
+}
+
 inline fn Names.span(self, id: Size) -> Span {
   (start, end) = @byte_totals.range(id)
   Span { start, size: end - start }
@@ -86,7 +95,11 @@ pub inline fn Directory.has_name_at(self, spans: (Span, Span), name: StreetName)
   @towns.has_at(spans.0, name.town) and @streets.has_at(spans.1, name.street)
 }
 
-pub inline fn Directory.name_of(self, id: Size) -> StreetName { @name_at(@spans_of(id)) }
+pub inline fn Directory.name_of(self, id: Size) -> StreetName {
+  claim @is_called(id, result)
+
+  @name_at(@spans_of(id))
+}
 
 // Each street has a name that can be read, and they're in order.
 pub spec fn Directory.is_valid(self) -> Bool {
@@ -99,6 +112,33 @@ spec fn Directory.is_valid_at(self, id: Size) -> Bool {
   opaque
 
   @name_of(id) returns _ and (id == 0 or @name_of(id - 1) < @name_of(id))
+}
+
+pub spec fn Directory.town(self, id: Int) -> [u8] {
+  @towns.spelling(@town_ids.values().get(id) else 0)
+}
+
+pub spec fn Directory.street(self, id: Int) -> [u8] {
+  @streets.spelling(@street_ids.values().get(id) else 0)
+}
+
+pub spec fn Directory.is_called(self, id: Int, name: StreetName) -> Bool {
+  @town(id) == name.town and @street(id) == name.street
+}
+
+pub spec fn Directory.id_of(self, name: StreetName) -> Int? {
+  opaque
+
+  claim if result is some(id) { 0 <= id < @size() and @is_called(id, name) }
+  claim if result is none {
+    every id in 0..@size() { not @is_called(id, name) }
+  }
+
+  for id in 0..@size() {
+    if @is_called(id, name) { return id }
+  }
+
+  none
 }
 
 // Whether the other methods can rely on this directory, which may have come from a file.

@@ -4,6 +4,7 @@ import bytes { Bytes }
 import ./bits { Packed, Writer }
 import ./directory { Directory }
 import ./marks { Plan }
+import ./order
 import ./plots { Plots }
 import ./ranges
 import ./records { Batch }
@@ -57,13 +58,15 @@ pub fn Tables.into_streets(take self) -> Streets? {
 
   shapes = Shapes.of(@plots)
   var batches = List<Batch>()
-  for batch in take ranges.map_ranges(
-    @directory.size(),
-    (start, end) => @read_batch(start, end, shapes),
-  ) {
+  found = ranges.map_ranges(@directory.size(), (start, end) => @read_batch(start, end, shapes))
+  spec all_found = found
+  for _done, batch in take found {
+    invariant batches.size == _done and every at in 0.._done { all_found[at] == batches[at] }
+
     batches.push(try batch)
   }
 
+  proof streets.batches_agree(batches, @directory, @serial_totals.values(), shapes.counts())
   _ = take @streets
   _ = take @bit_totals
   Streets.of(take @directory, shapes, take @serial_totals, batches)
@@ -71,12 +74,28 @@ pub fn Tables.into_streets(take self) -> Streets? {
 
 // Returns none unless every street in the range is sound.
 fn Tables.read_batch(self, start: Size, end: Size, shapes: Shapes) -> Batch? {
+  claim if result is some(found) and start <= end and order.is_rising(@serial_totals.values()) {
+    streets.has_streets(found, start, end, @directory, @serial_totals.values(), shapes.counts())
+  }
+
   var plan = Plan {}, batch = Batch.new()
   for street in start..end {
+    invariant if order.is_rising(@serial_totals.values()) {
+      streets.has_streets(
+        batch,
+        start,
+        street,
+        @directory,
+        @serial_totals.values(),
+        shapes.counts(),
+      )
+    }
+
     (first_bit, end_bit) = @bit_totals.range(street)
     (first_serial, end_serial) = @serial_totals.range(street)
     total = end_serial - first_serial
     if not runs.read_plan(@streets, first_bit, end_bit, total, shapes, edit plan) { return none }
+    proof if total > 0 { marks.sound_plan_is_in_range(plan, shapes.counts()) }
     batch.push(plan, first_serial, street, @directory)
   }
 

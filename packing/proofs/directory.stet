@@ -36,3 +36,14 @@ pub proof fn names_rise(directory: Directory, first: Size, second: Size) {
 
   if first < second - 1 { names_rise(directory, first, second - 1) }
 }
+
+pub proof fn names_are_distinct(directory: Directory, id: Size, name: StreetName) {
+  require directory.is_valid(), id < directory.size()
+  claim (directory.id_of(name) == id) == (directory.name_of(id) == name)
+
+  has_a_name(directory, id)
+  if directory.id_of(name) is some(other) and other != id {
+    has_a_name(directory, other)
+    names_rise(directory, min(id, other), max(id, other))
+  }
+}

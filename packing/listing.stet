@@ -1,0 +1,92 @@
+// What a register's answers are proved against: its streets as if every run were expanded, with the
+// addresses counted one plot at a time. None of this is compiled.
+
+import ./names { StreetName }
+import ./order
+import ./streets { Streets, street_is_sound }
+import ./tallies { count_before, position_with }
+import ./directory
+import ./marks
+import ./plots
+
+// The codes of the units at a number in a street, in order.
+pub spec fn units_at(streets: Streets, name: StreetName, number: u32) -> [Int] {
+  id = streets.directory.id_of(name) else return []
+  plan = streets.stored[id].plan
+  position = plan.sides.position_of(number) else return []
+  streets.shapes.plots.expanded(plan.row()[position])
+}
+
+// How many of the nation's addresses come before those at a number in a street.
+pub spec fn serials_before(streets: Streets, name: StreetName, number: u32) -> Int {
+  id = streets.directory.id_of(name) else return 0
+  plan = streets.stored[id].plan
+  position = plan.sides.position_of(number) else return 0
+  streets.serial_totals.values()[id] + count_before(plan.row(), streets.shapes.counts(), position)
+}
+
+// Whether the listing has this address, with just `serial` others before it.
+pub spec fn has_at(
+  streets: Streets,
+  serial: Int,
+  name: StreetName,
+  number: u32,
+  unit: Int,
+) -> Bool {
+  units_at(streets, name, number).get(serial - serials_before(streets, name, number)) == unit
+}
+
+pub proof fn plot_is_known(streets: Streets, id: Int, position: Int) {
+  spec plot = streets.stored[id].plan.row()[position]
+
+  require 0 <= id < streets.stored.size, 0 <= position < streets.stored[id].plan.sides.size()
+
+  claim 0 <= plot < streets.shapes.plots.size()
+  claim tallies.units_on(plot, streets.shapes.counts()) == streets.shapes.plots.expanded(plot).size
+
+  street_is_sound(streets, id)
+  marks.plots_are_known(streets.stored[id].plan.marks, position, streets.shapes.counts().size)
+}
+
+// No address is listed twice.
+pub proof fn units_rise(streets: Streets, name: StreetName, number: u32) {
+  claim order.is_rising(units_at(streets, name, number))
+
+  if streets.directory.id_of(name) is some(id)
+      and streets.stored[id].plan.sides.position_of(number) is some(position) {
+    plot_is_known(streets, id, position)
+    plots.units_rise(streets.shapes.plots, streets.stored[id].plan.row()[position])
+  }
+}
+
+// A serial number is in the range of just one street, and of one position there.
+pub proof fn serial_settles_place(
+  streets: Streets,
+  serial: Int,
+  name: StreetName,
+  number: u32,
+  unit: Int,
+) {
+  spec totals = streets.serial_totals.values()
+  spec id = order.owner(totals, serial)
+  spec plan = streets.stored[id].plan
+
+  require has_at(streets, serial, name, number, unit)
+
+  claim 0 <= serial < totals[streets.stored.size] and streets.directory.id_of(name) == id
+  claim 0 <= serial - totals[id] < tallies.count_all(plan.row(), streets.shapes.counts())
+  claim plan.sides.position_of(number)
+    == position_with(plan.row(), streets.shapes.counts(), serial - totals[id])
+
+  if streets.directory.id_of(name) is some(own)
+      and streets.stored[own].plan.sides.position_of(number) is some(position) {
+    (row, counts) = (streets.stored[own].plan.row(), streets.shapes.counts())
+    index = serial - streets.serial_totals.values()[own]
+    street_is_sound(streets, own)
+    plot_is_known(streets, own, position)
+    tallies.count_grows(row, counts, position, row.size)
+    order.owner_is(streets.serial_totals.values(), serial, own)
+    tallies.totals_follow_positions(row, counts, index, position)
+    tallies.totals_follow_positions(row, counts, index, position + 1)
+  }
+}
