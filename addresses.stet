@@ -5,11 +5,14 @@
 
 pub module
 
+import ./packing/directory
 import ./packing/file
 import ./packing/intake { Intake }
 import ./packing/layouts
+import ./packing/listing
 import ./packing/names { StreetName }
 import ./packing/numbers
+import ./packing/order
 import ./packing/plots { Unit }
 import ./packing/streets { Streets }
 
@@ -39,8 +42,7 @@ pub fn Builder.new() -> Builder { Builder { intake: Intake.new() } }
 // Addresses can come in any order, and one that's added again is only stored once. It takes far
 // less time and memory if each street's addresses come together.
 pub fn Builder.add(edit self, address: Address) {
-  unit = unit_of(address.house, address.apartment)
-  @intake.add(address.town, address.street, address.house.digits, unit.code())
+  @intake.add(address.town, address.street, address.house.digits, address.unit().code())
 }
 
 pub fn Builder.finish(take self) -> Register { Register { streets: (take @intake).finish() } }
@@ -51,6 +53,24 @@ pub fn Builder.finish(take self) -> Register { Register { streets: (take @intake
 // street, the even side comes before the odd, each in order of house and then apartment.
 pub type Register { streets: Streets }
 
+// Whether the address would be there if every run were expanded.
+pub spec fn Register.lists(self, address: Address) -> Bool {
+  any unit in listing.units_at(@streets, address.street_name(), address.house.digits) {
+    unit == address.unit().code()
+  }
+}
+
+// Whether it would be there with just `serial` others before it.
+pub spec fn Register.lists_at(self, serial: Int, address: Address) -> Bool {
+  listing.has_at(
+    @streets,
+    serial,
+    address.street_name(),
+    address.house.digits,
+    address.unit().code(),
+  )
+}
+
 // Loads what `to_bytes` wrote, and checks all of it first.
 pub fn Register.from_bytes(saved: [u8]) -> Register fails LoadError {
   Register { streets: file.read(saved) }
@@ -60,30 +80,59 @@ pub fn Register.from_bytes(saved: [u8]) -> Register fails LoadError {
 pub fn Register.to_bytes(self) -> List<u8> { file.write(@streets) }
 
 // How many addresses there are.
-pub fn Register.size(self) -> Size { @streets.address_count() }
+pub fn Register.size(self) -> Size {
+  claim never panics
 
-pub fn Register.has(self, address: Address) -> Bool { @serial_of(address) is not none }
+  @streets.address_count()
+}
+
+pub fn Register.has(self, address: Address) -> Bool {
+  claim result == @lists(address)
+
+  @serial_of(address) is not none
+}
 
 // Returns none if the address isn't in the register.
 pub fn Register.serial_of(self, address: Address) -> Size? {
-  tested claim if result is some(serial) { @address_at(serial) == address }
+  claim never panics
+  claim terminates
+  claim if result is some(serial) { @lists_at(serial, address) } else { not @lists(address) }
 
   shapes = @streets.shapes
-  record = try @streets.find(StreetName { town: address.town, street: address.street })
+  record = try @streets.find(address.street_name())
   spot = try record.spot_at(address.house.digits, shapes)
-  index = try shapes.index_of(spot.plot, unit_of(address.house, address.apartment))
+  proof if @streets.directory.id_of(address.street_name()) is some(id) {
+    streets.street_is_sound(@streets, id)
+    listing.plot_is_known(@streets, id, spot.position)
+  }
+
+  index = try shapes.index_of(spot.plot, address.unit())
   record.first_serial() + spot.before + index
 }
 
 // Returns none unless `serial` is in 0..size().
 pub fn Register.address_at(self, serial: Int) -> Address? {
+  claim never panics
+  claim terminates
+  claim (result is not none) == (0 <= serial < @size())
+  claim if result is some(address) { @lists_at(serial, address) }
+
   if not (0 <= serial < @size()) { return none }
 
   record = @streets.find_serial(serial)
+  prove record.name(@streets.directory) returns _ and record.first_serial() returns _
   name = record.name(@streets.directory)
   index = serial - record.first_serial()
+  spec id = order.owner(@streets.serial_totals.values(), serial)
+  proof {
+    streets.street_is_sound(@streets, id)
+    directory.names_are_distinct(@streets.directory, id, name)
+  }
+
   (digits, spot) = record.spot_of(index, @streets.shapes)
+  proof listing.plot_is_known(@streets, id, spot.position)
   unit = @streets.shapes.unit_at(spot.plot, index - spot.before)
+  prove listing.has_at(@streets, serial, name, digits, unit.code())
   house = Number { digits, letter: numbers.letter_of(unit.letter) }
   Address {
     town: name.town,
@@ -126,6 +175,47 @@ pub fn Register.closest(
   houses
 }
 
-inline fn unit_of(house: Number, apartment: Number?) -> Unit {
-  Unit { letter: numbers.code_of_letter(house.letter), door: layouts.door_of(apartment) }
+inline fn Address.street_name(self) -> StreetName { StreetName { town: @town, street: @street } }
+
+inline fn Address.unit(self) -> Unit {
+  Unit { letter: numbers.code_of_letter(@house.letter), door: layouts.door_of(@apartment) }
+}
+
+// An address that's turned into its serial number and back is the same address.
+pub proof fn addresses_come_back(register: Register, address: Address) {
+  claim if register.serial_of(address) is some(serial) {
+    serial < register.size() and register.address_at(serial) == address
+  }
+
+  if register.serial_of(address) is some(serial) {
+    listing.serial_settles_place(
+      register.streets,
+      serial,
+      address.street_name(),
+      address.house.digits,
+      address.unit().code(),
+    )
+    if register.address_at(serial) is some(other) {
+      listing.serial_settles_place(
+        register.streets,
+        serial,
+        other.street_name(),
+        other.house.digits,
+        other.unit().code(),
+      )
+      prove other.street_name() == address.street_name()
+        and other.house.digits == address.house.digits
+      prove other.unit() == address.unit()
+    }
+  }
+}
+
+// Each number below the register's size is the serial number of an address.
+pub proof fn serials_have_no_gaps(register: Register, serial: Size) {
+  require serial < register.size()
+  claim register.address_at(serial) is some(address) and register.serial_of(address) == serial
+
+  if register.address_at(serial) is some(address) {
+    listing.units_rise(register.streets, address.street_name(), address.house.digits)
+  }
 }

@@ -135,12 +135,20 @@ inline fn Writer.put_all(edit self, count: Size, width: Width, field_at: fn(Size
 // Appends all that another Writer has written.
 pub fn Writer.append(edit self, other: Writer) {
   whole = other.bit_count / max_width
-  @put_all(whole, max_width, at => field(other.bytes, at * max_width, max_width))
+  @put_all(whole, max_width, at => other.field(at * max_width, max_width))
   rest = other.bit_count % max_width
-  @put(field(other.bytes, whole * max_width, rest), rest)
+  @put(other.field(whole * max_width, rest), rest)
+}
+
+inline fn Writer.field(self, first_bit: Size, width: Width) -> Size {
+  require first_bit <= @bit_count
+
+  field(@bytes, first_bit, width)
 }
 
 pub inline fn field(bytes: [u8], first_bit: Int, width: Width) -> Size {
+  proved require 0 <= first_bit and first_bit / 8 + padding <= bytes.size
+  claim never panics
   claim result == number_at(bytes, first_bit, width) by {
     low_bits.load_matches(bytes, first_bit >> 3)
     word = bytes.load_le64(first_bit >> 3)
@@ -172,8 +180,11 @@ pub spec fn Column.is_readable(self) -> Bool {
 
 pub inline fn Column.at(self, index: Int) -> Size {
   require 0 <= index < @size
+  proved require @is_readable()
+  claim never panics
   claim result == @values()[index]
 
+  proof mul_monotonic(index, @size, @width)
   field(@bytes, @first_bit + index * @width, @width)
 }
 
@@ -181,10 +192,10 @@ pub inline fn Column.end_bit(self) -> Size { @first_bit + @size * @width }
 
 // In a sorted column, how many fields are at most `limit`.
 pub inline fn Column.count_up_to(self, limit: Int) -> Size {
-  claim result <= @size
-  claim if @is_readable() and order.is_sorted(@values()) {
-    result == order.count_up_to(@values(), limit)
-  }
+  proved require @is_readable() and order.is_sorted(@values())
+  claim never panics
+  claim terminates
+  claim result == order.count_up_to(@values(), limit)
 
   proof column_reads(self)
   partition_point(0, @size, index => @at(index) <= limit)
@@ -257,13 +268,17 @@ pub spec fn Packed.values(self) -> [Int] {
   opaque
 
   claim result.size == @size
-  claim every value in result { value >= 0 }
+  claim every value in result { 0 <= value <= 1 << max_width } by {
+    fields_fit(@bytes, 0, @width, @size, max_width)
+  }
 
   fields_at(@bytes, 0, @width, @size)
 }
 
 pub inline fn Packed.at(self, index: Int) -> Size {
-  claim 0 <= index < @size and result == @values()[index]
+  require 0 <= index < @size
+  claim never panics
+  claim result == @values()[index]
 
   @column().at(index)
 }
@@ -273,11 +288,11 @@ pub inline fn Packed.range(self, index: Int) -> (Size, Size) { (@at(index), @at(
 
 // In a column of running totals, the item in start..end whose range has `value`.
 pub inline fn Packed.find_range(self, start: Size, end: Size, value: Int) -> Size {
-  claim if start < end and order.is_sorted_within(@values(), start, end) {
-    start <= result < end
-      and (result == start or @values()[result] <= value)
-      and (result + 1 == end or value < @values()[result + 1])
-  }
+  proved require start < end and order.is_sorted_within(@values(), start, end)
+  claim never panics
+  claim terminates
+  claim start <= result < end and (result == start or @values()[result] <= value)
+  claim result + 1 == end or value < @values()[result + 1]
 
   proof packed_reads(self)
   partition_point(start + 1, end, index => @at(index) <= value) - 1

@@ -141,6 +141,8 @@ pub fn Layouts.door_count(self, layout: Size) -> Size {
 // Returns how many of the layout's doors come before this one, or none if it has no such door.
 pub fn Layouts.index_of(self, layout: Size, door: Door) -> Size? {
   proved require @is_valid() and layout < @size()
+  claim never panics
+  claim terminates
   claim order.is_index_of(result, @expanded(layout), door)
 
   (start, end) = @run_totals.range(layout)
@@ -156,6 +158,8 @@ pub fn Layouts.index_of(self, layout: Size, door: Door) -> Size? {
 
 pub fn Layouts.door_at(self, layout: Size, index: Size) -> Door {
   proved require @is_valid() and layout < @size() and index < @expanded(layout).size
+  claim never panics
+  claim terminates
   claim result == @expanded(layout)[index]
 
   (start, end) = @run_totals.range(layout)
@@ -163,6 +167,9 @@ pub fn Layouts.door_at(self, layout: Size, index: Size) -> Door {
   proof size_of_layout(self, layout)
   run = @door_totals.find_range(start, end, total)
   proof door_is(self, layout, run, index)
+  prove 0
+    <= (total - @door_totals.values()[run]) * @steps.values()[run]
+    <= numbers.number_codes - @firsts.values()[run]
   @run(run).door_at(total - @door_totals.at(run))
 }
 

@@ -43,8 +43,17 @@ pub proof fn plot_is_known(streets: Streets, id: Int, position: Int) {
 
   claim 0 <= plot < streets.shapes.plots.size()
   claim tallies.units_on(plot, streets.shapes.counts()) == streets.shapes.plots.expanded(plot).size
+  claim streets.stored[id].first_serial
+      + count_before(streets.stored[id].plan.row(), streets.shapes.counts(), position + 1)
+    <= 1 << 56
 
   street_is_sound(streets, id)
+  tallies.count_grows(
+    streets.stored[id].plan.row(),
+    streets.shapes.counts(),
+    position + 1,
+    streets.stored[id].plan.sides.size(),
+  )
   marks.plots_are_known(streets.stored[id].plan.marks, position, streets.shapes.counts().size)
 }
 

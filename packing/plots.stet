@@ -161,17 +161,22 @@ pub inline fn Plots.unit_count(self, plot: Size) -> Size {
 // Returns how many of the plot's units come before this one, or none if it has no such unit.
 pub fn Plots.index_of(self, plot: Size, unit: Unit) -> Size? {
   proved require @is_valid() and plot < @size()
+  claim never panics
+  claim terminates
   claim order.is_index_of(result, @expanded(plot), unit.code())
 
   proof only_one_building_has(self, plot, unit)
   building = try @find_building(plot, unit.letter)
   proof building_has(self, plot, building)
   index = try @layouts.index_of(@layout_ids.at(building), unit.door)
+  prove @unit_totals.values()[building] + index < @unit_totals.values()[building + 1] <= 1 << 56
   @unit_totals.at(building) - @unit_totals.at(@building_totals.at(plot)) + index
 }
 
 pub fn Plots.unit_at(self, plot: Size, index: Size) -> Unit {
   proved require @is_valid() and plot < @size() and index < @expanded(plot).size
+  claim never panics
+  claim terminates
   claim result.code() == @expanded(plot)[index]
 
   (start, end) = @building_totals.range(plot)
@@ -208,6 +213,8 @@ pub inline fn Plots.building(self, id: Size) -> Building {
 
 fn Plots.find_building(self, plot: Size, letter: LetterCode) -> Size? {
   proved require @is_valid() and plot < @size()
+  claim never panics
+  claim terminates
   claim if result is some(found) { @has_building(plot, found) and @letter(found) == letter }
   claim every id in @first_building(plot)..@first_building(plot + 1) {
     if @letter(id) == letter { result == id }

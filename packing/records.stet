@@ -62,7 +62,8 @@ pub spec fn Stored.is_encoded(self, directory: Directory) -> Bool {
 spec fn Stored.is_narrow(self, directory: Directory) -> Bool {
   opaque
 
-  @bytes.size == narrow_header_size + 4 * @plan.marks.size
+  @plan.total < 1 << 31
+    and @bytes.size == narrow_header_size + 4 * @plan.marks.size
     and words.has_words(@bytes[narrow_header_size..], @plan)
     and every field: Field {
       field.within(@bytes.load_le64(field.at))
@@ -258,33 +259,51 @@ inline fn Record.wide_field(self, field: WideField) -> Size {
 inline fn Record.is_wide(self) -> Bool { @field(:mark_count) == 0 }
 
 inline fn Record.words(self) -> Words {
+  proved require @has_words()
+  claim never panics
+
   sides = Sides { even: @field(:even), odd: @field(:odd) }
   Words.read(@bytes[narrow_header_size..], @field(:mark_count), sides, @field(:total_width))
 }
 
-inline fn Record.runs(self) -> Runs { Runs.read(@bytes, 8 * wide_header_size, @wide_field(:total)) }
+spec fn Record.has_words(self) -> Bool { not @is_wide() and @field(:even) + @field(:odd) > 0 }
+
+inline fn Record.runs(self) -> Runs {
+  proved require @has_runs()
+  claim never panics
+
+  Runs.read(@bytes, 8 * wide_header_size, @wide_field(:total))
+}
+
+spec fn Record.has_runs(self) -> Bool {
+  @is_wide()
+    and @bytes.load_le64(8 * Int(WideField.total)) < 1 << bits.max_width
+    and runs.has_header(@bytes, 8 * wide_header_size)
+}
 
 pub spec fn Record.sides(self) -> Sides {
   opaque
 
-  if @is_wide() { @runs().sides } else { @words().sides }
+  if @has_runs() {
+    @runs().sides
+  } else if @has_words() {
+    @words().sides
+  } else {
+    Sides { even: 0, odd: 0 }
+  }
 }
 
 // The plain street that the record stands for.
 pub spec fn Record.row(self) -> [Int] {
   opaque
 
-  if @is_wide() { @runs().row() } else { @words().row() }
+  if @has_runs() { @runs().row() } else if @has_words() { @words().row() } else { [] }
 }
 
 pub spec fn Record.is_sound(self, counts: [Int]) -> Bool {
   opaque
 
-  if @is_wide() {
-    @runs() returns _ and @runs().is_sound(counts)
-  } else {
-    @words() returns _ and @words().is_sound(counts)
-  }
+  (@has_runs() and @runs().is_sound(counts)) or (@has_words() and @words().is_sound(counts))
 }
 
 // Whether this is the plain street's spot for a number, or is none and the street has no such spot.
@@ -321,7 +340,7 @@ inline fn Record.spans(self, directory: Directory) -> (Span, Span) {
   )
 }
 
-pub inline fn Record.name(self, directory: Directory) -> StreetName {
+pub fn Record.name(self, directory: Directory) -> StreetName {
   from directory
 
   directory.name_at(@spans(directory))
@@ -335,6 +354,8 @@ pub inline fn Record.is_named(self, name: StreetName, directory: Directory) -> B
 
 // Makes `plan` the one that was written. `total` is how many addresses the street has.
 pub fn Record.read_plan(self, total: Size, shapes: Shapes, edit plan: Plan) {
+  proved require @is_sound(shapes.counts())
+
   if not @is_wide() { return @words().read_plan(total, edit plan) }
 
   first_bit = 8 * wide_header_size
@@ -347,6 +368,8 @@ pub fn Record.read_plan(self, total: Size, shapes: Shapes, edit plan: Plan) {
 // Returns none for a number that's past the end of its side.
 pub inline fn Record.spot_at(self, number: u32, shapes: Shapes) -> Spot? {
   proved require @is_sound(shapes.counts())
+  claim never panics
+  claim terminates
   claim @has_at(number, result, shapes.counts())
 
   if @is_wide() { return @wide_spot_at(number, shapes) }
@@ -357,6 +380,8 @@ pub inline fn Record.spot_at(self, number: u32, shapes: Shapes) -> Spot? {
 // Returns the number and spot of the address that has `index` of the street's addresses before it.
 pub inline fn Record.spot_of(self, index: Size, shapes: Shapes) -> (u32, Spot) {
   proved require @is_sound(shapes.counts()) and index < count_all(@row(), shapes.counts())
+  claim never panics
+  claim terminates
   claim @has_after(index, result, shapes.counts())
 
   if @is_wide() { return @wide_spot_of(index, shapes) }
@@ -381,6 +406,8 @@ pub inline fn Record.visit_closest(self, number: u32, shapes: Shapes, visit: fn(
 fn Record.wide_spot_at(self, number: u32, shapes: Shapes) -> Spot? {
   proved require @is_wide()
   proved require @is_sound(shapes.counts())
+  claim never panics
+  claim terminates
   claim @has_at(number, result, shapes.counts())
 
   marks = @runs()
@@ -390,6 +417,8 @@ fn Record.wide_spot_at(self, number: u32, shapes: Shapes) -> Spot? {
 fn Record.wide_spot_of(self, index: Size, shapes: Shapes) -> (u32, Spot) {
   proved require @is_wide()
   proved require @is_sound(shapes.counts()) and index < count_all(@row(), shapes.counts())
+  claim never panics
+  claim terminates
   claim @has_after(index, result, shapes.counts())
 
   marks = @runs()

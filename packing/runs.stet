@@ -154,6 +154,11 @@ inline fn only(is_wanted: Bool, value: Size) -> Size? {
 type Spots { positions: Column, plots: Column, totals: Column }
 
 inline fn Spots.read(bytes: [u8], first_bit: Size, size: Size, widths: Widths) -> Spots {
+  proved require first_bit <= 1 << 54 and size <= 1 << 48
+  claim never panics
+  claim result.totals.first_bit + result.totals.size * result.totals.width
+    <= first_bit + 3 * bits.max_width * size
+
   positions = Column { bytes, first_bit, width: widths.position, size }
   plots = Column { bytes, first_bit: positions.end_bit(), width: widths.plot, size }
   totals = Column { bytes, first_bit: plots.end_bit(), width: widths.total, size }
@@ -161,6 +166,7 @@ inline fn Spots.read(bytes: [u8], first_bit: Size, size: Size, widths: Widths) -
 }
 
 inline fn Spots.at(self, index: Size) -> Spot {
+  proved require @is_readable()
   claim result.position == @positions.values()[index]
   claim result.plot == @plots.values()[index] and result.before == @totals.values()[index]
 
@@ -204,6 +210,7 @@ pub spec fn Runs.is_sound(self, counts: [Int]) -> Bool {
     and @exceptions.are_tallied(@row(), counts)
     and @gaps.is_readable()
     and order.is_rising(@gaps.values())
+    and count_all(@row(), counts) <= 1 << 56
 }
 
 spec fn Spots.are_tallied(self, row: [Int], counts: [Int]) -> Bool {
@@ -246,8 +253,22 @@ spec fn Spots.has_at(self, at: Int, mark: Mark) -> Bool {
     and @totals.values().get(at) == mark.before
 }
 
+// Whether the bytes have a whole header here, and its numbers are in range.
+pub spec fn has_header(bytes: [u8], first_bit: Int) -> Bool {
+  width = low_bits.number_at(bytes, first_bit, width_bits)
+  fields = bits.fields_at(bytes, first_bit + 2 * width_bits, width, header_fields)
+  width <= 33
+    and low_bits.number_at(bytes, first_bit + width_bits, width_bits) <= bits.max_width
+    and (first_bit + 2 * width_bits + header_fields * width) / 8 + 8 <= bytes.size
+    and max(fields[0], fields[1]) <= sides.max_side_size
+}
+
 // `total` is how many addresses the street has.
 pub inline fn Runs.read(bytes: [u8], first_bit: Size, total: Size) -> Runs {
+  require total < 1 << bits.max_width
+  proved require has_header(bytes, first_bit)
+  claim never panics
+
   widths = Widths {
     position: bits.field(bytes, first_bit, width_bits),
     plot: bits.field(bytes, first_bit + width_bits, width_bits),
@@ -256,6 +277,7 @@ pub inline fn Runs.read(bytes: [u8], first_bit: Size, total: Size) -> Runs {
 
   width = widths.position
   header = Column { bytes, first_bit: first_bit + 2 * width_bits, width, size: header_fields }
+  proof bits.fields_fit(bytes, header.first_bit, width, header_fields, 33)
   runs = Spots.read(bytes, header.end_bit(), header.at(2), widths)
   exceptions = Spots.read(bytes, runs.totals.end_bit(), header.at(3), widths)
   gaps = Column { bytes, first_bit: exceptions.totals.end_bit(), width, size: header.at(4) }
@@ -265,6 +287,8 @@ pub inline fn Runs.read(bytes: [u8], first_bit: Size, total: Size) -> Runs {
 // Returns the spot at a position, which may be the one just past the end.
 pub inline fn Runs.spot_at(self, position: Size, shapes: Shapes) -> Spot {
   proved require @is_sound(shapes.counts()) and position <= @sides.size()
+  claim never panics
+  claim terminates
 
   // It has the plain street's plot and running total, even in the middle of a run.
   claim result.position == position and result.plot == (@row().get(position) else vacant)
@@ -273,6 +297,7 @@ pub inline fn Runs.spot_at(self, position: Size, shapes: Shapes) -> Spot {
   proof {
     columns_are_sorted(self, shapes.counts())
     spot_follows(self, shapes.counts(), position)
+    stays_in_range(self, shapes.counts(), position)
   }
 
   exceptions = @exceptions.positions.count_up_to(position)
@@ -284,16 +309,22 @@ pub inline fn Runs.spot_at(self, position: Size, shapes: Shapes) -> Spot {
   gaps = @gaps_before(position)
   is_gap = gaps < @gaps.size and @gaps.at(gaps) == position
   filled = position - start.position - (gaps - @gaps_before(start.position))
+  prove start.plot < shapes.size() and filled == @filled(start.position, position)
+  units = shapes.unit_count(start.plot)
+  prove start.before + filled * units == count_before(@row(), shapes.counts(), position)
+  prove 0 <= start.before <= 1 << 56 and 0 <= filled * units <= 1 << 56
   Spot {
     position,
     plot: if is_gap or position == @sides.size() { vacant } else { start.plot },
-    before: start.before + filled * shapes.unit_count(start.plot),
+    before: start.before + filled * units,
   }
 }
 
 // Returns the spot of the address that has `index` of the street's addresses before it.
 pub inline fn Runs.spot_of(self, index: Size, shapes: Shapes) -> Spot {
   proved require @is_sound(shapes.counts()) and index < count_all(@row(), shapes.counts())
+  claim never panics
+  claim terminates
   claim result.position == position_with(@row(), shapes.counts(), index)
   claim result.is_in(@row(), shapes.counts())
 
@@ -302,30 +333,53 @@ pub inline fn Runs.spot_of(self, index: Size, shapes: Shapes) -> Spot {
     columns_are_sorted(self, shapes.counts())
     totals_pass_same_spots(self, shapes.counts(), index)
     spot_follows(self, shapes.counts(), position)
+    stays_in_range(self, shapes.counts(), position)
   }
 
   exceptions = @exceptions.totals.count_up_to(index)
   start = @plain_start(@runs.totals.count_up_to(index), exceptions, shapes)
+  prove start.before == @start_at(position, shapes.counts()).before
+  prove exceptions > 0 or start.before <= index
   if index < start.before { return @exceptions.at(exceptions - 1) }
 
+  prove start.plot < shapes.size()
   units = shapes.unit_count(start.plot)
   proof {
     prove start.position <= position and start.plot == @row()[position]
     offset = index - count_before(@row(), shapes.counts(), position)
     division_is_unique(index - start.before, units, @filled(start.position, position), offset)
-    early_gaps_come_first(self, position)
+  }
+
+  prove units > 0 and start.before >= 0
+  filled = (index - start.before) / units
+  Spot {
+    position: @skip_gaps(start.position, filled, proof_only(position)),
+    plot: start.plot,
+    before: start.before + filled * units,
+  }
+}
+
+// Returns the position that isn't a gap, and has `filled` such positions between `start` and it.
+inline fn Runs.skip_gaps(self, start: Size, filled: Int, answer: ProofOnly<Int>) -> Size {
+  proved require @gaps.is_readable() and order.is_rising(@gaps.values())
+  proved require start <= answer < @sides.size() and filled == @filled(start, answer)
+  proved require @gaps.values().get(@gap_count(answer)) != answer
+  claim never panics
+  claim terminates
+  claim result == answer
+
+  proof {
+    early_gaps_come_first(self, answer)
     bits.column_reads(@gaps)
   }
 
-  filled = (index - start.before) / units
-
   // Numbering the positions as if there were no gaps shows which gaps lie before the address.
-  earlier_gaps = @gaps_before(start.position)
-  target = start.position - earlier_gaps + filled
-  prove target == position - @gap_count(position) and earlier_gaps <= @gap_count(position)
+  earlier_gaps = @gaps_before(start)
+  target = start - earlier_gaps + filled
+  prove target == answer - @gap_count(answer) and earlier_gaps <= @gap_count(answer)
   gaps = bits.partition_point(earlier_gaps, @gaps.size, gap => @gaps.at(gap) - gap <= target)
-  prove gaps == @gap_count(position)
-  Spot { position: target + gaps, plot: start.plot, before: start.before + filled * units }
+  prove gaps == @gap_count(answer)
+  target + gaps
 }
 
 // Visits the occupied numbers on the same side as `number`, the closest first and the lower first
@@ -369,10 +423,16 @@ fn closer(below: Spot?, above: Spot?, target: Size) -> Spot? {
 inline fn Runs.plain_start(self, runs: Size, exceptions: Size, shapes: Shapes) -> Spot {
   spec start = @start_after(runs, exceptions, shapes.counts())
 
+  proved require @is_sound(shapes.counts())
+  proved require runs <= @runs.positions.size and exceptions <= @exceptions.positions.size
+  claim never panics
+  claim terminates
+  claim result.plot < shapes.size() and 0 <= result.before <= 1 << 57
   claim result.position == start.position
     and result.plot == start.plot
     and result.before == start.before
 
+  proof start_is_in_range(self, shapes.counts(), runs, exceptions)
   run = if runs > 0 { @runs.at(runs - 1) } else { Spot { position: 0, plot: vacant, before: 0 } }
   if exceptions == 0 or @exceptions.positions.at(exceptions - 1) < run.position { return run }
 
@@ -382,9 +442,7 @@ inline fn Runs.plain_start(self, runs: Size, exceptions: Size, shapes: Shapes) -
 }
 
 inline fn Runs.gaps_before(self, position: Size) -> Size {
-  claim if @gaps.is_readable() and order.is_sorted(@gaps.values()) {
-    result == @gap_count(position)
-  }
+  proved require is_searchable(@gaps)
 
   @gaps.count_up_to(position - 1)
 }
@@ -401,7 +459,9 @@ pub fn read_plan(
 ) -> Bool {
   // Whatever the bits are, a street is only accepted if each of its running totals is right.
   claim if result { plan.is_sound(shapes.counts()) and plan.total == total }
-  claim if result { Runs.read(bytes, first_bit, total).holds(plan) }
+  claim if result {
+    has_header(bytes, first_bit) and Runs.read(bytes, first_bit, total).holds(plan)
+  }
 
   if not has_sound_header(bytes, first_bit, end_bit) { return false }
   runs = Runs.read(bytes, first_bit, total)
@@ -411,6 +471,10 @@ pub fn read_plan(
 }
 
 fn has_sound_header(bytes: [u8], first_bit: Size, end_bit: Size) -> Bool {
+  claim if result {
+    has_header(bytes, first_bit) and end_bit / 8 + 8 <= bytes.size
+  }
+
   fields_bit = first_bit + 2 * width_bits
   if fields_bit > end_bit or bits.padded_size(end_bit) > bytes.size { return false }
   width = bits.field(bytes, first_bit, width_bits)
@@ -424,6 +488,7 @@ fn has_sound_header(bytes: [u8], first_bit: Size, end_bit: Size) -> Bool {
 // Merges the three kinds of mark into one list. Returns whether each is in order and in range, and
 // each running total, and the street's own, follows from the marks before it.
 inline fn Runs.merge(self, total: Size, shapes: Shapes, edit marks: List<Mark>) -> Bool {
+  proved require @runs.is_readable() and @exceptions.is_readable() and @gaps.is_readable()
   claim if result {
     are_tallied(marks, expand(marks, @sides.size()), shapes.counts())
   }
@@ -503,6 +568,7 @@ inline fn Runs.merge(self, total: Size, shapes: Shapes, edit marks: List<Mark>) 
 
 // Once a column is used up, this is beyond any position.
 inline fn upcoming(positions: Column, done: Size) -> Int {
+  proved require positions.is_readable()
   claim if done <= positions.size { is_next(result, positions, done) }
 
   if done < positions.size { positions.at(done) } else { Int.max_value() }

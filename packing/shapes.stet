@@ -22,7 +22,8 @@ type Shape {
 spec fn make_up(grid: Grid, letters: u32, units: [Int]) -> Bool {
   opaque
 
-  grid.size <= units.size
+  letters < 1 << numbers.letter_codes
+    and grid.size <= units.size
     and grid.has_just(units[..grid.size])
     and units.size == grid.size + letters_from(letters, 1)
     and every letter in 1..32 {
@@ -147,6 +148,9 @@ pub inline fn Shapes.letters(self, plot: Size) -> u32 { @shapes[plot].letters }
 
 // Returns how many of the plot's units come before this one, or none if it has no such unit.
 pub inline fn Shapes.index_of(self, plot: Size, unit: Unit) -> Size? {
+  proved require plot < @plots.size()
+  claim never panics
+  claim terminates
   claim order.is_index_of(result, @plots.expanded(plot), unit.code())
 
   shape = @shapes[plot]
@@ -161,6 +165,9 @@ pub inline fn Shapes.index_of(self, plot: Size, unit: Unit) -> Size? {
 
 pub inline fn Shapes.unit_at(self, plot: Size, index: Size) -> Unit {
   proved require index < @plots.expanded(plot).size
+  proved require plot < @plots.size()
+  claim never panics
+  claim terminates
   claim result.code() == @plots.expanded(plot)[index]
 
   shape = @shapes[plot]

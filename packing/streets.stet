@@ -106,6 +106,9 @@ pub spec fn Streets.has_record(self, id: Int, record: Record) -> Bool {
 pub inline fn Streets.find(self, name: StreetName) -> Record? {
   from self
 
+  claim never panics
+  claim terminates
+
   // Another street is never taken for this one, whatever the hashes are.
   claim if result is some(record) {
     record.name(@directory) returns _ and record.name(@directory) == name
@@ -144,6 +147,8 @@ pub inline fn Streets.find(self, name: StreetName) -> Record? {
 // Returns the street that has a serial number, which has to be less than `address_count`.
 pub inline fn Streets.find_serial(self, serial: Size) -> Record {
   proved require serial < @serial_totals.values()[@stored.size]
+  claim never panics
+  claim terminates
   claim @has_record(order.owner(@serial_totals.values(), serial), result)
 
   proof bits.shortcuts_surround(@shortcuts, @serial_totals.values(), serial)
@@ -164,6 +169,7 @@ pub fn Streets.each_plan(self, first_street: Size, end_street: Size, visit: fn(P
   for street in first_street..end_street {
     if street + lookahead < end_street { prefetch(@records, @starts.at(street + lookahead), 2) }
     (first, end) = @serial_totals.range(street)
+    proof record_is_at_start(self, street)
     Record.at(@records, @starts.at(street)).read_plan(end - first, @shapes, edit plan)
     visit(plan)
   }

@@ -27,7 +27,7 @@ type Shift = Int where 0 <= it < 32
 
 pub spec fn is_small(plan: Plan) -> Bool {
   plan.marks.size <= max_count
-    and plan.total < 1 << 32
+    and plan.total < 1 << 31
     and total_shift_of(plan) > 0
     and every mark in plan.marks {
       mark.plot < 1 << (total_shift_of(plan) - 1)
@@ -140,7 +140,7 @@ pub spec fn Words.row(self) -> [Int] { expand(@marks(), @sides.size()) }
 pub spec fn Words.is_sound(self, counts: [Int]) -> Bool {
   opaque
 
-  are_tallied(@marks(), @row(), counts)
+  are_tallied(@marks(), @row(), counts) and tallies.count_all(@row(), counts) < 1 << 31
 }
 
 // Makes `plan` the one that was written.
@@ -199,12 +199,15 @@ inline fn Words.run_plot(self, search: Search) -> u32 {
 // Returns the spot at a position on the street.
 pub inline fn Words.spot_at(self, position: Size, shapes: Shapes) -> Spot {
   proved require @is_sound(shapes.counts()) and position < @sides.size()
+  claim never panics
+  claim terminates
 
   // It has the plain street's plot and running total, even in the middle of a run.
   claim result.position == position and result.is_in(@row(), shapes.counts())
 
   target = u32(position)
   search = @search(word => @position_in(word) <= target)
+  proof stays_in_range(self, shapes.counts(), search.passed, position)
   proof marks.follows_from_mark(@marks(), @sides.size(), shapes.counts(), search.passed, position)
   if search.passed == 0 { return Spot { position, plot: vacant, before: 0 } }
 
@@ -221,6 +224,8 @@ pub inline fn Words.spot_at(self, position: Size, shapes: Shapes) -> Spot {
 // Returns the spot of the address that has `index` of the street's addresses before it.
 pub inline fn Words.spot_of(self, index: Size, shapes: Shapes) -> Spot {
   proved require @is_sound(shapes.counts()) and index < tallies.count_all(@row(), shapes.counts())
+  claim never panics
+  claim terminates
   claim result.position == tallies.position_with(@row(), shapes.counts(), index)
   claim result.is_in(@row(), shapes.counts())
 
@@ -229,11 +234,15 @@ pub inline fn Words.spot_of(self, index: Size, shapes: Shapes) -> Spot {
   spec position = tallies.position_with(@row(), shapes.counts(), index)
   proof {
     totals_pass_same_marks(self, shapes.counts(), search.passed, index)
+    stays_in_range(self, shapes.counts(), search.passed, position)
     marks.follows_from_mark(@marks(), @sides.size(), shapes.counts(), search.passed, position)
   }
 
   mark = @word(search.passed - 1)
   (own_plot, run_plot) = (@plot_in(mark), @run_plot(search))
+  prove search.passed > 0
+    and own_plot == @marks()[search.passed - 1].plot
+    and own_plot < shapes.size()
   after_mark = @before_in(mark) + shapes.unit_count(own_plot)
   plot = if index < after_mark { own_plot } else { run_plot }
 
@@ -243,6 +252,7 @@ pub inline fn Words.spot_of(self, index: Size, shapes: Shapes) -> Spot {
   proof {
     offset = index - tallies.count_before(@row(), shapes.counts(), position)
     prove plot == @row()[position]
+    prove index - start < 1 << 32
     division_is_unique(index - start, units, position - @position_in(mark), offset)
   }
 

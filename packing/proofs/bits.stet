@@ -141,3 +141,10 @@ pub proof fn shortcuts_surround(shortcuts: Shortcuts, totals: [Int], value: Size
   prove is_nearest(totals, shortcuts.items.values()[sample], sample << shortcuts.shift)
   prove is_nearest(totals, shortcuts.items.values()[sample + 1], (sample + 1) << shortcuts.shift)
 }
+
+pub proof fn fields_fit(bytes: [u8], first_bit: Int, width: Width, count: Int, widest: Width) {
+  require width <= widest
+  claim every value in fields_at(bytes, first_bit, width, count) { value <= 1 << widest }
+
+  pow2_grows(width, widest)
+}

@@ -25,6 +25,7 @@ pub proof fn size_of_plot(plots: Plots, plot: Int) {
 
 proof fn letters_rise(plots: Plots, plot: Int) {
   require plots.is_valid(), 0 <= plot < plots.size()
+  claim plots.first_building(plot) <= plots.first_building(plot + 1) <= plots.letters.size
   claim every j in plots.first_building(plot)..plots.first_building(plot + 1) {
     every i in plots.first_building(plot)..j {
       plots.letters.values()[i] < plots.letters.values()[j]
@@ -45,6 +46,7 @@ pub proof fn building_has(plots: Plots, plot: Int, building: Int) {
 
   require plots.is_valid(), plots.has_building(plot, building)
 
+  claim 0 <= building < plots.letters.size
   claim 0 <= plots.layout(building) < plots.layouts.size()
     and 0 <= plots.letter(building) < numbers.letter_codes
   claim 0 <= offset

@@ -60,9 +60,8 @@ proof fn narrow_reads_back(record: Record, stored: Stored, directory: Directory,
   unfold stored.is_narrow(directory)
   number_is_kept(record.bytes, stored.bytes, 0, 0)
   number_is_kept(record.bytes, stored.bytes, 0, 8)
-  prove plan.total < 1 << 32
   prove every field: Field {
-    record.field(field) == field.value(plan, stored.first_serial, spans, stored.hash)
+    record.field(field) == field.within(stored.bytes.load_le64(field.at))
   }
 
   prove record.field(:mark_count) == plan.marks.size
@@ -74,6 +73,7 @@ proof fn narrow_reads_back(record: Record, stored: Stored, directory: Directory,
     and record.field(:tag) == tag_of(stored.hash)
   prove record.spans(directory) == spans
   words.reads_back(stored.bytes[narrow_header_size..], record.bytes[narrow_header_size..], plan)
+  prove record.has_words()
   prove record.words().marks() == plan.marks and record.words().sides == plan.sides
 }
 

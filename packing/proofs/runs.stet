@@ -231,3 +231,23 @@ proof fn early_gaps_come_first(street: Runs, position: Int) {
     }
   }
 }
+
+proof fn start_is_in_range(street: Runs, counts: [Int], runs: Int, exceptions: Int) {
+  require street.is_sound(counts)
+  claim street.runs.is_readable() and street.exceptions.is_readable()
+  claim if 0 < runs <= street.runs.positions.size { street.runs.start(runs - 1).plot < counts.size }
+  claim if 0 < exceptions <= street.exceptions.positions.size {
+    street.exceptions.start(exceptions - 1).plot < counts.size
+      and street.exceptions.start(exceptions - 1).position < street.sides.size()
+  }
+
+  unfold street.is_sound(counts)
+}
+
+proof fn stays_in_range(street: Runs, counts: [Int], position: Int) {
+  require street.is_sound(counts), 0 <= position <= street.sides.size()
+  claim count_before(street.row(), counts, position) <= 1 << 56 and street.exceptions.is_readable()
+
+  unfold street.is_sound(counts)
+  tallies.count_grows(street.row(), counts, position, street.sides.size())
+}

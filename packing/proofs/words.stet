@@ -150,3 +150,19 @@ pub proof fn reads_back(own: [u8], bytes: [u8], plan: Plan) {
   words = Words.read(bytes, plan.marks.size, plan.sides, u64(plan.total).bit_width())
   prove every at in 0..plan.marks.size { words.word(at) == own.load_le32(word_size * at) }
 }
+
+proof fn stays_in_range(words: Words, counts: [Int], passed: Int, position: Int) {
+  require words.is_sound(counts),
+    counts.size > 0,
+    0 <= passed <= words.count,
+    position <= words.sides.size()
+  claim latest_run(words.marks()[..passed]) < counts.size
+  claim passed == 0 or words.marks()[passed - 1].plot < counts.size
+  claim tallies.count_before(words.row(), counts, position + 1)
+    <= tallies.count_all(words.row(), counts)
+    < 1 << 31
+
+  unfold words.is_sound(counts)
+  marks.plots_are_known(words.marks()[..passed], position, counts.size)
+  tallies.count_grows(words.row(), counts, position + 1, words.sides.size())
+}

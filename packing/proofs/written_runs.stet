@@ -128,7 +128,7 @@ proof fn columns_read_back(bytes: [u8], first_bit: Size, plan: Plan) {
   require has_widths(plan), bits.has_sections(bytes, first_bit, sections_of(plan))
   require end_bit / 8 + 8 <= bytes.size <= 1 << 48
 
-  claim Runs.read(bytes, first_bit, plan.total) returns _
+  claim has_header(bytes, first_bit)
   claim found.runs.is_readable() and found.exceptions.is_readable() and found.gaps.is_readable()
   claim found.holds(plan)
 
@@ -276,7 +276,7 @@ pub proof fn reads_back(bytes: [u8], first_bit: Size, plan: Plan, counts: [Int])
     plan.is_sound(counts)
   require (first_bit + bits.bit_size(sections_of(plan))) / 8 + 8 <= bytes.size <= 1 << 48
 
-  claim Runs.read(bytes, first_bit, plan.total) returns _
+  claim has_header(bytes, first_bit)
   claim found.sides == plan.sides and found.row() == plan.row() and found.is_sound(counts)
 
   columns_read_back(bytes, first_bit, plan)
