@@ -1,7 +1,7 @@
 // A layout is the set of doors in one building. Each is stored once, however many buildings share
 // it, as runs of evenly spaced doors: 101 to 104 is one run, and so is 2A to 2F.
 
-part proofs/layouts
+part proofs/layouts, proofs/packed_layouts
 
 import bytes { Bytes }
 import ./bits { Packed }
@@ -103,31 +103,71 @@ pub spec fn Layouts.expanded(self, layout: Int) -> [Int] {
 
 // Each layout's doors have to be in order, with at least one and no repeats.
 pub fn Layouts.of(layouts: [List<Door>]) -> Layouts {
-  var runs = List<Run>(), run_totals: List<Int> = [0]
-  for doors in layouts {
-    var done = 0
-    while done < doors.size {
-      run = longest_run(doors[done..])
-      done += run.size
-      runs.push(run)
-    }
+  proved require every doors in layouts { doors.size > 0 and order.is_rising(doors) }
+  claim result.has_just(layouts)
 
+  var runs = List<Run>(), run_totals: List<Int> = [0]
+  for _done, doors in layouts {
+    invariant are_runs_of(runs, run_totals, layouts[.._done])
+
+    spec earlier = runs
+    add_runs(doors, edit runs)
+    proof one_more_layout(earlier, runs, run_totals, layouts[.._done], doors)
     run_totals.push(runs.size)
   }
 
-  Layouts {
+  packed = Layouts {
     run_totals: Packed.of(run_totals),
     firsts: Packed.of(runs.map(run => run.first)),
     steps: Packed.of(runs.map(run => run.step)),
     door_totals: Packed.totals_of(runs.map(run => run.size)),
   }
+
+  proof packed_runs_read_back(packed, runs, layouts)
+  packed
+}
+
+pub spec fn Layouts.has_just(self, layouts: [List<Int>]) -> Bool {
+  @is_valid()
+    and @size() == layouts.size
+    and every layout, doors in layouts { @expanded(layout) == doors }
+}
+
+inline fn add_runs(doors: [Door], edit runs: List<Run>) {
+  proved require order.is_rising(doors)
+  claim runs.size >= old runs.size and runs[..old runs.size] == old runs
+  claim unrolled(runs[old runs.size..]) == doors
+  claim every at in old runs.size..runs.size { runs[at].size > 0 and runs[at].step > 0 }
+
+  var done = 0
+  while done < doors.size {
+    invariant 0 <= done <= doors.size
+      and runs.size >= old runs.size
+      and runs[..old runs.size] == old runs
+    invariant unrolled(runs[old runs.size..]) == doors[..done]
+    invariant every at in old runs.size..runs.size { runs[at].size > 0 and runs[at].step > 0 }
+
+    run = longest_run(doors[done..])
+    prove unrolled(runs[old runs.size..] + [run]) == doors[..done + run.size]
+    done += run.size
+    runs.push(run)
+  }
 }
 
 // Any part of a run is a run too, so always taking the longest leaves the fewest.
 fn longest_run(doors: [Door]) -> Run {
+  proved require order.is_rising(doors)
+  claim 0 < result.size <= doors.size and result.step > 0 and result.doors() == doors[..result.size]
+
   step = if doors.size > 1 { doors[1] - doors[0] } else { 1 }
   var size = 1
-  while size < doors.size and doors[size] - doors[size - 1] == step { size += 1 }
+  while size < doors.size and doors[size] - doors[size - 1] == step {
+    invariant 1 <= size <= max(doors.size, 1)
+      and every at in 0..min(size, doors.size) { doors[at] == doors[0] + at * step }
+
+    size += 1
+  }
+
   Run { first: doors[0], step, size }
 }
 
