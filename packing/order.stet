@@ -1,4 +1,4 @@
-// What the claims say about sorted lists and running totals. None of this is compiled.
+// What the claims say about sorted lists and running totals.
 
 pub spec fn is_sorted_within(values: [Int], start: Int, end: Int) -> Bool {
   0 <= start and end <= values.size and every j in start..end {
@@ -82,4 +82,26 @@ pub proof fn sorted_step_by_step(values: [Int]) {
   prove every j in 0..values.size {
     every i in 0..j { values[i] <= values[j] }
   }
+}
+
+// Whether a list has each of its own indexes.
+pub spec fn is_shuffle(indexes: [Int]) -> Bool {
+  every index in 0..indexes.size {
+    0 <= indexes[index] < indexes.size and any found in indexes { found == index }
+  }
+}
+
+// Returns where each index is in a shuffle of them.
+pub fn ranks_of(indexes: [Int]) -> List<Size> {
+  proved require is_shuffle(indexes)
+  claim result.size == indexes.size and every index, rank in result { indexes.get(rank) == index }
+
+  var ranks: List<Size> = List.filled(indexes.size, 0)
+  for rank, index in indexes {
+    invariant every done in 0..rank { indexes.get(ranks[indexes[done]]) == indexes[done] }
+
+    ranks[index] = rank
+  }
+
+  ranks
 }

@@ -1,7 +1,7 @@
 // A plot is all that stands at one house number: 12 alone, or 12, 12A and 12B, each with a layout
 // of doors. Each kind of plot is stored once for the nation, and streets refer to it by its id.
 
-part proofs/plots
+part proofs/catalog, proofs/plots
 
 import bytes { Bytes }
 import ./bits { Packed }
@@ -44,8 +44,20 @@ pub type Catalog {
   plot_ids: Map<List<Building>, Size>,
   uses: List<Int>,
 }
+  claim are_numbered(@layout_ids) and are_layouts(doors_of(@layout_ids))
+  claim are_numbered(@plot_ids)
+    and every plot in keys_of(@plot_ids) { is_plot(plot, @layout_ids.size) }
+
+// The codes of each draft's units.
+pub spec fn Catalog.drafts(self) -> [List<Int>] {
+  claim result.size == @plot_ids.size
+
+  keys_of(@plot_ids).map(plot => units_of(plot, doors_of(@layout_ids)))
+}
 
 pub fn Catalog.new() -> Catalog {
+  claim result.drafts().size > lone_house and result.drafts()[vacant] == []
+
   var catalog = Catalog { layout_ids: Map(), plot_ids: Map(), uses: [] }
   _ = catalog.add([])
   _ = catalog.add([front_door])
@@ -55,28 +67,119 @@ pub fn Catalog.new() -> Catalog {
 // Counts uses of the plot with these units, which have to be in order with no repeats, and returns
 // a draft id for it.
 pub fn Catalog.add(edit self, units: [Unit], use_count: Size = 1) -> Size {
-  var buildings = List<Building>()
-  for building in units.chunks_by(unit => unit.letter) {
-    layout = @layout_ids.get_or_insert(building.map(unit => unit.door), @layout_ids.size)
-    buildings.push(Building { letter: building[0].letter, layout })
+  proved require order.is_rising(codes_of(units))
+  claim result <= old @plot_ids.size and @drafts().get(result) == codes_of(units)
+  claim every id, draft in (old self).drafts() { @drafts().get(id) == draft }
+
+  buildings = split(units, edit @layout_ids)
+  draft_id = id_of(buildings, edit @plot_ids)
+  prove every plot in keys_of(old @plot_ids) {
+    units_of(plot, doors_of(@layout_ids)) == units_of(plot, doors_of(old @layout_ids))
+  } by {
+    new_layouts_dont_count(plot, doors_of(old @layout_ids), doors_of(@layout_ids))
   }
 
-  draft_id = @plot_ids.get_or_insert(buildings, @plot_ids.size)
   @uses.grow_to(@plot_ids.size, 0)
   @uses[draft_id] += use_count
   draft_id
 }
 
+// Returns the buildings that have these units, and adds any layout that's new.
+fn split(units: [Unit], edit layout_ids: Map<List<Door>, Size>) -> List<Building> {
+  proved require order.is_rising(codes_of(units))
+  proved require are_numbered(layout_ids) and are_layouts(doors_of(layout_ids))
+  claim are_numbered(layout_ids)
+    and are_layouts(doors_of(layout_ids))
+    and keeps_keys(layout_ids, old layout_ids)
+  claim is_plot(result, layout_ids.size)
+    and units_of(result, doors_of(layout_ids)) == codes_of(units)
+
+  var buildings = List<Building>(), start = 0
+  while start < units.size {
+    invariant are_numbered(layout_ids)
+      and are_layouts(doors_of(layout_ids))
+      and keeps_keys(layout_ids, old layout_ids)
+    invariant 0 <= start <= units.size and is_plot(buildings, layout_ids.size)
+    invariant units_of(buildings, doors_of(layout_ids)) == codes_of(units)[..start]
+    invariant if buildings.last() is some(last) and start < units.size {
+      last.letter < units[start].letter
+    }
+
+    letter = units[start].letter
+    doors = first_doors(units, start)
+    spec (earlier, added) = (doors_of(layout_ids), doors)
+    start += doors.size
+    building = Building { letter, layout: id_of(doors, edit layout_ids) }
+    proof {
+      new_layouts_dont_count(buildings, earlier, doors_of(layout_ids))
+      prove units_of(buildings + [building], doors_of(layout_ids))
+        == codes_of(units)[..start - added.size] + lettered(letter, added)
+    }
+
+    buildings.push(building)
+  }
+
+  buildings
+}
+
+// The doors of the building whose first unit is at `start`.
+inline fn first_doors(units: [Unit], start: Size) -> List<Door> {
+  proved require order.is_rising(codes_of(units)) and start < units.size
+  claim 0 < result.size <= units.size - start and order.is_rising(result)
+  claim codes_of(units)[start..start + result.size] == lettered(units[start].letter, result)
+  claim start + result.size == units.size or units[start].letter < units[start + result.size].letter
+
+  var end = start + 1
+  while end < units.size and units[end].letter == units[start].letter {
+    invariant start < end <= units.size
+      and every at in start..end { units[at].letter == units[start].letter }
+
+    end += 1
+  }
+
+  prove end == units.size or codes_of(units)[start] < codes_of(units)[end]
+  prove every at in start..end {
+    codes_of(units)[at] == code_of(units[start].letter, units[at].door)
+  }
+
+  units[start..end].map(unit => unit.door)
+}
+
+// Returns a key's id, which is its position, adding it if it's new.
+inline fn id_of<K: Key + Copy + Owned>(take key: K, edit ids: Map<K, Size>) -> Size {
+  proved require are_numbered(ids)
+  claim are_numbered(ids) and result <= old ids.size and keys_of(ids).get(result) == key
+  claim keys_of(ids) == keys_of(old ids) or keys_of(ids) == keys_of(old ids) + [key]
+
+  ids.get_or_insert(key, ids.size)
+}
+
 // Returns the plots, and the final id for each draft id. Of the other plots, the commonest get the
 // lowest ids, since a street's ids are all as wide as its highest.
 pub fn Catalog.finish(self) -> (Plots, List<Size>) {
-  drafts = @plot_ids.keys()
-  var order: List<Size> = List.filled_by(drafts.size, draft_id => draft_id)
-  order[lone_house + 1..].sort_by_int(draft_id => -@uses[draft_id])
+  proved require @drafts().size > lone_house and @drafts()[vacant] == []
+  claim result.0.is_valid() and result.1.size == @drafts().size
+  claim every draft_id, id in result.1 {
+    id < result.0.size() and result.0.expanded(id) == @drafts()[draft_id]
+  }
 
-  var final_ids: List<Size> = List.filled(order.size, 0)
-  for id, draft_id in order { final_ids[draft_id] = id }
-  (Plots.of(order.map(draft_id => drafts[draft_id]), Layouts.of(@layout_ids.keys())), final_ids)
+  drafts = @plot_ids.keys()
+  by_use = commonest_first(@uses, drafts.size)
+  final_ids = order.ranks_of(by_use)
+  plots = Plots.of(by_use.map(draft_id => drafts[draft_id]), @layout_ids.keys())
+  (plots, final_ids)
+}
+
+fn commonest_first(uses: [Int], count: Size) -> List<Int> {
+  claim result.size == count and order.is_shuffle(result) and result[vacant] == vacant
+
+  var others = List.filled_by(count - lone_house - 1, at => lone_house + 1 + at)
+  prove every id in lone_house + 1..count { others.has(id) } by {
+    prove others[id - lone_house - 1] == id
+  }
+
+  others.sort_by_int(draft_id => -uses[draft_id])
+  [vacant, lone_house] + others
 }
 
 pub type Plots {
@@ -140,15 +243,24 @@ pub spec fn Plots.expanded(self, plot: Int) -> [Int] {
   range_list(@units_before(plot), @units_before(plot + 1)).map(total => @unit(total))
 }
 
-fn Plots.of(plots: [List<Building>], take layouts: Layouts) -> Plots {
+fn Plots.of(plots: [List<Building>], all_doors: [List<Door>]) -> Plots {
+  proved require are_layouts(all_doors) and every plot in plots { is_plot(plot, all_doors.size) }
+  proved require plots.size > lone_house and plots[vacant].is_empty()
+  claim result.is_valid() and result.size() == plots.size
+  claim every id, plot in plots { result.expanded(id) == units_of(plot, all_doors) }
+
+  layouts = Layouts.of(all_doors)
   buildings = plots.flatten()
-  Plots {
+  packed = Plots {
     building_totals: Packed.totals_of(plots.map(plot => plot.size)),
     letters: Packed.of(buildings.map(building => building.letter)),
     layout_ids: Packed.of(buildings.map(building => building.layout)),
-    unit_totals: Packed.totals_of(buildings.map(building => layouts.door_count(building.layout))),
+    unit_totals: Packed.totals_of(buildings.map(building => all_doors[building.layout].size)),
     layouts,
   }
+
+  proof packed_plots_read_back(packed, plots, all_doors)
+  packed
 }
 
 pub inline fn Plots.unit_count(self, plot: Size) -> Size {
