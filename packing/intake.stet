@@ -6,13 +6,14 @@
 // visits, those are merged at the end.
 
 import ./directory { Directory, Names }
+import ./log
 import ./packer
 import ./plots { UnitCode }
 import ./rows { Row }
 import ./sketch { Sketch }
 import ./streets { Streets }
 
-// `name` is an id in `street_names`, and `start` is where the visit's row is in `log`.
+// `name` is an id in `street_names`, and `start` is where the visit's row is in the log.
 type Visit { name: Size, start: Size }
 
 pub type Intake {
@@ -21,18 +22,10 @@ pub type Intake {
   sketch: Sketch,
   towns: Map<Text, List<Visit>>,
   street_names: Set<Text>,
-  log: List<u8>,
 }
 
 pub fn Intake.new() -> Intake {
-  Intake {
-    open_town: "",
-    open_street: "",
-    sketch: Sketch.new(),
-    towns: Map(),
-    street_names: Set(),
-    log: [],
-  }
+  Intake { open_town: "", open_street: "", sketch: Sketch.new(), towns: Map(), street_names: Set() }
 }
 
 pub inline fn Intake.add(edit self, town: Str, street: Str, number: u32, unit: UnitCode) {
@@ -51,16 +44,16 @@ fn Intake.open(edit self, town: Str, street: Str) {
 fn Intake.close(edit self) {
   if @sketch.is_empty() { return }
 
-  name = sketch.id_in(edit @street_names, @open_street)
-  @towns.get_or_insert(@open_town, []).push(Visit { name, start: @log.size })
-  @sketch.move_to(edit @log)
+  name = log.id_in(edit @street_names, @open_street)
+  start = @sketch.move_to_log()
+  @towns.get_or_insert(@open_town, []).push(Visit { name, start })
 }
 
 pub fn Intake.finish(take self) -> Streets {
   var intake = take self
   intake.close()
   (directory, starts) = intake.sort()
-  packer.pack(directory, (take intake.sketch).into_kinds(), take intake.log, starts)
+  packer.pack(directory, (take intake.sketch).into_log(), starts)
 }
 
 // Returns every street once, in order of town and then name, and where each one's row starts.
@@ -93,14 +86,11 @@ fn Intake.merge(edit self, visits: [Visit]) -> Size {
   if visits is [only] { return only.start }
 
   var row = Row {}
-  for visit in visits.first_items(lookahead) { @log.prefetch(visit.start) }
+  for visit in visits.first_items(lookahead) { @sketch.log.prefetch(visit.start) }
   for at, visit in visits {
-    if visits.get(at + lookahead) is some(later) { @log.prefetch(later.start) }
-    row.restore(@log, visit.start)
-    @sketch.add_row(row)
+    if visits.get(at + lookahead) is some(later) { @sketch.log.prefetch(later.start) }
+    @sketch.add_logged(visit.start, edit row)
   }
 
-  start = @log.size
-  @sketch.move_to(edit @log)
-  start
+  @sketch.move_to_log()
 }

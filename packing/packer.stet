@@ -2,6 +2,7 @@
 
 import ./bits { Packed }
 import ./directory { Directory }
+import ./log { RowLog }
 import ./marks { Plan }
 import ./planner { Planner }
 import ./plots { Catalog, Plots, Unit, UnitCode }
@@ -11,18 +12,11 @@ import ./rows { Row }
 import ./shapes { Shapes }
 import ./streets { Streets }
 
-// `starts` says where each of the directory's streets has its row in `log`. A row's plots are
-// positions in `kinds`.
-pub fn pack(
-  take directory: Directory,
-  take kinds: Set<List<UnitCode>>,
-  take log: List<u8>,
-  take starts: List<Size>,
-) -> Streets {
-  counts = ranges.map_ranges(starts.size, (start, end) => Census.of(kinds, log, starts[start..end]))
+// `starts` says where each of the directory's streets has its row in `log`.
+pub fn pack(take directory: Directory, take log: RowLog, take starts: List<Size>) -> Streets {
+  counts = ranges.map_ranges(starts.size, (start, end) => Census.of(log, starts[start..end]))
   serial_totals = Packed.totals_of(counts.flat_map(census => census.street_sizes))
-  (plots, plot_ids) = catalog(kinds, counts)
-  _ = take kinds
+  (plots, plot_ids) = catalog(log.kinds, counts)
   _ = take counts
   if not plots.is_sound() { panic("a catalog makes sound plots") }
   shapes = Shapes.of(plots)
@@ -30,7 +24,7 @@ pub fn pack(
   batches = ranges.map_ranges(starts.size, (start, end) => {
     var planner = Planner.new(shapes.size()), row = Row {}, plan = Plan {}, batch = Batch.new()
     for street in start..end {
-      row.restore(log, starts[street])
+      log.read(starts[street], edit row)
       for edit stretch in row.stretches { stretch.plot = plot_ids[stretch.plot] }
       planner.plan(row, shapes, edit plan)
       batch.push(plan, serial_totals.at(street), street, directory)
@@ -50,10 +44,11 @@ type Census {
   street_sizes: List<Int>,
 }
 
-fn Census.of(kinds: Set<List<UnitCode>>, log: [u8], starts: [Size]) -> Census {
+fn Census.of(log: RowLog, starts: [Size]) -> Census {
+  kinds = log.kinds
   var uses: List<Size> = List.filled(kinds.size, 0), used = List<Size>(), row = Row {}
   street_sizes = starts.map(start => {
-    row.restore(log, start)
+    log.read(start, edit row)
     var size = 0
     for stretch in row.stretches {
       if uses[stretch.plot] == 0 { used.push(stretch.plot) }

@@ -28,25 +28,60 @@ pub spec fn unrolled(stretches: [Stretch]) -> [Int] {
 
 pub spec fn Row.plots(self) -> [Int] { unrolled(@stretches) }
 
-pub spec fn Row.is_valid(self) -> Bool {
-  @plots().size == @sides.size() and every stretch in @stretches { stretch.length > 0 }
+pub spec fn Row.plot_of(self, number: u32) -> Int {
+  opaque
+
+  position = @sides.position_of(number) else return vacant
+  @plots().get(position) else vacant
+}
+
+pub spec fn Row.is_valid(self, plot_count: Int) -> Bool {
+  @plots().size == @sides.size()
+    and are_stretches(@stretches, plot_count)
+    and @plots().last() != vacant
+}
+
+pub spec fn are_stretches(stretches: [Stretch], plot_count: Int) -> Bool {
+  every stretch in stretches { stretch.length > 0 and stretch.plot < plot_count }
 }
 
 pub fn Row.clear(edit self) {
+  claim self == Row {}
+
   @sides = Sides { even: 0, odd: 0 }
   @stretches.clear()
 }
 
 // Puts a plot at a house number, which has to have a later position than the row's others.
 pub inline fn Row.push(edit self, number: u32, plot: Size) {
+  proved require @plots().size == @sides.size() and plot != vacant
+  proved require @sides.position_of(number) is none and (number % 2 == 1 or @sides.odd == 0)
+  claim @sides == (old @sides).reaching(number)
+  claim every count: Size {
+    if (old self).is_valid(count) and plot < count { @is_valid(count) }
+  }
+
+  claim every other: u32 {
+    @plot_of(other) == if other == number { plot } else { (old self).plot_of(other) }
+  }
+
   edit side_size = if number % 2 == 0 { @sides.even } else { @sides.odd }
   skipped = Int(number / 2) - side_size
   side_size += skipped + 1
   if skipped > 0 { @stretches.push(Stretch { plot: vacant, length: skipped }) }
+  prove @plots() == (old self).plots() + repeated(vacant, skipped)
   @extend(Stretch { plot, length: 1 })
 }
 
 inline fn Row.extend(edit self, stretch: Stretch) {
+  claim @plots() == (old self).plots() + repeated(stretch.plot, stretch.length)
+    and @sides == old @sides
+  claim every count: Size {
+    if are_stretches(old @stretches, count) and stretch.length > 0 and stretch.plot < count {
+      are_stretches(@stretches, count)
+    }
+  }
+
   if edit @stretches.last() is some(last) and last.plot == stretch.plot {
     last.length += stretch.length
   } else {
@@ -56,45 +91,120 @@ inline fn Row.extend(edit self, stretch: Stretch) {
 
 // Puts a row that has only an odd side after this one, which has only an even side.
 pub fn Row.append(edit self, odd: Row) {
-  @sides.odd = odd.sides.odd
-  for stretch in odd.stretches { @extend(stretch) }
-}
+  proved require @plots().size == @sides.size() and @sides.odd == 0 and odd.sides.even == 0
+  claim @sides.size() == (old @sides).size() + odd.sides.size()
+  claim every count: Size {
+    if (old self).is_valid(count) and odd.is_valid(count) { @is_valid(count) }
+  }
 
-// Visits each house number that has a plot, in order.
-pub fn Row.each_plot(self, visit: fn(u32, Size)) {
-  var position = 0
-  for stretch in @stretches {
-    if stretch.plot != vacant {
-      for step in 0..stretch.length { visit(@sides.number_at(position + step), stretch.plot) }
+  claim every number: u32 {
+    @plot_of(number)
+      == if number % 2 == 0 { (old self).plot_of(number) } else { odd.plot_of(number) }
+  }
+
+  @sides.odd = odd.sides.odd
+  for _done, stretch in odd.stretches {
+    invariant @plots() == (old self).plots() + unrolled(odd.stretches[.._done])
+    invariant @sides.even == old @sides.even and @sides.odd == odd.sides.odd
+    invariant every count: Size {
+      if are_stretches(old @stretches, count) and are_stretches(odd.stretches, count) {
+        are_stretches(@stretches, count)
+      }
     }
 
-    position += stretch.length
+    @extend(stretch)
   }
+}
+
+pub spec fn Row.encoding(self) -> [u8] {
+  opaque
+
+  claim result.size > 0
+
+  pair_encoding(@sides.even, @sides.odd) + encoding_of(@stretches)
+}
+
+spec fn encoding_of(stretches: [Stretch]) -> [u8] {
+  last = stretches.last() else return []
+  encoding_of(stretches[..stretches.size - 1]) + pair_encoding(last.plot, last.length)
+}
+
+spec fn pair_encoding(first: Size, second: Size) -> [u8] {
+  opaque
+
+  claim result.size > 0
+
+  leb128.encoding(first) + leb128.encoding(second)
 }
 
 // Appends the row as varints, which take about two bytes for each stretch.
 pub fn Row.save(self, edit log: List<u8>) {
-  leb128.put(edit log, u64(@sides.even))
-  leb128.put(edit log, u64(@sides.odd))
-  for stretch in @stretches {
-    leb128.put(edit log, u64(stretch.plot))
-    leb128.put(edit log, u64(stretch.length))
+  claim log == old log + @encoding()
+
+  write_pair(@sides.even, @sides.odd, edit log)
+  for _done, stretch in @stretches {
+    invariant log
+      == old log + pair_encoding(@sides.even, @sides.odd) + encoding_of(@stretches[.._done])
+
+    write_pair(stretch.plot, stretch.length, edit log)
   }
 }
 
 // Becomes the row that `save` wrote at `start`.
-pub fn Row.restore(edit self, log: [u8], start: Size) {
+pub fn Row.restore(edit self, log: [u8], start: Size, saved: ProofOnly<Row>) {
+  proved require appears_at(log, saved.encoding(), start)
+  proved require saved.plots().size == saved.sides.size()
+    and every stretch in saved.stretches { stretch.length > 0 }
+  claim self == saved
+
   var at: Int = start
-  even = read_number(log, edit at)
-  @sides = Sides { even, odd: read_number(log, edit at) }
+  proof halves_appear(
+    log,
+    pair_encoding(saved.sides.even, saved.sides.odd),
+    encoding_of(saved.stretches),
+    start,
+  )
+  (even, odd) = read_pair(log, edit at, proof_only((saved.sides.even, saved.sides.odd)))
+  spec first = at
+  @sides = Sides { even, odd }
   @stretches.clear()
   var left: Int = @sides.size()
   while left > 0 {
-    plot = read_number(log, edit at)
-    length = read_number(log, edit at)
+    invariant @stretches.size <= saved.stretches.size
+      and @stretches == saved.stretches[..@stretches.size]
+    invariant at == first + encoding_of(@stretches).size and left == @sides.size() - @plots().size
+
+    spec next = saved.stretches[@stretches.size]
+    proof stretch_appears(log, saved.stretches, first, @stretches.size)
+    (plot, length) = read_pair(log, edit at, proof_only((next.plot, next.length)))
     @stretches.push(Stretch { plot, length })
     left -= length
   }
+
+  proof if @stretches.size < saved.stretches.size {
+    stretch_is_unrolled(saved.stretches, @stretches.size)
+  }
+}
+
+inline fn write_pair(first: Size, second: Size, edit log: List<u8>) {
+  claim log == old log + pair_encoding(first, second)
+
+  leb128.put(edit log, u64(first))
+  leb128.put(edit log, u64(second))
+}
+
+inline fn read_pair(log: [u8], edit at: Int, saved: ProofOnly<(Size, Size)>) -> (Size, Size) {
+  proved require appears_at(log, pair_encoding(saved.0, saved.1), at)
+  claim result == saved and at == old at + pair_encoding(saved.0, saved.1).size
+
+  proof {
+    halves_appear(log, leb128.encoding(saved.0), leb128.encoding(saved.1), at)
+    number_reads_back(log, saved.0, at)
+    number_reads_back(log, saved.1, at + leb128.encoding(saved.0).size)
+  }
+
+  first = read_number(log, edit at)
+  (first, read_number(log, edit at))
 }
 
 inline fn read_number(log: [u8], edit at: Int) -> Size {

@@ -11,6 +11,18 @@ test "neighbors of one kind make one stretch, even from one side to the other" {
     == [(0, 1), (1, 2), (0, 1), (1, 1), (2, 2), (1, 1)]
 }
 
+// Visits each house number that has a plot, in order.
+fn Row.each_plot(self, visit: fn(u32, Size)) {
+  var position = 0
+  for stretch in @stretches {
+    if stretch.plot != vacant {
+      for step in 0..stretch.length { visit(@sides.number_at(position + step), stretch.plot) }
+    }
+
+    position += stretch.length
+  }
+}
+
 test "a row comes back from the log with the plots that it was given" (drawn: List<(u32, u16)>) {
   var plots: List<(u32, Size)> = drawn.map(((number, plot)) => (number, Int(plot) + 1))
   plots.sort_by(pair => (pair.0 % 2, pair.0))
@@ -18,7 +30,7 @@ test "a row comes back from the log with the plots that it was given" (drawn: Li
 
   var log: List<u8> = [9], row = row_of([(7, 7)]), visited = List<(u32, Size)>()
   row_of(plots).save(edit log)
-  row.restore(log, 1)
+  row.restore(log, 1, proof_only(row_of(plots)))
   row.each_plot((number, plot) => visited.push((number, plot)))
   expect visited == plots
 }

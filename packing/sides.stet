@@ -33,3 +33,9 @@ pub fn Sides.number_at(self, position: Size) -> u32 {
 
   u32(if position < @even { 2 * position } else { 2 * (position - @even) + 1 })
 }
+
+// The sides once one of them ends with this number.
+pub spec fn Sides.reaching(self, number: u32) -> Sides {
+  size = Int(number / 2) + 1
+  if number % 2 == 0 { Sides { even: size, odd: @odd } } else { Sides { even: @even, odd: size } }
+}

@@ -2,11 +2,11 @@ type House = u32 where it < 8
 type SmallUnit = Int where 0 <= it < 3
 
 fn entries_after(added: [(House, SmallUnit)], edit sketch: Sketch) -> List<Entry> {
-  var log = List<u8>(), row = Row {}, entries = List<Entry>()
+  var row = Row {}, entries = List<Entry>()
   for (number, unit) in added { sketch.add(number, unit) }
-  sketch.move_to(edit log)
-  row.restore(log, 0)
-  spread(row, sketch.kinds, edit entries)
+  start = sketch.move_to_log()
+  sketch.log.read(start, edit row)
+  sketch.log.spread(row, edit entries)
   entries
 }
 
