@@ -6,15 +6,18 @@ import ./order
 import ./streets { Streets, street_is_sound }
 import ./tallies { count_before, position_with }
 import ./directory
-import ./marks
-import ./plots
+import ./marks { Plan }
+import ./plots { Plots }
 
 // The codes of the units at a number in a street, in order.
 pub spec fn units_at(streets: Streets, name: StreetName, number: u32) -> [Int] {
   id = streets.directory.id_of(name) else return []
-  plan = streets.stored[id].plan
+  units_of(streets.stored[id].plan, streets.shapes.plots, number)
+}
+
+pub spec fn units_of(plan: Plan, kinds: Plots, number: u32) -> [Int] {
   position = plan.sides.position_of(number) else return []
-  streets.shapes.plots.expanded(plan.row()[position])
+  kinds.expanded(plan.row()[position])
 }
 
 // How many of the nation's addresses come before those at a number in a street.

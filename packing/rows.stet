@@ -35,6 +35,10 @@ pub spec fn Row.plot_of(self, number: u32) -> Int {
   @plots().get(position) else vacant
 }
 
+pub spec fn Row.is_whole(self) -> Bool {
+  @plots().size == @sides.size() and every stretch in @stretches { stretch.length > 0 }
+}
+
 pub spec fn Row.is_valid(self, plot_count: Int) -> Bool {
   @plots().size == @sides.size()
     and are_stretches(@stretches, plot_count)
@@ -153,8 +157,7 @@ pub fn Row.save(self, edit log: List<u8>) {
 // Becomes the row that `save` wrote at `start`.
 pub fn Row.restore(edit self, log: [u8], start: Size, saved: ProofOnly<Row>) {
   proved require appears_at(log, saved.encoding(), start)
-  proved require saved.plots().size == saved.sides.size()
-    and every stretch in saved.stretches { stretch.length > 0 }
+  proved require saved.is_whole()
   claim self == saved
 
   var at: Int = start
