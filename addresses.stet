@@ -10,6 +10,7 @@ import ./packing/file
 import ./packing/intake { Intake }
 import ./packing/layouts
 import ./packing/listing
+import ./packing/log { Entry }
 import ./packing/names { StreetName }
 import ./packing/numbers
 import ./packing/order
@@ -37,15 +38,36 @@ pub Address is Shown {
 // Holds addresses until they're packed.
 pub type Builder { intake: Intake }
 
-pub fn Builder.new() -> Builder { Builder { intake: Intake.new() } }
+// Whether the address has been added, as the claims of `new` and `add` show.
+pub spec fn Builder.holds(self, address: Address) -> Bool {
+  @intake.has(address.street_name(), Entry {
+    number: address.house.digits,
+    unit: address.unit().code(),
+  })
+}
+
+pub fn Builder.new() -> Builder {
+  claim every address: Address { not result.holds(address) }
+
+  Builder { intake: Intake.new() }
+}
 
 // Addresses can come in any order, and one that's added again is only stored once. It takes far
 // less time and memory if each street's addresses come together.
 pub fn Builder.add(edit self, address: Address) {
+  claim every other: Address {
+    @holds(other) == ((old self).holds(other) or other == address)
+  }
+
   @intake.add(address.town, address.street, address.house.digits, address.unit().code())
 }
 
-pub fn Builder.finish(take self) -> Register { Register { streets: (take @intake).finish() } }
+pub fn Builder.finish(take self) -> Register {
+  // The register accepts each address that was added, and no other.
+  claim every address: Address { result.has(address) == @holds(address) }
+
+  Register { streets: (take @intake).finish() }
+}
 
 // A set of addresses that doesn't change.
 //

@@ -18,14 +18,46 @@ pub Names is Bytes
 
 // Returns the names, which have to be distinct, and the id that each was given.
 pub fn Names.of(given: [Text]) -> (Names, List<Size>) {
-  order = given.sorted_indexes((a, b) => a < b)
-  var text = "", ids: List<Size> = List.filled(given.size, 0)
-  for id, at in order {
-    text.add(given[at])
-    ids[at] = id
+  proved require every j in 0..given.size {
+    every i in 0..j { given[i] != given[j] }
   }
 
-  (Names { text, byte_totals: Packed.totals_of(order.map(at => given[at].size)) }, ids)
+  claim result.0.are_sorted() and result.0.has_just(given, result.1)
+
+  sorted = given.sorted_indexes((a, b) => a < b)
+  var text = "", totals: List<Int> = [0]
+  for _done, at in sorted {
+    invariant totals.size == _done + 1
+      and are_joined(text, totals, sorted.map(index => given[index]))
+
+    proof one_more_name(text, totals, sorted.map(index => given[index]))
+    text.add(given[at])
+    totals.push(text.size)
+  }
+
+  all = Names { text, byte_totals: Packed.of(totals) }
+  proof joined_names_read_back(all, sorted.map(index => given[index]))
+  ids = order.ranks_of(sorted)
+  prove every j in 0..given.size {
+    every i in 0..j { given[sorted[i]] < given[sorted[j]] }
+  }
+
+  prove every id in 0..given.size { ids[sorted[id]] == id }
+  (all, ids)
+}
+
+pub spec fn Names.are_sorted(self) -> Bool {
+  @is_valid() and every j in 0..@size() {
+    every i in 0..j { @spelling(i) < @spelling(j) }
+  }
+}
+
+// Whether these are all the names, and each has its id.
+pub spec fn Names.has_just(self, given: [Text], ids: [Int]) -> Bool {
+  @size() == given.size
+    and ids.size == given.size
+    and order.is_shuffle(ids)
+    and every at, name in given { @spelling(ids[at]) == name }
 }
 
 // The bytes of the name that has an id.
@@ -48,7 +80,7 @@ inline fn Names.has_at(self, span: Span, name: Str) -> Bool {
   names.is_same(name.bytes, @text.bytes[span.start..span.start + span.size])
 }
 
-fn Names.size(self) -> Int { @byte_totals.size - 1 }
+pub fn Names.size(self) -> Int { @byte_totals.size - 1 }
 
 spec fn Names.is_valid(self) -> Bool {
   order.are_totals(@byte_totals.values(), @size())
@@ -77,7 +109,38 @@ pub fn Directory.of(
   town_ids: [Int],
   street_ids: [Int],
 ) -> Directory {
-  Directory { towns, streets, town_ids: Packed.of(town_ids), street_ids: Packed.of(street_ids) }
+  proved require towns.are_sorted() and streets.are_sorted()
+  proved require are_in_order(town_ids, street_ids, towns.size(), streets.size())
+  claim result.is_valid() and result.size() == town_ids.size
+  claim every id in 0..town_ids.size {
+    result.town(id) == towns.spelling(town_ids[id])
+      and result.street(id) == streets.spelling(street_ids[id])
+  }
+
+  made = Directory {
+    towns,
+    streets,
+    town_ids: Packed.of(town_ids),
+    street_ids: Packed.of(street_ids),
+  }
+
+  prove every id in 0..made.size() { made.is_valid_at(id) } by { ids_order_names(made, id) }
+  made
+}
+
+pub spec fn are_in_order(
+  town_ids: [Int],
+  street_ids: [Int],
+  town_count: Int,
+  street_count: Int,
+) -> Bool {
+  town_ids.size == street_ids.size and every id, town in town_ids {
+    0 <= town < town_count
+      and 0 <= street_ids[id] < street_count
+      and (id == 0
+        or town_ids[id - 1] < town
+        or (town_ids[id - 1] == town and street_ids[id - 1] < street_ids[id]))
+  }
 }
 
 pub fn Directory.size(self) -> Size { @town_ids.size }

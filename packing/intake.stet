@@ -5,36 +5,56 @@
 // in another street comes, the row goes to the log, and is called a visit. If a street gets several
 // visits, those are merged at the end.
 
-import ./directory { Directory, Names }
-import ./log
+import ./listing
+import ./log { Entry }
+import ./names { StreetName }
 import ./packer
 import ./plots { UnitCode }
-import ./rows { Row }
-import ./sketch { Sketch }
+import ./sketch { Sketch, blank_has_nothing }
 import ./streets { Streets }
+import ./visits { Visits, visits_keep_addresses }
 
-// `name` is an id in `street_names`, and `start` is where the visit's row is in the log.
-type Visit { name: Size, start: Size }
+pub type Intake { open_town: Text, open_street: Text, sketch: Sketch, visits: Visits }
+  claim @sketch.is_valid() and @visits.are_in(@sketch.log)
 
-pub type Intake {
-  open_town: Text,
-  open_street: Text,
-  sketch: Sketch,
-  towns: Map<Text, List<Visit>>,
-  street_names: Set<Text>,
+pub spec fn Intake.has(self, name: StreetName, entry: Entry) -> Bool {
+  @visits.have(@sketch.log, name, entry)
+    or (name.town == @open_town and name.street == @open_street and @sketch.has(entry))
 }
 
 pub fn Intake.new() -> Intake {
-  Intake { open_town: "", open_street: "", sketch: Sketch.new(), towns: Map(), street_names: Set() }
+  claim every name: StreetName {
+    every entry: Entry { not result.has(name, entry) }
+  }
+
+  blank = Sketch.new()
+  proof blank_has_nothing(blank)
+  Intake { open_town: "", open_street: "", sketch: blank, visits: Visits.new() }
 }
 
 pub inline fn Intake.add(edit self, town: Str, street: Str, number: u32, unit: UnitCode) {
+  claim every name: StreetName {
+    every entry: Entry {
+      @has(name, entry)
+        == ((old self).has(name, entry)
+          or (name.town == town and name.street == street and entry == Entry { number, unit }))
+    }
+  }
+
   if street != @open_street or town != @open_town { @open(town, street) }
+  spec earlier = @sketch.log
   @sketch.add(number, unit)
+  proof visits_keep_addresses(@visits, @sketch.log, earlier)
 }
 
 fn Intake.open(edit self, town: Str, street: Str) {
+  claim @open_town == town and @open_street == street
+  claim every name: StreetName {
+    every entry: Entry { @has(name, entry) == (old self).has(name, entry) }
+  }
+
   @close()
+  proof blank_has_nothing(@sketch)
   @open_town.clear()
   @open_town.add(town)
   @open_street.clear()
@@ -42,55 +62,33 @@ fn Intake.open(edit self, town: Str, street: Str) {
 }
 
 fn Intake.close(edit self) {
+  claim @sketch.is_blank()
+  claim every name: StreetName {
+    every entry: Entry { @has(name, entry) == (old self).has(name, entry) }
+  }
+
   if @sketch.is_empty() { return }
 
-  name = log.id_in(edit @street_names, @open_street)
   start = @sketch.move_to_log()
-  @towns.get_or_insert(@open_town, []).push(Visit { name, start })
+  proof {
+    visits_keep_addresses(@visits, @sketch.log, old @sketch.log)
+    blank_has_nothing(@sketch)
+  }
+
+  @visits.add(@open_town, @open_street, start, proof_only(@sketch.log))
 }
 
 pub fn Intake.finish(take self) -> Streets {
-  var intake = take self
-  intake.close()
-  (directory, starts) = intake.sort()
-  packer.pack(directory, (take intake.sketch).into_log(), starts)
-}
-
-// Returns every street once, in order of town and then name, and where each one's row starts.
-fn Intake.sort(edit self) -> (Directory, List<Size>) {
-  (towns, town_ranks) = Names.of(@towns.keys())
-  (streets, street_ranks) = Names.of(@street_names.keys())
-  var town_order: List<Size> = List.filled(town_ranks.size, 0)
-  for town, rank in town_ranks { town_order[rank] = town }
-
-  var town_ids = List<Int>(), street_ids = List<Int>(), starts = List<Size>()
-  for rank, town in town_order {
-    var visits = @towns.value_at(town).take()
-    for edit visit in visits { visit.name = street_ranks[visit.name] }
-    visits.sort_by_int(visit => visit.name)
-    for street in visits.chunks_by(visit => visit.name) {
-      town_ids.push(rank)
-      street_ids.push(street[0].name)
-      starts.push(@merge(street))
+  claim every name: StreetName {
+    every entry: Entry {
+      listing.units_at(result, name, entry.number).has(entry.unit) == @has(name, entry)
     }
   }
 
-  (Directory.of(towns, streets, town_ids, street_ids), starts)
-}
-
-// The visits to a street may be anywhere in the log, so this many are fetched ahead.
-const lookahead = 16
-
-// Returns the start of a row that has all the addresses of these visits to one street.
-fn Intake.merge(edit self, visits: [Visit]) -> Size {
-  if visits is [only] { return only.start }
-
-  var row = Row {}
-  for visit in visits.first_items(lookahead) { @sketch.log.prefetch(visit.start) }
-  for at, visit in visits {
-    if visits.get(at + lookahead) is some(later) { @sketch.log.prefetch(later.start) }
-    @sketch.add_logged(visit.start, edit row)
-  }
-
-  @sketch.move_to_log()
+  var intake = take self
+  intake.close()
+  proof blank_has_nothing(intake.sketch)
+  var last = take intake.sketch
+  (directory, starts) = (take intake.visits).sort(edit last)
+  packer.pack(directory, last.into_log(), starts)
 }

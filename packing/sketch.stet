@@ -41,6 +41,13 @@ spec fn Sketch.has_valid_halves(self) -> Bool {
 
 pub spec fn Sketch.is_blank(self) -> Bool { @units.is_empty() and @loose.is_empty() }
 
+// Whether it's between streets.
+pub spec fn Sketch.is_ready(self) -> Bool {
+  opaque
+
+  @is_valid() and @is_blank()
+}
+
 pub proof fn blank_has_nothing(sketch: Sketch) {
   require sketch.is_valid(), sketch.is_blank()
   claim every entry: Entry { not sketch.has(entry) }

@@ -23,16 +23,8 @@ pub data Tables {
 pub Tables is Bytes { is_saved = true }
 
 pub fn Tables.of(streets: Streets) -> Tables {
-  parts = ranges.map_ranges(streets.directory.size(), (start, end) => {
-    var part = Writer.new(), ends = List<Int>()
-    streets.each_plan(start, end, plan => {
-      runs.write(plan, edit part)
-      ends.push(part.bit_count)
-    })
-
-    (part, ends)
-  })
-
+  parts =
+    ranges.map_ranges(streets.directory.size(), (start, end) => write_part(streets, start, end))
   var writer = Writer.new(), bit_totals: List<Int> = [0]
   for (part, ends) in take parts {
     for end in ends { bit_totals.push(writer.bit_count + end) }
@@ -46,6 +38,17 @@ pub fn Tables.of(streets: Streets) -> Tables {
     bit_totals: Packed.of(bit_totals),
     streets: writer.bytes,
   }
+}
+
+// Returns the bits of a range of streets, and where each street's end.
+fn write_part(streets: Streets, start: Size, end: Size) -> (Writer, List<Int>) {
+  var part = Writer.new(), ends = List<Int>()
+  streets.each_plan(start, end, plan => {
+    runs.write(plan, edit part)
+    ends.push(part.bit_count)
+  })
+
+  (part, ends)
 }
 
 // Returns none unless the tables, which may have come from a file, give every address one serial

@@ -47,3 +47,64 @@ pub proof fn names_are_distinct(directory: Directory, id: Size, name: StreetName
     names_rise(directory, min(id, other), max(id, other))
   }
 }
+
+// Whether the text is the first few names, and `totals` has where each starts and the last ends.
+spec fn are_joined(text: [u8], totals: [Int], given: [Text]) -> Bool {
+  opaque
+
+  0 < totals.size <= given.size + 1
+    and totals[0] == 0
+    and totals[totals.size - 1] == text.size
+    and order.is_sorted(totals)
+    and (every total in totals { 0 <= total <= text.size and text.is_boundary(total) })
+    and every id in 0..totals.size - 1 { text[totals[id]..totals[id + 1]] == given[id] }
+}
+
+proof fn one_more_name(text: [u8], totals: [Int], given: [Text]) {
+  spec name = given[totals.size - 1]
+
+  require are_joined(text, totals, given), 0 < totals.size <= given.size, is_utf8(name)
+
+  claim are_joined(text + name, totals + [text.size + name.size], given)
+
+  longer = text + given[totals.size - 1]
+  unfold are_joined(text, totals, given)
+  prove every total in totals { longer.is_boundary(total) }
+  prove every id in 0..totals.size - 1 { longer[totals[id]..totals[id + 1]] == given[id] }
+}
+
+proof fn joined_names_read_back(all: Names, given: [Text]) {
+  require are_joined(all.text, all.byte_totals.values(), given), all.size() == given.size
+  claim all.is_valid() and every id, name in given { all.spelling(id) == name }
+
+  unfold are_joined(all.text, all.byte_totals.values(), given)
+}
+
+proof fn ids_order_names(directory: Directory, id: Size) {
+  require directory.towns.are_sorted(), directory.streets.are_sorted(), id < directory.size()
+  require are_in_order(
+    directory.town_ids.values(),
+    directory.street_ids.values(),
+    directory.towns.size(),
+    directory.streets.size(),
+  )
+  claim directory.is_valid_at(id)
+
+  name_can_be_read(directory, id)
+  if id > 0 {
+    name_can_be_read(directory, id - 1)
+    prove directory.town(id - 1) < directory.town(id)
+      or (directory.town(id - 1) == directory.town(id)
+        and directory.street(id - 1) < directory.street(id))
+  }
+}
+
+pub proof fn only_one_is_called(directory: Directory, name: StreetName) {
+  require directory.is_valid()
+  claim every id in 0..directory.size() {
+    directory.is_called(id, name) == (directory.id_of(name) == id)
+  } by {
+    has_a_name(directory, id)
+    names_are_distinct(directory, id, name)
+  }
+}
