@@ -241,3 +241,16 @@ pub proof fn serials_have_no_gaps(register: Register, serial: Size) {
     listing.units_rise(register.streets, address.street_name(), address.house.digits)
   }
 }
+
+// A saved copy that loads accepts the same addresses, and gives them the same serial numbers.
+pub proof fn copies_agree(register: Register, address: Address) {
+  claim if Register.from_bytes(register.to_bytes()) returns loaded {
+    loaded.serial_of(address) == register.serial_of(address)
+  }
+
+  (name, number) = (address.street_name(), address.house.digits)
+  listing.units_rise(register.streets, name, number)
+  if Register.from_bytes(register.to_bytes()) returns loaded {
+    prove listing.are_same_at(loaded.streets, register.streets, name, number)
+  }
+}

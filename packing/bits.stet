@@ -76,7 +76,11 @@ pub spec fn present(values: [Int?]) -> [Int] {
   if values[values.size - 1] is some(value) { earlier + [value] } else { earlier }
 }
 
-pub fn Writer.put(edit self, value: Size, width: Width) { @put_all(1, width, _ => value) }
+pub fn Writer.put(edit self, value: Size, width: Width) {
+  claim @has_added(old self, [value], width)
+
+  @put_all(1, width, _ => value)
+}
 
 // Appends a field for each item that has one.
 pub inline fn Writer.put_each<T>(edit self, items: [T], width: Width, field_of: fn(T) -> Size?) {
@@ -134,10 +138,30 @@ inline fn Writer.put_all(edit self, count: Size, width: Width, field_at: fn(Size
 
 // Appends all that another Writer has written.
 pub fn Writer.append(edit self, other: Writer) {
+  claim @bit_count == old @bit_count + other.bit_count
+    and has_bits(@bytes, 0, old @bytes, old @bit_count)
+  claim has_bits(@bytes, old @bit_count, other.bytes, other.bit_count)
+
   whole = other.bit_count / max_width
   @put_all(whole, max_width, at => other.field(at * max_width, max_width))
+  spec middle = self
+  proof {
+    fields = fields_at(other.bytes, 0, max_width, whole)
+    all_are_present(fields)
+    prove range_list(0, whole).map(at => some(Int(other.field(at * max_width, max_width))))
+      == fields.map(value => some(value))
+    prove @has_added(old self, fields, max_width)
+  }
+
   rest = other.bit_count % max_width
   @put(other.field(whole * max_width, rest), rest)
+  proof {
+    bits_are_kept(@bytes, middle.bytes, middle.bit_count, old @bytes, old @bit_count)
+    fields_are_kept(@bytes, 0, middle.bytes, middle.bit_count, old @bit_count, max_width, whole)
+    prove fields_at(@bytes, middle.bit_count, rest, 1)[0]
+      == number_at(@bytes, middle.bit_count, rest)
+    fields_give_bits(@bytes, old @bit_count, other.bytes, whole, rest)
+  }
 }
 
 inline fn Writer.field(self, first_bit: Size, width: Width) -> Size {

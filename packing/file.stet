@@ -3,6 +3,7 @@
 
 import bytes
 import crc
+import ./listing
 import ./streets { Streets }
 import ./tables { Tables }
 
@@ -21,19 +22,51 @@ pub LoadError is Shown {
   }
 }
 
+// Whether these tables are what's between the first four bytes and the checksum.
+spec fn has_tables(saved: [u8], tables: Tables) -> Bool {
+  saved.size >= magic.size + checksum_size
+    and bytes.spells(saved[magic.size..saved.size - checksum_size], tables)
+}
+
+pub spec fn is_copy_of(saved: [u8], streets: Streets) -> Bool {
+  any tables: Tables { has_tables(saved, tables) and tables.describe(streets) }
+}
+
 pub fn write(streets: Streets) -> List<u8> {
+  claim is_copy_of(result, streets)
+
   var saved = copy magic.bytes
-  bytes.encode_to(Tables.of(streets), edit saved)
+  tables = Tables.of(streets)
+  bytes.encode_to(tables, edit saved)
+  spec unchecked = saved
   saved.put_le32(crc.crc32(0, saved))
+  prove saved[magic.size..saved.size - checksum_size] == unchecked[magic.size..]
+  prove has_tables(saved, tables)
   saved
 }
 
 pub fn read(saved: [u8]) -> Streets fails LoadError {
+  claim every original: Streets {
+    if succeeds and is_copy_of(saved, original) { listing.are_same(result, original) }
+  }
+
   if not saved.starts_with(magic) { fail :not_a_register }
   end = saved.size - checksum_size
   if end < magic.size or saved.load_le32(end) != crc.crc32(0, saved[..end]) { fail :bad_checksum }
 
   // Anyone can recompute a checksum, so the tables are checked too.
-  tables = bytes.try_decode<Tables>(saved[magic.size..end]) else fail :inconsistent
-  tables.into_streets() else fail :inconsistent
+  found = bytes.try_decode<Tables>(saved[magic.size..end]) else fail :inconsistent
+  spec whole = found
+  prove every other: Tables {
+    if has_tables(saved, other) { other == whole }
+  }
+
+  loaded = found.into_streets() else fail :inconsistent
+  prove every original: Streets {
+    if whole.describe(original) { listing.are_same(loaded, original) }
+  } by {
+    tables.tables_settle_listing(whole, loaded, original)
+  }
+
+  loaded
 }

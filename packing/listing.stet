@@ -39,6 +39,19 @@ pub spec fn has_at(
   units_at(streets, name, number).get(serial - serials_before(streets, name, number)) == unit
 }
 
+pub spec fn are_same(first: Streets, second: Streets) -> Bool {
+  every name: StreetName {
+    every number: u32 { are_same_at(first, second, name, number) }
+  }
+}
+
+pub spec fn are_same_at(first: Streets, second: Streets, name: StreetName, number: u32) -> Bool {
+  opaque
+
+  units_at(first, name, number) == units_at(second, name, number)
+    and serials_before(first, name, number) == serials_before(second, name, number)
+}
+
 pub proof fn plot_is_known(streets: Streets, id: Int, position: Int) {
   spec plot = streets.stored[id].plan.row()[position]
 

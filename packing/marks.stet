@@ -91,3 +91,8 @@ pub spec fn Plan.is_in_range(self) -> Bool {
       and (mark.kind is not :gap or mark.plot == vacant)
   }
 }
+
+// Whether they stand for the same street, though their marks may differ.
+pub spec fn Plan.is_like(self, other: Plan) -> Bool {
+  @sides == other.sides and @total == other.total and @row() == other.row()
+}

@@ -303,7 +303,10 @@ pub spec fn Record.row(self) -> [Int] {
 pub spec fn Record.is_sound(self, counts: [Int]) -> Bool {
   opaque
 
-  (@has_runs() and @runs().is_sound(counts)) or (@has_words() and @words().is_sound(counts))
+  (@has_runs()
+      and @runs().is_sound(counts)
+      and @wide_field(:total) == count_all(@runs().row(), counts))
+    or (@has_words() and @words().is_sound(counts))
 }
 
 // Whether this is the plain street's spot for a number, or is none and the street has no such spot.
@@ -355,6 +358,8 @@ pub inline fn Record.is_named(self, name: StreetName, directory: Directory) -> B
 // Makes `plan` the one that was written. `total` is how many addresses the street has.
 pub fn Record.read_plan(self, total: Size, shapes: Shapes, edit plan: Plan) {
   proved require @is_sound(shapes.counts())
+  proved require total == count_all(@row(), shapes.counts())
+  claim plan.sides == @sides() and plan.row() == @row() and plan.is_sound(shapes.counts())
 
   if not @is_wide() { return @words().read_plan(total, edit plan) }
 
@@ -363,6 +368,8 @@ pub fn Record.read_plan(self, total: Size, shapes: Shapes, edit plan: Plan) {
   if not runs.read_plan(@bytes, first_bit, end_bit, total, shapes, edit plan) {
     panic("a record is made from a sound plan")
   }
+
+  proof runs.rows_agree(@runs(), plan, shapes.counts())
 }
 
 // Returns none for a number that's past the end of its side.

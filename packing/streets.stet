@@ -163,14 +163,17 @@ pub inline fn Streets.find_serial(self, serial: Size) -> Record {
   Record.at(@records, start)
 }
 
-// Visits the plan of each street in a range of the directory, in order.
-pub fn Streets.each_plan(self, first_street: Size, end_street: Size, visit: fn(Plan)) {
-  var plan = Plan {}
-  for street in first_street..end_street {
-    if street + lookahead < end_street { prefetch(@records, @starts.at(street + lookahead), 2) }
-    (first, end) = @serial_totals.range(street)
-    proof record_is_at_start(self, street)
-    Record.at(@records, @starts.at(street)).read_plan(end - first, @shapes, edit plan)
-    visit(plan)
+// Makes `plan` a street's own. It's quickest to read them in order.
+pub inline fn Streets.read_plan(self, id: Size, edit plan: Plan) {
+  require id < @directory.size()
+  claim plan.is_like(@stored[id].plan) and plan.is_sound(@shapes.counts())
+
+  if id + lookahead < @starts.size { prefetch(@records, @starts.at(id + lookahead), 2) }
+  (first, end) = @serial_totals.range(id)
+  proof {
+    street_is_sound(self, id)
+    record_is_at_start(self, id)
   }
+
+  Record.at(@records, @starts.at(id)).read_plan(end - first, @shapes, edit plan)
 }

@@ -1,16 +1,21 @@
 // A register as it's saved, with every number packed into as few bits as it needs.
 
+part proofs/tables
+
 import bytes { Bytes }
 import ./bits { Packed, Writer }
+import ./buckets { all_stored }
 import ./directory { Directory }
+import ./listing
 import ./marks { Plan }
+import ./names { StreetName }
 import ./order
 import ./plots { Plots }
 import ./ranges
 import ./records { Batch }
-import ./runs
+import ./runs { Runs }
 import ./shapes { Shapes }
-import ./streets { Streets }
+import ./streets { Streets, batches_have_all, street_is_sound }
 
 pub data Tables {
   directory: Directory,
@@ -22,38 +27,100 @@ pub data Tables {
 
 pub Tables is Bytes { is_saved = true }
 
-pub fn Tables.of(streets: Streets) -> Tables {
-  parts =
-    ranges.map_ranges(streets.directory.size(), (start, end) => write_part(streets, start, end))
-  var writer = Writer.new(), bit_totals: List<Int> = [0]
-  for (part, ends) in take parts {
-    for end in ends { bit_totals.push(writer.bit_count + end) }
-    writer.append(part)
-  }
-
-  Tables {
-    directory: streets.directory,
-    plots: streets.shapes.plots,
-    serial_totals: streets.serial_totals,
-    bit_totals: Packed.of(bit_totals),
-    streets: writer.bytes,
-  }
+// Whether the tables have the same names and plots, and bits that stand for each of these streets.
+pub spec fn Tables.describe(self, loaded: Streets) -> Bool {
+  @directory == loaded.directory
+    and @plots == loaded.shapes.plots
+    and @serial_totals == loaded.serial_totals
+    and every id, stored in loaded.stored { @has_street(id, stored.plan) }
 }
 
-// Returns the bits of a range of streets, and where each street's end.
-fn write_part(streets: Streets, start: Size, end: Size) -> (Writer, List<Int>) {
-  var part = Writer.new(), ends = List<Int>()
-  streets.each_plan(start, end, plan => {
-    runs.write(plan, edit part)
-    ends.push(part.bit_count)
-  })
+spec fn Tables.has_street(self, id: Int, plan: Plan) -> Bool {
+  opaque
 
-  (part, ends)
+  @street(id) is some(saved) and saved.sides == plan.sides and saved.row() == plan.row()
+}
+
+spec fn Tables.street(self, id: Int) -> Runs? {
+  first_bit = @bit_totals.values().get(id) else return none
+  total = (@serial_totals.values().get(id + 1) else 0) - (@serial_totals.values().get(id) else 0)
+  if not (0 <= total < 1 << bits.max_width and runs.has_header(@streets, first_bit)) { return none }
+  Runs.read(@streets, first_bit, total)
+}
+
+pub fn Tables.of(loaded: Streets) -> Tables {
+  claim result.describe(loaded)
+
+  count = loaded.directory.size()
+  parts = ranges.map_ranges(count, (start, end) => Part.of(loaded, start, end))
+  spec all_parts = parts
+  var whole = Part { writer: Writer.new(), totals: [0] }
+  for _done, part in take parts {
+    invariant whole.has_streets(loaded, 0, ranges.cut(count, _done))
+
+    spec earlier = whole
+    prove part == all_parts[_done]
+    whole.append(part)
+    proof parts_join(
+      earlier,
+      part,
+      whole,
+      loaded,
+      ranges.cut(count, _done),
+      ranges.cut(count, _done + 1),
+    )
+  }
+
+  spec written = whole
+  tables = Tables {
+    directory: loaded.directory,
+    plots: loaded.shapes.plots,
+    serial_totals: loaded.serial_totals,
+    bit_totals: Packed.of(whole.totals),
+    streets: whole.writer.bytes,
+  }
+
+  prove every id, stored in loaded.stored { tables.has_street(id, stored.plan) } by {
+    saved_street_reads_back(tables, written, loaded, id)
+  }
+
+  tables
+}
+
+// The bits of a range of streets. `totals` has where each starts, and then where the last ends.
+type Part { writer: Writer, totals: List<Int> }
+
+fn Part.of(loaded: Streets, start: Size, end: Size) -> Part {
+  require start <= end
+  claim result.has_streets(loaded, start, end)
+
+  var part = Part { writer: Writer.new(), totals: [0] }, plan = Plan {}
+  for street in start..end {
+    invariant part.has_streets(loaded, start, street)
+
+    spec earlier = part
+    loaded.read_plan(street, edit plan)
+    runs.write(plan, edit part.writer)
+    part.totals.push(part.writer.bit_count)
+    proof one_more_is_saved(earlier, part, plan, loaded, start, street)
+  }
+
+  part
+}
+
+fn Part.append(edit self, other: Part) {
+  require other.totals.size > 0
+  claim @is_join_of(old self, other)
+
+  @totals.append(other.totals[1..].map(end => @writer.bit_count + end))
+  @writer.append(other.writer)
 }
 
 // Returns none unless the tables, which may have come from a file, give every address one serial
 // number and every serial number one address.
 pub fn Tables.into_streets(take self) -> Streets? {
+  claim if result is some(loaded) { @describe(loaded) }
+
   if not @directory.is_sound() or not @plots.is_sound() { return none }
   _ = try @serial_totals.checked_total(@directory.size())
   bit_count = try @bit_totals.checked_total(@directory.size())
@@ -70,6 +137,12 @@ pub fn Tables.into_streets(take self) -> Streets? {
   }
 
   proof streets.batches_agree(batches, @directory, @serial_totals.values(), shapes.counts())
+  proof batches_have_all(batches, @directory.size())
+  prove every id, stored in all_stored(batches) { @has_street(id, stored.plan) } by {
+    range = ranges.range_with(@directory.size(), id)
+    prove batches[range].stored[id - ranges.cut(@directory.size(), range)] == stored
+  }
+
   _ = take @streets
   _ = take @bit_totals
   Streets.of(take @directory, shapes, take @serial_totals, batches)
@@ -79,6 +152,10 @@ pub fn Tables.into_streets(take self) -> Streets? {
 fn Tables.read_batch(self, start: Size, end: Size, shapes: Shapes) -> Batch? {
   claim if result is some(found) and start <= end and order.is_rising(@serial_totals.values()) {
     streets.has_streets(found, start, end, @directory, @serial_totals.values(), shapes.counts())
+  }
+
+  claim if result is some(found) {
+    every at, stored in found.stored { @has_street(start + at, stored.plan) }
   }
 
   var plan = Plan {}, batch = Batch.new()
@@ -94,11 +171,18 @@ fn Tables.read_batch(self, start: Size, end: Size, shapes: Shapes) -> Batch? {
       )
     }
 
+    invariant batch.stored.size == street - start
+    invariant every at, stored in batch.stored { @has_street(start + at, stored.plan) }
+
     (first_bit, end_bit) = @bit_totals.range(street)
     (first_serial, end_serial) = @serial_totals.range(street)
     total = end_serial - first_serial
     if not runs.read_plan(@streets, first_bit, end_bit, total, shapes, edit plan) { return none }
     proof if total > 0 { marks.sound_plan_is_in_range(plan, shapes.counts()) }
+    prove @has_street(street, plan) by {
+      runs.rows_agree(Runs.read(@streets, first_bit, total), plan, shapes.counts())
+    }
+
     batch.push(plan, first_serial, street, @directory)
   }
 

@@ -145,9 +145,13 @@ pub spec fn Words.is_sound(self, counts: [Int]) -> Bool {
 
 // Makes `plan` the one that was written.
 pub fn Words.read_plan(self, total: Size, edit plan: Plan) {
+  claim plan.sides == @sides and plan.total == total and plan.marks == @marks()
+
   (plan.sides, plan.total) = (@sides, total)
   plan.marks.clear()
   for index in 0..@count {
+    invariant plan.marks == @marks()[..index]
+
     word = @word(index)
     plot = @plot_in(word)
     kind: Kind = if word & 1 == 1 { :run } else if plot == vacant { :gap } else { :exception }

@@ -148,3 +148,40 @@ pub proof fn fields_fit(bytes: [u8], first_bit: Int, width: Width, count: Int, w
 
   pow2_grows(width, widest)
 }
+
+proof fn number_gives_bit(a: [u8], a_first: Int, b: [u8], b_first: Int, width: Int, bit: Int) {
+  require number_at(a, a_first, width) == number_at(b, b_first, width), 0 <= bit < width
+  decreases bit
+  claim bit_at(a, a_first + bit) == bit_at(b, b_first + bit)
+
+  if bit > 0 {
+    number_gives_bit(a, a_first + 1, b, b_first + 1, width - 1, bit - 1)
+  }
+}
+
+// Copying `whole` of the widest fields, and then one of `rest` bits, copies every bit.
+proof fn fields_give_bits(bytes: [u8], first_bit: Int, part: [u8], whole: Size, rest: Width) {
+  require fields_at(bytes, first_bit, max_width, whole) == fields_at(part, 0, max_width, whole)
+  require number_at(bytes, first_bit + whole * max_width, rest)
+    == number_at(part, whole * max_width, rest)
+  claim has_bits(bytes, first_bit, part, whole * max_width + rest)
+
+  prove every i in 0..whole * max_width + rest {
+    bit_at(bytes, first_bit + i) == bit_at(part, i)
+  } by {
+    at = i / max_width
+    if at < whole {
+      prove fields_at(bytes, first_bit, max_width, whole)[at]
+        == fields_at(part, 0, max_width, whole)[at]
+    }
+
+    number_gives_bit(
+      bytes,
+      first_bit + at * max_width,
+      part,
+      at * max_width,
+      if at < whole { max_width } else { rest },
+      i % max_width,
+    )
+  }
+}
