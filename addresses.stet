@@ -167,6 +167,12 @@ pub fn Register.address_at(self, serial: Int) -> Address? {
 // Lists a building's apartments in order. The list is empty for a house that has none, and the
 // result is none if there's no such building.
 pub fn Register.apartments(self, town: Str, street: Str, house: Number) -> List<Number>? {
+  // It has each of the building's apartments, and no other.
+  claim every apartment: Number {
+    (result is some(found) and found.has(apartment))
+      == @lists(Address { town, street, house, apartment })
+  }
+
   record = try @streets.find(StreetName { town, street })
   spot = try record.spot_at(house.digits, @streets.shapes)
   @streets.shapes.apartments(spot.plot, numbers.code_of_letter(house.letter))

@@ -21,6 +21,12 @@ pub fn apartment_of(door: Door) -> Number? {
   if door == 0 { none } else { numbers.number_of(door - 1) }
 }
 
+pub fn apartments_of(doors: [Door]) -> List<Number> {
+  claim every apartment: Number { result.has(apartment) == doors.has(door_of(apartment)) }
+
+  doors.filter_map(apartment_of)
+}
+
 type Run { first: Size, step: Size, size: Size }
 
 fn Run.door_at(self, index: Int) -> Int { @first + index * @step }

@@ -304,6 +304,12 @@ pub fn Plots.unit_at(self, plot: Size, index: Size) -> Unit {
 // building.
 pub fn Plots.doors(self, plot: Size, letter: LetterCode) -> List<Door>? {
   proved require @is_valid() and plot < @size()
+  claim every door: Door {
+    (result is some(found) and found.has(door)) == @expanded(plot).has(code_of(letter, door))
+  } by {
+    only_one_building_has(self, plot, Unit { letter, door })
+    if @find_building(plot, letter) is some(id) { building_has_door(self, plot, id, door) }
+  }
 
   building = try @find_building(plot, letter)
   proof building_has(self, plot, building)

@@ -40,8 +40,17 @@ spec fn letters_from(letters: u32, letter: Int) -> Int {
   if 0 <= letter < 32 { (letters >> letter).count_ones() } else { 0 }
 }
 
+// Whether there's a bit for each unit's letter.
+spec fn has_letters(letters: u32, units: [Int]) -> Bool {
+  opaque
+
+  every unit in units { has_bit32(letters, unit / code_of(1, 0)) }
+}
+
 spec fn Shape.describes(self, units: [Int]) -> Bool {
-  @unit_count == units.size and (not @is_regular or make_up(@grid, @letters, units))
+  @unit_count == units.size
+    and has_letters(@letters, units)
+    and (not @is_regular or make_up(@grid, @letters, units))
 }
 
 pub type Shapes { pub readonly plots: Plots, shapes: List<Shape> }
@@ -90,11 +99,13 @@ fn shape_of(plot: Size, plots: Plots, layout_grids: [Grid?]) -> Shape {
       0 <= plots.letter(id - 1) < 27 and letters < 2 << plots.letter(id - 1)
     }
 
+    invariant has_letters(letters, units[..plots.offset(plot, id)])
     invariant if is_regular { make_up(grid, letters, units[..plots.offset(plot, id)]) }
 
     building = plots.building(id)
     proof {
       building_has(plots, plot, id)
+      building_adds_letter(plots, plot, id, letters)
       layouts.doors_rise(plots.layouts, building.layout)
       prove letters < 1 << building.letter
       prove letters | u32(1) << building.letter < 2 << building.letter
@@ -191,17 +202,37 @@ pub inline fn Shapes.unit_at(self, plot: Size, index: Size) -> Unit {
 // Lists the apartments of the plot's building that has this letter, or none if it has no such
 // building.
 pub inline fn Shapes.apartments(self, plot: Size, letter: LetterCode) -> List<Number>? {
-  shape = @shapes[plot]
-  if (shape.letters >> letter) & 1 == 0 { return none }
-  if not shape.is_regular {
-    return (try @plots.doors(plot, letter)).filter_map(layouts.apartment_of)
+  claim every apartment: Number {
+    (result is some(found) and found.has(apartment))
+      == @plots.expanded(plot).has(code_of(letter, layouts.door_of(apartment)))
+  } by {
+    may_have_door(@shapes[plot], @plots.expanded(plot), Unit {
+      letter,
+      door: layouts.door_of(apartment),
+    })
   }
 
+  shape = @shapes[plot]
+  if (shape.letters >> letter) & 1 == 0 { return none }
+  if not shape.is_regular { return layouts.apartments_of(try @plots.doors(plot, letter)) }
   if letter != 0 { return List<Number>() }
+  apartments_in(shape.grid)
+}
+
+inline fn apartments_in(grid: Grid) -> List<Number> {
+  claim every apartment: Number {
+    result.has(apartment)
+      == any index in 0..grid.size { grid.door(index) == layouts.door_of(apartment) }
+  }
 
   // The building's own address isn't an apartment.
-  skipped = Int(shape.grid.door_at(0) == 0)
-  List.filled_by(shape.grid.size - skipped, at => {
-    numbers.number_of(shape.grid.door_at(at + skipped) - 1)
-  })
+  skipped = Int(grid.door_at(0) == 0)
+  found =
+    List.filled_by(grid.size - skipped, at => numbers.number_of(grid.door_at(at + skipped) - 1))
+  prove every at, apartment in found { grid.door(at + skipped) == layouts.door_of(apartment) }
+  prove every index in skipped..grid.size {
+    grid.door(index) == layouts.door_of(found[index - skipped])
+  }
+
+  found
 }

@@ -125,3 +125,24 @@ pub proof fn units_rise(plots: Plots, plot: Int) {
 
   order.rises_step_by_step(units)
 }
+
+proof fn building_has_door(plots: Plots, plot: Int, building: Int, door: Door) {
+  require plots.is_valid(), plots.has_building(plot, building)
+  claim plots.layouts.expanded(plots.layout(building)).has(door)
+    == plots.expanded(plot).has(code_of(plots.letter(building), door))
+
+  (doors, units) = (plots.layouts.expanded(plots.layout(building)), plots.expanded(plot))
+  (offset, code) = (plots.offset(plot, building), code_of(plots.letter(building), door))
+  building_has(plots, plot, building)
+  letters_rise(plots, plot)
+  only_one_building_has(plots, plot, Unit { letter: plots.letter(building), door })
+  prove every i in 0..doors.size {
+    if doors[i] == door { units[offset + i] == code }
+  }
+
+  prove every i in 0..units.size {
+    if units[i] == code {
+      plots.building_of(plot, i) == building and doors[i - offset] == door
+    }
+  }
+}

@@ -91,3 +91,42 @@ proof fn where_unit_is(grid: Grid, letters: u32, units: [Int], unit: Unit) {
   unfold make_up(grid, letters, units)
   prove letters_from(letters, unit.letter) == (letters >> unit.letter).count_ones()
 }
+
+proof fn building_adds_letter(plots: Plots, plot: Int, building: Int, letters: u32) {
+  spec units = plots.expanded(plot)
+
+  require plots.is_valid(),
+    plots.has_building(plot, building),
+    0 <= plots.letter(building) < numbers.letter_codes
+  require 0 <= plots.offset(plot, building) <= plots.offset(plot, building + 1) <= units.size
+  require has_letters(letters, units[..plots.offset(plot, building)])
+
+  claim has_letters(
+    letters | u32(1) << plots.letter(building),
+    units[..plots.offset(plot, building + 1)],
+  )
+
+  added = plots.letter(building)
+  building_has(plots, plot, building)
+  layouts.doors_rise(plots.layouts, plots.layout(building))
+  prove every bit in 0..32 {
+    has_bit32(letters | u32(1) << added, bit) == (has_bit32(letters, bit) or bit == added)
+  }
+
+  prove every at in plots.offset(plot, building)..plots.offset(plot, building + 1) {
+    plots.expanded(plot)[at] / code_of(1, 0) == added
+  }
+}
+
+// An apartment needs its letter's bit, and on a regular plot it can only be in the grid.
+proof fn may_have_door(shape: Shape, units: [Int], unit: Unit) {
+  require shape.describes(units), unit.door > 0
+  claim if units.has(unit.code()) { (shape.letters >> unit.letter) & 1 == 1 }
+  claim if shape.is_regular {
+    units.has(unit.code())
+      == (unit.letter == 0
+        and any index in 0..shape.grid.size { shape.grid.door(index) == unit.door })
+  }
+
+  if shape.is_regular { where_unit_is(shape.grid, shape.letters, units, unit) }
+}
