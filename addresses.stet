@@ -231,8 +231,6 @@ pub proof fn addresses_come_back(register: Register, address: Address) {
         other.house.digits,
         other.unit().code(),
       )
-      prove other.street_name() == address.street_name()
-        and other.house.digits == address.house.digits
       prove other.unit() == address.unit()
     }
   }

@@ -130,8 +130,6 @@ inline fn Writer.put_all(edit self, count: Size, width: Width, field_at: fn(Size
   spec whole = @bytes
   @bytes.truncate(padded_size(@bit_count))
   proof {
-    prefix_has_bits(@bytes, whole, @bit_count)
-    bits_are_kept(@bytes, whole, @bit_count, old @bytes, old @bit_count)
     fields_are_kept(@bytes, 0, whole, @bit_count, old @bit_count, width, done.size)
   }
 }
@@ -148,15 +146,12 @@ pub fn Writer.append(edit self, other: Writer) {
   proof {
     fields = fields_at(other.bytes, 0, max_width, whole)
     all_are_present(fields)
-    prove range_list(0, whole).map(at => some(Int(other.field(at * max_width, max_width))))
-      == fields.map(value => some(value))
     prove @has_added(old self, fields, max_width)
   }
 
   rest = other.bit_count % max_width
   @put(other.field(whole * max_width, rest), rest)
   proof {
-    bits_are_kept(@bytes, middle.bytes, middle.bit_count, old @bytes, old @bit_count)
     fields_are_kept(@bytes, 0, middle.bytes, middle.bit_count, old @bit_count, max_width, whole)
     prove fields_at(@bytes, middle.bit_count, rest, 1)[0]
       == number_at(@bytes, middle.bit_count, rest)
@@ -174,7 +169,6 @@ pub inline fn field(bytes: [u8], first_bit: Int, width: Width) -> Size {
   proved require 0 <= first_bit and first_bit / 8 + padding <= bytes.size
   claim never panics
   claim result == number_at(bytes, first_bit, width) by {
-    low_bits.load_matches(bytes, first_bit >> 3)
     word = bytes.load_le64(first_bit >> 3)
     low_bits.field_is_number(word, bytes, 8 * (first_bit >> 3), first_bit & 7, width)
   }
@@ -208,7 +202,6 @@ pub inline fn Column.at(self, index: Int) -> Size {
   claim never panics
   claim result == @values()[index]
 
-  proof mul_monotonic(index, @size, @width)
   field(@bytes, @first_bit + index * @width, @width)
 }
 
@@ -221,7 +214,6 @@ pub inline fn Column.count_up_to(self, limit: Int) -> Size {
   claim terminates
   claim result == order.count_up_to(@values(), limit)
 
-  proof column_reads(self)
   partition_point(0, @size, index => @at(index) <= limit)
 }
 
@@ -240,7 +232,6 @@ pub inline fn partition_point(start: Size, end: Size, is_early: fn(Int) -> Bool)
   var first = start, left = end - start
   while left > 0 {
     invariant start <= first <= max(start, end) and first + left <= end
-    invariant start > end or left >= 0
     invariant if is_split { first == start or is_early(first - 1) }
     invariant first + left == end or not is_early(first + left)
 
@@ -264,7 +255,6 @@ pub fn Packed.of(values: [Int]) -> Packed {
   width = width_of(values.max() else 0)
   var writer = Writer.new()
   writer.put_each(values, width, value => value)
-  proof all_are_present(values)
   Packed { bytes: writer.bytes, width, size: values.size }
 }
 
@@ -275,11 +265,7 @@ pub fn Packed.totals_of(sizes: [Int]) -> Packed {
   claim order.add_up(result.values(), sizes)
 
   var totals: List<Int> = [0]
-  for index, size in sizes {
-    invariant order.add_up(totals, sizes[..index])
-
-    totals.push(totals[index] + size)
-  }
+  for index, size in sizes { totals.push(totals[index] + size) }
 
   Packed.of(totals)
 }
@@ -318,7 +304,6 @@ pub inline fn Packed.find_range(self, start: Size, end: Size, value: Int) -> Siz
   claim start <= result < end and (result == start or @values()[result] <= value)
   claim result + 1 == end or value < @values()[result + 1]
 
-  proof packed_reads(self)
   partition_point(start + 1, end, index => @at(index) <= value) - 1
 }
 
@@ -351,7 +336,6 @@ pub fn Shortcuts.of(totals: Packed) -> Shortcuts {
   var items = List<Int>(), item = 0
   for sample in 0..(grand_total >> shift) + 2 {
     invariant items.size == sample and 0 <= item < max(count, 1)
-    invariant item == 0 or totals.values()[item] <= sample << shift
     invariant every done, noted in items { is_nearest(totals.values(), noted, done << shift) }
 
     while item + 1 < count and totals.at(item + 1) <= sample << shift {

@@ -66,17 +66,12 @@ pub fn measure(batches: [Batch], street_count: Size) -> Packed {
   byte_count = batches.sum(batch => batch.bytes.size)
   var sizes = List.filled(min(byte_count / usual_bucket_size, street_count) + 1, 0)
   for _done, batch in batches {
-    invariant every bucket, size in sizes {
-      size == bytes_in(all, all_stored(batches[.._done]).size, bucket, sizes.size)
-    }
-
     proof batch_is_stored(batches, _done)
     for _at, entry in batch.entries {
       invariant every bucket, size in sizes {
         size == bytes_in(all, all_stored(batches[.._done]).size + _at, bucket, sizes.size)
       }
 
-      prove all[all_stored(batches[.._done]).size + _at] == batch.stored[_at]
       sizes[bucket_of(entry.hash, sizes.size)] += entry.size
     }
   }
@@ -106,11 +101,9 @@ pub fn choose_starts(batches: [Batch], bounds: Packed, serial_totals: Packed) ->
     for _at, entry in batch.entries {
       invariant starts.size == all_stored(batches[.._done]).size + _at
         and free.size == bounds.size - 1
-      invariant leave_free(all, starts, bounds.values(), free)
 
       (first, end) = serial_totals.range(starts.size)
       is_dense = i128(end - first) * byte_count > i128(address_count) * entry.size
-      prove all[starts.size] == batch.stored[_at]
       spec (earlier_starts, earlier_free) = (starts, free)
       edit room = free[bucket_of(entry.hash, free.size)]
       starts.push(if is_dense { room.0 } else { room.1 - entry.size })
@@ -156,7 +149,6 @@ pub fn gather(batches: [Batch], starts: Packed, bounds: Packed) -> List<u8> {
       bytes[start..start + entry.size].copy_from(batch.bytes[at..at + entry.size])
       proof {
         prove all[street] == batch.stored[_index]
-        record_is_in_batch(batch.stored, _index)
         one_more_is_copied(earlier, bytes, all, starts.values(), bounds.values(), street)
       }
 

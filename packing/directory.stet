@@ -30,7 +30,6 @@ pub fn Names.of(given: [Text]) -> (Names, List<Size>) {
     invariant totals.size == _done + 1
       and are_joined(text, totals, sorted.map(index => given[index]))
 
-    proof one_more_name(text, totals, sorted.map(index => given[index]))
     text.add(given[at])
     totals.push(text.size)
   }
@@ -124,7 +123,7 @@ pub fn Directory.of(
     street_ids: Packed.of(street_ids),
   }
 
-  prove every id in 0..made.size() { made.is_valid_at(id) } by { ids_order_names(made, id) }
+  prove every id in 0..made.size() { made.is_valid_at(id) }
   made
 }
 
@@ -229,10 +228,6 @@ fn Directory.is_sound_within(self, start: Size, end: Size) -> Bool {
 
   first = max(start - 1, 0)
   for id in first..end {
-    invariant if @towns.is_valid() and @streets.is_valid() {
-      every done in start..id { @is_valid_at(done) }
-    }
-
     if @town_ids.at(id) >= @towns.size() or @street_ids.at(id) >= @streets.size() { return false }
     proof if @towns.is_valid() and @streets.is_valid() { name_can_be_read(self, id) }
     if id > first and not (@name_of(id - 1) < @name_of(id)) { return false }

@@ -38,10 +38,7 @@ pub fn write(streets: Streets) -> List<u8> {
   var saved = copy magic.bytes
   tables = Tables.of(streets)
   bytes.encode_to(tables, edit saved)
-  spec unchecked = saved
   saved.put_le32(crc.crc32(0, saved))
-  prove saved[magic.size..saved.size - checksum_size] == unchecked[magic.size..]
-  prove has_tables(saved, tables)
   saved
 }
 
@@ -57,9 +54,6 @@ pub fn read(saved: [u8]) -> Streets fails LoadError {
   // Anyone can recompute a checksum, so the tables are checked too.
   found = bytes.try_decode<Tables>(saved[magic.size..end]) else fail :inconsistent
   spec whole = found
-  prove every other: Tables {
-    if has_tables(saved, other) { other == whole }
-  }
 
   loaded = found.into_streets() else fail :inconsistent
   prove every original: Streets {

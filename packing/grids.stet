@@ -99,8 +99,6 @@ pub inline fn Grid.index_of(self, door: Door) -> Size? {
   // Each of its doors is found.
   claim every index in 0..@size {
     if @is_valid() and @door(index) == door { result == index }
-  } by {
-    door_divides(self, index)
   }
 
   distance = try u32.of(door - @first)

@@ -28,7 +28,6 @@ pub fn Intake.new() -> Intake {
   }
 
   blank = Sketch.new()
-  proof blank_has_nothing(blank)
   Intake { open_town: "", open_street: "", sketch: blank, visits: Visits.new() }
 }
 

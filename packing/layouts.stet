@@ -116,9 +116,7 @@ pub fn Layouts.of(layouts: [List<Door>]) -> Layouts {
   for _done, doors in layouts {
     invariant are_runs_of(runs, run_totals, layouts[.._done])
 
-    spec earlier = runs
     add_runs(doors, edit runs)
-    proof one_more_layout(earlier, runs, run_totals, layouts[.._done], doors)
     run_totals.push(runs.size)
   }
 
@@ -147,14 +145,7 @@ inline fn add_runs(doors: [Door], edit runs: List<Run>) {
 
   var done = 0
   while done < doors.size {
-    invariant 0 <= done <= doors.size
-      and runs.size >= old runs.size
-      and runs[..old runs.size] == old runs
-    invariant unrolled(runs[old runs.size..]) == doors[..done]
-    invariant every at in old runs.size..runs.size { runs[at].size > 0 and runs[at].step > 0 }
-
     run = longest_run(doors[done..])
-    prove unrolled(runs[old runs.size..] + [run]) == doors[..done + run.size]
     done += run.size
     runs.push(run)
   }
@@ -167,12 +158,7 @@ fn longest_run(doors: [Door]) -> Run {
 
   step = if doors.size > 1 { doors[1] - doors[0] } else { 1 }
   var size = 1
-  while size < doors.size and doors[size] - doors[size - 1] == step {
-    invariant 1 <= size <= max(doors.size, 1)
-      and every at in 0..min(size, doors.size) { doors[at] == doors[0] + at * step }
-
-    size += 1
-  }
+  while size < doors.size and doors[size] - doors[size - 1] == step { size += 1 }
 
   Run { first: doors[0], step, size }
 }
@@ -224,11 +210,9 @@ pub fn Layouts.doors(self, layout: Size) -> List<Door> {
   claim result == @expanded(layout)
 
   (start, end) = @run_totals.range(layout)
-  proof size_of_layout(self, layout)
   var doors = List<Door>()
   for id in start..end {
     invariant doors.size == @door_totals.values()[id] - @doors_before(layout)
-    invariant doors == @expanded(layout)[..doors.size]
 
     run = @run(id)
     for index in 0..run.size {
@@ -259,14 +243,9 @@ pub fn Layouts.is_sound(self) -> Bool {
   if @door_totals.checked_total(run_count) is none { return false }
 
   for layout in 0..@size() {
-    invariant every done in 0..layout {
-      @are_in_order(@run_totals.values()[done], @run_totals.values()[done + 1])
-    }
-
     (start, end) = @run_totals.range(layout)
     var last_door: i128 = -1
     for id in start..end {
-      invariant id == start or last_door == @last_door(id - 1)
       invariant every done in start..id {
         @steps.values()[done] > 0
           and @last_door(done) <= last_door

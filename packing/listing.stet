@@ -64,12 +64,6 @@ pub proof fn plot_is_known(streets: Streets, id: Int, position: Int) {
     <= 1 << 56
 
   street_is_sound(streets, id)
-  tallies.count_grows(
-    streets.stored[id].plan.row(),
-    streets.shapes.counts(),
-    position + 1,
-    streets.stored[id].plan.sides.size(),
-  )
   marks.plots_are_known(streets.stored[id].plan.marks, position, streets.shapes.counts().size)
 }
 
@@ -107,10 +101,7 @@ pub proof fn serial_settles_place(
       and streets.stored[own].plan.sides.position_of(number) is some(position) {
     (row, counts) = (streets.stored[own].plan.row(), streets.shapes.counts())
     index = serial - streets.serial_totals.values()[own]
-    street_is_sound(streets, own)
     plot_is_known(streets, own, position)
-    tallies.count_grows(row, counts, position, row.size)
-    order.owner_is(streets.serial_totals.values(), serial, own)
     tallies.totals_follow_positions(row, counts, index, position)
     tallies.totals_follow_positions(row, counts, index, position + 1)
   }

@@ -69,9 +69,6 @@ pub inline fn RowLog.kind_of(edit self, units: List<UnitCode>) -> Size {
   claim @extends(old self) and units_in(@kinds, result) == units
 
   kind = id_in(edit @kinds, units)
-  prove every start, row in @rows { is_logged(row, start, @bytes, @kinds.size) } by {
-    stays_logged(row, start, @bytes, [], old @kinds.size, @kinds.size)
-  }
 
   kind
 }
@@ -95,13 +92,8 @@ pub inline fn RowLog.push(edit self, row: Row) -> Size {
 
   start = @bytes.size
   row.save(edit @bytes)
-  prove every at, earlier in @rows {
-    is_logged(earlier, at, @bytes, @kinds.size) and at < start
-  } by {
-    stays_logged(earlier, at, old @bytes, row.encoding(), @kinds.size, @kinds.size)
-  }
+  prove every at, earlier in @rows { is_logged(earlier, at, @bytes, @kinds.size) and at < start }
 
-  prove is_logged(row, start, @bytes, @kinds.size)
   @rows = proof_only(@rows.with_entry(start, row))
   start
 }
@@ -113,7 +105,6 @@ pub inline fn RowLog.read(self, start: Size, edit row: Row) {
   proved require @rows.has(start)
   claim @rows.get(start) == row and row.is_valid(@kinds.size) and row.sides.size() > 0
 
-  prove is_logged(@rows[start], start, @bytes, @kinds.size)
   row.restore(@bytes, start, proof_only(@rows[start]))
 }
 
@@ -127,16 +118,13 @@ pub fn RowLog.spread(self, row: Row, edit entries: List<Entry>) {
   var position = 0
   for _index, stretch in row.stretches {
     invariant position == rows.unrolled(row.stretches[.._index]).size
-    invariant @has_spread(row, position, old entries, entries)
 
     proof rows.stretch_is_unrolled(row.stretches, _index)
     if stretch.plot != vacant {
       for step in 0..stretch.length {
         invariant @has_spread(row, position + step, old entries, entries)
 
-        spec earlier = entries
         spread_plot(row.sides.number_at(position + step), @kinds.key_at(stretch.plot), edit entries)
-        proof one_more_is_spread(self, row, position + step, old entries, earlier, entries)
       }
     } else {
       proof vacant_plots_add_nothing(
@@ -151,8 +139,6 @@ pub fn RowLog.spread(self, row: Row, edit entries: List<Entry>) {
 
     position += stretch.length
   }
-
-  proof unfold @has_spread(row, position, old entries, entries)
 }
 
 pub inline fn spread_plot(number: u32, units: [UnitCode], edit entries: List<Entry>) {
@@ -161,12 +147,5 @@ pub inline fn spread_plot(number: u32, units: [UnitCode], edit entries: List<Ent
       == ((old entries).has(entry) or (entry.number == number and units.has(entry.unit)))
   }
 
-  for _done, unit in units {
-    invariant every entry: Entry {
-      entries.has(entry)
-        == ((old entries).has(entry) or (entry.number == number and units[.._done].has(entry.unit)))
-    }
-
-    entries.push(Entry { number, unit })
-  }
+  for unit in units { entries.push(Entry { number, unit }) }
 }

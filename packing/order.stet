@@ -42,21 +42,6 @@ pub spec fn add_up(totals: [Int], sizes: [Int]) -> Bool {
     and every i in 0..sizes.size { totals[i + 1] == totals[i] + sizes[i] }
 }
 
-pub proof fn totals_are_sorted(totals: [Int], sizes: [Int]) {
-  require add_up(totals, sizes), every size in sizes { size >= 0 }
-  claim are_totals(totals, sizes.size)
-  claim if every size in sizes { size > 0 } { is_rising(totals) }
-
-  prove every j in 0..totals.size {
-    every i in 0..j { totals[i] + sizes[i] <= totals[j] }
-  }
-}
-
-pub proof fn owner_is(totals: [Int], value: Int, item: Int) {
-  require is_sorted(totals), 0 <= item < totals.size - 1, totals[item] <= value < totals[item + 1]
-  claim owner(totals, value) == item
-}
-
 // Whether `found` is where the value is in the list, or is none and the list doesn't have it.
 pub spec fn is_index_of(found: Int?, values: [Int], value: Int) -> Bool {
   if found is some(index) {
@@ -69,19 +54,11 @@ pub spec fn is_index_of(found: Int?, values: [Int], value: Int) -> Bool {
 pub proof fn rises_step_by_step(values: [Int]) {
   require every i in 1..values.size { values[i - 1] < values[i] }
   claim is_rising(values)
-
-  prove every j in 0..values.size {
-    every i in 0..j { values[i] < values[j] }
-  }
 }
 
 pub proof fn sorted_step_by_step(values: [Int]) {
   require every i in 0..values.size - 1 { values[i] <= values[i + 1] }
   claim is_sorted(values)
-
-  prove every j in 0..values.size {
-    every i in 0..j { values[i] <= values[j] }
-  }
 }
 
 // Whether a list has each of its own indexes.
@@ -97,11 +74,7 @@ pub fn ranks_of(indexes: [Int]) -> List<Size> {
   claim result.size == indexes.size and every index, rank in result { indexes.get(rank) == index }
 
   var ranks: List<Size> = List.filled(indexes.size, 0)
-  for rank, index in indexes {
-    invariant every done in 0..rank { indexes.get(ranks[indexes[done]]) == indexes[done] }
-
-    ranks[index] = rank
-  }
+  for rank, index in indexes { ranks[index] = rank }
 
   ranks
 }

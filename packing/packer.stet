@@ -94,17 +94,6 @@ fn Nation.plan(
   var planner = Planner.new(shapes.size()), row = Row {}, plan = Plan {}, batch = Batch.new()
   for street in start..end {
     invariant batch.stored.size == street - start
-    invariant every at, stored in batch.stored {
-      is_planned(
-        stored,
-        start + at,
-        @row(start + at),
-        plot_ids,
-        shapes,
-        serial_totals.values(),
-        directory,
-      )
-    }
 
     @read(street, edit row)
     renumber(plot_ids, edit row.stretches)
@@ -154,9 +143,6 @@ fn Census.of(nation: Nation, start: Size, end: Size) -> Census {
 
   var uses = Uses.new(nation.log.kinds.size), street_sizes = List<Int>(), row = Row {}
   for street in start..end {
-    invariant street_sizes == nation.sizes(start, street)
-    invariant every done in start..street { are_among(nation.row(done).stretches, uses.kinds) }
-
     nation.read(street, edit row)
     street_sizes.push(count_uses(row.stretches, nation.log, edit uses))
   }
@@ -172,12 +158,7 @@ inline fn count_uses(stretches: [Stretch], log: RowLog, edit uses: Uses) -> Int 
   }
 
   var size = 0
-  for _done, stretch in stretches {
-    invariant size == size_of(stretches[.._done], log) and are_among(stretches[.._done], uses.kinds)
-    invariant every kind: Size {
-      if (old uses.kinds).has(kind) { uses.kinds.has(kind) }
-    }
-
+  for stretch in stretches {
     uses.add(stretch.plot, stretch.length)
     size += stretch.length * log.kinds.key_at(stretch.plot).size
   }
@@ -191,20 +172,8 @@ fn total_uses(kind_count: Size, counts: [Census]) -> Uses {
   }
 
   var uses = Uses.new(kind_count)
-  for _done, census in counts {
-    invariant every at in 0.._done {
-      every kind in counts[at].kinds { uses.kinds.has(kind) }
-    }
-
-    for index, used in census.kinds {
-      invariant every at in 0.._done {
-        every kind in counts[at].kinds { uses.kinds.has(kind) }
-      }
-
-      invariant every at in 0..index { uses.kinds.has(census.kinds[at]) }
-
-      uses.add(used, census.use_counts[index])
-    }
+  for census in counts {
+    for index, used in census.kinds { uses.add(used, census.use_counts[index]) }
   }
 
   uses
@@ -229,7 +198,6 @@ fn catalog(log: RowLog, counts: [Census]) -> (Plots, List<Size>) {
     }
 
     units = log.kinds.key_at(kind).map(Unit.of)
-    prove codes_of(units) == units_in(log.kinds, kind)
     ids[kind] = drafts.add(units, uses.counts[kind])
   }
 

@@ -82,10 +82,7 @@ pub fn Planner.plan(edit self, row: Row, shapes: Shapes, edit plan: Plan) {
           and run_plot == latest_run(plan.marks)
 
         mark = Mark { kind, position: position + step, plot, before: before + step * units }
-        proof {
-          count_stretch(all, counts, position, position + step, plot)
-          marks.mark_gives_more(plan.marks, mark, all, counts)
-        }
+        proof count_stretch(all, counts, position, position + step, plot)
 
         plan.marks.push(mark)
       }
@@ -95,15 +92,11 @@ pub fn Planner.plan(edit self, row: Row, shapes: Shapes, edit plan: Plan) {
       proof marks.mark_gives_more(plan.marks, mark, all, counts)
       plan.marks.push(mark)
       proof marks.run_gives_more(plan.marks, all, counts, position + 1, position + stretch.length)
-    } else {
-      proof marks.run_gives_more(plan.marks, all, counts, position, position + stretch.length)
     }
 
     position += stretch.length
     before += stretch.length * units
   }
-
-  prove plan.row() == all by { unfold give_start_of(plan.marks, all, counts, position) }
 }
 
 // Sets `cover` to the plot of the run that each stretch is in. A run always starts at a stretch of

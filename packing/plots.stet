@@ -96,11 +96,6 @@ fn split(units: [Unit], edit layout_ids: Map<List<Door>, Size>) -> List<Building
 
   var buildings = List<Building>(), start = 0
   while start < units.size {
-    invariant are_numbered(layout_ids)
-      and are_layouts(doors_of(layout_ids))
-      and keeps_keys(layout_ids, old layout_ids)
-    invariant 0 <= start <= units.size and is_plot(buildings, layout_ids.size)
-    invariant units_of(buildings, doors_of(layout_ids)) == codes_of(units)[..start]
     invariant if buildings.last() is some(last) and start < units.size {
       last.letter < units[start].letter
     }
@@ -112,8 +107,6 @@ fn split(units: [Unit], edit layout_ids: Map<List<Door>, Size>) -> List<Building
     building = Building { letter, layout: id_of(doors, edit layout_ids) }
     proof {
       new_layouts_dont_count(buildings, earlier, doors_of(layout_ids))
-      prove units_of(buildings + [building], doors_of(layout_ids))
-        == codes_of(units)[..start - added.size] + lettered(letter, added)
     }
 
     buildings.push(building)
@@ -130,17 +123,7 @@ inline fn first_doors(units: [Unit], start: Size) -> List<Door> {
   claim start + result.size == units.size or units[start].letter < units[start + result.size].letter
 
   var end = start + 1
-  while end < units.size and units[end].letter == units[start].letter {
-    invariant start < end <= units.size
-      and every at in start..end { units[at].letter == units[start].letter }
-
-    end += 1
-  }
-
-  prove end == units.size or codes_of(units)[start] < codes_of(units)[end]
-  prove every at in start..end {
-    codes_of(units)[at] == code_of(units[start].letter, units[at].door)
-  }
+  while end < units.size and units[end].letter == units[start].letter { end += 1 }
 
   units[start..end].map(unit => unit.door)
 }
@@ -174,9 +157,6 @@ fn commonest_first(uses: [Int], count: Size) -> List<Int> {
   claim result.size == count and order.is_shuffle(result) and result[vacant] == vacant
 
   var others = List.filled_by(count - lone_house - 1, at => lone_house + 1 + at)
-  prove every id in lone_house + 1..count { others.has(id) } by {
-    prove others[id - lone_house - 1] == id
-  }
 
   others.sort_by_int(draft_id => -uses[draft_id])
   [vacant, lone_house] + others
@@ -293,7 +273,6 @@ pub fn Plots.unit_at(self, plot: Size, index: Size) -> Unit {
 
   (start, end) = @building_totals.range(plot)
   total = @unit_totals.at(start) + index
-  proof size_of_plot(self, plot)
   building = @unit_totals.find_range(start, end, total)
   proof building_has(self, plot, building)
   door = @layouts.door_at(@layout_ids.at(building), total - @unit_totals.at(building))
@@ -312,7 +291,6 @@ pub fn Plots.doors(self, plot: Size, letter: LetterCode) -> List<Door>? {
   }
 
   building = try @find_building(plot, letter)
-  proof building_has(self, plot, building)
   @layouts.doors(@layout_ids.at(building))
 }
 
@@ -339,10 +317,7 @@ fn Plots.find_building(self, plot: Size, letter: LetterCode) -> Size? {
   }
 
   (start, end) = @building_totals.range(plot)
-  proof {
-    letters_rise(self, plot)
-    bits.packed_reads(@letters)
-  }
+  proof letters_rise(self, plot)
 
   building = bits.partition_point(start, end, index => @letters.at(index) < letter)
   if building < end and @letters.at(building) == letter { building } else { none }

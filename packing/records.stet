@@ -186,13 +186,7 @@ inline fn write_narrow(header: [u64; 2], plan: Plan, edit bytes: List<u8>) {
   }
 
   write_numbers(header, edit bytes)
-  spec with_header = bytes
   words.write(plan, edit bytes)
-  proof {
-    number_is_kept(bytes, with_header, old bytes.size, 0)
-    number_is_kept(bytes, with_header, old bytes.size, 8)
-    prove bytes[old bytes.size..][narrow_header_size..] == bytes[with_header.size..]
-  }
 }
 
 fn write_wide(plan: Plan, first_serial: Size, id: Size, hash: u64, edit bytes: List<u8>) {
@@ -200,7 +194,6 @@ fn write_wide(plan: Plan, first_serial: Size, id: Size, hash: u64, edit bytes: L
   claim Stored { plan, first_serial, id, hash, bytes: bytes[old bytes.size..] }.is_wide()
 
   var writer = Writer.new()
-  spec blank = writer
   runs.write(plan, edit writer)
   fields = [
     u64(tag_of(hash) << Field.tag.shift),
@@ -210,12 +203,9 @@ fn write_wide(plan: Plan, first_serial: Size, id: Size, hash: u64, edit bytes: L
     u64(writer.bit_count),
   ]
   write_numbers(fields, edit bytes)
-  spec with_header = bytes
   bytes.extend(writer.bytes[..writer.bit_count.ceil_div(8)])
   proof {
     own = bytes[old bytes.size..]
-    unfold writer.has_written(blank, runs.sections_of(plan))
-    bits.copy_has_bits(own, wide_header_size, writer.bytes, writer.bit_count)
     bits.sections_are_kept(
       own,
       8 * wide_header_size,
@@ -224,9 +214,6 @@ fn write_wide(plan: Plan, first_serial: Size, id: Size, hash: u64, edit bytes: L
       0,
       runs.sections_of(plan),
     )
-    prove every at, number in fields { own.load_le64(8 * at) == number } by {
-      number_is_kept(bytes, with_header, old bytes.size, 8 * at)
-    }
   }
 }
 
@@ -234,12 +221,7 @@ inline fn write_numbers(numbers: [u64], edit bytes: List<u8>) {
   claim bytes.size == old bytes.size + 8 * numbers.size and bytes[..old bytes.size] == old bytes
   claim every at, number in numbers { bytes.load_le64(old bytes.size + 8 * at) == number }
 
-  for _done, number in numbers {
-    invariant bytes.size == old bytes.size + 8 * _done and bytes[..old bytes.size] == old bytes
-    invariant every at in 0.._done { bytes.load_le64(old bytes.size + 8 * at) == numbers[at] }
-
-    bytes.put_le64(number)
-  }
+  for number in numbers { bytes.put_le64(number) }
 }
 
 // A view of a record, and of the bytes that follow it.

@@ -109,7 +109,6 @@ pub fn Row.append(edit self, odd: Row) {
   @sides.odd = odd.sides.odd
   for _done, stretch in odd.stretches {
     invariant @plots() == (old self).plots() + unrolled(odd.stretches[.._done])
-    invariant @sides.even == old @sides.even and @sides.odd == odd.sides.odd
     invariant every count: Size {
       if are_stretches(old @stretches, count) and are_stretches(odd.stretches, count) {
         are_stretches(@stretches, count)
@@ -146,12 +145,7 @@ pub fn Row.save(self, edit log: List<u8>) {
   claim log == old log + @encoding()
 
   write_pair(@sides.even, @sides.odd, edit log)
-  for _done, stretch in @stretches {
-    invariant log
-      == old log + pair_encoding(@sides.even, @sides.odd) + encoding_of(@stretches[.._done])
-
-    write_pair(stretch.plot, stretch.length, edit log)
-  }
+  for stretch in @stretches { write_pair(stretch.plot, stretch.length, edit log) }
 }
 
 // Becomes the row that `save` wrote at `start`.
@@ -161,12 +155,6 @@ pub fn Row.restore(edit self, log: [u8], start: Size, saved: ProofOnly<Row>) {
   claim self == saved
 
   var at: Int = start
-  proof halves_appear(
-    log,
-    pair_encoding(saved.sides.even, saved.sides.odd),
-    encoding_of(saved.stretches),
-    start,
-  )
   (even, odd) = read_pair(log, edit at, proof_only((saved.sides.even, saved.sides.odd)))
   spec first = at
   @sides = Sides { even, odd }
@@ -199,12 +187,6 @@ inline fn write_pair(first: Size, second: Size, edit log: List<u8>) {
 inline fn read_pair(log: [u8], edit at: Int, saved: ProofOnly<(Size, Size)>) -> (Size, Size) {
   proved require appears_at(log, pair_encoding(saved.0, saved.1), at)
   claim result == saved and at == old at + pair_encoding(saved.0, saved.1).size
-
-  proof {
-    halves_appear(log, leb128.encoding(saved.0), leb128.encoding(saved.1), at)
-    number_reads_back(log, saved.0, at)
-    number_reads_back(log, saved.1, at + leb128.encoding(saved.0).size)
-  }
 
   first = read_number(log, edit at)
   (first, read_number(log, edit at))

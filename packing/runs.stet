@@ -390,7 +390,6 @@ pub fn Runs.visit_closest(self, number: u32, shapes: Shapes, visit: fn(Occupied)
 
   (start, end) = @sides.range(number)
   side = (@spot_at(start, shapes).before, @spot_at(end, shapes).before)
-  proof tallies.count_grows(@row(), shapes.counts(), end, @sides.size())
   target = start + Int(number / 2)  // This may be past the end of the side.
   split = @spot_at(min(target, end), shapes).before
 
@@ -432,7 +431,6 @@ inline fn Runs.plain_start(self, runs: Size, exceptions: Size, shapes: Shapes) -
     and result.plot == start.plot
     and result.before == start.before
 
-  proof start_is_in_range(self, shapes.counts(), runs, exceptions)
   run = if runs > 0 { @runs.at(runs - 1) } else { Spot { position: 0, plot: vacant, before: 0 } }
   if exceptions == 0 or @exceptions.positions.at(exceptions - 1) < run.position { return run }
 
@@ -508,12 +506,12 @@ inline fn Runs.merge(self, total: Size, shapes: Shapes, edit marks: List<Mark>) 
   var tally = Tally {}
   proof tally_starts(@sides.size(), shapes.counts())
   for _done in 0..@runs.positions.size + @gaps.size + @exceptions.positions.size {
+    // The marks so far have the plain street's running totals, and the tally carries those on.
+    invariant tally.sums_up(marks, @sides.size(), shapes.counts())
     invariant runs + gaps + exceptions == _done and @has_first(marks, runs, gaps, exceptions)
     invariant is_next(next_run, @runs.positions, runs) and is_next(next_gap, @gaps, gaps)
     invariant is_next(next_exception, @exceptions.positions, exceptions)
     invariant may_follow(marks, :run, next_run) and may_follow(marks, :gap, next_gap)
-    invariant may_follow(marks, :exception, next_exception)
-    invariant tally.sums_up(marks, @sides.size(), shapes.counts())
 
     position = min(next_run, min(next_gap, next_exception))
     if position >= @sides.size() { return false }
@@ -542,14 +540,6 @@ inline fn Runs.merge(self, total: Size, shapes: Shapes, edit marks: List<Mark>) 
       mark = Mark { kind, position, plot: spot.plot, before }
       tally_is_exact(tally, marks, @sides.size(), shapes.counts(), position)
       tally_moves_on(tally, marks, mark, @sides.size(), shapes.counts())
-      one_more_is_merged(
-        self,
-        marks,
-        mark,
-        runs - Int(kind is :run),
-        gaps - Int(kind is :gap),
-        exceptions - Int(kind is :exception),
-      )
     }
 
     tally = Tally {

@@ -86,13 +86,9 @@ fn shape_of(plot: Size, plots: Plots, layout_grids: [Grid?]) -> Shape {
   var letters: u32 = 0, is_regular = true, grid = grids.empty
   (start, end) = plots.buildings(plot)
   spec units = plots.expanded(plot)
-  proof {
-    size_of_plot(plots, plot)
-    nothing_makes_up_nothing()
-  }
+  proof size_of_plot(plots, plot)
 
   for id in start..end {
-    invariant 0 <= plots.offset(plot, id) <= units.size
     invariant if id == start {
       letters == 0
     } else {
@@ -105,19 +101,15 @@ fn shape_of(plot: Size, plots: Plots, layout_grids: [Grid?]) -> Shape {
     building = plots.building(id)
     proof {
       building_has(plots, plot, id)
-      building_adds_letter(plots, plot, id, letters)
       layouts.doors_rise(plots.layouts, building.layout)
       prove letters < 1 << building.letter
       prove letters | u32(1) << building.letter < 2 << building.letter
       if is_regular and layout_grids.get(building.layout) is some(some(added)) {
         if building.letter == 0 {
-          prove units[..plots.offset(plot, id + 1)] == plots.layouts.expanded(building.layout)
           grid_makes_up(added, units[..plots.offset(plot, id + 1)])
         } else {
           if added.size == 1 and added.door(0) == 0 {
             one_more_house(grid, letters, units[..plots.offset(plot, id)], building.letter)
-            prove units[..plots.offset(plot, id + 1)]
-              == units[..plots.offset(plot, id)] + [code_of(building.letter, 0)]
           }
         }
       }
@@ -229,10 +221,6 @@ inline fn apartments_in(grid: Grid) -> List<Number> {
   skipped = Int(grid.door_at(0) == 0)
   found =
     List.filled_by(grid.size - skipped, at => numbers.number_of(grid.door_at(at + skipped) - 1))
-  prove every at, apartment in found { grid.door(at + skipped) == layouts.door_of(apartment) }
-  prove every index in skipped..grid.size {
-    grid.door(index) == layouts.door_of(found[index - skipped])
-  }
 
   found
 }

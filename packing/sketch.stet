@@ -51,8 +51,6 @@ pub spec fn Sketch.is_ready(self) -> Bool {
 pub proof fn blank_has_nothing(sketch: Sketch) {
   require sketch.is_valid(), sketch.is_blank()
   claim every entry: Entry { not sketch.has(entry) }
-
-  prove every number: u32 { Row {}.plot_of(number) == vacant }
 }
 
 pub fn Sketch.new() -> Sketch {
@@ -170,9 +168,6 @@ pub fn Sketch.move_to_log(edit self) -> Size {
   if not @loose.is_empty() { @sort() }
   @close_plot()
   @halves.edit_two(0, 1, (edit even, edit odd) => even.append(odd))
-  prove every entry: Entry { @log.row_has(@halves[0], entry) == (old self).has(entry) } by {
-    cases entry.number % 2
-  }
 
   start = @log.push(@halves[0])
   @halves[0].clear()
@@ -193,10 +188,6 @@ fn Sketch.sort(edit self) {
   }
 
   for _done, next in entries {
-    invariant @is_valid()
-      and @loose.is_empty()
-      and @log.extends(old @log)
-      and (_done == 0 or not @units.is_empty())
     invariant _done == entries.size or @is_all_before(entries[_done])
     invariant every entry: Entry { @has(entry) == entries[.._done].has(entry) }
 
@@ -207,9 +198,7 @@ fn Sketch.sort(edit self) {
 fn Sketch.take_apart(edit self) -> List<Entry> {
   proved require @is_valid()
   claim @is_valid() and @is_blank() and identical(@log, old @log)
-  claim every entry: Entry { result.has(entry) == (old self).has(entry) } by {
-    prove (old @halves)[1 - entry.number % 2].plot_of(entry.number) == vacant
-  }
+  claim every entry: Entry { result.has(entry) == (old self).has(entry) }
 
   var entries = @loose.take()
   spread_plot(@number, @units, edit entries)

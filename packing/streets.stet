@@ -29,6 +29,8 @@ pub type Streets {
   records: List<u8>,
   starts: Packed,   // For each street, where its record starts.
   buckets: Packed,  // For each bucket and then for the end, where its first record starts.
+
+  // For each street, its record and what that was made from. Only proofs have these.
   pub readonly stored: ProofOnly<List<Stored>>,
 }
   claim agree(@stored, @directory, @serial_totals.values(), @shapes.counts())
@@ -94,7 +96,6 @@ pub fn Streets.of(
 pub inline fn Streets.address_count(self) -> Size {
   claim result == @serial_totals.values()[@stored.size]
 
-  proof bits.packed_reads(@serial_totals)
   @serial_totals.at(@directory.size())
 }
 
@@ -156,7 +157,6 @@ pub inline fn Streets.find_serial(self, serial: Size) -> Record {
   @starts.prefetch(first)
   @starts.prefetch(last)
   id = @serial_totals.find_range(first, last + 1, serial)
-  prove id == order.owner(@serial_totals.values(), serial)
   proof record_is_at_start(self, id)
   start = @starts.at(id)
   prefetch(@records, start + cache_line_size, 2)

@@ -53,13 +53,12 @@ pub fn Tables.of(loaded: Streets) -> Tables {
 
   count = loaded.directory.size()
   parts = ranges.map_ranges(count, (start, end) => Part.of(loaded, start, end))
-  spec all_parts = parts
   var whole = Part { writer: Writer.new(), totals: [0] }
   for _done, part in take parts {
+    // Each street of the ranges so far can be read from where its total says.
     invariant whole.has_streets(loaded, 0, ranges.cut(count, _done))
 
     spec earlier = whole
-    prove part == all_parts[_done]
     whole.append(part)
     proof parts_join(
       earlier,
@@ -96,8 +95,6 @@ fn Part.of(loaded: Streets, start: Size, end: Size) -> Part {
 
   var part = Part { writer: Writer.new(), totals: [0] }, plan = Plan {}
   for street in start..end {
-    invariant part.has_streets(loaded, start, street)
-
     spec earlier = part
     loaded.read_plan(street, edit plan)
     runs.write(plan, edit part.writer)
@@ -172,7 +169,6 @@ fn Tables.read_batch(self, start: Size, end: Size, shapes: Shapes) -> Batch? {
     }
 
     invariant batch.stored.size == street - start
-    invariant every at, stored in batch.stored { @has_street(start + at, stored.plan) }
 
     (first_bit, end_bit) = @bit_totals.range(street)
     (first_serial, end_serial) = @serial_totals.range(street)

@@ -62,9 +62,6 @@ pub proof fn totals_follow_positions(row: [Int], counts: [Int], index: Int, posi
   require 0 <= index < count_all(row, counts)
   claim (count_before(row, counts, position) <= index)
     == (position <= position_with(row, counts, index))
-
-  count_grows(row, counts, position, position_with(row, counts, index))
-  count_grows(row, counts, position_with(row, counts, index), position)
 }
 
 // Plots of one kind can be counted by multiplying.

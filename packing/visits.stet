@@ -50,20 +50,8 @@ pub fn Visits.add(edit self, town: Text, street: Text, start: Size, log: ProofOn
           or (name.town == town and name.street == street and log.has(start, entry)))
     }
   } by {
-    one_more_visit(
-      (old @towns).get(town) else [],
-      Visit { name: @street_names.position(street) else 0, start },
-      log,
-      @street_names.position(name.street) else -1,
-      entry,
-    )
     prove name.street == street
       or @street_names.position(name.street) == (old @street_names).position(name.street)
-    if (old @towns).get(name.town) is some(visits) {
-      prove not any_has(visits, log, old @street_names.size, entry)
-    }
-
-    prove not any_has([], log, @street_names.position(name.street) else -1, entry)
   }
 
   id = id_in(edit @street_names, street)
@@ -88,7 +76,6 @@ pub fn Visits.sort(take self, edit sketch: Sketch) -> (Directory, List<Size>) {
   town_order = order.ranks_of(town_ranks)
   var sorted = Sorted { town_ids: [], street_ids: [], starts: [] }
   for rank, town in town_order {
-    invariant sketch.is_ready() and sketch.log.extends(old sketch.log)
     invariant sorted.is_valid(sketch.log, rank, street_ranks.size)
     invariant every key: Ranked {
       sorted.has(sketch.log, key)
@@ -109,9 +96,6 @@ pub fn Visits.sort(take self, edit sketch: Sketch) -> (Directory, List<Size>) {
     }
   } by {
     town_rank = rank_of(all_towns, town_list, town_ranks, name.town, @towns.position(name.town))
-    prove every at, other in street_list {
-      (other == name.street) == (@street_names.position(name.street) == at)
-    }
 
     street_rank = rank_of(
       all_streets,
@@ -121,13 +105,6 @@ pub fn Visits.sort(take self, edit sketch: Sketch) -> (Directory, List<Size>) {
       @street_names.position(name.street),
     )
     key = Ranked { town: town_rank, street: street_rank, entry }
-    prove every id in 0..directory.size() {
-      (directory.town(id) == name.town) == (sorted.town_ids[id] == town_rank)
-    }
-
-    prove every id in 0..directory.size() {
-      (directory.street(id) == name.street) == (sorted.street_ids[id] == street_rank)
-    }
 
     directory_finds_key(directory, sorted, sketch.log, name, key)
     ranks_find_key(self, old sketch.log, town_order, town_ranks, street_ranks, name, key)
@@ -141,9 +118,6 @@ fn by_rank(visits: [Visit], ranks: [Size]) -> List<Visit> {
   claim are_ranked(result, visits, ranks)
 
   var ranked = visits.map(visit => Visit { name: ranks[visit.name], start: visit.start })
-  prove every at, visit in visits {
-    ranks.get(visit.name) == ranked[at].name and visit.start == ranked[at].start
-  }
 
   ranked.sort_by_int(visit => visit.name)
   ranked
@@ -168,12 +142,12 @@ fn Sorted.add_town(
 
   var first = 0
   while first < visits.size {
+    // The new streets have just the addresses of the visits so far.
+    invariant @has_added(sketch.log, old self, old sketch.log, town, visits[..first])
     invariant 0 <= first <= visits.size and sketch.is_ready() and sketch.log.extends(old sketch.log)
-    invariant @is_valid(sketch.log, town + 1, name_count)
     invariant first == visits.size
       or @town_ids.last() != town
       or @street_ids[@starts.size - 1] < visits[first].name
-    invariant @has_added(sketch.log, old self, old sketch.log, town, visits[..first])
 
     name = visits[first].name
     end = end_of_street(visits, first)
@@ -228,12 +202,8 @@ fn merge(visits: [Visit], edit sketch: Sketch) -> Size {
   if visits is [only] { return only.start }
 
   var row = Row {}
-  proof blank_has_nothing(sketch)
   for visit in visits.first_items(lookahead) { sketch.log.prefetch(visit.start) }
   for at, visit in visits {
-    invariant sketch.is_valid()
-      and (at == 0 or not sketch.is_blank())
-      and identical(sketch.log, old sketch.log)
     invariant every entry: Entry {
       sketch.has(entry) == any done in 0..at { (old sketch.log).has(visits[done].start, entry) }
     }

@@ -150,8 +150,6 @@ pub fn Words.read_plan(self, total: Size, edit plan: Plan) {
   (plan.sides, plan.total) = (@sides, total)
   plan.marks.clear()
   for index in 0..@count {
-    invariant plan.marks == @marks()[..index]
-
     word = @word(index)
     plot = @plot_in(word)
     kind: Kind = if word & 1 == 1 { :run } else if plot == vacant { :gap } else { :exception }
@@ -181,8 +179,6 @@ inline fn Words.search(self, is_early: fn(u32) -> Bool) -> Search {
     runs = masks.bitmask_x64(lane => @word(lane) & 1 == 1)
   }
 
-  prove every lane in 0..@count { has_bit(early, lane) == is_early(@word(lane)) }
-  prove every lane in 0..@count { has_bit(runs, lane) == (@word(lane) & 1 == 1) }
   proof first_zero(early, @count)
   Search { passed: (~early | (u64(1) << @count)).trailing_zeros(), runs }
 }
@@ -256,7 +252,6 @@ pub inline fn Words.spot_of(self, index: Size, shapes: Shapes) -> Spot {
   proof {
     offset = index - tallies.count_before(@row(), shapes.counts(), position)
     prove plot == @row()[position]
-    prove index - start < 1 << 32
     division_is_unique(index - start, units, position - @position_in(mark), offset)
   }
 

@@ -1,27 +1,10 @@
 part of bits
 
-proof fn field_reads(column: Column, index: Int) {
-  require column.is_readable(), 0 <= index < column.size
-  claim column.at(index) returns _
-
-  mul_monotonic(index, column.size, column.width)
-}
-
 pub proof fn column_reads(column: Column) {
   claim if column.is_readable() {
     every i in 0..column.size {
       column.at(i) returns _ and column.at(i) == column.values()[i]
     }
-  } by {
-    prove every i in 0..column.size { column.at(i) returns _ } by { field_reads(column, i) }
-  }
-}
-
-pub proof fn packed_reads(packed: Packed) {
-  claim every i in 0..packed.size {
-    packed.at(i) returns _ and packed.at(i) == packed.values()[i]
-  } by {
-    field_reads(packed.column(), i)
   }
 }
 
@@ -60,7 +43,6 @@ pub proof fn fields_are_kept(
     number_at(bytes, offset + first_bit + i * width, width)
       == number_at(part, first_bit + i * width, width)
   } by {
-    mul_monotonic(i + 1, count, width)
     number_is_kept(bytes, offset, part, bit_count, first_bit + i * width, width)
   }
 }
@@ -75,8 +57,6 @@ pub proof fn number_is_kept(
 ) {
   require has_bits(bytes, offset, part, bit_count), 0 <= first_bit, first_bit + width <= bit_count
   claim number_at(bytes, offset + first_bit, width) == number_at(part, first_bit, width)
-
-  low_bits.same_bits_give_same_number(bytes, offset + first_bit, part, first_bit, width)
 }
 
 proof fn one_more_field(bytes: [u8], first_bit: Int, width: Int, count: Int) {
@@ -111,16 +91,12 @@ proof fn store_adds_field(
   byte_of_load(bytes, at, end / 8)
   low_bits.field_is_number(word, bytes, 8 * at, used, width)
   prove (word >> used) & low_bits.low_mask(width) == value by bits
-  prove every i in 0..used { bit_at(bytes, 8 * at + i) == bit_at(earlier, 8 * at + i) } by {
-    prove has_bit(word, i) == has_bit(u64(earlier[at]), i) by bits
-  }
-
-  prove every i in 0..8 * at { bit_at(bytes, i) == bit_at(earlier, i) }
+  prove every i in 0..used { bit_at(bytes, 8 * at + i) == bit_at(earlier, 8 * at + i) }
 }
 
 proof fn byte_of_load(bytes: [u8], at: Size, index: Int) {
   require at + 8 <= bytes.size, 0 <= index < 8
-  claim bytes[at + index] == (bytes.load_le64(at) >> (index * 8)) & 255 by { cases index }
+  claim bytes[at + index] == (bytes.load_le64(at) >> (index * 8)) & 255
 }
 
 pub proof fn shortcuts_surround(shortcuts: Shortcuts, totals: [Int], value: Size) {
@@ -132,14 +108,6 @@ pub proof fn shortcuts_surround(shortcuts: Shortcuts, totals: [Int], value: Size
     <= order.owner(totals, value)
     <= shortcuts.range(value).1
     < totals.size - 1
-
-  unfold shortcuts.are_for(totals)
-  sample = value >> shortcuts.shift
-  prove sample << shortcuts.shift <= value < (sample + 1) << shortcuts.shift
-  prove sample + 1 < shortcuts.items.size
-  packed_reads(shortcuts.items)
-  prove is_nearest(totals, shortcuts.items.values()[sample], sample << shortcuts.shift)
-  prove is_nearest(totals, shortcuts.items.values()[sample + 1], (sample + 1) << shortcuts.shift)
 }
 
 pub proof fn fields_fit(bytes: [u8], first_bit: Int, width: Width, count: Int, widest: Width) {

@@ -12,20 +12,6 @@ pub proof fn batch_is_stored(batches: [Batch], index: Int) {
   if index < batches.size - 1 { batch_is_stored(batches[..batches.size - 1], index) }
 }
 
-proof fn record_is_in_batch(stored: [Stored], index: Int) {
-  spec start = stored[..index].flat_map(record => record.bytes).size
-  spec end = stored[..index + 1].flat_map(record => record.bytes).size
-  spec bytes = stored.flat_map(record => record.bytes)
-
-  require 0 <= index < stored.size
-
-  claim end == start + stored[index].bytes.size
-    and end <= bytes.size
-    and bytes[start..end] == stored[index].bytes
-
-  if index < stored.size - 1 { record_is_in_batch(stored[..stored.size - 1], index) }
-}
-
 // How many bytes of the first `count` records belong in a bucket.
 spec fn bytes_in(all: [Stored], count: Int, bucket: Int, bucket_count: Size) -> Int {
   decreases count
@@ -105,9 +91,6 @@ proof fn more_is_covered(all: [Stored], starts: [Int], start: Int, at: Int) {
   claim if is_covered(all, starts, at) or start <= at < start + all[starts.size].bytes.size {
     is_covered(all, starts + [start], at)
   }
-
-  prove (starts + [start])[starts.size] == start
-  prove every id in 0..starts.size { (starts + [start])[id] == starts[id] }
 }
 
 proof fn one_more_is_placed(
@@ -132,16 +115,10 @@ proof fn one_more_is_placed(
   own = bucket_of(all[starts.size].hash, earlier.size)
   unfold leave_free(all, starts, bounds, earlier)
   bytes_grow(all, starts.size + 1, own, free.size)
-  prove earlier[own].0 <= start and start + all[starts.size].bytes.size <= earlier[own].1
   prove every id in 0..starts.size {
     starts[id] + all[id].bytes.size <= start or start + all[starts.size].bytes.size <= starts[id]
-  } by {
-    cases bucket_of(all[id].hash, free.size) < own, bucket_of(all[id].hash, free.size) > own
   }
 
-  prove are_apart(all, starts + [start], bounds)
-  prove is_room_for_rest(all, starts.size + 1, bounds, free)
-  prove avoid(all, starts + [start], free)
   prove every other, room in free {
     every at in bounds[other]..bounds[other + 1] {
       room.0 <= at < room.1 or is_covered(all, starts + [start], at)
@@ -154,14 +131,6 @@ proof fn one_more_is_placed(
 proof fn none_is_free(all: [Stored], starts: [Int], bounds: [Int], free: [(Int, Int)]) {
   require leave_free(all, starts, bounds, free), starts.size == all.size
   claim are_placed(all, starts, bounds)
-
-  unfold leave_free(all, starts, bounds, free)
-  prove every at in 0..bounds[bounds.size - 1] { is_covered(all, starts, at) } by {
-    bucket = order.owner(bounds, at)
-    prove 0 <= bucket < free.size
-      and bounds[bucket] <= at < bounds[bucket + 1]
-      and free[bucket].0 == free[bucket].1
-  }
 }
 
 proof fn one_more_is_copied(
@@ -181,10 +150,6 @@ proof fn one_more_is_copied(
   }
 
   claim has_records(bytes, all, starts, id + 1)
-
-  unfold are_placed(all, starts, bounds)
-  unfold has_records(earlier, all, starts, id)
-  prove every other in 0..id { appears_at(bytes, all[other].bytes, starts[other]) }
 }
 
 // Whether no record runs across this byte's start.
@@ -207,15 +172,6 @@ pub proof fn bucket_has(all: [Stored], starts: [Int], bounds: [Int], bucket: Int
           bounds[bucket] <= start <= bounds[bucket + 1] - all[id].bytes.size
         }
       }
-  }
-
-  unfold are_placed(all, starts, bounds)
-  if 0 <= bucket < bounds.size - 1 {
-    prove every id, start in starts {
-      bounds[bucket] <= start or start + all[id].bytes.size <= bounds[bucket]
-    } by {
-      cases bucket_of(all[id].hash, bounds.size - 1) < bucket
-    }
   }
 }
 

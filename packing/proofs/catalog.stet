@@ -105,7 +105,6 @@ proof fn building_is_packed(
     == packed.unit_totals.values()[at] + all_doors[building.layout].size
 
   plot_is_flattened(plots, packed.building_totals.values(), id)
-  prove plots.flat_map(plot => plot)[at] == plots[id][at - packed.first_building(id)]
 }
 
 proof fn packed_plots_are_valid(packed: Plots, plots: [List<Building>], all_doors: [List<Int>]) {
@@ -116,11 +115,8 @@ proof fn packed_plots_are_valid(packed: Plots, plots: [List<Building>], all_door
   (totals, units) = (packed.building_totals.values(), packed.unit_totals.values())
   plot_is_flattened(plots, totals, 0)
   order.sorted_step_by_step(totals)
-  prove every at in 1..units.size { units[at - 1] < units[at] } by {
-    building_is_packed(packed, plots, all_doors, order.owner(totals, at - 1), at - 1)
-  }
+  prove every at in 1..units.size { units[at - 1] < units[at] }
 
-  order.rises_step_by_step(units)
   prove every id in 0..plots.size { packed.are_in_order(totals[id], totals[id + 1]) } by {
     buildings_are_in_order(packed, plots, all_doors, id, totals[id + 1])
   }
@@ -141,10 +137,6 @@ proof fn buildings_are_in_order(
   plot_is_flattened(plots, packed.building_totals.values(), id)
   if packed.first_building(id) < end {
     buildings_are_in_order(packed, plots, all_doors, id, end - 1)
-    building_is_packed(packed, plots, all_doors, id, end - 1)
-    if packed.first_building(id) < end - 1 {
-      building_is_packed(packed, plots, all_doors, id, end - 2)
-    }
   }
 }
 
@@ -166,14 +158,11 @@ proof fn buildings_expand(
   claim 0 <= end <= packed.expanded(id).size
     and packed.expanded(id)[..end] == units_of(plots[id][..count], all_doors)
 
-  size_of_plot(packed, id)
   if count > 0 {
     at = packed.first_building(id) + count - 1
     buildings_expand(packed, plots, all_doors, id, count - 1)
     building_is_packed(packed, plots, all_doors, id, at)
     building_has(packed, id, at)
-    prove packed.expanded(id)[packed.offset(id, at)..packed.offset(id, at + 1)]
-      == lettered(packed.letter(at), all_doors[packed.layout(at)])
   }
 }
 
@@ -182,7 +171,6 @@ proof fn packed_plots_read_back(packed: Plots, plots: [List<Building>], all_door
   require plots.size > lone_house, plots[vacant].is_empty()
   claim packed.is_valid()
   claim every id, plot in plots { packed.expanded(id) == units_of(plot, all_doors) } by {
-    size_of_plot(packed, id)
     buildings_expand(packed, plots, all_doors, id, plot.size)
   }
 

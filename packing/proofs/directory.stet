@@ -3,8 +3,6 @@ part of directory
 proof fn span_can_be_read(all: Names, id: Size) {
   require all.is_valid(), id < all.size()
   claim all.span(id) returns _ and all.at(all.span(id)) returns _
-
-  bits.packed_reads(all.byte_totals)
 }
 
 proof fn name_can_be_read(directory: Directory, id: Size) {
@@ -14,25 +12,18 @@ proof fn name_can_be_read(directory: Directory, id: Size) {
     directory.street_ids.values()[id] < directory.streets.size()
   claim directory.name_of(id) returns _
 
-  bits.packed_reads(directory.town_ids)
-  bits.packed_reads(directory.street_ids)
   span_can_be_read(directory.towns, directory.town_ids.at(id))
-  span_can_be_read(directory.streets, directory.street_ids.at(id))
 }
 
 pub proof fn has_a_name(directory: Directory, id: Size) {
   require directory.is_valid(), id < directory.size()
   claim directory.name_of(id) returns _
-
-  prove directory.is_valid_at(id)
 }
 
 pub proof fn names_rise(directory: Directory, first: Size, second: Size) {
   require directory.is_valid(), first < second < directory.size()
   decreases second
   claim directory.name_of(first) < directory.name_of(second)
-
-  prove directory.is_valid_at(second) and directory.is_valid_at(second - 1)
 
   if first < second - 1 { names_rise(directory, first, second - 1) }
 }
@@ -41,9 +32,7 @@ pub proof fn names_are_distinct(directory: Directory, id: Size, name: StreetName
   require directory.is_valid(), id < directory.size()
   claim (directory.id_of(name) == id) == (directory.name_of(id) == name)
 
-  has_a_name(directory, id)
   if directory.id_of(name) is some(other) and other != id {
-    has_a_name(directory, other)
     names_rise(directory, min(id, other), max(id, other))
   }
 }
@@ -60,43 +49,9 @@ spec fn are_joined(text: [u8], totals: [Int], given: [Text]) -> Bool {
     and every id in 0..totals.size - 1 { text[totals[id]..totals[id + 1]] == given[id] }
 }
 
-proof fn one_more_name(text: [u8], totals: [Int], given: [Text]) {
-  spec name = given[totals.size - 1]
-
-  require are_joined(text, totals, given), 0 < totals.size <= given.size, is_utf8(name)
-
-  claim are_joined(text + name, totals + [text.size + name.size], given)
-
-  longer = text + given[totals.size - 1]
-  unfold are_joined(text, totals, given)
-  prove every total in totals { longer.is_boundary(total) }
-  prove every id in 0..totals.size - 1 { longer[totals[id]..totals[id + 1]] == given[id] }
-}
-
 proof fn joined_names_read_back(all: Names, given: [Text]) {
   require are_joined(all.text, all.byte_totals.values(), given), all.size() == given.size
   claim all.is_valid() and every id, name in given { all.spelling(id) == name }
-
-  unfold are_joined(all.text, all.byte_totals.values(), given)
-}
-
-proof fn ids_order_names(directory: Directory, id: Size) {
-  require directory.towns.are_sorted(), directory.streets.are_sorted(), id < directory.size()
-  require are_in_order(
-    directory.town_ids.values(),
-    directory.street_ids.values(),
-    directory.towns.size(),
-    directory.streets.size(),
-  )
-  claim directory.is_valid_at(id)
-
-  name_can_be_read(directory, id)
-  if id > 0 {
-    name_can_be_read(directory, id - 1)
-    prove directory.town(id - 1) < directory.town(id)
-      or (directory.town(id - 1) == directory.town(id)
-        and directory.street(id - 1) < directory.street(id))
-  }
 }
 
 pub proof fn only_one_is_called(directory: Directory, name: StreetName) {
@@ -104,7 +59,6 @@ pub proof fn only_one_is_called(directory: Directory, name: StreetName) {
   claim every id in 0..directory.size() {
     directory.is_called(id, name) == (directory.id_of(name) == id)
   } by {
-    has_a_name(directory, id)
     names_are_distinct(directory, id, name)
   }
 }

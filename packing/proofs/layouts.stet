@@ -28,14 +28,8 @@ proof fn door_is(layouts: Layouts, layout: Int, run: Int, index: Int) {
   claim layouts.firsts.values()[run] <= layouts.expanded(layout)[index] <= numbers.number_codes
 
   size_of_layout(layouts, layout)
-  order.owner_is(layouts.door_totals.values(), layouts.doors_before(layout) + index, run)
   prove layouts.expanded(layout)[index] == layouts.door(layouts.doors_before(layout) + index)
   prove layouts.steps.values()[run] > 0 and layouts.last_door(run) <= numbers.number_codes
-  mul_monotonic(
-    steps,
-    layouts.offset(layout, run + 1) - layouts.offset(layout, run) - 1,
-    layouts.steps.values()[run],
-  )
 }
 
 // The run that has one of a layout's doors.
@@ -75,12 +69,10 @@ pub proof fn doors_rise(layouts: Layouts, layout: Int) {
   claim every door in doors { 0 <= door <= numbers.number_codes }
 
   all = layouts.expanded(layout)
-  size_of_layout(layouts, layout)
   prove every i in 1..all.size { all[i - 1] < all[i] } by {
     next_door_is_higher(layouts, layout, i)
   }
 
-  order.rises_step_by_step(all)
   prove every i in 0..all.size { 0 <= all[i] <= numbers.number_codes } by {
     door_is(layouts, layout, layouts.run_of(layout, i), i)
   }
@@ -129,7 +121,6 @@ proof fn only_one_run_has(layouts: Layouts, layout: Int, run: Int, door: Int) {
   }
 
   doors_rise(layouts, layout)
-  size_of_layout(layouts, layout)
   door_is(layouts, layout, run, layouts.offset(layout, run))
   if layouts.has_run(layout, run + 1) {
     door_is(layouts, layout, run + 1, layouts.offset(layout, run + 1))

@@ -1,22 +1,8 @@
 part of log
 
-proof fn stays_logged(
-  row: Row,
-  start: Int,
-  bytes: [u8],
-  more: [u8],
-  kind_count: Int,
-  later_count: Int,
-) {
-  require is_logged(row, start, bytes, kind_count), kind_count <= later_count
-  claim is_logged(row, start, bytes + more, later_count) and start < bytes.size
-}
-
 pub proof fn row_keeps_addresses(log: RowLog, earlier: RowLog, row: Row) {
   require log.extends(earlier), row.is_valid(earlier.kinds.size)
-  claim every entry: Entry { log.row_has(row, entry) == earlier.row_has(row, entry) } by {
-    prove 0 <= row.plot_of(entry.number) < earlier.kinds.size
-  }
+  claim every entry: Entry { log.row_has(row, entry) == earlier.row_has(row, entry) }
 
   rows.plots_are_known(row.stretches, earlier.kinds.size)
 }
@@ -24,8 +10,6 @@ pub proof fn row_keeps_addresses(log: RowLog, earlier: RowLog, row: Row) {
 pub proof fn logged_row_is_valid(log: RowLog, start: Int) {
   require log.rows.has(start)
   claim log.rows[start].is_valid(log.kinds.size) and log.rows[start].sides.size() > 0
-
-  prove is_logged(log.rows[start], start, log.bytes, log.kinds.size)
 }
 
 pub proof fn rows_keep_addresses(log: RowLog, earlier: RowLog) {
@@ -36,7 +20,6 @@ pub proof fn rows_keep_addresses(log: RowLog, earlier: RowLog) {
         and every entry: Entry { log.has(start, entry) == earlier.has(start, entry) }
     }
   } by {
-    logged_row_is_valid(earlier, start)
     row_keeps_addresses(log, earlier, earlier.rows[start])
   }
 }
@@ -52,28 +35,6 @@ spec fn RowLog.has_spread(self, row: Row, end: Int, first: [Entry], entries: [En
   }
 }
 
-proof fn one_more_is_spread(
-  log: RowLog,
-  row: Row,
-  position: Size,
-  first: [Entry],
-  earlier: [Entry],
-  entries: [Entry],
-) {
-  require log.has_spread(row, position, first, earlier),
-    position < min(row.sides.size(), row.plots().size)
-  require every entry: Entry {
-    entries.has(entry)
-      == (earlier.has(entry)
-        or (entry.number == row.sides.number_at(position)
-          and units_in(log.kinds, row.plots()[position]).has(entry.unit)))
-  }
-
-  claim log.has_spread(row, position + 1, first, entries)
-
-  prove row.plot_of(row.sides.number_at(position)) == row.plots()[position]
-}
-
 proof fn vacant_plots_add_nothing(
   log: RowLog,
   row: Row,
@@ -85,12 +46,6 @@ proof fn vacant_plots_add_nothing(
   require log.has_spread(row, start, first, entries), 0 <= start <= end <= row.plots().size
   require every at in start..end { row.plots()[at] == vacant }
   claim log.has_spread(row, end, first, entries)
-
-  prove every number: u32 {
-    if row.sides.position_of(number) is some(at) and start <= at < end {
-      row.plot_of(number) == vacant
-    }
-  }
 }
 
 // A row that isn't empty has an address at its last position.

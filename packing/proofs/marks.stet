@@ -76,21 +76,13 @@ pub proof fn follows_from_mark(
           + (position - mark.position - 1) * units_on(run, counts)
   }
 
-  row = expand(marks, size)
   start = if passed == 0 { 0 } else { marks[passed - 1].position + 1 }
   prove every at in start..position + 1 { plot_at(marks, at) == latest_run(marks[..passed]) } by {
     later_marks_dont_count(marks, passed, at)
     run_goes_on(marks[..passed], at)
   }
 
-  if start <= position {
-    tallies.count_stretch(row, counts, start, position, latest_run(marks[..passed]))
-  }
-
-  if passed > 0 {
-    later_marks_dont_count(marks, passed, start - 1)
-    prove row[start - 1] == marks[passed - 1].plot
-  }
+  if passed > 0 { later_marks_dont_count(marks, passed, start - 1) }
 }
 
 pub proof fn one_more_mark(marks: [Mark], mark: Mark, size: Int, counts: [Int]) {
@@ -101,11 +93,6 @@ pub proof fn one_more_mark(marks: [Mark], mark: Mark, size: Int, counts: [Int]) 
 
   (row, longer) = (expand(marks, size), expand(marks + [mark], size))
   prove every at in 0..mark.position { longer[at] == row[at] }
-  prove every at in 0..mark.position + 1 {
-    count_before(longer, counts, at) == count_before(row, counts, at)
-  } by {
-    tallies.later_plots_dont_count(longer, row, counts, at)
-  }
 }
 
 // Whether the marks give the first `end` plots of a plain street, and none is beyond those.
@@ -122,9 +109,6 @@ pub proof fn mark_gives_more(marks: [Mark], mark: Mark, row: [Int], counts: [Int
   require give_start_of(marks, row, counts, mark.position), are_tallied([mark], row, counts)
   require row[mark.position] == mark.plot
   claim give_start_of(marks + [mark], row, counts, mark.position + 1)
-
-  unfold give_start_of(marks, row, counts, mark.position)
-  prove every at in 0..mark.position + 1 { plot_at(marks + [mark], at) == row[at] }
 }
 
 pub proof fn run_gives_more(marks: [Mark], row: [Int], counts: [Int], start: Int, end: Int) {
@@ -132,7 +116,6 @@ pub proof fn run_gives_more(marks: [Mark], row: [Int], counts: [Int], start: Int
   require every at in start..end { row[at] == latest_run(marks) }
   claim give_start_of(marks, row, counts, end)
 
-  unfold give_start_of(marks, row, counts, start)
   prove every at in start..end { plot_at(marks, at) == row[at] } by { run_goes_on(marks, at) }
 }
 
@@ -187,9 +170,5 @@ pub proof fn sound_plan_is_in_range(plan: Plan, counts: [Int]) {
 
   if plan.marks.is_empty() {
     follows_from_mark(plan.marks, plan.sides.size(), counts, 0, plan.sides.size())
-  }
-
-  prove every mark in plan.marks { mark.before <= plan.total } by {
-    tallies.count_grows(plan.row(), counts, mark.position, plan.sides.size())
   }
 }

@@ -21,25 +21,6 @@ spec fn are_runs_of(runs: [Run], totals: [Int], layouts: [List<Int>]) -> Bool {
     }
 }
 
-proof fn one_more_layout(
-  earlier: [Run],
-  runs: [Run],
-  totals: [Int],
-  layouts: [List<Int>],
-  doors: [Int],
-) {
-  require are_runs_of(earlier, totals, layouts),
-    earlier.size <= runs.size,
-    runs[..earlier.size] == earlier
-  require unrolled(runs[earlier.size..]) == doors, doors.size > 0
-  require every at in earlier.size..runs.size { runs[at].size > 0 and runs[at].step > 0 }
-  claim are_runs_of(runs, totals + [runs.size], layouts + [doors])
-
-  prove every layout in 0..layouts.size {
-    runs[totals[layout]..totals[layout + 1]] == earlier[totals[layout]..totals[layout + 1]]
-  }
-}
-
 spec fn Layouts.has_runs(self, runs: [Run]) -> Bool {
   @firsts.size == runs.size
     and @steps.size == runs.size
@@ -66,11 +47,9 @@ proof fn runs_are_in_order(packed: Layouts, runs: [Run], start: Int, end: Int) {
   if start < end {
     (earlier, all) = (unrolled(runs[start..end - 1]), unrolled(runs[start..end]))
     prove all == earlier + runs[end - 1].doors()
-    prove every at, door in earlier { all[at] == door }
     runs_are_in_order(packed, runs, start, end - 1)
     prove all[earlier.size] == runs[end - 1].first
       and all[all.size - 1] == packed.last_door(end - 1)
-    prove start == end - 1 or packed.last_door(end - 2) < runs[end - 1].first
   }
 }
 
@@ -84,7 +63,6 @@ proof fn runs_expand(packed: Layouts, runs: [Run], layout: Int, end: Int) {
   claim 0 <= packed.offset(layout, end) <= packed.expanded(layout).size
   claim packed.expanded(layout)[..packed.offset(layout, end)] == unrolled(runs[start..end])
 
-  size_of_layout(packed, layout)
   if packed.run_totals.values()[layout] < end {
     runs_expand(packed, runs, layout, end - 1)
     offset = packed.offset(layout, end - 1)
@@ -93,8 +71,6 @@ proof fn runs_expand(packed: Layouts, runs: [Run], layout: Int, end: Int) {
     } by {
       door_is(packed, layout, end - 1, offset + at)
     }
-
-    prove packed.expanded(layout)[offset..packed.offset(layout, end)] == runs[end - 1].doors()
   }
 }
 
@@ -111,9 +87,7 @@ proof fn packed_runs_read_back(packed: Layouts, runs: [Run], layouts: [List<Door
     runs_are_in_order(packed, runs, totals[layout], totals[layout + 1])
   }
 
-  prove packed.is_valid()
   prove every layout, doors in layouts { packed.expanded(layout) == doors } by {
-    size_of_layout(packed, layout)
     runs_expand(packed, runs, layout, totals[layout + 1])
   }
 }

@@ -124,9 +124,6 @@ proof fn counts_agree(row: Row, log: RowLog, plot_ids: [Size], shapes: Shapes, c
     (start, last) = (unrolled(row.stretches[..count - 1]).size, row.stretches[count - 1])
     counts_agree(row, log, plot_ids, shapes, count - 1)
     stretch_is_unrolled(row.stretches, count - 1)
-    unfold is_cataloged(last.plot, log, shapes.plots, plot_ids)
-    prove tallies.units_on(plot_ids[last.plot], shapes.counts())
-      == units_in(log.kinds, last.plot).size
     tallies.count_stretch(
       renumbered(row.plots(), plot_ids),
       shapes.counts(),
@@ -162,17 +159,9 @@ proof fn record_matches_row(
   claim matches(stored.plan, shapes.plots, nation.row(id), nation.log)
 
   row = nation.row(id)
-  unfold is_planned(stored, id, row, plot_ids, shapes, totals, directory)
   logged_row_is_valid(nation.log, nation.starts[id])
-  prove row == nation.log.rows[nation.starts[id]]
   counts_agree(row, nation.log, plot_ids, shapes, row.stretches.size)
-  rows.plots_are_known(row.stretches, nation.log.kinds.size)
-  prove totals[id + 1] == totals[id] + stored.plan.total
 
-  // The last position is never vacant.
-  last = row.sides.size() - 1
-  unfold is_cataloged(row.plots()[last], nation.log, shapes.plots, plot_ids)
-  prove tallies.units_on(stored.plan.row()[last], shapes.counts()) > 0
   prove every number: u32 {
     listing.units_of(stored.plan, shapes.plots, number)
       == units_in(nation.log.kinds, row.plot_of(number))
@@ -209,11 +198,6 @@ proof fn batches_match_rows(
   }
 
   size = nation.starts.size
-  prove every range in 0..batches.size {
-    ranges.cut(size, range) <= ranges.cut(size, range + 1)
-  } by {
-    ranges.cuts_rise(size, range)
-  }
 
   batches_have_all(batches, size)
   prove every id in 0..size {
@@ -247,18 +231,6 @@ proof fn listing_matches_rows(nation: Nation, packed: Streets) {
     every entry: Entry {
       listing.units_at(packed, name, entry.number).has(entry.unit)
         == (packed.directory.id_of(name) is some(id) and nation.log.has(nation.starts[id], entry))
-    }
-  } by {
-    if packed.directory.id_of(name) is some(street) {
-      unfold matches(
-        packed.stored[street].plan,
-        packed.shapes.plots,
-        nation.row(street),
-        nation.log,
-      )
-      prove nation.log.rows.get(nation.starts[street]) == nation.row(street)
-      prove listing.units_at(packed, name, entry.number)
-        == units_in(nation.log.kinds, nation.row(street).plot_of(entry.number))
     }
   }
 }

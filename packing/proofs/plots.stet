@@ -31,12 +31,6 @@ proof fn letters_rise(plots: Plots, plot: Int) {
       plots.letters.values()[i] < plots.letters.values()[j]
     }
   }
-
-  prove plots.are_in_order(plots.first_building(plot), plots.first_building(plot + 1))
-
-  order.rises_step_by_step(
-    plots.letters.values()[plots.first_building(plot)..plots.first_building(plot + 1)]
-  )
 }
 
 // A building's part of its plot's units has its letter, and its layout's doors.
@@ -57,12 +51,8 @@ pub proof fn building_has(plots: Plots, plot: Int, building: Int) {
   claim every i in offset..offset + doors.size {
     plots.expanded(plot)[i] == code_of(plots.letter(building), doors[i - offset])
   } by {
-    order.owner_is(plots.unit_totals.values(), plots.units_before(plot) + i, building)
     prove plots.expanded(plot)[i] == plots.unit(plots.units_before(plot) + i)
   }
-
-  size_of_plot(plots, plot)
-  prove plots.are_in_order(plots.first_building(plot), plots.first_building(plot + 1))
 }
 
 // The building that has one of a plot's units.
@@ -122,8 +112,6 @@ pub proof fn units_rise(plots: Plots, plot: Int) {
   prove every i in 1..units.size { units[i - 1] < units[i] } by {
     next_unit_is_higher(plots, plot, i)
   }
-
-  order.rises_step_by_step(units)
 }
 
 proof fn building_has_door(plots: Plots, plot: Int, building: Int, door: Door) {
@@ -131,18 +119,7 @@ proof fn building_has_door(plots: Plots, plot: Int, building: Int, door: Door) {
   claim plots.layouts.expanded(plots.layout(building)).has(door)
     == plots.expanded(plot).has(code_of(plots.letter(building), door))
 
-  (doors, units) = (plots.layouts.expanded(plots.layout(building)), plots.expanded(plot))
-  (offset, code) = (plots.offset(plot, building), code_of(plots.letter(building), door))
   building_has(plots, plot, building)
   letters_rise(plots, plot)
   only_one_building_has(plots, plot, Unit { letter: plots.letter(building), door })
-  prove every i in 0..doors.size {
-    if doors[i] == door { units[offset + i] == code }
-  }
-
-  prove every i in 0..units.size {
-    if units[i] == code {
-      plots.building_of(plot, i) == building and doors[i - offset] == door
-    }
-  }
 }

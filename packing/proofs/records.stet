@@ -20,8 +20,8 @@ proof fn fields_are_apart(number: u64, field: Field, other: Field, value: Size) 
 
   require value >> field.width == 0, other.at == field.at
 
-  claim if field.within(number) == 0 { field.within(after) == value } by { cases field }
-  claim if other != field { other.within(after) == other.within(number) } by { cases field, other }
+  claim if field.within(number) == 0 { field.within(after) == value }
+  claim if other != field { other.within(after) == other.within(number) }
 }
 
 proof fn number_is_kept(bytes: [u8], earlier: [u8], start: Int, at: Int) {
@@ -113,7 +113,6 @@ pub proof fn reads_back(record: Record, stored: Stored, directory: Directory, co
   require stored.plan.is_sound(counts), stored.plan.total > 0
   claim record.reads_as(stored, directory, counts)
 
-  unfold stored.is_encoded(directory)
   marks.sound_plan_is_in_range(stored.plan, counts)
   if stored.is_wide() {
     wide_reads_back(record, stored, directory, counts)

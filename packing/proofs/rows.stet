@@ -19,14 +19,6 @@ pub proof fn plots_are_known(stretches: [Stretch], plot_count: Int) {
   if stretches.size > 0 { plots_are_known(stretches[..stretches.size - 1], plot_count) }
 }
 
-proof fn halves_appear(log: [u8], first: [u8], second: [u8], at: Int) {
-  require appears_at(log, first + second, at)
-  claim appears_at(log, first, at) and appears_at(log, second, at + first.size)
-
-  prove every k in 0..first.size { log[at + k] == (first + second)[k] }
-  prove every k in 0..second.size { log[at + first.size + k] == (first + second)[first.size + k] }
-}
-
 proof fn stretch_appears(log: [u8], stretches: [Stretch], start: Int, index: Int) {
   require appears_at(log, encoding_of(stretches), start), 0 <= index < stretches.size
   claim appears_at(
@@ -36,14 +28,5 @@ proof fn stretch_appears(log: [u8], stretches: [Stretch], start: Int, index: Int
   )
 
   (earlier, last) = (stretches[..stretches.size - 1], stretches[stretches.size - 1])
-  halves_appear(log, encoding_of(earlier), pair_encoding(last.plot, last.length), start)
   if index < earlier.size { stretch_appears(log, earlier, start, index) }
-}
-
-proof fn number_reads_back(log: [u8], number: Size, at: Int) {
-  require appears_at(log, leb128.encoding(number), at)
-  claim leb128.end(log[at..], 0) == leb128.encoding(number).size
-    and leb128.first(log[at..]) == number
-
-  leb128.reads_back(log[at..], u64(number))
 }

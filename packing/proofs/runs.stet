@@ -36,12 +36,6 @@ spec fn is_searchable(column: Column) -> Bool {
 proof fn totals_are_sorted(spots: Spots, row: [Int], counts: [Int]) {
   require spots.are_tallied(row, counts)
   claim order.is_sorted(spots.totals.values())
-
-  prove every j in 0..spots.totals.size {
-    every i in 0..j { spots.totals.values()[i] <= spots.totals.values()[j] }
-  } by {
-    tallies.count_grows(row, counts, spots.positions.values()[i], spots.positions.values()[j])
-  }
 }
 
 proof fn columns_are_sorted(street: Runs, counts: [Int]) {
@@ -50,22 +44,13 @@ proof fn columns_are_sorted(street: Runs, counts: [Int]) {
   claim is_searchable(street.exceptions.positions), is_searchable(street.exceptions.totals)
   claim is_searchable(street.gaps), order.is_rising(street.gaps.values())
 
-  unfold street.is_sound(counts)
   totals_are_sorted(street.runs, street.row(), counts)
-  totals_are_sorted(street.exceptions, street.row(), counts)
 }
 
 proof fn totals_pass_same(spots: Spots, row: [Int], counts: [Int], index: Int) {
   require spots.are_tallied(row, counts), 0 <= index < count_all(row, counts)
   claim count_up_to(spots.totals.values(), index)
     == count_up_to(spots.positions.values(), position_with(row, counts, index))
-
-  prove every at in 0..spots.totals.size {
-    (spots.totals.values()[at] <= index)
-      == (spots.positions.values()[at] <= position_with(row, counts, index))
-  } by {
-    tallies.totals_follow_positions(row, counts, index, spots.positions.values()[at])
-  }
 }
 
 proof fn totals_pass_same_spots(street: Runs, counts: [Int], index: Int) {
@@ -78,7 +63,6 @@ proof fn totals_pass_same_spots(street: Runs, counts: [Int], index: Int) {
   claim count_up_to(street.exceptions.totals.values(), index)
     == count_up_to(street.exceptions.positions.values(), position)
 
-  unfold street.is_sound(counts)
   totals_pass_same(street.runs, street.row(), counts, index)
   totals_pass_same(street.exceptions, street.row(), counts, index)
 }
@@ -89,9 +73,6 @@ proof fn one_more_position(values: [Int], position: Int) {
   require order.is_rising(values)
 
   claim count_up_to(values, position) == earlier + Int(values.get(earlier) == position)
-
-  count = count_up_to(values, position - 1)
-  prove if count + 1 < values.size { values[count] < values[count + 1] }
 }
 
 // Where every position is a gap or has one kind of plot, those can be counted by multiplying.
@@ -123,14 +104,6 @@ proof fn plain_part_has_one_plot(street: Runs, counts: [Int], position: Int, at:
 
   claim street.row()[at]
     == if street.gaps.values().get(street.gap_count(at)) == at { vacant } else { start.plot }
-
-  runs = count_up_to(street.runs.positions.values(), position)
-  exceptions = count_up_to(street.exceptions.positions.values(), position)
-  unfold street.start_after(runs, exceptions, counts)
-  prove count_up_to(street.runs.positions.values(), at) == runs
-  prove count_up_to(street.exceptions.positions.values(), at) == exceptions
-  prove street.row()[at] == street.plot_at(at)
-  unfold street.plot_at(at)
 }
 
 spec fn Runs.start_at(self, position: Int, counts: [Int]) -> Start {
@@ -156,17 +129,6 @@ proof fn start_is_tallied(street: Runs, counts: [Int], position: Int) {
         == count_before(street.row(), counts, position)
   } else {
     0 <= start.position <= position
-  }
-
-  runs = count_up_to(street.runs.positions.values(), position)
-  exceptions = count_up_to(street.exceptions.positions.values(), position)
-  unfold street.is_sound(counts)
-  unfold street.start_after(runs, exceptions, counts)
-  if exceptions > 0 {
-    at = street.exceptions.positions.values()[exceptions - 1]
-    prove count_up_to(street.exceptions.positions.values(), at) == exceptions
-    prove street.row()[at] == street.plot_at(at)
-    unfold street.plot_at(at)
   }
 }
 
@@ -194,7 +156,6 @@ proof fn spot_follows(street: Runs, counts: [Int], position: Int) {
   }
 
   first = street.start_at(position, counts)
-  columns_are_sorted(street, counts)
   start_is_tallied(street, counts, position)
   if first.position <= position {
     prove every at in first.position..min(position + 1, street.sides.size()) {
@@ -205,7 +166,6 @@ proof fn spot_follows(street: Runs, counts: [Int], position: Int) {
     }
 
     count_filled(street, counts, first.position, position, first.plot)
-    tallies.count_grows(street.row(), counts, first.position, position)
   }
 }
 
@@ -224,30 +184,11 @@ proof fn early_gaps_come_first(street: Runs, position: Int) {
   require order.is_rising(gaps), gaps.get(count) != position
 
   claim every gap in 0..gaps.size { (gaps[gap] - gap <= position - count) == (gap < count) } by {
-    if gap < count {
-      gaps_spread_out(gaps, gap, count - 1)
-    } else {
-      gaps_spread_out(gaps, count, gap)
-    }
+    if gap < count { gaps_spread_out(gaps, gap, count - 1) }
   }
-}
-
-proof fn start_is_in_range(street: Runs, counts: [Int], runs: Int, exceptions: Int) {
-  require street.is_sound(counts)
-  claim street.runs.is_readable() and street.exceptions.is_readable()
-  claim if 0 < runs <= street.runs.positions.size { street.runs.start(runs - 1).plot < counts.size }
-  claim if 0 < exceptions <= street.exceptions.positions.size {
-    street.exceptions.start(exceptions - 1).plot < counts.size
-      and street.exceptions.start(exceptions - 1).position < street.sides.size()
-  }
-
-  unfold street.is_sound(counts)
 }
 
 proof fn stays_in_range(street: Runs, counts: [Int], position: Int) {
   require street.is_sound(counts), 0 <= position <= street.sides.size()
   claim count_before(street.row(), counts, position) <= 1 << 56 and street.exceptions.is_readable()
-
-  unfold street.is_sound(counts)
-  tallies.count_grows(street.row(), counts, position, street.sides.size())
 }

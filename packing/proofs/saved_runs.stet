@@ -36,7 +36,6 @@ proof fn tally_is_exact(tally: Tally, earlier: [Mark], size: Int, counts: [Int],
   claim tally.count_before(position) == count_before(expand(earlier, size), counts, position)
   claim are_tallied(earlier, expand(earlier, size), counts)
 
-  unfold tally.sums_up(earlier, size, counts)
   marks.follows_from_mark(earlier, size, counts, earlier.size, position)
 }
 
@@ -52,31 +51,5 @@ proof fn tally_moves_on(tally: Tally, earlier: [Mark], mark: Mark, size: Int, co
     }
   }
 
-  unfold tally.sums_up(earlier, size, counts)
   marks.one_more_mark(earlier, mark, size, counts)
-}
-
-proof fn one_more_is_merged(
-  street: Runs,
-  earlier: [Mark],
-  mark: Mark,
-  runs: Int,
-  gaps: Int,
-  exceptions: Int,
-) {
-  require street.has_first(earlier, runs, gaps, exceptions)
-  require match mark.kind {
-    :run => street.runs.has_at(runs, mark)
-    :gap => street.gaps.values().get(gaps) == mark.position
-    :exception => street.exceptions.has_at(exceptions, mark)
-  }
-
-  claim street.has_first(
-    earlier + [mark],
-    runs + Int(mark.kind is :run),
-    gaps + Int(mark.kind is :gap),
-    exceptions + Int(mark.kind is :exception),
-  ) by {
-    cases mark.kind
-  }
 }

@@ -32,15 +32,6 @@ pub proof fn copy_has_bits(bytes: [u8], start: Int, part: [u8], bit_count: Int) 
   require 0 <= start, 0 <= bit_count, (bit_count + 7) / 8 <= min(part.size, bytes.size - start)
   require every i in 0..(bit_count + 7) / 8 { bytes[start + i] == part[i] }
   claim has_bits(bytes, 8 * start, part, bit_count)
-
-  prove every i in 0..bit_count { bit_at(bytes, 8 * start + i) == bit_at(part, i) } by {
-    prove bytes[start + i / 8] == part[i / 8]
-  }
-}
-
-pub proof fn nothing_is_written(writer: Writer) {
-  claim writer.has_written(writer, [])
-  claim every width: Width { writer.has_added(writer, [], width) }
 }
 
 pub proof fn one_more_section(
@@ -54,8 +45,6 @@ pub proof fn one_more_section(
   require last.has_added(middle, added.fields, added.width)
   claim last.has_written(first, sections + [added])
 
-  unfold middle.has_written(first, sections)
-  bits_are_kept(last.bytes, middle.bytes, middle.bit_count, first.bytes, first.bit_count)
   sections_are_kept(last.bytes, 0, middle.bytes, middle.bit_count, first.bit_count, sections)
 }
 
@@ -67,7 +56,6 @@ pub proof fn sections_join(bytes: [u8], first_bit: Int, earlier: [Section], late
 
   if later.size > 0 {
     sections_join(bytes, first_bit, earlier, later[..later.size - 1])
-    prove (earlier + later)[..earlier.size + later.size - 1] == earlier + later[..later.size - 1]
   }
 }
 
@@ -81,9 +69,6 @@ pub proof fn more_sections(
   require middle.has_written(first, sections), last.has_written(middle, added)
   claim last.has_written(first, sections + added)
 
-  unfold middle.has_written(first, sections)
-  unfold last.has_written(middle, added)
-  bits_are_kept(last.bytes, middle.bytes, middle.bit_count, first.bytes, first.bit_count)
   sections_are_kept(last.bytes, 0, middle.bytes, middle.bit_count, first.bit_count, sections)
   sections_join(last.bytes, first.bit_count, sections, added)
 }

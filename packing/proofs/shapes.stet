@@ -1,7 +1,5 @@
 part of shapes
 
-proof fn nothing_makes_up_nothing() { claim make_up(grids.empty, 0, []) }
-
 proof fn grid_makes_up(grid: Grid, units: [Int]) {
   require grid.has_just(units)
   claim make_up(grid, 1, units)
@@ -25,7 +23,6 @@ proof fn one_more_house(grid: Grid, letters: u32, units: [Int], added: LetterCod
   (more, all) = (letters | u32(1) << added, units + [code_of(added, 0)])
   unfold make_up(grid, letters, units)
   one_more_letter(letters, added, 1)
-  prove all[..grid.size] == units[..grid.size]
   prove every letter in 1..32 {
     if has_bit32(more, letter) {
       all.get(all.size - letters_from(more, letter)) == code_of(letter, 0)
@@ -85,37 +82,9 @@ proof fn where_unit_is(grid: Grid, letters: u32, units: [Int], unit: Unit) {
   } by {
     left = last_letters(letters, units.size - i)
     next_letter(left, letters, units.size - i)
-    prove units[i] == code_of(left.trailing_zeros(), 0)
   }
 
   unfold make_up(grid, letters, units)
-  prove letters_from(letters, unit.letter) == (letters >> unit.letter).count_ones()
-}
-
-proof fn building_adds_letter(plots: Plots, plot: Int, building: Int, letters: u32) {
-  spec units = plots.expanded(plot)
-
-  require plots.is_valid(),
-    plots.has_building(plot, building),
-    0 <= plots.letter(building) < numbers.letter_codes
-  require 0 <= plots.offset(plot, building) <= plots.offset(plot, building + 1) <= units.size
-  require has_letters(letters, units[..plots.offset(plot, building)])
-
-  claim has_letters(
-    letters | u32(1) << plots.letter(building),
-    units[..plots.offset(plot, building + 1)],
-  )
-
-  added = plots.letter(building)
-  building_has(plots, plot, building)
-  layouts.doors_rise(plots.layouts, plots.layout(building))
-  prove every bit in 0..32 {
-    has_bit32(letters | u32(1) << added, bit) == (has_bit32(letters, bit) or bit == added)
-  }
-
-  prove every at in plots.offset(plot, building)..plots.offset(plot, building + 1) {
-    plots.expanded(plot)[at] / code_of(1, 0) == added
-  }
 }
 
 // An apartment needs its letter's bit, and on a regular plot it can only be in the grid.

@@ -10,14 +10,6 @@ pub proof fn street_is_sound(streets: Streets, id: Int) {
   claim stored.plan.is_sound(streets.shapes.counts())
   claim totals[id] == stored.first_serial
     and totals[id + 1] == stored.first_serial + stored.plan.total
-
-  prove is_street(
-    streets.stored[id],
-    id,
-    streets.directory,
-    streets.serial_totals.values(),
-    streets.shapes.counts(),
-  )
 }
 
 proof fn record_is_at_start(streets: Streets, id: Int) {
@@ -27,10 +19,7 @@ proof fn record_is_at_start(streets: Streets, id: Int) {
   claim streets.has_record(id, Record.at(streets.records, streets.starts.values()[id]))
 
   (stored, starts, bounds) = (streets.stored[id], streets.starts.values(), streets.buckets.values())
-  street_is_sound(streets, id)
   buckets.bucket_has(streets.stored, starts, bounds, bucket_of(stored.hash, bounds.size - 1))
-  prove appears_at(streets.records, stored.bytes, starts[id])
-  prove starts[id] + stored.bytes.size + records.padding <= streets.records.size
   record = Record.at(streets.records, starts[id])
   records.reads_back(record, stored, streets.directory, streets.shapes.counts())
 }
@@ -43,7 +32,6 @@ proof fn record_is_named(streets: Streets, id: Int, name: StreetName) {
   claim streets.stored[id].id == id
   claim (streets.directory.id_of(name) == id) == (streets.directory.name_of(id) == name)
 
-  street_is_sound(streets, id)
   record_is_at_start(streets, id)
   directory.names_are_distinct(streets.directory, id, name)
 }
@@ -95,10 +83,7 @@ proof fn batches_start_at_cuts(batches: [Batch], count: Size, end: Int) {
   decreases end
   claim all_stored(batches[..end]).size == ranges.cut(count, end)
 
-  if end > 0 {
-    batches_start_at_cuts(batches, count, end - 1)
-    buckets.batch_is_stored(batches, end - 1)
-  }
+  if end > 0 { batches_start_at_cuts(batches, count, end - 1) }
 }
 
 // With a batch for each range, a street's record is in its range's batch.
@@ -116,8 +101,6 @@ pub proof fn batches_have_all(batches: [Batch], count: Size) {
     batches_start_at_cuts(batches, count, ranges.range_with(count, id))
     buckets.batch_is_stored(batches, ranges.range_with(count, id))
   }
-
-  batches_start_at_cuts(batches, count, batches.size)
 }
 
 pub proof fn batches_agree(batches: [Batch], directory: Directory, totals: [Int], counts: [Int]) {
@@ -133,10 +116,4 @@ pub proof fn batches_agree(batches: [Batch], directory: Directory, totals: [Int]
   claim agree(all_stored(batches), directory, totals, counts)
 
   batches_have_all(batches, directory.size())
-  prove every id, stored in all_stored(batches) {
-    is_street(stored, id, directory, totals, counts)
-  } by {
-    range = ranges.range_with(directory.size(), id)
-    prove batches[range].stored[id - ranges.cut(directory.size(), range)] == stored
-  }
 }

@@ -46,7 +46,6 @@ proof fn copy_has_saved(
   require bits.has_bits(writer.bytes, offset, source.bytes, source.bit_count)
   claim has_saved(writer, offset + first_bit, loaded, id)
 
-  unfold has_saved(source, first_bit, loaded, id)
   prove every plan: Plan {
     if has_plan(source.bytes, first_bit, source.bit_count, plan) {
       has_plan(writer.bytes, offset + first_bit, writer.bit_count, plan)
@@ -79,9 +78,6 @@ proof fn one_more_is_saved(
   require part.totals == earlier.totals + [part.writer.bit_count]
   claim part.has_streets(loaded, start, id + 1)
 
-  unfold part.writer.has_written(earlier.writer, runs.sections_of(plan))
-  prove has_plan(part.writer.bytes, earlier.writer.bit_count, part.writer.bit_count, plan)
-  prove has_saved(part.writer, earlier.writer.bit_count, loaded, id)
   prove every other in start..id {
     has_saved(part.writer, part.totals[other - start], loaded, other)
   } by {
@@ -123,9 +119,7 @@ proof fn saved_street_reads_back(saved: Tables, whole: Part, loaded: Streets, id
   require saved.serial_totals == loaded.serial_totals
   claim saved.has_street(id, loaded.stored[id].plan)
 
-  street_is_sound(loaded, id)
   prove has_saved(whole.writer, whole.totals[id], loaded, id)
-  unfold has_saved(whole.writer, whole.totals[id], loaded, id)
   prove every plan: Plan {
     if plan.is_like(loaded.stored[id].plan)
         and plan.is_sound(loaded.shapes.counts())
@@ -147,8 +141,6 @@ proof fn tables_settle_number(
   require saved.describe(first), saved.describe(second)
   claim listing.units_at(first, name, number) == listing.units_at(second, name, number)
   claim listing.serials_before(first, name, number) == listing.serials_before(second, name, number)
-
-  prove first.shapes.counts() == second.shapes.counts()
 
   if saved.directory.id_of(name) is some(id) {
     prove saved.has_street(id, first.stored[id].plan)

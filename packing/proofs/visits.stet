@@ -3,11 +3,6 @@ part of visits
 // An address, with the ranks of its names in place of those.
 spec data Ranked { town: Int, street: Int, entry: Entry }
 
-proof fn one_more_visit(visits: [Visit], visit: Visit, log: RowLog, name: Int, entry: Entry) {
-  claim any_has(visits + [visit], log, name, entry)
-    == (any_has(visits, log, name, entry) or (visit.name == name and log.has(visit.start, entry)))
-}
-
 spec fn are_sorted(visits: [Visit]) -> Bool {
   every j in 0..visits.size {
     every i in 0..j { visits[i].name <= visits[j].name }
@@ -100,23 +95,6 @@ proof fn one_more_street(
   claim sorted.has_added(log, earlier, earlier_log, town, visits)
 
   rows_keep_addresses(log, earlier_log)
-  last = earlier.starts.size
-  prove every key: Ranked {
-    sorted.has(log, key)
-      == (earlier.has(earlier_log, key)
-        or (key.town == town and any_has(visits, earlier_log, key.street, key.entry)))
-  } by {
-    prove every id in 0..last {
-      sorted.town_ids[id] == earlier.town_ids[id]
-        and sorted.street_ids[id] == earlier.street_ids[id]
-        and log.has(sorted.starts[id], key.entry) == earlier_log.has(earlier.starts[id], key.entry)
-    }
-
-    prove any_has(visits, earlier_log, key.street, key.entry)
-      == (sorted.street_ids[last] == key.street and log.has(sorted.starts[last], key.entry))
-    unfold sorted.has(log, key)
-    unfold earlier.has(earlier_log, key)
-  }
 }
 
 proof fn additions_join(
@@ -137,15 +115,6 @@ proof fn additions_join(
   claim sorted.has_added(log, first, first_log, town, visits)
 
   rows_keep_addresses(middle_log, first_log)
-  prove every key: Ranked {
-    any_has(visits, first_log, key.street, key.entry)
-      == (any_has(visits[..split], first_log, key.street, key.entry)
-        or any_has(visits[split..], middle_log, key.street, key.entry))
-  } by {
-    prove every visit in visits {
-      middle_log.has(visit.start, key.entry) == first_log.has(visit.start, key.entry)
-    }
-  }
 }
 
 proof fn town_is_ranked(
@@ -166,18 +135,9 @@ proof fn town_is_ranked(
       any_has(ranked, log, key.street, key.entry)
         == all.have_ranked(first_log, town_order, ranks, key)
     }
-  } by {
-    prove every visit in all.towns.value_at(town_order[rank]) {
-      log.has(visit.start, key.entry) == first_log.has(visit.start, key.entry)
-    }
-
-    unfold any_has(ranked, log, key.street, key.entry)
-    unfold all.have_ranked(first_log, town_order, ranks, key)
   }
 
   rows_keep_addresses(log, first_log)
-  prove are_logged(all.towns.value_at(town_order[rank]), first_log, all.street_names.size)
-  unfold are_ranked(ranked, all.towns.value_at(town_order[rank]), ranks)
 }
 
 // The rank of a name, or -1 if it wasn't given. `found` is where it is among those that were.
@@ -233,11 +193,8 @@ proof fn ranks_find_key(
 
   claim all.have_ranked(log, town_order, ranks, key) == all.have(log, name, key.entry)
 
-  unfold all.have_ranked(log, town_order, ranks, key)
-  unfold all.have(log, name, key.entry)
   if all.towns.position(name.town) is some(town) {
     prove town_ranks[town] == key.town and town_ranks.get(town_order[key.town]) == key.town
-    prove town_order.get(key.town) == town and all.towns.get(name.town) == all.towns.value_at(town)
   }
 }
 
@@ -246,12 +203,6 @@ pub proof fn visits_keep_addresses(all: Visits, log: RowLog, earlier: RowLog) {
   claim all.are_in(log)
   claim every name: StreetName {
     every entry: Entry { all.have(log, name, entry) == all.have(earlier, name, entry) }
-  } by {
-    if all.towns.get(name.town) is some(visits) {
-      prove every visit in visits {
-        log.has(visit.start, entry) == earlier.has(visit.start, entry)
-      }
-    }
   }
 
   rows_keep_addresses(log, earlier)

@@ -31,7 +31,6 @@ proof fn last_run(words: Words, search: Search) {
 
   runs = search.runs & ((u64(1) << search.passed) - 1)
   at = if runs == 0 { -1 } else { (runs | 1).bit_width() - 1 }
-  unfold words.are_runs(search.runs)
   last_one(search.runs, search.passed, 0)
   prove every later in at + 1..search.passed { not has_bit(search.runs, later) } by {
     last_one(search.runs, search.passed, later)
@@ -46,7 +45,6 @@ proof fn totals_pass_same_marks(words: Words, counts: [Int], passed: Int, index:
   require passed == words.count or index < words.marks()[passed].before
   claim marks.are_passed(words.marks(), passed, tallies.position_with(words.row(), counts, index))
 
-  unfold words.is_sound(counts)
   if passed > 0 {
     tallies.totals_follow_positions(words.row(), counts, index, words.marks()[passed - 1].position)
   }
@@ -91,7 +89,6 @@ proof fn fields_read_back(
   claim (u32(word) & ((u32(1) << position_shift) - 1)) >> total_shift == before
   claim (u32(word) & ((u32(1) << total_shift) - 1)) >> 1 == plot
 
-  joined_splits(plot, flag, 1, total_shift)
   low = (plot << 1) | flag
   joined_splits(before, low, total_shift, position_shift)
   middle = (before << total_shift) | low
@@ -126,13 +123,10 @@ proof fn words_are_written(bytes: [u8], plan: Plan) {
   claim has_words(bytes, plan)
 
   (position_shift, total_shift) = (position_shift_of(plan), total_shift_of(plan))
-  prove plan.marks[0].position < plan.sides.size() < 1 << (32 - position_shift)
-  prove plan.total < 1 << (position_shift - total_shift)
   prove every at, mark in plan.marks {
     mark_in(bytes.load_le32(word_size * at), position_shift, total_shift) == mark
   } by {
     word_reads_back(mark, position_shift, total_shift)
-    prove bytes.load_le32(word_size * at) == word_of(mark, position_shift, total_shift)
   }
 }
 
@@ -145,10 +139,6 @@ pub proof fn reads_back(own: [u8], bytes: [u8], plan: Plan) {
 
   claim Words.read(bytes, plan.marks.size, plan.sides, total_width) returns _
   claim Words.read(bytes, plan.marks.size, plan.sides, total_width).marks() == plan.marks
-
-  unfold has_words(own, plan)
-  words = Words.read(bytes, plan.marks.size, plan.sides, u64(plan.total).bit_width())
-  prove every at in 0..plan.marks.size { words.word(at) == own.load_le32(word_size * at) }
 }
 
 proof fn stays_in_range(words: Words, counts: [Int], passed: Int, position: Int) {
@@ -161,8 +151,4 @@ proof fn stays_in_range(words: Words, counts: [Int], passed: Int, position: Int)
   claim tallies.count_before(words.row(), counts, position + 1)
     <= tallies.count_all(words.row(), counts)
     < 1 << 31
-
-  unfold words.is_sound(counts)
-  marks.plots_are_known(words.marks()[..passed], position, counts.size)
-  tallies.count_grows(words.row(), counts, position + 1, words.sides.size())
 }

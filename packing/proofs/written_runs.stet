@@ -25,8 +25,6 @@ proof fn columns_make_spots(spots: [Mark], widths: Widths, stages: [Writer]) {
   claim stages[3].has_written(stages[0], spot_sections(spots, widths))
 
   sections = spot_sections(spots, widths)
-  bits.nothing_is_written(stages[0])
-  bits.one_more_section(stages[0], stages[0], stages[1], [], sections[0])
   bits.one_more_section(stages[0], stages[1], stages[2], [sections[0]], sections[1])
   bits.one_more_section(stages[0], stages[2], stages[3], [sections[0], sections[1]], sections[2])
 }
@@ -42,11 +40,6 @@ spec fn has_spots(later: Writer, earlier: Writer, spots: [Mark], widths: Widths)
 proof fn empty_spots_take_no_bits(later: Writer, earlier: Writer, spots: [Mark], widths: Widths) {
   require has_spots(later, earlier, spots, widths)
   claim later.has_written(earlier, spot_sections(spots, widths))
-
-  bits.nothing_is_written(earlier)
-  if spots.is_empty() {
-    columns_make_spots(spots, widths, [earlier, earlier, earlier, earlier])
-  }
 }
 
 // `stages` has the writer at first, and then after each part.
@@ -66,19 +59,10 @@ proof fn parts_make_whole(plan: Plan, stages: [Writer]) {
   (header, widths) = (header_sections(plan), widths_of(plan))
   runs = spot_sections(of_kind(plan.marks, :run), widths)
   exceptions = spot_sections(of_kind(plan.marks, :exception), widths)
-  gaps = Section {
-    width: widths.position,
-    fields: of_kind(plan.marks, :gap).map(mark => Int(mark.position)),
-  }
 
-  bits.nothing_is_written(stages[0])
-  bits.one_more_section(stages[0], stages[0], stages[1], [], header[0])
   bits.one_more_section(stages[0], stages[1], stages[2], [header[0]], header[1])
   empty_spots_take_no_bits(stages[3], stages[2], of_kind(plan.marks, :run), widths)
-  bits.more_sections(stages[0], stages[2], stages[3], header, runs)
-  empty_spots_take_no_bits(stages[4], stages[3], of_kind(plan.marks, :exception), widths)
   bits.more_sections(stages[0], stages[3], stages[4], header + runs, exceptions)
-  bits.one_more_section(stages[0], stages[4], stages[5], header + runs + exceptions, gaps)
 }
 
 spec fn Spots.is_readable(self) -> Bool {
@@ -115,10 +99,8 @@ proof fn header_reads_back(bytes: [u8], first_bit: Size, plan: Plan) {
   claim bits.fields_at(bytes, first_bit + 2 * width_bits, widths_of(plan).position, header_fields)
     == header_sections(plan)[1].fields
 
-  unfold bits.bit_size(header_sections(plan)) 3
   unfold bits.has_sections(bytes, first_bit, header_sections(plan)) 3
   prove bits.fields_at(bytes, first_bit, width_bits, 2)[0] == widths_of(plan).position
-  prove bits.fields_at(bytes, first_bit, width_bits, 2)[1] == widths_of(plan).plot
 }
 
 proof fn columns_read_back(bytes: [u8], first_bit: Size, plan: Plan) {
@@ -185,7 +167,6 @@ proof fn positions_rise(street: Runs, plan: Plan, counts: [Int], kind: Kind) {
   claim order.is_rising(positions)
 
   spots = of_kind(plan.marks, kind)
-  prove street.positions_of(kind) == spots.map(mark => Int(mark.position)) by { cases kind }
   prove every j in 0..spots.size {
     every i in 0..j { spots[i].position < spots[j].position }
   } by {
@@ -224,7 +205,6 @@ proof fn last_of_kind(street: Runs, plan: Plan, counts: [Int], kind: Kind, posit
 
   if giver >= 0 and plan.marks[giver].kind == kind {
     prove street.positions_of(kind)[marks.rank_of(plan.marks, giver)] == plan.marks[giver].position
-    prove marks.rank_of(plan.marks, giver) == last
   }
 }
 
@@ -236,11 +216,6 @@ proof fn plots_agree(street: Runs, plan: Plan, counts: [Int], position: Int) {
   last_of_kind(street, plan, counts, :gap, position)
   last_of_kind(street, plan, counts, :exception, position)
   positions_rise(street, plan, counts, :gap)
-  one_more_position(street.gaps.values(), position)
-  unfold street.has_first(
-    plan.marks, street.runs.positions.size, street.gaps.size, street.exceptions.positions.size,
-  )
-  unfold street.plot_at(position)
 }
 
 proof fn spots_are_tallied(spots: Spots, plan: Plan, counts: [Int], kind: Kind) {
