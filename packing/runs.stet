@@ -12,7 +12,7 @@
 // wide as the street's own total. No width depends on which marks are chosen, so the planner's
 // costs are exact.
 
-part proofs/runs, proofs/saved_runs, proofs/written_runs
+part runs_loading, runs_writing, proofs/runs, proofs/runs_loading, proofs/runs_writing
 
 import cursor/low_bits
 import ./bits { Column, Section, Width, Writer }
@@ -27,128 +27,6 @@ const width_bits = 6
 const header_fields = 5
 
 type Widths { position: Width, plot: Width, total: Width }
-
-// The format that's described above.
-pub spec fn sections_of(plan: Plan) -> [Section] {
-  opaque
-
-  widths = widths_of(plan)
-  gaps = of_kind(plan.marks, :gap).map(mark => Int(mark.position))
-  header_sections(plan)
-    + spot_sections(of_kind(plan.marks, :run), widths)
-    + spot_sections(of_kind(plan.marks, :exception), widths)
-    + [Section { width: widths.position, fields: gaps }]
-}
-
-spec fn header_sections(plan: Plan) -> [Section] {
-  widths = widths_of(plan)
-  sizes = [
-    Int(plan.sides.even),
-    Int(plan.sides.odd),
-    of_kind(plan.marks, :run).size,
-    of_kind(plan.marks, :exception).size,
-    of_kind(plan.marks, :gap).size,
-  ]
-
-  [
-    Section { width: width_bits, fields: [widths.position, widths.plot] },
-    Section { width: widths.position, fields: sizes },
-  ]
-}
-
-spec fn spot_sections(marks: [Mark], widths: Widths) -> [Section] {
-  [
-    Section { width: widths.position, fields: marks.map(mark => Int(mark.position)) },
-    Section { width: widths.plot, fields: marks.map(mark => Int(mark.plot)) },
-    Section { width: widths.total, fields: marks.map(mark => Int(mark.before)) },
-  ]
-}
-
-spec fn widths_of(plan: Plan) -> Widths {
-  largest = (1 << bits.max_width) - 1
-  Widths {
-    position: bits.width_of(plan.sides.size()),
-    plot: bits.width_of(min(highest_plot_of(plan.marks), largest)),
-    total: bits.width_of(min(plan.total, largest)),
-  }
-}
-
-spec fn highest_plot_of(marks: [Mark]) -> Size {
-  last = marks.last() else return 0
-  max(highest_plot_of(marks[..marks.size - 1]), last.plot)
-}
-
-pub fn write(plan: Plan, edit writer: Writer) {
-  claim writer.has_written(old writer, sections_of(plan)) and has_widths(plan)
-
-  var runs = 0, gaps = 0, highest_plot: Size = 0
-  for _at, mark in plan.marks {
-    invariant runs == of_kind(plan.marks[.._at], :run).size
-      and gaps == of_kind(plan.marks[.._at], :gap).size
-    invariant _at - runs - gaps == of_kind(plan.marks[.._at], :exception).size
-    invariant highest_plot == highest_plot_of(plan.marks[.._at])
-
-    runs += Int(mark.kind is :run)
-    gaps += Int(mark.kind is :gap)
-    highest_plot = max(highest_plot, mark.plot)
-  }
-
-  widths = Widths {
-    position: bits.width_of(plan.sides.size()),
-    plot: bits.width_of(highest_plot),
-    total: bits.width_of(plan.total),
-  }
-
-  exceptions = plan.marks.size - runs - gaps
-  header = [plan.sides.even, plan.sides.odd, runs, exceptions, gaps]
-  writer.put_each([widths.position, widths.plot], width_bits, width => width)
-  spec after_widths = writer
-  writer.put_each(header, widths.position, count => count)
-  spec after_header = writer
-  if runs > 0 { write_spots(plan.marks, :run, widths, edit writer) }
-  spec after_runs = writer
-  if exceptions > 0 { write_spots(plan.marks, :exception, widths, edit writer) }
-  spec after_exceptions = writer
-  writer.put_each(plan.marks, widths.position, mark => only(mark.kind is :gap, mark.position))
-  proof {
-    bits.all_are_present([widths.position, widths.plot])
-    bits.all_are_present(header)
-    only_picks(plan.marks, :gap)
-    prove plan.marks.map(mark => only(mark.kind is :gap, mark.position))
-      == plan.marks.map(mark => only(mark.kind == :gap, mark.position))
-    parts_make_whole(plan, [
-      old writer,
-      after_widths,
-      after_header,
-      after_runs,
-      after_exceptions,
-      writer,
-    ])
-  }
-}
-
-inline fn write_spots(marks: [Mark], kind: Kind, widths: Widths, edit writer: Writer) {
-  claim writer.has_written(old writer, spot_sections(of_kind(marks, kind), widths))
-
-  writer.put_each(marks, widths.position, mark => only(mark.kind == kind, mark.position))
-  spec after_positions = writer
-  writer.put_each(marks, widths.plot, mark => only(mark.kind == kind, mark.plot))
-  spec after_plots = writer
-  writer.put_each(marks, widths.total, mark => only(mark.kind == kind, mark.before))
-  proof {
-    only_picks(marks, kind)
-    columns_make_spots(of_kind(marks, kind), widths, [
-      old writer,
-      after_positions,
-      after_plots,
-      writer,
-    ])
-  }
-}
-
-inline fn only(is_wanted: Bool, value: Size) -> Size? {
-  if is_wanted { value } else { none }
-}
 
 // A view of a street's runs, or of its exceptions.
 type Spots { positions: Column, plots: Column, totals: Column }
@@ -443,135 +321,4 @@ inline fn Runs.gaps_before(self, position: Size) -> Size {
   proved require is_searchable(@gaps)
 
   @gaps.count_up_to(position - 1)
-}
-
-// Makes `plan` the street in these bits, which may have come from a file. Returns whether they're a
-// street of `total` addresses that the methods of Runs can rely on.
-pub fn read_plan(
-  bytes: [u8],
-  first_bit: Size,
-  end_bit: Size,
-  total: Size,
-  shapes: Shapes,
-  edit plan: Plan,
-) -> Bool {
-  // Whatever the bits are, a street is only accepted if each of its running totals is right.
-  claim if result { plan.is_sound(shapes.counts()) and plan.total == total }
-  claim if result {
-    has_header(bytes, first_bit) and Runs.read(bytes, first_bit, total).holds(plan)
-  }
-
-  if not has_sound_header(bytes, first_bit, end_bit) { return false }
-  runs = Runs.read(bytes, first_bit, total)
-  if runs.gaps.end_bit() != end_bit { return false }
-  (plan.sides, plan.total) = (runs.sides, total)
-  runs.merge(total, shapes, edit plan.marks)
-}
-
-fn has_sound_header(bytes: [u8], first_bit: Size, end_bit: Size) -> Bool {
-  claim if result {
-    has_header(bytes, first_bit) and end_bit / 8 + 8 <= bytes.size
-  }
-
-  fields_bit = first_bit + 2 * width_bits
-  if fields_bit > end_bit or bits.padded_size(end_bit) > bytes.size { return false }
-  width = bits.field(bytes, first_bit, width_bits)
-  if width > bits.width_of(2 * sides.max_side_size) { return false }
-  if bits.field(bytes, first_bit + width_bits, width_bits) > bits.max_width { return false }
-
-  header = Column { bytes, first_bit: fields_bit, width, size: header_fields }
-  header.end_bit() <= end_bit and max(header.at(0), header.at(1)) <= sides.max_side_size
-}
-
-// Merges the three kinds of mark into one list. Returns whether each is in order and in range, and
-// each running total, and the street's own, follows from the marks before it.
-inline fn Runs.merge(self, total: Size, shapes: Shapes, edit marks: List<Mark>) -> Bool {
-  proved require @runs.is_readable() and @exceptions.is_readable() and @gaps.is_readable()
-  claim if result {
-    are_tallied(marks, expand(marks, @sides.size()), shapes.counts())
-  }
-
-  claim if result {
-    total == count_all(expand(marks, @sides.size()), shapes.counts())
-  }
-
-  claim if result {
-    @has_first(marks, @runs.positions.size, @gaps.size, @exceptions.positions.size)
-  }
-
-  marks.clear()
-  var runs: Size = 0, gaps: Size = 0, exceptions: Size = 0
-  var next_run = upcoming(@runs.positions, 0), next_gap = upcoming(@gaps, 0)
-  var next_exception = upcoming(@exceptions.positions, 0)
-  var tally = Tally {}
-  proof tally_starts(@sides.size(), shapes.counts())
-  for _done in 0..@runs.positions.size + @gaps.size + @exceptions.positions.size {
-    // The marks so far have the plain street's running totals, and the tally carries those on.
-    invariant tally.sums_up(marks, @sides.size(), shapes.counts())
-    invariant runs + gaps + exceptions == _done and @has_first(marks, runs, gaps, exceptions)
-    invariant is_next(next_run, @runs.positions, runs) and is_next(next_gap, @gaps, gaps)
-    invariant is_next(next_exception, @exceptions.positions, exceptions)
-    invariant may_follow(marks, :run, next_run) and may_follow(marks, :gap, next_gap)
-
-    position = min(next_run, min(next_gap, next_exception))
-    if position >= @sides.size() { return false }
-    before = tally.before(position, total) else return false
-
-    var kind = Kind.gap, spot = Spot { position, plot: vacant, before }, next = 0
-    if next_run == position {
-      (kind, spot) = (:run, @runs.at(runs))
-      runs += 1
-      next_run = upcoming(@runs.positions, runs)
-      next = next_run
-    } else if next_gap == position {
-      gaps += 1
-      next_gap = upcoming(@gaps, gaps)
-      next = next_gap
-    } else {
-      (kind, spot) = (:exception, @exceptions.at(exceptions))
-      exceptions += 1
-      next_exception = upcoming(@exceptions.positions, exceptions)
-      next = next_exception
-    }
-
-    if next <= position or spot.before != before or spot.plot >= shapes.size() { return false }
-    units = shapes.unit_count(spot.plot)
-    proof {
-      mark = Mark { kind, position, plot: spot.plot, before }
-      tally_is_exact(tally, marks, @sides.size(), shapes.counts(), position)
-      tally_moves_on(tally, marks, mark, @sides.size(), shapes.counts())
-    }
-
-    tally = Tally {
-      position,
-      before,
-      units,
-      run_units: if kind is :run { units } else { tally.run_units },
-    }
-
-    marks.push(Mark { kind, position, plot: spot.plot, before })
-  }
-
-  proof tally_is_exact(tally, marks, @sides.size(), shapes.counts(), @sides.size())
-  tally.before(@sides.size(), total) == total
-}
-
-// Once a column is used up, this is beyond any position.
-inline fn upcoming(positions: Column, done: Size) -> Int {
-  proved require positions.is_readable()
-  claim if done <= positions.size { is_next(result, positions, done) }
-
-  if done < positions.size { positions.at(done) } else { Int.max_value() }
-}
-
-// The latest mark, and how many addresses its plot and its run's plot have.
-type Tally { position: Size = 0, before: Size = 0, units: Size = 0, run_units: Size = 0 }
-
-// How many addresses come before a position that no later mark does, or none if it's over `total`.
-inline fn Tally.before(self, position: Size, total: Size) -> Size? {
-  claim if result is some(count) { count == @count_before(position) }
-
-  if position == @position { return @before }
-  in_run = try (position - @position - 1).checked_mul(@run_units)
-  if in_run > total - @before - @units { none } else { @before + @units + in_run }
 }
