@@ -78,18 +78,27 @@ For 30 million made-up addresses in 460,000 streets, on a shared Xeon server wit
 The ranges come from other load on the machine, since a lookup mostly waits for memory. Packing, saving and loading use every core once there are over 8,000 streets, and take about twice as long on one. Adding is several times slower, and needs far more memory, unless each street's addresses come together. bench/unusual.stet times that and other unusual registers.
 
 ## What's proved
-These small steps of a lookup are proved, for calls that return:
-- No two house or apartment numbers share a code, and each code turns back into its number. The same goes for a house's letter together with its apartment.
-- No two house numbers share a position on a street, when they're looked up. That packing puts them at those positions is only tested.
-- A search of one run of apartments finds every door on its steps, and none between them or beyond its ends. Making the runs, and choosing which to search, are only tested.
-- A search of a grid finds only doors that the grid has, and says where in it they are. That it finds them all, and that a building gets the right grid, are only tested.
-- A search for a street never returns a record that has another name, even if their hashes collide. That it finds every street, and that each record has its own street's name, are only tested.
+These are proved of the tuned code itself, for streets of both forms. The claims are in addresses.stet.
+- **A register accepts each address that was added, and no other,** even in the middle of a run, and whatever order they came in.
+- **Serial numbers have no gaps.** Each accepted address has one from 0 to `size() - 1`, and each of those belongs to just one address.
+- **An address comes back from its serial number.**
+- **A building's list has each of its own apartments, and no others.**
+- **If what `to_bytes` wrote loads, it accepts the same addresses,** and gives them the same serial numbers.
+- **`serial_of` and `address_at` always return,** and never panic.
+
+All but the first hold for any file that loads, even a forged one. A forgery can describe other addresses, but it can't make a register contradict itself.
+
+The proofs stop in these places:
+- Adding, packing, saving, loading and listing apartments are proved right when they return. That they do return, and that loading accepts what `to_bytes` wrote, is only tested. Their indexes and sums are checked at run time.
+- Nothing is proved about the answers of `closest` or `Number.parse`.
+- They rely on the claims of Stet's own libraries, such as its sorts and its binary format.
+
+To read the proofs, start with packing/listing.stet, which says what a register would hold if every run were expanded. The lookups are proved to agree with that, given the claims on `Streets` in packing/streets.stet, which packing and loading both establish. Most of the lemmas are in packing/proofs/, and `stet doc FILE --code` prints a file without its proofs.
 
 ## What's only tested
-The rules in NOTES.md are tested as a whole, and aren't proved. Nor is the absence of panics, so indexes and sums are checked at run time.
-- **Only registered addresses are accepted, serial numbers have no gaps, and addresses come back from them.** Generated registers are compared with a plain list. test/nation.stet checks each of 30 million addresses, and a near miss beside each.
-- **Apartments and closest numbers** are compared with the same plain list.
-- **The fast forms give the plain ones' answers.** A street's words are compared with its saved bits, and a grid with the tables of layouts.
-- **Files don't change.** Generated registers are saved as the bytes that the first version wrote, and one of its files is loaded.
+- **The closest numbers are real, on the same side, and the closest.** Generated registers are compared with a plain list.
+- **Serial numbers and apartments come in the order that's promised,** no apartment is listed twice, and `apartments` tells a house that has none from no house. They're compared with the same list.
+- **A register can be packed, saved and loaded.** Registers of every shape are, and test/nation.stet checks each of 30 million addresses, and a near miss beside each.
+- **Files don't change.** Generated registers are saved as the bytes that the first version wrote, in whatever order they're added, and one of its files is loaded.
 - **The mix is the cheapest.** It's compared with every possible plan for short rows, and with a slow search for the bits of long streets.
-- **Damage is refused.** The checksum and the consistency of every table are checked on each load. The tests flip every bit of a sample file, with and without mending its checksum.
+- **Damage is refused.** The checksum and the consistency of every table are checked on each load. The tests flip every bit of two sample files, with and without mending the checksum, and one of those has streets that are too large for 32-bit words. test/forgeries.stet does the same for 800 bits of a file that's loaded on several cores.
