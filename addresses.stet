@@ -5,15 +5,14 @@
 
 pub module
 
-import ./packing/directory
 import ./packing/file
 import ./packing/intake { Intake }
 import ./packing/layouts
 import ./packing/listing
 import ./packing/log { Entry }
+import ./packing/lookups
 import ./packing/names { StreetName }
 import ./packing/numbers
-import ./packing/order
 import ./packing/plots { Unit }
 import ./packing/streets { Streets }
 
@@ -120,16 +119,7 @@ pub fn Register.serial_of(self, address: Address) -> Size? {
   claim terminates
   claim if result is some(serial) { @lists_at(serial, address) } else { not @lists(address) }
 
-  shapes = @streets.shapes
-  record = try @streets.find(address.street_name())
-  spot = try record.spot_at(address.house.digits, shapes)
-  proof if @streets.directory.id_of(address.street_name()) is some(id) {
-    streets.street_is_sound(@streets, id)
-    listing.plot_is_known(@streets, id, spot.position)
-  }
-
-  index = try shapes.index_of(spot.plot, address.unit())
-  record.first_serial() + spot.before + index
+  lookups.serial_of(@streets, address.street_name(), address.house.digits, address.unit())
 }
 
 // Returns none unless `serial` is in 0..size().
@@ -141,20 +131,7 @@ pub fn Register.address_at(self, serial: Int) -> Address? {
 
   if not (0 <= serial < @size()) { return none }
 
-  record = @streets.find_serial(serial)
-  prove record.name(@streets.directory) returns _ and record.first_serial() returns _
-  name = record.name(@streets.directory)
-  index = serial - record.first_serial()
-  spec id = order.owner(@streets.serial_totals.values(), serial)
-  proof {
-    streets.street_is_sound(@streets, id)
-    directory.names_are_distinct(@streets.directory, id, name)
-  }
-
-  (digits, spot) = record.spot_of(index, @streets.shapes)
-  proof listing.plot_is_known(@streets, id, spot.position)
-  unit = @streets.shapes.unit_at(spot.plot, index - spot.before)
-  prove listing.has_at(@streets, serial, name, digits, unit.code())
+  (name, digits, unit) = lookups.place_of(@streets, serial)
   house = Number { digits, letter: numbers.letter_of(unit.letter) }
   Address {
     town: name.town,
@@ -173,9 +150,7 @@ pub fn Register.apartments(self, town: Str, street: Str, house: Number) -> List<
       == @lists(Address { town, street, house, apartment })
   }
 
-  record = try @streets.find(StreetName { town, street })
-  spot = try record.spot_at(house.digits, @streets.shapes)
-  @streets.shapes.apartments(spot.plot, numbers.code_of_letter(house.letter))
+  lookups.apartments(@streets, StreetName { town, street }, house)
 }
 
 // Offers up to `count` real houses on the same side of the street as `digits`, the closest first.
@@ -187,20 +162,7 @@ pub fn Register.closest(
   digits: u32,
   count: Size = 3,
 ) -> List<Number>? {
-  record = try @streets.find(StreetName { town, street })
-  var houses = List<Number>()
-  record.visit_closest(digits, @streets.shapes, occupied => {
-    var letters = @streets.shapes.letters(occupied.plot)
-    while letters != 0 and houses.size < count {
-      letter = numbers.letter_of(letters.trailing_zeros())
-      houses.push(Number { digits: occupied.number, letter })
-      letters &= letters - 1
-    }
-
-    houses.size < count
-  })
-
-  houses
+  lookups.closest(@streets, StreetName { town, street }, digits, count)
 }
 
 inline fn Address.street_name(self) -> StreetName { StreetName { town: @town, street: @street } }

@@ -165,7 +165,7 @@ inline fn Writer.field(self, first_bit: Size, width: Width) -> Size {
   field(@bytes, first_bit, width)
 }
 
-pub inline fn field(bytes: [u8], first_bit: Int, width: Width) -> Size {
+internal inline fn field(bytes: [u8], first_bit: Int, width: Width) -> Size {
   proved require 0 <= first_bit and first_bit / 8 + padding <= bytes.size
   claim never panics
   claim result == number_at(bytes, first_bit, width) by {
@@ -196,7 +196,7 @@ pub spec fn Column.is_readable(self) -> Bool {
   (@first_bit + @size * @width) / 8 + padding <= @bytes.size
 }
 
-pub inline fn Column.at(self, index: Int) -> Size {
+internal inline fn Column.at(self, index: Int) -> Size {
   require 0 <= index < @size
   proved require @is_readable()
   claim never panics
@@ -208,7 +208,7 @@ pub inline fn Column.at(self, index: Int) -> Size {
 pub inline fn Column.end_bit(self) -> Size { @first_bit + @size * @width }
 
 // In a sorted column, how many fields are at most `limit`.
-pub inline fn Column.count_up_to(self, limit: Int) -> Size {
+internal inline fn Column.count_up_to(self, limit: Int) -> Size {
   proved require @is_readable() and order.is_sorted(@values())
   claim never panics
   claim terminates
@@ -297,7 +297,7 @@ pub inline fn Packed.at(self, index: Int) -> Size {
 pub inline fn Packed.range(self, index: Int) -> (Size, Size) { (@at(index), @at(index + 1)) }
 
 // In a column of running totals, the item in start..end whose range has `value`.
-pub inline fn Packed.find_range(self, start: Size, end: Size, value: Int) -> Size {
+internal inline fn Packed.find_range(self, start: Size, end: Size, value: Int) -> Size {
   proved require start < end and order.is_sorted_within(@values(), start, end)
   claim never panics
   claim terminates

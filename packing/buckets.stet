@@ -81,7 +81,7 @@ pub fn measure(batches: [Batch], street_count: Size) -> Packed {
 
 // A street with many addresses is asked about more often. So a bucket is filled from the front with
 // the records that have more addresses to the byte than usual, and from the back with the others.
-pub fn choose_starts(batches: [Batch], bounds: Packed, serial_totals: Packed) -> Packed {
+internal fn choose_starts(batches: [Batch], bounds: Packed, serial_totals: Packed) -> Packed {
   proved require have_room(all_stored(batches), bounds.values())
   claim are_placed(all_stored(batches), result.values(), bounds.values())
 
@@ -125,7 +125,7 @@ pub fn choose_starts(batches: [Batch], bounds: Packed, serial_totals: Packed) ->
 }
 
 // Copies each record to its place.
-pub fn gather(batches: [Batch], starts: Packed, bounds: Packed) -> List<u8> {
+internal fn gather(batches: [Batch], starts: Packed, bounds: Packed) -> List<u8> {
   proved require are_placed(all_stored(batches), starts.values(), bounds.values())
   claim bounds.values().last() == result.size - records.padding
   claim has_records(result, all_stored(batches), starts.values(), starts.size)

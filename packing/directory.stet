@@ -17,7 +17,7 @@ pub type Names { text: Text, byte_totals: Packed }
 pub Names is Bytes
 
 // Returns the names, which have to be distinct, and the id that each was given.
-pub fn Names.of(given: [Text]) -> (Names, List<Size>) {
+internal fn Names.of(given: [Text]) -> (Names, List<Size>) {
   proved require every j in 0..given.size {
     every i in 0..j { given[i] != given[j] }
   }
@@ -102,7 +102,7 @@ pub type Directory { towns: Names, streets: Names, town_ids: Packed, street_ids:
 pub Directory is Bytes
 
 // Takes the ids of each street's town and name. The streets have to be in order, with no repeats.
-pub fn Directory.of(
+internal fn Directory.of(
   take towns: Names,
   take streets: Names,
   town_ids: [Int],

@@ -40,7 +40,7 @@ pub spec fn Grid.has_just(self, doors: [Int]) -> Bool {
 }
 
 // Returns a grid with exactly these doors, which have to be in order, if it finds one.
-pub fn Grid.of(doors: [Door]) -> Grid? {
+internal fn Grid.of(doors: [Door]) -> Grid? {
   require 0 < doors.size <= max_size
   proved require order.is_rising(doors)
   claim if result is some(grid) { grid.has_just(doors) }

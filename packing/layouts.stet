@@ -108,7 +108,7 @@ pub spec fn Layouts.expanded(self, layout: Int) -> [Int] {
 }
 
 // Each layout's doors have to be in order, with at least one and no repeats.
-pub fn Layouts.of(layouts: [List<Door>]) -> Layouts {
+internal fn Layouts.of(layouts: [List<Door>]) -> Layouts {
   proved require every doors in layouts { doors.size > 0 and order.is_rising(doors) }
   claim result.has_just(layouts)
 
@@ -171,7 +171,7 @@ pub fn Layouts.door_count(self, layout: Size) -> Size {
 }
 
 // Returns how many of the layout's doors come before this one, or none if it has no such door.
-pub fn Layouts.index_of(self, layout: Size, door: Door) -> Size? {
+internal fn Layouts.index_of(self, layout: Size, door: Door) -> Size? {
   proved require @is_valid() and layout < @size()
   claim never panics
   claim terminates
@@ -188,7 +188,7 @@ pub fn Layouts.index_of(self, layout: Size, door: Door) -> Size? {
   @door_totals.at(run) - @door_totals.at(start) + try @run(run).index_of(door)
 }
 
-pub fn Layouts.door_at(self, layout: Size, index: Size) -> Door {
+internal fn Layouts.door_at(self, layout: Size, index: Size) -> Door {
   proved require @is_valid() and layout < @size() and index < @expanded(layout).size
   claim never panics
   claim terminates
@@ -205,7 +205,7 @@ pub fn Layouts.door_at(self, layout: Size, index: Size) -> Door {
   @run(run).door_at(total - @door_totals.at(run))
 }
 
-pub fn Layouts.doors(self, layout: Size) -> List<Door> {
+internal fn Layouts.doors(self, layout: Size) -> List<Door> {
   proved require @is_valid() and layout < @size()
   claim result == @expanded(layout)
 

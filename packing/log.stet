@@ -64,7 +64,7 @@ pub fn RowLog.new() -> RowLog {
 }
 
 // Returns the kind of plot that has these units, adding it if it's new.
-pub inline fn RowLog.kind_of(edit self, units: List<UnitCode>) -> Size {
+internal inline fn RowLog.kind_of(edit self, units: List<UnitCode>) -> Size {
   proved require units.size > 0 and order.is_rising(units)
   claim @extends(old self) and units_in(@kinds, result) == units
 
@@ -86,7 +86,7 @@ pub inline fn id_in<K: Key + Copy + Owned>(edit set: Set<K>, key: read K) -> Siz
 }
 
 // Returns where the row starts.
-pub inline fn RowLog.push(edit self, row: Row) -> Size {
+internal inline fn RowLog.push(edit self, row: Row) -> Size {
   proved require row.is_valid(@kinds.size) and row.sides.size() > 0
   claim @extends(old self) and identical(@kinds, old @kinds) and @rows.get(result) == row
 
@@ -101,7 +101,7 @@ pub inline fn RowLog.push(edit self, row: Row) -> Size {
 pub inline fn RowLog.prefetch(self, start: Size) { @bytes.prefetch(start) }
 
 // Makes `row` the one that starts here.
-pub inline fn RowLog.read(self, start: Size, edit row: Row) {
+internal inline fn RowLog.read(self, start: Size, edit row: Row) {
   proved require @rows.has(start)
   claim @rows.get(start) == row and row.is_valid(@kinds.size) and row.sides.size() > 0
 
@@ -109,7 +109,7 @@ pub inline fn RowLog.read(self, start: Size, edit row: Row) {
 }
 
 // Appends each of a row's addresses.
-pub fn RowLog.spread(self, row: Row, edit entries: List<Entry>) {
+internal fn RowLog.spread(self, row: Row, edit entries: List<Entry>) {
   proved require row.is_valid(@kinds.size)
   claim every entry: Entry {
     entries.has(entry) == ((old entries).has(entry) or @row_has(row, entry))

@@ -69,7 +69,7 @@ pub spec fn is_shuffle(indexes: [Int]) -> Bool {
 }
 
 // Returns where each index is in a shuffle of them.
-pub fn ranks_of(indexes: [Int]) -> List<Size> {
+internal fn ranks_of(indexes: [Int]) -> List<Size> {
   proved require is_shuffle(indexes)
   claim result.size == indexes.size and every index, rank in result { indexes.get(rank) == index }
 

@@ -20,7 +20,7 @@ import ./streets { Streets, batches_have_all, is_street }
 import ./tallies
 
 // `starts` says where each of the directory's streets has its row in `log`.
-pub fn pack(take directory: Directory, take log: RowLog, take starts: List<Size>) -> Streets {
+internal fn pack(take directory: Directory, take log: RowLog, take starts: List<Size>) -> Streets {
   proved require directory.is_valid() and directory.size() == starts.size
   proved require every start in starts { log.rows.has(start) }
 

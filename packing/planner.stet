@@ -33,7 +33,7 @@ pub fn Planner.new(plot_count: Size) -> Planner {
 }
 
 // Makes `plan` the one that `runs.write` saves in the fewest bits.
-pub fn Planner.plan(edit self, row: Row, shapes: Shapes, edit plan: Plan) {
+internal fn Planner.plan(edit self, row: Row, shapes: Shapes, edit plan: Plan) {
   proved require row.is_whole()
 
   // Whichever runs are chosen, the marks give just the row's plots, with the right running totals.

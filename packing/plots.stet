@@ -66,7 +66,7 @@ pub fn Catalog.new() -> Catalog {
 
 // Counts uses of the plot with these units, which have to be in order with no repeats, and returns
 // a draft id for it.
-pub fn Catalog.add(edit self, units: [Unit], use_count: Size = 1) -> Size {
+internal fn Catalog.add(edit self, units: [Unit], use_count: Size = 1) -> Size {
   proved require order.is_rising(codes_of(units))
   claim result <= old @plot_ids.size and @drafts().get(result) == codes_of(units)
   claim every id, draft in (old self).drafts() { @drafts().get(id) == draft }
@@ -139,7 +139,7 @@ inline fn id_of<K: Key + Copy + Owned>(take key: K, edit ids: Map<K, Size>) -> S
 
 // Returns the plots, and the final id for each draft id. Of the other plots, the commonest get the
 // lowest ids, since a street's ids are all as wide as its highest.
-pub fn Catalog.finish(self) -> (Plots, List<Size>) {
+internal fn Catalog.finish(self) -> (Plots, List<Size>) {
   proved require @drafts().size > lone_house and @drafts()[vacant] == []
   claim result.0.is_valid() and result.1.size == @drafts().size
   claim every draft_id, id in result.1 {
@@ -251,7 +251,7 @@ pub inline fn Plots.unit_count(self, plot: Size) -> Size {
 }
 
 // Returns how many of the plot's units come before this one, or none if it has no such unit.
-pub fn Plots.index_of(self, plot: Size, unit: Unit) -> Size? {
+internal fn Plots.index_of(self, plot: Size, unit: Unit) -> Size? {
   proved require @is_valid() and plot < @size()
   claim never panics
   claim terminates
@@ -265,7 +265,7 @@ pub fn Plots.index_of(self, plot: Size, unit: Unit) -> Size? {
   @unit_totals.at(building) - @unit_totals.at(@building_totals.at(plot)) + index
 }
 
-pub fn Plots.unit_at(self, plot: Size, index: Size) -> Unit {
+internal fn Plots.unit_at(self, plot: Size, index: Size) -> Unit {
   proved require @is_valid() and plot < @size() and index < @expanded(plot).size
   claim never panics
   claim terminates
@@ -281,7 +281,7 @@ pub fn Plots.unit_at(self, plot: Size, index: Size) -> Unit {
 
 // Returns the doors of the plot's building that has this letter, or none if it has no such
 // building.
-pub fn Plots.doors(self, plot: Size, letter: LetterCode) -> List<Door>? {
+internal fn Plots.doors(self, plot: Size, letter: LetterCode) -> List<Door>? {
   proved require @is_valid() and plot < @size()
   claim every door: Door {
     (result is some(found) and found.has(door)) == @expanded(plot).has(code_of(letter, door))

@@ -338,7 +338,7 @@ pub inline fn Record.is_named(self, name: StreetName, directory: Directory) -> B
 }
 
 // Makes `plan` the one that was written. `total` is how many addresses the street has.
-pub fn Record.read_plan(self, total: Size, shapes: Shapes, edit plan: Plan) {
+internal fn Record.read_plan(self, total: Size, shapes: Shapes, edit plan: Plan) {
   proved require @is_sound(shapes.counts())
   proved require total == count_all(@row(), shapes.counts())
   claim plan.sides == @sides() and plan.row() == @row() and plan.is_sound(shapes.counts())
@@ -355,7 +355,7 @@ pub fn Record.read_plan(self, total: Size, shapes: Shapes, edit plan: Plan) {
 }
 
 // Returns none for a number that's past the end of its side.
-pub inline fn Record.spot_at(self, number: u32, shapes: Shapes) -> Spot? {
+internal inline fn Record.spot_at(self, number: u32, shapes: Shapes) -> Spot? {
   proved require @is_sound(shapes.counts())
   claim never panics
   claim terminates
@@ -367,7 +367,7 @@ pub inline fn Record.spot_at(self, number: u32, shapes: Shapes) -> Spot? {
 }
 
 // Returns the number and spot of the address that has `index` of the street's addresses before it.
-pub inline fn Record.spot_of(self, index: Size, shapes: Shapes) -> (u32, Spot) {
+internal inline fn Record.spot_of(self, index: Size, shapes: Shapes) -> (u32, Spot) {
   proved require @is_sound(shapes.counts()) and index < count_all(@row(), shapes.counts())
   claim never panics
   claim terminates
@@ -381,7 +381,12 @@ pub inline fn Record.spot_of(self, index: Size, shapes: Shapes) -> (u32, Spot) {
 
 // Visits the occupied numbers on the same side as `number`, the closest first and the lower first
 // in a tie, for as long as `visit` returns true.
-pub inline fn Record.visit_closest(self, number: u32, shapes: Shapes, visit: fn(Occupied) -> Bool) {
+internal inline fn Record.visit_closest(
+  self,
+  number: u32,
+  shapes: Shapes,
+  visit: fn(Occupied) -> Bool,
+) {
   proved require @is_sound(shapes.counts())
 
   if @is_wide() {

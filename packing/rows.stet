@@ -57,7 +57,7 @@ pub fn Row.clear(edit self) {
 }
 
 // Puts a plot at a house number, which has to have a later position than the row's others.
-pub inline fn Row.push(edit self, number: u32, plot: Size) {
+internal inline fn Row.push(edit self, number: u32, plot: Size) {
   proved require @plots().size == @sides.size() and plot != vacant
   proved require @sides.position_of(number) is none and (number % 2 == 1 or @sides.odd == 0)
   claim @sides == (old @sides).reaching(number)
@@ -94,7 +94,7 @@ inline fn Row.extend(edit self, stretch: Stretch) {
 }
 
 // Puts a row that has only an odd side after this one, which has only an even side.
-pub fn Row.append(edit self, odd: Row) {
+internal fn Row.append(edit self, odd: Row) {
   proved require @plots().size == @sides.size() and @sides.odd == 0 and odd.sides.even == 0
   claim @sides.size() == (old @sides).size() + odd.sides.size()
   claim every count: Size {
@@ -149,7 +149,7 @@ pub fn Row.save(self, edit log: List<u8>) {
 }
 
 // Becomes the row that `save` wrote at `start`.
-pub fn Row.restore(edit self, log: [u8], start: Size, saved: ProofOnly<Row>) {
+internal fn Row.restore(edit self, log: [u8], start: Size, saved: ProofOnly<Row>) {
   proved require appears_at(log, saved.encoding(), start)
   proved require saved.is_whole()
   claim self == saved

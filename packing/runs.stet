@@ -142,7 +142,7 @@ pub spec fn has_header(bytes: [u8], first_bit: Int) -> Bool {
 }
 
 // `total` is how many addresses the street has.
-pub inline fn Runs.read(bytes: [u8], first_bit: Size, total: Size) -> Runs {
+internal inline fn Runs.read(bytes: [u8], first_bit: Size, total: Size) -> Runs {
   require total < 1 << bits.max_width
   proved require has_header(bytes, first_bit)
   claim never panics
@@ -163,7 +163,7 @@ pub inline fn Runs.read(bytes: [u8], first_bit: Size, total: Size) -> Runs {
 }
 
 // Returns the spot at a position, which may be the one just past the end.
-pub inline fn Runs.spot_at(self, position: Size, shapes: Shapes) -> Spot {
+internal inline fn Runs.spot_at(self, position: Size, shapes: Shapes) -> Spot {
   proved require @is_sound(shapes.counts()) and position <= @sides.size()
   claim never panics
   claim terminates
@@ -199,7 +199,7 @@ pub inline fn Runs.spot_at(self, position: Size, shapes: Shapes) -> Spot {
 }
 
 // Returns the spot of the address that has `index` of the street's addresses before it.
-pub inline fn Runs.spot_of(self, index: Size, shapes: Shapes) -> Spot {
+internal inline fn Runs.spot_of(self, index: Size, shapes: Shapes) -> Spot {
   proved require @is_sound(shapes.counts()) and index < count_all(@row(), shapes.counts())
   claim never panics
   claim terminates
@@ -263,7 +263,7 @@ inline fn Runs.skip_gaps(self, start: Size, filled: Int, answer: ProofOnly<Int>)
 // Visits the occupied numbers on the same side as `number`, the closest first and the lower first
 // in a tie, for as long as `visit` returns true. It steps by serial numbers, so it crosses any
 // vacant stretch in one search.
-pub fn Runs.visit_closest(self, number: u32, shapes: Shapes, visit: fn(Occupied) -> Bool) {
+internal fn Runs.visit_closest(self, number: u32, shapes: Shapes, visit: fn(Occupied) -> Bool) {
   proved require @is_sound(shapes.counts())
 
   (start, end) = @sides.range(number)

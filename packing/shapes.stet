@@ -57,7 +57,7 @@ pub type Shapes { pub readonly plots: Plots, shapes: List<Shape> }
   claim @plots.is_valid() and @shapes.size == @plots.size()
   claim every plot, shape in @shapes { shape.describes(@plots.expanded(plot)) }
 
-pub fn Shapes.of(take plots: Plots) -> Shapes {
+internal fn Shapes.of(take plots: Plots) -> Shapes {
   proved require plots.is_valid()
   claim result.plots == plots
 
@@ -150,7 +150,7 @@ pub inline fn Shapes.unit_count(self, plot: Size) -> Size {
 pub inline fn Shapes.letters(self, plot: Size) -> u32 { @shapes[plot].letters }
 
 // Returns how many of the plot's units come before this one, or none if it has no such unit.
-pub inline fn Shapes.index_of(self, plot: Size, unit: Unit) -> Size? {
+internal inline fn Shapes.index_of(self, plot: Size, unit: Unit) -> Size? {
   proved require plot < @plots.size()
   claim never panics
   claim terminates
@@ -166,7 +166,7 @@ pub inline fn Shapes.index_of(self, plot: Size, unit: Unit) -> Size? {
   shape.unit_count - from_here.count_ones()
 }
 
-pub inline fn Shapes.unit_at(self, plot: Size, index: Size) -> Unit {
+internal inline fn Shapes.unit_at(self, plot: Size, index: Size) -> Unit {
   proved require index < @plots.expanded(plot).size
   proved require plot < @plots.size()
   claim never panics

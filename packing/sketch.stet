@@ -70,7 +70,7 @@ pub fn Sketch.into_log(take self) -> RowLog { take @log }
 
 pub fn Sketch.is_empty(self) -> Bool { @units.is_empty() and @loose.is_empty() }
 
-pub inline fn Sketch.add(edit self, number: u32, unit: UnitCode) {
+internal inline fn Sketch.add(edit self, number: u32, unit: UnitCode) {
   spec added = Entry { number, unit }
 
   proved require @is_valid()
@@ -147,7 +147,7 @@ fn Sketch.find_kind(edit self) -> Size {
 }
 
 // Adds all the addresses of a row that's in the log. `row` is scratch space.
-pub fn Sketch.add_logged(edit self, start: Size, edit row: Row) {
+internal fn Sketch.add_logged(edit self, start: Size, edit row: Row) {
   proved require @is_valid() and @log.rows.has(start)
   claim @is_valid() and not @is_blank() and identical(@log, old @log)
   claim every entry: Entry {
@@ -160,7 +160,7 @@ pub fn Sketch.add_logged(edit self, start: Size, edit row: Row) {
 }
 
 // Moves the street's row to the log, and returns where it starts.
-pub fn Sketch.move_to_log(edit self) -> Size {
+internal fn Sketch.move_to_log(edit self) -> Size {
   proved require @is_valid() and not @is_blank()
   claim @is_valid() and @is_blank() and @log.extends(old @log) and @log.rows.has(result)
   claim every entry: Entry { @log.has(result, entry) == (old self).has(entry) }

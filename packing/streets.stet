@@ -65,7 +65,7 @@ pub spec fn is_street(
 }
 
 // The batches have a record for each of the directory's streets, in the same order.
-pub fn Streets.of(
+internal fn Streets.of(
   take directory: Directory,
   take shapes: Shapes,
   take serial_totals: Packed,
@@ -146,7 +146,7 @@ pub inline fn Streets.find(self, name: StreetName) -> Record? {
 }
 
 // Returns the street that has a serial number, which has to be less than `address_count`.
-pub inline fn Streets.find_serial(self, serial: Size) -> Record {
+internal inline fn Streets.find_serial(self, serial: Size) -> Record {
   proved require serial < @serial_totals.values()[@stored.size]
   claim never panics
   claim terminates

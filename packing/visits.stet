@@ -40,7 +40,7 @@ spec fn any_has(visits: [Visit], log: RowLog, name: Int, entry: Entry) -> Bool {
 
 pub fn Visits.new() -> Visits { Visits { towns: Map(), street_names: Set() } }
 
-pub fn Visits.add(edit self, town: Text, street: Text, start: Size, log: ProofOnly<RowLog>) {
+internal fn Visits.add(edit self, town: Text, street: Text, start: Size, log: ProofOnly<RowLog>) {
   proved require @are_in(log) and log.rows.has(start)
   claim @are_in(log)
   claim every name: StreetName {
@@ -59,7 +59,7 @@ pub fn Visits.add(edit self, town: Text, street: Text, start: Size, log: ProofOn
 }
 
 // Returns every street once, in order of town and then name, and where each one's row starts.
-pub fn Visits.sort(take self, edit sketch: Sketch) -> (Directory, List<Size>) {
+internal fn Visits.sort(take self, edit sketch: Sketch) -> (Directory, List<Size>) {
   proved require sketch.is_ready() and @are_in(sketch.log)
   claim result.0.is_valid() and result.0.size() == result.1.size
   claim every start in result.1 { sketch.log.rows.has(start) }

@@ -197,7 +197,7 @@ inline fn Words.run_plot(self, search: Search) -> u32 {
 }
 
 // Returns the spot at a position on the street.
-pub inline fn Words.spot_at(self, position: Size, shapes: Shapes) -> Spot {
+internal inline fn Words.spot_at(self, position: Size, shapes: Shapes) -> Spot {
   proved require @is_sound(shapes.counts()) and position < @sides.size()
   claim never panics
   claim terminates
@@ -222,7 +222,7 @@ pub inline fn Words.spot_at(self, position: Size, shapes: Shapes) -> Spot {
 }
 
 // Returns the spot of the address that has `index` of the street's addresses before it.
-pub inline fn Words.spot_of(self, index: Size, shapes: Shapes) -> Spot {
+internal inline fn Words.spot_of(self, index: Size, shapes: Shapes) -> Spot {
   proved require @is_sound(shapes.counts()) and index < tallies.count_all(@row(), shapes.counts())
   claim never panics
   claim terminates

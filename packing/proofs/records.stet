@@ -96,6 +96,10 @@ proof fn wide_reads_back(record: Record, stored: Stored, directory: Directory, c
     and record.bytes.load_le64(16) == stored.plan.total
   prove record.bytes.load_le64(24) == stored.id
     and record.bytes.load_le64(32) == bits.bit_size(sections)
+
+  // The record has its street's id, so it leads to the same name.
+  prove record.wide_field(:id) == stored.id
+    and record.spans(directory) == directory.spans_of(stored.id)
   bits.copy_has_bits(record.bytes, 0, stored.bytes, 8 * stored.bytes.size)
   bits.sections_are_kept(
     record.bytes,

@@ -49,7 +49,7 @@ proof fn next_letter(left: u32, letters: u32, count: Int) {
   require are_last(left, letters, count), count > 0
 
   claim left > 0 and 1 <= letter < 32 and has_bit32(letters, letter) by bits
-  claim letters_from(letters, letter) == count by bits
+  claim letters_from(letters, letter) == count by { cases left.trailing_zeros() }
   claim are_last(left & (left - 1), letters, count - 1) by bits
 }
 

@@ -1,0 +1,92 @@
+// Answers a register's questions from its streets.
+//
+// A function in this folder that has a `proved require` is `internal`, and the rest of the package
+// reaches it through one that has none. If it were `pub`, each program that imports the package
+// would have to repeat its proofs.
+
+import ./directory
+import ./layouts
+import ./listing
+import ./names { StreetName }
+import ./numbers { Number }
+import ./order
+import ./plots { Unit }
+import ./streets { Streets, street_is_sound }
+
+pub inline fn serial_of(streets: Streets, name: StreetName, digits: u32, unit: Unit) -> Size? {
+  claim never panics
+  claim terminates
+  claim if result is some(serial) {
+    listing.has_at(streets, serial, name, digits, unit.code())
+  } else {
+    every other in listing.units_at(streets, name, digits) { other != unit.code() }
+  }
+
+  record = try streets.find(name)
+  spot = try record.spot_at(digits, streets.shapes)
+  proof if streets.directory.id_of(name) is some(id) {
+    street_is_sound(streets, id)
+    listing.plot_is_known(streets, id, spot.position)
+  }
+
+  index = try streets.shapes.index_of(spot.plot, unit)
+  record.first_serial() + spot.before + index
+}
+
+// Returns the street, the house's digits and the unit that have a serial number.
+pub inline fn place_of(streets: Streets, serial: Size) -> (StreetName, u32, Unit) {
+  require serial < streets.address_count()
+  claim never panics
+  claim terminates
+  claim listing.has_at(streets, serial, result.0, result.1, result.2.code())
+
+  record = streets.find_serial(serial)
+  prove record.name(streets.directory) returns _ and record.first_serial() returns _
+  name = record.name(streets.directory)
+  index = serial - record.first_serial()
+  spec id = order.owner(streets.serial_totals.values(), serial)
+  proof {
+    street_is_sound(streets, id)
+    directory.names_are_distinct(streets.directory, id, name)
+  }
+
+  (digits, spot) = record.spot_of(index, streets.shapes)
+  proof listing.plot_is_known(streets, id, spot.position)
+  (name, digits, streets.shapes.unit_at(spot.plot, index - spot.before))
+}
+
+pub inline fn apartments(streets: Streets, name: StreetName, house: Number) -> List<Number>? {
+  spec letter = numbers.code_of_letter(house.letter)
+
+  claim every apartment: Number {
+    (result is some(found) and found.has(apartment))
+      == listing.units_at(streets, name, house.digits)
+        .has(plots.code_of(letter, layouts.door_of(apartment)))
+  }
+
+  record = try streets.find(name)
+  spot = try record.spot_at(house.digits, streets.shapes)
+  streets.shapes.apartments(spot.plot, numbers.code_of_letter(house.letter))
+}
+
+pub inline fn closest(
+  streets: Streets,
+  name: StreetName,
+  digits: u32,
+  count: Size,
+) -> List<Number>? {
+  record = try streets.find(name)
+  var houses = List<Number>()
+  record.visit_closest(digits, streets.shapes, occupied => {
+    var letters = streets.shapes.letters(occupied.plot)
+    while letters != 0 and houses.size < count {
+      letter = numbers.letter_of(letters.trailing_zeros())
+      houses.push(Number { digits: occupied.number, letter })
+      letters &= letters - 1
+    }
+
+    houses.size < count
+  })
+
+  houses
+}
