@@ -193,6 +193,8 @@ pub proof fn addresses_come_back(register: Register, address: Address) {
         other.house.digits,
         other.unit().code(),
       )
+
+      // Both are at the same place on the same plot.
       prove other.unit() == address.unit()
     }
   }

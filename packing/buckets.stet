@@ -95,6 +95,8 @@ internal fn choose_starts(batches: [Batch], bounds: Packed, serial_totals: Packe
   proof all_is_free(all, bounds.values(), free)
   for _done, batch in batches {
     invariant starts.size == all_stored(batches[.._done]).size and free.size == bounds.size - 1
+
+    // Each bucket's free range is just large enough for its records that are still to come.
     invariant leave_free(all, starts, bounds.values(), free)
 
     proof batch_is_stored(batches, _done)

@@ -127,6 +127,7 @@ internal fn RowLog.spread(self, row: Row, edit entries: List<Entry>) {
         spread_plot(row.sides.number_at(position + step), @kinds.key_at(stretch.plot), edit entries)
       }
     } else {
+      // A vacant stretch may be very long, so it's skipped at once.
       proof vacant_plots_add_nothing(
         self,
         row,

@@ -51,5 +51,6 @@ proof fn tally_moves_on(tally: Tally, earlier: [Mark], mark: Mark, size: Int, co
     }
   }
 
+  // A new mark changes no plot before its own position, so the earlier totals stay right.
   marks.one_more_mark(earlier, mark, size, counts)
 }
