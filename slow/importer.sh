@@ -1,6 +1,6 @@
 #!/bin/sh
-# Proves a program that imports the package and relies on its rules. Run it from the package's
-# folder after changing a proof. It takes a few minutes.
+# Proves a program that imports the package and relies on each rule that README.md calls proved. Run
+# it from the package's folder after changing a proof. It takes a few minutes.
 #
 # Such a program repeats the proofs that it needs, and has no copy of proofs/found/. So a proof that
 # only just passes in the gate may fail there, and then the program can't be released.
@@ -14,7 +14,7 @@ stet new . tool empty > /dev/null
 stet add "$package" gov/addresses > /dev/null
 
 cat > src/rules.stet <<'END'
-import gov/addresses { Address, Builder, Register }
+import gov/addresses { Address, Builder, Number, Register }
 
 pub fn register_of_one(address: Address) -> Register {
   claim every other: Address { result.has(other) == (other == address) }
@@ -22,6 +22,42 @@ pub fn register_of_one(address: Address) -> Register {
   var builder = Builder.new()
   builder.add(address)
   builder.finish()
+}
+
+pub fn renumber(register: Register, serial: Size) -> Size? {
+  require serial < register.size()
+  claim result == serial
+
+  proof addresses.serials_have_no_gaps(register, serial)
+  register.serial_of(try register.address_at(serial))
+}
+
+pub fn come_back(register: Register, address: Address) -> Address? {
+  claim result is none or result == address
+
+  proof addresses.addresses_come_back(register, address)
+  register.address_at(try register.serial_of(address))
+}
+
+pub fn is_listed(register: Register, building: Address, apartment: Number) -> Bool {
+  claim result == register.has(Address { ..building, apartment })
+
+  register.apartments(building.town, building.street, building.house) is some(found)
+    and found.has(apartment)
+}
+
+pub fn serial_in_copy(register: Register, address: Address) -> Size? {
+  claim if register.serial_of(address) returns serial { fails or result == serial }
+
+  proof addresses.copies_agree(register, address)
+  Register.from_bytes(register.to_bytes()).serial_of(address)
+}
+
+pub fn look_up(register: Register, address: Address) -> Address? {
+  claim never panics
+  claim terminates
+
+  register.address_at(try register.serial_of(address))
 }
 END
 
