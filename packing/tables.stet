@@ -53,6 +53,12 @@ pub fn Tables.of(loaded: Streets) -> Tables {
 
   count = loaded.directory.size()
   parts = ranges.map_ranges(count, (start, end) => Part.of(loaded, start, end))
+
+  // Each part has the streets of its own range. An importer's proof can't find that in the loop.
+  prove every at, part in parts {
+    part.has_streets(loaded, ranges.cut(count, at), ranges.cut(count, at + 1))
+  }
+
   var whole = Part { writer: Writer.new(), totals: [0] }
   for _done, part in take parts {
     // Each street of the ranges so far can be read from where its total says.

@@ -77,12 +77,15 @@ proof fn narrow_reads_back(record: Record, stored: Stored, directory: Directory,
   prove record.words().marks() == plan.marks and record.words().sides == plan.sides
 }
 
-proof fn wide_reads_back(record: Record, stored: Stored, directory: Directory, counts: [Int]) {
-  require record.starts_with(stored), stored.is_wide(), directory.name_of(stored.id) returns _
-  require stored.plan.is_sound(counts)
-  claim record.reads_as(stored, directory, counts)
+proof fn wide_fields_read_back(record: Record, stored: Stored) {
+  require record.starts_with(stored), stored.is_wide()
 
-  sections = runs.sections_of(stored.plan)
+  claim record.is_wide() and record.has_tag_of(stored.hash)
+  claim record.bytes.load_le64(8) == stored.first_serial
+    and record.bytes.load_le64(16) == stored.plan.total
+    and record.bytes.load_le64(24) == stored.id
+  claim record.size() returns _ and record.size() == stored.bytes.size
+
   unfold stored.is_wide()
   prove every at in 0..WideField.all.size {
     record.bytes.load_le64(8 * at) == stored.bytes.load_le64(8 * at)
@@ -91,15 +94,28 @@ proof fn wide_reads_back(record: Record, stored: Stored, directory: Directory, c
   }
 
   prove record.bytes.load_le64(0) == tag_of(stored.hash) << Field.tag.shift
-  prove record.is_wide() and record.has_tag_of(stored.hash)
-  prove record.bytes.load_le64(8) == stored.first_serial
-    and record.bytes.load_le64(16) == stored.plan.total
-  prove record.bytes.load_le64(24) == stored.id
-    and record.bytes.load_le64(32) == bits.bit_size(sections)
+  prove record.bytes.load_le64(32) == bits.bit_size(runs.sections_of(stored.plan))
+}
 
-  // The record has its street's id, so it leads to the same name.
-  prove record.wide_field(:id) == stored.id
-    and record.spans(directory) == directory.spans_of(stored.id)
+// A wide record has its street's id, so it leads to the same name.
+proof fn wide_name_reads_back(record: Record, id: Size, directory: Directory) {
+  require record.is_wide(), record.bytes.load_le64(24) == id, directory.name_of(id) returns _
+  claim record.name(directory) returns _ and record.name(directory) == directory.name_of(id)
+
+  // The street's name can be read, so its spans can be too.
+  unfold directory.name_of(id)
+  prove record.wide_field(:id) == id
+  prove record.spans(directory) returns _ and record.spans(directory) == directory.spans_of(id)
+}
+
+proof fn wide_marks_read_back(record: Record, stored: Stored, counts: [Int]) {
+  require record.starts_with(stored), stored.is_wide(), stored.plan.is_sound(counts)
+  require record.is_wide(), record.bytes.load_le64(16) == stored.plan.total
+
+  claim record.sides() == stored.plan.sides and record.row() == stored.plan.row()
+  claim record.is_sound(counts)
+
+  unfold stored.is_wide()
   bits.copy_has_bits(record.bytes, 0, stored.bytes, 8 * stored.bytes.size)
   bits.sections_are_kept(
     record.bytes,
@@ -107,9 +123,21 @@ proof fn wide_reads_back(record: Record, stored: Stored, directory: Directory, c
     stored.bytes,
     8 * stored.bytes.size,
     8 * wide_header_size,
-    sections,
+    runs.sections_of(stored.plan),
   )
   runs.reads_back(record.bytes, 8 * wide_header_size, stored.plan, counts)
+  prove record.has_runs() and record.wide_field(:total) == stored.plan.total
+}
+
+// This takes three lemmas because as one search it's too long for an importer to repeat.
+proof fn wide_reads_back(record: Record, stored: Stored, directory: Directory, counts: [Int]) {
+  require record.starts_with(stored), stored.is_wide(), directory.name_of(stored.id) returns _
+  require stored.plan.is_sound(counts)
+  claim record.reads_as(stored, directory, counts)
+
+  wide_fields_read_back(record, stored)
+  wide_name_reads_back(record, stored.id, directory)
+  wide_marks_read_back(record, stored, counts)
 }
 
 pub proof fn reads_back(record: Record, stored: Stored, directory: Directory, counts: [Int]) {
