@@ -5,6 +5,15 @@ test "numbers are read as people type them" {
   expect Number.parse("4294967295z") == Number { digits: 4_294_967_295, letter: 'Z' }
 }
 
+// Text that's pasted from a page or a letter often has no-break spaces, and a Japanese keyboard
+// types wide ones.
+test "any kind of space may be around a number or before its letter, but not among its digits" {
+  space = each(" ", "\t", "\u{a0}", "\u{2009}", "\u{202f}", "\u{3000}")
+  expect Number.parse("{space}12{space}") == Number { digits: 12 }
+  expect Number.parse("{space}12{space}b{space}") == Number { digits: 12, letter: 'B' }
+  expect Number.parse(each("{space}", "{space}B", "1{space}2")) is none
+}
+
 test "anything else isn't a number" {
   typed = each("", " ", "B", "B12", "12AB", "-12", "+12", "1 2", "12-14", "12é", "4294967296")
   expect Number.parse(typed) is none
