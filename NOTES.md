@@ -35,5 +35,5 @@ SPEC.md leaves these open, so they are guesses for the owner to confirm.
   the even side comes first, and each side goes by number, letter and then apartment.
 - A number that's real is its own closest. In a tie the lower number is offered first, and 12 comes
   before 12A. A side with no houses offers nothing, and never the other side's.
-- A typed number may have a lower-case letter, leading zeros, and spaces around it or before its
-  letter.
+- A typed number may have a lower-case letter, leading zeros, and spaces of any kind, such as
+  no-break ones, around it or before its letter. Its digits have to be 0 to 9.

@@ -1,5 +1,7 @@
 // The numbers on doors, such as 12 and 12B. Houses and apartments are numbered in the same way.
 
+import unicode
+
 pub type Letter = Char where it is 'A'..='Z'
 
 pub data Number { digits: u32, letter: Letter? = none }
@@ -14,15 +16,15 @@ pub type NumberCode = Int where 0 <= it < number_codes
 
 // Reads a number such as "12", "12B" or "12 b", with or without spaces around it.
 pub fn Number.parse(text: Str) -> Number? {
-  typed = text.bytes.trim()
-  last = try typed.last()
+  typed = unicode.trim(text)
+  last = try typed.bytes.last()
   if not last.is_letter() { return Number { digits: try parse_digits(typed) } }
 
-  digits = try parse_digits(typed[..typed.size - 1].trim_end())
+  digits = try parse_digits(unicode.trim(typed[..typed.size - 1]))
   Number { digits, letter: letter_of(Int(last.lower_ascii() - 'a') + 1) }
 }
 
-fn parse_digits(typed: [u8]) -> u32? { u32.of(try typed.parse_digits(10)) }
+fn parse_digits(typed: Str) -> u32? { u32.of(try typed.parse_digits(10)) }
 
 pub Number is Shown {
   fn text(self) -> Text {
