@@ -1,4 +1,4 @@
-import addresses { Address, Number }
+import addresses { Address, Number, Register }
 import ./plain { Terrace, high_street, register_of }
 
 test "a number in the middle of a run is accepted only if it was registered" {
@@ -34,16 +34,19 @@ test "an address prints as it would on an envelope" {
   expect "{high_street("12/3A")}" == "Apartment 3A, 12 High Street, Ash"
 }
 
+// Nothing proves that a saved copy loads, so this asks one too.
 fn expect_agrees(added: [Address], others: [Address]) {
-  register = register_of(added)
+  packed = register_of(added)
   list = plain.in_serial_order(added)
-  expect register.size() == list.size
-  for serial, address in list {
-    expect register.serial_of(address) == serial
-    expect register.address_at(serial) == address
-  }
+  for register in [Register.from_bytes(packed.to_bytes()), packed] {
+    expect register.size() == list.size
+    for serial, address in list {
+      expect register.serial_of(address) == serial
+      expect register.address_at(serial) == address
+    }
 
-  for address in others { expect register.serial_of(address) == list.find(address) }
+    for address in others { expect register.serial_of(address) == list.find(address) }
+  }
 }
 
 test "terraces agree with a plain list" (terraces: List<Terrace>) {
