@@ -78,19 +78,19 @@ For 30 million made-up addresses in 460,000 streets, on a shared Xeon server wit
 The ranges come from other load on the machine, since a lookup mostly waits for memory. Packing, saving and loading use every core once there are over 8,000 streets, and take about twice as long on one. Adding is several times slower, and needs far more memory, unless each street's addresses come together. bench/unusual.stet times that and other unusual registers.
 
 ## What's proved
-These are proved of the tuned code itself, for streets of both forms. The claims are in addresses.stet.
+These are proved of the tuned code itself, for streets of both forms. The claims are in addresses.stet and packing/numbers.stet.
 - **A register accepts each address that was added, and no other,** even in the middle of a run, and whatever order they came in.
 - **Serial numbers have no gaps.** Each accepted address has one from 0 to `size() - 1`, and each of those belongs to just one address.
 - **An address comes back from its serial number.**
 - **A building's list has each of its own apartments, and no others.**
 - **If what `to_bytes` wrote loads, it accepts the same addresses,** and gives them the same serial numbers.
-- **`serial_of` and `address_at` always return,** and never panic.
+- **`has`, `serial_of`, `address_at` and `Number.parse` always return,** and never panic.
 
 All but the first hold for any file that loads, even a forged one. A forgery can describe other addresses, but it can't make a register contradict itself.
 
 The proofs stop in these places:
 - Adding, packing, saving, loading and listing apartments are proved right when they return. That they do return, and that loading accepts what `to_bytes` wrote, is only tested. Their indexes and sums are checked at run time.
-- Nothing is proved about the answers of `closest` or `Number.parse`.
+- Nothing is proved about `closest`, or about which number `Number.parse` reads.
 - They rely on the claims of Stet's own libraries, such as its sorts and its binary format.
 
 To read the proofs, start with packing/listing.stet, which says what a register would hold if every run were expanded. The lookups are proved to agree with that, given the claims on `Streets` in packing/streets.stet, which packing and loading both establish. Most of the lemmas are in packing/proofs/, and `stet doc FILE --code` prints a file without its proofs.

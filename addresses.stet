@@ -108,6 +108,8 @@ pub fn Register.size(self) -> Size {
 }
 
 pub fn Register.has(self, address: Address) -> Bool {
+  claim never panics
+  claim terminates
   claim result == @lists(address)
 
   @serial_of(address) is not none

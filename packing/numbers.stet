@@ -16,6 +16,9 @@ pub type NumberCode = Int where 0 <= it < number_codes
 
 // Reads a number such as "12", "12B" or "12 b", with or without spaces around it.
 pub fn Number.parse(text: Str) -> Number? {
+  claim never panics
+  claim terminates
+
   typed = unicode.trim(text)
   last = try typed.bytes.last()
   if not last.is_letter() { return Number { digits: try parse_digits(typed) } }
