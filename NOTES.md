@@ -5,7 +5,16 @@ SPEC.md leaves these open, so they are guesses for the owner to confirm.
 - Is a house or an apartment always a number with at most one letter from A to Z, such as 12 or 12B?
   For now it is, so "12½", "12-14" and "Flat A" can't be stored.
 - Should "high st" find "High Street"? For now a town and a street have to be spelled exactly as
-  they were registered, since two spellings might be two streets.
+  they were registered, since two spellings might be two streets. That even goes for two that look
+  the same, such as "Mühlweg" with the ü as one character, and as a u and then an accent.
+- Will a form ever load a file from someone that it doesn't trust? For now it mustn't, so a file has
+  no signature and no limits. A forged one of 400 bytes can give a building four billion apartments,
+  which would take 64 GB to list, and one of 3 MB with a huge town name takes 10 seconds to load.
+  The alternative is a signature, or limits on a building's size and a name's length.
+- Should the closest numbers take account of a letter? For now they go by the digits alone. On a
+  street with 12 to 12D, someone who types 12E is offered 12, 12A and 12B, and not 12D.
+- Should a building be offered if only its apartments are registered? For now it is, so a form that
+  refuses 4 may then offer 4, unless it asks for the apartments first, as the demo does.
 - Does a serial number have to survive a new edition of the register? For now it doesn't. Serial
   numbers have no gaps, so adding or removing an address moves all those after it.
 - Does "a few bits apiece" cover a loaded register, or just its file? For now it covers both, and

@@ -39,7 +39,7 @@ An `Address` has a town, a street, a house and perhaps an apartment. The last tw
 | `closest(town, street, digits, count = 3)` | The closest real houses on that side, or none if there's no such street |
 | `to_bytes()`, `Register.from_bytes(bytes)` | A saved copy, and the register from one. Loading fails if the copy is damaged |
 
-The checksum catches damage and not tampering, so get the bytes from a source that you trust.
+The checksum catches damage and not tampering, so get the bytes from a source that you trust. A forged file can have any addresses. It can also be slow to load, or have a building with more apartments than there's memory to list.
 
 demo/main.stet is a small form, and the module `made_up` invents a nation of any size.
 
@@ -75,7 +75,7 @@ For 30 million made-up addresses in 460,000 streets, on a shared Xeon server wit
 | `has` or `serial_of`, at random | 0.14 to 0.3 µs |
 | `address_at`, `apartments` or `closest` | 0.18 to 0.45 µs |
 
-The ranges come from other load on the machine, since a lookup mostly waits for memory. Packing, saving and loading use every core once there are over 8,000 streets, and take about twice as long on one. Adding is several times slower, and needs far more memory, unless each street's addresses come together. bench/unusual.stet times that and other unusual registers.
+The ranges come from other load on the machine, since a lookup mostly waits for memory. Packing, saving and loading use a core for each 4,096 streets, up to 16, and take about twice as long on one. Adding is several times slower, and needs far more memory, unless each street's addresses come together. bench/unusual.stet times that and other unusual registers.
 
 ## What's proved
 These are proved of the tuned code itself, for streets of both forms. The claims are in addresses.stet and packing/numbers.stet.
@@ -93,12 +93,14 @@ The proofs stop in these places:
 - Nothing is proved about `closest`, or about which number `Number.parse` reads.
 - They rely on the claims of Stet's own libraries, such as its sorts and its binary format.
 
+Your own claims can rely on these rules, as those in slow/importer.sh do. Your program then repeats the proofs that it needs, which takes a few minutes the first time, and may need `stet prove --thorough`. A module that says `must not panic` can't call the lookups, since that doesn't use their claims. Put `claim never panics` on your function instead.
+
 To read the proofs, start with packing/listing.stet, which says what a register would hold if every run were expanded. The lookups are proved to agree with that, given the claims on `Streets` in packing/streets.stet, which packing and loading both establish. Most of the lemmas are in packing/proofs/, and `stet doc FILE --code` prints a file without its proofs.
 
 ## What's only tested
 - **The closest numbers are real, on the same side, and the closest.** Generated registers are compared with a plain list.
 - **Serial numbers and apartments come in the order that's promised,** no apartment is listed twice, and `apartments` tells a house that has none from no house. They're compared with the same list.
-- **A register can be packed, saved and loaded.** Registers of every shape are, and test/nation.stet checks each of 30 million addresses, and a near miss beside each.
+- **A register can be packed, saved and loaded.** Registers of every shape are, up to the highest numbers, and test/nation.stet checks each of 30 million addresses, and a near miss beside each.
 - **Files don't change.** Generated registers are saved as the bytes that the first version wrote, in whatever order they're added, and one of its files is loaded.
 - **The mix is the cheapest.** It's compared with every possible plan for short rows, and with a slow search for the bits of long streets.
-- **Damage is refused.** The checksum and the consistency of every table are checked on each load. The tests flip every bit of two sample files, with and without mending the checksum, and one of those has streets that are too large for 32-bit words. test/forgeries.stet does the same for 800 bits of a file that's loaded on several cores.
+- **Damage is refused.** The checksum, which misses about one random change in four billion, and the consistency of every table are checked on each load. The tests flip every bit of two sample files, with and without mending the checksum, and one of those has streets that are too large for 32-bit words. test/forgeries.stet does the same for 800 bits of a file that's loaded on several cores.
