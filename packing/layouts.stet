@@ -216,7 +216,6 @@ internal fn Layouts.doors(self, layout: Size) -> List<Door> {
 
     run = @run(id)
     for index in 0..run.size {
-      invariant doors.size == @door_totals.values()[id] + index - @doors_before(layout)
       invariant doors == @expanded(layout)[..doors.size]
 
       proof door_is(self, layout, id, doors.size)

@@ -182,10 +182,6 @@ fn Sketch.sort(edit self) {
   claim every entry: Entry { @has(entry) == (old self).has(entry) }
 
   entries = in_order(@take_apart())
-  proof {
-    blank_has_nothing(self)
-    prove entries.has((old @loose)[0])
-  }
 
   for _done, next in entries {
     invariant _done == entries.size or @is_all_before(entries[_done])

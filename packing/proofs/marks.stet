@@ -78,7 +78,6 @@ pub proof fn follows_from_mark(
 
   start = if passed == 0 { 0 } else { marks[passed - 1].position + 1 }
   prove every at in start..position + 1 { plot_at(marks, at) == latest_run(marks[..passed]) } by {
-    later_marks_dont_count(marks, passed, at)
     run_goes_on(marks[..passed], at)
   }
 

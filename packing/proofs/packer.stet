@@ -217,8 +217,6 @@ proof fn batches_match_rows(
       directory,
     )
   }
-
-  order.sorted_step_by_step(totals)
 }
 
 proof fn listing_matches_rows(nation: Nation, packed: Streets) {

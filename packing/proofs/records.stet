@@ -85,16 +85,6 @@ proof fn wide_fields_read_back(record: Record, stored: Stored) {
     and record.bytes.load_le64(16) == stored.plan.total
     and record.bytes.load_le64(24) == stored.id
   claim record.size() returns _ and record.size() == stored.bytes.size
-
-  unfold stored.is_wide()
-  prove every at in 0..WideField.all.size {
-    record.bytes.load_le64(8 * at) == stored.bytes.load_le64(8 * at)
-  } by {
-    number_is_kept(record.bytes, stored.bytes, 0, 8 * at)
-  }
-
-  prove record.bytes.load_le64(0) == tag_of(stored.hash) << Field.tag.shift
-  prove record.bytes.load_le64(32) == bits.bit_size(runs.sections_of(stored.plan))
 }
 
 // A wide record has its street's id, so it leads to the same name.
@@ -104,8 +94,6 @@ proof fn wide_name_reads_back(record: Record, id: Size, directory: Directory) {
 
   // The street's name can be read, so its spans can be too.
   unfold directory.name_of(id)
-  prove record.wide_field(:id) == id
-  prove record.spans(directory) returns _ and record.spans(directory) == directory.spans_of(id)
 }
 
 proof fn wide_marks_read_back(record: Record, stored: Stored, counts: [Int]) {
@@ -115,8 +103,6 @@ proof fn wide_marks_read_back(record: Record, stored: Stored, counts: [Int]) {
   claim record.sides() == stored.plan.sides and record.row() == stored.plan.row()
   claim record.is_sound(counts)
 
-  unfold stored.is_wide()
-  bits.copy_has_bits(record.bytes, 0, stored.bytes, 8 * stored.bytes.size)
   bits.sections_are_kept(
     record.bytes,
     0,
@@ -126,7 +112,6 @@ proof fn wide_marks_read_back(record: Record, stored: Stored, counts: [Int]) {
     runs.sections_of(stored.plan),
   )
   runs.reads_back(record.bytes, 8 * wide_header_size, stored.plan, counts)
-  prove record.has_runs() and record.wide_field(:total) == stored.plan.total
 }
 
 // This takes three lemmas because as one search it's too long for an importer to repeat.

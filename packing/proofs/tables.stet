@@ -119,7 +119,6 @@ proof fn saved_street_reads_back(saved: Tables, whole: Part, loaded: Streets, id
   require saved.serial_totals == loaded.serial_totals
   claim saved.has_street(id, loaded.stored[id].plan)
 
-  prove has_saved(whole.writer, whole.totals[id], loaded, id)
   prove every plan: Plan {
     if plan.is_like(loaded.stored[id].plan)
         and plan.is_sound(loaded.shapes.counts())
