@@ -28,7 +28,7 @@ fn main() {
 }
 ```
 
-An `Address` has a town, a street, a house and perhaps an apartment. The last two are each a `Number`, such as 12 or 12B. Names have to match exactly.
+An `Address` has a town, a street, a house and perhaps an apartment. The last two are each a `Number`, such as 12 or 12B.
 
 | A `Register`'s call | What it returns |
 |-|-|
@@ -39,14 +39,18 @@ An `Address` has a town, a street, a house and perhaps an apartment. The last tw
 | `closest(town, street, digits, count = 3)` | The closest real houses on that side, or none if there's no such street |
 | `to_bytes()`, `Register.from_bytes(bytes)` | A saved copy, and the register from one. Loading fails if the copy is damaged |
 
-The checksum catches damage and not tampering, so get the bytes from a source that you trust. A forged file can have any addresses. It can also be slow to load, or have a building with more apartments than there's memory to list.
-
 demo/main.stet is a small form, and the module `made_up` invents a nation of any size.
 
     stet build demo/main.stet -o tmp/demo
     tmp/demo 13       # There's no 13 Mill Lane, Ashby. The closest are 11, 15, 9.
     tmp/demo 4        # 4 Mill Lane has apartments 101, 102, 201, 202.
     tmp/demo 4 201    # Apartment 201, 4 Mill Lane, Ashby has serial number 6.
+
+## Limits
+- A house or an apartment is a number with at most one letter, from A to Z. "12½", "12-14" and "Flat A" can't be stored.
+- A town and a street have to be spelled as they were registered, byte for byte. If "Mühlweg" was registered with its ü as one character, it isn't found with a u and then an accent.
+- Serial numbers belong to one edition of the register. Adding or removing an address moves all those after it, so a form that stores a serial number has to know which edition it came from.
+- Load only files from the register's keeper. A file has no signature and no limits, and its checksum catches damage and not tampering. A forged file can have any addresses. It can also be slow to load, or have a building with more apartments than there's memory to list.
 
 ## How it's packed
 - A **layout** is a building's apartments, as runs such as 101 to 104. A **plot** is all that stands at one number, such as 12, 12A and 12B, each with its layout. Each kind of layout and plot is stored once for the whole nation.
