@@ -20,7 +20,7 @@ fn main() {
   house = Number.parse("13") else return
   if register.serial_of(Address { town: "Ashby", street: "Mill Lane", house }) is some(serial) {
     Console.print("That's address {serial}.")
-  } else if register.closest("Ashby", "Mill Lane", house.digits) is some(houses) {
+  } else if register.closest("Ashby", "Mill Lane", house) is some(houses) {
     Console.print("Did you mean one of {houses}?")  // [11, 15, 9]
   } else {
     Console.print("There's no such street.")
@@ -36,7 +36,7 @@ An `Address` has a town, a street, a house and perhaps an apartment. The last tw
 | `serial_of(address)` | Its serial number, from 0 to `size() - 1`, or none |
 | `address_at(serial)` | The address with that serial number, or none |
 | `apartments(town, street, house)` | The building's apartments in order, or none if there's no such building |
-| `closest(town, street, digits, count = 3)` | The closest real houses on that side, or none if there's no such street |
+| `closest(town, street, house, count = 3)` | The closest real houses on that side, by their digits and then their letters, or none if there's no such street |
 | `to_bytes()`, `Register.from_bytes(bytes)` | A saved copy, and the register from one. Loading fails if the copy is damaged |
 
 demo/main.stet is a small form, and the module `made_up` invents a nation of any size.

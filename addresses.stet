@@ -155,16 +155,17 @@ pub fn Register.apartments(self, town: Str, street: Str, house: Number) -> List<
   lookups.apartments(@streets, StreetName { town, street }, house)
 }
 
-// Offers up to `count` real houses on the same side of the street as `digits`, the closest first.
-// In a tie the lower comes first, and 12 comes before 12A. Returns none if there's no such street.
+// Offers up to `count` real houses on the same side of the street as `house`. Those with the
+// nearest digits come first, and of those the ones with the nearest letter. In a tie the lower
+// digits come first, and then the earlier letter. Returns none if there's no such street.
 pub fn Register.closest(
   self,
   town: Str,
   street: Str,
-  digits: u32,
+  house: Number,
   count: Size = 3,
 ) -> List<Number>? {
-  lookups.closest(@streets, StreetName { town, street }, digits, count)
+  lookups.closest(@streets, StreetName { town, street }, house, count)
 }
 
 inline fn Address.street_name(self) -> StreetName { StreetName { town: @town, street: @street } }

@@ -65,7 +65,7 @@ fn answer(register: Register, question: Question) -> Int {
       found.size + (found.last().map(weight) else 0)
     }
     :closest => {
-      found = register.closest(question.town, question.street, question.house.digits) else return -1
+      found = register.closest(question.town, question.street, question.house) else return -1
       found.sum(weight)
     }
   }

@@ -35,7 +35,7 @@ fn answer(register: Register, address: Address) -> Text {
     return "{address.house} {address.street} has apartments {listed(apartments)}."
   }
 
-  offered = register.closest(address.town, address.street, address.house.digits)
+  offered = register.closest(address.town, address.street, address.house)
     else return "There's no {address.street} in {address.town}."
 
   if offered.is_empty() { return "There's no {address}, nor any house on that side." }

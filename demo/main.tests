@@ -10,6 +10,7 @@ test reply {
   "4", ""    => "4 Mill Lane has apartments 101, 102, 201, 202."
   "9", "1"   => "9 Mill Lane has no apartments."
   "13", ""   => "There's no 13 Mill Lane, Ashby. The closest are 11, 15, 9."
+  "7B", ""   => "There's no 7B Mill Lane, Ashby. The closest are 7A, 7, 5."
 }
 
 test "a street that isn't there is named as the mistake" {

@@ -9,6 +9,7 @@ import ./layouts
 import ./listing
 import ./names { StreetName }
 import ./numbers { Number }
+import ./offers { Offers }
 import ./order
 import ./plots { Unit }
 import ./streets { Streets, street_is_sound }
@@ -72,21 +73,11 @@ pub inline fn apartments(streets: Streets, name: StreetName, house: Number) -> L
 pub inline fn closest(
   streets: Streets,
   name: StreetName,
-  digits: u32,
+  house: Number,
   count: Size,
 ) -> List<Number>? {
   record = try streets.find(name)
-  var houses = List<Number>()
-  record.visit_closest(digits, streets.shapes, occupied => {
-    var letters = streets.shapes.letters(occupied.plot)
-    while letters != 0 and houses.size < count {
-      letter = numbers.letter_of(letters.trailing_zeros())
-      houses.push(Number { digits: occupied.number, letter })
-      letters &= letters - 1
-    }
-
-    houses.size < count
-  })
-
-  houses
+  var offered = Offers.new(house, count)
+  record.offer_closest(streets.shapes, edit offered)
+  offered.houses
 }

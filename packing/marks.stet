@@ -18,9 +18,6 @@ pub data Mark { kind: Kind, position: Size, plot: Size, before: Size }
 // `total` is how many addresses the street has.
 pub data Plan { sides: Sides = Sides { even: 0, odd: 0 }, total: Size = 0, marks: List<Mark> = [] }
 
-// A house number that has at least one address.
-pub data Occupied { number: u32, plot: Size }
-
 // A position, the plot that's there, and how many of the street's addresses come before it.
 pub data Spot { position: Size, plot: Size, before: Int }
 

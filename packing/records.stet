@@ -8,8 +8,9 @@ part proofs/records
 
 import ./bits { Writer }
 import ./directory { Directory, Span }
-import ./marks { Occupied, Plan, Spot }
+import ./marks { Plan, Spot }
 import ./names { StreetName }
+import ./offers { Offers }
 import ./runs { Runs }
 import ./shapes { Shapes }
 import ./sides { Sides }
@@ -379,20 +380,14 @@ internal inline fn Record.spot_of(self, index: Size, shapes: Shapes) -> (u32, Sp
   (marks.sides.number_at(spot.position), spot)
 }
 
-// Visits the occupied numbers on the same side as `number`, the closest first and the lower first
-// in a tie, for as long as `visit` returns true.
-internal inline fn Record.visit_closest(
-  self,
-  number: u32,
-  shapes: Shapes,
-  visit: fn(Occupied) -> Bool,
-) {
+// Fills `offered` with the closest houses on the typed number's side, or with all that there are.
+internal inline fn Record.offer_closest(self, shapes: Shapes, edit offered: Offers) {
   proved require @is_sound(shapes.counts())
 
   if @is_wide() {
-    @runs().visit_closest(number, shapes, visit)
+    @runs().offer_closest(shapes, edit offered)
   } else {
-    @words().visit_closest(number, visit)
+    @words().offer_closest(shapes, edit offered)
   }
 }
 

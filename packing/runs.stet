@@ -16,7 +16,8 @@ part runs_loading, runs_writing, proofs/runs, proofs/runs_loading, proofs/runs_w
 
 import cursor/low_bits
 import ./bits { Column, Section, Width, Writer }
-import ./marks { Kind, Mark, Occupied, Plan, Spot, are_tallied, expand, latest_run, of_kind }
+import ./marks { Kind, Mark, Plan, Spot, are_tallied, expand, latest_run, of_kind }
+import ./offers { Offers }
 import ./order { count_up_to }
 import ./plots { vacant }
 import ./shapes { Shapes }
@@ -260,23 +261,27 @@ inline fn Runs.skip_gaps(self, start: Size, filled: Int, answer: ProofOnly<Int>)
   target + gaps
 }
 
-// Visits the occupied numbers on the same side as `number`, the closest first and the lower first
-// in a tie, for as long as `visit` returns true. It steps by serial numbers, so it crosses any
-// vacant stretch in one search.
-internal fn Runs.visit_closest(self, number: u32, shapes: Shapes, visit: fn(Occupied) -> Bool) {
+// Fills `offered` with the closest houses on the typed number's side, or with all that there are.
+// It steps by serial numbers, so it crosses any vacant stretch in one search.
+internal fn Runs.offer_closest(self, shapes: Shapes, edit offered: Offers) {
   proved require @is_sound(shapes.counts())
 
-  (start, end) = @sides.range(number)
+  (start, end) = @sides.range(offered.typed.digits)
   side = (@spot_at(start, shapes).before, @spot_at(end, shapes).before)
-  target = start + Int(number / 2)  // This may be past the end of the side.
+  target = start + Int(offered.typed.digits / 2)  // This may be past the end of the side.
   split = @spot_at(min(target, end), shapes).before
 
   var below = @spot_within(side, split - 1, shapes), above = @spot_within(side, split, shapes)
-  while closer(below, above, target) is some(spot) {
-    if not visit(Occupied { number: @sides.number_at(spot.position), plot: spot.plot }) { return }
-    if spot.position < target {
-      below = @spot_within(side, spot.before - 1, shapes)
-    } else {
+  while below is not none or above is not none {
+    down = if below is some(spot) { target - spot.position } else { sides.max_side_size }
+    up = if above is some(spot) { spot.position - target } else { sides.max_side_size }
+    lower = if below is some(spot) and down <= up { shapes.letters(spot.plot) } else { 0 }
+    upper = if above is some(spot) and up <= down { shapes.letters(spot.plot) } else { 0 }
+    offered.add(2 * min(down, up), lower, upper)
+    if offered.is_full() { return }
+
+    if below is some(spot) and down <= up { below = @spot_within(side, spot.before - 1, shapes) }
+    if above is some(spot) and up <= down {
       above = @spot_within(side, spot.before + shapes.unit_count(spot.plot), shapes)
     }
   }
@@ -286,12 +291,6 @@ fn Runs.spot_within(self, range: (Size, Size), index: Int, shapes: Shapes) -> Sp
   proved require @is_sound(shapes.counts()) and range.1 <= count_all(@row(), shapes.counts())
 
   if range.0 <= index < range.1 { @spot_of(index, shapes) } else { none }
-}
-
-fn closer(below: Spot?, above: Spot?, target: Size) -> Spot? {
-  low = below else return above
-  high = above else return below
-  if target - low.position <= high.position - target { low } else { high }
 }
 
 // Returns where the plain part of a run starts, once this many runs have begun and this many

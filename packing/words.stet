@@ -8,7 +8,8 @@ part proofs/words
 
 import masks
 import ./bits
-import ./marks { Kind, Mark, Occupied, Plan, Spot, are_tallied, expand, latest_run }
+import ./marks { Kind, Mark, Plan, Spot, are_tallied, expand, latest_run }
+import ./offers { Offers }
 import ./plots { vacant }
 import ./shapes { Shapes }
 import ./sides { Sides }
@@ -259,11 +260,10 @@ internal inline fn Words.spot_of(self, index: Size, shapes: Shapes) -> Spot {
   Spot { position: @position_in(mark) + steps, plot, before: start + steps * units }
 }
 
-// Visits the occupied numbers on the same side as `number`, the closest first and the lower first
-// in a tie, for as long as `visit` returns true.
-pub inline fn Words.visit_closest(self, number: u32, visit: fn(Occupied) -> Bool) {
-  (start, end) = @sides.range(number)
-  target = start + Int(number / 2)  // This may be past the end of the side.
+// Fills `offered` with the closest houses on the typed number's side, or with all that there are.
+pub inline fn Words.offer_closest(self, shapes: Shapes, edit offered: Offers) {
+  (start, end) = @sides.range(offered.typed.digits)
+  target = start + Int(offered.typed.digits / 2)  // This may be past the end of the side.
   split = u32(min(target, end))
   search = @search(word => @position_in(word) < split)
 
@@ -271,15 +271,19 @@ pub inline fn Words.visit_closest(self, number: u32, visit: fn(Occupied) -> Bool
   @walk_down(edit below, start)
   @walk_up(edit above, end)
   while below.position >= start or above.position < end {
-    is_below = above.position >= end
-      or (below.position >= start and target - below.position <= above.position - target)
+    down = if below.position >= start { target - below.position } else { sides.max_side_size }
+    up = if above.position < end { above.position - target } else { sides.max_side_size }
+    lower = if down <= up { shapes.letters(below.plot) } else { 0 }
+    upper = if up <= down { shapes.letters(above.plot) } else { 0 }
+    offered.add(2 * min(down, up), lower, upper)
+    if offered.is_full() { return }
 
-    walk = if is_below { below } else { above }
-    if not visit(Occupied { number: @sides.number_at(walk.position), plot: walk.plot }) { return }
-    if is_below {
+    if down <= up {
       below.position -= 1
       @walk_down(edit below, start)
-    } else {
+    }
+
+    if up <= down {
       above.position += 1
       @walk_up(edit above, end)
     }

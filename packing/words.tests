@@ -1,6 +1,8 @@
 import ./bits { Writer }
+import ./numbers { Number }
+import ./plots { Catalog, Unit }
 import ./runs { Runs }
-import ./samples { Length, Plot, digits_of, plan_of, sample_shapes, street_of }
+import ./samples { Length, Plot, digits_of, plan_of, street_of }
 
 // The saved form is the plain version.
 fn expect_same_as_saved(plan: Plan, shapes: Shapes) {
@@ -26,20 +28,26 @@ fn expect_same_as_saved(plan: Plan, shapes: Shapes) {
 
   last = 2 * max(plan.sides.even, plan.sides.odd) + 2
   for number in 0..=last by 1 + last / 40 * 2 {
-    var found = List<Occupied>(), expected = List<Occupied>()
-    words.visit_closest(u32(number), occupied => keep_five(occupied, edit found))
-    saved.visit_closest(u32(number), shapes, occupied => keep_five(occupied, edit expected))
-    expect found == expected
+    typed = Number { digits: u32(number) }
+    var found = Offers.new(typed, 15), expected = Offers.new(typed, 15)
+    words.offer_closest(shapes, edit found)
+    saved.offer_closest(shapes, edit expected)
+    expect found.houses == expected.houses
   }
 }
 
-fn keep_five(occupied: Occupied, edit kept: List<Occupied>) -> Bool {
-  kept.push(occupied)
-  kept.size < 5
+// Plots 1 to 3 have that many houses, so the offers show which plot was found at each number.
+fn lettered_shapes() -> Shapes {
+  var catalog = Catalog.new()
+  for size in 1..=3 {
+    _ = catalog.add(List.filled_by(size, letter => Unit { letter, door: 0 }))
+  }
+
+  Shapes.of(catalog.finish().0)
 }
 
 test "every street of six positions has the same answers as its saved form" {
-  shapes = sample_shapes()
+  shapes = lettered_shapes()
   for number in 1..4.pow(6) {
     row = number.to_radix(4, 6)
     expect_same_as_saved(plan_of(street_of(row[..4], row[4..]), shapes), shapes)
@@ -50,14 +58,14 @@ test "a long street has the same answers as its saved form" (
   even: List<(Plot, Length)>,
   odd: List<(Plot, Length)>,
 ) {
-  shapes = sample_shapes()
+  shapes = lettered_shapes()
   plan = plan_of(street_of(digits_of(even), digits_of(odd) + "1"), shapes)
   if fits(plan) { expect_same_as_saved(plan, shapes) }
 }
 
 test "a street fits with up to 63 marks" {
   count = each(16, 17, 63, 64)
-  shapes = sample_shapes()
+  shapes = lettered_shapes()
   plan = plan_of(street_of("", "1112".repeat(count - 1) + "1"), shapes)
   expect plan.marks.size == count and fits(plan) == (count <= 63)
   if fits(plan) { expect_same_as_saved(plan, shapes) }
@@ -67,7 +75,7 @@ test "a street fits if its three fields take 31 bits" {
   var row = street_of("", "")
   last = each(1 << 25, 1 << 26)
   for number in [0, 2 * last] { row.push(u32(number), 2) }
-  expect fits(plan_of(row, sample_shapes())) == (last == 1 << 25)
+  expect fits(plan_of(row, lettered_shapes())) == (last == 1 << 25)
 }
 
 // The planner never does this, but a file may.
@@ -80,5 +88,8 @@ test "the last of the marks at one position gives its plot" {
     Mark { kind: :exception, position: 3, plot: 3, before: 2 },
   ]
 
-  expect_same_as_saved(Plan { sides: Sides { even: 6, odd: 0 }, total: 7, marks }, sample_shapes())
+  expect_same_as_saved(
+    Plan { sides: Sides { even: 6, odd: 0 }, total: 7, marks },
+    lettered_shapes(),
+  )
 }

@@ -24,6 +24,26 @@ pub fn rank(number: Number) -> (Int, Int) {
   (Int(number.digits), number.letter.map(letter => Int(letter)) else 0)
 }
 
+// Every house on the typed number's side of a street, in the order that they're offered.
+pub fn offers(street: [Address], typed: Number) -> List<Number>? {
+  if street.is_empty() { return none }
+
+  var houses = street.map(address => address.house)
+  houses.retain(house => house.digits % 2 == typed.digits % 2)
+  houses.sort_by(house => {
+    digits_apart = (Int(house.digits) - Int(typed.digits)).abs()
+    letters_apart = (place_in_alphabet(house) - place_in_alphabet(typed)).abs()
+    (digits_apart, letters_apart, house.digits, place_in_alphabet(house))
+  })
+
+  houses.dedup()
+  houses
+}
+
+fn place_in_alphabet(number: Number) -> Int {
+  number.letter.map(letter => Int(letter) - Int('A') + 1) else 0
+}
+
 // Reads an address such as "12B" or "12B/3".
 pub fn on_street(town: Str, street: Str, text: Str) -> Address {
   from town, street

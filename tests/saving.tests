@@ -87,8 +87,8 @@ fn try_forgery(saved: [u8], list: [Address], flips: [Int]) -> Bool {
     address = register.address_at(serial) else panic("a serial number has no address")
     expect saved_again.address_at(serial) == address
     expect register.serial_of(address) == serial
-    offered = register.closest(address.town, address.street, address.house.digits, 27) else []
-    expect offered.has(address.house)
+    offered = register.closest(address.town, address.street, address.house, 27) else []
+    expect offered.first() == address.house
     listed = register.apartments(address.town, address.street, address.house) else []
     if address.apartment is some(apartment) { expect listed.has(apartment) }
   }

@@ -15,7 +15,7 @@ test "a street is found only in its own town, by its exact name" {
 }
 
 test "an empty register has no street, even with an empty name" {
-  expect register_of([]).closest("", "", 1) is none
+  expect register_of([]).closest("", "", plain.number("1")) is none
 }
 
 // With this many, some searches meet another street with their tag.

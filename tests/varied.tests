@@ -85,14 +85,8 @@ fn expect_same_answers(register: Register, list: [Address], asked: Address, coun
   apartments = if inside.is_empty() { none } else { some(inside.filter_map(a => a.apartment)) }
   expect register.apartments(asked.town, asked.street, asked.house) == apartments
 
-  digits = asked.house.digits
-  var houses = on_street.map(address => address.house)
-  houses.retain(house => house.digits % 2 == digits % 2)
-  houses.dedup()
-  houses.sort_by(house => ((Int(house.digits) - Int(digits)).abs(), plain.rank(house)))
-  houses.truncate(count)
-  offered = if on_street.is_empty() { none } else { some(houses) }
-  expect register.closest(asked.town, asked.street, digits, count) == offered
+  offered = plain.offers(on_street, asked.house).map(all => all.first_items(count).list())
+  expect register.closest(asked.town, asked.street, asked.house, count) == offered
 }
 
 test "registers of every shape agree with a plain list" (seed: Int) {
