@@ -7,10 +7,16 @@ Add it to your project with `stet add PATH_TO_THIS_FOLDER gov/addresses`, and th
 import gov/addresses { Address, Builder, Number, Register }
 
 fn main() {
+  (town, street) = ("Ashby", "Mill Lane")
+
   // Whoever keeps the register packs it once, and publishes the bytes.
   var builder = Builder.new()
   for digits in [u32(9), 11, 15, 17] {
-    builder.add(Address { town: "Ashby", street: "Mill Lane", house: Number { digits } })
+    builder.add(Address { town, street, house: Number { digits } })
+  }
+
+  for digits in [u32(101), 102] {
+    builder.add(Address { town, street, house: Number { digits: 4 }, apartment: Number { digits } })
   }
 
   published = builder.finish().to_bytes()
@@ -18,9 +24,11 @@ fn main() {
   // A form loads them, and checks what was typed.
   register = Register.from_bytes(published)
   house = Number.parse("13") else return
-  if register.serial_of(Address { town: "Ashby", street: "Mill Lane", house }) is some(serial) {
+  if register.serial_of(Address { town, street, house }) is some(serial) {
     Console.print("That's address {serial}.")
-  } else if register.closest("Ashby", "Mill Lane", house) is some(houses) {
+  } else if register.apartments(town, street, house) is some(apartments) {
+    Console.print("Which apartment, of {apartments}?")  // 4 gets [101, 102]
+  } else if register.closest(town, street, house) is some(houses) {
     Console.print("Did you mean one of {houses}?")  // [11, 15, 9]
   } else {
     Console.print("There's no such street.")
@@ -28,7 +36,7 @@ fn main() {
 }
 ```
 
-An `Address` has a town, a street, a house and perhaps an apartment. The last two are each a `Number`, such as 12 or 12B.
+An `Address` has a town, a street, a house and perhaps an apartment. The last two are each a `Number`, such as 12 or 12B. A building that has only apartments is refused as an address, but is offered as a close number. So ask for the apartments first, as the example does, or it would be offered in place of itself.
 
 | A `Register`'s call | What it returns |
 |-|-|

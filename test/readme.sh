@@ -8,13 +8,20 @@ trap 'rm -rf "$folder"' EXIT
 cd "$folder"
 stet new . tool empty > /dev/null
 stet add "$package" gov/addresses > /dev/null
-sed -n '/^```stet$/,/^```$/p' "$package/README.md" | grep -v '^```' > src/main.stet
+sed -n '/^```stet$/,/^```$/p' "$package/README.md" | grep -v '^```' > example.txt
 
-answer=$(stet run src/main.stet)
-if [ "$answer" != "Did you mean one of [11, 15, 9]?" ]; then
-  echo "The example printed: $answer"
-  exit 1
-fi
+# Runs the example as if $1 had been typed, and expects it to print $2.
+expect_answer() {
+  sed "s/Number.parse(\"13\")/Number.parse(\"$1\")/" example.txt > src/main.stet
+  answer=$(stet run src/main.stet)
+  if [ "$answer" != "$2" ]; then
+    echo "For $1, the example printed: $answer"
+    exit 1
+  fi
+}
+
+expect_answer 4 "Which apartment, of [101, 102]?"
+expect_answer 13 "Did you mean one of [11, 15, 9]?"
 
 # The example has no claims, so it shouldn't have to repeat any proofs. packing/lookups.stet says
 # what would make it.
