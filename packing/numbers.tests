@@ -19,6 +19,8 @@ test "anything else isn't a number" {
   expect Number.parse(typed) is none
 }
 
+test "a fraction or a name isn't a number" { expect Number.parse(each("12½", "Flat A")) is none }
+
 test "a number reads back from its text" (number: Number) {
   expect Number.parse("{number}") == number
 }

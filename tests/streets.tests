@@ -14,6 +14,15 @@ test "a street is found only in its own town, by its exact name" {
   }
 }
 
+test "a ü that's written as a u and an accent is another spelling" {
+  register = register_of([on_street("Ash", "M\u{fc}hlweg", "1")])
+  expect register.has(on_street("Ash", "M\u{fc}hlweg", "1"))
+
+  typed = on_street("Ash", "Mu\u{308}hlweg", "1")
+  expect not register.has(typed)
+  expect register.closest(typed.town, typed.street, typed.house) is none
+}
+
 test "an empty register has no street, even with an empty name" {
   expect register_of([]).closest("", "", plain.number("1")) is none
 }
