@@ -1,7 +1,9 @@
 # Notes
 
 ## Open questions
-None.
+- Does "under 8 bits" have to hold for a small made-up nation too? For now it means the nation of 30
+  million, which takes 7.3 bits an address once loaded. One of 10 million takes 7.6, one of 3 million
+  8.1 and one of a million 8.6. All their files take under 5.
 
 ## Rules that must always hold
 1. An address is accepted only if it was in the register, even in the middle of a run, and every
@@ -33,6 +35,6 @@ None.
 - A house is offered once, however many apartments it has. A side with no houses offers nothing, and
   never the other side's.
 - "A few bits apiece" covers both the file and the loaded register, and means under 8 bits an
-  address for the made-up nation.
+  address for the made-up nation of 30 million.
 - A typed number may have a lower-case letter, leading zeros, and spaces of any kind, such as
   no-break ones, around it or before its letter. Its digits have to be 0 to 9.

@@ -2,11 +2,13 @@
 // numbers beside each that aren't real.
 
 import addresses { Builder, Number, Register }
+import bytes
 import ../made_up { Home, Street }
 
 const address_count = 30_000_000
 const seed = 7
 const max_bits_per_address = 5
+const max_loaded_bits_per_address = 8
 
 fn main() {
   var builder = Builder.new()
@@ -18,6 +20,10 @@ fn main() {
   if 8 * saved.size > max_bits_per_address * address_count { panic("it took {saved.size} bytes") }
   register = Register.from_bytes(saved)
   if register.size() != address_count { panic("it has {register.size()} addresses") }
+  loaded_size = bytes.memory_size(register) else panic("a register has only plain tables")
+  if 8 * loaded_size >= max_loaded_bits_per_address * address_count {
+    panic("it took {loaded_size} bytes once loaded")
+  }
 
   // Each address comes back from its serial number, so no two share one, and that leaves no gaps.
   made_up.each_street(address_count, seed, street => check_street(street, register))
