@@ -47,9 +47,21 @@ spec fn has_letters(letters: u32, units: [Int]) -> Bool {
   every unit in units { has_bit32(letters, unit / code_of(1, 0)) }
 }
 
+// Whether each bit is some unit's letter.
+spec fn has_no_other_letters(letters: u32, units: [Int]) -> Bool {
+  opaque
+
+  letters < 1 << numbers.letter_codes and every letter in 0..32 {
+    if has_bit32(letters, letter) {
+      any unit in units { unit / code_of(1, 0) == letter }
+    }
+  }
+}
+
 spec fn Shape.describes(self, units: [Int]) -> Bool {
   @unit_count == units.size
     and has_letters(@letters, units)
+    and has_no_other_letters(@letters, units)
     and (not @is_regular or make_up(@grid, @letters, units))
 }
 
@@ -96,6 +108,7 @@ fn shape_of(plot: Size, plots: Plots, layout_grids: [Grid?]) -> Shape {
     }
 
     invariant has_letters(letters, units[..plots.offset(plot, id)])
+    invariant has_no_other_letters(letters, units)
     invariant if is_regular { make_up(grid, letters, units[..plots.offset(plot, id)]) }
 
     building = plots.building(id)
@@ -104,6 +117,7 @@ fn shape_of(plot: Size, plots: Plots, layout_grids: [Grid?]) -> Shape {
       layouts.doors_rise(plots.layouts, building.layout)
       prove letters < 1 << building.letter
       prove letters | u32(1) << building.letter < 2 << building.letter
+      unit_gives_letter(letters, units, plots.offset(plot, id), building.letter)
       if is_regular and layout_grids.get(building.layout) is some(some(added)) {
         if building.letter == 0 {
           grid_makes_up(added, units[..plots.offset(plot, id + 1)])
@@ -147,7 +161,19 @@ pub inline fn Shapes.unit_count(self, plot: Size) -> Size {
 }
 
 // Has a bit for the letter code of each of the plot's buildings.
-pub inline fn Shapes.letters(self, plot: Size) -> u32 { @shapes[plot].letters }
+pub inline fn Shapes.letters(self, plot: Size) -> u32 {
+  claim result == @letters_on(plot)
+
+  @shapes[plot].letters
+}
+
+pub spec fn Shapes.letters_on(self, plot: Int) -> u32 {
+  opaque
+
+  claim result < 1 << numbers.letter_codes
+
+  if 0 <= plot < @shapes.size { @shapes[plot].letters } else { 0 }
+}
 
 // Returns how many of the plot's units come before this one, or none if it has no such unit.
 internal inline fn Shapes.index_of(self, plot: Size, unit: Unit) -> Size? {
