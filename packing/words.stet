@@ -261,7 +261,9 @@ internal inline fn Words.spot_of(self, index: Size, shapes: Shapes) -> Spot {
 }
 
 // Fills `offered` with the closest houses on the typed number's side, or with all that there are.
-pub inline fn Words.offer_closest(self, shapes: Shapes, edit offered: Offers) {
+internal inline fn Words.offer_closest(self, shapes: Shapes, edit offered: Offers) {
+  proved require @is_sound(shapes.counts())
+
   (start, end) = @sides.range(offered.typed.digits)
   target = start + Int(offered.typed.digits / 2)  // This may be past the end of the side.
   split = u32(min(target, end))
@@ -271,6 +273,8 @@ pub inline fn Words.offer_closest(self, shapes: Shapes, edit offered: Offers) {
   @walk_down(edit below, start)
   @walk_up(edit above, end)
   while below.position >= start or above.position < end {
+    invariant @can_walk_down(below) and @can_walk_up(above)
+
     down = if below.position >= start { target - below.position } else { sides.max_side_size }
     up = if above.position < end { above.position - target } else { sides.max_side_size }
     lower = if down <= up { shapes.letters(below.plot) } else { 0 }
@@ -293,9 +297,38 @@ pub inline fn Words.offer_closest(self, shapes: Shapes, edit offered: Offers) {
 // A position, its plot, and the marks at or before it.
 type Walk { position: Int, plot: u32 = vacant, search: Search }
 
+// Whether none of the marks that a walk has yet to pass is at or before its position.
+spec fn Words.can_walk_down(self, walk: Walk) -> Bool {
+  passed = walk.search.passed
+  @are_runs(walk.search.runs)
+    and passed <= @count
+    and walk.position < @sides.size()
+    and (passed == @count or walk.position < @marks()[passed].position)
+}
+
+// Whether none of the marks that it has passed is after its position.
+spec fn Words.can_walk_up(self, walk: Walk) -> Bool {
+  passed = walk.search.passed
+  @are_runs(walk.search.runs)
+    and passed <= @count
+    and walk.position >= 0
+    and (passed == 0 or @marks()[passed - 1].position <= walk.position)
+}
+
 // Moves to the last occupied position that's no later, or else to one before `start`.
 inline fn Words.walk_down(self, edit walk: Walk, start: Size) {
+  proved require marks.are_in_order(@marks()) and @can_walk_down(walk)
+  claim @can_walk_down(walk) and walk.position <= old walk.position
+  claim walk.position < start or walk.plot == @row()[walk.position]
+  claim every at in max(walk.position + 1, start)..old walk.position + 1 { @row()[at] == vacant }
+
   while walk.position >= start {
+    invariant @can_walk_down(walk) and walk.position <= old walk.position
+    invariant every at in max(walk.position + 1, start)..old walk.position + 1 {
+      @row()[at] == vacant
+    }
+
+    proof marks.plots_between_marks(@marks(), @sides.size(), walk.search.passed)
     if walk.search.passed == 0 {
       walk.position = -1
       return
@@ -316,7 +349,16 @@ inline fn Words.walk_down(self, edit walk: Walk, start: Size) {
 
 // Moves to the first occupied position that's no earlier, or else to one at or beyond `end`.
 inline fn Words.walk_up(self, edit walk: Walk, end: Size) {
+  proved require marks.are_in_order(@marks()) and @can_walk_up(walk) and end <= @sides.size()
+  claim @can_walk_up(walk) and walk.position >= old walk.position
+  claim walk.position >= end or walk.plot == @row()[walk.position]
+  claim every at in old walk.position..min(walk.position, end) { @row()[at] == vacant }
+
   while walk.position < end {
+    invariant @can_walk_up(walk) and walk.position >= old walk.position
+    invariant every at in old walk.position..min(walk.position, end) { @row()[at] == vacant }
+
+    proof marks.plots_between_marks(@marks(), @sides.size(), walk.search.passed)
     passed = walk.search.passed
     next_mark = if passed < @count { Int(@position_in(@word(passed))) } else { end }
     if next_mark <= walk.position {

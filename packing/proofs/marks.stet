@@ -48,6 +48,29 @@ pub spec fn are_passed(marks: [Mark], passed: Int, position: Int) -> Bool {
     and (passed == marks.size or position < marks[passed].position)
 }
 
+pub spec fn are_in_order(marks: [Mark]) -> Bool {
+  opaque
+
+  every j in 0..marks.size {
+    every i in 0..j { marks[i].position <= marks[j].position }
+  }
+}
+
+// From one mark up to the next, the plots are the mark's own and then those of its run.
+pub proof fn plots_between_marks(marks: [Mark], size: Int, passed: Int) {
+  require are_in_order(marks), 0 <= passed <= marks.size
+  claim every at in 0..size {
+    if are_passed(marks, passed, at) {
+      is_at_mark = passed > 0 and marks[passed - 1].position == at
+      expand(marks, size)[at]
+        == if is_at_mark { marks[passed - 1].plot } else { latest_run(marks[..passed]) }
+    }
+  } by {
+    later_marks_dont_count(marks, passed, at)
+    if passed == 0 or marks[passed - 1].position < at { run_goes_on(marks[..passed], at) }
+  }
+}
+
 // A position's plot and running total follow from the last mark that's no later, and its run.
 pub proof fn follows_from_mark(
   marks: [Mark],
