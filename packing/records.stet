@@ -10,7 +10,7 @@ import ./bits { Writer }
 import ./directory { Directory, Span }
 import ./marks { Plan, Spot }
 import ./names { StreetName }
-import ./offers { Offers }
+import ./offers { Offers, View }
 import ./runs { Runs }
 import ./shapes { Shapes }
 import ./sides { Sides }
@@ -382,7 +382,14 @@ internal inline fn Record.spot_of(self, index: Size, shapes: Shapes) -> (u32, Sp
 
 // Fills `offered` with the closest houses on the typed number's side, or with all that there are.
 internal inline fn Record.offer_closest(self, shapes: Shapes, edit offered: Offers) {
-  proved require @is_sound(shapes.counts())
+  proved require @is_sound(shapes.counts()) and offered.houses.is_empty()
+  claim offered.count == old offered.count
+  claim offered.are_complete(View {
+    typed: old offered.typed,
+    sides: @sides(),
+    row: @row(),
+    shapes,
+  })
 
   if @is_wide() {
     @runs().offer_closest(shapes, edit offered)

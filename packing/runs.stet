@@ -17,7 +17,7 @@ part runs_loading, runs_writing, proofs/runs, proofs/runs_loading, proofs/runs_w
 import cursor/low_bits
 import ./bits { Column, Section, Width, Writer }
 import ./marks { Kind, Mark, Plan, Spot, are_tallied, expand, latest_run, of_kind }
-import ./offers { Offers }
+import ./offers { Offers, View }
 import ./order { count_up_to }
 import ./plots { vacant }
 import ./shapes { Shapes }
@@ -264,7 +264,10 @@ inline fn Runs.skip_gaps(self, start: Size, filled: Int, answer: ProofOnly<Int>)
 // Fills `offered` with the closest houses on the typed number's side, or with all that there are.
 // It steps by serial numbers, so it crosses any vacant stretch in one search.
 internal fn Runs.offer_closest(self, shapes: Shapes, edit offered: Offers) {
-  proved require @is_sound(shapes.counts())
+  spec view = View { typed: old offered.typed, sides: @sides, row: @row(), shapes }
+
+  proved require @is_sound(shapes.counts()) and offered.houses.is_empty()
+  claim offered.count == old offered.count and offered.are_complete(view)
 
   (start, end) = @sides.range(offered.typed.digits)
   side = (@spot_at(start, shapes).before, @spot_at(end, shapes).before)
@@ -272,23 +275,59 @@ internal fn Runs.offer_closest(self, shapes: Shapes, edit offered: Offers) {
   split = @spot_at(min(target, end), shapes).before
 
   var below = @spot_within(side, split - 1, shapes), above = @spot_within(side, split, shapes)
+  spec var reached = 0
+  proof {
+    offers.search_starts(offered, view)
+    tallies.next_occupied(@row(), shapes.counts(), start, min(target, end), end)
+  }
+
   while below is not none or above is not none {
+    spec low = below?.position else start - 1
+    spec high = above?.position else end
+
+    invariant if below is some(spot) {
+      spot.position >= start and spot.is_in(@row(), shapes.counts())
+    }
+
+    invariant if above is some(spot) { spot.position < end and spot.is_in(@row(), shapes.counts()) }
+    invariant offered.typed == view.typed and offered.count == old offered.count
+    invariant offered.reach(view, reached) and view.are_next(low, high, reached)
+
+    proof offers.search_goes_on(offered, view, low, high, reached)
     down = if below is some(spot) { target - spot.position } else { sides.max_side_size }
     up = if above is some(spot) { spot.position - target } else { sides.max_side_size }
     lower = if below is some(spot) and down <= up { shapes.letters(spot.plot) } else { 0 }
     upper = if above is some(spot) and up <= down { shapes.letters(spot.plot) } else { 0 }
-    offered.add(2 * min(down, up), lower, upper)
+    offered.add(2 * min(down, up), lower, upper, proof_only(view))
     if offered.is_full() { return }
+
+    spec reached = min(down, up) + 1
+    proof {
+      if low >= start {
+        tallies.next_occupied(@row(), shapes.counts(), start, low, end)
+      }
+
+      if high < end {
+        tallies.next_occupied(@row(), shapes.counts(), start, high + 1, end)
+      }
+    }
 
     if below is some(spot) and down <= up { below = @spot_within(side, spot.before - 1, shapes) }
     if above is some(spot) and up <= down {
       above = @spot_within(side, spot.before + shapes.unit_count(spot.plot), shapes)
     }
   }
+
+  proof offers.search_goes_on(offered, view, start - 1, end, reached)
 }
 
 fn Runs.spot_within(self, range: (Size, Size), index: Int, shapes: Shapes) -> Spot? {
   proved require @is_sound(shapes.counts()) and range.1 <= count_all(@row(), shapes.counts())
+  claim (result is not none) == (range.0 <= index < range.1)
+  claim if result is some(spot) {
+    spot.position == position_with(@row(), shapes.counts(), index)
+      and spot.is_in(@row(), shapes.counts())
+  }
 
   if range.0 <= index < range.1 { @spot_of(index, shapes) } else { none }
 }

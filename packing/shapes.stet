@@ -10,6 +10,7 @@ import ./layouts
 import ./numbers { LetterCode, Number }
 import ./order
 import ./plots { Plots, Unit, building_has, code_of, size_of_plot }
+import ./tallies
 
 type Shape {
   unit_count: Size,

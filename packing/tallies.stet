@@ -64,6 +64,33 @@ pub proof fn totals_follow_positions(row: [Int], counts: [Int], index: Int, posi
     == (position <= position_with(row, counts, index))
 }
 
+// The address before a position's is on the last occupied plot before it, and the address after
+// that is on the first occupied plot from there on.
+pub proof fn next_occupied(row: [Int], counts: [Int], start: Int, position: Int, end: Int) {
+  spec index = count_before(row, counts, position)
+  spec has_below = count_before(row, counts, start) < index
+  spec has_above = index < count_before(row, counts, end)
+  spec below = if has_below { position_with(row, counts, index - 1) } else { start - 1 }
+  spec above = if has_above { position_with(row, counts, index) } else { end }
+
+  require 0 <= start <= position <= end <= row.size
+
+  claim count_before(row, counts, start)
+    <= index
+    <= count_before(row, counts, end)
+    <= count_all(row, counts)
+  claim if has_below { start <= below < position }
+  claim if has_above { position <= above < end }
+  claim every at in below + 1..above { units_on(row[at], counts) == 0 } by {
+    count_grows(row, counts, below + 1, at)
+    count_grows(row, counts, at, above)
+  }
+
+  count_grows(row, counts, start, position)
+  count_grows(row, counts, position, end)
+  count_grows(row, counts, end, row.size)
+}
+
 // Plots of one kind can be counted by multiplying.
 pub proof fn count_stretch(row: [Int], counts: [Int], start: Int, end: Int, plot: Int) {
   require 0 <= start <= end <= row.size, every at in start..end { row[at] == plot }

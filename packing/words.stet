@@ -9,7 +9,7 @@ part proofs/words
 import masks
 import ./bits
 import ./marks { Kind, Mark, Plan, Spot, are_tallied, expand, latest_run }
-import ./offers { Offers }
+import ./offers { Offers, View }
 import ./plots { vacant }
 import ./shapes { Shapes }
 import ./sides { Sides }
@@ -262,7 +262,10 @@ internal inline fn Words.spot_of(self, index: Size, shapes: Shapes) -> Spot {
 
 // Fills `offered` with the closest houses on the typed number's side, or with all that there are.
 internal inline fn Words.offer_closest(self, shapes: Shapes, edit offered: Offers) {
-  proved require @is_sound(shapes.counts())
+  spec view = View { typed: old offered.typed, sides: @sides, row: @row(), shapes }
+
+  proved require @is_sound(shapes.counts()) and offered.houses.is_empty()
+  claim offered.count == old offered.count and offered.are_complete(view)
 
   (start, end) = @sides.range(offered.typed.digits)
   target = start + Int(offered.typed.digits / 2)  // This may be past the end of the side.
@@ -272,16 +275,25 @@ internal inline fn Words.offer_closest(self, shapes: Shapes, edit offered: Offer
   var below = Walk { position: Int(split) - 1, search }, above = Walk { position: split, search }
   @walk_down(edit below, start)
   @walk_up(edit above, end)
+  spec var reached = 0
+  proof offers.search_starts(offered, view)
   while below.position >= start or above.position < end {
     invariant @can_walk_down(below) and @can_walk_up(above)
+    invariant below.position < start or below.plot == @row()[below.position]
+    invariant above.position >= end or above.plot == @row()[above.position]
+    invariant offered.typed == view.typed and offered.count == old offered.count
+    invariant offered.reach(view, reached)
+      and view.are_next(below.position, above.position, reached)
 
+    proof offers.search_goes_on(offered, view, below.position, above.position, reached)
     down = if below.position >= start { target - below.position } else { sides.max_side_size }
     up = if above.position < end { above.position - target } else { sides.max_side_size }
     lower = if down <= up { shapes.letters(below.plot) } else { 0 }
     upper = if up <= down { shapes.letters(above.plot) } else { 0 }
-    offered.add(2 * min(down, up), lower, upper)
+    offered.add(2 * min(down, up), lower, upper, proof_only(view))
     if offered.is_full() { return }
 
+    spec reached = min(down, up) + 1
     if down <= up {
       below.position -= 1
       @walk_down(edit below, start)
@@ -292,6 +304,8 @@ internal inline fn Words.offer_closest(self, shapes: Shapes, edit offered: Offer
       @walk_up(edit above, end)
     }
   }
+
+  proof offers.search_goes_on(offered, view, below.position, above.position, reached)
 }
 
 // A position, its plot, and the marks at or before it.

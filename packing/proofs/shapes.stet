@@ -120,7 +120,7 @@ pub proof fn letters_are_real(shapes: Shapes, plot: Int, letter: LetterCode) {
 }
 
 pub proof fn empty_plot_has_no_letters(shapes: Shapes, plot: Int) {
-  require not (0 <= plot < shapes.counts().size) or shapes.counts()[plot] == 0
+  require tallies.units_on(plot, shapes.counts()) == 0
   claim shapes.letters_on(plot) == 0
 
   letters = shapes.letters_on(plot)
