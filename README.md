@@ -95,14 +95,16 @@ These are proved of the tuned code itself, for streets of both forms. The claims
 - **Serial numbers have no gaps.** Each accepted address has one from 0 to `size() - 1`, and each of those belongs to just one address.
 - **An address comes back from its serial number.**
 - **A building's list has each of its own apartments, and no others.**
+- **The closest numbers are real and on the typed number's side, and none that comes earlier was passed over.** They come in order with no repeats, and there are as many as were asked for, unless the side has fewer. The order is `comes_before`, in packing/offers.stet.
+- **If the typed house is real, letter and all, it's the first one offered,** unless none were asked for.
 - **If what `to_bytes` wrote loads, it accepts the same addresses,** and gives them the same serial numbers.
 - **`has`, `serial_of`, `address_at` and `Number.parse` always return,** and never panic.
 
 All but the first hold for any file that loads, even a forged one. A forgery can describe other addresses, but it can't make a register contradict itself.
 
 The proofs stop in these places:
-- Adding, packing, saving, loading and listing apartments are proved right when they return. That they do return, and that loading accepts what `to_bytes` wrote, is only tested. Their indexes and sums are checked at run time.
-- Nothing is proved about `closest`, or about which number `Number.parse` reads.
+- Adding, packing, saving, loading, listing apartments and offering the closest numbers are proved right when they return. That they do return, and that loading accepts what `to_bytes` wrote, is only tested. Their indexes and sums are checked at run time.
+- Nothing is proved about which number `Number.parse` reads.
 - They rely on the claims of Stet's own libraries, such as its sorts and its binary format.
 
 Your own claims can rely on these rules, as those in slow/importer.sh do. Your program then repeats the proofs that it needs, which takes a few minutes the first time, and may need `stet prove --thorough`. A module that says `must not panic` can't call the lookups, since that doesn't use their claims. Put `claim never panics` on your function instead.
@@ -110,7 +112,7 @@ Your own claims can rely on these rules, as those in slow/importer.sh do. Your p
 To read the proofs, start with packing/listing.stet, which says what a register would hold if every run were expanded. The lookups are proved to agree with that, given the claims on `Streets` in packing/streets.stet, which packing and loading both establish. Most of the lemmas are in packing/proofs/, and `stet doc FILE --code` prints a file without its proofs.
 
 ## What's only tested
-- **The closest numbers are real, on the same side, and the closest.** Generated registers are compared with a plain list.
+- **`closest` tells a side that has no houses from no street.** Generated registers are compared with a plain list, which checks all their offers too.
 - **Serial numbers and apartments come in the order that's promised,** no apartment is listed twice, and `apartments` tells a house that has none from no house. They're compared with the same list.
 - **A register can be packed, saved and loaded.** Registers of every shape are, up to the highest numbers, and test/nation.stet checks each of 30 million addresses, and a near miss beside each.
 - **The made-up nation of 30 million takes under 8 bits an address,** both saved and loaded. test/nation.stet measures it.

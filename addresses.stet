@@ -13,6 +13,7 @@ import ./packing/log { Entry }
 import ./packing/lookups
 import ./packing/names { StreetName }
 import ./packing/numbers
+import ./packing/offers
 import ./packing/plots { Unit }
 import ./packing/streets { Streets }
 
@@ -92,6 +93,13 @@ pub spec fn Register.lists_at(self, serial: Int, address: Address) -> Bool {
   )
 }
 
+// Whether the house would be there, or any apartment in it.
+pub spec fn Register.lists_house(self, town: Str, street: Str, house: Number) -> Bool {
+  opaque
+
+  any apartment: Number? { @lists(Address { town, street, house, apartment }) }
+}
+
 // Loads what `to_bytes` wrote, and checks all of it first.
 pub fn Register.from_bytes(saved: [u8]) -> Register fails LoadError {
   Register { streets: file.read(saved) }
@@ -165,6 +173,35 @@ pub fn Register.closest(
   house: Number,
   count: Size = 3,
 ) -> List<Number>? {
+  // The houses are real, are on the same side, and are in order with no repeats.
+  claim if result is some(offered) {
+    offered.size <= count and offers.are_in_order(offered, house) and every one in offered {
+      one.digits % 2 == house.digits % 2 and @lists_house(town, street, one)
+    }
+  }
+
+  // A real house on that side is only left out if `count` others come before it.
+  claim every other: Number {
+    if other.digits % 2 == house.digits % 2 and @lists_house(town, street, other) {
+      result is some(offered)
+        and (offered.has(other)
+          or (offered.size == count
+            and every one in offered { offers.comes_before(one, other, house) }))
+    }
+  }
+
+  // If the house that was typed is real, it's the first.
+  claim if count > 0 and @lists_house(town, street, house) {
+    result is some(offered) and offered.first() == house
+  }
+
+  prove every other: Number {
+    @lists_house(town, street, other)
+      == listing.has_house(@streets, StreetName { town, street }, other)
+  }
+
+  prove every other: Number { not offers.comes_before(other, house, house) }
+
   lookups.closest(@streets, StreetName { town, street }, house, count)
 }
 

@@ -2,12 +2,16 @@
 // addresses counted one plot at a time. None of this is compiled.
 
 import ./names { StreetName }
+import ./numbers { Number }
+import ./offers { View }
 import ./order
 import ./streets { Streets, street_is_sound }
 import ./tallies { count_before, position_with }
 import ./directory
+import ./layouts
 import ./marks { Plan }
-import ./plots { Plots }
+import ./plots { Plots, Unit }
+import ./shapes
 
 // The codes of the units at a number in a street, in order.
 pub spec fn units_at(streets: Streets, name: StreetName, number: u32) -> [Int] {
@@ -18,6 +22,16 @@ pub spec fn units_at(streets: Streets, name: StreetName, number: u32) -> [Int] {
 pub spec fn units_of(plan: Plan, kinds: Plots, number: u32) -> [Int] {
   position = plan.sides.position_of(number) else return []
   kinds.expanded(plan.row()[position])
+}
+
+// Whether a house has an address of its own, or an apartment that has one.
+pub spec fn has_house(streets: Streets, name: StreetName, house: Number) -> Bool {
+  opaque
+
+  letter = numbers.code_of_letter(house.letter)
+  any apartment: Number? {
+    units_at(streets, name, house.digits).has(plots.code_of(letter, layouts.door_of(apartment)))
+  }
 }
 
 // How many of the nation's addresses come before those at a number in a street.
@@ -65,6 +79,29 @@ pub proof fn plot_is_known(streets: Streets, id: Int, position: Int) {
 
   street_is_sound(streets, id)
   marks.plots_are_known(streets.stored[id].plan.marks, position, streets.shapes.counts().size)
+}
+
+// The houses that offers are chosen from are the listing's, on the typed number's side.
+pub proof fn view_has_house(
+  streets: Streets,
+  name: StreetName,
+  id: Int,
+  view: View,
+  house: Number,
+) {
+  require streets.directory.id_of(name) == id, 0 <= id < streets.stored.size
+  require view.sides == streets.stored[id].plan.sides, view.row == streets.stored[id].plan.row()
+  require view.shapes == streets.shapes
+  claim view.has(house)
+    == (house.digits % 2 == view.typed.digits % 2 and has_house(streets, name, house))
+
+  zero_has_no_bits()
+  if view.sides.position_of(house.digits) is some(position) {
+    letter = numbers.code_of_letter(house.letter)
+    plot_is_known(streets, id, position)
+    shapes.letters_are_real(streets.shapes, view.row[position], letter)
+    plots.letter_has_door(streets.shapes.plots, view.row[position], letter)
+  }
 }
 
 // No address is listed twice.

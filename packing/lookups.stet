@@ -9,7 +9,7 @@ import ./layouts
 import ./listing
 import ./names { StreetName }
 import ./numbers { Number }
-import ./offers { Offers }
+import ./offers { Offers, View, comes_before }
 import ./order
 import ./plots { Unit }
 import ./streets { Streets, street_is_sound }
@@ -76,8 +76,38 @@ pub inline fn closest(
   house: Number,
   count: Size,
 ) -> List<Number>? {
+  claim if result is some(houses) {
+    houses.size <= count and offers.are_in_order(houses, house) and every one in houses {
+      one.digits % 2 == house.digits % 2 and listing.has_house(streets, name, one)
+    }
+  }
+
+  claim every other: Number {
+    if other.digits % 2 == house.digits % 2 and listing.has_house(streets, name, other) {
+      result is some(houses)
+        and (houses.has(other)
+          or (houses.size == count and every one in houses { comes_before(one, other, house) }))
+    }
+  }
+
   record = try streets.find(name)
   var offered = Offers.new(house, count)
   record.offer_closest(streets.shapes, edit offered)
+  spec view = View {
+    typed: house,
+    sides: record.sides(),
+    row: record.row(),
+    shapes: streets.shapes,
+  }
+
+  prove every other: Number {
+    view.has(other)
+      == (other.digits % 2 == house.digits % 2 and listing.has_house(streets, name, other))
+  } by {
+    if streets.directory.id_of(name) is some(id) {
+      listing.view_has_house(streets, name, id, view, other)
+    }
+  }
+
   offered.houses
 }

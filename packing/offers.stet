@@ -22,14 +22,25 @@ pub spec fn comes_before(first: Number, second: Number, typed: Number) -> Bool {
   } else if first.digits != second.digits {
     first.digits < second.digits
   } else {
-    numbers.code_of_letter(first.letter) < numbers.code_of_letter(second.letter)
+    place_in_alphabet(first) < place_in_alphabet(second)
+  }
+}
+
+// No house comes before itself, so this also rules out repeats.
+pub spec fn are_in_order(houses: [Number], typed: Number) -> Bool {
+  every j in 0..houses.size {
+    every i in 0..j { comes_before(houses[i], houses[j], typed) }
   }
 }
 
 spec fn digits_apart(a: Number, b: Number) -> Int { (Int(a.digits) - Int(b.digits)).abs() }
 
 spec fn letters_apart(a: Number, b: Number) -> Int {
-  (numbers.code_of_letter(a.letter) - numbers.code_of_letter(b.letter)).abs()
+  (place_in_alphabet(a) - place_in_alphabet(b)).abs()
+}
+
+spec fn place_in_alphabet(number: Number) -> Int {
+  if number.letter is some(letter) { Int(letter) - Int('A') + 1 } else { 0 }
 }
 
 // A plain street, as it's seen from a typed number.
@@ -58,15 +69,11 @@ pub spec fn View.letters_at(self, position: Int) -> u32 {
 pub spec fn View.starts_with(self, houses: [Number]) -> Bool {
   opaque
 
-  (every house in houses { @has(house) })
-    and (every j in 0..houses.size {
-      every i in 0..j { comes_before(houses[i], houses[j], @typed) }
-    })
-    and every other: Number {
-      if @has(other) and not houses.has(other) {
-        every house in houses { comes_before(house, other, @typed) }
-      }
+  (every house in houses { @has(house) }) and are_in_order(houses, @typed) and every other: Number {
+    if @has(other) and not houses.has(other) {
+      every house in houses { comes_before(house, other, @typed) }
     }
+  }
 }
 
 pub type Offers {

@@ -46,6 +46,16 @@ pub fn is_listed(register: Register, building: Address, apartment: Number) -> Bo
     and found.has(apartment)
 }
 
+pub fn best_offer(register: Register, typed: Address) -> Number? {
+  claim if register.has(typed) { result == typed.house }
+  claim if result is some(house) {
+    house.digits % 2 == typed.house.digits % 2
+      and register.lists_house(typed.town, typed.street, house)
+  }
+
+  (try register.closest(typed.town, typed.street, typed.house)).first()
+}
+
 pub fn serial_in_copy(register: Register, address: Address) -> Size? {
   claim if register.serial_of(address) returns serial { fails or result == serial }
 

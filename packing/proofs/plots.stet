@@ -80,6 +80,23 @@ proof fn unit_has_letter(plots: Plots, plot: Int, index: Int) {
   layouts.doors_rise(plots.layouts, plots.layout(building))
 }
 
+// Each unit is a building's own address, or one of its apartments.
+pub proof fn letter_has_door(plots: Plots, plot: Int, letter: LetterCode) {
+  spec units = plots.expanded(plot)
+
+  require plots.is_valid(), 0 <= plot < plots.size()
+
+  claim (any unit in units { unit / code_of(1, 0) == letter })
+    == any apartment: numbers.Number? { units.has(code_of(letter, layouts.door_of(apartment))) }
+
+  if plots.expanded(plot).find_where(unit => unit / code_of(1, 0) == letter) is some(index) {
+    unit_has_letter(plots, plot, index)
+    unit = plots.expanded(plot)[index]
+    apartment = layouts.apartment_of(unit - code_of(letter, 0))
+    prove unit == code_of(letter, layouts.door_of(apartment))
+  }
+}
+
 proof fn only_one_building_has(plots: Plots, plot: Int, unit: Unit) {
   require plots.is_valid(), 0 <= plot < plots.size()
   claim every i in 0..plots.expanded(plot).size {
