@@ -195,11 +195,7 @@ pub fn Register.closest(
     result is some(offered) and offered.first() == house
   }
 
-  prove every other: Number {
-    @lists_house(town, street, other)
-      == listing.has_house(@streets, StreetName { town, street }, other)
-  }
-
+  // Nothing comes before the typed house in the order.
   prove every other: Number { not offers.comes_before(other, house, house) }
 
   lookups.closest(@streets, StreetName { town, street }, house, count)

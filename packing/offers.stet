@@ -125,7 +125,6 @@ internal inline fn Offers.add(
   claim @typed == old @typed and @count == old @count
   claim if @is_full() { @are_complete(view) } else { @reach(view, steps + 1) }
 
-  proof letters_are_left(view, @houses, steps)
   typed_letter = numbers.code_of_letter(@typed.letter)
   var lower_left = lower, upper_left = upper
   while lower_left | upper_left != 0 and not @is_full() {
@@ -140,6 +139,8 @@ internal inline fn Offers.add(
     left ^= u32(1) << letter
 
     digits = Int(@typed.digits) + if is_lower { -distance } else { distance }
+
+    // The lower number wins a tie, and its lowest bit is its earlier letter.
     prove is_next(before.0, before.1, typed_letter, is_lower, letter) by bits
     proof one_more_house(view, @houses, distance, before.0, before.1, is_lower, letter)
     @houses.push(Number { digits: u32(digits), letter: numbers.letter_of(letter) })

@@ -275,12 +275,8 @@ internal fn Runs.offer_closest(self, shapes: Shapes, edit offered: Offers) {
   split = @spot_at(min(target, end), shapes).before
 
   var below = @spot_within(side, split - 1, shapes), above = @spot_within(side, split, shapes)
-  spec var reached = 0
-  proof {
-    offers.search_starts(offered, view)
-    tallies.next_occupied(@row(), shapes.counts(), start, min(target, end), end)
-  }
-
+  spec var reached = 0  // Every house that's fewer steps away than this has been offered.
+  proof tallies.next_occupied(@row(), shapes.counts(), start, min(target, end), end)
   while below is not none or above is not none {
     spec low = below?.position else start - 1
     spec high = above?.position else end
@@ -290,7 +286,6 @@ internal fn Runs.offer_closest(self, shapes: Shapes, edit offered: Offers) {
     }
 
     invariant if above is some(spot) { spot.position < end and spot.is_in(@row(), shapes.counts()) }
-    invariant offered.typed == view.typed and offered.count == old offered.count
     invariant offered.reach(view, reached) and view.are_next(low, high, reached)
 
     proof offers.search_goes_on(offered, view, low, high, reached)

@@ -99,7 +99,6 @@ fn shape_of(plot: Size, plots: Plots, layout_grids: [Grid?]) -> Shape {
   var letters: u32 = 0, is_regular = true, grid = grids.empty
   (start, end) = plots.buildings(plot)
   spec units = plots.expanded(plot)
-  proof size_of_plot(plots, plot)
 
   for id in start..end {
     invariant if id == start {
@@ -109,15 +108,12 @@ fn shape_of(plot: Size, plots: Plots, layout_grids: [Grid?]) -> Shape {
     }
 
     invariant has_letters(letters, units[..plots.offset(plot, id)])
-    invariant has_no_other_letters(letters, units)
     invariant if is_regular { make_up(grid, letters, units[..plots.offset(plot, id)]) }
 
     building = plots.building(id)
     proof {
       building_has(plots, plot, id)
       layouts.doors_rise(plots.layouts, building.layout)
-      prove letters < 1 << building.letter
-      prove letters | u32(1) << building.letter < 2 << building.letter
       unit_gives_letter(letters, units, plots.offset(plot, id), building.letter)
       if is_regular and layout_grids.get(building.layout) is some(some(added)) {
         if building.letter == 0 {

@@ -81,14 +81,7 @@ pub proof fn next_occupied(row: [Int], counts: [Int], start: Int, position: Int,
     <= count_all(row, counts)
   claim if has_below { start <= below < position }
   claim if has_above { position <= above < end }
-  claim every at in below + 1..above { units_on(row[at], counts) == 0 } by {
-    count_grows(row, counts, below + 1, at)
-    count_grows(row, counts, at, above)
-  }
-
-  count_grows(row, counts, start, position)
-  count_grows(row, counts, position, end)
-  count_grows(row, counts, end, row.size)
+  claim every at in below + 1..above { units_on(row[at], counts) == 0 }
 }
 
 // Plots of one kind can be counted by multiplying.

@@ -275,13 +275,10 @@ internal inline fn Words.offer_closest(self, shapes: Shapes, edit offered: Offer
   var below = Walk { position: Int(split) - 1, search }, above = Walk { position: split, search }
   @walk_down(edit below, start)
   @walk_up(edit above, end)
-  spec var reached = 0
-  proof offers.search_starts(offered, view)
+  spec var reached = 0  // Every house that's fewer steps away than this has been offered.
   while below.position >= start or above.position < end {
-    invariant @can_walk_down(below) and @can_walk_up(above)
     invariant below.position < start or below.plot == @row()[below.position]
     invariant above.position >= end or above.plot == @row()[above.position]
-    invariant offered.typed == view.typed and offered.count == old offered.count
     invariant offered.reach(view, reached)
       and view.are_next(below.position, above.position, reached)
 
@@ -369,9 +366,6 @@ inline fn Words.walk_up(self, edit walk: Walk, end: Size) {
   claim every at in old walk.position..min(walk.position, end) { @row()[at] == vacant }
 
   while walk.position < end {
-    invariant @can_walk_up(walk) and walk.position >= old walk.position
-    invariant every at in old walk.position..min(walk.position, end) { @row()[at] == vacant }
-
     proof marks.plots_between_marks(@marks(), @sides.size(), walk.search.passed)
     passed = walk.search.passed
     next_mark = if passed < @count { Int(@position_in(@word(passed))) } else { end }

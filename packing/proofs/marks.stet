@@ -66,7 +66,6 @@ pub proof fn plots_between_marks(marks: [Mark], size: Int, passed: Int) {
         == if is_at_mark { marks[passed - 1].plot } else { latest_run(marks[..passed]) }
     }
   } by {
-    later_marks_dont_count(marks, passed, at)
     if passed == 0 or marks[passed - 1].position < at { run_goes_on(marks[..passed], at) }
   }
 }

@@ -18,19 +18,6 @@ spec fn View.leaves(self, houses: [Number], distance: Int, lower: u32, upper: u3
     }
 }
 
-proof fn letters_are_left(view: View, houses: [Number], steps: Size) {
-  spec target = view.position_of(view.typed)
-  spec lower = if steps == 0 { u32(0) } else { view.letters_at(target - steps) }
-
-  require every house: Number {
-    houses.has(house) == (view.has(house) and digits_apart(house, view.typed) < 2 * steps)
-  }
-
-  claim view.leaves(houses, 2 * steps, lower, view.letters_at(target + steps))
-
-  zero_has_no_bits()
-}
-
 // Whether no letter that's left comes before this one.
 spec fn is_next(lower: u32, upper: u32, typed: Int, is_lower: Bool, letter: Int) -> Bool {
   opaque
@@ -81,20 +68,7 @@ proof fn one_more_house(
     view.leaves(houses + [next], distance, lower, upper ^ (u32(1) << letter))
   }
 
-  unfold view.leaves(houses, distance, lower, upper)
   one_bit_less(if is_lower { lower } else { upper }, letter)
-  house = Number {
-    digits: u32(Int(view.typed.digits) + if is_lower { -distance } else { distance }),
-    letter: numbers.letter_of(letter),
-  }
-
-  prove numbers.code_of_letter(house.letter) == letter
-  prove view.has(house) and not houses.has(house)
-  prove every other: Number {
-    if view.has(other) and not houses.has(other) and other != house {
-      comes_before(house, other, view.typed)
-    }
-  }
 }
 
 // How many positions from the typed number a position is. One that's off its side is the furthest.
@@ -120,11 +94,6 @@ pub spec fn View.are_next(self, below: Int, above: Int, steps: Int) -> Bool {
     }
 }
 
-pub proof fn search_starts(offers: Offers, view: View) {
-  require offers.houses.is_empty()
-  claim offers.reach(view, 0)
-}
-
 // A search can go straight to the nearer of its next two positions, and is done if it has neither.
 pub proof fn search_goes_on(offers: Offers, view: View, below: Int, above: Int, reached: Int) {
   spec target = view.position_of(view.typed)
@@ -143,17 +112,5 @@ pub proof fn search_goes_on(offers: Offers, view: View, below: Int, above: Int, 
     if view.steps_to(at) < sides.max_side_size {
       shapes.empty_plot_has_no_letters(view.shapes, view.row[at])
     }
-  }
-
-  prove every house: Number {
-    if view.has(house) {
-      not (2 * reached
-        <= digits_apart(house, view.typed)
-        < 2 * min(view.steps_to(below), view.steps_to(above)))
-    }
-  } by {
-    zero_has_no_bits()
-    prove view.letters_at(view.position_of(house)) != 0
-    prove digits_apart(house, view.typed) == 2 * view.steps_to(view.position_of(house))
   }
 }

@@ -104,12 +104,6 @@ proof fn unit_gives_letter(letters: u32, units: [Int], at: Int, added: LetterCod
   require has_no_other_letters(letters, units), letters < 1 << added
   require 0 <= at < units.size, units[at] / code_of(1, 0) == added
   claim has_no_other_letters(letters | u32(1) << added, units)
-
-  prove every letter in 0..32 {
-    has_bit32(letters | u32(1) << added, letter) == (has_bit32(letters, letter) or letter == added)
-  } by {
-    one_more_letter(letters, added, letter)
-  }
 }
 
 // A plot has a letter's bit just if it has an address with that letter.
@@ -125,7 +119,6 @@ pub proof fn empty_plot_has_no_letters(shapes: Shapes, plot: Int) {
 
   letters = shapes.letters_on(plot)
   if letters != 0 {
-    prove letters.trailing_zeros() < 32 and has_bit32(letters, letters.trailing_zeros()) by bits
     prove has_no_other_letters(letters, shapes.plots.expanded(plot))
   }
 }
