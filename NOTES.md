@@ -1,9 +1,7 @@
 # Notes
 
 ## Open questions
-- Does "under 8 bits" have to hold for a small made-up nation too? For now it means the nation of 30
-  million, which takes 7.3 bits an address once loaded. One of 10 million takes 7.6, one of 3 million
-  8.1 and one of a million 8.6. All their files take under 5.
+None.
 
 ## Rules that must always hold
 1. An address is accepted only if it was in the register, even in the middle of a run, and every
@@ -16,6 +14,10 @@
 6. If the house that I typed is real, letter and all, it's the first one offered.
 7. No other mix of runs, gaps and exceptions would save a street in fewer bits.
 8. A damaged copy of the register is refused, and never gives a wrong answer.
+9. Every name that's suggested to me is registered, in my town if it's a street, so the other calls
+   find it.
+10. Each name is suggested once and in its right group, and none that comes earlier in the order of
+    suggestions (below) was passed over.
 
 ## Other rules
 - An even number is on one side of its street and an odd number on the other. 0 is a valid number,
@@ -35,6 +37,32 @@
 - A house is offered once, however many apartments it has. A side with no houses offers nothing, and
   never the other side's.
 - "A few bits apiece" covers both the file and the loaded register, and means under 8 bits an
-  address for the made-up nation of 30 million.
+  address for the made-up nation of 30 million, also after suggesting. A smaller one may take more.
 - A typed number may have a lower-case letter, leading zeros, and spaces of any kind, such as
   no-break ones, around it or before its letter. Its digits have to be 0 to 9.
+- Suggestions compare names and typed text by their plain forms, made in these steps:
+  1. Fold case by Unicode's full rules, so ß becomes ss.
+  2. Take accented letters apart (NFD), and drop U+0300 to U+036F.
+  3. Turn ø, ł, đ, ı, æ and œ into o, l, d, i, ae and oe. Drop the apostrophes ' and ’.
+  4. Split into words at any of Unicode's white space, full stop, comma or hyphen (-), and join the
+     words with one space. No word is empty, so " - " has the same plain form as "".
+- A slip is one character added, dropped or changed, or two neighbours swapped. A name is in the
+  first group that fits it, and isn't suggested if none does:
+  1. It's the typed text, byte for byte.
+  2. Its plain form is the typed one.
+  3. Its plain form starts with the typed one.
+  4. Its plain form is one slip from the typed one.
+  5. Each typed word shortens a different word of the name, in order, perhaps skipping words. To
+     shorten a word, keep its first character and drop any or none of the rest.
+  6. Some start of its plain form is one slip from the typed one.
+- Groups 4 and 6 need a typed plain form of at least four characters. A character is a code point
+  of the plain form, and the space between two words is one.
+- The order of suggestions is by group, and within a group:
+  1. If a house was given, streets that have it come first. A building with only apartments counts.
+  2. In group 5 alone, shorter plain forms come first.
+  3. Then the town or street with more addresses, apartments included.
+  4. Then by the name's bytes.
+- Two names with the same plain form are both suggested. No match gives an empty list. A town that
+  isn't registered, byte for byte, gives none for its streets, even if zero were asked for.
+- A call for suggestions expands no run. It should take under 10 ms in the made-up nation of 30
+  million, and under 200 ms in a town of 100,000 streets, even with 10,000 characters pasted in.
