@@ -1,0 +1,66 @@
+import ../tests/plain_groups
+
+// The group's number, or 0 if the name isn't suggested.
+fn number_for(name: Str, typed: Str) -> Int {
+  Typed.of(typed).group_of(name, plain_form(name))?.number else 0
+}
+
+test number_for {
+  "Mill Lane", "Mill Lane"   => 1
+  "Mill Lane", " mill-LANE." => 2
+  "-", ""                    => 2
+  "Mill Lane", ""            => 3
+  "Mill Lane", "mill l"      => 3
+  "Mill Lane", "mill lanes"  => 4
+  "Mill Lane", "milllane"    => 4
+  "Mill Lane", "hill lane"   => 4
+  "Mill Lane", "mill laen"   => 4
+  "Mill Lane", "mil lane"    => 4
+  "Mill Lane", "ml ln"       => 5
+  "Old Mill Lane", "o l"     => 5
+  "Mill Lane", "mlil l"      => 6
+  "Mill Lane", "ill l"       => 6
+  "Mill Lane", "amill"       => 6
+  "Mill Lane", "mlil laen"   => 0
+  "Mill Lane", "lane mill"   => 0
+  "Mill Lane", "ml ml"       => 0
+  "Mill Lane", "ll ne"       => 0
+  "Mill Road", "mlil rd"     => 0
+  "", "a"                    => 0
+}
+
+test "a slip needs four characters of plain form, however many bytes were typed" {
+  expect number_for("Ash", "asj") == 0 and number_for("Ash", "ashj") == 4
+  expect number_for("Тверь", "твх") == 0 and number_for("Тверь", "твхр") == 6
+  expect number_for("Тверь", "тевьр") == 0 and number_for("Тверь", "тверz") == 4
+  expect number_for("Ash", " a'sj. ") == 0
+  expect number_for("Masse", "naß") == 6 and number_for("Al Way", "el w") == 6
+}
+
+// All the texts of up to `max_size` of these characters that are their own plain forms.
+fn plain_texts(chars: Str, max_size: Size) -> List<Text> {
+  var texts: List<Text> = [""], done = 0
+  while texts[done].char_count() < max_size {
+    for char in chars.chars { texts.push("{texts[done]}{char}") }
+    done += 1
+  }
+
+  texts.filter(text => plain_form(text) == text.char_list())
+}
+
+test "every short name and typed text get the group that the rules give" {
+  (chars, max_size) = each(("aб ", 5), ("ab", 6))
+  texts = plain_texts(chars, max_size)
+  for typed in texts {
+    for name in texts {
+      expect (name, typed, number_for(name, typed))
+        == (name, typed, plain_groups.group_of(name, typed) else 0)
+    }
+  }
+}
+
+test "any text has the plain form that the rules give" (text: Text, picks: List<u8>) {
+  odd_chars = "aZß\u{301}\u{345}ÉØŁĐıÆŒǿ'’.,- \t\u{a0}한".char_list()
+  mixed = text + picks.map(pick => "{odd_chars[Int(pick) % odd_chars.size]}").join("")
+  expect plain_form(mixed) == plain_groups.plain_form(mixed).char_list()
+}
