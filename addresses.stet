@@ -6,6 +6,7 @@
 pub module
 
 import ./packing/file
+import ./packing/groups
 import ./packing/intake { Intake }
 import ./packing/layouts
 import ./packing/listing
@@ -16,6 +17,7 @@ import ./packing/numbers
 import ./packing/offers
 import ./packing/plots { Unit }
 import ./packing/streets { Streets }
+import ./packing/suggestions
 
 // The number on a house's or an apartment's door, such as 12 or 12B.
 pub type Number = numbers.Number
@@ -23,6 +25,14 @@ pub type Letter = numbers.Letter
 
 // Why bytes couldn't be loaded: `:not_a_register`, `:bad_checksum` or `:inconsistent`.
 pub type LoadError = file.LoadError
+
+// A `name`, spelled as it was registered, and the `group` that says how well it fits what was
+// typed.
+pub type Suggestion = suggestions.Suggestion
+
+// From best to worst, `:exact`, `:same_plain_form`, `:start`, `:slip`, `:shortened` or
+// `:start_with_slip`. Its `number` goes from 1 to 6.
+pub type Group = groups.Group
 
 // Names are compared exactly. A building and each of its apartments are separate addresses, so
 // registering one doesn't register another.
@@ -199,6 +209,14 @@ pub fn Register.closest(
   prove every other: Number { not offers.comes_before(other, house, house) }
 
   lookups.closest(@streets, StreetName { town, street }, house, count)
+}
+
+// Suggests up to `count` towns for what was typed, whatever its case, accents and punctuation. They
+// come by group, and then those with more addresses come first. README.md has the whole order.
+pub fn Register.suggest_towns(self, typed: Str, count: Size = 5) -> List<Suggestion> {
+  from self
+
+  suggestions.towns(@streets, typed, count)
 }
 
 inline fn Address.street_name(self) -> StreetName { StreetName { town: @town, street: @street } }

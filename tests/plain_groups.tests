@@ -8,7 +8,14 @@ pub fn plain_form(text: Str) -> Text {
     if not (0x300 <= Int(char) <= 0x36f) { letters.push_char(char) }
   }
 
-  for (before, after) in [("ø", "o"), ("ł", "l"), ("đ", "d"), ("ı", "i"), ("æ", "ae"), ("œ", "oe")] {
+  for (before, after) in [
+    ("ø", "o"),
+    ("ł", "l"),
+    ("đ", "d"),
+    ("ı", "i"),
+    ("æ", "ae"),
+    ("œ", "oe"),
+  ] {
     letters = letters.replace(before, after)
   }
 
@@ -40,7 +47,9 @@ fn is_slip(meant: [Char], typed: [Char]) -> Bool {
 
   for at in 0..meant.size {
     if dropped(meant, at) == typed { return true }
-    if at < typed.size and dropped(meant, at) == dropped(typed, at) and meant != typed { return true }
+    if at < typed.size and dropped(meant, at) == dropped(typed, at) and meant != typed {
+      return true
+    }
   }
 
   for at in 1..meant.size {
@@ -59,7 +68,9 @@ fn shorten_words(typed: [Str], words: [Str]) -> Bool {
   short = typed[0].char_list()
   for at, word in words {
     chars = word.char_list()
-    if short[0] == chars[0] and is_left_of(short[1..], chars[1..]) and shorten_words(typed[1..], words[at + 1..]) {
+    if short[0] == chars[0]
+        and is_left_of(short[1..], chars[1..])
+        and shorten_words(typed[1..], words[at + 1..]) {
       return true
     }
   }
