@@ -219,6 +219,20 @@ pub fn Register.suggest_towns(self, typed: Str, count: Size = 5) -> List<Suggest
   suggestions.towns(@streets, typed, count)
 }
 
+// Suggests up to `count` of a town's streets in the same way. Within a group, those that have the
+// house come first. Returns none unless the town is spelled as it was registered.
+pub fn Register.suggest_streets(
+  self,
+  town: Str,
+  typed: Str,
+  house: Number? = none,
+  count: Size = 5,
+) -> List<Suggestion>? {
+  from self
+
+  suggestions.streets_in(@streets, town, typed, house, count)
+}
+
 inline fn Address.street_name(self) -> StreetName { StreetName { town: @town, street: @street } }
 
 inline fn Address.unit(self) -> Unit {

@@ -163,6 +163,11 @@ pub inline fn Directory.name_of(self, id: Size) -> StreetName {
   @name_at(@spans_of(id))
 }
 
+// How many streets are in the towns before this one.
+pub fn Directory.start_of_town(self, town: Str) -> Size {
+  bits.partition_point(0, @size(), id => @name_of(id).town < town)
+}
+
 // How many streets are in this town and those before it.
 pub fn Directory.end_of_town(self, town: Str) -> Size {
   bits.partition_point(0, @size(), id => @name_of(id).town <= town)

@@ -70,6 +70,13 @@ pub inline fn apartments(streets: Streets, name: StreetName, house: Number) -> L
   streets.shapes.apartments(spot.plot, numbers.code_of_letter(house.letter))
 }
 
+// Whether the house has an address of its own, or an apartment that has one.
+pub fn has_house(streets: Streets, name: StreetName, house: Number) -> Bool {
+  record = streets.find(name) else return false
+  spot = record.spot_at(house.digits, streets.shapes) else return false
+  (streets.shapes.letters(spot.plot) >> numbers.code_of_letter(house.letter)) & 1 == 1
+}
+
 pub inline fn closest(
   streets: Streets,
   name: StreetName,

@@ -1,16 +1,18 @@
-// Suggests the towns that a typed text may have meant.
+// Suggests the towns and streets that a typed text may have meant.
 //
 // Each call goes through all the names, and makes their plain forms as it goes. That's quick enough
 // for every keystroke, and an index would take memory that the loaded register can't spare.
 
 import ./groups { Group, Typed }
+import ./lookups
+import ./numbers { Number }
 import ./plain_forms { plain_form }
 import ./streets { Streets }
 
 pub data Suggestion { name: Str, group: Group }
 
 // A name that fits, with all that decides its place in the order.
-data Candidate { name: Str, group: Group, plain_size: Size, address_count: Size }
+data Candidate { name: Str, group: Group, has_house: Bool, plain_size: Size, address_count: Size }
 
 pub fn towns(streets: Streets, text: Str, count: Size) -> List<Suggestion> {
   from streets
@@ -23,10 +25,47 @@ pub fn towns(streets: Streets, text: Str, count: Size) -> List<Suggestion> {
     plain = plain_form(name)
     if typed.group_of(name, plain) is some(group) {
       address_count = streets.serial_totals.at(end) - streets.serial_totals.at(first)
-      candidates.push(Candidate { name, group, plain_size: plain.size, address_count })
+      candidates.push(Candidate {
+        name,
+        group,
+        has_house: false,
+        plain_size: plain.size,
+        address_count,
+      })
     }
 
     first = end
+  }
+
+  best(candidates, count)
+}
+
+// Returns none if there's no such town.
+pub fn streets_in(
+  streets: Streets,
+  town: Str,
+  text: Str,
+  house: Number?,
+  count: Size,
+) -> List<Suggestion>? {
+  from streets
+
+  (first, end) = (streets.directory.start_of_town(town), streets.directory.end_of_town(town))
+  if first == end { return none }
+
+  typed = Typed.of(text)
+  var candidates = List<Candidate>()
+  for id in first..end {
+    name = streets.directory.name_of(id)
+    plain = plain_form(name.street)
+    group = typed.group_of(name.street, plain) else continue
+    candidates.push(Candidate {
+      name: name.street,
+      group,
+      has_house: house is some(number) and lookups.has_house(streets, name, number),
+      plain_size: plain.size,
+      address_count: streets.serial_totals.at(id + 1) - streets.serial_totals.at(id),
+    })
   }
 
   best(candidates, count)
@@ -37,6 +76,7 @@ fn best(take candidates: List<Candidate>, count: Size) -> List<Suggestion> {
   candidates.first_items(count).map(one => Suggestion { name: one.name, group: one.group })
 }
 
-inline fn Candidate.rank(self) -> (Int, Int, Int, Str) {
-  (@group.number, if @group is :shortened { @plain_size } else { 0 }, -@address_count, @name)
+inline fn Candidate.rank(self) -> (Int, Bool, Int, Int, Str) {
+  size = if @group is :shortened { @plain_size } else { 0 }
+  (@group.number, not @has_house, size, -@address_count, @name)
 }

@@ -1,4 +1,4 @@
-import addresses { Address, Register, Suggestion }
+import addresses { Number, Register, Suggestion }
 import ./plain { on_street, register_of }
 
 // Each of these streets has the houses from 1 to its number.
@@ -72,6 +72,66 @@ test "in group 5 alone, the plain form with fewer characters comes first" {
   expect shown(register.suggest_towns("b")) == "Baker (3), Bжжr... (3)"
 }
 
-test "an empty register suggests no towns" {
-  expect register_of([]).suggest_towns(each("", "Ashby")).is_empty()
+fn streets(town: Str, typed: Str, house: Str = "", count: Size = 5) -> Text {
+  sample().suggest_streets(town, typed, Number.parse(house), count).map(found => shown(found))
+    else "no such town"
+}
+
+fn in_ashby(typed: Str) -> Text { streets("Ashby", typed) }
+
+test in_ashby {
+  "MILL LANE"   => "MILL LANE (1), Mill Lane (2), Hill Lane (4), Old Mill Lane (5)"
+  "mill lane"   => "Mill Lane (2), MILL LANE (2), Hill Lane (4), Old Mill Lane (5)"
+  "Mill Ln"     => "Mill Lane (5), MILL LANE (5), Old Mill Lane (5)"
+  "mill rd"     => "Mill Road (5)"
+  "st johns st" => "St. John's Street (3)"
+  "Mlil Lane"   => "Mill Lane (4), MILL LANE (4)"
+  "mlil r"      => "Mill Road (6)"
+  "hil"         => "Hill Lane (3)"
+  "ill"         => ""
+  "Mlil Rd"     => ""
+  "lane mill"   => ""
+}
+
+test "a name that's only like a street's is still refused" {
+  expect not sample().has(on_street("Ashby", "mill lane", "1"))
+}
+
+const mills = "Mill Lane (3), Mill Road (3), Millbrook Way (3), MILL LANE (3), Old Mill Lane (5)"
+
+test "five streets are suggested, unless another count is asked for" {
+  expect sample().suggest_streets("Ashby", "mill").map(found => shown(found)) == mills
+  expect streets("Ashby", "mill", count: 20) == "{mills}, Hill Lane (6)"
+  expect streets("Ashby", "mill", count: 0) == ""
+}
+
+test "within a group, the streets that have the house come first" {
+  expect streets("Ashby", "mill", "12", 3) == "Mill Road (3), Mill Lane (3), Millbrook Way (3)"
+  expect streets("Ashby", "mill", "12A", 3) == "Millbrook Way (3), Mill Lane (3), Mill Road (3)"
+  expect streets("Ashby", "mill", "99") == mills
+  expect streets("Ashby", "Mill Ln", "12") == "Old Mill Lane (5), Mill Lane (5), MILL LANE (5)"
+}
+
+test "accents and apostrophes don't matter" {
+  expect streets("Ashby", "Mu\u{308}hlstrasse") == "Mühlstraße (2)"
+  expect streets("Łódź", "DLUGA") == "Długa (2)"
+  expect streets("Saint-Étienne", "rue de l’eglise") == "Rue de l'Église (2)"
+}
+
+test "an empty text lists every street" {
+  expect streets("Ashby", "", count: 20)
+    == "Hill Lane (3), Old Mill Lane (3), Mill Lane (3), Mill Road (3), St. John's Street (3), "
+      + "Millbrook Way (3), Mühlstraße (3), MILL LANE (3)"
+}
+
+test "a town with no match is told from no such town" {
+  expect streets("Ashbourne", "mill") == ""
+  expect streets(each("ashby", "", "Ashb", "Ashbyx", "žzz"), "mill", count: each(0, 5))
+    == "no such town"
+}
+
+test "an empty register suggests no towns, and has no town for streets" {
+  register = register_of([])
+  text = each("", "Ashby")
+  expect register.suggest_towns(text).is_empty() and register.suggest_streets(text, "") is none
 }
