@@ -91,6 +91,9 @@ fn try_forgery(saved: [u8], list: [Address], flips: [Int]) -> Bool {
     expect offered.first() == address.house
     listed = register.apartments(address.town, address.street, address.house) else []
     if address.apartment is some(apartment) { expect listed.has(apartment) }
+    expect register.suggest_towns(address.town).first()?.name == address.town
+    streets = register.suggest_streets(address.town, address.street, address.house) else []
+    expect streets.first()?.name == address.street
   }
 
   for address in list {
