@@ -1,5 +1,6 @@
 // Packs a made-up nation, saves and loads it, asks it a mix of questions, and prints how long each
-// part takes. With `each`, it also times each kind of question alone.
+// part takes. Then it times the suggestions. With `each`, it also times each kind of question
+// alone.
 //
 //   bench [ADDRESSES QUESTIONS [each]]
 
@@ -7,6 +8,7 @@ import addresses { Builder, Register }
 import crc
 import ../made_up
 import ./questions { Kind }
+import ./typing
 
 fn main() -> u8 {
   (size, question_count, should_time_each) = read_arguments() else {
@@ -20,6 +22,7 @@ fn main() -> u8 {
   (asking, sum) = questions.time(register, questions.mix, question_count)
   Console.print("asked: {asking.ms()} ms for {question_count.with_commas()} questions (sum {sum})")
   Console.print("in all: {(setup + asking).ms()} ms")
+  typing.time(register, 100)
 
   if should_time_each {
     for kind in Kind.all {

@@ -6,6 +6,7 @@ import crc
 import random
 import ../made_up { Street }
 import ./questions
+import ./typing
 
 const size = 2_000_000
 const question_count = 500_000
@@ -25,6 +26,11 @@ fn main() {
   layouts =
     List.filled_by(size, n => on_long_road(n / 8 * 3, Number { digits: u32(rng.below(900)) }))
   time("no two layouts alike", layouts, rounds: 1)
+
+  for stem in ["Mill Lane", "Улица Героев Сталинграда", "Đường Nguyễn Thị Minh Khai"] {
+    Console.print("a town of 100,000 streets like {stem}")
+    typing.time(typing.city_of(stem), 1)
+  }
 }
 
 fn renumbered(address: Address, digits: u32) -> Address {
