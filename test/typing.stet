@@ -1,0 +1,77 @@
+// Types and pastes names in the nation of 30 million and in a town of 100,000 streets, and checks
+// how long each call for suggestions takes, and that the nation is no larger afterward.
+
+import addresses { Address, Builder, Group, Register }
+import bytes
+import ../bench/typing
+import ../made_up
+
+const address_count = 30_000_000
+const max_loaded_bits_per_address = 8
+const max_tries = 10
+
+fn main() {
+  var builder = Builder.new(), street_counts = Map<Text, Int>()
+  made_up.each_street(address_count, 7, street => {
+    street_counts.increment(street.town)
+    for home in street.homes { builder.add(street.address(home)) }
+  })
+
+  nation = Register.from_bytes(builder.finish().to_bytes())
+  if nation.suggest_towns("", address_count).size != street_counts.size {
+    panic("a town is missing")
+  }
+
+  for town, count in street_counts {
+    if nation.suggest_streets(town, "", count: address_count)?.size != count {
+      panic("{town} lacks a street")
+    }
+  }
+
+  largest = street_counts.entry_list().max_by(entry => entry.value) else panic("there are no towns")
+  var serial = 0
+  while address_at(nation, serial).town != largest.key { serial += 1000 }
+  type_in(nation, address_at(nation, serial), 10ms)
+  loaded_size = bytes.memory_size(nation) else panic("a register has only plain tables")
+  if 8 * loaded_size >= max_loaded_bits_per_address * address_count {
+    panic("it took {loaded_size} bytes after suggesting")
+  }
+
+  city = typing.city_of("Rue de l'Église")
+  type_in(city, address_at(city, city.size() / 2), 200ms)
+}
+
+fn address_at(register: Register, serial: Int) -> Address {
+  register.address_at(serial) else panic("{serial} has no address")
+}
+
+fn type_in(register: Register, real: Address, limit: Duration) {
+  check_field(real.town, limit, typed => register.suggest_towns(typed).first()?.group)
+  check_field(real.street, limit, typed => {
+    found =
+      register.suggest_streets(real.town, typed, real.house) else panic("{real.town} is missing")
+    found.first()?.group
+  })
+}
+
+// `best_group` asks for suggestions, and returns the first one's group.
+fn check_field(name: Str, limit: Duration, best_group: fn(Str) -> Group?) {
+  for typed in typing.inputs_for(name) {
+    // Other scripts share the machine, so a call that's held up gets more tries.
+    var tries = 0
+    loop {
+      start = Clock.monotonic()
+      group = best_group(typed)
+      spent = Clock.monotonic() - start
+
+      // A text of nothing but accents is like an empty one, and the other pasted texts fit nothing.
+      is_start = name.starts_with(typed) or typed.starts_with("\u{301}")
+      is_right = if is_start { group is some(found) and found.number <= 3 } else { group is none }
+      if not is_right { panic("{typed.first_bytes(40)} got the wrong suggestions") }
+      if spent < limit { break }
+
+      tries += 1
+      if tries == max_tries { panic("{typed.first_bytes(40)} took {spent}") }
+    }
+  }
+}
