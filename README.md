@@ -1,5 +1,5 @@
 # addresses
-Packs a nation's addresses into about four bits apiece in a file, and seven in memory, so that a form can check one without calling a central service. It confirms an address, gives it a serial number, lists a building's apartments and offers the closest real numbers, all without unpacking anything.
+Packs a nation's addresses into about four bits apiece in a file, and seven in memory, so that a form can check one without calling a central service. It confirms an address, gives it a serial number, lists a building's apartments, offers the closest real numbers and suggests the town or street that was meant, all without unpacking anything.
 
 Add it to your project with `stet add PATH_TO_THIS_FOLDER gov/addresses`, and then:
 
@@ -7,22 +7,17 @@ Add it to your project with `stet add PATH_TO_THIS_FOLDER gov/addresses`, and th
 import gov/addresses { Address, Builder, Number, Register }
 
 fn main() {
-  (town, street) = ("Ashby", "Mill Lane")
-
   // Whoever keeps the register packs it once, and publishes the bytes.
   var builder = Builder.new()
-  for digits in [u32(9), 11, 15, 17] {
-    builder.add(Address { town, street, house: Number { digits } })
-  }
-
-  for digits in [u32(101), 102] {
-    builder.add(Address { town, street, house: Number { digits: 4 }, apartment: Number { digits } })
-  }
+  four = Address { town: "Ashby", street: "Mill Lane", house: Number { digits: 4 } }
+  for digits in [u32(9), 11, 15, 17] { builder.add(Address { ..four, house: Number { digits } }) }
+  for digits in [u32(101), 102] { builder.add(Address { ..four, apartment: Number { digits } }) }
 
   published = builder.finish().to_bytes()
 
   // A form loads them, and checks what was typed.
   register = Register.from_bytes(published)
+  (town, street) = ("Ashby", "Mill Lane")
   house = Number.parse("13") else return
   if register.serial_of(Address { town, street, house }) is some(serial) {
     Console.print("That's address {serial}.")
@@ -30,8 +25,13 @@ fn main() {
     Console.print("Which apartment, of {apartments}?")  // 4 gets [101, 102]
   } else if register.closest(town, street, house) is some(houses) {
     Console.print("Did you mean one of {houses}?")  // [11, 15, 9]
+  } else if register.suggest_streets(town, street, house) is some(streets) {
+    names = streets.map(one => one.name).join(", ")  // "Mill Ln" gets Mill Lane
+    Console.print(if streets.is_empty() { "No street is like that." } else { "Which street: {names}?" })
   } else {
-    Console.print("There's no such street.")
+    towns = register.suggest_towns(town)
+    names = towns.map(one => one.name).join(", ")  // "ashbi" gets Ashby
+    Console.print(if towns.is_empty() { "No town is like that." } else { "Which town: {names}?" })
   }
 }
 ```
@@ -45,6 +45,8 @@ An `Address` has a town, a street, a house and perhaps an apartment. The last tw
 | `address_at(serial)` | The address with that serial number, or none |
 | `apartments(town, street, house)` | The building's apartments in order, or none if there's no such building |
 | `closest(town, street, house, count = 3)` | The closest real houses on that side, by their digits and then their letters, or none if there's no such street |
+| `suggest_towns(typed, count = 5)` | The towns that may have been meant, best first |
+| `suggest_streets(town, typed, house = none, count = 5)` | The same for a town's streets, or none if there's no such town |
 | `to_bytes()`, `Register.from_bytes(bytes)` | A saved copy, and the register from one. Loading fails if the copy is damaged |
 
 demo/main.stet is a small form, and the module `made_up` invents a nation of any size.
@@ -54,9 +56,25 @@ demo/main.stet is a small form, and the module `made_up` invents a nation of any
     tmp/demo 4        # 4 Mill Lane has apartments 101, 102, 201, 202.
     tmp/demo 4 201    # Apartment 201, 4 Mill Lane, Ashby has serial number 6.
 
+## Suggestions
+A `Suggestion` has a `name`, spelled as it was registered, and a `group`. Names and typed text are compared by their *plain forms*, which have no case, accents or apostrophes, and have one space for any white space, full stops, commas and hyphens between words. NOTES.md has the exact steps. A *slip* is one character added, dropped or changed, or two neighbours swapped. A name is in the first group that fits it, and isn't suggested if none does.
+
+| `group.number` | `group` | When a name fits | For Mill Lane |
+|-|-|-|-|
+| 1 | `:exact` | It's the typed text, byte for byte | Mill Lane |
+| 2 | `:same_plain_form` | Its plain form is the typed one | mill-lane |
+| 3 | `:start` | Its plain form starts with the typed one | mill, or an empty text |
+| 4 | `:slip` | Its plain form is one slip from the typed one | Mlil Lane |
+| 5 | `:shortened` | Each typed word shortens a different word of the name, in order, by keeping its first character and dropping any or none of the rest | Mill Ln, or lane |
+| 6 | `:start_with_slip` | Some start of its plain form is one slip from the typed one | mlil l |
+
+Suggestions come by group. Within a group, the streets that have the house come first, if one was given. Then come shorter plain forms, in group 5 alone, and then the names with more addresses. The names' bytes settle a tie.
+
 ## Limits
 - A house or an apartment is a number with at most one letter, from A to Z. "12½", "12-14" and "Flat A" can't be stored.
-- A town and a street have to be spelled as they were registered, byte for byte. If "Mühlweg" was registered with its ü as one character, it isn't found with a u and then an accent.
+- Except in the text that's typed for suggestions, a town and a street have to be spelled as they were registered, byte for byte. If "Mühlweg" was registered with its ü as one character, it isn't found with a u and then an accent.
+- Two slips, words out of order, or a slip along with a shortened word such as "Rd" may find nothing. So may one slip, if the typed plain form has under four characters.
+- A call for suggestions reads the name of every town, or of every street in the town, so its time grows with how many there are and how long they are.
 - Serial numbers belong to one edition of the register. Adding or removing an address moves all those after it, so a form that stores a serial number has to know which edition it came from.
 - Load only files from the register's keeper. A file has no signature and no limits, and its checksum catches damage and not tampering. A forged file can have any addresses. It can also be slow to load, or have a building with more apartments than there's memory to list.
 

@@ -10,18 +10,23 @@ stet new . tool empty > /dev/null
 stet add "$package" gov/addresses > /dev/null
 sed -n '/^```stet$/,/^```$/p' "$package/README.md" | grep -v '^```' > example.txt
 
-# Runs the example as if $1 had been typed, and expects it to print $2.
+# Runs the example as if house $1, street $2 and town $3 had been typed, and expects it to print $4.
 expect_answer() {
-  sed "s/Number.parse(\"13\")/Number.parse(\"$1\")/" example.txt > src/main.stet
+  sed -e "s/Number.parse(\"13\")/Number.parse(\"$1\")/" \
+    -e "s/(town, street) = .*/(town, street) = (\"$3\", \"$2\")/" example.txt > src/main.stet
   answer=$(stet run src/main.stet)
-  if [ "$answer" != "$2" ]; then
-    echo "For $1, the example printed: $answer"
+  if [ "$answer" != "$4" ]; then
+    echo "For $1 $2, $3, the example printed: $answer"
     exit 1
   fi
 }
 
-expect_answer 4 "Which apartment, of [101, 102]?"
-expect_answer 13 "Did you mean one of [11, 15, 9]?"
+expect_answer 4 "Mill Lane" Ashby "Which apartment, of [101, 102]?"
+expect_answer 13 "Mill Lane" Ashby "Did you mean one of [11, 15, 9]?"
+expect_answer 13 "Mill Ln" Ashby "Which street: Mill Lane?"
+expect_answer 13 "Lane Mill" Ashby "No street is like that."
+expect_answer 13 "Mill Lane" ashbi "Which town: Ashby?"
+expect_answer 13 "Mill Lane" Bray "No town is like that."
 
 # The example has no claims, so it shouldn't have to repeat any proofs. packing/lookups.stet says
 # what would make it.
