@@ -1,6 +1,9 @@
 // Says how well a name fits a typed text. The work for a name is bounded by its own length, however
 // much was typed.
 
+part proofs/groups
+
+import ./group_rules as rules
 import ./plain_forms { plain_form }
 
 // A slip is one character added, dropped or changed, or two neighbours swapped.
@@ -18,23 +21,25 @@ const min_size_for_slips = 4
 
 // A typed text, prepared once for all the names.
 pub type Typed { pub readonly text: Str, plain: List<Char>, words: List<List<Char>> }
+  claim @plain == rules.plain_of(@text) and @words == rules.words_of(@plain)
 
 pub fn Typed.of(text: Str) -> Typed {
+  claim result.text == text
+
   plain = plain_form(text)
   Typed { text, plain, words: words_of(plain).map(word => word.list()) }
 }
 
 // Returns the first group that fits a name, whose plain form is `plain`.
 pub fn Typed.group_of(self, name: Str, plain: [Char]) -> Group? {
+  claim if plain == rules.plain_of(name) { result == rules.group_of(name, @text) }
+
   may_slip = @plain.size >= min_size_for_slips
   if name == @text { return :exact }
   if plain == @plain { return :same_plain_form }
   if plain.starts_with(@plain) { return :start }
   if may_slip and is_one_slip(plain, @plain) { return :slip }
-  if fit_in_order(@words, words_of(plain), (short, word) => shortens(short, word)) {
-    return :shortened
-  }
-
+  if shorten_words(@words, words_of(plain)) { return :shortened }
   if may_slip and starts_with_slip(plain, @plain) { return :start_with_slip }
   none
 }
@@ -43,8 +48,23 @@ fn words_of(plain: [Char]) -> List<[Char]> { plain.split_where(char => char == '
 
 // A slip can always be taken to be where the two first differ.
 fn is_one_slip(meant: [Char], typed: [Char]) -> Bool {
+  claim result == rules.is_slip(meant, typed)
+
   var at = 0
-  while at < meant.size and at < typed.size and meant[at] == typed[at] { at += 1 }
+  while at < meant.size and at < typed.size and meant[at] == typed[at] {
+    invariant 0 <= at <= min(meant.size, typed.size) and meant[..at] == typed[..at]
+
+    at += 1
+  }
+
+  proof {
+    if typed.size == meant.size + 1 { extra_is_at_difference(meant, typed, at) }
+    if typed.size == meant.size - 1 { extra_is_at_difference(typed, meant, at) }
+    if typed.size == meant.size and at < meant.size {
+      change_is_at_difference(meant, typed, at)
+      swap_is_at_difference(meant, typed, at)
+    }
+  }
 
   if typed.size == meant.size + 1 { return meant[at..] == typed[at + 1..] }
   if typed.size == meant.size - 1 { return meant[at + 1..] == typed[at..] }
@@ -57,6 +77,14 @@ fn is_one_slip(meant: [Char], typed: [Char]) -> Bool {
 
 // A slip changes the length by one at most.
 fn starts_with_slip(meant: [Char], typed: [Char]) -> Bool {
+  claim result == rules.has_start_with_slip(meant, typed)
+
+  prove every size in 0..meant.size + 1 {
+    if rules.is_slip(meant[..size], typed) { typed.size - 1 <= size <= typed.size + 1 }
+  } by {
+    slip_keeps_size_close(meant[..size], typed)
+  }
+
   for size in max(typed.size - 1, 0)..min(typed.size + 1, meant.size) + 1 {
     if is_one_slip(meant[..size], typed) { return true }
   }
@@ -64,23 +92,36 @@ fn starts_with_slip(meant: [Char], typed: [Char]) -> Bool {
   false
 }
 
-fn shortens(short: [Char], word: [Char]) -> Bool {
-  not short.is_empty()
-    and word.first() == short[0]
-    and fit_in_order(short[1..], word[1..], (kept, char) => kept == char)
-}
+// Taking the first word that fits leaves the most for the other typed words.
+fn shorten_words(typed: [List<Char>], words: [[Char]]) -> Bool {
+  claim result == rules.shorten_words(typed, words)
 
-// Whether each item fits a different place, in order. Taking the first place that fits leaves the
-// most for the other items.
-inline fn fit_in_order<Item, Place>(
-  items: [Item],
-  places: [Place],
-  fits: fn(Item, Place) -> Bool,
-) -> Bool {
   var placed = 0
-  for place in places {
-    if placed < items.size and fits(items[placed], place) { placed += 1 }
+  for _done, word in words {
+    invariant 0 <= placed <= typed.size
+    invariant rules.shorten_words(typed, words)
+      == rules.shorten_words(typed[placed..], words[_done..])
+
+    proof if placed < typed.size { fewer_words_shorten(typed[placed..], words[_done + 1..]) }
+    if placed < typed.size and shortens(typed[placed], word) { placed += 1 }
   }
 
-  placed == items.size
+  placed == typed.size
+}
+
+fn shortens(short: [Char], word: [Char]) -> Bool {
+  claim result == rules.shortens(short, word)
+
+  if short.is_empty() or word.first() != short[0] { return false }
+
+  var kept = 1
+  for at in 1..word.size {
+    invariant 1 <= kept <= short.size
+    invariant rules.is_left_of(short[1..], word[1..]) == rules.is_left_of(short[kept..], word[at..])
+
+    proof if kept < short.size { fewer_are_left(short[kept..], word[at + 1..]) }
+    if kept < short.size and short[kept] == word[at] { kept += 1 }
+  }
+
+  kept == short.size
 }
