@@ -3,11 +3,15 @@
 // Each call goes through all the names, and makes their plain forms as it goes. That's quick enough
 // for every keystroke, and an index would take memory that the loaded register can't spare.
 
+part proofs/suggestions
+
+import ./group_rules { group_of, plain_of }
 import ./groups { Group, Typed }
 import ./lookups
 import ./numbers { Number }
 import ./plain_forms { plain_form }
 import ./streets { Streets }
+import ./suggestion_rules { Query }
 
 pub data Suggestion { name: Str, group: Group }
 
@@ -71,10 +75,30 @@ pub fn streets_in(
   best(candidates, count)
 }
 
-fn best(take candidates: List<Candidate>, count: Size) -> List<Suggestion> {
-  candidates.sort_with((a, b) => a.rank() < b.rank())
-  candidates.first_items(count).map(one => Suggestion { name: one.name, group: one.group })
+fn best(candidates: [Candidate], count: Size) -> List<Suggestion> {
+  claim every query: Query {
+    if are_all(candidates, query) { query.are_best(result, count) }
+  }
+
+  order = candidates.sorted_indexes((a, b) => a.rank() < b.rank())
+  found = order.first_items(count).map(at => candidates[at].suggestion())
+  spec sorted = order.map(at => candidates[at])
+  prove is_strict_weak_order(candidates, (a, b) => a.rank() < b.rank())
+  prove every query: Query {
+    if are_all(candidates, query) { query.are_best(found, count) }
+  } by {
+    prove are_right(sorted, query)
+    prove every one in candidates {
+      any other in sorted { other.name == one.name }
+    }
+
+    sorted_are_best(sorted, query, found, count)
+  }
+
+  found
 }
+
+inline fn Candidate.suggestion(self) -> Suggestion { Suggestion { name: @name, group: @group } }
 
 inline fn Candidate.rank(self) -> (Int, Bool, Int, Int, Str) {
   size = if @group is :shortened { @plain_size } else { 0 }
