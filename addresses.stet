@@ -5,6 +5,9 @@
 
 pub module
 
+part packing/proofs/addresses
+
+import ./packing/directory
 import ./packing/file
 import ./packing/groups
 import ./packing/intake { Intake }
@@ -17,6 +20,7 @@ import ./packing/numbers
 import ./packing/offers
 import ./packing/plots { Unit }
 import ./packing/streets { Streets }
+import ./packing/suggestion_rules { Query }
 import ./packing/suggestions
 
 // The number on a house's or an apartment's door, such as 12 or 12B.
@@ -108,6 +112,19 @@ pub spec fn Register.lists_house(self, town: Str, street: Str, house: Number) ->
   opaque
 
   any apartment: Number? { @lists(Address { town, street, house, apartment }) }
+}
+
+// Whether the street would have any house.
+pub spec fn Register.lists_street(self, town: Str, street: Str) -> Bool {
+  opaque
+
+  any house: Number { @lists_house(town, street, house) }
+}
+
+pub spec fn Register.lists_town(self, town: Str) -> Bool {
+  opaque
+
+  any street: Str { @lists_street(town, street) }
 }
 
 // Loads what `to_bytes` wrote, and checks all of it first.
@@ -216,6 +233,18 @@ pub fn Register.closest(
 pub fn Register.suggest_towns(self, typed: Str, count: Size = 5) -> List<Suggestion> {
   from self
 
+  spec query = Query { streets: @streets, town: none, house: none, typed }
+
+  // The towns are real, and each is there once, in its right group and in order.
+  claim every one in result { @lists_town(one.name) }
+  claim result.size <= count and query.are_in_order(result)
+
+  // A real town that fits is only left out if `count` others come before it.
+  claim every town: Str {
+    not (@lists_town(town) and query.passes_over(town, result, count))
+  }
+
+  prove every town: Str { @lists_town(town) == query.has(town) } by { town_is_listed(self, town) }
   suggestions.towns(@streets, typed, count)
 }
 
@@ -229,6 +258,29 @@ pub fn Register.suggest_streets(
   count: Size = 5,
 ) -> List<Suggestion>? {
   from self
+
+  spec query = Query { streets: @streets, town, house, typed }
+
+  claim (result is not none) == @lists_town(town)
+
+  // The streets are really in the town, and each is there once, in its right group and in order.
+  claim if result is some(found) {
+    found.size <= count
+      and query.are_in_order(found)
+      and every one in found { @lists_street(town, one.name) }
+  }
+
+  // A real street that fits is only left out if `count` others come before it.
+  claim every street: Str {
+    if @lists_street(town, street) {
+      result is some(found) and not query.passes_over(street, found, count)
+    }
+  }
+
+  proof town_is_listed(self, town)
+  prove every street: Str { @lists_street(town, street) == query.has(street) } by {
+    street_is_listed(self, StreetName { town, street })
+  }
 
   suggestions.streets_in(@streets, town, typed, house, count)
 }

@@ -165,11 +165,23 @@ pub inline fn Directory.name_of(self, id: Size) -> StreetName {
 
 // How many streets are in the towns before this one.
 pub fn Directory.start_of_town(self, town: Str) -> Size {
+  claim result <= @size()
+  claim if @is_valid() {
+    every id in 0..@size() { (id < result) == (@town(id) < town) }
+  }
+
+  proof if @is_valid() { towns_rise(self) }
   bits.partition_point(0, @size(), id => @name_of(id).town < town)
 }
 
 // How many streets are in this town and those before it.
 pub fn Directory.end_of_town(self, town: Str) -> Size {
+  claim result <= @size()
+  claim if @is_valid() {
+    every id in 0..@size() { (id < result) == (@town(id) <= town) }
+  }
+
+  proof if @is_valid() { towns_rise(self) }
   bits.partition_point(0, @size(), id => @name_of(id).town <= town)
 }
 

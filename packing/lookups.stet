@@ -12,6 +12,7 @@ import ./numbers { Number }
 import ./offers { Offers, View, comes_before }
 import ./order
 import ./plots { Unit }
+import ./shapes
 import ./streets { Streets, street_is_sound }
 
 pub inline fn serial_of(streets: Streets, name: StreetName, digits: u32, unit: Unit) -> Size? {
@@ -72,8 +73,17 @@ pub inline fn apartments(streets: Streets, name: StreetName, house: Number) -> L
 
 // Whether the house has an address of its own, or an apartment that has one.
 pub fn has_house(streets: Streets, name: StreetName, house: Number) -> Bool {
+  claim result == listing.has_house(streets, name, house)
+
   record = streets.find(name) else return false
   spot = record.spot_at(house.digits, streets.shapes) else return false
+  proof if streets.directory.id_of(name) is some(id) {
+    letter = numbers.code_of_letter(house.letter)
+    listing.plot_is_known(streets, id, spot.position)
+    shapes.letters_are_real(streets.shapes, spot.plot, letter)
+    plots.letter_has_door(streets.shapes.plots, spot.plot, letter)
+  }
+
   (streets.shapes.letters(spot.plot) >> numbers.code_of_letter(house.letter)) & 1 == 1
 }
 

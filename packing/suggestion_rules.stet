@@ -17,8 +17,12 @@ pub spec fn Query.has(self, name: Str) -> Bool {
   if @town is some(town) {
     @streets.directory.id_of(StreetName { town, street: name }) is not none
   } else {
-    any id in 0..@streets.stored.size { @streets.directory.town(id) == name }
+    has_town(@streets, name)
   }
+}
+
+pub spec fn has_town(streets: Streets, town: Str) -> Bool {
+  any id in 0..streets.stored.size { streets.directory.town(id) == town }
 }
 
 pub spec fn Query.has_house(self, name: Str) -> Bool {

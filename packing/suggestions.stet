@@ -5,13 +5,15 @@
 
 part proofs/suggestions
 
+import ./directory
 import ./group_rules { group_of, plain_of }
 import ./groups { Group, Typed }
 import ./lookups
+import ./names { StreetName }
 import ./numbers { Number }
 import ./plain_forms { plain_form }
-import ./streets { Streets }
-import ./suggestion_rules { Query }
+import ./streets { Streets, street_is_sound }
+import ./suggestion_rules { Query, addresses_in_town }
 
 pub data Suggestion { name: Str, group: Group }
 
@@ -21,11 +23,24 @@ data Candidate { name: Str, group: Group, has_house: Bool, plain_size: Size, add
 pub fn towns(streets: Streets, text: Str, count: Size) -> List<Suggestion> {
   from streets
 
+  spec query = Query { streets, town: none, house: none, typed: text }
+
+  claim query.are_best(result, count)
+
   typed = Typed.of(text)
   var candidates = List<Candidate>(), first = 0
   while first < streets.directory.size() {
+    invariant 0 <= first <= streets.stored.size and is_town_start(streets, first)
+    invariant are_right(candidates, query)
+    invariant every one in candidates {
+      first > 0 and one.name <= streets.directory.town(first - 1)
+    }
+
+    invariant every id in 0..first { cover(candidates, streets.directory.name_of(id).town, text) }
+
     name = streets.directory.name_of(first).town
     end = streets.directory.end_of_town(name)
+    proof town_is_range(query, name, first, end)
     plain = plain_form(name)
     if typed.group_of(name, plain) is some(group) {
       address_count = streets.serial_totals.at(end) - streets.serial_totals.at(first)
@@ -41,6 +56,8 @@ pub fn towns(streets: Streets, text: Str, count: Size) -> List<Suggestion> {
     first = end
   }
 
+  proof directory.towns_rise(streets.directory)
+  prove are_all(candidates, query)
   best(candidates, count)
 }
 
@@ -54,13 +71,33 @@ pub fn streets_in(
 ) -> List<Suggestion>? {
   from streets
 
+  spec query = Query { streets, town, house, typed: text }
+
+  claim (result is not none) == suggestion_rules.has_town(streets, town)
+  claim if result is some(found) { query.are_best(found, count) }
+
   (first, end) = (streets.directory.start_of_town(town), streets.directory.end_of_town(town))
+  prove first <= end by {
+    if end < first { prove streets.directory.town(end) < town }
+  }
+
   if first == end { return none }
+  prove streets.directory.town(first) == town
 
   typed = Typed.of(text)
   var candidates = List<Candidate>()
   for id in first..end {
+    invariant are_right(candidates, query)
+    invariant every one in candidates {
+      streets.directory.id_of(StreetName { town, street: one.name }) is some(own) and own < id
+    }
+
+    invariant every done in first..id {
+      cover(candidates, streets.directory.name_of(done).street, text)
+    }
+
     name = streets.directory.name_of(id)
+    proof street_is_in_town(query, town, id)
     plain = plain_form(name.street)
     group = typed.group_of(name.street, plain) else continue
     candidates.push(Candidate {
@@ -72,6 +109,8 @@ pub fn streets_in(
     })
   }
 
+  proof directory.towns_rise(streets.directory)
+  prove are_all(candidates, query)
   best(candidates, count)
 }
 

@@ -28,6 +28,21 @@ pub proof fn names_rise(directory: Directory, first: Size, second: Size) {
   if first < second - 1 { names_rise(directory, first, second - 1) }
 }
 
+pub proof fn towns_rise(directory: Directory) {
+  require directory.is_valid()
+  claim every id in 0..directory.size() {
+    directory.name_of(id) returns _ and directory.name_of(id).town == directory.town(id)
+  } by {
+    has_a_name(directory, id)
+  }
+
+  claim every j in 0..directory.size() {
+    every i in 0..j { directory.town(i) <= directory.town(j) }
+  } by {
+    names_rise(directory, i, j)
+  }
+}
+
 pub proof fn names_are_distinct(directory: Directory, id: Size, name: StreetName) {
   require directory.is_valid(), id < directory.size()
   claim (directory.id_of(name) == id) == (directory.name_of(id) == name)

@@ -67,7 +67,7 @@ spec fn Plots.building_of(self, plot: Int, index: Int) -> Int {
   order.owner(@unit_totals.values(), @units_before(plot) + index)
 }
 
-proof fn unit_has_letter(plots: Plots, plot: Int, index: Int) {
+pub proof fn unit_has_letter(plots: Plots, plot: Int, index: Int) {
   spec letter = plots.letter(plots.building_of(plot, index))
 
   require plots.is_valid(), 0 <= plot < plots.size(), 0 <= index < plots.expanded(plot).size
