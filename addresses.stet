@@ -244,6 +244,13 @@ pub fn Register.suggest_towns(self, typed: Str, count: Size = 5) -> List<Suggest
     not (@lists_town(town) and query.passes_over(town, result, count))
   }
 
+  // A town that's typed as it was registered is the first.
+  claim if count > 0 and @lists_town(typed) {
+    result.first() is some(first) and first.name == typed
+  } by {
+    suggestion_rules.exact_name_is_first(query, result, count)
+  }
+
   prove every town: Str { @lists_town(town) == query.has(town) } by { town_is_listed(self, town) }
   suggestions.towns(@streets, typed, count)
 }
@@ -275,6 +282,13 @@ pub fn Register.suggest_streets(
     if @lists_street(town, street) {
       result is some(found) and not query.passes_over(street, found, count)
     }
+  }
+
+  // A street that's typed as it was registered is the first, even if only others have the house.
+  claim if count > 0 and @lists_street(town, typed) {
+    result is some(found) and found.first() is some(first) and first.name == typed
+  } by {
+    if result is some(found) { suggestion_rules.exact_name_is_first(query, found, count) }
   }
 
   proof town_is_listed(self, town)

@@ -2,6 +2,7 @@
 // is compiled.
 
 import ./group_rules { group_of, plain_of }
+import ./groups { Group }
 import ./listing
 import ./names { StreetName }
 import ./numbers { Number }
@@ -94,4 +95,17 @@ pub spec fn Query.are_best(self, found: [Suggestion], count: Int) -> Bool {
     and (every one in found { @has(one.name) })
     and @are_in_order(found)
     and every name: Str { not (@has(name) and @passes_over(name, found, count)) }
+}
+
+pub proof fn exact_name_is_first(query: Query, found: [Suggestion], count: Int) {
+  claim if count > 0 and query.has(query.typed) and query.are_best(found, count) {
+    found.first() is some(first) and first.name == query.typed
+  }
+
+  prove group_of(query.typed, query.typed) == Group.exact
+  prove every one in found {
+    if group_of(one.name, query.typed) == one.group {
+      not query.comes_before(one, Suggestion { name: query.typed, group: :exact })
+    }
+  }
 }

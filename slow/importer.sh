@@ -56,6 +56,20 @@ pub fn best_offer(register: Register, typed: Address) -> Number? {
   (try register.closest(typed.town, typed.street, typed.house)).first()
 }
 
+pub fn best_town(register: Register, typed: Str) -> Text? {
+  claim if register.lists_town(typed) { result is some(town) and town == typed }
+  claim if result is some(town) { register.lists_town(town) }
+
+  (try register.suggest_towns(typed).first()).name
+}
+
+pub fn best_street(register: Register, typed: Address) -> Text? {
+  claim if register.has(typed) { result is some(street) and street == typed.street }
+  claim if result is some(street) { register.lists_street(typed.town, street) }
+
+  (try (try register.suggest_streets(typed.town, typed.street, typed.house)).first()).name
+}
+
 pub fn serial_in_copy(register: Register, address: Address) -> Size? {
   claim if register.serial_of(address) returns serial { fails or result == serial }
 
