@@ -51,21 +51,9 @@ fn is_one_slip(meant: [Char], typed: [Char]) -> Bool {
   claim result == rules.is_slip(meant, typed)
 
   var at = 0
-  while at < meant.size and at < typed.size and meant[at] == typed[at] {
-    invariant 0 <= at <= min(meant.size, typed.size) and meant[..at] == typed[..at]
+  while at < meant.size and at < typed.size and meant[at] == typed[at] { at += 1 }
 
-    at += 1
-  }
-
-  proof {
-    if typed.size == meant.size + 1 { extra_is_at_difference(meant, typed, at) }
-    if typed.size == meant.size - 1 { extra_is_at_difference(typed, meant, at) }
-    if typed.size == meant.size and at < meant.size {
-      change_is_at_difference(meant, typed, at)
-      swap_is_at_difference(meant, typed, at)
-    }
-  }
-
+  proof if typed.size == meant.size and at < meant.size { swap_is_at_difference(meant, typed, at) }
   if typed.size == meant.size + 1 { return meant[at..] == typed[at + 1..] }
   if typed.size == meant.size - 1 { return meant[at + 1..] == typed[at..] }
   if typed.size != meant.size or at == meant.size { return false }
@@ -78,12 +66,6 @@ fn is_one_slip(meant: [Char], typed: [Char]) -> Bool {
 // A slip changes the length by one at most.
 fn starts_with_slip(meant: [Char], typed: [Char]) -> Bool {
   claim result == rules.has_start_with_slip(meant, typed)
-
-  prove every size in 0..meant.size + 1 {
-    if rules.is_slip(meant[..size], typed) { typed.size - 1 <= size <= typed.size + 1 }
-  } by {
-    slip_keeps_size_close(meant[..size], typed)
-  }
 
   for size in max(typed.size - 1, 0)..min(typed.size + 1, meant.size) + 1 {
     if is_one_slip(meant[..size], typed) { return true }
@@ -98,7 +80,6 @@ fn shorten_words(typed: [List<Char>], words: [[Char]]) -> Bool {
 
   var placed = 0
   for _done, word in words {
-    invariant 0 <= placed <= typed.size
     invariant rules.shorten_words(typed, words)
       == rules.shorten_words(typed[placed..], words[_done..])
 
@@ -116,7 +97,6 @@ fn shortens(short: [Char], word: [Char]) -> Bool {
 
   var kept = 1
   for at in 1..word.size {
-    invariant 1 <= kept <= short.size
     invariant rules.is_left_of(short[1..], word[1..]) == rules.is_left_of(short[kept..], word[at..])
 
     proof if kept < short.size { fewer_are_left(short[kept..], word[at + 1..]) }

@@ -110,17 +110,13 @@ pub proof fn street_has_house(streets: Streets, name: StreetName) {
     == any house: Number { has_house(streets, name, house) }
 
   if streets.directory.id_of(name) is some(id) {
-    street_is_sound(streets, id)
     (plan, kinds) = (streets.stored[id].plan, streets.shapes.plots)
     position = position_with(plan.row(), streets.shapes.counts(), 0)
     plot = plan.row()[position]
-    plot_is_known(streets, id, position)
     plots.unit_has_letter(kinds, plot, 0)
     letter = kinds.expanded(plot)[0] / plots.code_of(1, 0)
     plots.letter_has_door(kinds, plot, letter)
     house = Number { digits: plan.sides.number_at(position), letter: numbers.letter_of(letter) }
-    prove plan.sides.position_of(house.digits) == position
-      and numbers.code_of_letter(house.letter) == letter
     prove has_house(streets, name, house)
   }
 }

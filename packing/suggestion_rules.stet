@@ -2,7 +2,6 @@
 // is compiled.
 
 import ./group_rules { group_of, plain_of }
-import ./groups { Group }
 import ./listing
 import ./names { StreetName }
 import ./numbers { Number }
@@ -102,7 +101,6 @@ pub proof fn exact_name_is_first(query: Query, found: [Suggestion], count: Int) 
     found.first() is some(first) and first.name == query.typed
   }
 
-  prove group_of(query.typed, query.typed) == Group.exact
   prove every one in found {
     if group_of(one.name, query.typed) == one.group {
       not query.comes_before(one, Suggestion { name: query.typed, group: :exact })

@@ -30,6 +30,7 @@ pub fn towns(streets: Streets, text: Str, count: Size) -> List<Suggestion> {
   typed = Typed.of(text)
   var candidates = List<Candidate>(), first = 0
   while first < streets.directory.size() {
+    // Each pass takes all the streets of one town, so no town is met twice.
     invariant 0 <= first <= streets.stored.size and is_town_start(streets, first)
     invariant are_right(candidates, query)
     invariant every one in candidates {
@@ -122,11 +123,9 @@ fn best(candidates: [Candidate], count: Size) -> List<Suggestion> {
   order = candidates.sorted_indexes((a, b) => a.rank() < b.rank())
   found = order.first_items(count).map(at => candidates[at].suggestion())
   spec sorted = order.map(at => candidates[at])
-  prove is_strict_weak_order(candidates, (a, b) => a.rank() < b.rank())
   prove every query: Query {
     if are_all(candidates, query) { query.are_best(found, count) }
   } by {
-    prove are_right(sorted, query)
     prove every one in candidates {
       any other in sorted { other.name == one.name }
     }

@@ -22,10 +22,4 @@ proof fn town_is_listed(register: Register, town: Str) {
     directory.has_a_name(all, id)
     street_is_listed(register, all.name_of(id))
   }
-
-  prove every street: Str {
-    if register.lists_street(town, street) { suggestion_rules.has_town(register.streets, town) }
-  } by {
-    street_is_listed(register, StreetName { town, street })
-  }
 }

@@ -32,8 +32,6 @@ pub proof fn towns_rise(directory: Directory) {
   require directory.is_valid()
   claim every id in 0..directory.size() {
     directory.name_of(id) returns _ and directory.name_of(id).town == directory.town(id)
-  } by {
-    has_a_name(directory, id)
   }
 
   claim every j in 0..directory.size() {

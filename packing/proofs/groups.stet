@@ -24,25 +24,6 @@ spec fn first_differ_at(a: [Char], b: [Char], at: Int) -> Bool {
     and (at == min(a.size, b.size) or a[at] != b[at])
 }
 
-proof fn extra_is_at_difference(short: [Char], long: [Char], at: Int) {
-  require first_differ_at(short, long, at), long.size == short.size + 1
-  claim (any extra in 0..long.size { long.without(extra) == short })
-    == (short[at..] == long[at + 1..])
-
-  prove if short[at..] == long[at + 1..] { long.without(at) == short }
-  prove every extra in 0..long.size {
-    if long.without(extra) == short { short[at..] == long[at + 1..] }
-  }
-}
-
-proof fn change_is_at_difference(meant: [Char], typed: [Char], at: Int) {
-  require first_differ_at(meant, typed, at), at < meant.size, meant.size == typed.size
-  claim (any changed in 0..meant.size { meant.with_item_at(changed, typed[changed]) == typed })
-    == (meant[at + 1..] == typed[at + 1..])
-
-  prove if meant[at + 1..] == typed[at + 1..] { meant.with_item_at(at, typed[at]) == typed }
-}
-
 proof fn swap_is_at_difference(meant: [Char], typed: [Char], at: Int) {
   spec is_here = at + 1 < meant.size
     and meant[at] == typed[at + 1]
@@ -52,13 +33,4 @@ proof fn swap_is_at_difference(meant: [Char], typed: [Char], at: Int) {
   require first_differ_at(meant, typed, at), at < meant.size, meant.size == typed.size
 
   claim (any second in 1..meant.size { rules.swapped(meant, second) == typed }) == is_here
-
-  prove if is_here { rules.swapped(meant, at + 1) == typed }
-  prove every second in 1..meant.size {
-    if rules.swapped(meant, second) == typed { second == at + 1 }
-  }
-}
-
-proof fn slip_keeps_size_close(meant: [Char], typed: [Char]) {
-  claim if rules.is_slip(meant, typed) { typed.size - 1 <= meant.size <= typed.size + 1 }
 }

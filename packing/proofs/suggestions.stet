@@ -29,12 +29,6 @@ spec fn are_all(candidates: [Candidate], query: Query) -> Bool {
   }
 }
 
-proof fn ranks_follow_order(a: Candidate, b: Candidate, query: Query) {
-  require a.is_right(query), b.is_right(query)
-  claim query.comes_before(a.suggestion(), b.suggestion()) == (a.rank() < b.rank())
-  claim a.name == b.name or a.rank() < b.rank() or b.rank() < a.rank()
-}
-
 proof fn sorted_are_best(sorted: [Candidate], query: Query, found: [Suggestion], count: Size) {
   require are_all(sorted, query), found.size == min(count, sorted.size)
   require every j in 0..sorted.size {
@@ -48,13 +42,6 @@ proof fn sorted_are_best(sorted: [Candidate], query: Query, found: [Suggestion],
     every i in 0..j {
       query.comes_before(sorted[i].suggestion(), sorted[j].suggestion())
     }
-  } by {
-    ranks_follow_order(sorted[i], sorted[j], query)
-  }
-
-  prove every at, one in sorted { not query.passes_over(one.name, found, count) } by {
-    prove group_of(one.name, query.typed) == one.group
-    prove if at < found.size { found[at] == one.suggestion() }
   }
 }
 
@@ -77,10 +64,7 @@ proof fn town_adds_up(streets: Streets, town: Str, first: Int, end: Int, done: I
 
   claim addresses_in_town(streets, town, done) == totals[min(done, end)] - totals[min(done, first)]
 
-  if done > 0 {
-    street_is_sound(streets, done - 1)
-    town_adds_up(streets, town, first, end, done - 1)
-  }
+  if done > 0 { town_adds_up(streets, town, first, end, done - 1) }
 }
 
 proof fn town_is_range(query: Query, town: Str, first: Int, end: Int) {
@@ -113,6 +97,5 @@ proof fn street_is_in_town(query: Query, town: Str, id: Int) {
   claim name == StreetName { town, street: name.street } and streets.directory.id_of(name) == id
   claim query.has(name.street) and query.address_count(name.street) == totals[id + 1] - totals[id]
 
-  street_is_sound(streets, id)
   directory.names_are_distinct(streets.directory, id, name)
 }
