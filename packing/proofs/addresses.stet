@@ -14,6 +14,8 @@ proof fn street_is_listed(register: Register, name: StreetName) {
 proof fn town_is_listed(register: Register, town: Str) {
   spec all = register.streets.directory
 
+  require town.size <= Size.max_items()
+
   claim register.lists_town(town) == suggestion_rules.has_town(register.streets, town)
 
   prove every id in 0..all.size() {
@@ -21,5 +23,12 @@ proof fn town_is_listed(register: Register, town: Str) {
   } by {
     directory.has_a_name(all, id)
     street_is_listed(register, all.name_of(id))
+  }
+
+  // A street that has a house is in the directory, and so is its town.
+  prove every street: Str {
+    if register.lists_street(town, street) { suggestion_rules.has_town(register.streets, town) }
+  } by {
+    street_is_listed(register, StreetName { town, street })
   }
 }
