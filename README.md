@@ -104,8 +104,10 @@ For 30 million made-up addresses in 460,000 streets, on a shared Xeon server wit
 | Most memory in use during all that | about 90 MB |
 | `has` or `serial_of`, at random | 0.14 to 0.3 µs |
 | `address_at`, `apartments` or `closest` | 0.18 to 0.45 µs |
+| `suggest_towns`, at each keystroke or with 10,000 characters pasted | 1.3 to 1.5 ms, and about 3 at most |
+| `suggest_streets`, likewise | 0.2 ms, and about 2 at most |
 
-The ranges come from other load on the machine, since a lookup mostly waits for memory. Packing, saving and loading use a core for each 4,096 streets, up to 16, and take about twice as long on one. Adding is several times slower, and needs far more memory, unless each street's addresses come together. bench/unusual.stet times that and other unusual registers.
+The ranges come from other load on the machine, since a lookup mostly waits for memory. Packing, saving and loading use a core for each 4,096 streets, up to 16, and take about twice as long on one. Adding is several times slower, and needs far more memory, unless each street's addresses come together. bench/unusual.stet times that and other unusual registers, such as a town of 100,000 streets, where `suggest_streets` takes 20 to 100 ms with names of up to 32 characters.
 
 ## What's proved
 These are proved of the tuned code itself, for streets of both forms. The claims are in addresses.stet and packing/numbers.stet.
@@ -115,13 +117,16 @@ These are proved of the tuned code itself, for streets of both forms. The claims
 - **A building's list has each of its own apartments, and no others.**
 - **The closest numbers are real and on the typed number's side, and none that comes earlier was passed over.** They come in order with no repeats, and there are as many as were asked for, unless the side has fewer. The order is `comes_before`, in packing/offers.stet.
 - **If the typed house is real, letter and all, it's the first one offered,** unless none were asked for.
+- **Each suggested name is registered,** and a suggested street is in the town that was given. `suggest_streets` gives none just if there's no such town.
+- **Each name is suggested once and in its right group, and none that comes earlier was passed over.** They come in order, and there are as many as were asked for, unless fewer fit. The groups are in packing/group_rules.stet, and the order in packing/suggestion_rules.stet. Both go by plain forms, and making those is only tested.
+- **A name that's typed as it was registered is the first one suggested,** unless none were asked for.
 - **If what `to_bytes` wrote loads, it accepts the same addresses,** and gives them the same serial numbers.
 - **`has`, `serial_of`, `address_at` and `Number.parse` always return,** and never panic.
 
 All but the first hold for any file that loads, even a forged one. A forgery can describe other addresses, but it can't make a register contradict itself.
 
 The proofs stop in these places:
-- Adding, packing, saving, loading, listing apartments and offering the closest numbers are proved right when they return. That they do return, and that loading accepts what `to_bytes` wrote, is only tested. Their indexes and sums are checked at run time.
+- Adding, packing, saving, loading, listing apartments, offering the closest numbers and suggesting names are proved right when they return. That they do return, and that loading accepts what `to_bytes` wrote, is only tested. Their indexes and sums are checked at run time.
 - Nothing is proved about which number `Number.parse` reads.
 - They rely on the claims of Stet's own libraries, such as its sorts and its binary format.
 
@@ -131,9 +136,11 @@ To read the proofs, start with packing/listing.stet, which says what a register 
 
 ## What's only tested
 - **`closest` tells a side that has no houses from no street.** Generated registers are compared with a plain list, which checks all their offers too.
+- **Plain forms are made by the steps in NOTES.md.** They're compared with a version that takes one step at a time, though both use Stet's own case folding and NFD. The suggestions from generated registers are compared with a plain list too.
+- **Suggestions take under 10 ms in the nation of 30 million, and under 200 ms in a town of 100,000 streets,** even with 10,000 characters pasted. test/typing.stet times them, and gives a call up to ten tries in case the machine is busy.
 - **Serial numbers and apartments come in the order that's promised,** no apartment is listed twice, and `apartments` tells a house that has none from no house. They're compared with the same list.
 - **A register can be packed, saved and loaded.** Registers of every shape are, up to the highest numbers, and test/nation.stet checks each of 30 million addresses, and a near miss beside each.
-- **The made-up nation of 30 million takes under 8 bits an address,** both saved and loaded. test/nation.stet measures it.
+- **The made-up nation of 30 million takes under 8 bits an address,** both saved and loaded. test/nation.stet measures it, and test/typing.stet does so again after suggesting.
 - **Files don't change.** Generated registers are saved as the bytes that the first version wrote, in whatever order they're added, and one of its files is loaded.
 - **The mix is the cheapest.** It's compared with every possible plan for short rows, and with a slow search for the bits of long streets.
 - **Damage is refused.** The checksum, which misses about one random change in four billion, and the consistency of every table are checked on each load. The tests flip every bit of two sample files, with and without mending the checksum, and one of those has streets that are too large for 32-bit words. test/forgeries.stet does the same for 800 bits of a file that's loaded on several cores.

@@ -1,7 +1,7 @@
 // Suggests the towns and streets that a typed text may have meant.
 //
 // Each call goes through all the names, and makes their plain forms as it goes. That's quick enough
-// for every keystroke, and an index would take memory that the loaded register can't spare.
+// for every keystroke, and unlike an index it adds nothing to the loaded register.
 
 part proofs/suggestions
 
