@@ -1,14 +1,18 @@
 # Notes
 
 ## Open questions
-None.
+- **Should a floor with a gap be one range in the short list?** The ticket writes each floor from its
+  lowest apartment to its highest. But "101-104" for 101, 102 and 104 would list a 103 that isn't
+  there, and "1-2" for 1, 1A and 2 would leave out 1A, and both break rule 4. So just those floors
+  are written in pieces, as "101-102, 104" and "1, 1A, 2". A floor with only odd numbers, or with
+  1A, 2A and 3A, then gets no shorter. Shortening those would take a notation that you'd choose.
 
 ## Rules that must always hold
 1. An address is accepted only if it was in the register, even in the middle of a run, and every
    address that was in the register is accepted.
 2. The serial numbers run from 0 with no gaps, and no two addresses share one.
 3. Turning an address into its serial number and back returns the same address.
-4. A building's list of apartments has all of its own, and no others.
+4. A building's list of apartments, full or short, has all of its own, and no others.
 5. The numbers that I'm offered are real, are on my side of the street, and none that comes earlier
    in the order of offers (below) was passed over.
 6. If the house that I typed is real, letter and all, it's the first one offered.
@@ -18,6 +22,9 @@ None.
    find it.
 10. Each name is suggested once and in its right group, and none that comes earlier in the order of
     suggestions (below) was passed over.
+11. I get a short list for just the buildings that have a full one.
+12. The short list is in rising order, and is never longer than the full one written out with a comma
+    and a space between its numbers.
 
 ## Other rules
 - An even number is on one side of its street and an odd number on the other. 0 is a valid number,
@@ -36,6 +43,16 @@ None.
   3. In a tie, the lower digits first, and then the earlier letter.
 - A house is offered once, however many apartments it has. A side with no houses offers nothing, and
   never the other side's.
+- A short list has a range for each floor, lowest first, with ", " between them. An apartment's floor
+  is its digits divided by 100, rounded down. A range is its lowest apartment, a hyphen and its
+  highest, or just the number if it has only one.
+  - A range stands for each number without a letter from one end to the other, as 101-104 does, or
+    for the letters of one number, as 1A-1C does. A floor of just 7, 7A and 7B is 7-7B.
+  - Any other floor is written in pieces, each the longest run of neighbours in the full list that's
+    like 101-104 or 1A-1C. So it's "1A-1B, 2A-2B", and "1-2, 2A, 3-4".
+  - Two ranges without letters become one where the first runs straight on into the second, as 99
+    does into 100. So 98, 99, 100 and 100A are "98-99, 100-100A".
+  - It should take under a second for a building of a million apartments.
 - "A few bits apiece" covers both the file and the loaded register, and means under 8 bits an
   address for the made-up nation of 30 million, also after suggesting. A smaller one may take more.
 - A typed number may have a lower-case letter, leading zeros, and spaces of any kind, such as
