@@ -19,6 +19,7 @@ import ./packing/names { StreetName }
 import ./packing/numbers
 import ./packing/offers
 import ./packing/plots { Unit }
+import ./packing/short_lists
 import ./packing/streets { Streets }
 import ./packing/suggestion_rules { Query }
 import ./packing/suggestions
@@ -188,6 +189,13 @@ pub fn Register.apartments(self, town: Str, street: Str, house: Number) -> List<
   }
 
   lookups.apartments(@streets, StreetName { town, street }, house)
+}
+
+// Writes the same list as ranges, such as "1A-1C, 101-104, 1201". A floor with a gap takes several,
+// as in "101-102, 104". The text is empty for a house that has no apartments, and the result is
+// none if there's no such building.
+pub fn Register.apartments_in_short(self, town: Str, street: Str, house: Number) -> Text? {
+  short_lists.text_of(try @apartments(town, street, house))
 }
 
 // Offers up to `count` real houses on the same side of the street as `house`. Those with the
