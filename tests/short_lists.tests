@@ -1,5 +1,6 @@
 import addresses { Address, Number, Register }
 import ./plain { number, on_street, register_of }
+import ./plain_short_lists { expect_agreement }
 
 // Each case is tried both as it was packed, and after saving and loading.
 fn packed_or_loaded(list: [Address]) -> Register {
@@ -84,4 +85,18 @@ test shortened {
   "97 99 100 102"    => "97, 99-100, 102"
   "99 99A 100 100A"  => "99-99A, 100-100A"
   "0 4294967295"     => "0, 4294967295"
+}
+
+test "each choice of apartments where two floors meet agrees with the plain version" {
+  doors = "98 99 99A 99B 99Z 100 100A 100B 100C 101 101A 102".words().map(number)
+  building = mill_lane("2")
+  for choice in 0..1 << doors.size {
+    var chosen = List<Number>()
+    for at, door in doors {
+      if (choice >> at) & 1 == 1 { chosen.push(door) }
+    }
+
+    register = register_of(chosen.map(apartment => Address { ..building, apartment }) + [building])
+    expect_agreement(register.apartments_in_short("Ashby", "Mill Lane", building.house), chosen)
+  }
 }

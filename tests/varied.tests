@@ -6,6 +6,7 @@ import crc
 import random { Rng }
 import ../made_up { Home, Street }
 import ./plain { register_of }
+import ./plain_short_lists { expect_agreement }
 
 fn any_streets(edit rng: Rng) -> List<Street> {
   towns = [any_name(edit rng), any_name(edit rng)]
@@ -84,6 +85,7 @@ fn expect_same_answers(register: Register, list: [Address], asked: Address, coun
   inside = on_street.filter(address => address.house == asked.house)
   apartments = if inside.is_empty() { none } else { some(inside.filter_map(a => a.apartment)) }
   expect register.apartments(asked.town, asked.street, asked.house) == apartments
+  expect_agreement(register.apartments_in_short(asked.town, asked.street, asked.house), apartments)
 
   offered = plain.offers(on_street, asked.house).map(all => all.first_items(count).list())
   expect register.closest(asked.town, asked.street, asked.house, count) == offered
