@@ -21,8 +21,8 @@ fn main() {
   house = Number.parse("13") else return
   if register.serial_of(Address { town, street, house }) is some(serial) {
     Console.print("That's address {serial}.")
-  } else if register.apartments(town, street, house) is some(apartments) {
-    Console.print("Which apartment, of {apartments}?")  // 4 gets [101, 102]
+  } else if register.apartments_in_short(town, street, house) is some(apartments) {
+    Console.print("Which apartment, of {apartments}?")  // 4 gets 101-102
   } else if register.closest(town, street, house) is some(houses) {
     Console.print("Did you mean one of {houses}?")  // [11, 15, 9]
   } else if register.suggest_streets(town, street, house) is some(streets) {
@@ -44,6 +44,7 @@ An `Address` has a town, a street, a house and perhaps an apartment. The last tw
 | `serial_of(address)` | Its serial number, from 0 to `size() - 1`, or none |
 | `address_at(serial)` | The address with that serial number, or none |
 | `apartments(town, street, house)` | The building's apartments in order, or none if there's no such building |
+| `apartments_in_short(town, street, house)` | The same as one text, such as "1A-1C, 101-104, 1201". It's empty for a house with no apartments |
 | `closest(town, street, house, count = 3)` | The closest real houses on that side, by their digits and then their letters, or none if there's no such street |
 | `suggest_towns(typed, count = 5)` | The towns that may have been meant, best first |
 | `suggest_streets(town, typed, house = none, count = 5)` | The same for a town's streets, or none if there's no such town |
@@ -53,8 +54,20 @@ demo/main.stet is a small form, and the module `made_up` invents a nation of any
 
     stet build demo/main.stet -o tmp/demo
     tmp/demo 13       # There's no 13 Mill Lane, Ashby. The closest are 11, 15, 9.
-    tmp/demo 4        # 4 Mill Lane has apartments 101, 102, 201, 202.
+    tmp/demo 4        # 4 Mill Lane has apartments 101-102, 201-202.
     tmp/demo 4 201    # Apartment 201, 4 Mill Lane, Ashby has serial number 6.
+
+## Short lists
+A short list has a range for each floor, lowest first. An apartment's floor is its digits divided by 100, rounded down. A range never stands for an apartment that isn't there, and never hides one that is, so an irregular floor is written in pieces.
+
+| The building's apartments | Its short list |
+|-|-|
+| 101, 102, 103, 201, 202 and 1201 | 101-103, 201-202, 1201 |
+| 1A, 1B, 1C, 107, 107A and 107B | 1A-1C, 107-107B |
+| Each from 0 to 250 | 0-250 |
+| 101, 102 and 104 | 101-102, 104 |
+| 1, 2, 2A, 3 and 4 | 1-2, 2A, 3-4 |
+| 1A, 1B, 2A and 2B | 1A-1B, 2A-2B |
 
 ## Suggestions
 A `Suggestion` has a `name`, spelled as it was registered, and a `group`. Names and typed text are compared by their *plain forms*, which have no case, accents or apostrophes, and have one space for any white space, full stops, commas and hyphens between words. NOTES.md has the exact steps. A *slip* is one character added, dropped or changed, or two neighbours swapped. A name is in the first group that fits it, and isn't suggested if none does.
@@ -74,6 +87,7 @@ Suggestions come by group. Within a group, the streets that have the house come 
 - A house or an apartment is a number with at most one letter, from A to Z. "12½", "12-14" and "Flat A" can't be stored.
 - Except in the text that's typed for suggestions, a town and a street have to be spelled as they were registered, byte for byte. If "Mühlweg" was registered with its ü as one character, it isn't found with a u and then an accent.
 - Two slips, words out of order, or a slip along with a shortened word such as "Rd" may find nothing. So may one slip, if the typed plain form has under four characters.
+- A short list is made from the full one, so its time and memory grow with the building's apartments, however short the text is.
 - A call for suggestions reads the name of every town, or of every street in the town, so its time grows with how many there are and how long they are.
 - Serial numbers belong to one edition of the register. Adding or removing an address moves all those after it, so a form that stores a serial number has to know which edition it came from.
 - Load only files from the register's keeper. A file has no signature and no limits, and its checksum catches damage and not tampering. A forged file can have any addresses. It can also be slow to load, or have a building with more apartments than there's memory to list.

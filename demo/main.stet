@@ -30,9 +30,9 @@ fn publish() -> List<u8> {
 fn answer(register: Register, address: Address) -> Text {
   if register.serial_of(address) is some(serial) { return "{address} has serial number {serial}." }
 
-  if register.apartments(address.town, address.street, address.house) is some(apartments) {
-    if apartments.is_empty() { return "{address.house} {address.street} has no apartments." }
-    return "{address.house} {address.street} has apartments {listed(apartments)}."
+  if register.apartments_in_short(address.town, address.street, address.house) is some(short) {
+    if short.is_empty() { return "{address.house} {address.street} has no apartments." }
+    return "{address.house} {address.street} has apartments {short}."
   }
 
   offered = register.closest(address.town, address.street, address.house)

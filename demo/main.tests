@@ -7,7 +7,7 @@ fn reply(house: Str, apartment: Str) -> Text {
 test reply {
   "7a", ""   => "7A Mill Lane, Ashby has serial number 16."
   "4", "201" => "Apartment 201, 4 Mill Lane, Ashby has serial number 6."
-  "4", ""    => "4 Mill Lane has apartments 101, 102, 201, 202."
+  "4", ""    => "4 Mill Lane has apartments 101-102, 201-202."
   "9", "1"   => "9 Mill Lane has no apartments."
   "13", ""   => "There's no 13 Mill Lane, Ashby. The closest are 11, 15, 9."
   "7B", ""   => "There's no 7B Mill Lane, Ashby. The closest are 7A, 7, 5."

@@ -21,7 +21,7 @@ expect_answer() {
   fi
 }
 
-expect_answer 4 "Mill Lane" Ashby "Which apartment, of [101, 102]?"
+expect_answer 4 "Mill Lane" Ashby "Which apartment, of 101-102?"
 expect_answer 13 "Mill Lane" Ashby "Did you mean one of [11, 15, 9]?"
 expect_answer 13 "Mill Ln" Ashby "Which street: Mill Lane?"
 expect_answer 13 "Lane Mill" Ashby "No street is like that."
