@@ -188,6 +188,8 @@ pub fn Register.apartments(self, town: Str, street: Str, house: Number) -> List<
       == @lists(Address { town, street, house, apartment })
   }
 
+  claim if result is some(found) { numbers.are_rising(found) }
+
   lookups.apartments(@streets, StreetName { town, street }, house)
 }
 

@@ -23,6 +23,7 @@ pub fn apartment_of(door: Door) -> Number? {
 
 pub fn apartments_of(doors: [Door]) -> List<Number> {
   claim every apartment: Number { result.has(apartment) == doors.has(door_of(apartment)) }
+  claim if order.is_rising(doors) { numbers.are_rising(result) }
 
   doors.filter_map(apartment_of)
 }

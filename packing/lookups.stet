@@ -66,6 +66,8 @@ pub inline fn apartments(streets: Streets, name: StreetName, house: Number) -> L
         .has(plots.code_of(letter, layouts.door_of(apartment)))
   }
 
+  claim if result is some(found) { numbers.are_rising(found) }
+
   record = try streets.find(name)
   spot = try record.spot_at(house.digits, streets.shapes)
   streets.shapes.apartments(spot.plot, numbers.code_of_letter(house.letter))

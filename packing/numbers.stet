@@ -52,6 +52,15 @@ pub fn code_of(number: Number) -> NumberCode {
   Int(number.digits) * letter_codes + code_of_letter(number.letter)
 }
 
+// Whether the numbers are in that order, with no repeats.
+pub spec fn are_rising(numbers: [Number]) -> Bool {
+  opaque
+
+  every j in 0..numbers.size {
+    every i in 0..j { code_of(numbers[i]) < code_of(numbers[j]) }
+  }
+}
+
 pub fn number_of(code: NumberCode) -> Number {
   Number { digits: u32(code / letter_codes), letter: letter_of(code % letter_codes) }
 }

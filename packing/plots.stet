@@ -290,7 +290,10 @@ internal fn Plots.doors(self, plot: Size, letter: LetterCode) -> List<Door>? {
     if @find_building(plot, letter) is some(id) { building_has_door(self, plot, id, door) }
   }
 
+  claim if result is some(found) { order.is_rising(found) }
+
   building = try @find_building(plot, letter)
+  proof layouts.doors_rise(@layouts, @layout(building))
   @layouts.doors(@layout_ids.at(building))
 }
 

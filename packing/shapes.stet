@@ -227,10 +227,17 @@ pub inline fn Shapes.apartments(self, plot: Size, letter: LetterCode) -> List<Nu
     })
   }
 
+  claim if result is some(found) { numbers.are_rising(found) }
+
   shape = @shapes[plot]
   if (shape.letters >> letter) & 1 == 0 { return none }
   if not shape.is_regular { return layouts.apartments_of(try @plots.doors(plot, letter)) }
   if letter != 0 { return List<Number>() }
+  proof {
+    plots.units_rise(@plots, plot)
+    where_unit_is(shape.grid, shape.letters, @plots.expanded(plot), Unit { letter, door: 0 })
+  }
+
   apartments_in(shape.grid)
 }
 
@@ -238,6 +245,12 @@ inline fn apartments_in(grid: Grid) -> List<Number> {
   claim every apartment: Number {
     result.has(apartment)
       == any index in 0..grid.size { grid.door(index) == layouts.door_of(apartment) }
+  }
+
+  claim if every j in 0..grid.size {
+    every i in 0..j { grid.door(i) < grid.door(j) }
+  } {
+    numbers.are_rising(result)
   }
 
   // The building's own address isn't an apartment.
