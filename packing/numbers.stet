@@ -29,8 +29,18 @@ pub fn Number.parse(text: Str) -> Number? {
 
 fn parse_digits(typed: Str) -> u32? { u32.of(try typed.parse_digits(10)) }
 
+// How the number with this code is written.
+pub spec fn spelling(code: Int) -> [u8] {
+  opaque
+
+  (digits, letter) = (code / letter_codes, code % letter_codes)
+  signed_decimal(digits) + if letter > 0 { [u8(Int('A') + letter - 1)] } else { [] }
+}
+
 pub Number is Shown {
   fn text(self) -> Text {
+    claim result == spelling(code_of(self))
+
     if @letter is some(letter) { "{@digits}{letter}" } else { "{@digits}" }
   }
 }

@@ -1,29 +1,109 @@
 // Writes a building's apartments in short, as in "1A-1C, 101-104, 1201".
 
+part proofs/short_lists
+
 import ./numbers { Number }
 
 // Either numbers without letters, as in 101-104, or the letters of one number, as in 1A-1C or 7-7B.
 data Range { first: Number, last: Number }
 
+// The codes of the apartments that a reader takes it to stand for. One such as 1A-2B has none.
+spec fn Range.codes(self) -> [Int] {
+  opaque
+
+  if @first.digits == @last.digits {
+    range_list(numbers.code_of(@first), numbers.code_of(@last) + 1)
+  } else if @first.letter is none and @last.letter is none {
+    range_list(@first.digits, @last.digits + 1).map(digits => digits * numbers.letter_codes)
+  } else {
+    []
+  }
+}
+
+// Whether each range has a meaning, and reading them one after another gives just these apartments.
+spec fn stand_for(ranges: [Range], apartments: [Number]) -> Bool {
+  (every range in ranges { range.codes().size > 0 })
+    and ranges.flat_map(range => range.codes()) == apartments.map(numbers.code_of)
+}
+
+spec fn Range.spelling(self) -> [u8] {
+  opaque
+
+  (first, last) = (numbers.code_of(@first), numbers.code_of(@last))
+  if first == last {
+    numbers.spelling(first)
+  } else {
+    numbers.spelling(first) + "-" + numbers.spelling(last)
+  }
+}
+
+// Whether the text is some ranges that stand for just these apartments, in the same order.
+pub spec fn reads_as(text: Str, apartments: [Number]) -> Bool {
+  opaque
+
+  any ranges: List<Range> {
+    stand_for(ranges, apartments) and text == ranges.map(range => range.spelling()).join(", ")
+  }
+}
+
 fn Range.text(self) -> Text {
+  claim result == @spelling()
+
   if @first == @last { "{@first}" } else { "{@first}-{@last}" }
 }
 
 // The apartments have to be in order, with no repeats.
 pub fn text_of(apartments: [Number]) -> Text {
-  ranges_of(apartments).map(range => range.text()).join(", ")
+  claim if numbers.are_rising(apartments) { reads_as(result, apartments) }
+
+  ranges = ranges_of(apartments)
+  ranges.map(range => range.text()).join(", ")
 }
 
 // A floor is one range, unless that would stand for other apartments than it has. A range without
 // letters can run on into the next floor.
 fn ranges_of(apartments: [Number]) -> List<Range> {
+  claim if numbers.are_rising(apartments) { stand_for(result, apartments) }
+
   var ranges = List<Range>()
-  for floor in apartments.chunks_by(apartment => apartment.digits / 100) {
+  spec var done = 0
+  floors = apartments.chunks_by(apartment => apartment.digits / 100)
+  for _at, floor in floors {
+    invariant 0 <= done <= apartments.size
+    invariant floors[.._at].flat_map(one => one) == apartments[..done]
+    invariant if numbers.are_rising(apartments) { stand_for(ranges, apartments[..done]) }
+
+    prove done + floor.size <= apartments.size and floor == apartments[done..done + floor.size]
     if is_number_with_its_letters(floor) {
+      proof if numbers.are_rising(apartments) {
+        prove numbers.are_rising(floor)
+        letters_are_a_range(floor)
+        one_more_range(
+          ranges,
+          apartments[..done],
+          Range { first: floor[0], last: floor[floor.size - 1] },
+          floor,
+        )
+      }
+
       ranges.push(Range { first: floor[0], last: floor[floor.size - 1] })
     } else {
-      for apartment in floor { add(apartment, edit ranges) }
+      for _added, apartment in floor {
+        invariant if numbers.are_rising(apartments) {
+          stand_for(ranges, apartments[..done + _added])
+        }
+
+        spec before = ranges
+        add(apartment, edit ranges)
+        proof if numbers.are_rising(apartments) {
+          one_more_apartment(before, ranges, apartments[..done + _added], apartment)
+        }
+
+        prove apartments[..done + _added + 1] == apartments[..done + _added] + [apartment]
+      }
     }
+
+    spec done += floor.size
   }
 
   ranges
