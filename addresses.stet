@@ -197,9 +197,12 @@ pub fn Register.apartments(self, town: Str, street: Str, house: Number) -> List<
 // as in "101-102, 104". The text is empty for a house that has no apartments, and the result is
 // none if there's no such building.
 pub fn Register.apartments_in_short(self, town: Str, street: Str, house: Number) -> Text? {
-  // There's one just if there's a full list, and it has the same apartments in the same order.
+  // There's one just if there's a full list. It has the same apartments in the same order, and is
+  // no longer.
   claim if @apartments(town, street, house) is some(full) {
-    result is some(text) and short_lists.reads_as(text, full)
+    result is some(text)
+      and short_lists.reads_as(text, full)
+      and text.size <= short_lists.in_full(full).size
   } else {
     result is none
   }

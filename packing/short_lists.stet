@@ -46,6 +46,13 @@ pub spec fn reads_as(text: Str, apartments: [Number]) -> Bool {
   }
 }
 
+// The full list, with a comma and a space between its numbers.
+pub spec fn in_full(apartments: [Number]) -> [u8] {
+  opaque
+
+  apartments.map(numbers.code_of).map(numbers.spelling).join(", ")
+}
+
 fn Range.text(self) -> Text {
   claim result == @spelling()
 
@@ -54,9 +61,12 @@ fn Range.text(self) -> Text {
 
 // The apartments have to be in order, with no repeats.
 pub fn text_of(apartments: [Number]) -> Text {
-  claim if numbers.are_rising(apartments) { reads_as(result, apartments) }
+  claim if numbers.are_rising(apartments) {
+    reads_as(result, apartments) and result.size <= in_full(apartments).size
+  }
 
   ranges = ranges_of(apartments)
+  proof if numbers.are_rising(apartments) { text_is_no_longer(ranges, apartments) }
   ranges.map(range => range.text()).join(", ")
 }
 

@@ -52,3 +52,47 @@ proof fn one_more_apartment(before: [Range], after: [Range], apartments: [Number
     one_more_range(before, apartments, Range { first: next, last: next }, [next])
   }
 }
+
+// The bytes that some parts take in a list, with a comma and a space after each.
+spec fn room_for(parts: [[u8]]) -> Int { parts.sum(one => one.size + 2) }
+
+proof fn size_of_join(parts: [[u8]]) {
+  decreases parts.size
+  claim parts.join(", ").size == max(room_for(parts) - 2, 0)
+
+  if parts.size > 0 { size_of_join(parts[..parts.size - 1]) }
+}
+
+// Both ends are in the full list too, and a hyphen is shorter than what's between them there.
+proof fn range_is_no_longer(range: Range) {
+  require range.codes().size > 0
+  claim range.spelling().size + 2 <= room_for(range.codes().map(numbers.spelling))
+
+  parts = range.codes().map(numbers.spelling)
+  prove parts[0] == numbers.spelling(numbers.code_of(range.first))
+  prove parts[parts.size - 1] == numbers.spelling(numbers.code_of(range.last))
+  prove room_for(parts[..parts.size - 1]) >= if parts.size > 1 { parts[0].size + 2 } else { 0 }
+}
+
+proof fn ranges_are_no_longer(ranges: [Range]) {
+  require every range in ranges { range.codes().size > 0 }
+  decreases ranges.size
+  claim room_for(ranges.map(range => range.spelling()))
+    <= room_for(ranges.flat_map(range => range.codes()).map(numbers.spelling))
+
+  if ranges.last() is some(last) {
+    earlier = ranges[..ranges.size - 1]
+    ranges_are_no_longer(earlier)
+    range_is_no_longer(last)
+    map_join(earlier.flat_map(range => range.codes()), last.codes(), numbers.spelling)
+  }
+}
+
+proof fn text_is_no_longer(ranges: [Range], apartments: [Number]) {
+  require stand_for(ranges, apartments)
+  claim ranges.map(range => range.spelling()).join(", ").size <= in_full(apartments).size
+
+  ranges_are_no_longer(ranges)
+  size_of_join(ranges.map(range => range.spelling()))
+  size_of_join(apartments.map(numbers.code_of).map(numbers.spelling))
+}
