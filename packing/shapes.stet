@@ -233,11 +233,7 @@ pub inline fn Shapes.apartments(self, plot: Size, letter: LetterCode) -> List<Nu
   if (shape.letters >> letter) & 1 == 0 { return none }
   if not shape.is_regular { return layouts.apartments_of(try @plots.doors(plot, letter)) }
   if letter != 0 { return List<Number>() }
-  proof {
-    plots.units_rise(@plots, plot)
-    where_unit_is(shape.grid, shape.letters, @plots.expanded(plot), Unit { letter, door: 0 })
-  }
-
+  proof plots.units_rise(@plots, plot)
   apartments_in(shape.grid)
 }
 

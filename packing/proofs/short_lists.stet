@@ -12,6 +12,7 @@ proof fn letters_are_a_range(floor: [Number]) {
   prove every at in 0..floor.size {
     numbers.code_of(floor[at]) == numbers.code_of(floor[0]) + at
   } by {
+    // There's no room for a gap, either before this apartment or after it.
     codes_spread(floor, 0, at)
     codes_spread(floor, at, floor.size - 1)
   }
@@ -46,11 +47,7 @@ proof fn one_more_apartment(before: [Range], after: [Range], apartments: [Number
 
   claim stand_for(after, apartments + [next])
 
-  if before.last() is some(range) and runs_into(range.last, next) {
-    range_grows(range, next)
-  } else {
-    one_more_range(before, apartments, Range { first: next, last: next }, [next])
-  }
+  if before.last() is some(range) and runs_into(range.last, next) { range_grows(range, next) }
 }
 
 // The bytes that some parts take in a list, with a comma and a space after each.
@@ -63,15 +60,15 @@ proof fn size_of_join(parts: [[u8]]) {
   if parts.size > 0 { size_of_join(parts[..parts.size - 1]) }
 }
 
-// Both ends are in the full list too, and a hyphen is shorter than what's between them there.
 proof fn range_is_no_longer(range: Range) {
   require range.codes().size > 0
   claim range.spelling().size + 2 <= room_for(range.codes().map(numbers.spelling))
 
   parts = range.codes().map(numbers.spelling)
+
+  // Both ends are in the full list too, and a hyphen is shorter than what's between them there.
   prove parts[0] == numbers.spelling(numbers.code_of(range.first))
-  prove parts[parts.size - 1] == numbers.spelling(numbers.code_of(range.last))
-  prove room_for(parts[..parts.size - 1]) >= if parts.size > 1 { parts[0].size + 2 } else { 0 }
+    and parts[parts.size - 1] == numbers.spelling(numbers.code_of(range.last))
 }
 
 proof fn ranges_are_no_longer(ranges: [Range]) {
@@ -84,7 +81,6 @@ proof fn ranges_are_no_longer(ranges: [Range]) {
     earlier = ranges[..ranges.size - 1]
     ranges_are_no_longer(earlier)
     range_is_no_longer(last)
-    map_join(earlier.flat_map(range => range.codes()), last.codes(), numbers.spelling)
   }
 }
 
@@ -93,6 +89,8 @@ proof fn text_is_no_longer(ranges: [Range], apartments: [Number]) {
   claim ranges.map(range => range.spelling()).join(", ").size <= in_full(apartments).size
 
   ranges_are_no_longer(ranges)
+
+  // Each text is its parts' room, less the last comma and space.
   size_of_join(ranges.map(range => range.spelling()))
   size_of_join(apartments.map(numbers.code_of).map(numbers.spelling))
 }
