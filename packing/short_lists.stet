@@ -70,53 +70,38 @@ pub fn text_of(apartments: [Number]) -> Text {
   ranges.map(range => range.text()).join(", ")
 }
 
-// A floor is one range, unless that would stand for other apartments than it has. A range without
-// letters can run on into the next floor.
 fn ranges_of(apartments: [Number]) -> List<Range> {
   claim if numbers.are_rising(apartments) { stand_for(result, apartments) }
 
   var ranges = List<Range>()
-  spec var done = 0
   floors = apartments.chunks_by(apartment => apartment.digits / 100)
   for _at, floor in floors {
-    invariant 0 <= done <= apartments.size
-    invariant floors[.._at].flat_map(one => one) == apartments[..done]
-    invariant if numbers.are_rising(apartments) { stand_for(ranges, apartments[..done]) }
-
-    prove done + floor.size <= apartments.size and floor == apartments[done..done + floor.size]
-    if is_number_with_its_letters(floor) {
-      proof if numbers.are_rising(apartments) {
-        prove numbers.are_rising(floor)
-        letters_are_a_range(floor)
-        one_more_range(
-          ranges,
-          apartments[..done],
-          Range { first: floor[0], last: floor[floor.size - 1] },
-          floor,
-        )
-      }
-
-      ranges.push(Range { first: floor[0], last: floor[floor.size - 1] })
-    } else {
-      for _added, apartment in floor {
-        invariant if numbers.are_rising(apartments) {
-          stand_for(ranges, apartments[..done + _added])
-        }
-
-        spec before = ranges
-        add(apartment, edit ranges)
-        proof if numbers.are_rising(apartments) {
-          one_more_apartment(before, ranges, apartments[..done + _added], apartment)
-        }
-
-        prove apartments[..done + _added + 1] == apartments[..done + _added] + [apartment]
-      }
+    invariant if numbers.are_rising(apartments) {
+      stand_for(ranges, floors[.._at].flat_map(one => one))
     }
 
-    spec done += floor.size
+    proof if numbers.are_rising(apartments) { floor_rises(apartments, floors, _at) }
+    add_floor(floor, edit ranges)
   }
 
   ranges
+}
+
+// A floor is one range, unless that would stand for other apartments than it has. A range without
+// letters can run on from the floor below.
+fn add_floor(floor: [Number], edit ranges: List<Range>) {
+  claim if numbers.are_rising(floor) { have_gained(ranges, old ranges, floor) }
+
+  if is_number_with_its_letters(floor) {
+    proof if numbers.are_rising(floor) { letters_are_a_range(floor) }
+    ranges.push(Range { first: floor[0], last: floor[floor.size - 1] })
+  } else {
+    for _at, apartment in floor {
+      invariant have_gained(ranges, old ranges, floor[.._at])
+
+      add(apartment, edit ranges)
+    }
+  }
 }
 
 // Whether the floor is like 7, 7A and 7B, with no letter skipped.
@@ -128,7 +113,10 @@ fn is_number_with_its_letters(floor: [Number]) -> Bool {
 }
 
 fn add(apartment: Number, edit ranges: List<Range>) {
+  claim have_gained(ranges, old ranges, [apartment])
+
   if ranges.last() is some(range) and runs_into(range.last, apartment) {
+    proof if range.codes().size > 0 { range_grows(range, apartment) }
     ranges[ranges.size - 1].last = apartment
   } else {
     ranges.push(Range { first: apartment, last: apartment })

@@ -1,5 +1,25 @@
 part of short_lists
 
+// Whether the ranges stand for what the earlier ones did, and then for the added apartments.
+spec fn have_gained(ranges: [Range], earlier: [Range], added: [Number]) -> Bool {
+  if every range in earlier { range.codes().size > 0 } {
+    (every range in ranges { range.codes().size > 0 })
+      and ranges.flat_map(range => range.codes())
+        == earlier.flat_map(range => range.codes()) + added.map(numbers.code_of)
+  }
+}
+
+proof fn floor_rises(apartments: [Number], floors: [[Number]], at: Int) {
+  require numbers.are_rising(apartments),
+    floors.flat_map(one => one) == apartments,
+    0 <= at < floors.size
+  claim numbers.are_rising(floors[at])
+
+  done = floors[..at].flat_map(one => one).size
+  prove done + floors[at].size <= apartments.size
+    and floors[at] == apartments[done..done + floors[at].size]
+}
+
 proof fn letters_are_a_range(floor: [Number]) {
   spec last = floor[floor.size - 1]
 
@@ -26,28 +46,9 @@ proof fn codes_spread(list: [Number], low: Int, high: Int) {
   if low < high { codes_spread(list, low, high - 1) }
 }
 
-proof fn one_more_range(ranges: [Range], apartments: [Number], range: Range, added: [Number]) {
-  require stand_for(ranges, apartments), added.size > 0, range.codes() == added.map(numbers.code_of)
-  claim stand_for(ranges + [range], apartments + added)
-}
-
 proof fn range_grows(range: Range, next: Number) {
   require range.codes().size > 0, runs_into(range.last, next)
   claim Range { first: range.first, last: next }.codes() == range.codes() + [numbers.code_of(next)]
-}
-
-proof fn one_more_apartment(before: [Range], after: [Range], apartments: [Number], next: Number) {
-  require stand_for(before, apartments)
-  require after
-    == if before.last() is some(range) and runs_into(range.last, next) {
-      before[..before.size - 1] + [Range { first: range.first, last: next }]
-    } else {
-      before + [Range { first: next, last: next }]
-    }
-
-  claim stand_for(after, apartments + [next])
-
-  if before.last() is some(range) and runs_into(range.last, next) { range_grows(range, next) }
 }
 
 // The bytes that some parts take in a list, with a comma and a space after each.
