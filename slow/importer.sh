@@ -46,6 +46,12 @@ pub fn is_listed(register: Register, building: Address, apartment: Number) -> Bo
     and found.has(apartment)
 }
 
+pub fn prompt_for(register: Register, building: Address, apartment: Number) -> Text? {
+  claim if register.has(Address { ..building, apartment }) { result is not none }
+
+  register.apartments_in_short(building.town, building.street, building.house)
+}
+
 pub fn best_offer(register: Register, typed: Address) -> Number? {
   claim if register.has(typed) { result == typed.house }
   claim if result is some(house) {
