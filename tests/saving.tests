@@ -92,8 +92,11 @@ fn try_forgery(saved: [u8], list: [Address], flips: [Int]) -> Bool {
     expect offered.first() == address.house
     listed = register.apartments(address.town, address.street, address.house) else []
     if address.apartment is some(apartment) { expect listed.has(apartment) }
-    short = register.apartments_in_short(address.town, address.street, address.house)
-    expect_agreement(short, listed)
+    if address.apartment == listed.first() {  // Once for each building.
+      short = register.apartments_in_short(address.town, address.street, address.house)
+      expect_agreement(short, listed)
+    }
+
     expect register.suggest_towns(address.town).first()?.name == address.town
     streets = register.suggest_streets(address.town, address.street, address.house) else []
     expect streets.first()?.name == address.street
