@@ -151,10 +151,10 @@ To read the proofs, start with packing/listing.stet, which says what a register 
 ## What's only tested
 - **`closest` tells a side that has no houses from no street.** Generated registers are compared with a plain list, which checks all their offers too.
 - **Plain forms are made by the steps in NOTES.md.** They're compared with a version that takes one step at a time, though both use Stet's own case folding and NFD. The suggestions from generated registers are compared with a plain list too.
-- **Suggestions take under 10 ms in the nation of 30 million, and under 200 ms in a town of 100,000 streets,** even with 10,000 characters pasted. test/typing.stet times them, and gives a call up to ten tries in case the machine is busy.
+- **Suggestions take under 10 ms in the nation of 30 million, and under 200 ms in a town of 100,000 streets,** even with 10,000 characters pasted. test/typing.sh times them in an optimized build, and gives a call up to ten tries in case the machine is busy.
 - **Serial numbers and apartments come in the order that's promised,** no apartment is listed twice, and `apartments` tells a house that has none from no house. They're compared with the same list.
 - **A register can be packed, saved and loaded.** Registers of every shape are, up to the highest numbers, and test/nation.stet checks each of 30 million addresses, and a near miss beside each.
-- **The made-up nation of 30 million takes under 8 bits an address,** both saved and loaded. test/nation.stet measures it, and test/typing.stet does so again after suggesting.
+- **The made-up nation of 30 million takes under 8 bits an address,** both saved and loaded. test/nation.stet measures it, and test/typing.sh does so again after suggesting.
 - **Files don't change.** Generated registers are saved as the bytes that the first version wrote, in whatever order they're added, and one of its files is loaded.
 - **The mix is the cheapest.** It's compared with every possible plan for short rows, and with a slow search for the bits of long streets.
 - **Damage is refused.** The checksum, which misses about one random change in four billion, and the consistency of every table are checked on each load. The tests flip every bit of two sample files, with and without mending the checksum, and one of those has streets that are too large for 32-bit words. test/forgeries.stet does the same for 800 bits of a file that's loaded on several cores.

@@ -3,7 +3,7 @@
 
 import addresses { Address, Builder, Group, Register }
 import bytes
-import ../bench/typing
+import ./typing
 import ../made_up
 
 const address_count = 30_000_000
