@@ -118,6 +118,7 @@ For 30 million made-up addresses in 460,000 streets, on a shared Xeon server wit
 | Most memory in use during all that | about 90 MB |
 | `has` or `serial_of`, at random | 0.14 to 0.3 µs |
 | `address_at`, `apartments` or `closest` | 0.18 to 0.45 µs |
+| `apartments_in_short`, for a separate building of a million apartments | 16 to 135 ms, the most when no two make a range |
 | `suggest_towns`, at each keystroke or with 10,000 characters pasted | 1.3 to 1.5 ms, and about 3 at most |
 | `suggest_streets`, likewise | 0.2 ms, and about 2 at most |
 
@@ -128,7 +129,8 @@ These are proved of the tuned code itself, for streets of both forms. The claims
 - **A register accepts each address that was added, and no other,** even in the middle of a run, and whatever order they came in.
 - **Serial numbers have no gaps.** Each accepted address has one from 0 to `size() - 1`, and each of those belongs to just one address.
 - **An address comes back from its serial number.**
-- **A building's list has each of its own apartments, and no others.**
+- **A building's list has each of its own apartments, and no others,** in rising order and with no repeats.
+- **There's a short list for just the buildings that have a full one, and it stands for the same apartments in the same order.** It's never longer than the full one with a comma and a space between its numbers. What a range stands for is `Range.codes`, in packing/short_lists.stet. That the ranges are as long as they should be is only tested.
 - **The closest numbers are real and on the typed number's side, and none that comes earlier was passed over.** They come in order with no repeats, and there are as many as were asked for, unless the side has fewer. The order is `comes_before`, in packing/offers.stet.
 - **If the typed house is real, letter and all, it's the first one offered,** unless none were asked for.
 - **Each suggested name is registered,** and a suggested street is in the town that was given. `suggest_streets` gives none just if there's no such town.
@@ -140,7 +142,7 @@ These are proved of the tuned code itself, for streets of both forms. The claims
 All but the first hold for any file that loads, even a forged one. A forgery can describe other addresses, but it can't make a register contradict itself.
 
 The proofs stop in these places:
-- Adding, packing, saving, loading, listing apartments, offering the closest numbers and suggesting names are proved right when they return. That they do return, and that loading accepts what `to_bytes` wrote, is only tested. Their indexes and sums are checked at run time.
+- Adding, packing, saving, loading, listing apartments in full or in short, offering the closest numbers and suggesting names are proved right when they return. That they do return, and that loading accepts what `to_bytes` wrote, is only tested. Their indexes and sums are checked at run time.
 - Nothing is proved about which number `Number.parse` reads.
 - They rely on the claims of Stet's own libraries, such as its sorts and its binary format.
 
@@ -152,7 +154,9 @@ To read the proofs, start with packing/listing.stet, which says what a register 
 - **`closest` tells a side that has no houses from no street.** Generated registers are compared with a plain list, which checks all their offers too.
 - **Plain forms are made by the steps in NOTES.md.** They're compared with a version that takes one step at a time, though both use Stet's own case folding and NFD. The suggestions from generated registers are compared with a plain list too.
 - **Suggestions take under 10 ms in the nation of 30 million, and under 200 ms in a town of 100,000 streets,** even with 10,000 characters pasted. test/typing.sh times them in an optimized build, and gives a call up to ten tries in case the machine is busy.
-- **Serial numbers and apartments come in the order that's promised,** no apartment is listed twice, and `apartments` tells a house that has none from no house. They're compared with the same list.
+- **Serial numbers come in the order that's promised,** and `apartments` tells a house that has none from no house. They're compared with the same list.
+- **A short list has one range for each regular floor, and joins those that run straight on.** It's compared with a plain version, for generated registers and for each choice of 12 apartments where two floors meet.
+- **The short list of a million apartments takes under a second.** test/towers.stet times four such buildings, and gives a call up to ten tries.
 - **A register can be packed, saved and loaded.** Registers of every shape are, up to the highest numbers, and test/nation.stet checks each of 30 million addresses, and a near miss beside each.
 - **The made-up nation of 30 million takes under 8 bits an address,** both saved and loaded. test/nation.stet measures it, and test/typing.sh does so again after suggesting.
 - **Files don't change.** Generated registers are saved as the bytes that the first version wrote, in whatever order they're added, and one of its files is loaded.
