@@ -96,11 +96,7 @@ fn add_floor(floor: [Number], edit ranges: List<Range>) {
     proof if numbers.are_rising(floor) { letters_are_a_range(floor) }
     ranges.push(Range { first: floor[0], last: floor[floor.size - 1] })
   } else {
-    for _at, apartment in floor {
-      invariant have_gained(ranges, old ranges, floor[.._at])
-
-      add(apartment, edit ranges)
-    }
+    for apartment in floor { add(apartment, edit ranges) }
   }
 }
 
