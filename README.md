@@ -125,28 +125,43 @@ For 30 million made-up addresses in 460,000 streets, on a shared Xeon server wit
 The ranges come from other load on the machine, since a lookup mostly waits for memory. Packing, saving and loading use a core for each 4,096 streets, up to 16, and take about twice as long on one. Adding is several times slower, and needs far more memory, unless each street's addresses come together. bench/unusual.stet times that and other unusual registers, such as a town of 100,000 streets, where `suggest_streets` takes 20 to 100 ms with names of up to 32 characters.
 
 ## What's proved
-These are proved of the tuned code itself, for streets of both forms. The claims are in addresses.stet and packing/numbers.stet.
+These are proved of the code that runs, for streets of any size. The claims are in addresses.stet and packing/numbers.stet.
+
+Addresses and serial numbers:
 - **A register accepts each address that was added, and no other,** even in the middle of a run, and whatever order they came in.
 - **Serial numbers have no gaps.** Each accepted address has one from 0 to `size() - 1`, and each of those belongs to just one address.
 - **An address comes back from its serial number.**
-- **A building's list has each of its own apartments, and no others,** in rising order and with no repeats.
-- **There's a short list for just the buildings that have a full one, and it stands for the same apartments in the same order.** It's never longer than the full one with a comma and a space between its numbers. What a range stands for is `Range.codes`, in packing/short_lists.stet. That the ranges are as long as they should be is only tested.
-- **The closest numbers are real and on the typed number's side, and none that comes earlier was passed over.** They come in order with no repeats, and there are as many as were asked for, unless the side has fewer. The order is `comes_before`, in packing/offers.stet.
-- **If the typed house is real, letter and all, it's the first one offered,** unless none were asked for.
-- **Each suggested name is registered,** and a suggested street is in the town that was given. `suggest_streets` gives none just if there's no such town.
-- **Each name is suggested once and in its right group, and none that comes earlier was passed over.** They come in order, and there are as many as were asked for, unless fewer fit. The groups are in packing/group_rules.stet, and the order in packing/suggestion_rules.stet. Both go by plain forms, and making those is only tested.
-- **A name that's typed as it was registered is the first one suggested,** unless none were asked for.
-- **If what `to_bytes` wrote loads, it accepts the same addresses,** and gives them the same serial numbers.
+- **If a saved register loads, it accepts the same addresses as before,** and gives them the same serial numbers.
 - **`has`, `serial_of`, `address_at` and `Number.parse` always return,** and never panic.
 
-All but the first hold for any file that loads, even a forged one. A forgery can describe other addresses, but it can't make a register contradict itself.
+Apartments:
+- **A building's full list has each of its own apartments, and no others,** in rising order and with no repeats.
+- **A building has a short list if it has a full one, and not otherwise.**
+- **The short list stands for the same apartments in the same order.** It's never longer than the full one written with a comma and a space between its numbers.
 
-The proofs stop in these places:
-- Adding, packing, saving, loading, listing apartments in full or in short, offering the closest numbers and suggesting names are proved right when they return. That they do return, and that loading accepts what `to_bytes` wrote, is only tested. Their indexes and sums are checked at run time.
-- Nothing is proved about which number `Number.parse` reads.
-- They rely on the claims of Stet's own libraries, such as its sorts and its binary format.
+The closest houses:
+- **Each is real, and is on the same side as the typed number.** A building that has only apartments counts as real, though `has` refuses it without an apartment.
+- **They come nearest first, with no repeats, and no nearer one is left out.** You get as many as you asked for, unless the side has fewer.
+- **If the typed house is real, letter and all, it's the first,** unless you asked for none.
 
-Your own claims can rely on these rules, as those in slow/importer.sh do. Your program then repeats the proofs that it needs, which takes a few minutes the first time, and may need `stet prove --thorough`. A module that says `must not panic` can't call the lookups, since that doesn't use their claims. Put `claim never panics` on your function instead.
+Suggestions:
+- **Each suggested name is registered,** and a suggested street is in the town that you gave. `suggest_streets` gives none if there's no such town, and a list otherwise.
+- **Each is in its right group. They come best first, with no repeats, and no better one is left out.** You get as many as you asked for, unless fewer fit.
+- **A name that's typed exactly as it was registered is the first,** unless you asked for none.
+
+A forged file that loads can hold addresses that nobody added, but the other rules above still hold for it.
+
+The proofs stop in these places, and the next section says how most of them are tested:
+- **That the other calls finish.** Adding, packing, saving, loading, listing apartments, offering houses and suggesting names aren't proved to finish without a panic. Nor is it proved that a saved register loads, or that a damaged one is refused.
+- **Reading what was typed.** Nothing is proved about which number `Number.parse` reads, or about how case, accents and punctuation are taken out to make a plain form. The groups and the order of suggestions are proved for whatever plain forms are made.
+- **An empty answer or none.** It isn't proved that a house with no apartments gives an empty list while a missing house gives none. The same goes for `closest`, with an empty side and a missing street.
+- **Which address gets which serial number.** Their order, by town, street and side, isn't proved.
+- **How short or small things are.** It isn't proved that a short list uses ranges wherever it can, or that a street is packed in the fewest bits.
+- **Stet's own libraries.** The proofs rely on their claims, such as those of sorting and of the binary format.
+
+Your own claims can rely on these rules, as those in slow/importer.sh do. Your program then repeats the proofs that it needs, which takes a few minutes the first time, and may need `stet prove --thorough`. To prove that a function of yours that calls `has`, `serial_of` or `address_at` can't panic, put `claim never panics` on it. Don't use `must not panic` on its module, which ignores their claims and so refuses the calls.
+
+The exact meaning of a range is `Range.codes` in packing/short_lists.stet, and that of "nearer" is `comes_before` in packing/offers.stet. The groups of suggestions are in packing/group_rules.stet, and their order is in packing/suggestion_rules.stet.
 
 To read the proofs, start with packing/listing.stet, which says what a register would hold if every run were expanded. The lookups are proved to agree with that, given the claims on `Streets` in packing/streets.stet, which packing and loading both establish. Most of the lemmas are in packing/proofs/, and `stet doc FILE --code` prints a file without its proofs.
 
