@@ -23,3 +23,23 @@ README.md or NOTES.md names each of these gaps, and each could hurt a user.
 7. **The 200 ms for suggestions has little to spare with long names.** A town of 100,000 streets took up to 58 ms with short English names, and up to 130 ms with Cyrillic ones of about 75 characters. The last ticket saw 240 ms on a slower machine, which didn't happen here. The test times just one French name.
 
 Also, README.md's example prints "Did you mean one of []?" if its register is changed so that the typed side has no houses. The demo form has a message for that case, but it's the example that people will copy.
+
+## 2027-01-08, at 8f1457d
+**No bug was found.** This review looked where the one above didn't, and that one's gaps still stand.
+
+### What was tried
+All of it went through callers that aren't committed.
+- **The cheapest mix.** For 10,783 random streets, the saved bits were exactly the fewest that a plot-by-plot search in Python found.
+- **JavaScript and Wasm.** Both packed the nation of 30 million into a file with the native build's checksum, and gave the same answers for 30,000 of its addresses. The tests pass as Wasm. As JavaScript, the one-bit forgery test ran out of time, and no other failed.
+- **Importers.** README.md's example was released from a new project, and slow/importer.sh passed. An importer loaded the first version's file, both at run time and into a constant.
+- **Repeats, and several callers.** One builder was finished and added to for six editions, and lost nothing. Sixteen tasks got the same answers, from one register or from copies that they loaded. Loads that were stopped by a time or memory limit didn't spoil the next.
+- **Order and shape.** The nation gave the same checksum when added backward, by house number, at random or on one core. Fifteen registers were made to strain hashing, sorting or size, such as 2 million different layouts, names that differ only in the middle, and a street of 40 million that saves as 310 MB. Each loaded, and 200,000 of its serial numbers came back. The slowest took 12 s to build, save and load.
+- **Text.** The plain forms of 300,000 strings of stacked accents, cased letters and separators agreed with Python's. Twelve new kinds of pasted text took under 4 ms in the nation. Towns of 100,000 streets in eight languages took at most 126 ms.
+- **The rest.** The demo form handled odd arguments, `made_up` gave exact counts with extreme seeds, and the benchmark's sizes and times were no worse than README.md's.
+
+### For the owner to decide
+1. **Built as JavaScript, suggestions miss both time limits in NOTES.md.** `suggest_towns("a")` took 23 ms in the nation, against a limit of 10. "mill" took 290 to 340 ms in a town of 100,000 streets, against 200. Loading the nation took over 3 s. As Wasm those were 2 ms, 35 ms and 0.3 s. It isn't counted as a bug, since nothing promises a JavaScript build, but a form is likely to run in a browser. Should README.md tell people to use Wasm?
+2. **A small file can cost a form a lot.** README.md warns of this for forgeries, and a `Builder` can make such files too. One of 361 bytes, with a building of 100 million apartments, took 1.6 GB to give the short list "1-100000000". One of 2.7 MB, with 100,000 streets in a town whose name is a million bytes, took 6 s to load on four cores. Should loading take limits?
+3. **The plain form's steps leave some fair typing with no suggestion.** "Alsace" doesn't find Rue d'Alsace, since dropping the apostrophe joins the words. "銀座1" doesn't find 銀座１丁目, whose digit is full-width. "Mill Ln" finds nothing if an invisible U+200E was pasted before it. `Number.parse` likewise refuses "１２", and "12" with that mark after it. Should those be folded too?
+
+Also, README.md says that adding is "several times slower" unless each street's addresses come together. For the nation in random order, adding and packing took 7.6 s, which is over ten times as long.
