@@ -135,3 +135,46 @@ test "an empty register suggests no towns, and has no town for streets" {
   text = each("", "Ashby")
   expect register.suggest_towns(text).is_empty() and register.suggest_streets(text, "") is none
 }
+
+// Ashby has house 1 on each of these.
+const marked_streets: List<Text> = [
+  "Rue d'Alsace", "Rue de l’Église", "Via dell'Orso", "O'Connell Street", "St John's Road",
+  "銀座１丁目", "Mill Lane",
+]
+
+fn marked_sample() -> Register {
+  register = register_of(marked_streets.map(street => on_street("Ashby", street, "1")))
+  if each(false, true) { Register.from_bytes(register.to_bytes()) } else { register }
+}
+
+fn among_marked(typed: Str) -> Text {
+  marked_sample().suggest_streets("Ashby", typed).map(found => shown(found)) else "no such town"
+}
+
+test "a word after an apostrophe is found" {
+  expect among_marked("Alsace") == "Rue d'Alsace (5)"
+  expect among_marked(each("eglise", "rue eglise")) == "Rue de l’Église (5)"
+  expect among_marked("via orso") == "Via dell'Orso (5)"
+  expect among_marked("Connell") == "O'Connell Street (5)"
+
+  register = register_of([on_street("Villeneuve-d'Ascq", "Mews", "1")])
+  expect shown(register.suggest_towns("ascq")) == "Villeneuve-d'Ascq (5)"
+}
+
+test "the other groups still join the words around an apostrophe" {
+  expect among_marked("St Johns Road") == "St John's Road (2)"
+  expect among_marked("rue dalsace") == "Rue d'Alsace (2)"
+  expect among_marked("oconnell st") == "O'Connell Street (3)"
+  expect among_marked(each("lsace", "Saint Johns Road")) == ""
+}
+
+test "an apostrophe adds nothing to the length that orders group 5" {
+  register = register_of([
+    on_street("Ashby", "Alsace Road", "1"),
+    on_street("Ashby", "Rue d'Alsace", "1"),
+    on_street("Ashby", "Place Alsace", "1"),
+    on_street("Ashby", "Place Alsace", "2"),
+  ])
+  expect register.suggest_streets("Ashby", "alsace").map(found => shown(found))
+    == "Alsace Road (3), Rue d'Alsace (5), Place Alsace (5)"
+}
