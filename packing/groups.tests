@@ -37,15 +37,20 @@ test "a slip needs four characters of plain form, however many bytes were typed"
   expect number_for("Masse", "naß") == 6 and number_for("Al Way", "el w") == 6
 }
 
-// All the texts of up to `max_size` of these characters that are their own plain forms.
-fn plain_texts(chars: Str, max_size: Size) -> List<Text> {
+// All the texts of up to `max_size` of these characters.
+fn all_texts(chars: Str, max_size: Size) -> List<Text> {
   var texts: List<Text> = [""], done = 0
   while texts[done].char_count() < max_size {
     for char in chars.chars { texts.push("{texts[done]}{char}") }
     done += 1
   }
 
-  texts.filter(text => plain_form(text) == text.char_list())
+  texts
+}
+
+// Those that are their own plain forms.
+fn plain_texts(chars: Str, max_size: Size) -> List<Text> {
+  all_texts(chars, max_size).filter(text => plain_form(text) == text.char_list())
 }
 
 test "every short name and typed text get the group that the rules give" {
@@ -57,6 +62,29 @@ test "every short name and typed text get the group that the rules give" {
         == (name, typed, plain_groups.group_of(name, typed) else 0)
     }
   }
+}
+
+test "every short name with apostrophes gets the group that the rules give" {
+  names = all_texts(each("aб '", "a’"), 5)
+  for typed in all_texts("aб '", 3) + ["a a a", "aб aб", "aaaб", "aaбa"] {
+    for name in names {
+      expect (name, typed, number_for(name, typed))
+        == (name, typed, plain_groups.group_of(name, typed) else 0)
+    }
+  }
+}
+
+type Pick = Int where 0 <= it < 6
+
+test "any words of a name find it, whatever stands between them" (parts: List<(Pick, Pick, Bool)>) {
+  var name = "", typed = ""
+  for (word, gap, is_typed) in parts {
+    spelling = ["d", "Alsace", "dell", "Église", "O", "Їзна"][word]
+    name.add(spelling + [" ", "-", ". ", "'", "’", "' "][gap])
+    if is_typed { typed.add("{spelling} ") }
+  }
+
+  expect 1 <= number_for(name, typed) <= 5
 }
 
 test "any text has the plain form that the rules give" (text: Text, picks: List<u8>) {

@@ -2,6 +2,8 @@
 
 import unicode
 
+const apostrophes: List<Text> = ["'", "’"]
+
 pub fn plain_form(text: Str) -> Text {
   var letters = ""
   for char in unicode.nfd(unicode.fold_full(text)).chars {
@@ -19,9 +21,16 @@ pub fn plain_form(text: Str) -> Text {
     letters = letters.replace(before, after)
   }
 
-  for apostrophe in ["'", "’"] { letters = letters.replace(apostrophe, "") }
+  for apostrophe in apostrophes { letters = letters.replace(apostrophe, "") }
   for separator in [".", ",", "-"] { letters = letters.replace(separator, " ") }
   unicode.words(letters).join(" ")
+}
+
+// The plain form that a name would have with each of its apostrophes read as a space.
+pub fn spaced_form(name: Str) -> Text {
+  var spaced = copy name
+  for apostrophe in apostrophes { spaced = spaced.replace(apostrophe, " ") }
+  plain_form(spaced)
 }
 
 pub fn group_of(name: Str, typed: Str) -> Int? {
@@ -33,7 +42,8 @@ pub fn group_of(name: Str, typed: Str) -> Int? {
     plain == typed_plain,
     starts.has(typed_chars),
     typed_chars.size >= 4 and is_slip(chars, typed_chars),
-    shorten_words(unicode.words(typed_plain), unicode.words(plain)),
+    [plain, spaced_form(name)]
+      .any(form => shorten_words(unicode.words(typed_plain), unicode.words(form))),
     typed_chars.size >= 4 and starts.any(start => is_slip(start, typed_chars)),
   ]
   fits.find(true).map(at => at + 1)

@@ -39,7 +39,7 @@ const homes: List<Text> = ["1", "2", "3", "12", "12A", "12Z/1", "12/1", "12/2", 
 
 fn any_name(edit rng: Rng) -> Text {
   parts = List.filled_by(rng.between(1, 3), _ => words[rng.below(words.size)])
-  parts.join([" ", " ", "-", ""][rng.below(4)])
+  parts.join([" ", " ", "-", "", "'", "’"][rng.below(6)])
 }
 
 fn any_typed(names: [Text], edit rng: Rng) -> Text {
