@@ -70,13 +70,14 @@
   3. Its plain form starts with the typed one.
   4. Its plain form is one slip from the typed one.
   5. Each typed word shortens a different word of the name, in order, perhaps skipping words. To
-     shorten a word, keep its first character and drop any or none of the rest.
+     shorten a word, keep its first character and drop any or none of the rest. A name also fits if
+     it would with each of its apostrophes read as a space. The typed text is read as usual.
   6. Some start of its plain form is one slip from the typed one.
 - Groups 4 and 6 need a typed plain form of at least four characters. A character is a code point
   of the plain form, and the space between two words is one.
 - The order of suggestions is by group, and within a group:
   1. If a house was given, streets that have it come first. A building with only apartments counts.
-  2. In group 5 alone, shorter plain forms come first.
+  2. In group 5 alone, shorter plain forms come first. Those are the usual ones, with no apostrophes.
   3. Then the town or street with more addresses, apartments included.
   4. Then by the name's bytes.
 - Two names with the same plain form are both suggested. No match gives an empty list. A town that

@@ -81,6 +81,8 @@ A `Suggestion` has a `name`, spelled as it was registered, and a `group`. Names 
 | 5 | `:shortened` | Each typed word shortens a different word of the name, in order, by keeping its first character and dropping any or none of the rest | Mill Ln, or lane |
 | 6 | `:start_with_slip` | Some start of its plain form is one slip from the typed one | mlil l |
 
+A name also fits group 5 if it would with each of its apostrophes read as a space, so "Alsace" finds Rue d'Alsace.
+
 Suggestions come by group. Within a group, the streets that have the house come first, if one was given. Then come shorter plain forms, in group 5 alone, and then the names with more addresses. The names' bytes settle a tie.
 
 ## Limits

@@ -2,13 +2,25 @@
 // None of this is compiled.
 
 import ./groups { Group }
-import ./plain_forms { plain_form }
+import ./plain_forms { PlainForm, plain_form }
 
-// The rules share this step with the code, so it's only tested.
+// The rules share the making of plain forms with the code, so that's only tested.
+pub spec fn is_form_of(form: PlainForm, text: Str) -> Bool {
+  plain_form(text) returns _ and identical(form, plain_form(text))
+}
+
 pub spec fn plain_of(text: Str) -> [Char] {
   opaque
 
-  if plain_form(text) returns _ { plain_form(text) } else { [] }
+  if plain_form(text) returns _ { plain_form(text).chars } else { [] }
+}
+
+// The plain form that a name would have with each of its apostrophes read as a space.
+pub spec fn spaced_of(name: Str) -> [Char] {
+  opaque
+
+  if plain_form(name) returns form and form.spaced() returns some(spaced) { return spaced }
+  plain_of(name)
 }
 
 // The first group that fits a name.
@@ -21,6 +33,7 @@ pub spec fn group_of(name: Str, text: Str) -> Group? {
   if typed.is_prefix_of(plain) { return :start }
   if typed.size >= 4 and is_slip(plain, typed) { return :slip }
   if shorten_words(words_of(typed), words_of(plain)) { return :shortened }
+  if shorten_words(words_of(typed), words_of(spaced_of(name))) { return :shortened }
   if typed.size >= 4 and has_start_with_slip(plain, typed) { return :start_with_slip }
   none
 }

@@ -4,7 +4,7 @@
 part proofs/groups
 
 import ./group_rules as rules
-import ./plain_forms { plain_form }
+import ./plain_forms { PlainForm, plain_form }
 
 // A slip is one character added, dropped or changed, or two neighbours swapped.
 pub table Group   | number: Int {
@@ -26,20 +26,22 @@ pub type Typed { pub readonly text: Str, plain: List<Char>, words: List<List<Cha
 pub fn Typed.of(text: Str) -> Typed {
   claim result.text == text
 
-  plain = plain_form(text)
+  plain = plain_form(text).chars
   Typed { text, plain, words: words_of(plain).map(word => word.list()) }
 }
 
-// Returns the first group that fits a name, whose plain form is `plain`.
-pub fn Typed.group_of(self, name: Str, plain: [Char]) -> Group? {
-  claim if plain == rules.plain_of(name) { result == rules.group_of(name, @text) }
+// Returns the first group that fits a name, whose plain form is `form`.
+pub fn Typed.group_of(self, name: Str, form: PlainForm) -> Group? {
+  claim if rules.is_form_of(form, name) { result == rules.group_of(name, @text) }
 
+  plain = form.chars
   may_slip = @plain.size >= min_size_for_slips
   if name == @text { return :exact }
   if plain == @plain { return :same_plain_form }
   if plain.starts_with(@plain) { return :start }
   if may_slip and is_one_slip(plain, @plain) { return :slip }
   if shorten_words(@words, words_of(plain)) { return :shortened }
+  if form.spaced() is some(spaced) and shorten_words(@words, words_of(spaced)) { return :shortened }
   if may_slip and starts_with_slip(plain, @plain) { return :start_with_slip }
   none
 }

@@ -50,7 +50,7 @@ fn all_texts(chars: Str, max_size: Size) -> List<Text> {
 
 // Those that are their own plain forms.
 fn plain_texts(chars: Str, max_size: Size) -> List<Text> {
-  all_texts(chars, max_size).filter(text => plain_form(text) == text.char_list())
+  all_texts(chars, max_size).filter(text => plain_form(text).chars == text.char_list())
 }
 
 test "every short name and typed text get the group that the rules give" {
@@ -90,5 +90,15 @@ test "any words of a name find it, whatever stands between them" (parts: List<(P
 test "any text has the plain form that the rules give" (text: Text, picks: List<u8>) {
   odd_chars = "aZß\u{301}\u{345}ÉØŁĐıÆŒǿ'’.,- \t\u{a0}한".char_list()
   mixed = text + picks.map(pick => "{odd_chars[Int(pick) % odd_chars.size]}").join("")
-  expect plain_form(mixed) == plain_groups.plain_form(mixed).char_list()
+  expect_plain_forms(mixed)
+}
+
+test "so does each short text of letters, apostrophes and spaces" {
+  for text in all_texts("a' ", 7) { expect_plain_forms(text) }
+}
+
+fn expect_plain_forms(text: Str) {
+  form = plain_form(text)
+  expect (text, form.chars) == (text, plain_groups.plain_form(text).char_list())
+  expect (text, form.spaced() else form.chars) == (text, plain_groups.spaced_form(text).char_list())
 }

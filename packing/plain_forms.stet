@@ -2,31 +2,74 @@
 
 import unicode
 
-// Returns the text's words, with one space between each two.
-pub fn plain_form(text: Str) -> List<Char> {
-  var plain = List<Char>(), is_after_word = false
-  plain.reserve(text.size)
-  for char in unicode.nfd(unicode.fold_full(text)).chars {
-    if char is '\u{300}'..='\u{36f}' | '\'' | '’' { continue }
-    if char.is_space() or char is '.' | ',' | '-' {
-      is_after_word = not plain.is_empty()
-      continue
-    }
+pub type PlainForm {
+  // The text's words, with one space between each two.
+  pub readonly chars: List<Char> = [],
 
-    if is_after_word { plain.push(' ') }
-    is_after_word = false
+  // Each place in those where a word was joined up by dropping an apostrophe.
+  joins: List<Size> = [],
+}
 
-    // NFD doesn't take these apart.
-    match char {
-      'ø' => plain.push('o')
-      'ł' => plain.push('l')
-      'đ' => plain.push('d')
-      'ı' => plain.push('i')
-      'æ' => plain.extend(['a', 'e'])
-      'œ' => plain.extend(['o', 'e'])
-      else => plain.push(char)
-    }
+pub fn plain_form(text: Str) -> PlainForm {
+  var draft = Draft {}
+  draft.form.chars.reserve(text.size)
+  each_letter(text, letter => draft.add(letter))
+  draft.form
+}
+
+// The characters that it would have if each of the text's apostrophes were a space. Returns none if
+// that makes no difference.
+pub fn PlainForm.spaced(self) -> List<Char>? {
+  if @joins.is_empty() { return none }
+
+  var spaced = List<Char>(), done = 0
+  spaced.reserve(@chars.size + @joins.size)
+  for join in @joins {
+    spaced.extend(@chars[done..join])
+    spaced.push(' ')
+    done = join
   }
 
-  plain
+  spaced.extend(@chars[done..])
+  spaced
+}
+
+// Gives the text without its case and accents. Each apostrophe is given as ', and whatever splits
+// words as a space.
+inline fn each_letter(text: Str, put: fn(Char)) {
+  for char in unicode.nfd(unicode.fold_full(text)).chars {
+    match char {
+      '\u{300}'..='\u{36f}' => {}
+      '’' => put('\'')
+      '.' | ',' | '-' => put(' ')
+
+      // NFD doesn't take these apart.
+      'ø' => put('o')
+      'ł' => put('l')
+      'đ' => put('d')
+      'ı' => put('i')
+      'æ' => for letter in "ae".chars { put(letter) }
+      'œ' => for letter in "oe".chars { put(letter) }
+      else => put(if char.is_space() { ' ' } else { char })
+    }
+  }
+}
+
+// `gap` is what has come since the last letter. It only counts if another letter follows.
+type Draft { form: PlainForm = PlainForm {}, gap: Gap = :nothing }
+type Gap = nothing | apostrophe | space
+
+inline fn Draft.add(edit self, letter: Char) {
+  match letter {
+    ' ' => @gap = :space
+    '\'' => if @gap is :nothing { @gap = :apostrophe }
+    else => {
+      if @gap is not :nothing and not @form.chars.is_empty() {
+        if @gap is :space { @form.chars.push(' ') } else { @form.joins.push(@form.chars.size) }
+      }
+
+      @gap = :nothing
+      @form.chars.push(letter)
+    }
+  }
 }

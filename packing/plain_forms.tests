@@ -1,4 +1,4 @@
-fn plain_text(text: Str) -> Text { plain_form(text).map(char => "{char}").join("") }
+fn plain_text(text: Str) -> Text { plain_form(text).chars.map(char => "{char}").join("") }
 
 test plain_text {
   "MILL Lane"                     => "mill lane"

@@ -49,7 +49,7 @@ pub fn towns(streets: Streets, text: Str, count: Size) -> List<Suggestion> {
         name,
         group,
         has_house: false,
-        plain_size: plain.size,
+        plain_size: plain.chars.size,
         address_count,
       })
     }
@@ -105,7 +105,7 @@ pub fn streets_in(
       name: name.street,
       group,
       has_house: house is some(number) and lookups.has_house(streets, name, number),
-      plain_size: plain.size,
+      plain_size: plain.chars.size,
       address_count: streets.serial_totals.at(id + 1) - streets.serial_totals.at(id),
     })
   }

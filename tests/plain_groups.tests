@@ -42,8 +42,9 @@ pub fn group_of(name: Str, typed: Str) -> Int? {
     plain == typed_plain,
     starts.has(typed_chars),
     typed_chars.size >= 4 and is_slip(chars, typed_chars),
-    [plain, spaced_form(name)]
-      .any(form => shorten_words(unicode.words(typed_plain), unicode.words(form))),
+    [plain, spaced_form(name)].any(
+      form => shorten_words(unicode.words(typed_plain), unicode.words(form))
+    ),
     typed_chars.size >= 4 and starts.any(start => is_slip(start, typed_chars)),
   ]
   fits.find(true).map(at => at + 1)
