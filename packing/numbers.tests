@@ -14,6 +14,19 @@ test "any kind of space may be around a number or before its letter, but not amo
   expect Number.parse(each("{space}", "{space}B", "1{space}2")) is none
 }
 
+test "a number may have invisible marks and full-width characters" {
+  expect Number.parse(each("１２", "12\u{200e}", "\u{feff}12")) == Number { digits: 12 }
+  expect Number.parse(each("１２ｂ", "\u{202d}12 B\u{202c}")) == Number { digits: 12, letter: 'B' }
+}
+
+test "those don't make a number of what isn't one" {
+  expect Number.parse(each("\u{200e}", "１２－１４", "４２９４９６７２９６")) is none
+}
+
+test "a number after U+202E is refused, since it's shown backward" {
+  expect Number.parse("\u{202e}12") is none
+}
+
 test "anything else isn't a number" {
   typed = each("", " ", "B", "B12", "12AB", "-12", "+12", "1 2", "12-14", "12é", "4294967296")
   expect Number.parse(typed) is none

@@ -178,3 +178,18 @@ test "an apostrophe adds nothing to the length that orders group 5" {
   expect register.suggest_streets("Ashby", "alsace").map(found => shown(found))
     == "Alsace Road (3), Rue d'Alsace (5), Place Alsace (5)"
 }
+
+test "invisible marks and full-width characters don't hide a street" {
+  expect among_marked("銀座1") == "銀座１丁目 (3)" and among_marked("銀座1丁目") == "銀座１丁目 (2)"
+  expect among_marked("Ｍｉｌｌ") == "Mill Lane (3)"
+  expect among_marked("\u{200e}Mill Ln") == "Mill Lane (5)"
+  expect among_marked("\u{202a}Mill Lane\u{202c}") == "Mill Lane (2)"
+  expect not marked_sample().has(on_street("Ashby", "\u{202a}Mill Lane\u{202c}", "1"))
+}
+
+test "a full-width apostrophe is an apostrophe" {
+  expect among_marked("O＇Connell Street") == "O'Connell Street (2)"
+
+  register = register_of([on_street("Villeneuve-d＇Ascq", "Mews", "1")])
+  expect shown(register.suggest_towns("ascq")) == "Villeneuve-d＇Ascq (5)"
+}
