@@ -88,13 +88,19 @@ test "any words of a name find it, whatever stands between them" (parts: List<(P
 }
 
 test "any text has the plain form that the rules give" (text: Text, picks: List<u8>) {
-  odd_chars = "aZß\u{301}\u{345}ÉØŁĐıÆŒǿ'’.,- \t\u{a0}한".char_list()
+  odd_chars = "aZß\u{301}\u{345}ÉØŁĐıÆŒǿ'’.,- \t\u{a0}한\u{200e}\u{202e}Ａ＇－".char_list()
   mixed = text + picks.map(pick => "{odd_chars[Int(pick) % odd_chars.size]}").join("")
   expect_plain_forms(mixed)
 }
 
 test "so does each short text of letters, apostrophes and spaces" {
   for text in all_texts("a' ", 7) { expect_plain_forms(text) }
+}
+
+test "so does each character up to U+FFFF, between two letters" {
+  for code in u32(0)..=0xffff {
+    if Char.of(code) is some(char) { expect_plain_forms("a{char}b") }
+  }
 }
 
 fn expect_plain_forms(text: Str) {

@@ -2,11 +2,27 @@
 
 import unicode
 
-const apostrophes: List<Text> = ["'", "’"]
+const apostrophes: List<Text> = ["'", "’", "＇"]
+
+pub const invisible_marks = "\u{ad}\u{61c}\u{200b}\u{200c}\u{200d}\u{200e}\u{200f}"
+  + "\u{202a}\u{202b}\u{202c}\u{202d}\u{2060}\u{2066}\u{2067}\u{2068}\u{2069}\u{feff}"
+
+pub fn first_step(text: Str) -> Text {
+  var seen = ""
+  for char in text.chars {
+    if 0xff01 <= Int(char) <= 0xff5e {
+      seen.push_char(Char(u8(Int(char) - 0xff01 + 0x21)))
+    } else if not invisible_marks.contains("{char}") {
+      seen.push_char(char)
+    }
+  }
+
+  seen
+}
 
 pub fn plain_form(text: Str) -> Text {
   var letters = ""
-  for char in unicode.nfd(unicode.fold_full(text)).chars {
+  for char in unicode.nfd(unicode.fold_full(first_step(text))).chars {
     if not (0x300 <= Int(char) <= 0x36f) { letters.push_char(char) }
   }
 

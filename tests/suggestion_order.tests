@@ -31,7 +31,19 @@ fn pairs(found: [Suggestion]) -> List<(Text, Int)> {
 
 // These are so alike that drawn names fall in every group, and often tie.
 const words: List<Text> = [
-  "Mill", "MILL", "Míll", "Hill", "Mlil", "Ml", "Lane", "Ln", "Lжe", "", "'",
+  "Mill",
+  "MILL",
+  "Míll",
+  "Hill",
+  "Mlil",
+  "Ml",
+  "Lane",
+  "Ln",
+  "Lжe",
+  "Ｍill",
+  "L\u{ad}n",
+  "",
+  "'",
 ]
 
 // The highest of these makes a street too large for 32-bit words.
