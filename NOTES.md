@@ -25,6 +25,8 @@
 11. I get a short list for just the buildings that have a full one.
 12. The short list is in rising order, and is never longer than the full one written out with a comma
     and a space between its numbers.
+13. The invisible marks and full-width twins (below) never change which number is read, or a plain
+    form.
 
 ## Other rules
 - An even number is on one side of its street and an odd number on the other. 0 is a valid number,
@@ -55,9 +57,15 @@
   - It should take under a second for a building of a million apartments.
 - "A few bits apiece" covers both the file and the loaded register, and means under 8 bits an
   address for the made-up nation of 30 million, also after suggesting. A smaller one may take more.
-- A typed number may have a lower-case letter, leading zeros, and spaces of any kind, such as
-  no-break ones, around it or before its letter. Its digits have to be 0 to 9.
-- Suggestions compare names and typed text by their plain forms, made in these steps:
+- Reading a typed number and making a plain form have the same first step. Group 1 and all the other
+  calls don't take it, and compare names byte for byte.
+  - Drop the invisible marks U+00AD, U+061C, U+200B to U+200F, U+202A to U+202D, U+2060, U+2066 to
+    U+2069 and U+FEFF, wherever they are. U+202E stays, so a number that has one is refused.
+  - Read each full-width character, U+FF01 to U+FF5E, as its ASCII twin, U+0021 to U+007E. So ＇ is
+    an apostrophe, also in group 5.
+- After that step, a typed number may have a lower-case letter, leading zeros, and spaces of any
+  kind, such as no-break ones, around it or before its letter. Its digits have to be 0 to 9.
+- Suggestions compare names and typed text by their plain forms, made by that step and then these:
   1. Fold case by Unicode's full rules, so ß becomes ss.
   2. Take accented letters apart (NFD), and drop U+0300 to U+036F.
   3. Turn ø, ł, đ, ı, æ and œ into o, l, d, i, ae and oe. Drop the apostrophes ' and ’.

@@ -36,7 +36,7 @@ fn main() {
 }
 ```
 
-An `Address` has a town, a street, a house and perhaps an apartment. The last two are each a `Number`, such as 12 or 12B. A building that has only apartments is refused as an address, but is offered as a close number. So ask for the apartments first, as the example does, or it would be offered in place of itself.
+An `Address` has a town, a street, a house and perhaps an apartment. The last two are each a `Number`, such as 12 or 12B. `Number.parse` reads one that was typed. It drops the invisible marks that pasted text often has, and reads full-width characters as their ASCII twins, so "１２ｂ" is 12B. A building that has only apartments is refused as an address, but is offered as a close number. So ask for the apartments first, as the example does, or it would be offered in place of itself.
 
 | A `Register`'s call | What it returns |
 |-|-|
@@ -70,7 +70,7 @@ A short list has a range for each floor, lowest first. An apartment's floor is i
 | 1A, 1B, 2A and 2B | 1A-1B, 2A-2B |
 
 ## Suggestions
-A `Suggestion` has a `name`, spelled as it was registered, and a `group`. Names and typed text are compared by their *plain forms*, which have no case, accents or apostrophes, and have one space for any white space, full stops, commas and hyphens between words. NOTES.md has the exact steps. A *slip* is one character added, dropped or changed, or two neighbours swapped. A name is in the first group that fits it, and isn't suggested if none does.
+A `Suggestion` has a `name`, spelled as it was registered, and a `group`. Names and typed text are compared by their *plain forms*, which have no case, accents or apostrophes, and have one space for any white space, full stops, commas and hyphens between words. Invisible marks and full-width twins are read as they are in a number. NOTES.md has the exact steps. A *slip* is one character added, dropped or changed, or two neighbours swapped. A name is in the first group that fits it, and isn't suggested if none does.
 
 | `group.number` | `group` | When a name fits | For Mill Lane |
 |-|-|-|-|

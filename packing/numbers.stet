@@ -1,6 +1,7 @@
 // The numbers on doors, such as 12 and 12B. Houses and apartments are numbered in the same way.
 
 import unicode
+import ./disguises { has_disguise, undisguised }
 
 pub type Letter = Char where it is 'A'..='Z'
 
@@ -14,11 +15,16 @@ pub const number_codes = (1 << 32) * letter_codes
 pub type LetterCode = Int where 0 <= it < letter_codes
 pub type NumberCode = Int where 0 <= it < number_codes
 
-// Reads a number such as "12", "12B" or "12 b", with or without spaces around it.
+// Reads a number such as "12", "12B" or "12 b", with or without spaces around it. Invisible marks
+// are dropped, and "１２" is 12.
 pub fn Number.parse(text: Str) -> Number? {
   claim never panics
   claim terminates
 
+  if has_disguise(text) { read_number(undisguised(text)) } else { read_number(text) }
+}
+
+inline fn read_number(text: Str) -> Number? {
   typed = unicode.trim(text)
   last = try typed.bytes.last()
   if not last.is_letter() { return Number { digits: try parse_digits(typed) } }

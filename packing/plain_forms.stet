@@ -1,6 +1,7 @@
 // The form in which names and typed text are compared, with no case, accents or punctuation.
 
 import unicode
+import ./disguises { has_disguise, undisguised }
 
 pub type PlainForm {
   // The text's words, with one space between each two.
@@ -34,10 +35,16 @@ pub fn PlainForm.spaced(self) -> List<Char>? {
   spaced
 }
 
-// Gives the text without its case and accents. Each apostrophe is given as ', and whatever splits
-// words as a space.
+// Gives the text without its disguises, case and accents. Each apostrophe is given as ', and
+// whatever splits words as a space.
 inline fn each_letter(text: Str, put: fn(Char)) {
-  for char in unicode.nfd(unicode.fold_full(text)).chars {
+  folded = if has_disguise(text) {
+    unicode.fold_full(undisguised(text))
+  } else {
+    unicode.fold_full(text)
+  }
+
+  for char in unicode.nfd(folded).chars {
     match char {
       '\u{300}'..='\u{36f}' => {}
       '’' => put('\'')
