@@ -135,6 +135,7 @@ Addresses and serial numbers:
 - **An address comes back from its serial number.**
 - **If a saved register loads, it accepts the same addresses as before,** and gives them the same serial numbers.
 - **`has`, `serial_of`, `address_at` and `Number.parse` always return,** and never panic.
+- **Invisible marks and full-width twins never change which number `Number.parse` reads,** or whether it reads one.
 
 Apartments:
 - **A building's full list has each of its own apartments, and no others,** in rising order and with no repeats.
@@ -155,7 +156,7 @@ A forged file that loads can hold addresses that nobody added, but the other rul
 
 The proofs stop in these places, and the next section says how most of them are tested:
 - **That the other calls finish.** Adding, packing, saving, loading, listing apartments, offering houses and suggesting names aren't proved to finish without a panic. Nor is it proved that a saved register loads, or that a damaged one is refused.
-- **Reading what was typed.** Nothing is proved about which number `Number.parse` reads, or about how case, accents and punctuation are taken out to make a plain form. The groups and the order of suggestions are proved for whatever plain forms are made.
+- **Reading what was typed.** It isn't proved that `Number.parse` reads the right number from plain digits and a letter. Nothing is proved about how a plain form is made, with its apostrophes dropped or read as spaces. The groups and the order of suggestions are proved for whatever plain forms are made.
 - **An empty answer or none.** It isn't proved that a house with no apartments gives an empty list while a missing house gives none. The same goes for `closest`, with an empty side and a missing street.
 - **Which address gets which serial number.** Their order, by town, street and side, isn't proved.
 - **How short or small things are.** It isn't proved that a short list uses ranges wherever it can, or that a street is packed in the fewest bits.
@@ -170,6 +171,7 @@ To read the proofs, start with packing/listing.stet, which says what a register 
 ## What's only tested
 - **`closest` tells a side that has no houses from no street.** Generated registers are compared with a plain list, which checks all their offers too.
 - **Plain forms are made by the steps in NOTES.md.** They're compared with a version that takes one step at a time, though both use Stet's own case folding and NFD. The suggestions from generated registers are compared with a plain list too.
+- **Invisible marks and full-width twins never change a plain form.** Generated names and typed texts are disguised with them, and have to match as before.
 - **Suggestions take under 10 ms in the nation of 30 million, and under 200 ms in a town of 100,000 streets,** even with 10,000 characters pasted. test/typing.sh times them in an optimized build, and gives a call up to ten tries in case the machine is busy.
 - **Serial numbers come in the order that's promised,** and `apartments` tells a house that has none from no house. They're compared with the same list.
 - **A short list has one range for each regular floor, and joins those that run straight on.** It's compared with a plain version, for generated registers and for each choice of 12 apartments where two floors meet.

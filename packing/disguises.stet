@@ -1,11 +1,29 @@
 // The first step in reading a number or making a plain form. Pasted text may have invisible marks,
 // and a Japanese keyboard types full-width twins of ASCII. Nobody can see those to correct them.
 
+// The code points of a text without its invisible marks, and with ASCII for its full-width twins.
+pub spec fn looks(text: [u8]) -> [Int] {
+  utf8_chars(text)
+    .filter(code => not is_invisible(code))
+    .map(code => if 0xff01 <= code <= 0xff5e { code - 0xff01 + 0x21 } else { code })
+}
+
+spec fn is_invisible(code: Int) -> Bool {
+  code is 0xad | 0x61c | 0x200b..=0x200f | 0x202a..=0x202d | 0x2060 | 0x2066..=0x2069 | 0xfeff
+}
+
 pub fn undisguised(text: Str) -> Text {
+  claim utf8_chars(result) == looks(text)
+
   var seen = ""
   seen.reserve(text.size)
   for char in text.chars {
-    if seen_as(char) is some(twin) { seen.push_char(twin) }
+    invariant utf8_chars(seen) + looks(_rest) == looks(text)
+
+    if seen_as(char) is some(twin) {
+      proof utf8_push(seen, Int(twin))
+      seen.push_char(twin)
+    }
   }
 
   seen
@@ -13,8 +31,16 @@ pub fn undisguised(text: Str) -> Text {
 
 // Most text has no disguise, and so needn't be copied.
 pub inline fn has_disguise(text: Str) -> Bool {
-  if text.bytes.is_ascii() { return false }
+  claim result or utf8_chars(text) == looks(text)
+
+  if text.bytes.is_ascii() {
+    proof ascii_has_no_disguise(text)
+    return false
+  }
+
   for char in text.chars {
+    invariant if utf8_chars(_rest) == looks(_rest) { utf8_chars(text) == looks(text) }
+
     if seen_as(char) != char { return true }
   }
 
@@ -29,4 +55,12 @@ inline fn seen_as(char: Char) -> Char? {
     '！'..='～' => Char(u8(Int(char) - Int('！') + Int('!')))
     else => char
   }
+}
+
+proof fn ascii_has_no_disguise(text: [u8]) {
+  require every byte in text { byte < 128 }
+  decreases text.size
+  claim looks(text) == utf8_chars(text)
+
+  if text.size > 0 { ascii_has_no_disguise(text[1..]) }
 }

@@ -24,6 +24,16 @@ pub fn Number.parse(text: Str) -> Number? {
   if has_disguise(text) { read_number(undisguised(text)) } else { read_number(text) }
 }
 
+// Invisible marks and full-width twins never change which number is read.
+pub proof fn disguises_change_no_number(first: Str, second: Str) {
+  require disguises.looks(first) == disguises.looks(second)
+  claim Number.parse(first) == Number.parse(second)
+
+  a = if has_disguise(first) { undisguised(first) } else { first }
+  b = if has_disguise(second) { undisguised(second) } else { second }
+  utf8_back(a, b)
+}
+
 inline fn read_number(text: Str) -> Number? {
   typed = unicode.trim(text)
   last = try typed.bytes.last()
