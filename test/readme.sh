@@ -28,6 +28,11 @@ expect_answer 13 "Lane Mill" Ashby "No street is like that."
 expect_answer 13 "Mill Lane" ashbi "Which town: Ashby?"
 expect_answer 13 "Mill Lane" Bray "No town is like that."
 
+# Without number 4's apartments, the even side has no houses.
+grep -v 'apartment: Number' example.txt > odd_side.txt
+mv odd_side.txt example.txt
+expect_answer 12 "Mill Lane" Ashby "There are no houses on that side of the street."
+
 # The example has no claims, so it shouldn't have to repeat any proofs. packing/lookups.stet says
 # what would make it.
 stet prove > report.txt 2>&1 || { cat report.txt; exit 1; }
