@@ -28,6 +28,28 @@ expect_answer 13 "Lane Mill" Ashby "No street is like that."
 expect_answer 13 "Mill Lane" ashbi "Which town: Ashby?"
 expect_answer 13 "Mill Lane" Bray "No town is like that."
 
+# Whatever is typed, and whichever of the example's two sides have houses, it prints one line. That's
+# a statement, or a question with something to choose from.
+choices='(Which apartment, of [0-9].*|Did you mean one of \[[0-9].*\]|Which (street|town): [A-Z].*)\?'
+for left_out in 'no such line' 'apartment: Number' 'u32(9)' 'builder.add'; do
+  grep -v "$left_out" example.txt | sed -e 's/^fn main()/fn ask(typed: Str, street: Str, town: Str)/' \
+    -e 's/Number.parse("13")/Number.parse(typed)/' -e '/(town, street) = /d' > src/main.stet
+  cat >> src/main.stet <<'END'
+fn main() {
+  for house in ["4", "4A", "9", "12", "13"] {
+    for street in ["Mill Lane", "Mill Ln", "Lane Mill", ""] {
+      for town in ["Ashby", "ashbi", "Bray", ""] { ask(house, street, town) }
+    }
+  }
+}
+END
+  stet run src/main.stet > answers.txt
+  if grep -vxE "[A-Z][A-Za-z0-9' ]*\.|$choices" answers.txt || [ "$(wc -l < answers.txt)" -ne 80 ]; then
+    echo "Without '$left_out', the example didn't always give an answer that a user can follow."
+    exit 1
+  fi
+done
+
 # Without number 4's apartments, the even side has no houses.
 grep -v 'apartment: Number' example.txt > odd_side.txt
 mv odd_side.txt example.txt
