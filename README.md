@@ -24,7 +24,11 @@ fn main() {
   } else if register.apartments_in_short(town, street, house) is some(apartments) {
     Console.print("Which apartment, of {apartments}?")  // 4 gets 101-102
   } else if register.closest(town, street, house) is some(houses) {
-    Console.print("Did you mean one of {houses}?")  // [11, 15, 9]
+    if houses.is_empty() {
+      Console.print("There are no houses on that side of the street.")
+    } else {
+      Console.print("Did you mean one of {houses}?")  // [11, 15, 9]
+    }
   } else if register.suggest_streets(town, street, house) is some(streets) {
     names = streets.map(one => one.name).join(", ")  // "Mill Ln" gets Mill Lane
     Console.print(if streets.is_empty() { "No street is like that." } else { "Which street: {names}?" })
