@@ -87,11 +87,15 @@ spec fn Names.is_valid(self) -> Bool {
 }
 
 fn Names.is_sound(self) -> Bool {
-  claim if result { @is_valid() }
+  claim if result { @are_sorted() }
 
   if @byte_totals.checked_total(@size(), first_may_be_empty: true) != @text.size { return false }
   for id in 0..@size() {
     if not @text.is_boundary(@byte_totals.at(id)) { return false }
+  }
+
+  for id in 1..@size() {
+    if not (@at(@span(id - 1)) < @at(@span(id))) { return false }
   }
 
   true
@@ -143,6 +147,11 @@ pub spec fn are_in_order(
 }
 
 pub fn Directory.size(self) -> Size { @town_ids.size }
+
+// Returns the id of a street's town, and that of its name.
+inline fn Directory.ids_of(self, id: Size) -> (Size, Size) {
+  (@town_ids.at(id), @street_ids.at(id))
+}
 
 // Returns the span of a street's town, and that of its name.
 pub inline fn Directory.spans_of(self, id: Size) -> (Span, Span) {
@@ -240,11 +249,10 @@ pub fn Directory.is_sound(self) -> Bool {
   verdicts.all(is_sound => is_sound)
 }
 
-// This starts with the street before the range, so that ranges are in order too.
+// This starts with the street before the range, so that ranges are in order too. The names are
+// sorted, so it compares their ids, and doesn't read a long name again for each street that has it.
 fn Directory.is_sound_within(self, start: Size, end: Size) -> Bool {
-  spec are_names_valid = @towns.is_valid() and @streets.is_valid()
-
-  claim if result and are_names_valid {
+  claim if result and @towns.are_sorted() and @streets.are_sorted() {
     every id in start..end { @is_valid_at(id) }
   }
 
@@ -252,7 +260,7 @@ fn Directory.is_sound_within(self, start: Size, end: Size) -> Bool {
   for id in first..end {
     if @town_ids.at(id) >= @towns.size() or @street_ids.at(id) >= @streets.size() { return false }
     proof if @towns.is_valid() and @streets.is_valid() { name_can_be_read(self, id) }
-    if id > first and not (@name_of(id - 1) < @name_of(id)) { return false }
+    if id > first and not (@ids_of(id - 1) < @ids_of(id)) { return false }
   }
 
   true

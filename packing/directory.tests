@@ -20,3 +20,11 @@ test "a repeated street, a missing name or half a character isn't sound" {
   halved = Names { text: "aé", byte_totals: Packed.totals_of([2, 1]) }
   expect not Directory { ..good, streets: halved }.is_sound()
 }
+
+test "names that are repeated or out of order aren't sound, though their ids rise" {
+  good = Directory.of(Names.of(["a", "b"]).0, Names.of(["a", "b"]).0, [0, 0, 1], [0, 1, 1])
+  expect good.is_sound()
+  bad = Names { ..good.towns, text: each("aa", "ba") }
+  expect not Directory { ..good, towns: bad }.is_sound()
+  expect not Directory { ..good, streets: bad }.is_sound()
+}
