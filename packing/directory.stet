@@ -4,7 +4,7 @@ part proofs/directory
 
 import bytes { Bytes }
 import ./bits { Packed }
-import ./names { StreetName }
+import ./names { Digest, StreetName }
 import ./order
 import ./ranges
 
@@ -94,11 +94,41 @@ fn Names.is_sound(self) -> Bool {
     if not @text.is_boundary(@byte_totals.at(id)) { return false }
   }
 
-  for id in 1..@size() {
+  ranges.map_ranges(@size(), (start, end) => @rise_within(start, end)).all(do_rise => do_rise)
+}
+
+// Whether each name in the range comes after the one before it.
+fn Names.rise_within(self, start: Size, end: Size) -> Bool {
+  for id in max(start, 1)..end {
     if not (@at(@span(id - 1)) < @at(@span(id))) { return false }
   }
 
   true
+}
+
+// A name with more bytes than this is too long to read again for each street that has it.
+const max_reread_size = 256
+
+// The digests of the names that are that long, by their ids.
+fn Names.long_digests(self) -> Map<Size, Digest> {
+  claim @have_digests(result)
+
+  var found = Map<Size, Digest>()
+  for id in 0..@size() {
+    if @span(id).size > max_reread_size { found[id] = names.digest(@at(@span(id))) }
+  }
+
+  found
+}
+
+spec fn Names.have_digests(self, known: Map<Size, Digest>) -> Bool {
+  every id, digest in known { digest == names.digest(@spelling(id)) }
+}
+
+inline fn Names.digest(self, id: Size, known: Map<Size, Digest>) -> Digest {
+  span = @span(id)
+  if span.size > max_reread_size and known.get(id) is some(digest) { return digest }
+  names.digest(@at(span))
 }
 
 pub type Directory { towns: Names, streets: Names, town_ids: Packed, street_ids: Packed }
@@ -170,6 +200,29 @@ pub inline fn Directory.name_of(self, id: Size) -> StreetName {
   claim @is_called(id, result)
 
   @name_at(@spans_of(id))
+}
+
+// What's worked out once, before all the streets' names are hashed.
+pub type LongDigests { towns: Map<Size, Digest>, streets: Map<Size, Digest> }
+
+pub spec fn LongDigests.are_for(self, directory: Directory) -> Bool {
+  opaque
+
+  directory.towns.have_digests(@towns) and directory.streets.have_digests(@streets)
+}
+
+pub fn Directory.long_digests(self) -> LongDigests {
+  claim result.are_for(self)
+
+  LongDigests { towns: @towns.long_digests(), streets: @streets.long_digests() }
+}
+
+// Returns the hash of a street's name, in a time that doesn't grow with a long one's size.
+pub inline fn Directory.hash_of(self, id: Size, known: LongDigests) -> u64 {
+  claim if known.are_for(self) { @name_of(id) returns _ and result == @name_of(id).hash() }
+
+  (town, street) = @ids_of(id)
+  names.hash_of(@towns.digest(town, known.towns), @streets.digest(street, known.streets))
 }
 
 // How many streets are in the towns before this one.

@@ -28,3 +28,15 @@ test "names that are repeated or out of order aren't sound, though their ids ris
   expect not Directory { ..good, towns: bad }.is_sound()
   expect not Directory { ..good, streets: bad }.is_sound()
 }
+
+test "a name that's repeated across the start of a range doesn't rise" {
+  repeated = Names { ..Names.of(["a", "b", "c"]).0, text: "abb" }
+  expect not repeated.rise_within(2, 3) and repeated.rise_within(0, 2)
+}
+
+test "a street has its name's hash, on either side of the size that isn't read again" {
+  given = [0, 8, max_reread_size, max_reread_size + 1, 1000].map(size => "a".repeat(size))
+  (town, street) = (each(0..given.size), each(0..given.size))
+  directory = Directory.of(Names.of(given).0, Names.of(given).0, [town], [street])
+  expect directory.hash_of(0, directory.long_digests()) == directory.name_of(0).hash()
+}

@@ -18,19 +18,23 @@ const salts: [u64; 6] = [
   0xd6e8_feb8_6659_fd93,
 ]
 
-pub inline fn StreetName.hash(self) -> u64 {
-  town = digest(@town.bytes)
-  street = digest(@street.bytes)
-  ends = fold(town[0] ^ salts[0], street[2] ^ salts[1])
-  others = fold(town[2] ^ salts[2], street[0] ^ salts[3])
-  middles = fold(town[1] ^ salts[4], street[1] ^ salts[5])
-  fold(ends +% u64(@town.size), others +% u64(@street.size)) ^ middles
+// All that a hash needs of one name.
+pub data Digest { words: [u64; 3], size: Size }
+
+pub inline fn StreetName.hash(self) -> u64 { hash_of(digest(@town), digest(@street)) }
+
+pub inline fn hash_of(town: Digest, street: Digest) -> u64 {
+  ends = fold(town.words[0] ^ salts[0], street.words[2] ^ salts[1])
+  others = fold(town.words[2] ^ salts[2], street.words[0] ^ salts[3])
+  middles = fold(town.words[1] ^ salts[4], street.words[1] ^ salts[5])
+  fold(ends +% u64(town.size), others +% u64(street.size)) ^ middles
 }
 
 inline fn fold(a: u64, b: u64) -> u64 { (a *% b) ^ a.mul_high(b) }
 
-inline fn digest(name: [u8]) -> [u64; 3] {
-  if 8 <= name.size <= short_size { words_of(name) } else { [hash_of_other(name), 0, 0] }
+pub inline fn digest(name: [u8]) -> Digest {
+  words = if 8 <= name.size <= short_size { words_of(name) } else { [hash_of_other(name), 0, 0] }
+  Digest { words, size: name.size }
 }
 
 fn hash_of_other(name: [u8]) -> u64 {

@@ -4,7 +4,7 @@ part proofs/packer
 
 import ./bits { Packed }
 import ./buckets { all_stored }
-import ./directory { Directory }
+import ./directory { Directory, LongDigests }
 import ./listing
 import ./log { Entry, RowLog, logged_row_is_valid, units_in }
 import ./marks { Plan }
@@ -41,9 +41,10 @@ internal fn pack(take directory: Directory, take log: RowLog, take starts: List<
   _ = take counts
   shapes = Shapes.of(plots)
 
+  digests = directory.long_digests()
   batches = ranges.map_ranges(
     count,
-    (start, end) => nation.plan(start, end, plot_ids, shapes, serial_totals, directory),
+    (start, end) => nation.plan(start, end, plot_ids, shapes, serial_totals, directory, digests),
   )
   spec whole = nation
   proof batches_match_rows(nation, batches, plot_ids, shapes, serial_totals.values(), directory)
@@ -77,7 +78,9 @@ fn Nation.plan(
   shapes: Shapes,
   serial_totals: Packed,
   directory: Directory,
+  digests: LongDigests,
 ) -> Batch {
+  proved require digests.are_for(directory)
   claim result.stored.size == max(end - start, 0)
   claim every at, stored in result.stored {
     is_planned(
@@ -99,7 +102,7 @@ fn Nation.plan(
     renumber(plot_ids, edit row.stretches)
     planner.plan(row, shapes, edit plan)
     proof if plan.total > 0 { marks.sound_plan_is_in_range(plan, shapes.counts()) }
-    batch.push(plan, serial_totals.at(street), street, directory)
+    batch.push(plan, serial_totals.at(street), street, directory, digests)
   }
 
   batch

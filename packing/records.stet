@@ -7,7 +7,7 @@
 part proofs/records
 
 import ./bits { Writer }
-import ./directory { Directory, Span }
+import ./directory { Directory, LongDigests, Span }
 import ./marks { Plan, Spot }
 import ./names { StreetName }
 import ./offers { Offers, View }
@@ -97,17 +97,24 @@ pub type Batch {
 pub fn Batch.new() -> Batch { Batch { bytes: [], entries: [], stored: proof_only([]) } }
 
 // Appends the record of the street that has this id in the directory.
-pub fn Batch.push(edit self, plan: Plan, first_serial: Size, id: Size, directory: Directory) {
+pub fn Batch.push(
+  edit self,
+  plan: Plan,
+  first_serial: Size,
+  id: Size,
+  directory: Directory,
+  digests: LongDigests,
+) {
   claim @stored.size == old @stored.size + 1 and @stored[..old @stored.size] == old @stored
   claim @stored.last() is some(added)
     and added.plan == plan
     and added.first_serial == first_serial
     and added.id == id
-    and (not plan.is_in_range() or added.is_encoded(directory))
+    and (not (plan.is_in_range() and digests.are_for(directory)) or added.is_encoded(directory))
 
   start = @bytes.size
   spans = directory.spans_of(id)
-  hash = directory.name_at(spans).hash()
+  hash = directory.hash_of(id, digests)
   if narrow_header(plan, first_serial, spans, hash) is some(header) and words.fits(plan) {
     write_narrow(header, plan, edit @bytes)
     prove if plan.is_in_range() {

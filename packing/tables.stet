@@ -5,7 +5,7 @@ part proofs/tables
 import bytes { Bytes }
 import ./bits { Packed, Writer }
 import ./buckets { all_stored }
-import ./directory { Directory }
+import ./directory { Directory, LongDigests }
 import ./listing
 import ./marks { Plan }
 import ./names { StreetName }
@@ -130,8 +130,10 @@ pub fn Tables.into_streets(take self) -> Streets? {
   if @streets.size != bits.padded_size(bit_count) { return none }
 
   shapes = Shapes.of(@plots)
+  digests = @directory.long_digests()
   var batches = List<Batch>()
-  found = ranges.map_ranges(@directory.size(), (start, end) => @read_batch(start, end, shapes))
+  found =
+    ranges.map_ranges(@directory.size(), (start, end) => @read_batch(start, end, shapes, digests))
   spec all_found = found
   for _done, batch in take found {
     invariant batches.size == _done and every at in 0.._done { all_found[at] == batches[at] }
@@ -152,7 +154,8 @@ pub fn Tables.into_streets(take self) -> Streets? {
 }
 
 // Returns none unless every street in the range is sound.
-fn Tables.read_batch(self, start: Size, end: Size, shapes: Shapes) -> Batch? {
+fn Tables.read_batch(self, start: Size, end: Size, shapes: Shapes, digests: LongDigests) -> Batch? {
+  proved require digests.are_for(@directory)
   claim if result is some(found) and start <= end and order.is_rising(@serial_totals.values()) {
     streets.has_streets(found, start, end, @directory, @serial_totals.values(), shapes.counts())
   }
@@ -185,7 +188,7 @@ fn Tables.read_batch(self, start: Size, end: Size, shapes: Shapes) -> Batch? {
       runs.rows_agree(Runs.read(@streets, first_bit, total), plan, shapes.counts())
     }
 
-    batch.push(plan, first_serial, street, @directory)
+    batch.push(plan, first_serial, street, @directory, digests)
   }
 
   batch
