@@ -92,3 +92,5 @@
   isn't registered, byte for byte, gives none for its streets, even if zero were asked for.
 - A call for suggestions expands no run. It should take under 10 ms in the made-up nation of 30
   million, and under 200 ms in a town of 100,000 streets, even with 10,000 characters pasted in.
+- A long name that many streets share doesn't slow packing, saving, loading or suggesting. A town of
+  100,000 streets whose name is a million bytes should load in under a second.

@@ -180,6 +180,7 @@ To read the proofs, start with packing/listing.stet, which says what a register 
 - **Serial numbers come in the order that's promised,** and `apartments` tells a house that has none from no house. They're compared with the same list.
 - **A short list has one range for each regular floor, and joins those that run straight on.** It's compared with a plain version, for generated registers and for each choice of 12 apartments where two floors meet.
 - **The short list of a million apartments takes under a second.** test/towers.stet times four such buildings, and gives a call up to ten tries.
+- **A long name is read just a few times, however many streets share it.** test/long_names.stet times packing, saving, loading and suggesting with long towns and long streets. It also loads a town of 100,000 streets whose name is a million bytes, in under a second.
 - **A register can be packed, saved and loaded.** Registers of every shape are, up to the highest numbers, and test/nation.stet checks each of 30 million addresses, and a near miss beside each.
 - **The made-up nation of 30 million takes under 8 bits an address,** both saved and loaded. test/nation.stet measures it, and test/typing.sh does so again after suggesting.
 - **Files don't change.** Generated registers are saved as the bytes that the first version wrote, in whatever order they're added, and one of its files is loaded.

@@ -73,13 +73,17 @@ pub inline fn apartments(streets: Streets, name: StreetName, house: Number) -> L
   streets.shapes.apartments(spot.plot, numbers.code_of_letter(house.letter))
 }
 
-// Whether the house has an address of its own, or an apartment that has one.
-pub fn has_house(streets: Streets, name: StreetName, house: Number) -> Bool {
+// Whether the house has an address of its own, or an apartment that has one. It takes the street's
+// id, since finding each street of a town by name would read the town's name again and again.
+pub fn has_house(streets: Streets, id: Size, house: Number) -> Bool {
+  spec name = streets.directory.name_of(id)
+
+  require id < streets.directory.size()
   claim result == listing.has_house(streets, name, house)
 
-  record = streets.find(name) else return false
-  spot = record.spot_at(house.digits, streets.shapes) else return false
-  proof if streets.directory.id_of(name) is some(id) {
+  proof directory.names_are_distinct(streets.directory, id, name)
+  spot = streets.record_of(id).spot_at(house.digits, streets.shapes) else return false
+  proof {
     letter = numbers.code_of_letter(house.letter)
     listing.plot_is_known(streets, id, spot.position)
     shapes.letters_are_real(streets.shapes, spot.plot, letter)

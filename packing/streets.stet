@@ -163,17 +163,22 @@ internal inline fn Streets.find_serial(self, serial: Size) -> Record {
   Record.at(@records, start)
 }
 
-// Makes `plan` a street's own. It's quickest to read them in order.
+// It's quickest to ask for the streets in order.
+pub inline fn Streets.record_of(self, id: Size) -> Record {
+  require id < @directory.size()
+  claim @has_record(id, result)
+
+  if id + lookahead < @starts.size { prefetch(@records, @starts.at(id + lookahead), 2) }
+  proof record_is_at_start(self, id)
+  Record.at(@records, @starts.at(id))
+}
+
+// Makes `plan` a street's own.
 pub inline fn Streets.read_plan(self, id: Size, edit plan: Plan) {
   require id < @directory.size()
   claim plan.is_like(@stored[id].plan) and plan.is_sound(@shapes.counts())
 
-  if id + lookahead < @starts.size { prefetch(@records, @starts.at(id + lookahead), 2) }
   (first, end) = @serial_totals.range(id)
-  proof {
-    street_is_sound(self, id)
-    record_is_at_start(self, id)
-  }
-
-  Record.at(@records, @starts.at(id)).read_plan(end - first, @shapes, edit plan)
+  proof street_is_sound(self, id)
+  @record_of(id).read_plan(end - first, @shapes, edit plan)
 }

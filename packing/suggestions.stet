@@ -104,7 +104,7 @@ pub fn streets_in(
     candidates.push(Candidate {
       name: name.street,
       group,
-      has_house: house is some(number) and lookups.has_house(streets, name, number),
+      has_house: house is some(number) and lookups.has_house(streets, id, number),
       plain_size: plain.chars.size,
       address_count: streets.serial_totals.at(id + 1) - streets.serial_totals.at(id),
     })
