@@ -28,6 +28,29 @@ pub fn city_of(stem: Str) -> Register {
   builder.finish()
 }
 
+// Each street's name is the stem and then two words of four to nine of the letters.
+pub fn city_in(stem: Str, letters: Str) -> Register {
+  chars = letters.char_list()
+  var builder = Builder.new(), rng = random.new(1), streets = Set<Text>()
+  while streets.size < city_street_count {
+    var street = copy stem
+    for _ in 0..2 {
+      street.push(' ')
+      for _ in 0..rng.between(4, 9) { street.push_char(chars[rng.below(chars.size)]) }
+    }
+
+    streets.add(street)
+  }
+
+  for street in streets {
+    for digits in 1..=rng.between(1, 4) {
+      builder.add(Address { town: city, street, house: Number { digits: u32(digits) } })
+    }
+  }
+
+  builder.finish()
+}
+
 // What a field holds after each keystroke, from empty to the whole name, and then each pasted text.
 pub fn inputs_for(name: Str) -> List<Text> {
   var typed: List<Text> = [""]

@@ -1,7 +1,7 @@
-// Types and pastes names in the nation of 30 million and in a town of 100,000 streets, and checks
+// Types and pastes names in the nation of 30 million and in towns of 100,000 streets, and checks
 // how long each call for suggestions takes, and that the nation is no larger afterward.
 
-import addresses { Address, Builder, Group, Register }
+import addresses { Address, Builder, Group, Number, Register }
 import bytes
 import ./typing
 import ../made_up
@@ -39,6 +39,37 @@ fn main() {
 
   city = typing.city_of("Rue de l'Église")
   type_in(city, address_at(city, city.size() / 2), 200ms)
+
+  in_ascii = typing.city_in("Duong Nguyen", "aeiouyhtnmv")
+  check_city("Đường Nguyễn", "ầệịọưởhtnmv", in_ascii)
+}
+
+// The limit of 200 ms may only be missed on a slower machine than this one. So to leave room, a
+// call also has to take less than twice as long as it does for such names in ASCII.
+fn check_city(stem: Str, letters: Str, in_ascii: Register) {
+  city = typing.city_in(stem, letters)
+  type_in(city, address_at(city, city.size() / 2), 200ms)
+  for (typed, ascii) in [(stem.cut(' ').0, "Duong"), ("", "")] {
+    for tries in 1..=max_tries {
+      (spent, usual) = (time_of_start(city, typed), time_of_start(in_ascii, ascii))
+      if spent < min(200ms, 2 * usual) { break }
+      if tries == max_tries {
+        panic("\"{typed}\" took {spent} for {stem}, and {usual} in ASCII")
+      }
+    }
+  }
+}
+
+// Times the suggestions for a text that every street's name starts with.
+fn time_of_start(city: Register, typed: Str) -> Duration {
+  start = Clock.monotonic()
+  found = city.suggest_streets(typing.city, typed, Number { digits: 3 }) else []
+  spent = Clock.monotonic() - start
+  if found.map(one => one.group.number) != [3, 3, 3, 3, 3] {
+    panic("{typed} got the wrong suggestions")
+  }
+
+  spent
 }
 
 fn address_at(register: Register, serial: Int) -> Address {
