@@ -10,6 +10,15 @@ const address_count = 30_000_000
 const max_loaded_bits_per_address = 8
 const max_tries = 10
 
+// How a town's street names start, and the letters of their other words. Between them they have
+// stacked accents, capitals, letters that become two, apostrophes and other scripts.
+const alphabets: List<(Text, Text)> = [
+  ("Đường Nguyễn", "ầệịọưởhtnmv"),
+  ("Straße Łęczn", "ßæœøłżółćñü"),
+  ("ΟΔΌΣ Αθηναΐς", "άέήίόύώΐΔςλ"),
+  ("Улица Об’їзн", "йёїЖЙавгдлн"),
+]
+
 fn main() {
   var builder = Builder.new(), street_counts = Map<Text, Int>()
   made_up.each_street(address_count, 7, street => {
@@ -41,7 +50,7 @@ fn main() {
   type_in(city, address_at(city, city.size() / 2), 200ms)
 
   in_ascii = typing.city_in("Duong Nguyen", "aeiouyhtnmv")
-  check_city("Đường Nguyễn", "ầệịọưởhtnmv", in_ascii)
+  for (stem, letters) in alphabets { check_city(stem, letters, in_ascii) }
 }
 
 // The limit of 200 ms may only be missed on a slower machine than this one. So to leave room, a
