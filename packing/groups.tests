@@ -88,7 +88,7 @@ test "any words of a name find it, whatever stands between them" (parts: List<(P
 }
 
 test "any text has the plain form that the rules give" (text: Text, picks: List<u8>) {
-  odd_chars = "aZß\u{301}\u{345}ÉØŁĐıÆŒǿ'’.,- \t\u{a0}한\u{200e}\u{202e}Ａ＇－".char_list()
+  odd_chars = "aZß\u{301}\u{345}ÉØŁĐıÆŒǿ'’.,- \t\u{a0}한ầ\u{34f}\u{5bc}\u{5b0}\u{200e}\u{202e}Ａ＇－".char_list()
   mixed = text + picks.map(pick => "{odd_chars[Int(pick) % odd_chars.size]}").join("")
   expect_plain_forms(mixed)
 }
@@ -100,6 +100,16 @@ test "so does each short text of letters, apostrophes and spaces" {
 test "so does each character up to U+FFFF, between two letters" {
   for code in u32(0)..=0xffff {
     if Char.of(code) is some(char) { expect_plain_forms("a{char}b") }
+  }
+}
+
+// A plain form may start from a table, and go on without it. NFD sorts these marks.
+test "so does each character between marks" {
+  for code in u32(0)..=0x20ff {
+    char = Char.of(code) else continue
+    for text in ["{char}\u{1d167}", "{char}\u{5bc}\u{5b0}", "\u{5bc}{char}\u{5b0}"] {
+      expect_plain_forms(text)
+    }
   }
 }
 

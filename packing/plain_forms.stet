@@ -14,8 +14,32 @@ pub type PlainForm {
 pub fn plain_form(text: Str) -> PlainForm {
   var draft = Draft {}
   draft.form.chars.reserve(text.size)
-  each_letter(text, letter => draft.add(letter))
+  for (at, char) in unicode.char_indices(text) {
+    if known_letters.get(Int(char)) is some(some(letters)) {
+      for letter in letters { draft.add(letter) }
+    } else {
+      each_letter(text[at..], letter => draft.add(letter))
+      break
+    }
+  }
+
   draft.form
+}
+
+// Folding case and NFD are slow, so they're done when the package is built for each character up to
+// the end of Unicode's general punctuation. That covers Latin, Greek and Cyrillic with any accents.
+const known_letters: List<List<Char>?> = List.filled_by(0x2070, letters_of)
+
+// Returns none if they include a mark, which NFD may have to sort among its neighbours.
+fn letters_of(code: Int) -> List<Char>? {
+  char = try Char.of(u32(code))
+  var letters = List<Char>()
+  each_letter("{char}", letter => letters.push(letter))
+  if letters.any(is_mark) { none } else { letters }
+}
+
+fn is_mark(char: Char) -> Bool {
+  unicode.category(char) is :nonspacing_mark | :spacing_mark | :enclosing_mark
 }
 
 // The characters that it would have if each of the text's apostrophes were a space. Returns none if
