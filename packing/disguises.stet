@@ -29,12 +29,15 @@ pub fn undisguised(text: Str) -> Text {
   seen
 }
 
+// In UTF-8, each mark and twin starts with one of these.
+const first_bytes: [u8; 4] = [0xc2, 0xd8, 0xe2, 0xef]
+
 // Most text has no disguise, and so needn't be copied.
 pub inline fn has_disguise(text: Str) -> Bool {
   claim result or utf8_chars(text) == looks(text)
 
-  if text.bytes.is_ascii() {
-    proof ascii_has_no_disguise(text)
+  if text.bytes.is_ascii() or not first_bytes.any(byte => text.bytes.has(byte)) {
+    proof other_bytes_are_no_disguise(text)
     return false
   }
 
@@ -57,10 +60,10 @@ inline fn seen_as(char: Char) -> Char? {
   }
 }
 
-proof fn ascii_has_no_disguise(text: [u8]) {
-  require every byte in text { byte < 128 }
+proof fn other_bytes_are_no_disguise(text: [u8]) {
+  require every byte in text { not first_bytes.has(byte) }
   decreases text.size
   claim looks(text) == utf8_chars(text)
 
-  if text.size > 0 { ascii_has_no_disguise(text[1..]) }
+  if text.size > 0 { other_bytes_are_no_disguise(text[1..]) }
 }
