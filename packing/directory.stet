@@ -94,11 +94,21 @@ fn Names.is_sound(self) -> Bool {
     if not @text.is_boundary(@byte_totals.at(id)) { return false }
   }
 
-  ranges.map_ranges(@size(), (start, end) => @rise_within(start, end)).all(do_rise => do_rise)
+  verdicts = ranges.map_ranges(@size(), (start, end) => @rise_within(start, end))
+  prove every id in 1..@size() {
+    if verdicts[ranges.range_with(@size(), id)] { @spelling(id - 1) < @spelling(id) }
+  }
+
+  proof if verdicts.all(do_rise => do_rise) { neighbours_settle_order(self, @size()) }
+  verdicts.all(do_rise => do_rise)
 }
 
 // Whether each name in the range comes after the one before it.
 fn Names.rise_within(self, start: Size, end: Size) -> Bool {
+  claim if result {
+    every id in max(start, 1)..end { @spelling(id - 1) < @spelling(id) }
+  }
+
   for id in max(start, 1)..end {
     if not (@at(@span(id - 1)) < @at(@span(id))) { return false }
   }
@@ -126,6 +136,8 @@ spec fn Names.have_digests(self, known: Map<Size, Digest>) -> Bool {
 }
 
 inline fn Names.digest(self, id: Size, known: Map<Size, Digest>) -> Digest {
+  claim if @have_digests(known) { result == names.digest(@spelling(id)) }
+
   span = @span(id)
   if span.size > max_reread_size and known.get(id) is some(digest) { return digest }
   names.digest(@at(span))
@@ -208,11 +220,13 @@ pub type LongDigests { towns: Map<Size, Digest>, streets: Map<Size, Digest> }
 pub spec fn LongDigests.are_for(self, directory: Directory) -> Bool {
   opaque
 
-  directory.towns.have_digests(@towns) and directory.streets.have_digests(@streets)
+  directory.is_valid()
+    and directory.towns.have_digests(@towns)
+    and directory.streets.have_digests(@streets)
 }
 
 pub fn Directory.long_digests(self) -> LongDigests {
-  claim result.are_for(self)
+  claim if @is_valid() { result.are_for(self) }
 
   LongDigests { towns: @towns.long_digests(), streets: @streets.long_digests() }
 }
@@ -222,6 +236,7 @@ pub inline fn Directory.hash_of(self, id: Size, known: LongDigests) -> u64 {
   claim if known.are_for(self) { @name_of(id) returns _ and result == @name_of(id).hash() }
 
   (town, street) = @ids_of(id)
+  proof if known.are_for(self) { has_a_name(self, id) }
   names.hash_of(@towns.digest(town, known.towns), @streets.digest(street, known.streets))
 }
 

@@ -80,9 +80,8 @@ fn Nation.plan(
   directory: Directory,
   digests: LongDigests,
 ) -> Batch {
-  proved require digests.are_for(directory)
   claim result.stored.size == max(end - start, 0)
-  claim every at, stored in result.stored {
+  claim not digests.are_for(directory) or every at, stored in result.stored {
     is_planned(
       stored,
       start + at,

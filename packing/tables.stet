@@ -155,8 +155,9 @@ pub fn Tables.into_streets(take self) -> Streets? {
 
 // Returns none unless every street in the range is sound.
 fn Tables.read_batch(self, start: Size, end: Size, shapes: Shapes, digests: LongDigests) -> Batch? {
-  proved require digests.are_for(@directory)
-  claim if result is some(found) and start <= end and order.is_rising(@serial_totals.values()) {
+  spec is_ready = order.is_rising(@serial_totals.values()) and digests.are_for(@directory)
+
+  claim if result is some(found) and start <= end and is_ready {
     streets.has_streets(found, start, end, @directory, @serial_totals.values(), shapes.counts())
   }
 
@@ -166,7 +167,7 @@ fn Tables.read_batch(self, start: Size, end: Size, shapes: Shapes, digests: Long
 
   var plan = Plan {}, batch = Batch.new()
   for street in start..end {
-    invariant if order.is_rising(@serial_totals.values()) {
+    invariant if is_ready {
       streets.has_streets(
         batch,
         start,

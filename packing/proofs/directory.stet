@@ -15,6 +15,16 @@ proof fn name_can_be_read(directory: Directory, id: Size) {
   span_can_be_read(directory.towns, directory.town_ids.at(id))
 }
 
+proof fn neighbours_settle_order(all: Names, end: Int) {
+  require every id in 1..end { all.spelling(id - 1) < all.spelling(id) }
+  decreases end
+  claim every j in 0..end {
+    every i in 0..j { all.spelling(i) < all.spelling(j) }
+  }
+
+  if end > 1 { neighbours_settle_order(all, end - 1) }
+}
+
 pub proof fn has_a_name(directory: Directory, id: Size) {
   require directory.is_valid(), id < directory.size()
   claim directory.name_of(id) returns _
