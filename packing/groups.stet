@@ -55,6 +55,7 @@ fn is_one_slip(meant: [Char], typed: [Char]) -> Bool {
   var at = 0
   while at < meant.size and at < typed.size and meant[at] == typed[at] { at += 1 }
 
+  // If two neighbours were swapped, the first of them is at this difference.
   proof if typed.size == meant.size and at < meant.size { swap_is_at_difference(meant, typed, at) }
   if typed.size == meant.size + 1 { return meant[at..] == typed[at + 1..] }
   if typed.size == meant.size - 1 { return meant[at + 1..] == typed[at..] }

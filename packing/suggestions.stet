@@ -44,6 +44,8 @@ pub fn towns(streets: Streets, text: Str, count: Size) -> List<Suggestion> {
     proof town_is_range(query, name, first, end)
     plain = plain_form(name)
     if typed.group_of(name, plain) is some(group) {
+      // This step keeps the search short, as the one for streets does.
+      prove group_of(name, text) == group and plain.chars.size == plain_of(name).size
       address_count = streets.serial_totals.at(end) - streets.serial_totals.at(first)
       candidates.push(Candidate {
         name,
@@ -101,6 +103,9 @@ pub fn streets_in(
     proof street_is_in_town(query, town, id)
     plain = plain_form(name.street)
     group = typed.group_of(name.street, plain) else continue
+
+    // Without this step, the proof takes too long a search for an importer to repeat.
+    prove group_of(name.street, text) == group and plain.chars.size == plain_of(name.street).size
     candidates.push(Candidate {
       name: name.street,
       group,

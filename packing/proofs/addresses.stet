@@ -29,6 +29,7 @@ proof fn town_is_listed(register: Register, town: Str) {
   prove every street: Str {
     if register.lists_street(town, street) { suggestion_rules.has_town(register.streets, town) }
   } by {
+    // This gives the street's id, which has the town.
     street_is_listed(register, StreetName { town, street })
   }
 }

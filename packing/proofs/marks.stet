@@ -66,6 +66,7 @@ pub proof fn plots_between_marks(marks: [Mark], size: Int, passed: Int) {
         == if is_at_mark { marks[passed - 1].plot } else { latest_run(marks[..passed]) }
     }
   } by {
+    // Past the last mark, a plot is of the latest run's kind.
     if passed == 0 or marks[passed - 1].position < at { run_goes_on(marks[..passed], at) }
   }
 }
