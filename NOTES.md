@@ -1,11 +1,7 @@
 # Notes
 
 ## Open questions
-- **Should a floor with a gap be one range in the short list?** The ticket writes each floor from its
-  lowest apartment to its highest. But "101-104" for 101, 102 and 104 would list a 103 that isn't
-  there, and "1-2" for 1, 1A and 2 would leave out 1A, and both break rule 4. So just those floors
-  are written in pieces, as "101-102, 104" and "1, 1A, 2". A floor with only odd numbers, or with
-  1A, 2A and 3A, then gets no shorter. Shortening those would take a notation that you'd choose.
+None.
 
 ## Rules that must always hold
 1. An address is accepted only if it was in the register, even in the middle of a run, and every
@@ -92,5 +88,7 @@
   isn't registered, byte for byte, gives none for its streets, even if zero were asked for.
 - A call for suggestions expands no run. It should take under 10 ms in the made-up nation of 30
   million, and under 200 ms in a town of 100,000 streets, even with 10,000 characters pasted in.
+  Vietnamese names of about 30 characters should leave plenty of room in that. All the time limits
+  are for a native build.
 - A long name that many streets share doesn't slow packing, saving, loading or suggesting. A town of
   100,000 streets whose name is a million bytes should load in under a second.

@@ -92,10 +92,14 @@ Suggestions come by group. Within a group, the streets that have the house come 
 ## Limits
 - A house or an apartment is a number with at most one letter, from A to Z. "12½", "12-14" and "Flat A" can't be stored.
 - Except in the text that's typed for suggestions, a town and a street have to be spelled as they were registered, byte for byte. If "Mühlweg" was registered with its ü as one character, it isn't found with a u and then an accent.
-- Two slips, words out of order, or a slip along with a shortened word such as "Rd" may find nothing. So may one slip, if the typed plain form has under four characters.
-- A short list is made from the full one, so its time and memory grow with the building's apartments, however short the text is.
+- Two spellings that look alike are two streets, or two towns, and both are suggested. So the keeper should spell each name one way.
+- Two slips, words out of order, or a slip along with a shortened word such as "Rd" may find nothing. So may one slip, if the typed plain form has under four characters. No other typing is guessed at, so "Saint Johns Road" doesn't find St John's Road.
+- An irregular floor is written in pieces, and there's no notation for every other door. So a floor of only odd doors is no shorter in the short list.
+- A short list is made from the full one, so its time and memory grow with the building's apartments, however short the text is. It may cost as much as the full one.
 - A call for suggestions reads the name of every town, or of every street in the town, so its time grows with how many there are and how long they are.
-- Serial numbers belong to one edition of the register. Adding or removing an address moves all those after it, so a form that stores a serial number has to know which edition it came from.
+- The time limits and timings here are for a native build. In a browser, use Wasm, since JavaScript is several times slower.
+- Adding addresses in random order can take over ten times as long as adding them street by street, and needs far more memory.
+- Serial numbers belong to one edition of the register. Adding or removing an address moves all those after it, so a form that stores a serial number has to know which edition it came from. A file has no edition mark. But the same addresses always save as the same bytes, so a form can store a hash of the file beside a serial number.
 - Load only files from the register's keeper. A file has no signature and no limits, and its checksum catches damage and not tampering. A forged file can have any addresses. It can also be slow to load, or have a building with more apartments than there's memory to list.
 
 ## How it's packed
@@ -128,7 +132,7 @@ For 30 million made-up addresses in 460,000 streets, on a shared Xeon server wit
 | `suggest_towns`, at each keystroke or with 10,000 characters pasted | 1.3 to 1.5 ms, and about 3 at most |
 | `suggest_streets`, likewise | 0.2 ms, and about 2 at most |
 
-The ranges come from other load on the machine, since a lookup mostly waits for memory. Packing, saving and loading use a core for each 4,096 streets, up to 16, and take about twice as long on one. Adding is several times slower, and needs far more memory, unless each street's addresses come together. bench/unusual.stet times that and other unusual registers, such as a town of 100,000 streets, where `suggest_streets` takes 20 to 100 ms with names of up to 32 characters.
+The ranges come from other load on the machine, since a lookup mostly waits for memory. Packing, saving and loading use a core for each 4,096 streets, up to 16, and take about twice as long on one. bench/unusual.stet times adding in random order, and unusual registers such as a town of 100,000 streets. There `suggest_streets` takes 15 to 70 ms with Latin, Greek or Cyrillic names of about 30 characters, and about 40 ms with Vietnamese ones. Scripts such as Thai and Korean take about twice as long.
 
 ## What's proved
 These are proved of the code that runs, for streets of any size. The claims are in addresses.stet and packing/numbers.stet.
@@ -174,9 +178,9 @@ To read the proofs, start with packing/listing.stet, which says what a register 
 
 ## What's only tested
 - **`closest` tells a side that has no houses from no street.** Generated registers are compared with a plain list, which checks all their offers too.
-- **Plain forms are made by the steps in NOTES.md.** They're compared with a version that takes one step at a time, though both use Stet's own case folding and NFD. The suggestions from generated registers are compared with a plain list too.
+- **Plain forms are made by the steps in NOTES.md.** They're compared with a version that takes one step at a time, for each character up to U+FFFF and for generated texts, with apostrophes both dropped and read as spaces, though both use Stet's own case folding and NFD. The suggestions from generated registers are compared with a plain list too.
 - **Invisible marks and full-width twins never change a plain form.** Generated names and typed texts are disguised with them, and have to match as before.
-- **Suggestions take under 10 ms in the nation of 30 million, and under 200 ms in a town of 100,000 streets,** even with 10,000 characters pasted. test/typing.sh times them in an optimized build, and gives a call up to ten tries in case the machine is busy.
+- **Suggestions take under 10 ms in the nation of 30 million, and under 200 ms in a town of 100,000 streets,** even with 10,000 characters pasted. test/typing.sh times them in an optimized build, and gives a call up to ten tries in case the machine is busy. Its towns have French, Vietnamese, Greek, Cyrillic and other accented names. In all but the French one, a first word or an empty text also has to take less than twice as long as it does in ASCII.
 - **Serial numbers come in the order that's promised,** and `apartments` tells a house that has none from no house. They're compared with the same list.
 - **A short list has one range for each regular floor, and joins those that run straight on.** It's compared with a plain version, for generated registers and for each choice of 12 apartments where two floors meet.
 - **The short list of a million apartments takes under a second.** test/towers.stet times four such buildings, and gives a call up to ten tries.

@@ -1,5 +1,7 @@
 # Reviews
 
+The owner has settled the questions in both reviews below. Each was either mended, or is now among README.md's limits.
+
 ## 2027-01-08, at 8189dde
 **No bug was found.**
 
