@@ -81,7 +81,7 @@ None.
   of the plain form, and the space between two words is one.
 - The order of suggestions is by group, and within a group:
   1. If a house was given, streets that have it come first. A building with only apartments counts.
-  2. In group 5 alone, shorter plain forms come first. Those are the usual ones, with no apostrophes.
+  2. In group 5 alone, shorter plain forms come first. An apostrophe adds nothing to their length.
   3. Then the town or street with more addresses, apartments included.
   4. Then by the name's bytes.
 - Two names with the same plain form are both suggested. No match gives an empty list. A town that
