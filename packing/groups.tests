@@ -1,4 +1,5 @@
-import ../tests/plain_groups
+import ../tests/models/group_model
+import ./texts { all_texts }
 
 // The group's number, or 0 if the name isn't suggested.
 fn number_for(name: Str, typed: Str) -> Int {
@@ -37,17 +38,6 @@ test "a slip needs four characters of plain form, however many bytes were typed"
   expect number_for("Masse", "naß") == 6 and number_for("Al Way", "el w") == 6
 }
 
-// All the texts of up to `max_size` of these characters.
-fn all_texts(chars: Str, max_size: Size) -> List<Text> {
-  var texts: List<Text> = [""], done = 0
-  while texts[done].char_count() < max_size {
-    for char in chars.chars { texts.push("{texts[done]}{char}") }
-    done += 1
-  }
-
-  texts
-}
-
 // Those that are their own plain forms.
 fn plain_texts(chars: Str, max_size: Size) -> List<Text> {
   all_texts(chars, max_size).filter(text => plain_form(text).chars == text.char_list())
@@ -59,7 +49,7 @@ test "every short name and typed text get the group that the rules give" {
   for typed in texts {
     for name in texts {
       expect (name, typed, number_for(name, typed))
-        == (name, typed, plain_groups.group_of(name, typed) else 0)
+        == (name, typed, group_model.group_of(name, typed) else 0)
     }
   }
 }
@@ -69,7 +59,7 @@ test "every short name with apostrophes gets the group that the rules give" {
   for typed in all_texts("aб '", 3) + ["a a a", "aб aб", "aaaб", "aaбa"] {
     for name in names {
       expect (name, typed, number_for(name, typed))
-        == (name, typed, plain_groups.group_of(name, typed) else 0)
+        == (name, typed, group_model.group_of(name, typed) else 0)
     }
   }
 }
@@ -85,36 +75,4 @@ test "any words of a name find it, whatever stands between them" (parts: List<(P
   }
 
   expect 1 <= number_for(name, typed) <= 5
-}
-
-test "any text has the plain form that the rules give" (text: Text, picks: List<u8>) {
-  odd_chars = "aZß\u{301}\u{345}ÉØŁĐıÆŒǿ'’.,- \t\u{a0}한ầ\u{34f}\u{5bc}\u{5b0}\u{200e}\u{202e}Ａ＇－".char_list()
-  mixed = text + picks.map(pick => "{odd_chars[Int(pick) % odd_chars.size]}").join("")
-  expect_plain_forms(mixed)
-}
-
-test "so does each short text of letters, apostrophes and spaces" {
-  for text in all_texts("a' ", 7) { expect_plain_forms(text) }
-}
-
-test "so does each character up to U+FFFF, between two letters" {
-  for code in u32(0)..=0xffff {
-    if Char.of(code) is some(char) { expect_plain_forms("a{char}b") }
-  }
-}
-
-// A plain form may start from a table, and go on without it. NFD sorts these marks.
-test "so does each character between marks" {
-  for code in u32(0)..=0x20ff {
-    char = Char.of(code) else continue
-    for text in ["{char}\u{1d167}", "{char}\u{5bc}\u{5b0}", "\u{5bc}{char}\u{5b0}"] {
-      expect_plain_forms(text)
-    }
-  }
-}
-
-fn expect_plain_forms(text: Str) {
-  form = plain_form(text)
-  expect (text, form.chars) == (text, plain_groups.plain_form(text).char_list())
-  expect (text, form.spaced() else form.chars) == (text, plain_groups.spaced_form(text).char_list())
 }

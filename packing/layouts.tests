@@ -16,7 +16,7 @@ test "a door in the middle of a run is found only if it's there" {
 
 type SmallDoor = Int where 0 <= it < 24
 
-test "layouts agree with plain lists of doors" (drawn: List<List<SmallDoor>>) {
+test "layouts agree with lists of doors" (drawn: List<List<SmallDoor>>) {
   lists: List<List<Door>> = drawn
     .filter(list => not list.is_empty())
     .map(list => range_of_doors().filter(door => list.any(chosen => chosen == door)))

@@ -22,7 +22,7 @@ test "buildings with different letters share a layout" {
 }
 
 // There are 16 units, and a bit of each mask says whether a plot has one.
-test "plots agree with plain lists of units" (masks: List<u16>) {
+test "plots agree with lists of units" (masks: List<u16>) {
   units = List.filled_by(16, bit => Unit { letter: bit / 4, door: bit % 4 })
   lists = masks.map(mask => units.filter(unit => (mask >> (unit.letter * 4 + unit.door)) & 1 == 1))
   var catalog = Catalog.new()

@@ -109,7 +109,7 @@ test "a street that lies beyond its bytes isn't sound" {
 }
 
 // The first version's check, which searches for each mark's neighbors instead of merging them.
-fn Runs.is_plainly_sound(self, total: Size, shapes: Shapes) -> Bool {
+fn Runs.is_sound_by_search(self, total: Size, shapes: Shapes) -> Bool {
   for column in [@runs.positions, @exceptions.positions, @gaps] {
     positions = List.filled_by(column.size, index => column.at(index)) + [@sides.size()]
     if not positions.is_sorted() or Set.of(positions).size < positions.size { return false }
@@ -154,7 +154,7 @@ test "a street with any two bits flipped is sound just when the first version sa
       for bit in Set.of([first, second]) { bytes[bit / 8] ^= u8(1) << (bit % 8) }
       if not has_sound_header(bytes, 0, writer.bit_count) { continue }
       runs = Runs.read(bytes, 0, total)
-      expected = runs.gaps.end_bit() == writer.bit_count and runs.is_plainly_sound(total, shapes)
+      expected = runs.gaps.end_bit() == writer.bit_count and runs.is_sound_by_search(total, shapes)
       expect is_sound(bytes, 0, writer.bit_count, total, shapes) == expected
     }
   }

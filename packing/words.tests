@@ -4,7 +4,7 @@ import ./plots { Catalog, Unit }
 import ./runs { Runs }
 import ./samples { Length, Plot, digits_of, plan_of, street_of }
 
-// The saved form is the plain version.
+// The saved form serves as the model.
 fn expect_same_as_saved(plan: Plan, shapes: Shapes) {
   var writer = Writer.new(), bytes = List<u8>()
   runs.write(plan, edit writer)

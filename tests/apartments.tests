@@ -1,5 +1,6 @@
 import addresses { Number }
-import ./plain { Terrace, high_street, number, register_of }
+import ./helpers { Terrace, high_street, number, register_of }
+import ./models/list_model
 
 test "a building lists its own apartments, in order" {
   register = register_of("2 4/201 4/102 4/101 4 4A/1B 4A/1A 8A".words().map(high_street))
@@ -14,11 +15,11 @@ test "a house has no apartments, which differs from there being no house" {
   expect register.apartments("Ash", "Low Road", number("2")) is none
 }
 
-test "apartments agree with a plain list" (terraces: List<Terrace>) {
-  added = plain.addresses_of(terraces)
+test "apartments agree with the slow model" (terraces: List<Terrace>) {
+  added = helpers.addresses_of(terraces)
   register = register_of(added)
-  list = plain.in_serial_order(added)
-  for asked in plain.every_address().filter(address => address.apartment is none) {
+  list = list_model.in_serial_order(added)
+  for asked in helpers.every_address().filter(address => address.apartment is none) {
     inside = list.filter(address => {
       address.town == asked.town and address.street == asked.street and address.house == asked.house
     })

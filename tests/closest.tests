@@ -1,5 +1,6 @@
 import addresses { Address, Letter, Number, Register }
-import ./plain { Terrace, high_street, number, register_of }
+import ./helpers { Terrace, high_street, number, register_of }
+import ./models/list_model
 
 fn offered(registered: Str, typed: Str, count: Size) -> Text {
   register = register_of(registered.words().map(high_street))
@@ -56,24 +57,24 @@ test "a building that has only apartments is refused, but is one of the three of
 
 type Count = Int where 0 <= it <= 8
 
-fn expect_plain_offers(register: Register, list: [Address], asked: Address, count: Size) {
+fn expect_model_offers(register: Register, list: [Address], asked: Address, count: Size) {
   street = list.filter(address => address.town == asked.town and address.street == asked.street)
-  all = plain.offers(street, asked.house)
+  all = list_model.offers(street, asked.house)
   expect register.closest(asked.town, asked.street, asked.house, 1000) == all
   expect register.closest(asked.town, asked.street, asked.house, count)
     == all.map(found => found.first_items(count).list())
 }
 
-test "the closest houses agree with a plain list" (terraces: List<Terrace>, count: Count) {
-  list = plain.addresses_of(terraces)
+test "the closest houses agree with the slow model" (terraces: List<Terrace>, count: Count) {
+  list = helpers.addresses_of(terraces)
   register = register_of(list)
-  for (town, street) in plain.places {
-    for digits in 0..=plain.last_house + 4 {
+  for (town, street) in helpers.places {
+    for digits in 0..=helpers.last_house + 4 {
       for letter in ["", "A", "B", "D"] {
-        expect_plain_offers(
+        expect_model_offers(
           register,
           list,
-          plain.on_street(town, street, "{digits}{letter}"),
+          helpers.on_street(town, street, "{digits}{letter}"),
           count,
         )
       }
@@ -82,7 +83,7 @@ test "the closest houses agree with a plain list" (terraces: List<Terrace>, coun
 }
 
 // The street that starts at 100,000 is too large for 32-bit words.
-test "any letters on both sides of a number agree with a plain list" (
+test "any letters on both sides of a number agree with the slow model" (
   houses: List<(Count, Letter?)>,
   typed: Letter?,
   count: Count,
@@ -91,7 +92,7 @@ test "any letters on both sides of a number agree with a plain list" (
   list = houses.map(((step, letter)) => house_at(first + 2 * step, letter))
   register = register_of(list)
   for step in 0..10 {
-    expect_plain_offers(register, list, house_at(first + 2 * step, typed), count)
+    expect_model_offers(register, list, house_at(first + 2 * step, typed), count)
   }
 }
 

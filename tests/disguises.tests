@@ -3,8 +3,8 @@
 
 import addresses { Number }
 import random
-import ./plain { on_street, register_of }
-import ./plain_groups { invisible_marks }
+import ./helpers { on_street, register_of }
+import ./models/plain_form_model { invisible_marks }
 
 fn disguised(text: Str, seed: Int) -> Text {
   var rng = random.new(seed), disguise = ""

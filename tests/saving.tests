@@ -1,8 +1,9 @@
 import addresses { Address, Register }
 import crc
 import random
-import ./plain { Terrace, on_street, register_of }
-import ./plain_short_lists { expect_agreement }
+import ./helpers { Terrace, on_street, register_of }
+import ./models/list_model
+import ./models/short_list_model { expect_agreement }
 
 // It has runs, gaps, exceptions, letters, layouts and several streets.
 fn sample() -> List<Address> {
@@ -24,7 +25,7 @@ fn wide_sample() -> List<Address> {
 const long_town = "Llan".repeat(16)
 
 test "a saved register loads with the same addresses" (terraces: List<Terrace>) {
-  list = plain.in_serial_order(plain.addresses_of(terraces))
+  list = list_model.in_serial_order(helpers.addresses_of(terraces))
   loaded = Register.from_bytes(register_of(list).to_bytes())
   expect loaded.size() == list.size
   for serial, address in list {
@@ -37,13 +38,13 @@ const published: [u8] = embed "sample.register"
 // Forms keep their copies, so a change to the packing mustn't change what an old file means.
 test "a register that was saved by the first version still loads" {
   register = Register.from_bytes(published)
-  list = plain.in_serial_order(sample())
+  list = list_model.in_serial_order(sample())
   expect register.size() == list.size
   for serial, address in list { expect register.address_at(serial) == address }
 }
 
 test "order and repeats make no difference to the bytes" (terraces: List<Terrace>, seed: Int) {
-  list = plain.addresses_of(terraces)
+  list = helpers.addresses_of(terraces)
   var shuffled = list + list, rng = random.new(seed)
   rng.shuffle(edit shuffled)
   expect register_of(shuffled).to_bytes() == register_of(list).to_bytes()

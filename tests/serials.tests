@@ -1,5 +1,6 @@
 import addresses { Address, Number, Register }
-import ./plain { Terrace, high_street, register_of }
+import ./helpers { Terrace, high_street, register_of }
+import ./models/list_model
 
 test "a number in the middle of a run is accepted only if it was registered" {
   odd = List.filled_by(50, n => "{2 * n + 1}").filter(house => house != "13" and house != "41")
@@ -37,7 +38,7 @@ test "an address prints as it would on an envelope" {
 // Nothing proves that a saved copy loads, so this asks one too.
 fn expect_agrees(added: [Address], others: [Address]) {
   packed = register_of(added)
-  list = plain.in_serial_order(added)
+  list = list_model.in_serial_order(added)
   for register in [Register.from_bytes(packed.to_bytes()), packed] {
     expect register.size() == list.size
     for serial, address in list {
@@ -49,16 +50,18 @@ fn expect_agrees(added: [Address], others: [Address]) {
   }
 }
 
-test "terraces agree with a plain list" (terraces: List<Terrace>) {
-  expect_agrees(plain.addresses_of(terraces), plain.every_address())
+test "terraces agree with the slow model" (terraces: List<Terrace>) {
+  expect_agrees(helpers.addresses_of(terraces), helpers.every_address())
 }
 
-test "any names and numbers agree with a plain list" (drawn: List<(Text, Text, Number, Number?)>) {
+test "any names and numbers agree with the slow model" (
+  drawn: List<(Text, Text, Number, Number?)>,
+) {
   list = drawn.map(row => Address { town: row.0, street: row.1, house: row.2, apartment: row.3 })
   expect_agrees(list[..list.size / 2], list)
 }
 
-test "the lowest and highest numbers agree with a plain list" {
+test "the lowest and highest numbers agree with the slow model" {
   houses = ["0", "1Z", "4294967294", "4294967295Z"]
   texts = houses.flat_map(house => ["", "/0", "/4294967295Z"].map(end => "{house}{end}"))
   list = texts.map(text => high_street(text))

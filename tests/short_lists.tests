@@ -1,6 +1,6 @@
 import addresses { Address, Number, Register }
-import ./plain { number, on_street, register_of }
-import ./plain_short_lists { expect_agreement }
+import ./helpers { number, on_street, register_of }
+import ./models/short_list_model { expect_agreement }
 
 // Each case is tried both as it was packed, and after saving and loading.
 fn packed_or_loaded(list: [Address]) -> Register {
@@ -87,7 +87,7 @@ test shortened {
   "0 4294967295"     => "0, 4294967295"
 }
 
-test "each choice of apartments where two floors meet agrees with the plain version" {
+test "each choice of apartments where two floors meet agrees with the slow model" {
   doors = "98 99 99A 99B 99Z 100 100A 100B 100C 101 101A 102".words().map(number)
   building = mill_lane("2")
   for choice in 0..1 << doors.size {

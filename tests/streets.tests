@@ -1,5 +1,5 @@
 import addresses { Address, Register }
-import ./plain { on_street, register_of }
+import ./helpers { on_street, register_of }
 
 test "a street is found only in its own town, by its exact name" {
   names = [("Ash", "High Street"), ("Ash", "Mühlweg"), ("Bray", "High Street")]
@@ -24,7 +24,7 @@ test "a ü that's written as a u and an accent is another spelling" {
 }
 
 test "an empty register has no street, even with an empty name" {
-  expect register_of([]).closest("", "", plain.number("1")) is none
+  expect register_of([]).closest("", "", helpers.number("1")) is none
 }
 
 // With this many, some searches meet another street with their tag.

@@ -1,12 +1,14 @@
-// Compares the suggestions from drawn registers with those from a plain list of addresses.
+// Compares the suggestions from drawn registers with those of a slow model.
 
 import addresses { Address, Number, Register, Suggestion }
 import random { Rng }
-import ./plain { number, on_street, register_of }
-import ./plain_groups { group_of, plain_form }
+import ./helpers { number, on_street, register_of }
+import ./models/group_model { group_of }
+import ./models/list_model
+import ./models/plain_form_model { plain_form }
 
 // Each name that fits and its group, in order. `name_of` gives an address's town or its street.
-fn plain_suggestions(
+fn model_suggestions(
   list: [Address],
   typed: Str,
   house: Number?,
@@ -59,7 +61,7 @@ fn any_typed(names: [Text], edit rng: Rng) -> Text {
   if rng.below(2) == 0 { name } else { name.first_bytes(rng.below(8)) }
 }
 
-test "suggestions agree with a plain list" (seed: Int) {
+test "suggestions agree with the slow model" (seed: Int) {
   var rng = random.new(seed), added = List<Address>()
   towns = List.filled_by(rng.between(1, 8), _ => any_name(edit rng))
   streets = List.filled_by(rng.between(1, 20), _ => any_name(edit rng))
@@ -69,17 +71,17 @@ test "suggestions agree with a plain list" (seed: Int) {
   }
 
   register = register_of(added)
-  list = plain.in_serial_order(added)
+  list = list_model.in_serial_order(added)
   for _ in 0..20 {
     count = [0, 1, 2, 5, 1 << 56][rng.below(5)]
     town = any_typed(towns, edit rng)
-    all_towns = plain_suggestions(list, town, none, address => address.town)
+    all_towns = model_suggestions(list, town, none, address => address.town)
     expect pairs(register.suggest_towns(town, count)) == all_towns.first_items(count)
 
     typed = any_typed(streets, edit rng)
     house = Number.parse(["", "1", "12", "12A", "12Z", "14", "100000", "4294967295"][rng.below(8)])
     in_town = list.filter(address => address.town == town)
-    all_streets = plain_suggestions(in_town, typed, house, address => address.street)
+    all_streets = model_suggestions(in_town, typed, house, address => address.street)
     expect register.suggest_streets(town, typed, house, count).map(found => pairs(found))
       == if in_town.is_empty() { none } else { some(all_streets.first_items(count).list()) }
   }

@@ -1,5 +1,5 @@
 import addresses { Number, Register, Suggestion }
-import ./plain { on_street, register_of }
+import ./helpers { on_street, register_of }
 
 // Each of these streets has the houses from 1 to its number.
 const sample_streets: List<(Text, Text, Int)> = [

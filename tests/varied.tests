@@ -5,8 +5,9 @@ import addresses { Address, Number, Register }
 import crc
 import random { Rng }
 import ../made_up { Home, Street }
-import ./plain { register_of }
-import ./plain_short_lists { expect_agreement }
+import ./helpers { register_of }
+import ./models/list_model
+import ./models/short_list_model { expect_agreement }
 
 fn any_streets(edit rng: Rng) -> List<Street> {
   towns = [any_name(edit rng), any_name(edit rng)]
@@ -42,7 +43,7 @@ fn any_plot(edit rng: Rng) -> List<Home> {
   var homes = List<Home>()
   letters = ["", "", "", ",A", ",A,B", "A", "B,Z", ",Z"][rng.below(8)]
   for letter in letters.split(',') {
-    house = plain.number("0{letter}")
+    house = helpers.number("0{letter}")
     kind = rng.below(8)
     if kind != 0 { homes.push(Home { house }) }
     if kind <= Int(rng.below(3) == 0) {
@@ -61,7 +62,7 @@ fn any_apartments(edit rng: Rng) -> List<Number> {
     for door in 0..doors {
       if not apartments.is_empty() and rng.below(12) == 0 { continue }
       letter = if step == 0 { "ABD"[door..door + 1] } else { "" }
-      apartments.push(plain.number("{first + floor * stride + door * step}{letter}"))
+      apartments.push(helpers.number("{first + floor * stride + door * step}{letter}"))
     }
   }
 
@@ -74,7 +75,7 @@ fn addresses_of(streets: [Street]) -> List<Address> {
 
 fn nearby(number: Number, edit rng: Rng) -> Number {
   digits = u32.wrap(Int(number.digits) + [-100, -10, -2, -1, 0, 0, 1, 2, 10, 100][rng.below(10)])
-  letter = plain.number(["0", "0", "0", "0A", "0C", "0Z"][rng.below(6)]).letter
+  letter = helpers.number(["0", "0", "0", "0A", "0C", "0Z"][rng.below(6)]).letter
   Number { digits, letter }
 }
 
@@ -87,11 +88,11 @@ fn expect_same_answers(register: Register, list: [Address], asked: Address, coun
   expect register.apartments(asked.town, asked.street, asked.house) == apartments
   expect_agreement(register.apartments_in_short(asked.town, asked.street, asked.house), apartments)
 
-  offered = plain.offers(on_street, asked.house).map(all => all.first_items(count).list())
+  offered = list_model.offers(on_street, asked.house).map(all => all.first_items(count).list())
   expect register.closest(asked.town, asked.street, asked.house, count) == offered
 }
 
-test "registers of every shape agree with a plain list" (seed: Int) {
+test "registers of every shape agree with the slow model" (seed: Int) {
   var rng = random.new(seed)
   streets = any_streets(edit rng)
   added = addresses_of(streets)
@@ -99,7 +100,7 @@ test "registers of every shape agree with a plain list" (seed: Int) {
   register = Register.from_bytes(saved)
   expect register.to_bytes() == saved
 
-  list = plain.in_serial_order(added)
+  list = list_model.in_serial_order(added)
   expect register.size() == list.size
   for serial, address in list {
     expect register.serial_of(address) == serial and register.address_at(serial) == address

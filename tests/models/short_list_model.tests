@@ -1,7 +1,8 @@
-// The plain version of a short list, which tries each range and reads it back to see if it's true.
+// The slow model of a short list, which tries each range and reads it back to see if it's true.
 
 import addresses { Number }
-import ./plain { number, rank }
+import ../helpers { number }
+import ./list_model { rank }
 
 // Checks a building's short list against its full one.
 pub fn expect_agreement(short: Text?, full: List<Number>?) {
