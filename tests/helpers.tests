@@ -8,6 +8,13 @@ pub fn register_of(list: [Address]) -> Register {
   builder.finish()
 }
 
+// A test that calls this runs twice: with the register as it was packed, and after saving and
+// loading it.
+pub fn packed_or_loaded(list: [Address]) -> Register {
+  register = register_of(list)
+  if each(false, true) { Register.from_bytes(register.to_bytes()) } else { register }
+}
+
 // Reads an address such as "12B" or "12B/3".
 pub fn on_street(town: Str, street: Str, text: Str) -> Address {
   from town, street

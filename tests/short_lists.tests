@@ -1,12 +1,6 @@
 import addresses { Address, Number, Register }
-import ./helpers { number, on_street, register_of }
+import ./helpers { number, on_street, packed_or_loaded, register_of }
 import ./models/short_list_model { expect_agreement }
-
-// Each case is tried both as it was packed, and after saving and loading.
-fn packed_or_loaded(list: [Address]) -> Register {
-  register = register_of(list)
-  if each(false, true) { Register.from_bytes(register.to_bytes()) } else { register }
-}
 
 fn mill_lane(home: Str) -> Address { on_street("Ashby", "Mill Lane", home) }
 

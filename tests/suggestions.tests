@@ -1,5 +1,5 @@
 import addresses { Number, Register, Suggestion }
-import ./helpers { on_street, register_of }
+import ./helpers { on_street, packed_or_loaded, register_of }
 
 // Each of these streets has the houses from 1 to its number.
 const sample_streets: List<(Text, Text, Int)> = [
@@ -16,7 +16,6 @@ const sample_streets: List<(Text, Text, Int)> = [
   ("Saint-Étienne", "Rue de l'Église", 3),
 ]
 
-// Each case is tried both as it was packed, and after saving and loading.
 fn sample() -> Register {
   var list = ["12/1", "12/2"].map(home => on_street("Ashby", "Mill Road", home))
   list.push(on_street("Ashby", "Millbrook Way", "12A"))
@@ -24,8 +23,7 @@ fn sample() -> Register {
     for house in 1..=last { list.push(on_street(town, street, "{house}")) }
   }
 
-  register = register_of(list)
-  if each(false, true) { Register.from_bytes(register.to_bytes()) } else { register }
+  packed_or_loaded(list)
 }
 
 fn shown(found: [Suggestion]) -> Text {
@@ -143,8 +141,7 @@ const marked_streets: List<Text> = [
 ]
 
 fn marked_sample() -> Register {
-  register = register_of(marked_streets.map(street => on_street("Ashby", street, "1")))
-  if each(false, true) { Register.from_bytes(register.to_bytes()) } else { register }
+  packed_or_loaded(marked_streets.map(street => on_street("Ashby", street, "1")))
 }
 
 fn among_marked(typed: Str) -> Text {
