@@ -65,6 +65,15 @@ test "a file that's cut short, added to or has any bit flipped is refused" {
   }
 }
 
+fn refusal_text(saved: [u8]) -> Text? { refusal(saved).map(reason => "{reason}") }
+
+test "each reason for refusing a file has its own words" {
+  expect refusal_text(each("", "ADR")) == "this isn't an address register"
+  expect refusal_text("ADRS") == "the address register is damaged or incomplete"
+  expect refusal_text(concat(["ADRS", [0xc0, 0xfa, 0x90, 0x0f]]))
+    == "the address register's checksum is right, but its tables aren't valid"
+}
+
 fn refusal(saved: [u8]) -> addresses.LoadError? {
   _ = Register.from_bytes(saved) catch e { return e }
   none

@@ -1,5 +1,5 @@
 import addresses { Address, Number, Register }
-import ./helpers { Terrace, high_street, register_of }
+import ./helpers { Terrace, high_street, on_street, packed_or_loaded, register_of }
 import ./models/list_model
 
 test "a number in the middle of a run is accepted only if it was registered" {
@@ -22,6 +22,26 @@ test "serial numbers go up the even side and then the odd" {
   listed = List.filled_by(register.size(), serial => register.address_at(serial))
   expect listed == "2 2A 10 1 1/9 1/10 3".words().map(text => some(high_street(text)))
   expect register.address_at(each(-1, 7, Int.min_value(), Int.max_value())) is none
+}
+
+test "serial numbers go by the bytes of the towns' and the streets' names" {
+  list = [
+    on_street("", "", "1"),
+    on_street("Zell", "10th Street", "1"),
+    on_street("Zell", "2nd Street", "1"),
+    on_street("ashby", "Mews", "1"),
+    on_street("Åby", "Mews", "1"),
+  ]
+
+  register = packed_or_loaded(list.reversed())
+  for serial, address in list {
+    expect register.serial_of(address) == serial and register.address_at(serial) == address
+  }
+}
+
+test "a serial number belongs to one edition of the register" {
+  expect packed_or_loaded(["2", "4"].map(high_street)).address_at(1) == high_street("4")
+  expect packed_or_loaded(["0", "2", "4"].map(high_street)).address_at(1) == high_street("2")
 }
 
 test "an empty register has nothing" {

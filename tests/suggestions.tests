@@ -49,6 +49,17 @@ test "five towns are suggested, unless another count is asked for" {
   expect register.suggest_towns("", 0).is_empty() and register.suggest_towns("", 20).size == 7
 }
 
+test "an empty text is exactly an empty name, and the names' bytes settle a tie" {
+  register = packed_or_loaded([
+    on_street("Åby", "Mews", "1"),
+    on_street("ashby", "Mews", "1"),
+    on_street("Zell", "2nd Street", "1"),
+    on_street("Zell", "10th Street", "1"),
+    on_street("", "", "1"),
+  ])
+  expect shown(register.suggest_towns("")) == " (1), Zell (3), ashby (3), Åby (3)"
+}
+
 test "a town's addresses are those of all its streets, apartments included" {
   register = register_of([
     on_street("Aa", "Mews", "1"),
@@ -189,4 +200,52 @@ test "a full-width apostrophe is an apostrophe" {
 
   register = register_of([on_street("Villeneuve-d＇Ascq", "Mews", "1")])
   expect shown(register.suggest_towns("ascq")) == "Villeneuve-d＇Ascq (5)"
+}
+
+test "two spellings that look alike are two streets, and both are suggested" {
+  (joined, apart) = ("M\u{fc}hlweg", "Mu\u{308}hlweg")
+  register = packed_or_loaded([on_street("Ashby", joined, "1"), on_street("Ashby", apart, "3")])
+  expect register.suggest_streets("Ashby", "muhlweg").map(found => shown(found))
+    == "{apart} (2), {joined} (2)"
+  expect register.suggest_streets("Ashby", "muhlweg", Number.parse("1")).map(found => shown(found))
+    == "{joined} (2), {apart} (2)"
+  expect not register.has(on_street("Ashby", joined, "3"))
+}
+
+test "long towns that differ only in the middle keep their own streets" {
+  (a, b) = ("x".repeat(150) + "a" + "x".repeat(149), "x".repeat(150) + "b" + "x".repeat(149))
+  list = [
+    on_street(a, "Mill Lane", "1"),
+    on_street(a, "Mill Road", "2"),
+    on_street(b, "Mill Lane", "2"),
+  ]
+
+  register = packed_or_loaded(list)
+  for serial, address in list { expect register.serial_of(address) == serial }
+  expect not register.has(on_street(a, "Mill Lane", "2"))
+  expect not register.has(on_street(b, "Mill Lane", "1"))
+  expect not register.has(on_street(b, "Mill Road", "2"))
+  expect register.suggest_streets(a, "mill", Number.parse("2")).map(found => shown(found))
+    == "Mill Road (3), Mill Lane (3)"
+}
+
+fn among_mixed(typed: Str) -> Text {
+  names = ["Rue 東京 d'Été", "'s-Gravenweg", "Mill Lane"]
+  register = packed_or_loaded(names.map(street => on_street("Ashby", street, "1")))
+  register.suggest_streets("Ashby", typed).map(found => shown(found)) else "no such town"
+}
+
+test among_mixed {
+  // Accents and apostrophes are read in the same way after another script.
+  "RUE 東京 DETE"     => "Rue 東京 d'Été (2)"
+  "ete"               => "Rue 東京 d'Été (5)"
+  "東 ete"            => "Rue 東京 d'Été (5)"
+
+  // An apostrophe at the start joins no words.
+  "s gravenweg"       => "'s-Gravenweg (2)"
+  "gravenweg"         => "'s-Gravenweg (5)"
+
+  // U+202E isn't dropped, so it's a slip.
+  "\u{202e}Mill Lane" => "Mill Lane (4)"
+  "\u{202e}Mill Ln"   => ""
 }
