@@ -4,9 +4,9 @@
 //
 //   bench [ADDRESSES QUESTIONS [each]]
 
-import addresses { Builder, Register }
+import addresses { Register }
 import crc
-import ../made_up
+import ../fixtures/nations
 import ./questions { Kind }
 import ./typing
 
@@ -46,12 +46,8 @@ fn read_arguments() -> (Size, Size, Bool)? {
 }
 
 fn publish(size: Size) -> List<u8> {
-  var builder = Builder.new(), streets = 0, start = Clock.monotonic()
-  made_up.each_street(size, 1, street => {
-    streets += 1
-    for home in street.homes { builder.add(street.address(home)) }
-  })
-
+  var streets = 0, start = Clock.monotonic()
+  builder = nations.builder_of(size, 1, _ => { streets += 1 })
   lap("made up and added", edit start)
   register = builder.finish()
   lap("packed", edit start)

@@ -1,10 +1,11 @@
 // Types and pastes names in the nation of 30 million and in towns of 100,000 streets, and checks
 // how long each call for suggestions takes, and that the nation is no larger afterward.
 
-import addresses { Address, Builder, Group, Number, Register }
+import addresses { Address, Group, Number, Register }
 import bytes
-import ./typing
-import ../made_up
+import ../fixtures/cities
+import ../fixtures/keystrokes
+import ../fixtures/nations
 
 const address_count = 30_000_000
 const max_loaded_bits_per_address = 8
@@ -20,12 +21,8 @@ const alphabets: List<(Text, Text)> = [
 ]
 
 fn main() {
-  var builder = Builder.new(), street_counts = Map<Text, Int>()
-  made_up.each_street(address_count, 7, street => {
-    street_counts.increment(street.town)
-    for home in street.homes { builder.add(street.address(home)) }
-  })
-
+  var street_counts = Map<Text, Int>()
+  builder = nations.builder_of(address_count, 7, street => street_counts.increment(street.town))
   nation = Register.from_bytes(builder.finish().to_bytes())
   if nation.suggest_towns("", address_count).size != street_counts.size {
     panic("a town is missing")
@@ -46,17 +43,17 @@ fn main() {
     panic("it took {loaded_size} bytes after suggesting")
   }
 
-  city = typing.city_of("Rue de l'Église")
+  city = cities.with_numbered_streets("Rue de l'Église")
   type_in(city, address_at(city, city.size() / 2), 200ms)
 
-  in_ascii = typing.city_in("Duong Nguyen", "aeiouyhtnmv")
+  in_ascii = cities.with_random_words("Duong Nguyen", "aeiouyhtnmv")
   for (stem, letters) in alphabets { check_city(stem, letters, in_ascii) }
 }
 
 // The limit of 200 ms may only be missed on a slower machine than this one. So to leave room, a
 // call also has to take less than twice as long as it does for such names in ASCII.
 fn check_city(stem: Str, letters: Str, in_ascii: Register) {
-  city = typing.city_in(stem, letters)
+  city = cities.with_random_words(stem, letters)
   type_in(city, address_at(city, city.size() / 2), 200ms)
   for (typed, ascii) in [(stem.cut(' ').0, "Duong"), ("", "")] {
     for tries in 1..=max_tries {
@@ -72,7 +69,7 @@ fn check_city(stem: Str, letters: Str, in_ascii: Register) {
 // Times the suggestions for a text that every street's name starts with.
 fn time_of_start(city: Register, typed: Str) -> Duration {
   start = Clock.monotonic()
-  found = city.suggest_streets(typing.city, typed, Number { digits: 3 }) else []
+  found = city.suggest_streets(cities.town, typed, Number { digits: 3 }) else []
   spent = Clock.monotonic() - start
   if found.map(one => one.group.number) != [3, 3, 3, 3, 3] {
     panic("{typed} got the wrong suggestions")
@@ -96,7 +93,7 @@ fn type_in(register: Register, real: Address, limit: Duration) {
 
 // `best_group` asks for suggestions, and returns the first one's group.
 fn check_field(name: Str, limit: Duration, best_group: fn(Str) -> Group?) {
-  for typed in typing.inputs_for(name) {
+  for typed in keystrokes.inputs_for(name) {
     // Other scripts share the machine, so a call that's held up gets more tries.
     var tries = 0
     loop {

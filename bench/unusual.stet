@@ -4,6 +4,7 @@
 import addresses { Address, Builder, Number, Register }
 import crc
 import random
+import ../fixtures/cities
 import ../made_up { Street }
 import ./questions
 import ./typing
@@ -29,7 +30,7 @@ fn main() {
 
   for stem in ["Mill Lane", "Улица Героев Сталинграда", "Đường Nguyễn Thị Minh Khai"] {
     Console.print("a town of 100,000 streets like {stem}")
-    typing.time(typing.city_of(stem), 1)
+    typing.time(cities.with_numbered_streets(stem), 1)
   }
 }
 

@@ -1,8 +1,9 @@
 // Packs a nation of 30 million addresses, saves and loads it, and checks every one of them, and the
 // numbers beside each that aren't real.
 
-import addresses { Builder, Number, Register }
+import addresses { Number, Register }
 import bytes
+import ../fixtures/nations
 import ../made_up { Home, Street }
 
 const address_count = 30_000_000
@@ -11,12 +12,7 @@ const max_bits_per_address = 5
 const max_loaded_bits_per_address = 8
 
 fn main() {
-  var builder = Builder.new()
-  made_up.each_street(address_count, seed, street => {
-    for home in street.homes { builder.add(street.address(home)) }
-  })
-
-  saved = builder.finish().to_bytes()
+  saved = nations.register_of(address_count, seed).to_bytes()
   if 8 * saved.size > max_bits_per_address * address_count { panic("it took {saved.size} bytes") }
   register = Register.from_bytes(saved)
   if register.size() != address_count { panic("it has {register.size()} addresses") }
