@@ -1,10 +1,10 @@
-// A file stores each name once, however many streets share it. So a long name mustn't be read again
-// for each of them, or a small file could hold up a form.
+// A file stores each name once, however many streets share it. So once the addresses are added, a
+// long name mustn't be read again for each street, or a small file could hold up a form.
 
 import addresses { Address, Builder, Number, Register }
+import ../fixtures/timing { expect_in_time, timed }
 
 const house = Number { digits: 4 }
-const max_tries = 10
 
 // Every town has every street. A long name starts with `long_size` bytes that all its kind share.
 data Shape { towns: Size, streets: Size, has_long_towns: Bool, has_long_streets: Bool }
@@ -33,7 +33,8 @@ fn check_shape(shape: Shape) {
   (short, long) = (Sample.of(shape, ""), Sample.of(shape, "x".repeat(long_size)))
   for job in Job.all {
     name = "{job} with {shape}"
-    expect_within(2 * time(name, () => short.run(job)) + allowance, name, () => long.run(job))
+    limit = 2 * time(name, () => short.run(job)) + allowance
+    expect_in_time(name, () => (time(name, () => long.run(job)), limit))
   }
 }
 
@@ -68,7 +69,8 @@ fn check_long_town() {
   for at in 0..100_000 { builder.add(Address { town, street: "Street {at}", house }) }
   saved = builder.finish().to_bytes()
 
-  expect_within(1s, "loading a town with a long name", () => load(saved).size())
+  job = "loading a town with a long name"
+  expect_in_time(job, () => (time(job, () => load(saved).size()), 1s))
   register = load(saved)
   if register.size() != 100_000 { panic("it has {register.size()} addresses") }
   if not register.has(Address { town, street: "Street 99999", house }) {
@@ -80,18 +82,9 @@ fn load(saved: [u8]) -> Register {
   Register.from_bytes(saved) catch e { panic("it wasn't loaded: {e}") }
 }
 
-// Other scripts share the machine, so a call that's held up gets more tries.
-fn expect_within(limit: Duration, job: Str, work: fn() -> Int) {
-  for tries in 1..=max_tries {
-    spent = time(job, work)
-    if spent < limit { return }
-    if tries == max_tries { panic("{job} took {spent}, and not under {limit}") }
-  }
-}
-
 // `work` returns how many things it found or made.
 fn time(job: Str, work: fn() -> Int) -> Duration {
-  start = Clock.monotonic()
-  if work() == 0 { panic("{job} gave nothing") }
-  Clock.monotonic() - start
+  (count, spent) = timed(work)
+  if count == 0 { panic("{job} gave nothing") }
+  spent
 }

@@ -1,10 +1,10 @@
 // Asks for the short lists of buildings with a million apartments, and checks how long each takes.
 
 import addresses { Address, Builder, Number, Register }
+import ../fixtures/timing { expect_in_time, timed }
 
 const apartment_count = 1_000_000
 const limit = 1s
-const max_tries = 10
 
 // The highest numbers make the longest texts.
 const high = 4_000_000_000
@@ -32,21 +32,17 @@ fn check(name: Str, first_range: Str, range_count: Size, apartment_at: fn(Int) -
   }
 
   register = Register.from_bytes(builder.finish().to_bytes())
-
-  // Other scripts share the machine, so a call that's held up gets more tries.
-  for _ in 0..max_tries {
-    start = Clock.monotonic()
-    short = register.apartments_in_short(building.town, building.street, building.house)
-      else panic("{name}: the building is missing")
-    spent = Clock.monotonic() - start
+  expect_in_time(name, () => {
+    (short, spent) = timed(() => {
+      register.apartments_in_short(building.town, building.street, building.house)
+        else panic("{name}: the building is missing")
+    })
 
     if short.cut(',').0 != first_range or short.count(", ") + 1 != range_count {
       panic("{name}: the list is wrong, and starts {short.first_bytes(40)}")
     }
 
     Console.print("{name}: {spent.ms()} ms")
-    if spent < limit { return }
-  }
-
-  panic("{name}: it never took under {limit}")
+    (spent, limit)
+  })
 }

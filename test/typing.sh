@@ -5,5 +5,5 @@ set -eu
 
 folder=$(mktemp -d)
 trap 'rm -rf "$folder"' EXIT
-stet build bench/typing_limits.stet -o "$folder/typing"
+stet build tests/typing_limits.stet -o "$folder/typing"
 "$folder/typing"

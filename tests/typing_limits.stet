@@ -1,15 +1,16 @@
 // Types and pastes names in the nation of 30 million and in towns of 100,000 streets, and checks
 // how long each call for suggestions takes, and that the nation is no larger afterward.
+// test/typing.sh builds and runs this.
 
 import addresses { Address, Group, Number, Register }
 import bytes
 import ../fixtures/cities
 import ../fixtures/keystrokes
 import ../fixtures/nations
+import ../fixtures/timing { expect_in_time, timed }
 
 const address_count = 30_000_000
 const max_loaded_bits_per_address = 8
-const max_tries = 10
 
 // How a town's street names start, and the letters of their other words. Between them they have
 // stacked accents, capitals, letters that become two, apostrophes and other scripts.
@@ -56,21 +57,17 @@ fn check_city(stem: Str, letters: Str, in_ascii: Register) {
   city = cities.with_random_words(stem, letters)
   type_in(city, address_at(city, city.size() / 2), 200ms)
   for (typed, ascii) in [(stem.cut(' ').0, "Duong"), ("", "")] {
-    for tries in 1..=max_tries {
+    expect_in_time("\"{typed}\" for {stem}", () => {
       (spent, usual) = (time_of_start(city, typed), time_of_start(in_ascii, ascii))
-      if spent < min(200ms, 2 * usual) { break }
-      if tries == max_tries {
-        panic("\"{typed}\" took {spent} for {stem}, and {usual} in ASCII")
-      }
-    }
+      (spent, min(200ms, 2 * usual))
+    })
   }
 }
 
 // Times the suggestions for a text that every street's name starts with.
 fn time_of_start(city: Register, typed: Str) -> Duration {
-  start = Clock.monotonic()
-  found = city.suggest_streets(cities.town, typed, Number { digits: 3 }) else []
-  spent = Clock.monotonic() - start
+  house = Number { digits: 3 }
+  (found, spent) = timed(() => city.suggest_streets(cities.town, typed, house) else [])
   if found.map(one => one.group.number) != [3, 3, 3, 3, 3] {
     panic("{typed} got the wrong suggestions")
   }
@@ -94,21 +91,14 @@ fn type_in(register: Register, real: Address, limit: Duration) {
 // `best_group` asks for suggestions, and returns the first one's group.
 fn check_field(name: Str, limit: Duration, best_group: fn(Str) -> Group?) {
   for typed in keystrokes.inputs_for(name) {
-    // Other scripts share the machine, so a call that's held up gets more tries.
-    var tries = 0
-    loop {
-      start = Clock.monotonic()
-      group = best_group(typed)
-      spent = Clock.monotonic() - start
+    expect_in_time(typed.first_bytes(40), () => {
+      (group, spent) = timed(() => best_group(typed))
 
       // A text of nothing but accents is like an empty one, and the other pasted texts fit nothing.
       is_start = name.starts_with(typed) or typed.starts_with("\u{301}")
       is_right = if is_start { group is some(found) and found.number <= 3 } else { group is none }
       if not is_right { panic("{typed.first_bytes(40)} got the wrong suggestions") }
-      if spent < limit { break }
-
-      tries += 1
-      if tries == max_tries { panic("{typed.first_bytes(40)} took {spent}") }
-    }
+      (spent, limit)
+    })
   }
 }
