@@ -15,7 +15,7 @@ import ./packing/layouts
 import ./packing/listing
 import ./packing/log { Entry }
 import ./packing/lookups
-import ./packing/names { StreetName }
+import ./packing/street_names { StreetName }
 import ./packing/numbers
 import ./packing/offers
 import ./packing/plots { Unit }

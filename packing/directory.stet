@@ -4,143 +4,35 @@ part proofs/directory
 
 import bytes { Bytes }
 import ./bits { Packed }
-import ./names { Digest, StreetName }
-import ./order
+import ./names { Names, Span }
 import ./ranges
-
-// Where a name is in the text of all the towns, or of all the streets.
-pub data Span { start: Size, size: Size }
-
-// Sorted names, each stored once, since most street names are found in many towns.
-pub type Names { text: Text, byte_totals: Packed }
-
-pub Names is Bytes
-
-// Returns the names, which have to be distinct, and the id that each was given.
-internal fn Names.of(given: [Text]) -> (Names, List<Size>) {
-  proved require every j in 0..given.size {
-    every i in 0..j { given[i] != given[j] }
-  }
-
-  claim result.0.are_sorted() and result.0.has_just(given, result.1)
-
-  sorted = given.sorted_indexes((a, b) => a < b)
-  var text = "", totals: List<Int> = [0]
-  for _done, at in sorted {
-    invariant totals.size == _done + 1
-      and are_joined(text, totals, sorted.map(index => given[index]))
-
-    text.add(given[at])
-    totals.push(text.size)
-  }
-
-  all = Names { text, byte_totals: Packed.of(totals) }
-  proof joined_names_read_back(all, sorted.map(index => given[index]))
-  ids = order.ranks_of(sorted)
-  prove every j in 0..given.size {
-    every i in 0..j { given[sorted[i]] < given[sorted[j]] }
-  }
-
-  prove every id in 0..given.size { ids[sorted[id]] == id }
-  (all, ids)
-}
-
-pub spec fn Names.are_sorted(self) -> Bool {
-  @is_valid() and every j in 0..@size() {
-    every i in 0..j { @spelling(i) < @spelling(j) }
-  }
-}
-
-// Whether these are all the names, and each has its id.
-pub spec fn Names.has_just(self, given: [Text], ids: [Int]) -> Bool {
-  @size() == given.size
-    and ids.size == given.size
-    and order.is_shuffle(ids)
-    and every at, name in given { @spelling(ids[at]) == name }
-}
-
-// The bytes of the name that has an id.
-pub spec fn Names.spelling(self, id: Int) -> [u8] {
-  opaque
-
-  start = @byte_totals.values().get(id) else return []
-  end = @byte_totals.values().get(id + 1) else return []
-  if start <= end <= @text.size { @text.bytes[start..end] } else { [] }
-}
-
-inline fn Names.span(self, id: Size) -> Span {
-  (start, end) = @byte_totals.range(id)
-  Span { start, size: end - start }
-}
-
-inline fn Names.at(self, span: Span) -> Str { @text[span.start..span.start + span.size] }
-
-inline fn Names.has_at(self, span: Span, name: Str) -> Bool {
-  names.is_same(name.bytes, @text.bytes[span.start..span.start + span.size])
-}
-
-pub fn Names.size(self) -> Int { @byte_totals.size - 1 }
-
-spec fn Names.is_valid(self) -> Bool {
-  order.are_totals(@byte_totals.values(), @size())
-    and every total in @byte_totals.values() { total <= @text.size and @text.is_boundary(total) }
-}
-
-fn Names.is_sound(self) -> Bool {
-  claim if result { @are_sorted() }
-
-  if @byte_totals.checked_total(@size(), first_may_be_empty: true) != @text.size { return false }
-  for id in 0..@size() {
-    if not @text.is_boundary(@byte_totals.at(id)) { return false }
-  }
-
-  verdicts = ranges.map_ranges(@size(), (start, end) => @rise_within(start, end))
-  prove every id in 1..@size() {
-    if verdicts[ranges.range_with(@size(), id)] { @spelling(id - 1) < @spelling(id) }
-  }
-
-  proof if verdicts.all(do_rise => do_rise) { neighbours_settle_order(self, @size()) }
-  verdicts.all(do_rise => do_rise)
-}
-
-// Whether each name in the range comes after the one before it.
-fn Names.rise_within(self, start: Size, end: Size) -> Bool {
-  claim if result {
-    every id in max(start, 1)..end { @spelling(id - 1) < @spelling(id) }
-  }
-
-  for id in max(start, 1)..end {
-    if not (@at(@span(id - 1)) < @at(@span(id))) { return false }
-  }
-
-  true
-}
+import ./street_names { Digest, StreetName }
 
 // A name with more bytes than this is too long to read again for each street that has it.
 const max_reread_size = 256
 
 // The digests of the names that are that long, by their ids.
-fn Names.long_digests(self) -> Map<Size, Digest> {
-  claim @have_digests(result)
+fn long_digests_of(all: Names) -> Map<Size, Digest> {
+  claim have_digests(all, result)
 
   var found = Map<Size, Digest>()
-  for id in 0..@size() {
-    if @span(id).size > max_reread_size { found[id] = names.digest(@at(@span(id))) }
+  for id in 0..all.size() {
+    if all.span(id).size > max_reread_size { found[id] = street_names.digest(all.at(all.span(id))) }
   }
 
   found
 }
 
-spec fn Names.have_digests(self, known: Map<Size, Digest>) -> Bool {
-  every id, digest in known { digest == names.digest(@spelling(id)) }
+spec fn have_digests(all: Names, known: Map<Size, Digest>) -> Bool {
+  every id, digest in known { digest == street_names.digest(all.spelling(id)) }
 }
 
-inline fn Names.digest(self, id: Size, known: Map<Size, Digest>) -> Digest {
-  claim if @have_digests(known) { result == names.digest(@spelling(id)) }
+inline fn digest_of(all: Names, id: Size, known: Map<Size, Digest>) -> Digest {
+  claim if have_digests(all, known) { result == street_names.digest(all.spelling(id)) }
 
-  span = @span(id)
+  span = all.span(id)
   if span.size > max_reread_size and known.get(id) is some(digest) { return digest }
-  names.digest(@at(span))
+  street_names.digest(all.at(span))
 }
 
 pub type Directory { towns: Names, streets: Names, town_ids: Packed, street_ids: Packed }
@@ -221,14 +113,14 @@ pub spec fn LongDigests.are_for(self, directory: Directory) -> Bool {
   opaque
 
   directory.is_valid()
-    and directory.towns.have_digests(@towns)
-    and directory.streets.have_digests(@streets)
+    and have_digests(directory.towns, @towns)
+    and have_digests(directory.streets, @streets)
 }
 
 pub fn Directory.long_digests(self) -> LongDigests {
   claim if @is_valid() { result.are_for(self) }
 
-  LongDigests { towns: @towns.long_digests(), streets: @streets.long_digests() }
+  LongDigests { towns: long_digests_of(@towns), streets: long_digests_of(@streets) }
 }
 
 // Returns the hash of a street's name, in a time that doesn't grow with a long one's size.
@@ -237,7 +129,10 @@ pub inline fn Directory.hash_of(self, id: Size, known: LongDigests) -> u64 {
 
   (town, street) = @ids_of(id)
   proof if known.are_for(self) { has_a_name(self, id) }
-  names.hash_of(@towns.digest(town, known.towns), @streets.digest(street, known.streets))
+  street_names.hash_of(
+    digest_of(@towns, town, known.towns),
+    digest_of(@streets, street, known.streets),
+  )
 }
 
 // How many streets are in the towns before this one.

@@ -7,7 +7,7 @@
 
 import ./listing
 import ./log { Entry }
-import ./names { StreetName }
+import ./street_names { StreetName }
 import ./packer
 import ./plots { UnitCode }
 import ./sketch { Sketch, blank_has_nothing }

@@ -1,7 +1,7 @@
 // What a register's answers are proved against: its streets as if every run were expanded, with the
 // addresses counted one plot at a time. None of this is compiled.
 
-import ./names { StreetName }
+import ./street_names { StreetName }
 import ./numbers { Number }
 import ./offers { View }
 import ./order

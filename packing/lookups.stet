@@ -7,7 +7,7 @@
 import ./directory
 import ./layouts
 import ./listing
-import ./names { StreetName }
+import ./street_names { StreetName }
 import ./numbers { Number }
 import ./offers { Offers, View, comes_before }
 import ./order

@@ -1,59 +1,119 @@
-// Hashes and compares names. Most have 8 to 24 bytes, which three 64-bit loads cover with no loop.
+// The names of all the towns, or of all the streets. They're sorted, and each is stored once, since
+// most street names are found in many towns.
 
-import xxh
+part proofs/names
 
-pub data StreetName { town: Str, street: Str }
+import bytes { Bytes }
+import ./bits { Packed }
+import ./order
+import ./ranges
+import ./street_names
 
-pub StreetName is Ordered
+// Where a name is in the text of all the towns, or of all the streets.
+pub data Span { start: Size, size: Size }
 
-const short_size = 24
+// A name's id is its place in the order.
+pub type Names { text: Text, byte_totals: Packed }
 
-// No text has these as its bytes, so no name can cancel one and zero a product.
-const salts: [u64; 6] = [
-  0xff51_afd7_ed55_8ccd,
-  0xc4ce_b9fe_1a85_ec53,
-  0x9e37_79b9_7ff4_a7c1,
-  0xbf58_476d_1cf8_e5b9,
-  0x94d0_49bb_13f9_11eb,
-  0xd6e8_feb8_6659_fd93,
-]
+pub Names is Bytes
 
-// All that a hash needs of one name.
-pub data Digest { words: [u64; 3], size: Size }
+// Returns the names, which have to be distinct, and the id that each was given.
+internal fn Names.of(given: [Text]) -> (Names, List<Size>) {
+  proved require every j in 0..given.size {
+    every i in 0..j { given[i] != given[j] }
+  }
 
-pub inline fn StreetName.hash(self) -> u64 { hash_of(digest(@town), digest(@street)) }
+  claim result.0.are_sorted() and result.0.has_just(given, result.1)
 
-pub inline fn hash_of(town: Digest, street: Digest) -> u64 {
-  ends = fold(town.words[0] ^ salts[0], street.words[2] ^ salts[1])
-  others = fold(town.words[2] ^ salts[2], street.words[0] ^ salts[3])
-  middles = fold(town.words[1] ^ salts[4], street.words[1] ^ salts[5])
-  fold(ends +% u64(town.size), others +% u64(street.size)) ^ middles
+  sorted = given.sorted_indexes((a, b) => a < b)
+  var text = "", totals: List<Int> = [0]
+  for _done, at in sorted {
+    invariant totals.size == _done + 1
+      and are_joined(text, totals, sorted.map(index => given[index]))
+
+    text.add(given[at])
+    totals.push(text.size)
+  }
+
+  all = Names { text, byte_totals: Packed.of(totals) }
+  proof joined_names_read_back(all, sorted.map(index => given[index]))
+  ids = order.ranks_of(sorted)
+  prove every j in 0..given.size {
+    every i in 0..j { given[sorted[i]] < given[sorted[j]] }
+  }
+
+  prove every id in 0..given.size { ids[sorted[id]] == id }
+  (all, ids)
 }
 
-inline fn fold(a: u64, b: u64) -> u64 { (a *% b) ^ a.mul_high(b) }
-
-pub inline fn digest(name: [u8]) -> Digest {
-  words = if 8 <= name.size <= short_size { words_of(name) } else { [hash_of_other(name), 0, 0] }
-  Digest { words, size: name.size }
+pub spec fn Names.are_sorted(self) -> Bool {
+  @is_valid() and every j in 0..@size() {
+    every i in 0..j { @spelling(i) < @spelling(j) }
+  }
 }
 
-fn hash_of_other(name: [u8]) -> u64 {
-  if name.size < 8 { name.load_le64_padded() } else { xxh.xxh64(name) }
+// Whether these are all the names, and each has its id.
+pub spec fn Names.has_just(self, given: [Text], ids: [Int]) -> Bool {
+  @size() == given.size
+    and ids.size == given.size
+    and order.is_shuffle(ids)
+    and every at, name in given { @spelling(ids[at]) == name }
 }
 
-// The first, middle and last eight bytes, which may overlap.
-inline fn words_of(name: [u8]) -> [u64; 3] {
-  require 8 <= name.size <= short_size
+// The bytes of the name that has an id.
+pub spec fn Names.spelling(self, id: Int) -> [u8] {
+  opaque
 
-  last = name.size - 8
-  [name.load_le64(0), name.load_le64(last / 2), name.load_le64(last)]
+  start = @byte_totals.values().get(id) else return []
+  end = @byte_totals.values().get(id + 1) else return []
+  if start <= end <= @text.size { @text.bytes[start..end] } else { [] }
 }
 
-pub inline fn is_same(a: [u8], b: [u8]) -> Bool {
-  claim result == (a == b)
+pub inline fn Names.span(self, id: Size) -> Span {
+  (start, end) = @byte_totals.range(id)
+  Span { start, size: end - start }
+}
 
-  if a.size != b.size { return false }
-  if not (8 <= a.size <= short_size) { return a == b }
-  (ours, theirs) = (words_of(a), words_of(b))
-  (ours[0] ^ theirs[0]) | (ours[1] ^ theirs[1]) | (ours[2] ^ theirs[2]) == 0
+pub inline fn Names.at(self, span: Span) -> Str { @text[span.start..span.start + span.size] }
+
+pub inline fn Names.has_at(self, span: Span, name: Str) -> Bool {
+  street_names.is_same(name.bytes, @text.bytes[span.start..span.start + span.size])
+}
+
+pub fn Names.size(self) -> Int { @byte_totals.size - 1 }
+
+pub spec fn Names.is_valid(self) -> Bool {
+  order.are_totals(@byte_totals.values(), @size())
+    and every total in @byte_totals.values() { total <= @text.size and @text.is_boundary(total) }
+}
+
+// Whether the other methods can rely on these names, which may have come from a file.
+pub fn Names.is_sound(self) -> Bool {
+  claim if result { @are_sorted() }
+
+  if @byte_totals.checked_total(@size(), first_may_be_empty: true) != @text.size { return false }
+  for id in 0..@size() {
+    if not @text.is_boundary(@byte_totals.at(id)) { return false }
+  }
+
+  verdicts = ranges.map_ranges(@size(), (start, end) => @rise_within(start, end))
+  prove every id in 1..@size() {
+    if verdicts[ranges.range_with(@size(), id)] { @spelling(id - 1) < @spelling(id) }
+  }
+
+  proof if verdicts.all(do_rise => do_rise) { neighbours_settle_order(self, @size()) }
+  verdicts.all(do_rise => do_rise)
+}
+
+// Whether each name in the range comes after the one before it.
+fn Names.rise_within(self, start: Size, end: Size) -> Bool {
+  claim if result {
+    every id in max(start, 1)..end { @spelling(id - 1) < @spelling(id) }
+  }
+
+  for id in max(start, 1)..end {
+    if not (@at(@span(id - 1)) < @at(@span(id))) { return false }
+  }
+
+  true
 }

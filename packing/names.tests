@@ -1,15 +1,10 @@
-test "a change to any one byte of a name is noticed, and changes its hash" {
-  size = each(0..40)
-  name = "a".repeat(size)
-  expect is_same(name, "a".repeat(size)) and not is_same(name, name + "a")
+test "each name is stored once, in order" {
+  (streets, ids) = Names.of(["Mühlweg", "High Street"])
+  expect streets.text == "High StreetMühlweg" and ids == [1, 0]
+  expect Names.of(["Bray", "Ash"]).1 == [1, 0]
+}
 
-  var hashes = Set.of([StreetName { town: name, street: name }.hash()])
-  for at in 0..size {
-    changed = "{name[..at]}b{name[at + 1..]}"
-    expect not is_same(name, changed)
-    hashes.add(StreetName { town: changed, street: name }.hash())
-    hashes.add(StreetName { town: name, street: changed }.hash())
-  }
-
-  expect hashes.size == 2 * size + 1
+test "a name that's repeated across the start of a range doesn't rise" {
+  repeated = forged_names("abb", [1, 1, 1])
+  expect not repeated.rise_within(2, 3) and repeated.rise_within(0, 2)
 }

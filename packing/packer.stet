@@ -8,7 +8,7 @@ import ./directory { Directory, LongDigests }
 import ./listing
 import ./log { Entry, RowLog, logged_row_is_valid, units_in }
 import ./marks { Plan }
-import ./names { StreetName }
+import ./street_names { StreetName }
 import ./order
 import ./planner { Planner }
 import ./plots { Catalog, Plots, Unit, codes_of, vacant }

@@ -7,9 +7,10 @@
 part proofs/records
 
 import ./bits { Writer }
-import ./directory { Directory, LongDigests, Span }
+import ./directory { Directory, LongDigests }
 import ./marks { Plan, Spot }
-import ./names { StreetName }
+import ./names { Span }
+import ./street_names { StreetName }
 import ./offers { Offers, View }
 import ./runs { Runs }
 import ./shapes { Shapes }

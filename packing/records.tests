@@ -1,4 +1,4 @@
-import ./directory { Names }
+import ./names { Names }
 import ./plots { Catalog, Unit }
 import ./rows { Row }
 import ./samples { plan_of }

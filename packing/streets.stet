@@ -11,7 +11,7 @@ import ./bits { Packed, Shortcuts }
 import ./buckets { all_stored, bucket_of, cache_line_size, lookahead, prefetch }
 import ./directory { Directory }
 import ./marks { Plan }
-import ./names { StreetName }
+import ./street_names { StreetName }
 import ./order
 import ./ranges
 import ./records { Batch, Record, Stored }

@@ -3,7 +3,7 @@
 
 import ./group_rules { group_of, plain_of }
 import ./listing
-import ./names { StreetName }
+import ./street_names { StreetName }
 import ./numbers { Number }
 import ./streets { Streets }
 import ./suggestions { Suggestion }

@@ -9,7 +9,7 @@ import ./directory
 import ./group_rules { group_of, plain_of }
 import ./groups { Group, Typed }
 import ./lookups
-import ./names { StreetName }
+import ./street_names { StreetName }
 import ./numbers { Number }
 import ./plain_forms { plain_form }
 import ./streets { Streets, street_is_sound }

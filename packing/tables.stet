@@ -8,7 +8,7 @@ import ./buckets { all_stored }
 import ./directory { Directory, LongDigests }
 import ./listing
 import ./marks { Plan }
-import ./names { StreetName }
+import ./street_names { StreetName }
 import ./order
 import ./plots { Plots }
 import ./ranges

@@ -2,9 +2,10 @@
 
 part proofs/visits
 
-import ./directory { Directory, Names, are_in_order }
+import ./directory { Directory, are_in_order }
 import ./log { Entry, RowLog, id_in, rows_keep_addresses }
-import ./names { StreetName }
+import ./names { Names }
+import ./street_names { StreetName }
 import ./order
 import ./rows { Row }
 import ./sketch { Sketch, blank_has_nothing }
