@@ -6,36 +6,14 @@ import bytes { Bytes }
 import ./bits { Packed }
 import ./names { Names, Span }
 import ./ranges
-import ./street_names { Digest, StreetName }
+import ./street_names { StreetName }
 
-// A name with more bytes than this is too long to read again for each street that has it.
-const max_reread_size = 256
-
-// The digests of the names that are that long, by their ids.
-fn long_digests_of(all: Names) -> Map<Size, Digest> {
-  claim have_digests(all, result)
-
-  var found = Map<Size, Digest>()
-  for id in 0..all.size() {
-    if all.span(id).size > max_reread_size { found[id] = street_names.digest(all.at(all.span(id))) }
-  }
-
-  found
+pub type Directory {
+  pub readonly towns: Names,
+  pub readonly streets: Names,
+  town_ids: Packed,
+  street_ids: Packed,
 }
-
-spec fn have_digests(all: Names, known: Map<Size, Digest>) -> Bool {
-  every id, digest in known { digest == street_names.digest(all.spelling(id)) }
-}
-
-inline fn digest_of(all: Names, id: Size, known: Map<Size, Digest>) -> Digest {
-  claim if have_digests(all, known) { result == street_names.digest(all.spelling(id)) }
-
-  span = all.span(id)
-  if span.size > max_reread_size and known.get(id) is some(digest) { return digest }
-  street_names.digest(all.at(span))
-}
-
-pub type Directory { towns: Names, streets: Names, town_ids: Packed, street_ids: Packed }
 
 pub Directory is Bytes
 
@@ -83,7 +61,7 @@ pub spec fn are_in_order(
 pub fn Directory.size(self) -> Size { @town_ids.size }
 
 // Returns the id of a street's town, and that of its name.
-inline fn Directory.ids_of(self, id: Size) -> (Size, Size) {
+pub inline fn Directory.ids_of(self, id: Size) -> (Size, Size) {
   (@town_ids.at(id), @street_ids.at(id))
 }
 
@@ -104,35 +82,6 @@ pub inline fn Directory.name_of(self, id: Size) -> StreetName {
   claim @is_called(id, result)
 
   @name_at(@spans_of(id))
-}
-
-// What's worked out once, before all the streets' names are hashed.
-pub type LongDigests { towns: Map<Size, Digest>, streets: Map<Size, Digest> }
-
-pub spec fn LongDigests.are_for(self, directory: Directory) -> Bool {
-  opaque
-
-  directory.is_valid()
-    and have_digests(directory.towns, @towns)
-    and have_digests(directory.streets, @streets)
-}
-
-pub fn Directory.long_digests(self) -> LongDigests {
-  claim if @is_valid() { result.are_for(self) }
-
-  LongDigests { towns: long_digests_of(@towns), streets: long_digests_of(@streets) }
-}
-
-// Returns the hash of a street's name, in a time that doesn't grow with a long one's size.
-pub inline fn Directory.hash_of(self, id: Size, known: LongDigests) -> u64 {
-  claim if known.are_for(self) { @name_of(id) returns _ and result == @name_of(id).hash() }
-
-  (town, street) = @ids_of(id)
-  proof if known.are_for(self) { has_a_name(self, id) }
-  street_names.hash_of(
-    digest_of(@towns, town, known.towns),
-    digest_of(@streets, street, known.streets),
-  )
 }
 
 // How many streets are in the towns before this one.

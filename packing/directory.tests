@@ -27,10 +27,3 @@ test "names that are repeated or out of order aren't sound, though their ids ris
   expect not Directory { ..good, towns: bad }.is_sound()
   expect not Directory { ..good, streets: bad }.is_sound()
 }
-
-test "a street has its name's hash, on either side of the size that isn't read again" {
-  given = [0, 8, max_reread_size, max_reread_size + 1, 1000].map(size => "a".repeat(size))
-  (town, street) = (each(0..given.size), each(0..given.size))
-  directory = Directory.of(Names.of(given).0, Names.of(given).0, [town], [street])
-  expect directory.hash_of(0, directory.long_digests()) == directory.name_of(0).hash()
-}

@@ -4,7 +4,8 @@ part proofs/packer
 
 import ./bits { Packed }
 import ./buckets { all_stored }
-import ./directory { Directory, LongDigests }
+import ./directory { Directory }
+import ./hasher { Hasher }
 import ./listing
 import ./log { Entry, RowLog, logged_row_is_valid, units_in }
 import ./marks { Plan }
@@ -41,10 +42,10 @@ internal fn pack(take directory: Directory, take log: RowLog, take starts: List<
   _ = take counts
   shapes = Shapes.of(plots)
 
-  digests = directory.long_digests()
+  hasher = Hasher.of(directory)
   batches = ranges.map_ranges(
     count,
-    (start, end) => nation.plan(start, end, plot_ids, shapes, serial_totals, directory, digests),
+    (start, end) => nation.plan(start, end, plot_ids, shapes, serial_totals, hasher),
   )
   spec whole = nation
   proof batches_match_rows(nation, batches, plot_ids, shapes, serial_totals.values(), directory)
@@ -77,11 +78,10 @@ fn Nation.plan(
   plot_ids: [Size],
   shapes: Shapes,
   serial_totals: Packed,
-  directory: Directory,
-  digests: LongDigests,
+  hasher: Hasher,
 ) -> Batch {
   claim result.stored.size == max(end - start, 0)
-  claim not digests.are_for(directory) or every at, stored in result.stored {
+  claim every at, stored in result.stored {
     is_planned(
       stored,
       start + at,
@@ -89,7 +89,7 @@ fn Nation.plan(
       plot_ids,
       shapes,
       serial_totals.values(),
-      directory,
+      hasher.directory,
     )
   }
 
@@ -101,7 +101,7 @@ fn Nation.plan(
     renumber(plot_ids, edit row.stretches)
     planner.plan(row, shapes, edit plan)
     proof if plan.total > 0 { marks.sound_plan_is_in_range(plan, shapes.counts()) }
-    batch.push(plan, serial_totals.at(street), street, directory, digests)
+    batch.push(plan, serial_totals.at(street), street, hasher)
   }
 
   batch

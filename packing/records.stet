@@ -7,7 +7,8 @@
 part proofs/records
 
 import ./bits { Writer }
-import ./directory { Directory, LongDigests }
+import ./directory { Directory }
+import ./hasher { Hasher }
 import ./marks { Plan, Spot }
 import ./names { Span }
 import ./street_names { StreetName }
@@ -97,29 +98,22 @@ pub type Batch {
 
 pub fn Batch.new() -> Batch { Batch { bytes: [], entries: [], stored: proof_only([]) } }
 
-// Appends the record of the street that has this id in the directory.
-pub fn Batch.push(
-  edit self,
-  plan: Plan,
-  first_serial: Size,
-  id: Size,
-  directory: Directory,
-  digests: LongDigests,
-) {
+// Appends the record of the street that has this id in the hasher's directory.
+pub fn Batch.push(edit self, plan: Plan, first_serial: Size, id: Size, hasher: Hasher) {
   claim @stored.size == old @stored.size + 1 and @stored[..old @stored.size] == old @stored
   claim @stored.last() is some(added)
     and added.plan == plan
     and added.first_serial == first_serial
     and added.id == id
-    and (not (plan.is_in_range() and digests.are_for(directory)) or added.is_encoded(directory))
+    and (not plan.is_in_range() or added.is_encoded(hasher.directory))
 
   start = @bytes.size
-  spans = directory.spans_of(id)
-  hash = directory.hash_of(id, digests)
+  spans = hasher.directory.spans_of(id)
+  hash = hasher.hash_of(id)
   if narrow_header(plan, first_serial, spans, hash) is some(header) and words.fits(plan) {
     write_narrow(header, plan, edit @bytes)
     prove if plan.is_in_range() {
-      Stored { plan, first_serial, id, hash, bytes: @bytes[start..] }.is_narrow(directory)
+      Stored { plan, first_serial, id, hash, bytes: @bytes[start..] }.is_narrow(hasher.directory)
     }
   } else {
     write_wide(plan, first_serial, id, hash, edit @bytes)

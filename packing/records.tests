@@ -34,7 +34,7 @@ test "a street reads back from either side of each narrow field's limit" {
   towns = trial.names(:town_start, :town_size)
   directory = Directory.of(towns, trial.names(:street_start, :street_size), [1], [1])
   var batch = Batch.new(), again = Plan {}
-  batch.push(plan, trial.get(:first_serial), 0, directory, directory.long_digests())
+  batch.push(plan, trial.get(:first_serial), 0, Hasher.of(directory))
   bytes = batch.bytes + List.filled(padding, u8(0))
   record = Record.at(bytes, 0)
   expect record.is_wide() == is_past and record.size() == batch.bytes.size

@@ -5,7 +5,8 @@ part proofs/tables
 import bytes { Bytes }
 import ./bits { Packed, Writer }
 import ./buckets { all_stored }
-import ./directory { Directory, LongDigests }
+import ./directory { Directory }
+import ./hasher { Hasher }
 import ./listing
 import ./marks { Plan }
 import ./street_names { StreetName }
@@ -130,10 +131,10 @@ pub fn Tables.into_streets(take self) -> Streets? {
   if @streets.size != bits.padded_size(bit_count) { return none }
 
   shapes = Shapes.of(@plots)
-  digests = @directory.long_digests()
+  hasher = Hasher.of(@directory)
   var batches = List<Batch>()
   found =
-    ranges.map_ranges(@directory.size(), (start, end) => @read_batch(start, end, shapes, digests))
+    ranges.map_ranges(@directory.size(), (start, end) => @read_batch(start, end, shapes, hasher))
   spec all_found = found
   for _done, batch in take found {
     invariant batches.size == _done and every at in 0.._done { all_found[at] == batches[at] }
@@ -154,11 +155,12 @@ pub fn Tables.into_streets(take self) -> Streets? {
 }
 
 // Returns none unless every street in the range is sound.
-fn Tables.read_batch(self, start: Size, end: Size, shapes: Shapes, digests: LongDigests) -> Batch? {
-  spec is_ready = order.is_rising(@serial_totals.values()) and digests.are_for(@directory)
+fn Tables.read_batch(self, start: Size, end: Size, shapes: Shapes, hasher: Hasher) -> Batch? {
+  spec totals = @serial_totals.values()
 
-  claim if result is some(found) and start <= end and is_ready {
-    streets.has_streets(found, start, end, @directory, @serial_totals.values(), shapes.counts())
+  proved require order.is_rising(totals)
+  claim if result is some(found) and start <= end {
+    streets.has_streets(found, start, end, hasher.directory, totals, shapes.counts())
   }
 
   claim if result is some(found) {
@@ -167,17 +169,7 @@ fn Tables.read_batch(self, start: Size, end: Size, shapes: Shapes, digests: Long
 
   var plan = Plan {}, batch = Batch.new()
   for street in start..end {
-    invariant if is_ready {
-      streets.has_streets(
-        batch,
-        start,
-        street,
-        @directory,
-        @serial_totals.values(),
-        shapes.counts(),
-      )
-    }
-
+    invariant streets.has_streets(batch, start, street, hasher.directory, totals, shapes.counts())
     invariant batch.stored.size == street - start
 
     (first_bit, end_bit) = @bit_totals.range(street)
@@ -189,7 +181,7 @@ fn Tables.read_batch(self, start: Size, end: Size, shapes: Shapes, digests: Long
       runs.rows_agree(Runs.read(@streets, first_bit, total), plan, shapes.counts())
     }
 
-    batch.push(plan, first_serial, street, @directory, digests)
+    batch.push(plan, first_serial, street, hasher)
   }
 
   batch
