@@ -2,6 +2,7 @@
 
 part proofs/log
 
+import ./ids { id_in }
 import ./order
 import ./plots { UnitCode, lone_house, vacant }
 import ./rows { Row }
@@ -68,21 +69,7 @@ internal inline fn RowLog.kind_of(edit self, units: List<UnitCode>) -> Size {
   proved require units.size > 0 and order.is_rising(units)
   claim @extends(old self) and units_in(@kinds, result) == units
 
-  kind = id_in(edit @kinds, units)
-
-  kind
-}
-
-// Returns a key's position, adding it if it's new.
-pub inline fn id_in<K: Key + Copy + Owned>(edit set: Set<K>, key: read K) -> Size {
-  claim result < set.size and set.key_at(result) == key
-  claim set.size == old set.size or (set.size == old set.size + 1 and result == old set.size)
-  claim every at in 0..old set.size { set.key_at(at) == (old set).key_at(at) }
-
-  set.position(key) else {
-    set.add(key)
-    set.size - 1
-  }
+  id_in(edit @kinds, units)
 }
 
 // Returns where the row starts.

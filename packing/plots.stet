@@ -5,6 +5,7 @@ part proofs/catalog, proofs/plots
 
 import bytes { Bytes }
 import ./bits { Packed }
+import ./ids { id_in }
 import ./layouts { Door, Layouts }
 import ./numbers { LetterCode }
 import ./order
@@ -38,27 +39,23 @@ pub fn Unit.of(code: UnitCode) -> Unit {
 
 pub data Building { letter: LetterCode, layout: Size }
 
-// Collects the kinds of plot while a register is being built.
-pub type Catalog {
-  layout_ids: Map<List<Door>, Size>,
-  plot_ids: Map<List<Building>, Size>,
-  uses: List<Int>,
-}
-  claim are_numbered(@layout_ids) and are_layouts(doors_of(@layout_ids))
-  claim are_numbered(@plot_ids)
-    and every plot in keys_of(@plot_ids) { is_plot(plot, @layout_ids.size) }
+// Collects the kinds of plot while a register is being built. A draft is a plot whose id isn't
+// final.
+pub type Catalog { layouts: Set<List<Door>>, plots: Set<List<Building>>, uses: List<Int> }
+  claim are_layouts(@layouts.keys())
+  claim every plot in @plots.keys() { is_plot(plot, @layouts.size) }
 
 // The codes of each draft's units.
 pub spec fn Catalog.drafts(self) -> [List<Int>] {
-  claim result.size == @plot_ids.size
+  claim result.size == @plots.size
 
-  keys_of(@plot_ids).map(plot => units_of(plot, doors_of(@layout_ids)))
+  @plots.keys().map(plot => units_of(plot, @layouts.keys()))
 }
 
 pub fn Catalog.new() -> Catalog {
   claim result.drafts().size > lone_house and result.drafts()[vacant] == []
 
-  var catalog = Catalog { layout_ids: Map(), plot_ids: Map(), uses: [] }
+  var catalog = Catalog { layouts: Set(), plots: Set(), uses: [] }
   _ = catalog.add([])
   _ = catalog.add([front_door])
   catalog
@@ -68,31 +65,28 @@ pub fn Catalog.new() -> Catalog {
 // a draft id for it.
 internal fn Catalog.add(edit self, units: [Unit], use_count: Size = 1) -> Size {
   proved require order.is_rising(codes_of(units))
-  claim result <= old @plot_ids.size and @drafts().get(result) == codes_of(units)
+  claim result <= old @plots.size and @drafts().get(result) == codes_of(units)
   claim every id, draft in (old self).drafts() { @drafts().get(id) == draft }
 
-  buildings = split(units, edit @layout_ids)
-  draft_id = id_of(buildings, edit @plot_ids)
-  prove every plot in keys_of(old @plot_ids) {
-    units_of(plot, doors_of(@layout_ids)) == units_of(plot, doors_of(old @layout_ids))
+  buildings = split(units, edit @layouts)
+  draft_id = id_in(edit @plots, buildings)
+  prove every plot in (old @plots).keys() {
+    units_of(plot, @layouts.keys()) == units_of(plot, (old @layouts).keys())
   } by {
-    new_layouts_dont_count(plot, doors_of(old @layout_ids), doors_of(@layout_ids))
+    new_layouts_dont_count(plot, (old @layouts).keys(), @layouts.keys())
   }
 
-  @uses.grow_to(@plot_ids.size, 0)
+  @uses.grow_to(@plots.size, 0)
   @uses[draft_id] += use_count
   draft_id
 }
 
 // Returns the buildings that have these units, and adds any layout that's new.
-fn split(units: [Unit], edit layout_ids: Map<List<Door>, Size>) -> List<Building> {
+fn split(units: [Unit], edit known: Set<List<Door>>) -> List<Building> {
   proved require order.is_rising(codes_of(units))
-  proved require are_numbered(layout_ids) and are_layouts(doors_of(layout_ids))
-  claim are_numbered(layout_ids)
-    and are_layouts(doors_of(layout_ids))
-    and keeps_keys(layout_ids, old layout_ids)
-  claim is_plot(result, layout_ids.size)
-    and units_of(result, doors_of(layout_ids)) == codes_of(units)
+  proved require are_layouts(known.keys())
+  claim are_layouts(known.keys()) and keeps_keys(known, old known)
+  claim is_plot(result, known.size) and units_of(result, known.keys()) == codes_of(units)
 
   var buildings = List<Building>(), start = 0
   while start < units.size {
@@ -102,13 +96,10 @@ fn split(units: [Unit], edit layout_ids: Map<List<Door>, Size>) -> List<Building
 
     letter = units[start].letter
     doors = first_doors(units, start)
-    spec (earlier, added) = (doors_of(layout_ids), doors)
+    spec earlier = known.keys()
     start += doors.size
-    building = Building { letter, layout: id_of(doors, edit layout_ids) }
-    proof {
-      new_layouts_dont_count(buildings, earlier, doors_of(layout_ids))
-    }
-
+    building = Building { letter, layout: id_in(edit known, doors) }
+    proof new_layouts_dont_count(buildings, earlier, known.keys())
     buildings.push(building)
   }
 
@@ -128,28 +119,21 @@ inline fn first_doors(units: [Unit], start: Size) -> List<Door> {
   units[start..end].map(unit => unit.door)
 }
 
-// Returns a key's id, which is its position, adding it if it's new.
-inline fn id_of<K: Key + Copy + Owned>(take key: K, edit ids: Map<K, Size>) -> Size {
-  proved require are_numbered(ids)
-  claim are_numbered(ids) and result <= old ids.size and keys_of(ids).get(result) == key
-  claim keys_of(ids) == keys_of(old ids) or keys_of(ids) == keys_of(old ids) + [key]
-
-  ids.get_or_insert(key, ids.size)
-}
-
 // Returns the plots, and the final id for each draft id. Of the other plots, the commonest get the
 // lowest ids, since a street's ids are all as wide as its highest.
-internal fn Catalog.finish(self) -> (Plots, List<Size>) {
+internal fn Catalog.finish(take self) -> (Plots, List<Size>) {
   proved require @drafts().size > lone_house and @drafts()[vacant] == []
   claim result.0.is_valid() and result.1.size == @drafts().size
   claim every draft_id, id in result.1 {
     id < result.0.size() and result.0.expanded(id) == @drafts()[draft_id]
   }
 
-  drafts = @plot_ids.keys()
+  // The keys are moved, since a register may have very many kinds of plot to copy.
+  (drafts, all_doors) = ((take @plots).into_list(), (take @layouts).into_list())
+  prove drafts == (old @plots).keys() and all_doors == (old @layouts).keys()
   by_use = commonest_first(@uses, drafts.size)
   final_ids = order.ranks_of(by_use)
-  plots = Plots.of(by_use.map(draft_id => drafts[draft_id]), @layout_ids.keys())
+  plots = Plots.of(by_use.map(draft_id => drafts[draft_id]), all_doors)
   (plots, final_ids)
 }
 

@@ -18,7 +18,7 @@ test "buildings with different letters share a layout" {
   var catalog = Catalog.new()
   _ = catalog.add([Unit { letter: 1, door: 28 }, Unit { letter: 2, door: 28 }])
   _ = catalog.add([Unit { letter: 0, door: 28 }])
-  expect catalog.layout_ids.keys() == [[0], [28]]
+  expect catalog.layouts.keys() == [[0], [28]]
 }
 
 // There are 16 units, and a bit of each mask says whether a plot has one.

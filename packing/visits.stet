@@ -3,7 +3,8 @@
 part proofs/visits
 
 import ./directory { Directory, are_in_order }
-import ./log { Entry, RowLog, id_in, rows_keep_addresses }
+import ./ids { id_in }
+import ./log { Entry, RowLog, rows_keep_addresses }
 import ./names { Names }
 import ./street_names { StreetName }
 import ./order

@@ -1,19 +1,7 @@
 part of plots
 
-spec fn keys_of<K: Key + Copy>(ids: Map<K, Size>) -> [K] {
-  claim result.size == ids.size
-
-  ids.entry_list().map(entry => entry.key)
-}
-
-spec fn doors_of(ids: Map<List<Door>, Size>) -> [List<Door>] { keys_of(ids) }
-
-spec fn are_numbered<K: Key + Copy>(ids: Map<K, Size>) -> Bool {
-  every at, entry in ids.entry_list() { entry.value == at }
-}
-
-spec fn keeps_keys(ids: Map<List<Door>, Size>, earlier: Map<List<Door>, Size>) -> Bool {
-  earlier.size <= ids.size and keys_of(ids)[..earlier.size] == keys_of(earlier)
+spec fn keeps_keys(known: Set<List<Door>>, earlier: Set<List<Door>>) -> Bool {
+  earlier.size <= known.size and known.keys()[..earlier.size] == earlier.keys()
 }
 
 spec fn are_layouts(all_doors: [List<Int>]) -> Bool {
