@@ -1,4 +1,7 @@
 // The form in which names and typed text are compared, with no case, accents or punctuation.
+//
+// It's made in two stages. `simplify` turns each character into none, one or a few simpler ones,
+// and a Joiner then makes words of those. NOTES.md has the rules.
 
 import unicode
 import ./disguises { has_disguise, undisguised }
@@ -12,34 +15,20 @@ pub type PlainForm {
 }
 
 pub fn plain_form(text: Str) -> PlainForm {
-  var draft = Draft {}
-  draft.form.chars.reserve(text.size)
+  var joiner = Joiner {}
+  joiner.form.chars.reserve(text.size)
   for (at, char) in unicode.char_indices(text) {
-    if known_letters.get(Int(char)) is some(some(letters)) {
-      for letter in letters { draft.add(letter) }
-    } else {
-      each_letter(text[at..], letter => draft.add(letter))
+    known = look_up(char) else {
+      // This character may have a mark, which NFD has to sort among those that follow. So all the
+      // rest is simplified in one piece. What came before left no marks, and so can't be affected.
+      simplify(text[at..], simple => joiner.add(simple))
       break
     }
+
+    for simple in known { joiner.add(simple) }
   }
 
-  draft.form
-}
-
-// Folding case and NFD are slow, so they're done when the package is built for each character up to
-// the end of Unicode's general punctuation. That covers Latin, Greek and Cyrillic with any accents.
-const known_letters: List<List<Char>?> = List.filled_by(0x2070, letters_of)
-
-// Returns none if they include a mark, which NFD may have to sort among its neighbours.
-fn letters_of(code: Int) -> List<Char>? {
-  char = try Char.of(u32(code))
-  var letters = List<Char>()
-  each_letter("{char}", letter => letters.push(letter))
-  if letters.any(is_mark) { none } else { letters }
-}
-
-fn is_mark(char: Char) -> Bool {
-  unicode.category(char) is :nonspacing_mark | :spacing_mark | :enclosing_mark
+  joiner.form
 }
 
 // The characters that it would have if each of the text's apostrophes were a space. Returns none if
@@ -61,7 +50,7 @@ pub fn PlainForm.spaced(self) -> List<Char>? {
 
 // Gives the text without its disguises, case and accents. Each apostrophe is given as ', and
 // whatever splits words as a space.
-inline fn each_letter(text: Str, put: fn(Char)) {
+inline fn simplify(text: Str, put: fn(Char)) {
   folded = if has_disguise(text) {
     unicode.fold_full(undisguised(text))
   } else {
@@ -79,28 +68,48 @@ inline fn each_letter(text: Str, put: fn(Char)) {
       'ł' => put('l')
       'đ' => put('d')
       'ı' => put('i')
-      'æ' => for letter in "ae".chars { put(letter) }
-      'œ' => for letter in "oe".chars { put(letter) }
+      'æ' => for simple in "ae".chars { put(simple) }
+      'œ' => for simple in "oe".chars { put(simple) }
       else => put(if char.is_space() { ' ' } else { char })
     }
   }
 }
 
-// `gap` is what has come since the last letter. It only counts if another letter follows.
-type Draft { form: PlainForm = PlainForm {}, gap: Gap = :nothing }
-type Gap = nothing | apostrophe | space
+// Folding case and NFD are slow, so each character up to the end of Unicode's general punctuation
+// is simplified when the package is built. That covers Latin, Greek and Cyrillic with any accents.
+const simplified_by_code: List<List<Char>?> = List.filled_by(0x2070, simplify_alone)
 
-inline fn Draft.add(edit self, letter: Char) {
-  match letter {
-    ' ' => @gap = :space
-    '\'' => if @gap is :nothing { @gap = :apostrophe }
+// Returns what `simplify` makes of a character, or none if the table doesn't say.
+inline fn look_up(char: Char) -> read List<Char>? { try simplified_by_code.get(Int(char)) }
+
+// Returns none if that leaves a mark, whose place depends on the marks beside it.
+fn simplify_alone(code: Int) -> List<Char>? {
+  char = try Char.of(u32(code))
+  var simplified = List<Char>()
+  simplify("{char}", simple => simplified.push(simple))
+  if simplified.any(is_mark) { none } else { simplified }
+}
+
+fn is_mark(char: Char) -> Bool {
+  unicode.category(char) is :nonspacing_mark | :spacing_mark | :enclosing_mark
+}
+
+// Makes words of simplified characters. `pending` is what has come since the last character of a
+// word. It only counts if another follows.
+type Joiner { form: PlainForm = PlainForm {}, pending: Separator = :nothing }
+type Separator = nothing | apostrophe | space
+
+inline fn Joiner.add(edit self, simple: Char) {
+  match simple {
+    ' ' => @pending = :space
+    '\'' => if @pending is :nothing { @pending = :apostrophe }
     else => {
-      if @gap is not :nothing and not @form.chars.is_empty() {
-        if @gap is :space { @form.chars.push(' ') } else { @form.joins.push(@form.chars.size) }
+      if @pending is not :nothing and not @form.chars.is_empty() {
+        if @pending is :space { @form.chars.push(' ') } else { @form.joins.push(@form.chars.size) }
       }
 
-      @gap = :nothing
-      @form.chars.push(letter)
+      @pending = :nothing
+      @form.chars.push(simple)
     }
   }
 }
