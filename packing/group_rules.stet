@@ -2,13 +2,9 @@
 // None of this is compiled.
 
 import ./groups { Group }
-import ./plain_forms { PlainForm, plain_form }
+import ./plain_forms { plain_form }
 
 // The rules share the making of plain forms with the code, so that's only tested.
-pub spec fn is_form_of(form: PlainForm, text: Str) -> Bool {
-  plain_form(text) returns _ and identical(form, plain_form(text))
-}
-
 pub spec fn plain_of(text: Str) -> [Char] {
   opaque
 

@@ -30,13 +30,23 @@ pub fn Typed.of(text: Str) -> Typed {
   Typed { text, plain, words: words_of(plain).map(word => word.list()) }
 }
 
-// Returns the first group that fits a name, whose plain form is `form`.
-pub fn Typed.group_of(self, name: Str, form: PlainForm) -> Group? {
-  claim if rules.is_form_of(form, name) { result == rules.group_of(name, @text) }
+// The first group that fits a name, and how many characters the name's plain form has.
+pub data Fit { group: Group, plain_size: Size }
 
+// Returns none if no group fits the name.
+pub fn Typed.fit_of(self, name: Str) -> Fit? {
+  claim result?.group == rules.group_of(name, @text)
+  claim if result is some(fit) { fit.plain_size == rules.plain_of(name).size }
+
+  form = plain_form(name)
+  group = if name == @text { Group.exact } else { try @group_of(form) }
+  Fit { group, plain_size: form.chars.size }
+}
+
+// Returns the first group that fits by the plain form alone, which is any but `:exact`.
+inline fn Typed.group_of(self, form: PlainForm) -> Group? {
   plain = form.chars
   may_slip = @plain.size >= min_size_for_slips
-  if name == @text { return :exact }
   if plain == @plain { return :same_plain_form }
   if plain.starts_with(@plain) { return :start }
   if may_slip and is_one_slip(plain, @plain) { return :slip }

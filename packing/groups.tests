@@ -2,9 +2,7 @@ import ../tests/models/group_model
 import ./texts { all_texts }
 
 // The group's number, or 0 if the name isn't suggested.
-fn number_for(name: Str, typed: Str) -> Int {
-  Typed.of(typed).group_of(name, plain_form(name))?.number else 0
-}
+fn number_for(name: Str, typed: Str) -> Int { Typed.of(typed).fit_of(name)?.group.number else 0 }
 
 test number_for {
   "Mill Lane", "Mill Lane"   => 1

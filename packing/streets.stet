@@ -99,6 +99,11 @@ pub inline fn Streets.address_count(self) -> Size {
   @serial_totals.at(@directory.size())
 }
 
+// How many addresses the streets in first..end have.
+pub inline fn Streets.addresses_in(self, first: Size, end: Size) -> Size {
+  @serial_totals.at(end) - @serial_totals.at(first)
+}
+
 // Whether this is the record of the street that has an id.
 pub spec fn Streets.has_record(self, id: Int, record: Record) -> Bool {
   0 <= id < @stored.size and record.reads_as(@stored[id], @directory, @shapes.counts())

@@ -7,18 +7,17 @@ part proofs/suggestions
 
 import ./directory
 import ./group_rules { group_of, plain_of }
-import ./groups { Group, Typed }
+import ./groups { Fit, Group, Typed }
 import ./lookups
 import ./street_names { StreetName }
 import ./numbers { Number }
-import ./plain_forms { plain_form }
 import ./streets { Streets, street_is_sound }
 import ./suggestion_rules { Query, addresses_in_town }
 
 pub data Suggestion { name: Str, group: Group }
 
 // A name that fits, with all that decides its place in the order.
-data Candidate { name: Str, group: Group, has_house: Bool, plain_size: Size, address_count: Size }
+data Candidate { name: Str, fit: Fit, has_house: Bool, address_count: Size }
 
 pub fn towns(streets: Streets, text: Str, count: Size) -> List<Suggestion> {
   from streets
@@ -42,18 +41,9 @@ pub fn towns(streets: Streets, text: Str, count: Size) -> List<Suggestion> {
     name = streets.directory.name_of(first).town
     end = streets.directory.end_of_town(name)
     proof town_is_range(query, name, first, end)
-    plain = plain_form(name)
-    if typed.group_of(name, plain) is some(group) {
-      // This step keeps the search short, as the one for streets does.
-      prove group_of(name, text) == group and plain.chars.size == plain_of(name).size
-      address_count = streets.serial_totals.at(end) - streets.serial_totals.at(first)
-      candidates.push(Candidate {
-        name,
-        group,
-        has_house: false,
-        plain_size: plain.chars.size,
-        address_count,
-      })
+    if typed.fit_of(name) is some(fit) {
+      address_count = streets.addresses_in(first, end)
+      candidates.push(Candidate { name, fit, has_house: false, address_count })
     }
 
     first = end
@@ -99,20 +89,13 @@ pub fn streets_in(
       cover(candidates, streets.directory.name_of(done).street, text)
     }
 
-    name = streets.directory.name_of(id)
+    name = streets.directory.name_of(id).street
     proof street_is_in_town(query, town, id)
-    plain = plain_form(name.street)
-    group = typed.group_of(name.street, plain) else continue
-
-    // Without this step, the proof takes too long a search for an importer to repeat.
-    prove group_of(name.street, text) == group and plain.chars.size == plain_of(name.street).size
-    candidates.push(Candidate {
-      name: name.street,
-      group,
-      has_house: house is some(number) and lookups.has_house(streets, id, number),
-      plain_size: plain.chars.size,
-      address_count: streets.serial_totals.at(id + 1) - streets.serial_totals.at(id),
-    })
+    if typed.fit_of(name) is some(fit) {
+      has_house = house is some(number) and lookups.has_house(streets, id, number)
+      address_count = streets.addresses_in(id, id + 1)
+      candidates.push(Candidate { name, fit, has_house, address_count })
+    }
   }
 
   proof directory.towns_rise(streets.directory)
@@ -141,9 +124,9 @@ fn best(candidates: [Candidate], count: Size) -> List<Suggestion> {
   found
 }
 
-inline fn Candidate.suggestion(self) -> Suggestion { Suggestion { name: @name, group: @group } }
+inline fn Candidate.suggestion(self) -> Suggestion { Suggestion { name: @name, group: @fit.group } }
 
 inline fn Candidate.rank(self) -> (Int, Bool, Int, Int, Str) {
-  size = if @group is :shortened { @plain_size } else { 0 }
-  (@group.number, not @has_house, size, -@address_count, @name)
+  size = if @fit.group is :shortened { @fit.plain_size } else { 0 }
+  (@fit.group.number, not @has_house, size, -@address_count, @name)
 }

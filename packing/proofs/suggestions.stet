@@ -5,9 +5,9 @@ spec fn Candidate.is_right(self, query: Query) -> Bool {
   opaque
 
   query.has(@name)
-    and group_of(@name, query.typed) == @group
+    and group_of(@name, query.typed) == @fit.group
     and @has_house == query.has_house(@name)
-    and @plain_size == plain_of(@name).size
+    and @fit.plain_size == plain_of(@name).size
     and @address_count == query.address_count(@name)
 }
 
