@@ -11,7 +11,7 @@ import ./order
 pub const max_width = 56
 
 // Eight zeros follow the last whole byte of fields, so that the load never runs off the end.
-const padding = 8
+pub const padding = 8
 
 pub type Width = Int where 0 <= it <= max_width
 

@@ -7,7 +7,12 @@ import ./order
 import ./records { Batch, Stored }
 
 pub const cache_line_size = 64
-const usual_bucket_size = 6 * cache_line_size
+const usual_bucket_lines = 6
+const usual_bucket_size = usual_bucket_lines * cache_line_size
+
+// How many cache lines a lookup fetches at once. Buckets vary in size, and may start in the middle
+// of a line, so it takes half as many again as the usual bucket to cover most of them.
+pub const prefetched_lines = usual_bucket_lines * 3 / 2
 
 // How many streets ahead a pass over all of them starts to fetch a record.
 pub const lookahead = 12

@@ -1,8 +1,6 @@
 // Most layouts are a grid: floors that are evenly spaced, each with the same run of doors, and at
 // most one door missing. A grid finds a door by two divisions, with no search.
 
-part proofs/grids
-
 import ./layouts { Door }
 import ./order
 

@@ -39,6 +39,8 @@ internal fn pack(take directory: Directory, take log: RowLog, take starts: List<
   serial_totals = Packed.totals_of(counts.flat_map(census => census.street_sizes))
   (plots, plot_ids) = catalog(nation.log, counts)
   proof censuses_cover_nation(nation, counts, plots, plot_ids)
+
+  // Each `_ = take` frees a large value before the next is made, which lowers the peak of memory.
   _ = take counts
   shapes = Shapes.of(plots)
 

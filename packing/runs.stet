@@ -27,13 +27,21 @@ import ./tallies { count_all, count_before, position_with, units_on }
 const width_bits = 6
 const header_fields = 5
 
+// A position's width has to hold the size of both sides together, which may be 2^32.
+const max_position_width = bits.width_of(2 * sides.max_side_size)
+
+// No real street comes near these. They only show the prover that three columns of the widest
+// fields still end at a bit whose number fits in a Size, which goes up to 2^56.
+const max_first_bit = 1 << 54
+const max_spot_count = 1 << 48
+
 type Widths { position: Width, plot: Width, total: Width }
 
 // A view of a street's runs, or of its exceptions.
 type Spots { positions: Column, plots: Column, totals: Column }
 
 inline fn Spots.read(bytes: [u8], first_bit: Size, size: Size, widths: Widths) -> Spots {
-  proved require first_bit <= 1 << 54 and size <= 1 << 48
+  proved require first_bit <= max_first_bit and size <= max_spot_count
   claim never panics
   claim result.totals.first_bit + result.totals.size * result.totals.width
     <= first_bit + 3 * bits.max_width * size
@@ -136,9 +144,9 @@ spec fn Spots.has_at(self, at: Int, mark: Mark) -> Bool {
 pub spec fn has_header(bytes: [u8], first_bit: Int) -> Bool {
   width = low_bits.number_at(bytes, first_bit, width_bits)
   fields = bits.fields_at(bytes, first_bit + 2 * width_bits, width, header_fields)
-  width <= 33
+  width <= max_position_width
     and low_bits.number_at(bytes, first_bit + width_bits, width_bits) <= bits.max_width
-    and (first_bit + 2 * width_bits + header_fields * width) / 8 + 8 <= bytes.size
+    and (first_bit + 2 * width_bits + header_fields * width) / 8 + bits.padding <= bytes.size
     and max(fields[0], fields[1]) <= sides.max_side_size
 }
 
@@ -156,7 +164,7 @@ internal inline fn Runs.read(bytes: [u8], first_bit: Size, total: Size) -> Runs 
 
   width = widths.position
   header = Column { bytes, first_bit: first_bit + 2 * width_bits, width, size: header_fields }
-  proof bits.fields_fit(bytes, header.first_bit, width, header_fields, 33)
+  proof bits.fields_fit(bytes, header.first_bit, width, header_fields, max_position_width)
   runs = Spots.read(bytes, header.end_bit(), header.at(2), widths)
   exceptions = Spots.read(bytes, runs.totals.end_bit(), header.at(3), widths)
   gaps = Column { bytes, first_bit: exceptions.totals.end_bit(), width, size: header.at(4) }

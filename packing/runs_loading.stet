@@ -27,13 +27,13 @@ pub fn read_plan(
 
 fn has_sound_header(bytes: [u8], first_bit: Size, end_bit: Size) -> Bool {
   claim if result {
-    has_header(bytes, first_bit) and end_bit / 8 + 8 <= bytes.size
+    has_header(bytes, first_bit) and end_bit / 8 + bits.padding <= bytes.size
   }
 
   fields_bit = first_bit + 2 * width_bits
   if fields_bit > end_bit or bits.padded_size(end_bit) > bytes.size { return false }
   width = bits.field(bytes, first_bit, width_bits)
-  if width > bits.width_of(2 * sides.max_side_size) { return false }
+  if width > max_position_width { return false }
   if bits.field(bytes, first_bit + width_bits, width_bits) > bits.max_width { return false }
 
   header = Column { bytes, first_bit: fields_bit, width, size: header_fields }

@@ -251,8 +251,5 @@ inline fn apartments_in(grid: Grid) -> List<Number> {
 
   // The building's own address isn't an apartment.
   skipped = Int(grid.door_at(0) == 0)
-  found =
-    List.filled_by(grid.size - skipped, at => numbers.number_of(grid.door_at(at + skipped) - 1))
-
-  found
+  List.filled_by(grid.size - skipped, at => numbers.number_of(grid.door_at(at + skipped) - 1))
 }

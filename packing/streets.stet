@@ -8,7 +8,7 @@
 part proofs/streets
 
 import ./bits { Packed, Shortcuts }
-import ./buckets { all_stored, bucket_of, cache_line_size, lookahead, prefetch }
+import ./buckets { all_stored, bucket_of, cache_line_size, lookahead, prefetch, prefetched_lines }
 import ./directory { Directory }
 import ./marks { Plan }
 import ./street_names { StreetName }
@@ -16,8 +16,6 @@ import ./order
 import ./ranges
 import ./records { Batch, Record, Stored }
 import ./shapes { Shapes }
-
-const prefetched_lines = 9
 
 pub type Streets {
   pub readonly directory: Directory,

@@ -149,6 +149,7 @@ pub fn Tables.into_streets(take self) -> Streets? {
     prove batches[range].stored[id - ranges.cut(@directory.size(), range)] == stored
   }
 
+  // The saved bits are freed before the records are gathered, which lowers the peak of memory.
   _ = take @streets
   _ = take @bit_totals
   Streets.of(take @directory, shapes, take @serial_totals, batches)

@@ -78,7 +78,7 @@ proof fn spots_read_back(bytes: [u8], first_bit: Size, spots: [Mark], widths: Wi
   spec found = Spots.read(bytes, first_bit, spots.size, widths)
 
   require bits.has_sections(bytes, first_bit, spot_sections(spots, widths))
-  require end_bit / 8 + 8 <= bytes.size <= 1 << 48, spots.size <= 1 << 48
+  require end_bit / 8 + bits.padding <= bytes.size <= 1 << 48, spots.size <= max_spot_count
 
   claim Spots.read(bytes, first_bit, spots.size, widths) returns _
   claim found.is_readable()
@@ -108,7 +108,7 @@ proof fn columns_read_back(bytes: [u8], first_bit: Size, plan: Plan) {
   spec found = Runs.read(bytes, first_bit, plan.total)
 
   require has_widths(plan), bits.has_sections(bytes, first_bit, sections_of(plan))
-  require end_bit / 8 + 8 <= bytes.size <= 1 << 48
+  require end_bit / 8 + bits.padding <= bytes.size <= 1 << 48
 
   claim has_header(bytes, first_bit)
   claim found.runs.is_readable() and found.exceptions.is_readable() and found.gaps.is_readable()
@@ -249,7 +249,7 @@ pub proof fn reads_back(bytes: [u8], first_bit: Size, plan: Plan, counts: [Int])
   require has_widths(plan),
     bits.has_sections(bytes, first_bit, sections_of(plan)),
     plan.is_sound(counts)
-  require (first_bit + bits.bit_size(sections_of(plan))) / 8 + 8 <= bytes.size <= 1 << 48
+  require (first_bit + bits.bit_size(sections_of(plan))) / 8 + bits.padding <= bytes.size <= 1 << 48
 
   claim has_header(bytes, first_bit)
   claim found.sides == plan.sides and found.row() == plan.row() and found.is_sound(counts)

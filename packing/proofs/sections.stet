@@ -28,12 +28,6 @@ pub proof fn sections_are_kept(
   }
 }
 
-pub proof fn copy_has_bits(bytes: [u8], start: Int, part: [u8], bit_count: Int) {
-  require 0 <= start, 0 <= bit_count, (bit_count + 7) / 8 <= min(part.size, bytes.size - start)
-  require every i in 0..(bit_count + 7) / 8 { bytes[start + i] == part[i] }
-  claim has_bits(bytes, 8 * start, part, bit_count)
-}
-
 pub proof fn one_more_section(
   first: Writer,
   middle: Writer,
