@@ -15,11 +15,11 @@ import ./packing/layouts
 import ./packing/listing
 import ./packing/log { Entry }
 import ./packing/lookups
-import ./packing/street_names { StreetName }
 import ./packing/numbers
 import ./packing/offers
 import ./packing/plots { Unit }
 import ./packing/short_lists
+import ./packing/street_names { StreetName }
 import ./packing/streets { Streets }
 import ./packing/suggestion_rules { Query }
 import ./packing/suggestions

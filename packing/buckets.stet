@@ -72,12 +72,12 @@ pub fn measure(batches: [Batch], street_count: Size) -> Packed {
   var sizes = List.filled(min(byte_count / usual_bucket_size, street_count) + 1, 0)
   for _done, batch in batches {
     proof batch_is_stored(batches, _done)
-    for _at, entry in batch.entries {
+    for _at, summary in batch.summaries {
       invariant every bucket, size in sizes {
         size == bytes_in(all, all_stored(batches[.._done]).size + _at, bucket, sizes.size)
       }
 
-      sizes[bucket_of(entry.hash, sizes.size)] += entry.size
+      sizes[bucket_of(summary.hash, sizes.size)] += summary.size
     }
   }
 
@@ -105,17 +105,17 @@ internal fn choose_starts(batches: [Batch], bounds: Packed, serial_totals: Packe
     invariant leave_free(all, starts, bounds.values(), free)
 
     proof batch_is_stored(batches, _done)
-    for _at, entry in batch.entries {
+    for _at, summary in batch.summaries {
       invariant starts.size == all_stored(batches[.._done]).size + _at
         and free.size == bounds.size - 1
 
       (first, end) = serial_totals.range(starts.size)
-      is_dense = i128(end - first) * byte_count > i128(address_count) * entry.size
+      is_dense = i128(end - first) * byte_count > i128(address_count) * summary.size
       spec (earlier_starts, earlier_free) = (starts, free)
-      edit room = free[bucket_of(entry.hash, free.size)]
-      starts.push(if is_dense { room.0 } else { room.1 - entry.size })
-      room.0 += entry.size * Int(is_dense)
-      room.1 -= entry.size * Int(not is_dense)
+      edit room = free[bucket_of(summary.hash, free.size)]
+      starts.push(if is_dense { room.0 } else { room.1 - summary.size })
+      room.0 += summary.size * Int(is_dense)
+      room.1 -= summary.size * Int(not is_dense)
       proof one_more_is_placed(
         all,
         earlier_starts,
@@ -145,7 +145,7 @@ internal fn gather(batches: [Batch], starts: Packed, bounds: Packed) -> List<u8>
 
     proof batch_is_stored(batches, _done)
     var at = 0
-    for _index, entry in batch.entries {
+    for _index, summary in batch.summaries {
       invariant street == all_stored(batches[.._done]).size + _index
         and has_records(bytes, all, starts.values(), street)
       invariant at == batch.stored[.._index].flat_map(record => record.bytes).size
@@ -153,13 +153,13 @@ internal fn gather(batches: [Batch], starts: Packed, bounds: Packed) -> List<u8>
       if street + lookahead < starts.size { prefetch(bytes, starts.at(street + lookahead), 2) }
       start = starts.at(street)
       spec earlier = bytes
-      bytes[start..start + entry.size].copy_from(batch.bytes[at..at + entry.size])
+      bytes[start..start + summary.size].copy_from(batch.bytes[at..at + summary.size])
       proof {
         prove all[street] == batch.stored[_index]
         one_more_is_copied(earlier, bytes, all, starts.values(), bounds.values(), street)
       }
 
-      at += entry.size
+      at += summary.size
       street += 1
     }
   }

@@ -5,7 +5,7 @@ part proofs/directory
 import bytes { Bytes }
 import ./bits { Packed }
 import ./names { Names, Span }
-import ./ranges
+import ./shares
 import ./street_names { StreetName }
 
 pub type Directory {
@@ -153,15 +153,15 @@ pub fn Directory.is_sound(self) -> Bool {
   if not @towns.is_sound() or not @streets.is_sound() { return false }
   if @street_ids.size != @size() { return false }
 
-  verdicts = ranges.map_ranges(@size(), (start, end) => @is_sound_within(start, end))
+  verdicts = shares.map_shares(@size(), (start, end) => @is_sound_within(start, end))
   prove every id in 0..@size() {
-    if verdicts[ranges.range_with(@size(), id)] { @is_valid_at(id) }
+    if verdicts[shares.share_with(@size(), id)] { @is_valid_at(id) }
   }
 
   verdicts.all(is_sound => is_sound)
 }
 
-// This starts with the street before the range, so that ranges are in order too. The names are
+// This starts with the street before the share, so that shares are in order too. The names are
 // sorted, so it compares their ids, and doesn't read a long name again for each street that has it.
 fn Directory.is_sound_within(self, start: Size, end: Size) -> Bool {
   claim if result and @towns.are_sorted() and @streets.are_sorted() {

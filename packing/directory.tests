@@ -7,7 +7,7 @@ test "a street's name is read by its ids" {
   expect directory.name_of(2) == StreetName { town: "Bray", street: "High Street" }
 }
 
-test "a street that's repeated across the start of a range isn't sound" {
+test "a street that's repeated across the start of a share isn't sound" {
   directory = Directory.of(Names.of([""]).0, Names.of(["a", "b"]).0, [0, 0, 0], [0, 0, 1])
   expect not directory.is_sound_within(1, 3) and directory.is_sound_within(2, 3)
 }

@@ -7,10 +7,10 @@
 
 import ./listing
 import ./log { Entry }
-import ./street_names { StreetName }
 import ./packer
 import ./plots { UnitCode }
 import ./sketch { Sketch, blank_has_nothing }
+import ./street_names { StreetName }
 import ./streets { Streets }
 import ./visits { Visits, visits_keep_addresses }
 

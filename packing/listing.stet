@@ -1,17 +1,17 @@
 // What a register's answers are proved against: its streets as if every run were expanded, with the
 // addresses counted one plot at a time. None of this is compiled.
 
-import ./street_names { StreetName }
-import ./numbers { Number }
-import ./offers { View }
-import ./order
-import ./streets { Streets, street_is_sound }
-import ./tallies { count_before, position_with }
 import ./directory
 import ./layouts
 import ./marks { Plan }
+import ./numbers { Number }
+import ./offers { View }
+import ./order
 import ./plots { Plots, Unit }
 import ./shapes
+import ./street_names { StreetName }
+import ./streets { Streets, street_is_sound }
+import ./tallies { count_before, position_with }
 
 // The codes of the units at a number in a street, in order.
 pub spec fn units_at(streets: Streets, name: StreetName, number: u32) -> [Int] {

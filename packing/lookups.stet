@@ -7,12 +7,12 @@
 import ./directory
 import ./layouts
 import ./listing
-import ./street_names { StreetName }
 import ./numbers { Number }
 import ./offers { Offers, View, comes_before }
 import ./order
 import ./plots { Unit }
 import ./shapes
+import ./street_names { StreetName }
 import ./streets { Streets, street_is_sound }
 
 pub inline fn serial_of(streets: Streets, name: StreetName, digits: u32, unit: Unit) -> Size? {

@@ -21,7 +21,7 @@ pub data Plan { sides: Sides = Sides { even: 0, odd: 0 }, total: Size = 0, marks
 // A position, the plot that's there, and how many of the street's addresses come before it.
 pub data Spot { position: Size, plot: Size, before: Int }
 
-// Whether a plain street has this plot here, after this many addresses.
+// Whether an expanded street has this plot here, after this many addresses.
 pub spec fn Spot.is_in(self, row: [Int], counts: [Int]) -> Bool {
   @position < row.size
     and @plot == row[@position]
@@ -38,7 +38,7 @@ pub spec fn Mark.covers(self, position: Int) -> Bool {
   @position == position or (@kind is :run and @position < position)
 }
 
-// The plain street that some marks stand for.
+// The expanded street that some marks stand for.
 pub spec fn expand(marks: [Mark], size: Int) -> [Int] {
   opaque
 
@@ -52,7 +52,8 @@ pub spec fn Mark.is_before(self, other: Mark) -> Bool {
   @position < other.position or (@position == other.position and Int(@kind) < Int(other.kind))
 }
 
-// Whether the marks are in order, and each has the running total that the plain street has there.
+// Whether the marks are in order, and each has the running total that the expanded street has
+// there.
 pub spec fn are_tallied(marks: [Mark], row: [Int], counts: [Int]) -> Bool {
   (every j in 0..marks.size {
     every i in 0..j { marks[i].is_before(marks[j]) }

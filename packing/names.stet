@@ -6,7 +6,7 @@ part proofs/names
 import bytes { Bytes }
 import ./bits { Packed }
 import ./order
-import ./ranges
+import ./shares
 import ./street_names
 
 // Where a name is in the text of all the towns, or of all the streets.
@@ -96,16 +96,16 @@ pub fn Names.is_sound(self) -> Bool {
     if not @text.is_boundary(@byte_totals.at(id)) { return false }
   }
 
-  verdicts = ranges.map_ranges(@size(), (start, end) => @rise_within(start, end))
+  verdicts = shares.map_shares(@size(), (start, end) => @rise_within(start, end))
   prove every id in 1..@size() {
-    if verdicts[ranges.range_with(@size(), id)] { @spelling(id - 1) < @spelling(id) }
+    if verdicts[shares.share_with(@size(), id)] { @spelling(id - 1) < @spelling(id) }
   }
 
   proof if verdicts.all(do_rise => do_rise) { neighbours_settle_order(self, @size()) }
   verdicts.all(do_rise => do_rise)
 }
 
-// Whether each name in the range comes after the one before it.
+// Whether each name in the share comes after the one before it.
 fn Names.rise_within(self, start: Size, end: Size) -> Bool {
   claim if result {
     every id in max(start, 1)..end { @spelling(id - 1) < @spelling(id) }

@@ -43,7 +43,7 @@ spec fn place_in_alphabet(number: Number) -> Int {
   if number.letter is some(letter) { Int(letter) - Int('A') + 1 } else { 0 }
 }
 
-// A plain street, as it's seen from a typed number.
+// An expanded street, as it's seen from a typed number.
 pub spec data View { typed: Number, sides: Sides, row: List<Int>, shapes: Shapes }
 
 // Whether the house is real, and is on the typed number's side.

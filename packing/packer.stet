@@ -9,14 +9,14 @@ import ./hasher { Hasher }
 import ./listing
 import ./log { Entry, RowLog, logged_row_is_valid, units_in }
 import ./marks { Plan }
-import ./street_names { StreetName }
 import ./order
 import ./planner { Planner }
 import ./plots { Catalog, Plots, Unit, codes_of, vacant }
-import ./ranges
 import ./records { Batch, Stored }
 import ./rows { Row, Stretch, stretch_is_unrolled, unrolled }
 import ./shapes { Shapes }
+import ./shares
+import ./street_names { StreetName }
 import ./streets { Streets, batches_have_all, is_street }
 import ./tallies
 
@@ -35,7 +35,7 @@ internal fn pack(take directory: Directory, take log: RowLog, take starts: List<
 
   count = starts.size
   nation = Nation { log, starts }
-  counts = ranges.map_ranges(count, (start, end) => Census.of(nation, start, end))
+  counts = shares.map_shares(count, (start, end) => Census.of(nation, start, end))
   serial_totals = Packed.totals_of(counts.flat_map(census => census.street_sizes))
   (plots, plot_ids) = catalog(nation.log, counts)
   proof censuses_cover_nation(nation, counts, plots, plot_ids)
@@ -45,7 +45,7 @@ internal fn pack(take directory: Directory, take log: RowLog, take starts: List<
   shapes = Shapes.of(plots)
 
   hasher = Hasher.of(directory)
-  batches = ranges.map_ranges(
+  batches = shares.map_shares(
     count,
     (start, end) => nation.plan(start, end, plot_ids, shapes, serial_totals, hasher),
   )
@@ -134,7 +134,7 @@ inline fn Uses.add(edit self, kind: Size, count: Size) {
   @counts[kind] += count
 }
 
-// What a range of streets has in it.
+// What a share of streets has in it.
 type Census {
   kinds: List<Size>,  // In order of their first use.
   use_counts: List<Size>,

@@ -14,22 +14,22 @@ import ./tallies { count_before, count_stretch }
 // What each kind of record costs, in bits.
 pub data Costs { run: Size, gap: Size, exception: Size }
 
-// A plan so far. `saving` is how many bits it saves over paying for a gap or an exception at every
-// plot, and `last_run` is the stretch that its last run starts at.
-type Draft { saving: Int, last_run: Int }
+// The start of a plan. `saving` is how many bits it saves over paying for a gap or an exception at
+// every plot, and `last_run` is the stretch that its last run starts at.
+type Prefix { saving: Int, last_run: Int }
 
-const first_draft = Draft { saving: 0, last_run: -1 }
-const no_draft = Draft { saving: Int.min_value(), last_run: -1 }
+const empty_prefix = Prefix { saving: 0, last_run: -1 }
+const no_prefix = Prefix { saving: Int.min_value(), last_run: -1 }
 
 // Scratch space, which is kept from one street to the next.
 pub type Planner {
-  best_ending_in: List<Draft>,  // By plot. They're all `no_draft` between streets.
+  best_ending_in: List<Prefix>,  // By plot. They're all `no_prefix` between streets.
   previous_runs: List<Int>,  // For a run that starts at each stretch, where the one before starts.
   cover: List<Size>,
 }
 
 pub fn Planner.new(plot_count: Size) -> Planner {
-  Planner { best_ending_in: List.filled(plot_count, no_draft), previous_runs: [], cover: [] }
+  Planner { best_ending_in: List.filled(plot_count, no_prefix), previous_runs: [], cover: [] }
 }
 
 // Makes `plan` the one that `runs.write` saves in the fewest bits.
@@ -102,20 +102,20 @@ internal fn Planner.plan(edit self, row: Row, shapes: Shapes, edit plan: Plan) {
 // Sets `cover` to the plot of the run that each stretch is in. A run always starts at a stretch of
 // its own plot.
 //
-// This keeps the best draft that ends in each kind of run. A stretch only adds to the saving of the
-// draft whose run matches it, so each takes constant time however many kinds there are.
+// This keeps the best prefix that ends in each kind of run. A stretch only adds to the saving of
+// the prefix whose run matches it, so each takes constant time however many kinds there are.
 fn Planner.find_cover(edit self, stretches: [Stretch], costs: Costs) {
-  var best = first_draft
-  @best_ending_in[vacant] = first_draft
+  var best = empty_prefix
+  @best_ending_in[vacant] = empty_prefix
   @previous_runs.clear()
   for start, stretch in stretches {
     @previous_runs.push(best.last_run)
-    restarted = Draft { saving: best.saving - costs.run, last_run: start }
-    edit draft = @best_ending_in[stretch.plot]
-    draft = better(draft, restarted)
-    draft.saving += stretch.length
+    restarted = Prefix { saving: best.saving - costs.run, last_run: start }
+    edit prefix = @best_ending_in[stretch.plot]
+    prefix = better(prefix, restarted)
+    prefix.saving += stretch.length
       * if stretch.plot == vacant { costs.gap } else { costs.exception }
-    best = better(best, draft)
+    best = better(best, prefix)
   }
 
   @cover.grow_to(stretches.size, vacant)
@@ -123,12 +123,12 @@ fn Planner.find_cover(edit self, stretches: [Stretch], costs: Costs) {
   for index, stretch in reverse stretches {
     if index < run { run = @previous_runs[run] }
     @cover[index] = if run < 0 { vacant } else { stretches[run].plot }
-    @best_ending_in[stretch.plot] = no_draft
+    @best_ending_in[stretch.plot] = no_prefix
   }
 }
 
 // The first wins a tie.
-inline fn better(first: Draft, second: Draft) -> Draft {
+inline fn better(first: Prefix, second: Prefix) -> Prefix {
   last_run = if second.saving > first.saving { second.last_run } else { first.last_run }
-  Draft { saving: max(first.saving, second.saving), last_run }
+  Prefix { saving: max(first.saving, second.saving), last_run }
 }

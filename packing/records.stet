@@ -11,11 +11,11 @@ import ./directory { Directory }
 import ./hasher { Hasher }
 import ./marks { Plan, Spot }
 import ./names { Span }
-import ./street_names { StreetName }
 import ./offers { Offers, View }
 import ./runs { Runs }
 import ./shapes { Shapes }
 import ./sides { Sides }
+import ./street_names { StreetName }
 import ./tallies { count_all, position_with }
 import ./words { Words }
 
@@ -48,7 +48,7 @@ pub const padding = narrow_header_size + words.reach
 inline fn tag_of(hash: u64) -> Size { Int(hash % (1 << Field.tag.width)) }
 
 // The hash of a record's name, and its size in bytes.
-pub data Entry { hash: u64, size: Size }
+pub data Summary { hash: u64, size: Size }
 
 // What the proofs remember of a record: its own bytes, and what it was made from.
 pub spec data Stored { plan: Plan, first_serial: Size, id: Size, hash: u64, bytes: List<u8> }
@@ -85,18 +85,18 @@ spec fn Stored.is_wide(self) -> Bool {
     and every at, number in fields { @bytes.load_le64(8 * at) == number }
 }
 
-// Records that lie end to end, and an entry for each.
+// Records that lie end to end, and a summary for each.
 pub type Batch {
   pub readonly bytes: List<u8>,
-  pub readonly entries: List<Entry>,
+  pub readonly summaries: List<Summary>,
   pub readonly stored: ProofOnly<List<Stored>>,
 }
-  claim @bytes == @stored.flat_map(record => record.bytes) and @entries.size == @stored.size
-  claim every at, entry in @entries {
-    entry.hash == @stored[at].hash and entry.size == @stored[at].bytes.size
+  claim @bytes == @stored.flat_map(record => record.bytes) and @summaries.size == @stored.size
+  claim every at, summary in @summaries {
+    summary.hash == @stored[at].hash and summary.size == @stored[at].bytes.size
   }
 
-pub fn Batch.new() -> Batch { Batch { bytes: [], entries: [], stored: proof_only([]) } }
+pub fn Batch.new() -> Batch { Batch { bytes: [], summaries: [], stored: proof_only([]) } }
 
 // Appends the record of the street that has this id in the hasher's directory.
 pub fn Batch.push(edit self, plan: Plan, first_serial: Size, id: Size, hasher: Hasher) {
@@ -119,7 +119,7 @@ pub fn Batch.push(edit self, plan: Plan, first_serial: Size, id: Size, hasher: H
     write_wide(plan, first_serial, id, hash, edit @bytes)
   }
 
-  @entries.push(Entry { hash, size: @bytes.size - start })
+  @summaries.push(Summary { hash, size: @bytes.size - start })
   @stored = proof_only(@stored + [Stored { plan, first_serial, id, hash, bytes: @bytes[start..] }])
 }
 
@@ -278,7 +278,7 @@ pub spec fn Record.sides(self) -> Sides {
   }
 }
 
-// The plain street that the record stands for.
+// The expanded street that the record stands for.
 pub spec fn Record.row(self) -> [Int] {
   opaque
 
@@ -294,7 +294,8 @@ pub spec fn Record.is_sound(self, counts: [Int]) -> Bool {
     or (@has_words() and @words().is_sound(counts))
 }
 
-// Whether this is the plain street's spot for a number, or is none and the street has no such spot.
+// Whether this is the expanded street's spot for a number, or is none and the street has no such
+// spot.
 pub spec fn Record.has_at(self, number: u32, found: Spot?, counts: [Int]) -> Bool {
   position = @sides().position_of(number) else return found is none
   found is some(spot) and spot.position == position and spot.is_in(@row(), counts)

@@ -80,7 +80,7 @@ spec fn Runs.plot_at(self, position: Int) -> Int {
 // How many gaps come before a position.
 spec fn Runs.gap_count(self, position: Int) -> Int { count_up_to(@gaps.values(), position - 1) }
 
-// The plain street that the columns stand for.
+// The expanded street that the columns stand for.
 pub spec fn Runs.row(self) -> [Int] {
   opaque
 
@@ -89,7 +89,7 @@ pub spec fn Runs.row(self) -> [Int] {
   range_list(0, @sides.size()).map(position => @plot_at(position))
 }
 
-// Whether the columns are in order, and have the plain street's running totals.
+// Whether the columns are in order, and have the expanded street's running totals.
 pub spec fn Runs.is_sound(self, counts: [Int]) -> Bool {
   opaque
 
@@ -177,7 +177,7 @@ internal inline fn Runs.spot_at(self, position: Size, shapes: Shapes) -> Spot {
   claim never panics
   claim terminates
 
-  // It has the plain street's plot and running total, even in the middle of a run.
+  // It has the expanded street's plot and running total, even in the middle of a run.
   claim result.position == position and result.plot == (@row().get(position) else vacant)
   claim result.before == count_before(@row(), shapes.counts(), position)
 
@@ -192,7 +192,7 @@ internal inline fn Runs.spot_at(self, position: Size, shapes: Shapes) -> Spot {
     return @exceptions.at(exceptions - 1)
   }
 
-  start = @plain_start(@runs.positions.count_up_to(position), exceptions, shapes)
+  start = @uniform_start(@runs.positions.count_up_to(position), exceptions, shapes)
   gaps = @gaps_before(position)
   is_gap = gaps < @gaps.size and @gaps.at(gaps) == position
   filled = position - start.position - (gaps - @gaps_before(start.position))
@@ -224,7 +224,7 @@ internal inline fn Runs.spot_of(self, index: Size, shapes: Shapes) -> Spot {
   }
 
   exceptions = @exceptions.totals.count_up_to(index)
-  start = @plain_start(@runs.totals.count_up_to(index), exceptions, shapes)
+  start = @uniform_start(@runs.totals.count_up_to(index), exceptions, shapes)
   prove start.before == @start_at(position, shapes.counts()).before
   prove exceptions > 0 or start.before <= index
   if index < start.before { return @exceptions.at(exceptions - 1) }
@@ -335,10 +335,10 @@ fn Runs.spot_within(self, range: (Size, Size), index: Int, shapes: Shapes) -> Sp
   if range.0 <= index < range.1 { @spot_of(index, shapes) } else { none }
 }
 
-// Returns where the plain part of a run starts, once this many runs have begun and this many
+// Returns where the uniform part of a run starts, once this many runs have begun and this many
 // exceptions have passed. From there to the next of either, every position but the gaps has the
 // result's plot.
-inline fn Runs.plain_start(self, runs: Size, exceptions: Size, shapes: Shapes) -> Spot {
+inline fn Runs.uniform_start(self, runs: Size, exceptions: Size, shapes: Shapes) -> Spot {
   spec start = @start_after(runs, exceptions, shapes.counts())
 
   proved require @is_sound(shapes.counts())

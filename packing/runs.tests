@@ -124,16 +124,16 @@ fn Runs.is_sound_by_search(self, total: Size, shapes: Shapes) -> Bool {
   for run in 0..@runs.positions.size {
     spot = @runs.at(run)
     exceptions = @exceptions.positions.count_up_to(spot.position - 1)
-    if not @leads_to(@plain_start(run, exceptions, shapes), spot, shapes) { return false }
+    if not @leads_to(@uniform_start(run, exceptions, shapes), spot, shapes) { return false }
   }
 
   for exception in 0..@exceptions.positions.size {
     spot = @exceptions.at(exception)
     runs = @runs.positions.count_up_to(spot.position)
-    if not @leads_to(@plain_start(runs, exception, shapes), spot, shapes) { return false }
+    if not @leads_to(@uniform_start(runs, exception, shapes), spot, shapes) { return false }
   }
 
-  last = @plain_start(@runs.positions.size, @exceptions.positions.size, shapes)
+  last = @uniform_start(@runs.positions.size, @exceptions.positions.size, shapes)
   @leads_to(last, Spot { position: @sides.size(), plot: vacant, before: total }, shapes)
 }
 

@@ -63,7 +63,7 @@ inline fn Runs.merge(self, total: Size, shapes: Shapes, edit marks: List<Mark>) 
   var tally = Tally {}
   proof tally_starts(@sides.size(), shapes.counts())
   for _done in 0..@runs.positions.size + @gaps.size + @exceptions.positions.size {
-    // The marks so far have the plain street's running totals, and the tally carries those on.
+    // The marks so far have the expanded street's running totals, and the tally carries those on.
     invariant tally.sums_up(marks, @sides.size(), shapes.counts())
     invariant runs + gaps + exceptions == _done and @has_first(marks, runs, gaps, exceptions)
     invariant is_next(next_run, @runs.positions, runs) and is_next(next_gap, @gaps, gaps)

@@ -11,11 +11,11 @@ import ./bits { Packed, Shortcuts }
 import ./buckets { all_stored, bucket_of, cache_line_size, lookahead, prefetch, prefetched_lines }
 import ./directory { Directory }
 import ./marks { Plan }
-import ./street_names { StreetName }
 import ./order
-import ./ranges
 import ./records { Batch, Record, Stored }
 import ./shapes { Shapes }
+import ./shares
+import ./street_names { StreetName }
 
 pub type Streets {
   pub readonly directory: Directory,

@@ -3,8 +3,8 @@
 
 import ./group_rules { group_of, plain_of }
 import ./listing
-import ./street_names { StreetName }
 import ./numbers { Number }
+import ./street_names { StreetName }
 import ./streets { Streets }
 import ./suggestions { Suggestion }
 

@@ -9,8 +9,8 @@ import ./directory
 import ./group_rules { group_of, plain_of }
 import ./groups { Fit, Group, Typed }
 import ./lookups
-import ./street_names { StreetName }
 import ./numbers { Number }
+import ./street_names { StreetName }
 import ./streets { Streets, street_is_sound }
 import ./suggestion_rules { Query, addresses_in_town }
 

@@ -9,13 +9,13 @@ import ./directory { Directory }
 import ./hasher { Hasher }
 import ./listing
 import ./marks { Plan }
-import ./street_names { StreetName }
 import ./order
 import ./plots { Plots }
-import ./ranges
 import ./records { Batch }
 import ./runs { Runs }
 import ./shapes { Shapes }
+import ./shares
+import ./street_names { StreetName }
 import ./streets { Streets, batches_have_all, street_is_sound }
 
 pub data Tables {
@@ -53,17 +53,17 @@ pub fn Tables.of(loaded: Streets) -> Tables {
   claim result.describe(loaded)
 
   count = loaded.directory.size()
-  parts = ranges.map_ranges(count, (start, end) => Part.of(loaded, start, end))
+  parts = shares.map_shares(count, (start, end) => Part.of(loaded, start, end))
 
-  // Each part has the streets of its own range. An importer's proof can't find that in the loop.
+  // Each part has the streets of its own share. An importer's proof can't find that in the loop.
   prove every at, part in parts {
-    part.has_streets(loaded, ranges.cut(count, at), ranges.cut(count, at + 1))
+    part.has_streets(loaded, shares.cut(count, at), shares.cut(count, at + 1))
   }
 
   var whole = Part { writer: Writer.new(), totals: [0] }
   for _done, part in take parts {
-    // Each street of the ranges so far can be read from where its total says.
-    invariant whole.has_streets(loaded, 0, ranges.cut(count, _done))
+    // Each street of the shares so far can be read from where its total says.
+    invariant whole.has_streets(loaded, 0, shares.cut(count, _done))
 
     spec earlier = whole
     whole.append(part)
@@ -72,8 +72,8 @@ pub fn Tables.of(loaded: Streets) -> Tables {
       part,
       whole,
       loaded,
-      ranges.cut(count, _done),
-      ranges.cut(count, _done + 1),
+      shares.cut(count, _done),
+      shares.cut(count, _done + 1),
     )
   }
 
@@ -93,7 +93,7 @@ pub fn Tables.of(loaded: Streets) -> Tables {
   tables
 }
 
-// The bits of a range of streets. `totals` has where each starts, and then where the last ends.
+// The bits of a share of streets. `totals` has where each starts, and then where the last ends.
 type Part { writer: Writer, totals: List<Int> }
 
 fn Part.of(loaded: Streets, start: Size, end: Size) -> Part {
@@ -134,7 +134,7 @@ pub fn Tables.into_streets(take self) -> Streets? {
   hasher = Hasher.of(@directory)
   var batches = List<Batch>()
   found =
-    ranges.map_ranges(@directory.size(), (start, end) => @read_batch(start, end, shapes, hasher))
+    shares.map_shares(@directory.size(), (start, end) => @read_batch(start, end, shapes, hasher))
   spec all_found = found
   for _done, batch in take found {
     invariant batches.size == _done and every at in 0.._done { all_found[at] == batches[at] }
@@ -145,8 +145,8 @@ pub fn Tables.into_streets(take self) -> Streets? {
   proof streets.batches_agree(batches, @directory, @serial_totals.values(), shapes.counts())
   proof batches_have_all(batches, @directory.size())
   prove every id, stored in all_stored(batches) { @has_street(id, stored.plan) } by {
-    range = ranges.range_with(@directory.size(), id)
-    prove batches[range].stored[id - ranges.cut(@directory.size(), range)] == stored
+    share = shares.share_with(@directory.size(), id)
+    prove batches[share].stored[id - shares.cut(@directory.size(), share)] == stored
   }
 
   // The saved bits are freed before the records are gathered, which lowers the peak of memory.
@@ -155,7 +155,7 @@ pub fn Tables.into_streets(take self) -> Streets? {
   Streets.of(take @directory, shapes, take @serial_totals, batches)
 }
 
-// Returns none unless every street in the range is sound.
+// Returns none unless every street in the share is sound.
 fn Tables.read_batch(self, start: Size, end: Size, shapes: Shapes, hasher: Hasher) -> Batch? {
   spec totals = @serial_totals.values()
 

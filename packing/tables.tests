@@ -18,10 +18,10 @@ fn large_tables() -> Tables {
 
 test "a wrong running total is refused at either end of each core's streets" {
   good = large_tables()
-  shares = ranges.map_ranges(street_count, (start, end) => (start, end))
-  expect shares.size == 3 and good.into_streets() is not none
+  bounds = shares.map_shares(street_count, (start, end) => (start, end))
+  expect bounds.size == 3 and good.into_streets() is not none
 
-  for (start, end) in shares {
+  for (start, end) in bounds {
     for street in [start, end - 1] {
       // With no gaps or exceptions, a street's bits end with its run's total.
       bit = good.bit_totals.at(street + 1) - 1

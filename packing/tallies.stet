@@ -1,4 +1,4 @@
-// What the claims say about a street, which they treat as a plain list with a plot for each
+// What the claims say about a street, which they treat as expanded: a list with a plot for each
 // position. `counts` has how many addresses each kind of plot has. None of this is compiled.
 
 import ./plots { vacant }

@@ -6,10 +6,10 @@ import ./directory { Directory, are_in_order }
 import ./ids { id_in }
 import ./log { Entry, RowLog, rows_keep_addresses }
 import ./names { Names }
-import ./street_names { StreetName }
 import ./order
 import ./rows { Row }
 import ./sketch { Sketch, blank_has_nothing }
+import ./street_names { StreetName }
 
 // `name` is an id in `street_names`, and `start` is where the visit's row is in the log.
 type Visit { name: Size, start: Size }

@@ -135,7 +135,7 @@ pub spec fn Words.marks(self) -> [Mark] {
   range_list(0, @count).map(index => @mark_in(@word(index)))
 }
 
-// The plain street that the words stand for.
+// The expanded street that the words stand for.
 pub spec fn Words.row(self) -> [Int] { expand(@marks(), @sides.size()) }
 
 pub spec fn Words.is_sound(self, counts: [Int]) -> Bool {
@@ -203,7 +203,7 @@ internal inline fn Words.spot_at(self, position: Size, shapes: Shapes) -> Spot {
   claim never panics
   claim terminates
 
-  // It has the plain street's plot and running total, even in the middle of a run.
+  // It has the expanded street's plot and running total, even in the middle of a run.
   claim result.position == position and result.is_in(@row(), shapes.counts())
 
   target = u32(position)

@@ -16,7 +16,7 @@ fn main() {
   if 8 * saved.size > max_bits_per_address * address_count { panic("it took {saved.size} bytes") }
   register = Register.from_bytes(saved)
   if register.size() != address_count { panic("it has {register.size()} addresses") }
-  loaded_size = bytes.memory_size(register) else panic("a register has only plain tables")
+  loaded_size = bytes.memory_size(register) else panic("a register's memory can be measured")
   if 8 * loaded_size >= max_loaded_bits_per_address * address_count {
     panic("it took {loaded_size} bytes once loaded")
   }

@@ -39,7 +39,7 @@ fn main() {
   var serial = 0
   while address_at(nation, serial).town != largest.key { serial += 1000 }
   type_in(nation, address_at(nation, serial), 10ms)
-  loaded_size = bytes.memory_size(nation) else panic("a register has only plain tables")
+  loaded_size = bytes.memory_size(nation) else panic("a register's memory can be measured")
   if 8 * loaded_size >= max_loaded_bits_per_address * address_count {
     panic("it took {loaded_size} bytes after suggesting")
   }

@@ -117,7 +117,7 @@ pub proof fn one_more_mark(marks: [Mark], mark: Mark, size: Int, counts: [Int]) 
   prove every at in 0..mark.position { longer[at] == row[at] }
 }
 
-// Whether the marks give the first `end` plots of a plain street, and none is beyond those.
+// Whether the marks give the first `end` plots of an expanded street, and none is beyond those.
 pub spec fn give_start_of(marks: [Mark], row: [Int], counts: [Int], end: Int) -> Bool {
   opaque
 

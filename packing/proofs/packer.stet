@@ -48,28 +48,28 @@ proof fn stretches_are_renumbered(earlier: [Stretch], stretches: [Stretch], plot
 proof fn sizes_join(nation: Nation, counts: [Census], end: Int) {
   spec count = nation.starts.size
 
-  require counts.size == ranges.count_of(count), 0 <= end <= counts.size
+  require counts.size == shares.count_of(count), 0 <= end <= counts.size
   require every at, census in counts {
-    census.street_sizes == nation.sizes(ranges.cut(count, at), ranges.cut(count, at + 1))
+    census.street_sizes == nation.sizes(shares.cut(count, at), shares.cut(count, at + 1))
   }
 
   decreases end
 
   claim counts[..end].flat_map(census => census.street_sizes)
-    == nation.sizes(0, ranges.cut(count, end))
+    == nation.sizes(0, shares.cut(count, end))
 
   if end > 0 {
     sizes_join(nation, counts, end - 1)
-    ranges.cuts_rise(nation.starts.size, end - 1)
+    shares.cuts_rise(nation.starts.size, end - 1)
   }
 }
 
 proof fn censuses_cover_nation(nation: Nation, counts: [Census], plots: Plots, plot_ids: [Size]) {
   spec count = nation.starts.size
 
-  require counts.size == ranges.count_of(count)
+  require counts.size == shares.count_of(count)
   require every at, census in counts {
-    (start, end) = (ranges.cut(count, at), ranges.cut(count, at + 1))
+    (start, end) = (shares.cut(count, at), shares.cut(count, at + 1))
     census.street_sizes == nation.sizes(start, end)
       and (every street in start..end { are_among(nation.row(street).stretches, census.kinds) })
       and every kind in census.kinds { is_cataloged(kind, nation.log, plots, plot_ids) }
@@ -82,7 +82,7 @@ proof fn censuses_cover_nation(nation: Nation, counts: [Census], plots: Plots, p
   prove every street in 0..nation.starts.size {
     are_among(
       nation.row(street).stretches,
-      counts[ranges.range_with(nation.starts.size, street)].kinds,
+      counts[shares.share_with(nation.starts.size, street)].kinds,
     )
   }
 }
@@ -182,11 +182,11 @@ proof fn batches_match_rows(
 ) {
   spec count = nation.starts.size
 
-  require directory.is_valid(), directory.size() == count, batches.size == ranges.count_of(count)
+  require directory.is_valid(), directory.size() == count, batches.size == shares.count_of(count)
   require nation.is_cataloged(shapes.plots, plot_ids), order.add_up(totals, nation.sizes(0, count))
-  require every range, batch in batches {
-    start = ranges.cut(count, range)
-    batch.stored.size == max(ranges.cut(count, range + 1) - start, 0)
+  require every share, batch in batches {
+    start = shares.cut(count, share)
+    batch.stored.size == max(shares.cut(count, share + 1) - start, 0)
       and every at, stored in batch.stored {
         is_planned(stored, start + at, nation.row(start + at), plot_ids, shapes, totals, directory)
       }
@@ -206,10 +206,10 @@ proof fn batches_match_rows(
       and totals[id] < totals[id + 1]
       and matches(stored.plan, shapes.plots, nation.row(id), nation.log)
   } by {
-    range = ranges.range_with(size, id)
+    share = shares.share_with(size, id)
     record_matches_row(
       nation,
-      batches[range].stored[id - ranges.cut(size, range)],
+      batches[share].stored[id - shares.cut(size, share)],
       id,
       plot_ids,
       shapes,

@@ -2,7 +2,7 @@ part of runs
 
 spec data Start { position: Int, plot: Int, before: Int }
 
-// What `plain_start` returns.
+// What `uniform_start` returns.
 spec fn Runs.start_after(self, runs: Int, exceptions: Int, counts: [Int]) -> Start {
   opaque
 
@@ -95,7 +95,7 @@ proof fn count_filled(street: Runs, counts: [Int], start: Int, end: Int, plot: I
 }
 
 // Between a start and a position that has no later one, only gaps differ from the run.
-proof fn plain_part_has_one_plot(street: Runs, counts: [Int], position: Int, at: Int) {
+proof fn uniform_part_has_one_plot(street: Runs, counts: [Int], position: Int, at: Int) {
   spec start = street.start_at(position, counts)
 
   require order.is_sorted(street.runs.positions.values()),
@@ -162,7 +162,7 @@ proof fn spot_follows(street: Runs, counts: [Int], position: Int) {
       street.row()[at]
         == if street.gaps.values().get(street.gap_count(at)) == at { vacant } else { first.plot }
     } by {
-      plain_part_has_one_plot(street, counts, position, at)
+      uniform_part_has_one_plot(street, counts, position, at)
     }
 
     count_filled(street, counts, first.position, position, first.plot)

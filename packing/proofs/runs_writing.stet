@@ -242,7 +242,7 @@ pub proof fn rows_agree(street: Runs, plan: Plan, counts: [Int]) {
   }
 }
 
-// What `write` wrote of a sound plan can be searched, and stands for the same plain street.
+// What `write` wrote of a sound plan can be searched, and stands for the same expanded street.
 pub proof fn reads_back(bytes: [u8], first_bit: Size, plan: Plan, counts: [Int]) {
   spec found = Runs.read(bytes, first_bit, plan.total)
 

@@ -60,7 +60,7 @@ proof fn name_leads_to_bucket(streets: Streets, name: StreetName, bucket: Int) {
   }
 }
 
-// Whether a batch has a sound record for each street in a range.
+// Whether a batch has a sound record for each street in a share.
 pub spec fn has_streets(
   batch: Batch,
   start: Int,
@@ -75,31 +75,31 @@ pub spec fn has_streets(
 }
 
 proof fn batches_start_at_cuts(batches: [Batch], count: Size, end: Int) {
-  require batches.size == ranges.count_of(count), 0 <= end <= batches.size
+  require batches.size == shares.count_of(count), 0 <= end <= batches.size
   require every at, batch in batches {
-    batch.stored.size == ranges.cut(count, at + 1) - ranges.cut(count, at)
+    batch.stored.size == shares.cut(count, at + 1) - shares.cut(count, at)
   }
 
   decreases end
-  claim all_stored(batches[..end]).size == ranges.cut(count, end)
+  claim all_stored(batches[..end]).size == shares.cut(count, end)
 
   if end > 0 { batches_start_at_cuts(batches, count, end - 1) }
 }
 
-// With a batch for each range, a street's record is in its range's batch.
+// With a batch for each share, a street's record is in its share's batch.
 pub proof fn batches_have_all(batches: [Batch], count: Size) {
-  require batches.size == ranges.count_of(count)
+  require batches.size == shares.count_of(count)
   require every at, batch in batches {
-    batch.stored.size == ranges.cut(count, at + 1) - ranges.cut(count, at)
+    batch.stored.size == shares.cut(count, at + 1) - shares.cut(count, at)
   }
 
   claim all_stored(batches).size == count
   claim every id in 0..count {
-    range = ranges.range_with(count, id)
-    batches[range].stored.get(id - ranges.cut(count, range)) == all_stored(batches)[id]
+    share = shares.share_with(count, id)
+    batches[share].stored.get(id - shares.cut(count, share)) == all_stored(batches)[id]
   } by {
-    batches_start_at_cuts(batches, count, ranges.range_with(count, id))
-    buckets.batch_is_stored(batches, ranges.range_with(count, id))
+    batches_start_at_cuts(batches, count, shares.share_with(count, id))
+    buckets.batch_is_stored(batches, shares.share_with(count, id))
   }
 }
 
@@ -108,9 +108,9 @@ pub proof fn batches_agree(batches: [Batch], directory: Directory, totals: [Int]
 
   require directory.is_valid(),
     order.are_totals(totals, count),
-    batches.size == ranges.count_of(count)
+    batches.size == shares.count_of(count)
   require every at, batch in batches {
-    has_streets(batch, ranges.cut(count, at), ranges.cut(count, at + 1), directory, totals, counts)
+    has_streets(batch, shares.cut(count, at), shares.cut(count, at + 1), directory, totals, counts)
   }
 
   claim agree(all_stored(batches), directory, totals, counts)
