@@ -103,15 +103,7 @@ Suggestions come by group. Within a group, the streets that have the house come 
 - Load only files from the register's keeper. A file has no signature and no limits, and its checksum catches damage and not tampering. A forged file can have any addresses. It can also be slow to load, or have a building with more apartments than there's memory to list.
 
 ## How it's packed
-- A **layout** is a building's apartments, as runs such as 101 to 104. A **plot** is all that stands at one number, such as 12, 12A and 12B, each with its layout. Each kind of layout and plot is stored once for the whole nation.
-- A street is its even side and then its odd side. It's stored as **runs** of one kind of plot, **gaps** where a run has nothing, and **exceptions** where it has another kind, such as lettered houses or a block of apartments.
-- A planner finds the mix of those that takes the fewest bits for each street.
-- Each street, run and exception has a running total of the addresses before it. So a serial number takes a short search and a multiplication, however long the run is.
-
-The top of packing/runs.stet describes a street's saved bits. A loaded register has the same runs, gaps and exceptions, laid out for speed:
-- Each of those takes one 32-bit word, so that a search compares 16 at once (packing/words.stet). A street that's too large for that, such as one with house numbers over 8,189 or with more than 63 runs, gaps and exceptions, keeps its saved bits and is slower to search.
-- All that's needed of a street is in one record, which lies with others whose names hash alike, so a lookup waits for memory about once (packing/streets.stet).
-- A block whose floors are alike is a **grid**, which finds a door by arithmetic (packing/grids.stet).
+register/README.md is a map of the code, and says how the addresses are packed.
 
 ## Size and speed
     stet build bench/main.stet -o tmp/bench && tmp/bench 30000000 20000000 each
@@ -135,7 +127,7 @@ For 30 million made-up addresses in 460,000 streets, on a shared Xeon server wit
 The ranges come from other load on the machine, since a lookup mostly waits for memory. Packing, saving and loading use a core for each 4,096 streets, up to 16, and take about twice as long on one. bench/unusual.stet times adding in random order, and unusual registers such as a town of 100,000 streets. There `suggest_streets` takes 15 to 70 ms with Latin, Greek or Cyrillic names of about 30 characters, and about 40 ms with Vietnamese ones. Scripts such as Thai and Korean take about twice as long.
 
 ## What's proved
-These are proved of the code that runs, for streets of any size. The claims are in addresses.stet and packing/numbers.stet.
+These are proved of the code that runs, for streets of any size. The claims are in addresses.stet and register/numbers.stet.
 
 Addresses and serial numbers:
 - **A register accepts each address that was added, and no other,** even in the middle of a run, and whatever order they came in.
@@ -171,10 +163,6 @@ The proofs stop in these places, and the next section says how most of them are 
 - **Stet's own libraries.** The proofs rely on their claims, such as those of sorting and of the binary format.
 
 Your own claims can rely on these rules, as those in slow/importer.sh do. Your program then repeats the proofs that it needs, which takes a few minutes the first time, and may need `stet prove --thorough`. To prove that a function of yours that calls `has`, `serial_of` or `address_at` can't panic, put `claim never panics` on it. Don't use `must not panic` on its module, which ignores their claims and so refuses the calls.
-
-The exact meaning of a range is `Range.codes` in packing/short_lists.stet, and that of "nearer" is `comes_before` in packing/offers.stet. The groups of suggestions are in packing/group_rules.stet, and their order is in packing/suggestion_rules.stet.
-
-To read the proofs, start with packing/listing.stet, which says what a register would hold if every run were expanded. The lookups are proved to agree with that, given the claims on `Streets` in packing/streets.stet, which packing and loading both establish. Most of the lemmas are in packing/proofs/, and `stet doc FILE --code` prints a file without its proofs.
 
 ## What's only tested
 - **`closest` tells a side that has no houses from no street.** Generated registers are compared with a plain list, which checks all their offers too.

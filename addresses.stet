@@ -5,24 +5,24 @@
 
 pub module
 
-part packing/proofs/addresses
+part register/proofs/addresses
 
-import ./packing/directory
-import ./packing/file
-import ./packing/groups
-import ./packing/intake { Intake }
-import ./packing/layouts
-import ./packing/listing
-import ./packing/log { Entry }
-import ./packing/lookups
-import ./packing/numbers
-import ./packing/offers
-import ./packing/plots { Unit }
-import ./packing/short_lists
-import ./packing/street_names { StreetName }
-import ./packing/streets { Streets }
-import ./packing/suggestion_rules { Query }
-import ./packing/suggestions
+import ./register/numbers
+import ./register/offers
+import ./register/packing/adding/intake { Intake }
+import ./register/packing/adding/log { Entry }
+import ./register/packing/directory
+import ./register/packing/layouts
+import ./register/packing/looking_up/listing
+import ./register/packing/looking_up/lookups
+import ./register/packing/plots { Unit }
+import ./register/packing/saving/file
+import ./register/packing/street_names { StreetName }
+import ./register/packing/streets { Streets }
+import ./register/short_lists
+import ./register/suggesting/groups
+import ./register/suggesting/suggestion_rules { Query }
+import ./register/suggesting/suggestions
 
 // The number on a house's or an apartment's door, such as 12 or 12B.
 pub type Number = numbers.Number

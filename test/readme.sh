@@ -55,7 +55,7 @@ grep -v 'apartment: Number' example.txt > odd_side.txt
 mv odd_side.txt example.txt
 expect_answer 12 "Mill Lane" Ashby "There are no houses on that side of the street."
 
-# The example has no claims, so it shouldn't have to repeat any proofs. packing/lookups.stet says
+# The example has no claims, so it shouldn't have to repeat any proofs. register/README.md says
 # what would make it.
 stet prove > report.txt 2>&1 || { cat report.txt; exit 1; }
 if grep '^Proved' report.txt; then
