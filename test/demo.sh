@@ -4,7 +4,11 @@ set -eu
 
 folder=$(mktemp -d)
 trap 'rm -rf "$folder"' EXIT
-stet build demo/main.stet -o "$folder/demo"
+stet build demo/main.stet -o "$folder/demo" > "$folder/report" 2>&1 || { cat "$folder/report"; exit 1; }
+if grep 'saved types' "$folder/report"; then
+  echo "That note would puzzle a newcomer. Run 'stet accept demo/main.stet', and commit saved/."
+  exit 1
+fi
 
 # Expects the exit code $1, the output $2 and the error $3, for the arguments that follow.
 expect_run() {
