@@ -155,11 +155,10 @@ pub fn Tables.into_streets(take self) -> Streets? {
   Streets.of(take @directory, shapes, take @serial_totals, batches)
 }
 
-// Returns none unless every street in the share is sound.
+// Returns none unless every street in the share has an address, and is sound.
 fn Tables.read_batch(self, start: Size, end: Size, shapes: Shapes, hasher: Hasher) -> Batch? {
   spec totals = @serial_totals.values()
 
-  proved require order.is_rising(totals)
   claim if result is some(found) and start <= end {
     streets.has_streets(found, start, end, hasher.directory, totals, shapes.counts())
   }
@@ -176,8 +175,9 @@ fn Tables.read_batch(self, start: Size, end: Size, shapes: Shapes, hasher: Hashe
     (first_bit, end_bit) = @bit_totals.range(street)
     (first_serial, end_serial) = @serial_totals.range(street)
     total = end_serial - first_serial
+    if total == 0 { return none }
     if not runs.read_plan(@streets, first_bit, end_bit, total, shapes, edit plan) { return none }
-    proof if total > 0 { marks.sound_plan_is_in_range(plan, shapes.counts()) }
+    proof marks.sound_plan_is_in_range(plan, shapes.counts())
     prove @has_street(street, plan) by {
       runs.rows_agree(Runs.read(@streets, first_bit, total), plan, shapes.counts())
     }
