@@ -1,7 +1,17 @@
 # addresses
-Packs a nation's addresses into about four bits apiece in a file, and seven in memory, so that a form can check one without calling a central service. It confirms an address, gives it a serial number, lists a building's apartments, offers the closest real numbers and suggests the town or street that was meant, all without unpacking anything.
+This package lets a form check an address without calling a central service. It packs a nation's addresses into a few bits apiece. Without unpacking them, it confirms an address, gives it a serial number, lists a building's apartments, offers the closest real houses, and suggests the town or street that was meant.
 
-Add it to your project with `stet add PATH_TO_THIS_FOLDER gov/addresses`, and then:
+To change the package, start with the map in register/README.md. NOTES.md has the finer rules.
+
+## Try it
+Run these in this folder to try a small form.
+
+    stet build demo/main.stet -o tmp/demo
+    tmp/demo 13       # There's no 13 Mill Lane, Ashby. The closest are 11, 15, 9.
+    tmp/demo 4        # 4 Mill Lane has apartments 101-102, 201-202.
+    tmp/demo 4 201    # Apartment 201, 4 Mill Lane, Ashby has serial number 6.
+
+To use the package in your own project, run `stet add PATH_TO_THIS_FOLDER gov/addresses` there. Put this in src/main.stet, and `stet run src/main.stet` prints "Did you mean one of [11, 15, 9]?"
 
 ```stet
 import gov/addresses { Address, Builder, Number, Register }
@@ -40,41 +50,22 @@ fn main() {
 }
 ```
 
-An `Address` has a town, a street, a house and perhaps an apartment. The last two are each a `Number`, such as 12 or 12B. `Number.parse` reads one that was typed. It drops the invisible marks that pasted text often has, and reads full-width characters as their ASCII twins, so "１２ｂ" is 12B. A building that has only apartments is refused as an address, but is offered as a close number. So ask for the apartments first, as the example does, or it would be offered in place of itself.
+A house or an apartment is a `Number`, such as 12 or 12B. A building and its apartments are separate addresses. If only its apartments were added, the building is refused as an address, but is still offered as a close house. That's why the example asks for apartments first.
 
 | A `Register`'s call | What it returns |
 |-|-|
 | `has(address)` | Whether the address was registered |
-| `serial_of(address)` | Its serial number, from 0 to `size() - 1`, or none |
+| `serial_of(address)` | Its serial number, or none |
 | `address_at(serial)` | The address with that serial number, or none |
-| `apartments(town, street, house)` | The building's apartments in order, or none if there's no such building |
-| `apartments_in_short(town, street, house)` | The same as one text, such as "1A-1C, 101-104, 1201". It's empty for a house with no apartments |
-| `closest(town, street, house, count = 3)` | The closest real houses on that side, by their digits and then their letters, or none if there's no such street |
-| `suggest_towns(typed, count = 5)` | The towns that may have been meant, best first |
+| `apartments(town, street, house)` | The building's apartments, or none if there's no such building |
+| `apartments_in_short(town, street, house)` | The same as a *short list*, with a range for each floor, such as "1A-1C, 101-104, 1201". A floor is the digits divided by 100, rounded down |
+| `closest(town, street, house, count = 3)` | The closest houses on that side, or none if there's no such street |
+| `suggest_towns(typed, count = 5)` | The towns that may have been meant |
 | `suggest_streets(town, typed, house = none, count = 5)` | The same for a town's streets, or none if there's no such town |
-| `to_bytes()`, `Register.from_bytes(bytes)` | A saved copy, and the register from one. Loading fails if the copy is damaged |
-
-demo/main.stet is a small form, and the module `made_up` invents a nation of any size.
-
-    stet build demo/main.stet -o tmp/demo
-    tmp/demo 13       # There's no 13 Mill Lane, Ashby. The closest are 11, 15, 9.
-    tmp/demo 4        # 4 Mill Lane has apartments 101-102, 201-202.
-    tmp/demo 4 201    # Apartment 201, 4 Mill Lane, Ashby has serial number 6.
-
-## Short lists
-A short list has a range for each floor, lowest first. An apartment's floor is its digits divided by 100, rounded down. A range never stands for an apartment that isn't there, and never hides one that is, so an irregular floor is written in pieces.
-
-| The building's apartments | Its short list |
-|-|-|
-| 101, 102, 103, 201, 202 and 1201 | 101-103, 201-202, 1201 |
-| 1A, 1B, 1C, 107, 107A and 107B | 1A-1C, 107-107B |
-| Each from 0 to 250 | 0-250 |
-| 101, 102 and 104 | 101-102, 104 |
-| 1, 2, 2A, 3 and 4 | 1-2, 2A, 3-4 |
-| 1A, 1B, 2A and 2B | 1A-1B, 2A-2B |
+| `to_bytes()`, `Register.from_bytes(bytes)` | A saved copy, and the register from one |
 
 ## Suggestions
-A `Suggestion` has a `name`, spelled as it was registered, and a `group`. Names and typed text are compared by their *plain forms*, which have no case, accents or apostrophes, and have one space for any white space, full stops, commas and hyphens between words. Invisible marks and full-width twins are read as they are in a number. NOTES.md has the exact steps. A *slip* is one character added, dropped or changed, or two neighbours swapped. A name is in the first group that fits it, and isn't suggested if none does.
+Each suggestion has a `name`, spelled as it was registered, and a `group`. Names are compared by their *plain forms*, which have no case, accents or apostrophes. A *slip* is one character added, dropped or changed, or two neighbours swapped. A name is in the first group that fits it, and isn't suggested if none does.
 
 | `group.number` | `group` | When a name fits | For Mill Lane |
 |-|-|-|-|
@@ -85,96 +76,64 @@ A `Suggestion` has a `name`, spelled as it was registered, and a `group`. Names 
 | 5 | `:shortened` | Each typed word shortens a different word of the name, in order, by keeping its first character and dropping any or none of the rest | Mill Ln, or lane |
 | 6 | `:start_with_slip` | Some start of its plain form is one slip from the typed one | mlil l |
 
-A name also fits group 5 if it would with each of its apostrophes read as a space, so "Alsace" finds Rue d'Alsace.
+Groups 4 and 6 need a typed plain form of at least four characters. A name also fits group 5 if it would with its apostrophes read as spaces, so "Alsace" finds Rue d'Alsace.
 
 Suggestions come by group. Within a group, the streets that have the house come first, if one was given. Then come shorter plain forms, in group 5 alone, and then the names with more addresses. The names' bytes settle a tie.
 
 ## Limits
-- A house or an apartment is a number with at most one letter, from A to Z. "12½", "12-14" and "Flat A" can't be stored.
-- Except in the text that's typed for suggestions, a town and a street have to be spelled as they were registered, byte for byte. If "Mühlweg" was registered with its ü as one character, it isn't found with a u and then an accent.
-- Two spellings that look alike are two streets, or two towns, and both are suggested. So the keeper should spell each name one way.
-- Two slips, words out of order, or a slip along with a shortened word such as "Rd" may find nothing. So may one slip, if the typed plain form has under four characters. No other typing is guessed at, so "Saint Johns Road" doesn't find St John's Road.
-- An irregular floor is written in pieces, and there's no notation for every other door. So a floor of only odd doors is no shorter in the short list.
-- A short list is made from the full one, so its time and memory grow with the building's apartments, however short the text is. It may cost as much as the full one.
-- A call for suggestions reads the name of every town, or of every street in the town, so its time grows with how many there are and how long they are.
-- The time limits and timings here are for a native build. In a browser, use Wasm, since JavaScript is several times slower.
-- Adding addresses in random order can take over ten times as long as adding them street by street, and needs far more memory.
-- Serial numbers belong to one edition of the register. Adding or removing an address moves all those after it, so a form that stores a serial number has to know which edition it came from. A file has no edition mark. But the same addresses always save as the same bytes, so a form can store a hash of the file beside a serial number.
-- Load only files from the register's keeper. A file has no signature and no limits, and its checksum catches damage and not tampering. A forged file can have any addresses. It can also be slow to load, or have a building with more apartments than there's memory to list.
-
-## How it's packed
-register/README.md is a map of the code, and says how the addresses are packed.
+- A number has at most one letter, from A to Z. "12½", "12-14" and "Flat A" can't be stored.
+- Except in the text that's typed for suggestions, names have to be spelled as they were registered, byte for byte. So a ü and a u with an accent make two streets, or two towns, and both are suggested. The register's keeper should spell each name one way.
+- Two slips, words out of order, or a slip along with a shortened word may find nothing. No other typing is guessed at, so "Saint Johns Road" doesn't find St John's Road.
+- A short list writes an irregular floor in pieces, such as "101-102, 104", so a floor of only odd doors gets no shorter. It's made from the full list, and may take as much time and memory.
+- A call for suggestions reads the name of every town, or of every street in the town, so it takes longer with more names or longer ones.
+- Adding reads the town's and the street's names for every address, so very long names make it slow. Adding in random order can take over ten times as long as street by street, and needs far more memory.
+- Serial numbers belong to one edition of the register, since adding or removing an address moves all those after it. A file has no edition mark, so store a hash of the file beside a serial number.
+- Load only files from the register's keeper. The checksum catches damage, but not tampering. A forged file can have any addresses, be slow to load, or have more apartments than there's memory to list.
+- The times here are for a native build. In a browser, use Wasm, since JavaScript is several times slower.
 
 ## Size and speed
-    stet build bench/main.stet -o tmp/bench && tmp/bench 30000000 20000000 each
+The module `made_up` invents a nation of any size. These figures are for 30 million addresses, on a shared server with four cores.
 
-For 30 million made-up addresses in 460,000 streets, on a shared Xeon server with four cores:
+    stet build bench/main.stet -o tmp/bench && tmp/bench 30000000 20000000 each
 
 | What | Measured |
 |-|-|
-| Saved size, with all the names | 14.7 MB, or 3.9 bits an address |
+| Saved size | 14.7 MB, or 3.9 bits an address |
 | Loaded size | 27 MB, or 7.3 bits an address |
-| Making up and adding, street by street | 0.6 to 1.2 s, of which making up is over a third |
-| Packing | 0.12 to 0.2 s |
-| Saving, or loading and checking | 0.05 to 0.1 s |
-| Most memory in use during all that | about 90 MB |
-| `has` or `serial_of`, at random | 0.14 to 0.3 µs |
-| `address_at`, `apartments` or `closest` | 0.18 to 0.45 µs |
-| `apartments_in_short`, for a separate building of a million apartments | 16 to 135 ms, the most when no two make a range |
-| `suggest_towns`, at each keystroke or with 10,000 characters pasted | 1.3 to 1.5 ms, and about 3 at most |
-| `suggest_streets`, likewise | 0.2 ms, and about 2 at most |
-
-The ranges come from other load on the machine, since a lookup mostly waits for memory. Packing, saving and loading use a core for each 4,096 streets, up to 16, and take about twice as long on one. bench/unusual.stet times adding in random order, and unusual registers such as a town of 100,000 streets. There `suggest_streets` takes 15 to 70 ms with Latin, Greek or Cyrillic names of about 30 characters, and about 40 ms with Vietnamese ones. Scripts such as Thai and Korean take about twice as long.
+| Making up, adding and packing | 0.7 to 1.4 s |
+| Saving or loading | 0.05 to 0.1 s |
+| Most memory in use during those | about 90 MB |
+| Looking up an address, its apartments or the closest houses | 0.14 to 0.45 µs |
+| Suggesting towns or streets | 0.2 to 3 ms |
 
 ## What's proved
-These are proved of the code that runs, for streets of any size. The claims are in addresses.stet and register/numbers.stet.
+These rules are proved of the code that runs, for streets of any size. The proofs rely on the claims of Stet's own libraries.
 
-Addresses and serial numbers:
-- **A register accepts each address that was added, and no other,** even in the middle of a run, and whatever order they came in.
-- **Serial numbers have no gaps.** Each accepted address has one from 0 to `size() - 1`, and each of those belongs to just one address.
-- **An address comes back from its serial number.**
-- **If a saved register loads, it accepts the same addresses as before,** and gives them the same serial numbers.
-- **`has`, `serial_of`, `address_at` and `Number.parse` always return,** and never panic.
-- **Invisible marks and full-width twins never change which number `Number.parse` reads,** or whether it reads one.
+- **Addresses.** A register accepts each address that was added, and no other, whatever order they came in.
+- **Serial numbers.** Each address has its own, from 0 to `size() - 1` with no gaps, and comes back from it.
+- **Saved copies.** If a saved register loads, it accepts the same addresses and gives them the same serial numbers.
+- **Apartments.** A building's full list has just its own apartments, in rising order. It has a short list just if it has a full one. That stands for the same apartments in the same order, and is never longer than the full one written out.
+- **The closest houses.** Each is real, and is on the typed number's side. They come nearest first with no repeats, and no nearer one is left out. You get as many as you asked for, unless the side has fewer. If the typed house is real, it's the first.
+- **Suggestions.** Each name is registered, and a street is in the town that you gave. Each is in its right group. They come best first with no repeats, and no better one is left out. You get as many as you asked for, unless fewer fit. A name that's typed exactly is the first, and streets give none just if there's no such town.
+- **No crashes.** `has`, `serial_of`, `address_at` and `Number.parse` always return, and never panic.
+- **Pasted numbers.** Invisible marks and full-width characters, as in "１２", never change what `Number.parse` reads.
 
-Apartments:
-- **A building's full list has each of its own apartments, and no others,** in rising order and with no repeats.
-- **A building has a short list if it has a full one, and not otherwise.**
-- **The short list stands for the same apartments in the same order.** It's never longer than the full one written with a comma and a space between its numbers.
+The rules for a register's answers hold even for a forged file that loads.
 
-The closest houses:
-- **Each is real, and is on the same side as the typed number.** A building that has only apartments counts as real, though `has` refuses it without an apartment.
-- **They come nearest first, with no repeats, and no nearer one is left out.** You get as many as you asked for, unless the side has fewer.
-- **If the typed house is real, letter and all, it's the first,** unless you asked for none.
-
-Suggestions:
-- **Each suggested name is registered,** and a suggested street is in the town that you gave. `suggest_streets` gives none if there's no such town, and a list otherwise.
-- **Each is in its right group. They come best first, with no repeats, and no better one is left out.** You get as many as you asked for, unless fewer fit.
-- **A name that's typed exactly as it was registered is the first,** unless you asked for none.
-
-A forged file that loads can hold addresses that nobody added, but the other rules above still hold for it.
-
-The proofs stop in these places, and the next section says how most of them are tested:
-- **That the other calls finish.** Adding, packing, saving, loading, listing apartments, offering houses and suggesting names aren't proved to finish without a panic. Nor is it proved that a saved register loads, or that a damaged one is refused.
-- **Reading what was typed.** It isn't proved that `Number.parse` reads the right number from plain digits and a letter. Nothing is proved about how a plain form is made, with its apostrophes dropped or read as spaces. The groups and the order of suggestions are proved for whatever plain forms are made.
-- **An empty answer or none.** It isn't proved that a house with no apartments gives an empty list while a missing house gives none. The same goes for `closest`, with an empty side and a missing street.
-- **Which address gets which serial number.** Their order, by town, street and side, isn't proved.
-- **How short or small things are.** It isn't proved that a short list uses ranges wherever it can, or that a street is packed in the fewest bits.
-- **Stet's own libraries.** The proofs rely on their claims, such as those of sorting and of the binary format.
-
-Your own claims can rely on these rules, as those in slow/importer.sh do. Your program then repeats the proofs that it needs, which takes a few minutes the first time, and may need `stet prove --thorough`. To prove that a function of yours that calls `has`, `serial_of` or `address_at` can't panic, put `claim never panics` on it. Don't use `must not panic` on its module, which ignores their claims and so refuses the calls.
+Your own claims can rely on the claims in addresses.stet, as those in slow/importer.sh do. They can't rely on the rule for pasted numbers, whose proof is private to register/numbers.stet. Your program repeats the proofs that it needs, which takes a few minutes the first time, and may need `stet prove --thorough`. To prove that your own lookup can't panic, put `claim never panics` on it. `must not panic` ignores this package's claims, and would refuse the calls.
 
 ## What's only tested
-- **`closest` tells a side that has no houses from no street.** Generated registers are compared with a plain list, which checks all their offers too.
-- **Plain forms are made by the steps in NOTES.md.** They're compared with a version that takes one step at a time, for each character up to U+FFFF and for generated texts, with apostrophes both dropped and read as spaces, though both use Stet's own case folding and NFD. The suggestions from generated registers are compared with a plain list too.
-- **Invisible marks and full-width twins never change a plain form.** Generated names and typed texts are disguised with them, and have to match as before.
-- **Suggestions take under 10 ms in the nation of 30 million, and under 200 ms in a town of 100,000 streets,** even with 10,000 characters pasted. test/typing.sh times them in an optimized build, and gives a call up to ten tries in case the machine is busy. Its towns have French, Vietnamese, Greek, Cyrillic and other accented names. In all but the French one, a first word or an empty text also has to take less than twice as long as it does in ASCII.
-- **Serial numbers come in the order that's promised,** and `apartments` tells a house that has none from no house. They're compared with the same list.
-- **A short list has one range for each regular floor, and joins those that run straight on.** It's compared with a plain version, for generated registers and for each choice of 12 apartments where two floors meet.
-- **The short list of a million apartments takes under a second.** test/towers.stet times four such buildings, and gives a call up to ten tries.
-- **A long name is read just a few times, however many streets share it.** test/long_names.stet times packing, saving, loading and suggesting with long towns and long streets. It also loads a town of 100,000 streets whose name is a million bytes, in under a second.
-- **A register can be packed, saved and loaded.** Registers of every shape are, up to the highest numbers, and test/nation.stet checks each of 30 million addresses, and a near miss beside each.
-- **The made-up nation of 30 million takes under 8 bits an address,** both saved and loaded. test/nation.stet measures it, and test/typing.sh does so again after suggesting.
-- **Files don't change.** Generated registers are saved as the bytes that the first version wrote, in whatever order they're added, and one of its files is loaded.
-- **The mix is the cheapest.** It's compared with every possible plan for short rows, and with a slow search for the bits of long streets.
-- **Damage is refused.** The checksum, which misses about one random change in four billion, and the consistency of every table are checked on each load. The tests flip every bit of two sample files, with and without mending the checksum, and one of those has streets that are too large for 32-bit words. test/forgeries.stet does the same for 800 bits of a file that's loaded on several cores.
+Most of these are compared with the slow models in tests/models/, on generated registers. `stet test --scripts` runs all the tests.
+
+- **The other calls finish without a panic,** and a saved register loads. One test checks each of 30 million addresses, and a near miss beside each.
+- **Typed text is read by the rules.** That covers which number `Number.parse` reads, and how a plain form is made, with or without invisible marks and full-width characters. The proofs of suggestions take the plain forms as given.
+- **An empty answer differs from none.** A house with no apartments gives an empty list or text, and a side with no houses gives an empty list.
+- **Serial numbers come in the order that NOTES.md gives.**
+- **A short list uses a range wherever NOTES.md says to.**
+- **Each street is packed in the fewest bits.** The nation of 30 million takes under 8 bits an address, both saved and loaded, and still does after suggesting. A smaller one may take more.
+- **The same addresses always save as the same bytes,** which are those that the first version wrote.
+- **A damaged file is refused.** The tests flip every bit of two files. The checksum misses about one random change in four billion.
+- **Calls meet their time limits,** with up to ten tries in case the machine is busy.
+  - Suggestions take under 10 ms in the nation, and under 200 ms in a town of 100,000 streets, even with 10,000 characters pasted. To leave room in that, Vietnamese, Greek and Cyrillic names take less than twice as long as ASCII ones for a first word or an empty text.
+  - The short list of a million apartments takes under a second.
+  - A long name that many streets share doesn't slow packing, saving, loading or suggesting. A town of 100,000 streets whose name is a million bytes loads in under a second.

@@ -1,6 +1,7 @@
 #!/bin/sh
-# Proves a program that imports the package and relies on each rule that README.md calls proved. Run
-# it from the package's folder after changing a proof. It takes a few minutes.
+# Proves a program that imports the package and relies on the claims in addresses.stet. It leaves out
+# the rule for pasted numbers, which an importer can't reach. Run it from the package's folder after
+# changing a proof. It takes a few minutes.
 #
 # Such a program repeats the proofs that it needs, and has no copy of proofs/found/. So a proof that
 # only just passes in the gate may fail there, and then the program can't be released.
