@@ -171,6 +171,8 @@ fn Directory.is_sound_within(self, start: Size, end: Size) -> Bool {
   first = max(start - 1, 0)
   for id in first..end {
     if @town_ids.at(id) >= @towns.size() or @street_ids.at(id) >= @streets.size() { return false }
+
+    // Both ids are in range, so the street's name can be read.
     proof if @towns.is_valid() and @streets.is_valid() { name_can_be_read(self, id) }
     if id > first and not (@ids_of(id - 1) < @ids_of(id)) { return false }
   }

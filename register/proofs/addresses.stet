@@ -21,6 +21,7 @@ proof fn town_is_listed(register: Register, town: Str) {
   prove every id in 0..all.size() {
     if all.town(id) == town { register.lists_town(town) }
   } by {
+    // The street has a name, and is listed under it.
     directory.has_a_name(all, id)
     street_is_listed(register, all.name_of(id))
   }

@@ -169,6 +169,7 @@ fn Tables.read_batch(self, start: Size, end: Size, shapes: Shapes, hasher: Hashe
 
   var plan = Plan {}, batch = Batch.new()
   for street in start..end {
+    // The batch has a sound record for each street so far.
     invariant streets.has_streets(batch, start, street, hasher.directory, totals, shapes.counts())
     invariant batch.stored.size == street - start
 
