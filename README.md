@@ -113,12 +113,12 @@ These rules are proved of the code that runs, for streets of any size. The proof
 - **Serial numbers.** Each address has its own, from 0 to `size() - 1` with no gaps, and comes back from it.
 - **Saved copies.** If a saved register loads, it accepts the same addresses and gives them the same serial numbers.
 - **Apartments.** A building's full list has just its own apartments, in rising order. It has a short list just if it has a full one. That stands for the same apartments in the same order, and is never longer than the full one written out.
-- **The closest houses.** Each is real, and is on the typed number's side. They come nearest first with no repeats, and no nearer one is left out. You get as many as you asked for, unless the side has fewer. If the typed house is real, it's the first.
-- **Suggestions.** Each name is registered, and a street is in the town that you gave. Each is in its right group. They come best first with no repeats, and no better one is left out. You get as many as you asked for, unless fewer fit. A name that's typed exactly is the first, and streets give none just if there's no such town.
+- **The closest houses.** Each is real, and is on the typed number's side. They come nearest first with no repeats, and no nearer one is left out. You get as many as you asked for, unless the side has fewer. If the typed house is real, no other comes before it.
+- **Suggestions.** Each name is registered, and a street is in the town that you gave. Each is in its right group. They come best first with no repeats, and no better one is left out. You get as many as you asked for, unless fewer fit. No other comes before a name that's typed exactly. `suggest_streets` gives none just if there's no such town.
 - **No crashes.** `has`, `serial_of`, `address_at` and `Number.parse` always return, and never panic.
 - **Pasted numbers.** Invisible marks and full-width characters, as in "１２", never change what `Number.parse` reads.
 
-The rules for a register's answers hold even for a forged file that loads.
+A forged file that loads can hold addresses that nobody added, but the other rules still hold for it.
 
 Your own claims can rely on the claims in addresses.stet, as those in slow/importer.sh do. They can't rely on the rule for pasted numbers, whose proof is private to register/numbers.stet. Your program repeats the proofs that it needs, which takes a few minutes the first time, and may need `stet prove --thorough`. To prove that your own lookup can't panic, put `claim never panics` on it. `must not panic` ignores this package's claims, and would refuse the calls.
 
@@ -134,6 +134,6 @@ Most of these are compared with the slow models in tests/models/, on generated r
 - **The same addresses always save as the same bytes,** which are those that the first version wrote.
 - **A damaged file is refused.** The tests flip every bit of two files. The checksum misses about one random change in four billion.
 - **Calls meet their time limits,** with up to ten tries in case the machine is busy.
-  - Suggestions take under 10 ms in the nation, and under 200 ms in a town of 100,000 streets, even with 10,000 characters pasted. To leave room in that, Vietnamese, Greek and Cyrillic names take less than twice as long as ASCII ones for a first word or an empty text.
+  - Suggestions take under 10 ms in the nation, and under 200 ms in a town of 100,000 streets, even with 10,000 characters pasted. To leave room in that, Vietnamese, other accented Latin, Greek and Cyrillic names take less than twice as long as ASCII ones for a first word or an empty text.
   - The short list of a million apartments takes under a second.
   - A long name that many streets share doesn't slow packing, saving, loading or suggesting. A town of 100,000 streets whose name is a million bytes loads in under a second.
